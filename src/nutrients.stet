@@ -1,0 +1,58 @@
+// Turns bags and hectares into nitrogen and phosphorus. Phosphorus is P2O5, as on a bag's label.
+// Every amount is a whole number of grams, so nothing is rounded.
+import json { Json }
+import sql { Row }
+
+pub type Nutrient = nitrogen | phosphorus
+pub Nutrient is Json
+
+pub type Grams = Int where it >= 0
+pub type BagKg = Int where 1 <= it <= 100
+pub type Percent = Decimal(1) where 0 <= it <= 100
+pub type Hectares = Decimal(2) where 0 <= it <= 100_000
+pub type KgPerHectare = Decimal(1) where 0 <= it <= 1_000
+
+// What a product's bag says.
+pub data Label { bag_kg: BagKg, nitrogen_percent: Percent, phosphorus_percent: Percent }
+pub Label is Row
+
+pub fn Label.percent(self, nutrient: Nutrient) -> Percent {
+  match nutrient {
+    :nitrogen => @nitrogen_percent
+    :phosphorus => @phosphorus_percent
+  }
+}
+
+pub fn Label.grams_per_bag(self, nutrient: Nutrient) -> Grams {
+  // A bag has 1,000 grams to the kilogram, and a percentage is kept in thousandths of the whole.
+  claim result * 1_000 == @bag_kg * 1_000 * @percent(nutrient).units
+
+  @bag_kg * @percent(nutrient).units
+}
+
+// The nutrient that a product is divided by. Growers dose a balanced compound by its phosphorus,
+// and top up the nitrogen with urea, so a tie goes to phosphorus.
+pub fn Label.main_nutrient(self) -> Nutrient {
+  claim every nutrient: Nutrient { @grams_per_bag(result) >= @grams_per_bag(nutrient) }
+
+  if @nitrogen_percent > @phosphorus_percent { :nitrogen } else { :phosphorus }
+}
+
+// One cooperative's area of one crop, with what's recommended for that crop.
+pub data CropArea {
+  hectares: Hectares,
+  nitrogen_kg_per_ha: KgPerHectare,
+  phosphorus_kg_per_ha: KgPerHectare,
+}
+
+pub CropArea is Row
+
+pub fn CropArea.need(self, nutrient: Nutrient) -> Grams {
+  recommended = match nutrient {
+    :nitrogen => @nitrogen_kg_per_ha
+    :phosphorus => @phosphorus_kg_per_ha
+  }
+
+  // Hundredths of a hectare times tenths of a kilogram are grams.
+  @hectares.units * recommended.units
+}
