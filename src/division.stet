@@ -1,8 +1,60 @@
 // Divides some bags of one product, a bag at a time, to whoever is least covered at that moment.
 import ./nutrients { Grams }
 
+part proofs/division
+
 // A cooperative that might get bags. Its need and supply are of the nutrient being divided.
 pub data Candidate { need: Grams, supply: Grams, travel_days: Int, days_to_planting: Int }
+
+// Whether a candidate that has been given `share` bags could use another, in time.
+pub spec fn can_use_more(candidate: Candidate, share: Int, per_bag: Int) -> Bool {
+  candidate.travel_days <= candidate.days_to_planting
+    and candidate.supply + share * per_bag < candidate.need
+}
+
+// Whether `a` is less covered than `b`, or as covered and planting sooner, given these shares.
+pub spec fn is_needier(
+  a: Candidate,
+  a_share: Int,
+  b: Candidate,
+  b_share: Int,
+  per_bag: Int,
+) -> Bool {
+  a_coverage = (a.supply + a_share * per_bag) * b.need
+  b_coverage = (b.supply + b_share * per_bag) * a.need
+  a_coverage < b_coverage or (a_coverage == b_coverage and a.days_to_planting < b.days_to_planting)
+}
+
+// What the spec asks of a division.
+pub spec fn is_fair(shares: [Size], bags: Int, per_bag: Int, candidates: [Candidate]) -> Bool {
+  shares.size == candidates.size
+    and shares.sum() <= bags
+    and wastes_none(shares, per_bag, candidates)
+    and passes_nobody_over(shares, per_bag, candidates)
+    and (shares.sum() == bags or leaves_nobody_short(shares, per_bag, candidates))
+}
+
+// Even a candidate's last bag is needed, and in time.
+pub spec fn wastes_none(shares: [Size], per_bag: Int, candidates: [Candidate]) -> Bool {
+  every i in 0..candidates.size {
+    if shares[i] > 0 { can_use_more(candidates[i], shares[i] - 1, per_bag) }
+  }
+}
+
+// Nobody who could still use a bag is needier than another was before its last one.
+pub spec fn passes_nobody_over(shares: [Size], per_bag: Int, candidates: [Candidate]) -> Bool {
+  every i in 0..candidates.size {
+    every j in 0..candidates.size {
+      if shares[i] > 0 and can_use_more(candidates[j], shares[j], per_bag) {
+        not is_needier(candidates[j], shares[j], candidates[i], shares[i] - 1, per_bag)
+      }
+    }
+  }
+}
+
+pub spec fn leaves_nobody_short(shares: [Size], per_bag: Int, candidates: [Candidate]) -> Bool {
+  every i in 0..candidates.size { not can_use_more(candidates[i], shares[i], per_bag) }
+}
 
 // A candidate's place in the queue for its next bag.
 data Turn { at: Size, need: Grams, supply: Grams, days_to_planting: Int } where supply < need
@@ -20,9 +72,15 @@ fn comes_before(a: Turn, b: Turn) -> Bool {
 // Returns how many bags each candidate gets, in their order.
 pub fn divide(bags: Size, per_bag: Grams, candidates: [Candidate]) -> List<Size> {
   require per_bag > 0
+  claim is_fair(result, bags, per_bag, candidates)
 
+  proof turns_are_ordered()
   var shares = List<Size>(), queue = Heap<Turn>()
   for at, candidate in candidates {
+    invariant shares.size == at and shares.sum() == 0 and every share in shares { share == 0 }
+    invariant is_heap(queue.items(), comes_before)
+    invariant is_queue(queue.items(), shares, per_bag, candidates)
+
     Candidate { need, supply, travel_days, days_to_planting } = candidate
     shares.push(0)
     if travel_days <= days_to_planting and supply < need {
@@ -30,12 +88,24 @@ pub fn divide(bags: Size, per_bag: Grams, candidates: [Candidate]) -> List<Size>
     }
   }
 
-  for _ in 0..bags {
+  for given in 0..bags {
+    invariant shares.size == candidates.size and shares.sum() == given
+    invariant is_heap(queue.items(), comes_before)
+    invariant is_queue(queue.items(), shares, per_bag, candidates)
+    invariant wastes_none(shares, per_bag, candidates)
+    invariant passes_nobody_over(shares, per_bag, candidates)
+
+    spec waiting = queue.items()
+    spec before = shares
+    proof queue_has_everyone(waiting, shares, per_bag, candidates)
     turn = queue.pop(comes_before) else break
+    proof first_is_neediest(turn, waiting, shares, per_bag, candidates)
     shares[turn.at] += 1
     if turn.need - turn.supply > per_bag {
       queue.push(Turn { ..turn, supply: turn.supply + per_bag }, comes_before)
     }
+
+    proof serving_neediest_is_fair(before, shares, turn.at, per_bag, candidates)
   }
 
   shares
