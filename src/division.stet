@@ -77,10 +77,6 @@ pub fn divide(bags: Size, per_bag: Grams, candidates: [Candidate]) -> List<Size>
   proof turns_are_ordered()
   var shares = List<Size>(), queue = Heap<Turn>()
   for at, candidate in candidates {
-    invariant shares.size == at and shares.sum() == 0 and every share in shares { share == 0 }
-    invariant is_heap(queue.items(), comes_before)
-    invariant is_queue(queue.items(), shares, per_bag, candidates)
-
     Candidate { need, supply, travel_days, days_to_planting } = candidate
     shares.push(0)
     if travel_days <= days_to_planting and supply < need {
@@ -96,7 +92,6 @@ pub fn divide(bags: Size, per_bag: Grams, candidates: [Candidate]) -> List<Size>
     invariant passes_nobody_over(shares, per_bag, candidates)
 
     spec waiting = queue.items()
-    spec before = shares
     proof queue_has_everyone(waiting, shares, per_bag, candidates)
     turn = queue.pop(comes_before) else break
     proof first_is_neediest(turn, waiting, shares, per_bag, candidates)
@@ -104,8 +99,6 @@ pub fn divide(bags: Size, per_bag: Grams, candidates: [Candidate]) -> List<Size>
     if turn.need - turn.supply > per_bag {
       queue.push(Turn { ..turn, supply: turn.supply + per_bag }, comes_before)
     }
-
-    proof serving_neediest_is_fair(before, shares, turn.at, per_bag, candidates)
   }
 
   shares

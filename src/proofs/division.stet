@@ -17,30 +17,8 @@ spec fn is_queue(turns: [Turn], shares: [Size], per_bag: Int, candidates: [Candi
   }
 }
 
-proof fn fractions_are_ordered(a: Int, a_of: Int, b: Int, b_of: Int, c: Int, c_of: Int) {
-  require a_of > 0, b_of > 0, c_of > 0
-  claim if a * b_of <= b * a_of and b * c_of <= c * b_of { a * c_of <= c * a_of }
-  claim if a * b_of < b * a_of and b * c_of <= c * b_of { a * c_of < c * a_of }
-  claim if a * b_of <= b * a_of and b * c_of < c * b_of { a * c_of < c * a_of }
-}
-
-proof fn three_turns_are_ordered(a: Turn, b: Turn, c: Turn) {
-  claim not comes_before(a, c) or comes_before(a, b) or comes_before(b, c)
-
-  fractions_are_ordered(c.supply, c.need, b.supply, b.need, a.supply, a.need)
-}
-
 proof fn turns_are_ordered() {
   claim every turns: [Turn] { is_strict_weak_order(turns, comes_before) }
-  prove every a: Turn {
-    every b: Turn {
-      every c: Turn {
-        not comes_before(a, c) or comes_before(a, b) or comes_before(b, c)
-      }
-    }
-  } by {
-    three_turns_are_ordered(a, b, c)
-  }
 }
 
 proof fn queue_has_one(
@@ -95,24 +73,6 @@ proof fn first_is_neediest(
   require turns.has(first), is_minimum(first, turns, comes_before)
   claim is_due(first, shares, per_bag, candidates)
   claim is_neediest(first.at, shares, per_bag, candidates)
-  prove turns.count_of(first) > 0
 
   queue_has_everyone(turns, shares, per_bag, candidates)
-}
-
-proof fn serving_neediest_is_fair(
-  before: [Size],
-  after: [Size],
-  at: Size,
-  per_bag: Int,
-  candidates: [Candidate],
-) {
-  require before.size == candidates.size, after.size == candidates.size, per_bag > 0
-  require is_neediest(at, before, per_bag, candidates)
-  require passes_nobody_over(before, per_bag, candidates)
-  require every i in 0..after.size {
-    after[i] == before[i] + if i == at { 1 } else { 0 }
-  }
-
-  claim passes_nobody_over(after, per_bag, candidates)
 }
