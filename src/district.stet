@@ -1,0 +1,89 @@
+// What each cooperative needs and has, and so who gets the bags of an offer. Nothing here reads
+// the database or the clock.
+import json { Json }
+import sql { Row }
+import time { Date }
+import ./division { Candidate }
+import ./nutrients { CropArea, Grams, Label, Nutrient }
+
+// Days on the road between the depot and a cooperative.
+pub type TravelDays = Int where 0 <= it <= 365
+
+// One cooperative's bags of one product. Damaged and lost bags are in none of these counts.
+pub data Holding {
+  product_id: Int,
+  label: Label,
+  on_hand: Size,
+  sold: Size,  // this season
+  in_transit: Size,
+}
+
+pub Holding is Row
+
+pub data Cooperative {
+  id: Int,
+  plants_on: Date,
+  travel_days: TravelDays,
+  areas: List<CropArea> = [],
+  holdings: List<Holding> = [],
+}
+
+pub fn Cooperative.need(self, nutrient: Nutrient) -> Grams {
+  @areas.sum(area => area.need(nutrient))
+}
+
+// A sold bag is with a farmer, so it still counts.
+pub fn Cooperative.supply(self, nutrient: Nutrient) -> Grams {
+  claim result == @holdings.sum(holding => {
+    (holding.on_hand + holding.sold + holding.in_transit) * holding.label.grams_per_bag(nutrient)
+  })
+
+  @grams_in(nutrient, holding => holding.on_hand + holding.sold + holding.in_transit)
+}
+
+// Adds up the nutrient in some of each holding's bags.
+pub fn Cooperative.grams_in(self, nutrient: Nutrient, bags: fn(Holding) -> Size) -> Grams {
+  @holdings.sum(holding => bags(holding) * holding.label.grams_per_bag(nutrient))
+}
+
+// Bags of one product that are ready to leave today, and the nutrient to divide them by.
+pub data Offer { label: Label, nutrient: Nutrient, bags: Size, days_to_depot: TravelDays = 0 }
+  where label.percent(nutrient) > 0
+
+pub data Allocation is Json { cooperative_id: Int, bags: Size, due_on: Date }
+
+fn Cooperative.as_candidate(self, offer: Offer, today: Date) -> Candidate {
+  Candidate {
+    need: @need(offer.nutrient),
+    supply: @supply(offer.nutrient),
+    travel_days: offer.days_to_depot + @travel_days,
+    days_to_planting: time.days_between(today, @plants_on),
+  }
+}
+
+// Returns an allocation for each cooperative that gets any bags, in their order.
+pub fn allocate(offer: Offer, cooperatives: [Cooperative], today: Date) -> List<Allocation> {
+  claim result.sum(allocation => allocation.bags) <= offer.bags
+
+  // Nobody is sent an empty truck, or one that's due after planting.
+  claim every allocation in result {
+    allocation.bags > 0 and any cooperative in cooperatives {
+      cooperative.id == allocation.cooperative_id
+        and allocation.due_on.day_number() <= cooperative.plants_on.day_number()
+    }
+  }
+
+  candidates = cooperatives.map(cooperative => cooperative.as_candidate(offer, today))
+  shares = division.divide(offer.bags, offer.label.grams_per_bag(offer.nutrient), candidates)
+
+  var allocations = List<Allocation>()
+  for at, bags in shares {
+    invariant allocations.sum(allocation => allocation.bags) == shares[..at].sum()
+
+    if bags == 0 { continue }
+    due_on = today.plus_days(candidates[at].travel_days) else panic("it's due before planting")
+    allocations.push(Allocation { cooperative_id: cooperatives[at].id, bags, due_on })
+  }
+
+  allocations
+}
