@@ -29,6 +29,7 @@ pub fn sign_in(request: http.SignInRequest, admin_token: keys.Key) -> auth.SignI
 }
 
 // ## What the office enters
+// Anyone who's signed in may read these.
 
 pub type Valleys {}
 Valleys is tables.Shared { name = "valley" }
@@ -38,4 +39,27 @@ pub Valleys is row_ids.Table {
   fn column() -> row_ids.Column { Valleys.whole().ids_in("id") }
 }
 
-pub fn all_valleys(_: Officer) -> sql.Writable<Valleys, sql.Everyone> { Valleys.rows() }
+pub fn valleys() -> sql.Rows<Valleys> { Valleys.rows().read_only() }
+pub fn writable_valleys(_: Officer) -> sql.Writable<Valleys, sql.Everyone> { Valleys.rows() }
+
+pub type Products {}
+Products is tables.Shared { name = "product" }
+
+pub Products is row_ids.Table {
+  Key = Int
+  fn column() -> row_ids.Column { Products.whole().ids_in("id") }
+}
+
+pub fn products() -> sql.Rows<Products> { Products.rows().read_only() }
+pub fn writable_products(_: Officer) -> sql.Writable<Products, sql.Everyone> { Products.rows() }
+
+pub type Crops {}
+Crops is tables.Shared { name = "crop" }
+
+pub Crops is row_ids.Table {
+  Key = Int
+  fn column() -> row_ids.Column { Crops.whole().ids_in("id") }
+}
+
+pub fn crops() -> sql.Rows<Crops> { Crops.rows().read_only() }
+pub fn writable_crops(_: Officer) -> sql.Writable<Crops, sql.Everyone> { Crops.rows() }

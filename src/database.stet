@@ -19,5 +19,21 @@ pub Migrations is db.Schema {
           plants_on date not null)
         """,
     ),
+    db.step(
+      "create_catalog",
+      """
+        create table product (
+          id bigserial primary key,
+          name text not null unique,
+          bag_kg integer not null,
+          nitrogen_percent numeric(4, 1) not null,
+          phosphorus_percent numeric(4, 1) not null);
+        create table crop (
+          id bigserial primary key,
+          name text not null unique,
+          nitrogen_kg_per_ha numeric(5, 1) not null,
+          phosphorus_kg_per_ha numeric(5, 1) not null)
+        """,
+    ),
   ]
 }

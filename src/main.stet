@@ -9,11 +9,13 @@ import server/config
 import server/db { Db, Tx }
 import server/http
 import ./access { Role }
+import ./catalog
 import ./database
 import ./valleys
 
 fn add_routes(edit router: http.Router<Text>) {
   valleys.add_routes(edit router)
+  catalog.add_routes(edit router)
   router.health("/healthz", () => true)
 }
 

@@ -1,5 +1,6 @@
 // These tests run the real server beside an empty database, on a simulated network and clock. The
 // clock starts on 2027-03-01, just after 09:00 UTC.
+import json
 import keys { FakeKeys }
 import server/db { Schema }
 import server/scenarios { Reply, TestClient, anonymous, as_user }
@@ -21,15 +22,57 @@ fn with_token(name: Str, token: Str) -> TestClient {
 
 fn office() -> TestClient { with_token("office", admin_token) }
 
-// ## Valleys
+fn add_valley(name: Str, plants_on: Str) -> Int {
+  body = json.object().put("name", name).put("plants_on", plants_on).finish()
+  office().post("/valleys", body).int_at("id")
+}
+
+fn product(name: Str, nitrogen: Str, phosphorus: Str) -> Text {
+  """
+    \{"name":"{name}","bag_kg":50,"nitrogen_percent":{nitrogen},"phosphorus_percent":{phosphorus}}
+    """
+}
+
+// ## What the office enters
 
 test "the office adds a valley, once, with a real date" {
   with_server(() => {
     valley = `{"name":"Low","plants_on":"2027-03-10"}`
     expect anonymous().post("/valleys", valley).status() == 401
     expect office().post("/valleys", valley).text_at("plants_on") == "2027-03-10"
-    expect office().post("/valleys", valley).text_at("code") == "name_taken"
+    expect office().post("/valleys", valley).status() == 409
     expect office().post("/valleys", `{"name":"Mid","plants_on":"2027-02-30"}`).status() == 400
     expect office().post("/valleys", `{"name":" ","plants_on":"2027-03-10"}`).status() == 400
+  })
+}
+
+test "the office moves a planting date" {
+  with_server(() => {
+    (id, later) = (add_valley("Low", "2027-03-10"), `{"name":"Low","plants_on":"2027-03-12"}`)
+    expect office().put("/valleys/{id}", later).status() == 200
+    expect office().put("/valleys/99", later).status() == 404
+    expect office().get("/valleys").text_at("items.0.plants_on") == "2027-03-12"
+  })
+}
+
+test "a product has some nutrient, and no more than its weight" {
+  with_server(() => {
+    for (nitrogen, phosphorus) in [("0", "0"), ("60", "40.1"), ("-1", "20"), ("20.65", "0")] {
+      expect office().post("/products", product("Odd", nitrogen, phosphorus)).status() == 400
+    }
+
+    id = office().post("/products", product("Sulphate", "26", "0")).int_at("id")
+    expect office().put("/products/{id}", product("Sulphate", "20.6", "0")).status() == 200
+    expect office().get("/products").json_at("items.0.nitrogen_percent") == "20.6"
+  })
+}
+
+test "the office enters and corrects a crop's recommended amounts" {
+  with_server(() => {
+    maize = `{"name":"Maize","nitrogen_kg_per_ha":92,"phosphorus_kg_per_ha":46}`
+    id = office().post("/crops", maize).int_at("id")
+    expect office().put("/crops/{id}", maize.replace("92", "1000")).status() == 200
+    expect office().put("/crops/{id}", maize.replace("92", "1000.1")).status() == 400
+    expect office().get("/crops").json_at("items.0.nitrogen_kg_per_ha") == "1000.0"
   })
 }
