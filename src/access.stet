@@ -18,14 +18,41 @@ pub Role is Row
 
 pub type Officer = Staff<Text>
 
+// A migration adds this account, which is an officer's.
 const admin_id: Str = "1"
 
+data TokenOwner is Row { id: Int, role: Role }
+
+// The admin's token is a setting. Every other is stored, as its hash.
 pub fn sign_in(request: http.SignInRequest, admin_token: keys.Key) -> auth.SignIn<Text> {
   proof = auth.verify_key("ADMIN_TOKEN", request.bearer(), admin_token) catch e {
     return auth.key_unavailable(e)
   }
 
-  auth.by_proof_lookup(proof, _ => :found(copy admin_id, Int(Role.officer)))
+  if proof is not none {
+    return auth.by_proof_lookup(proof, _ => :found(copy admin_id, Int(Role.officer)))
+  }
+
+  auth.by_hash(request.bearer(), hash => {
+    owner = Accounts.whole().find_by_token<TokenOwner>("token_hash", hash) else return :unknown
+    :found("{owner.id}", Int(owner.role))
+  })
+}
+
+pub type Accounts {}
+
+Accounts is tables.OfMember {
+  name = "account"
+  member_column = "id"
+}
+
+pub Accounts is row_ids.Table {
+  Key = Int
+  fn column() -> row_ids.Column { Accounts.whole().ids_in("id") }
+}
+
+pub fn accounts(officer: Officer) -> sql.Writable<Accounts, sql.Everyone> {
+  Accounts.whole().for_staff(officer)
 }
 
 // ## What the office enters
@@ -63,3 +90,17 @@ pub Crops is row_ids.Table {
 
 pub fn crops() -> sql.Rows<Crops> { Crops.rows().read_only() }
 pub fn writable_crops(_: Officer) -> sql.Writable<Crops, sql.Everyone> { Crops.rows() }
+
+pub type Cooperatives {}
+Cooperatives is tables.Shared { name = "cooperative" }
+
+pub Cooperatives is row_ids.Table {
+  Key = Int
+  fn column() -> row_ids.Column { Cooperatives.whole().ids_in("id") }
+}
+
+pub fn cooperatives() -> sql.Rows<Cooperatives> { Cooperatives.rows().read_only() }
+
+pub fn writable_cooperatives(_: Officer) -> sql.Writable<Cooperatives, sql.Everyone> {
+  Cooperatives.rows()
+}

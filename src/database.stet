@@ -35,5 +35,29 @@ pub Migrations is db.Schema {
           phosphorus_kg_per_ha numeric(5, 1) not null)
         """,
     ),
+    db.step(
+      "create_cooperative",
+      """
+        create table cooperative (
+          id bigserial primary key,
+          name text not null,
+          valley_id bigint not null references valley,
+          travel_days integer not null,
+          unique (valley_id, name))
+        """,
+    ),
+    db.step(
+      "create_account",
+      """
+        create table account (
+          id bigserial primary key,
+          name text not null,
+          role text not null,
+          cooperative_id bigint references cooperative,
+          token_hash bytea unique,
+          check ((role = 'clerk') = (cooperative_id is not null)));
+        insert into account (name, role) values ('admin', 'officer')
+        """,
+    ),
   ]
 }

@@ -9,13 +9,17 @@ import server/config
 import server/db { Db, Tx }
 import server/http
 import ./access { Role }
+import ./accounts
 import ./catalog
+import ./cooperatives
 import ./database
 import ./valleys
 
 fn add_routes(edit router: http.Router<Text>) {
   valleys.add_routes(edit router)
   catalog.add_routes(edit router)
+  cooperatives.add_routes(edit router)
+  accounts.add_routes(edit router)
   router.health("/healthz", () => true)
 }
 

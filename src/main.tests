@@ -33,6 +33,20 @@ fn product(name: Str, nitrogen: Str, phosphorus: Str) -> Text {
     """
 }
 
+// A cooperative, and a client for its clerk.
+data Store { id: Int, clerk: TestClient, account_id: Int }
+
+fn add_store(name: Str, valley_id: Int, travel_days: Int = 2) -> Store {
+  details =
+    json.object().put("name", name).put("valley_id", valley_id).put("travel_days", travel_days)
+  id = office().post("/cooperatives", details.finish()).int_at("id")
+
+  account = json.object().put("name", name).put("role", "clerk").put("cooperative_id", id)
+  account_id = office().post("/accounts", account.finish()).int_at("id")
+  token = office().post("/accounts/{account_id}/token", "").text_at("token")
+  Store { id, clerk: with_token(name, token), account_id }
+}
+
 // ## What the office enters
 
 test "the office adds a valley, once, with a real date" {
@@ -74,5 +88,48 @@ test "the office enters and corrects a crop's recommended amounts" {
     expect office().put("/crops/{id}", maize.replace("92", "1000")).status() == 200
     expect office().put("/crops/{id}", maize.replace("92", "1000.1")).status() == 400
     expect office().get("/crops").json_at("items.0.nitrogen_kg_per_ha") == "1000.0"
+  })
+}
+
+test "a cooperative is in a valley that exists" {
+  with_server(() => {
+    ann = add_store("ann", add_valley("Low", "2027-03-10"))
+    details = `{"name":"ann","valley_id":9,"travel_days":4}`
+    expect office().post("/cooperatives", details).text_at("field") == "valley_id"
+    expect office().put("/cooperatives/{ann.id}", details).text_at("field") == "valley_id"
+    expect office().put("/cooperatives/{ann.id}", details.replace("9", "1")).status() == 200
+    expect ann.clerk.get("/cooperatives").int_at("items.0.travel_days") == 4
+  })
+}
+
+// ## Accounts
+
+test "a clerk belongs to a cooperative, and an officer to none" {
+  with_server(() => {
+    _ = add_store("ann", add_valley("Low", "2027-03-10"))
+    for body in [
+      `{"name":"bo","role":"clerk"}`,
+      `{"name":"bo","role":"clerk","cooperative_id":9}`,
+      `{"name":"bo","role":"officer","cooperative_id":1}`,
+    ] {
+      expect office().post("/accounts", body).status() == 400
+    }
+
+    id = office().post("/accounts", `{"name":"bo","role":"officer"}`).int_at("id")
+    bo = with_token("bo", office().post("/accounts/{id}/token", "").text_at("token"))
+    expect bo.get("/accounts").int_at("items.size") == 3
+  })
+}
+
+test "only the office hands out tokens, and it can replace or end one" {
+  with_server(() => {
+    ann = add_store("ann", add_valley("Low", "2027-03-10"))
+    path = "/accounts/{ann.account_id}/token"
+    expect ann.clerk.get("/valleys").status() == 200 and ann.clerk.post(path, "").status() == 403
+
+    renewed = with_token("ann", office().post(path, "").text_at("token"))
+    expect ann.clerk.get("/valleys").status() == 401 and renewed.get("/valleys").status() == 200
+    expect office().delete(path).status() == 204
+    expect renewed.get("/valleys").status() == 401
   })
 }
