@@ -1,13 +1,16 @@
 // Who is calling, and which rows they may reach. A statement takes each table from one of these
 // functions, so a handler can't forget whose rows it may use.
 
+import error
 import json { Json }
 import keys
 import sql { Row }
 import server/auth
-import server/http { Staff }
+import server/db { Tx }
+import server/http { SignedIn, Staff }
 import server/row_ids
 import server/tables
+import server/verbs
 
 // ## Callers
 
@@ -17,6 +20,25 @@ pub Role is Json
 pub Role is Row
 
 pub type Officer = Staff<Text>
+
+// Someone who may keep the records of the cooperative in the path: its clerk, or an officer.
+pub check Keeper { pub account_id: Int, pub cooperative_id: Int }
+
+pub data InCooperative { cooperative: Int }
+
+pub Keeper is verbs.Caller<Text> {
+  checks = ["its clerk or an officer"]
+
+  // To a clerk, another cooperative's records look as if they didn't exist.
+  fn admit(take by: SignedIn<Text>, given: InCooperative, edit tx: Tx) -> Keeper {
+    account_id = error.found(tx.one<Int>("""
+      select account.id from {Accounts.readable(by.owner())}, {cooperatives()}
+      where cooperative.id = {given.cooperative}
+        and (account.role = {Role.officer} or account.cooperative_id = cooperative.id)
+      """))
+    Keeper { account_id, cooperative_id: given.cooperative }
+  }
+}
 
 // A migration adds this account, which is an officer's.
 const admin_id: Str = "1"
@@ -103,4 +125,16 @@ pub fn cooperatives() -> sql.Rows<Cooperatives> { Cooperatives.rows().read_only(
 
 pub fn writable_cooperatives(_: Officer) -> sql.Writable<Cooperatives, sql.Everyone> {
   Cooperatives.rows()
+}
+
+// ## A cooperative's records
+// A keeper reaches one cooperative's, and an officer everyone's.
+
+pub type Areas {}
+Areas is tables.Shared { name = "crop_area" }
+
+pub fn all_areas(_: Officer) -> sql.Writable<Areas, sql.Everyone> { Areas.rows() }
+
+pub fn own_areas(keeper: Keeper) -> sql.Rows<Areas> {
+  Areas.rows().where("cooperative_id = {keeper.cooperative_id}").read_only()
 }

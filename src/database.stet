@@ -59,5 +59,15 @@ pub Migrations is db.Schema {
         insert into account (name, role) values ('admin', 'officer')
         """,
     ),
+    db.step(
+      "create_crop_area",
+      """
+        create table crop_area (
+          cooperative_id bigint not null references cooperative,
+          crop_id bigint not null references crop,
+          hectares numeric(8, 2) not null,
+          primary key (cooperative_id, crop_id))
+        """,
+    ),
   ]
 }

@@ -10,6 +10,7 @@ import server/db { Db, Tx }
 import server/http
 import ./access { Role }
 import ./accounts
+import ./areas
 import ./catalog
 import ./cooperatives
 import ./database
@@ -20,6 +21,7 @@ fn add_routes(edit router: http.Router<Text>) {
   catalog.add_routes(edit router)
   cooperatives.add_routes(edit router)
   accounts.add_routes(edit router)
+  areas.add_routes(edit router)
   router.health("/healthz", () => true)
 }
 

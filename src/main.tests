@@ -47,6 +47,32 @@ fn add_store(name: Str, valley_id: Int, travel_days: Int = 2) -> Store {
   Store { id, clerk: with_token(name, token), account_id }
 }
 
+fn Store.path(self, rest: Str) -> Text { "/cooperatives/{@id}/{rest}" }
+
+const urea = 1
+const dap = 2
+const maize = 1
+
+// Starts with two products and a crop. A hectare of it needs the nitrogen of 4 bags of urea, and
+// the phosphorus of 2 bags of DAP.
+fn with_catalog(scene: fn()) {
+  with_server(() => {
+    expect office().post("/products", product("Urea", "46", "0")).int_at("id") == urea
+    expect office().post("/products", product("DAP", "18", "46")).int_at("id") == dap
+    crop = `{"name":"Maize","nitrogen_kg_per_ha":92,"phosphorus_kg_per_ha":46}`
+    expect office().post("/crops", crop).int_at("id") == maize
+    scene()
+  })
+}
+
+// Adds a valley with one cooperative, which needs 20 bags of urea unless its area is given.
+fn add_grower(name: Str, plants_on: Str, hectares: Int = 5) -> Store {
+  store = add_store(name, add_valley(name, plants_on))
+  area = json.object().put("hectares", hectares).finish()
+  expect office().put(store.path("areas/{maize}"), area).status() == 200
+  store
+}
+
 // ## What the office enters
 
 test "the office adds a valley, once, with a real date" {
@@ -83,10 +109,10 @@ test "a product has some nutrient, and no more than its weight" {
 
 test "the office enters and corrects a crop's recommended amounts" {
   with_server(() => {
-    maize = `{"name":"Maize","nitrogen_kg_per_ha":92,"phosphorus_kg_per_ha":46}`
-    id = office().post("/crops", maize).int_at("id")
-    expect office().put("/crops/{id}", maize.replace("92", "1000")).status() == 200
-    expect office().put("/crops/{id}", maize.replace("92", "1000.1")).status() == 400
+    crop = `{"name":"Maize","nitrogen_kg_per_ha":92,"phosphorus_kg_per_ha":46}`
+    id = office().post("/crops", crop).int_at("id")
+    expect office().put("/crops/{id}", crop.replace("92", "1000")).status() == 200
+    expect office().put("/crops/{id}", crop.replace("92", "1000.1")).status() == 400
     expect office().get("/crops").json_at("items.0.nitrogen_kg_per_ha") == "1000.0"
   })
 }
@@ -99,6 +125,20 @@ test "a cooperative is in a valley that exists" {
     expect office().put("/cooperatives/{ann.id}", details).text_at("field") == "valley_id"
     expect office().put("/cooperatives/{ann.id}", details.replace("9", "1")).status() == 200
     expect ann.clerk.get("/cooperatives").int_at("items.0.travel_days") == 4
+  })
+}
+
+test "the office sets a crop's area, and only that cooperative's clerk sees it" {
+  with_catalog(() => {
+    (ann, bo) = (add_grower("ann", "2027-03-10"), add_grower("bo", "2027-03-20"))
+    area = `{"hectares":2.25}`
+    expect office().put(ann.path("areas/{maize}"), area).status() == 200
+    expect ann.clerk.get(ann.path("areas")).json_at("items") == `[{"crop_id":1,"hectares":2.25}]`
+
+    expect ann.clerk.put(ann.path("areas/{maize}"), area).status() == 403
+    expect bo.clerk.get(ann.path("areas")).status() == 404
+    expect office().put(ann.path("areas/9"), area).status() == 404
+    expect office().get("/cooperatives/9/areas").status() == 404
   })
 }
 
