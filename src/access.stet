@@ -138,3 +138,21 @@ pub fn all_areas(_: Officer) -> sql.Writable<Areas, sql.Everyone> { Areas.rows()
 pub fn own_areas(keeper: Keeper) -> sql.Rows<Areas> {
   Areas.rows().where("cooperative_id = {keeper.cooperative_id}").read_only()
 }
+
+pub type Stocks {}
+Stocks is tables.Shared { name = "stock" }
+
+pub fn own_stock(keeper: Keeper) -> sql.Writable<Stocks, sql.Everyone> {
+  Stocks.rows().restrict_to("cooperative_id = {keeper.cooperative_id}")
+}
+
+pub type Entries {}
+
+Entries is tables.Shared {
+  name = "entry"
+  fixed = ["cooperative_id", "product_id", "kind", "bags"]
+}
+
+pub fn own_entries(keeper: Keeper) -> sql.Writable<Entries, sql.Everyone> {
+  Entries.rows().restrict_to("cooperative_id = {keeper.cooperative_id}")
+}

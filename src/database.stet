@@ -1,5 +1,6 @@
 // The tables, and the rules that the database keeps about them.
 import server/db
+import server/db_rules
 import server/idempotency_sql
 
 pub type Migrations {}
@@ -67,6 +68,40 @@ pub Migrations is db.Schema {
           crop_id bigint not null references crop,
           hectares numeric(8, 2) not null,
           primary key (cooperative_id, crop_id))
+        """,
+    ),
+    db.step(
+      "create_stock",
+      """
+        create table stock (
+          cooperative_id bigint not null references cooperative,
+          product_id bigint not null references product,
+          on_hand bigint not null default 0 check (on_hand >= 0),
+          sold bigint not null default 0 check (sold >= 0),
+          primary key (cooperative_id, product_id));
+        create table entry (
+          id bigserial primary key,
+          cooperative_id bigint not null,
+          product_id bigint not null,
+          kind text not null,
+          bags bigint not null check (bags > 0),
+          recorded_by bigint not null references account,
+          recorded_at timestamptz not null default now(),
+          voided_by bigint references account,
+          foreign key (cooperative_id, product_id) references stock);
+        create index entry_by_stock on entry (cooperative_id, product_id);
+        create index entry_by_cooperative on entry (cooperative_id, id)
+        """,
+    ),
+    db_rules.always(
+      "stock_adds_up",
+      "stock",
+      """
+        on_hand = (
+          select coalesce(sum(case kind when 'brought_in' then bags else -bags end), 0)
+          from entry
+          where cooperative_id = stock.cooperative_id and product_id = stock.product_id
+            and voided_by is null)
         """,
     ),
   ]

@@ -14,6 +14,7 @@ import ./areas
 import ./catalog
 import ./cooperatives
 import ./database
+import ./stock
 import ./valleys
 
 fn add_routes(edit router: http.Router<Text>) {
@@ -22,6 +23,7 @@ fn add_routes(edit router: http.Router<Text>) {
   cooperatives.add_routes(edit router)
   accounts.add_routes(edit router)
   areas.add_routes(edit router)
+  stock.add_routes(edit router)
   router.health("/healthz", () => true)
 }
 

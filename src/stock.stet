@@ -1,0 +1,93 @@
+// A cooperative's stock, and the entries that it adds up from. An entry is never changed or
+// deleted. A wrong one is voided.
+import error
+import json { Json }
+import sql { Row }
+import server/db { Page, Tx }
+import server/http { Created }
+import server/row
+import server/verbs { Verbs }
+import ./access { Keeper }
+import ./fields { Bags, Paging }
+
+pub fn add_routes(edit router: http.Router<Text>) {
+  router.query("GET /cooperatives/:cooperative/stock", list_stock)
+  router.query("GET /cooperatives/:cooperative/entries", list_entries)
+  router.change("POST /cooperatives/:cooperative/entries", add_entry)
+  router.change("POST /cooperatives/:cooperative/entries/:id/void", void_entry)
+}
+
+// What each bag of an entry adds to the stock. `brought_in` is for bags that the service didn't
+// send, such as those that a cooperative starts with.
+table Kind   | adds_on_hand: Int | adds_sold: Int {
+  brought_in | 1                 | 0
+  sold       | -1                | 1
+  damaged    | -1                | 0
+}
+
+Kind is Json
+Kind is Row
+
+data Stock is Json, Row { product_id: Int, on_hand: Int, sold: Int }
+
+data Entry is Json, Row {
+  id: Int,
+  kind: Kind,
+  product_id: Int,
+  bags: Bags,
+  recorded_by: Int,
+  recorded_at: Moment,
+  voided_by: Int?,
+}
+
+data NewEntry is Json { kind: Kind, product_id: Int, bags: Bags }
+
+fn list_stock(keeper: Keeper, edit tx: Tx, paging: Paging) -> Page<Stock> {
+  tx.page<Stock>(access.own_stock(keeper), "product_id", paging.page())
+}
+
+fn list_entries(keeper: Keeper, edit tx: Tx, paging: Paging) -> Page<Entry> {
+  tx.page<Entry>(access.own_entries(keeper), "id desc", paging.page())
+}
+
+fn add_entry(keeper: Keeper, edit tx: Tx, new: NewEntry) -> Created<Entry> {
+  found = tx.one<Int>("select id from {access.products()} where id = {new.product_id}")
+  product_id = error.check_field("product_id", found, "isn't a product")
+
+  tx.execute("""
+    insert into {access.own_stock(keeper)} (cooperative_id, product_id)
+    values ({keeper.cooperative_id}, {product_id}) on conflict do nothing
+    """)
+  entry = row.required(tx.execute_one<Entry>("""
+    insert into {access.own_entries(keeper)} (cooperative_id, kind, product_id, bags, recorded_by)
+    values ({keeper.cooperative_id}, {new.kind}, {product_id}, {new.bags}, {keeper.account_id})
+    returning *
+    """))
+  move_bags(edit tx, keeper, entry, entry.bags)
+  Created(entry)
+}
+
+fn void_entry(keeper: Keeper, edit tx: Tx, id: Int) -> Entry {
+  entry = error.found(tx.find<Entry>(access.own_entries(keeper), id))
+  if entry.voided_by is not none {
+    fail error.conflict("that entry is already void", code: "already_void")
+  }
+
+  voided = Entry { ..entry, voided_by: keeper.account_id }
+  tx.save(access.own_entries(keeper), entry, voided)
+  move_bags(edit tx, keeper, entry, -entry.bags)
+  voided
+}
+
+// Applies an entry to the stock, or undoes it if `bags` is negative.
+fn move_bags(edit tx: Tx, keeper: Keeper, entry: Entry, bags: Int) {
+  added = entry.kind.adds_on_hand * bags
+  changed = tx.execute_and_count("""
+    update {access.own_stock(keeper)}
+    set on_hand = on_hand + {added}, sold = sold + {entry.kind.adds_sold * bags}
+    where product_id = {entry.product_id} and on_hand >= {-added}
+    """)
+  if changed == 0 {
+    fail error.conflict("there aren't that many bags on hand", code: "not_on_hand")
+  }
+}
