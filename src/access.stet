@@ -142,6 +142,8 @@ pub fn own_areas(keeper: Keeper) -> sql.Rows<Areas> {
 pub type Stocks {}
 Stocks is tables.Shared { name = "stock" }
 
+pub fn all_stock(_: Officer) -> sql.Writable<Stocks, sql.Everyone> { Stocks.rows() }
+
 pub fn own_stock(keeper: Keeper) -> sql.Writable<Stocks, sql.Everyone> {
   Stocks.rows().restrict_to("cooperative_id = {keeper.cooperative_id}")
 }

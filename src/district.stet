@@ -22,10 +22,17 @@ pub Holding is Row
 
 pub data Cooperative {
   id: Int,
+  name: Text,
+  valley_id: Int,
   plants_on: Date,
   travel_days: TravelDays,
   areas: List<CropArea> = [],
   holdings: List<Holding> = [],
+}
+
+pub Cooperative is Row {
+  skip areas
+  skip holdings
 }
 
 pub fn Cooperative.need(self, nutrient: Nutrient) -> Grams {

@@ -5,6 +5,7 @@ import cores
 import keys
 import settings
 import system
+import zone
 import server/config
 import server/db { Db, Tx }
 import server/http
@@ -14,6 +15,7 @@ import ./areas
 import ./catalog
 import ./cooperatives
 import ./database
+import ./reports
 import ./stock
 import ./valleys
 
@@ -24,10 +26,12 @@ fn add_routes(edit router: http.Router<Text>) {
   accounts.add_routes(edit router)
   areas.add_routes(edit router)
   stock.add_routes(edit router)
+  reports.add_routes(edit router)
   router.health("/healthz", () => true)
 }
 
-// HOSTS lists the names that the server answers to, and DATABASE_URL names the database.
+// HOSTS lists the names that the server answers to, DATABASE_URL names the database, and TZ is the
+// district's time zone.
 fn main() {
   system.private_file_modes()  // so that this machine's other users can't read what it saves
   host = settings.host("HOST") else "127.0.0.1"
@@ -37,6 +41,7 @@ fn main() {
     fail config.invalid("ADMIN_TOKEN", "it's under 16 bytes, so it could be guessed")
   }
 
+  district_zone = zone.local(system.time_zone())
   http_config = http.Config { max_body: 65_536, staff_role: Int(Role.officer) }
 
   // Check the settings first, since a migration can't be undone.
@@ -48,7 +53,7 @@ fn main() {
   opened.migrate<database.Migrations>()
 
   cores.each(config.core_count(port), _ => {
-    with Db = opened {
+    with Db = opened, settings.Given = settings.give(district_zone) {
       http.serve(
         host,
         port,

@@ -244,3 +244,32 @@ test "a retry doesn't sell twice, even if a reply is lost" {
     expect ann.stock() == (6, 4)
   })
 }
+
+// ## Coverage
+
+test "the officer sees each valley's coverage, soonest first" {
+  with_catalog(() => {
+    (_, low) = (add_grower("high", "2027-04-01"), add_grower("low", "2027-03-10"))
+    _ = add_valley("empty", "2027-05-01")
+    for (kind, bags) in [("brought_in", 8), ("sold", 2), ("damaged", 3)] {
+      expect low.record(kind, dap, bags).status() == 201
+    }
+
+    report = office().get("/coverage")
+    expect report.text_at("valleys.0.name") == "low"
+    expect report.int_at("valleys.0.days_to_planting") == 9
+    expect report.json_at("valleys.0.phosphorus")
+      == `{"percent":50.0,"need_kg":230.000,"short_kg":115.000,"on_hand_kg":69.000,`
+        + `"sold_kg":46.000,"in_transit_kg":0.000}`
+    expect report.json_at("valleys.0.cooperatives.0.nitrogen.percent") == "9.7"
+    expect report.json_at("valleys.1.nitrogen.percent") == "0.0"
+    expect report.json_at("valleys.2.nitrogen.percent") == "null"
+    expect low.clerk.get("/coverage").status() == 403
+  })
+}
+
+test "today is the district's date, and not UTC's" {
+  test_db.run(main, database.Migrations.steps, settings: ["TZ=HST10"], () => {
+    expect office().get("/coverage").text_at("today") == "2027-02-28"
+  })
+}

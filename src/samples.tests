@@ -27,5 +27,13 @@ pub fn cooperative(
   travel_days: TravelDays = 2,
 ) -> Cooperative {
   maize = CropArea { hectares: 5, nitrogen_kg_per_ha: 92, phosphorus_kg_per_ha: 46 }
-  Cooperative { id, plants_on, travel_days, areas: [maize], holdings }
+  Cooperative {
+    id,
+    name: "number {id}",
+    valley_id: id,
+    plants_on,
+    travel_days,
+    areas: [maize],
+    holdings,
+  }
 }

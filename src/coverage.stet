@@ -1,0 +1,44 @@
+// How much of a need is met, for one cooperative or for a whole valley.
+import json { Json }
+import ./district { Cooperative }
+import ./nutrients { Grams, Nutrient }
+
+pub type Kg = Decimal(3)
+pub type Tenths = Decimal(1)
+
+pub data Coverage {
+  percent: Tenths?,  // none if nothing is needed
+  need_kg: Kg,
+  short_kg: Kg,
+  on_hand_kg: Kg,
+  sold_kg: Kg,
+  in_transit_kg: Kg,
+}
+
+pub Coverage is Json { writes_null = true }
+
+// Each cooperative counts only up to its own need, so one's surplus doesn't hide another's lack.
+pub fn of(cooperatives: [Cooperative], nutrient: Nutrient) -> Coverage {
+  need = cooperatives.sum(each => each.need(nutrient))
+  short = cooperatives.sum(each => max(each.need(nutrient) - each.supply(nutrient), 0))
+  Coverage {
+    percent: percent_covered(need, short),
+    need_kg: Kg.units(need),
+    short_kg: Kg.units(short),
+    on_hand_kg: Kg.units(cooperatives.sum(each => each.grams_in(nutrient, bags => bags.on_hand))),
+    sold_kg: Kg.units(cooperatives.sum(each => each.grams_in(nutrient, bags => bags.sold))),
+    in_transit_kg: Kg.units(
+      cooperatives.sum(each => each.grams_in(nutrient, bags => bags.in_transit))
+    ),
+  }
+}
+
+// Rounds down, so that it's never shown as 100% while anything is lacking.
+fn percent_covered(need: Grams, short: Grams) -> Tenths? {
+  require short <= need
+  claim (result is none) == (need == 0)
+  claim if result is some(percent) { 0 <= percent <= 100 and (percent == 100) == (short == 0) }
+
+  if need == 0 { return none }
+  Tenths.units(Int(i128(need - short) * 1_000 / i128(need)))
+}

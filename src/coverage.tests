@@ -1,0 +1,18 @@
+import ./district { Holding }
+import ./samples { cooperative, march, urea }
+
+test "one cooperative's surplus doesn't hide its neighbor's lack" {
+  rich = cooperative(1, march(9), [Holding { ..urea, on_hand: 30, sold: 10 }])
+  poor = cooperative(2, march(9), [Holding { ..urea, in_transit: 5 }])
+  expect of([rich, poor], :nitrogen) == Coverage {
+    percent: 62.5,
+    need_kg: 920,
+    short_kg: 345,
+    on_hand_kg: 690,
+    sold_kg: 230,
+    in_transit_kg: 115,
+  }
+}
+
+expect percent_covered(1_000_000, 1) == 99.9
+expect of([], :phosphorus).percent is none

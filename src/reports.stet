@@ -1,0 +1,58 @@
+// What the officer sees of the whole district.
+import json { Json }
+import sql { Row }
+import time { Date }
+import server/db { Tx }
+import server/http
+import server/verbs { Verbs }
+import ./access { Officer }
+import ./coverage { Coverage }
+import ./district { Cooperative }
+import ./survey
+
+pub fn add_routes(edit router: http.Router<Text>) { router.query("GET /coverage", show_coverage) }
+
+data CoverageReport is Json { today: Date, valleys: List<ValleyCoverage> }
+
+data ValleyCoverage is Json {
+  id: Int,
+  name: Text,
+  plants_on: Date,
+  days_to_planting: Int,
+  nitrogen: Coverage,
+  phosphorus: Coverage,
+  cooperatives: List<CooperativeCoverage>,
+}
+
+data CooperativeCoverage is Json { id: Int, name: Text, nitrogen: Coverage, phosphorus: Coverage }
+
+data Valley is Row { id: Int, name: Text, plants_on: Date }
+
+fn show_coverage(officer: Officer, edit tx: Tx) -> CoverageReport {
+  today = survey.today()
+  valleys = tx.all<Valley>("select * from {access.valleys()} order by plants_on, id")
+  by_valley = survey.cooperatives(officer, edit tx).group_by(cooperative => cooperative.valley_id)
+  CoverageReport {
+    today,
+    valleys: valleys.map(
+      valley => valley_coverage(valley, by_valley.get(valley.id) else [], today)
+    ),
+  }
+}
+
+fn valley_coverage(valley: Valley, cooperatives: [Cooperative], today: Date) -> ValleyCoverage {
+  ValleyCoverage {
+    id: valley.id,
+    name: valley.name,
+    plants_on: valley.plants_on,
+    days_to_planting: time.days_between(today, valley.plants_on),
+    nitrogen: coverage.of(cooperatives, :nitrogen),
+    phosphorus: coverage.of(cooperatives, :phosphorus),
+    cooperatives: cooperatives.map(cooperative => CooperativeCoverage {
+      id: cooperative.id,
+      name: cooperative.name,
+      nitrogen: coverage.of([cooperative], :nitrogen),
+      phosphorus: coverage.of([cooperative], :phosphorus),
+    }),
+  }
+}

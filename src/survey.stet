@@ -1,0 +1,43 @@
+// Reads the state of the district, for the rules in district.stet to work on.
+import settings
+import sql { Row }
+import time { Date }
+import zone { Zone }
+import server/db { Tx }
+import ./access { Officer }
+import ./district { Cooperative, Holding }
+import ./nutrients { CropArea }
+
+// The date in the district's own time zone.
+pub fn today() -> Date { settings.Given<Zone>.get().to_local(Clock.now()).date }
+
+data AreaRow is Row { cooperative_id: Int, area: CropArea }
+data HoldingRow is Row { cooperative_id: Int, holding: Holding }
+
+// Returns every cooperative, oldest first, with its crops and its bags.
+pub fn cooperatives(officer: Officer, edit tx: Tx) -> List<Cooperative> {
+  var all = tx.all<Cooperative>("""
+    select cooperative.*, valley.plants_on
+    from {access.cooperatives()} join {access.valleys()} on valley.id = cooperative.valley_id
+    order by cooperative.id
+    """)
+  areas = tx.all<AreaRow>("""
+    select * from {access.all_areas(officer)} join {access.crops()} on crop.id = crop_area.crop_id
+    """)
+  holdings = tx.all<HoldingRow>("""
+    select *, 0 as in_transit
+    from {access.all_stock(officer)} join {access.products()} on product.id = stock.product_id
+    order by stock.product_id
+    """)
+
+  var positions = Map<Int, Int>()
+  for at, cooperative in all { positions[cooperative.id] = at }
+
+  for row in areas { all[positions[row.cooperative_id]].areas.push(row.area) }
+
+  for row in holdings {
+    all[positions[row.cooperative_id]].holdings.push(row.holding)
+  }
+
+  all
+}
