@@ -158,3 +158,28 @@ Entries is tables.Shared {
 pub fn own_entries(keeper: Keeper) -> sql.Writable<Entries, sql.Everyone> {
   Entries.rows().restrict_to("cooperative_id = {keeper.cooperative_id}")
 }
+
+pub type Shipments {}
+
+Shipments is tables.Shared {
+  name = "shipment"
+  fixed = ["cooperative_id", "product_id", "bags"]
+}
+
+pub fn all_shipments(_: Officer) -> sql.Writable<Shipments, sql.Everyone> { Shipments.rows() }
+
+pub fn incoming_shipments(keeper: Keeper) -> sql.Writable<Shipments, sql.Everyone> {
+  Shipments.rows().restrict_to("cooperative_id = {keeper.cooperative_id}")
+}
+
+// ## The depot's records
+
+pub type Lots {}
+Lots is tables.Shared { name = "lot" }
+
+pub Lots is row_ids.Table {
+  Key = Int
+  fn column() -> row_ids.Column { Lots.whole().ids_in("id") }
+}
+
+pub fn lots(_: Officer) -> sql.Writable<Lots, sql.Everyone> { Lots.rows() }

@@ -104,5 +104,34 @@ pub Migrations is db.Schema {
             and voided_by is null)
         """,
     ),
+    db.step(
+      "create_lot",
+      """
+        create table lot (
+          id bigserial primary key,
+          reference text not null unique,
+          product_id bigint not null references product,
+          bags bigint not null check (bags >= 0),
+          unique (id, product_id));
+        create table shipment (
+          id bigserial primary key,
+          lot_id bigint not null,
+          cooperative_id bigint not null,
+          product_id bigint not null,
+          bags bigint not null check (bags > 0),
+          in_transit bigint not null generated always as (bags) stored,
+          sent_on date not null,
+          due_on date not null,
+          foreign key (lot_id, product_id) references lot (id, product_id),
+          foreign key (cooperative_id, product_id) references stock);
+        create index shipment_by_lot on shipment (lot_id);
+        create index shipment_by_stock on shipment (cooperative_id, product_id)
+        """,
+    ),
+    db_rules.always(
+      "lot_covers_shipments",
+      "lot",
+      "bags >= (select coalesce(sum(bags), 0) from shipment where lot_id = lot.id)",
+    ),
   ]
 }

@@ -15,7 +15,9 @@ import ./areas
 import ./catalog
 import ./cooperatives
 import ./database
+import ./lots
 import ./reports
+import ./shipments
 import ./stock
 import ./valleys
 
@@ -27,6 +29,8 @@ fn add_routes(edit router: http.Router<Text>) {
   areas.add_routes(edit router)
   stock.add_routes(edit router)
   reports.add_routes(edit router)
+  lots.add_routes(edit router)
+  shipments.add_routes(edit router)
   router.health("/healthz", () => true)
 }
 

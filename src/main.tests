@@ -4,7 +4,7 @@ import json
 import keys { FakeKeys }
 import tasks
 import server/db { Schema }
-import server/scenarios { Reply, TestClient, anonymous, as_user }
+import server/scenarios { Reply, TestClient, anonymous, as_user, day, kill, start, wait }
 import server/test_db
 
 with scenarios
@@ -271,5 +271,84 @@ test "the officer sees each valley's coverage, soonest first" {
 test "today is the district's date, and not UTC's" {
   test_db.run(main, database.Migrations.steps, settings: ["TZ=HST10"], () => {
     expect office().get("/coverage").text_at("today") == "2027-02-28"
+  })
+}
+
+// ## Lots
+
+fn add_lot(reference: Str, product_id: Int, bags: Int) -> Reply {
+  lot = json.object().put("reference", reference).put("product_id", product_id).put("bags", bags)
+  office().post("/lots", lot.finish())
+}
+
+// Who gets how many bags, in a reply's list of shipments or allocations.
+fn shares(reply: Reply, list: Str = "shipments") -> List<(Int, Int)> {
+  List.filled_by(Size(reply.int_at("{list}.size")), at => {
+    (reply.int_at("{list}.{at}.cooperative_id"), reply.int_at("{list}.{at}.bags"))
+  })
+}
+
+// Time passes quickest while the server is off.
+fn let_days_pass(days: Int) {
+  kill()
+  wait(day * days)
+  start([])
+}
+
+test "a lot goes to the least covered of those that it can reach in time" {
+  with_catalog(() => {
+    _ = add_grower("too soon", "2027-03-02")
+    (mid, high) = (add_grower("mid", "2027-03-03"), add_grower("high", "2027-04-01"))
+    _ = mid.record("brought_in", urea, 6)
+
+    preview = office().get("/lots/preview?product_id={urea}&bags=11")
+    lot = add_lot("A", urea, 11)
+    expect shares(lot) == [(mid.id, 3), (high.id, 8)] and lot.int_at("lot.at_depot") == 0
+    expect shares(preview, "allocations") == shares(lot)
+    expect shares(high.clerk.get(high.path("shipments")), "items") == [(high.id, 8)]
+    expect lot.text_at("shipments.0.due_on") == "2027-03-03"
+    expect add_lot("A", urea, 11).text_at("code") == "reference_taken"
+    expect add_lot("B", 9, 11).text_at("field") == "product_id"
+
+    let_days_pass(1)
+    expect shares(add_lot("B", urea, 30)) == [(high.id, 12)]
+  })
+}
+
+test "bags on the road count toward coverage, and can't be sold or divided again" {
+  with_catalog(() => {
+    ann = add_grower("ann", "2027-03-10")
+    _ = add_lot("A", urea, 10)
+    expect office().get("/coverage").json_at("valleys.0.nitrogen.percent") == "50.0"
+    expect ann.record("sold", urea, 1).text_at("code") == "not_on_hand"
+
+    bo = add_grower("bo", "2027-03-20")
+    expect shares(office().post("/lots/1/divide", "")).is_empty()
+    expect shares(add_lot("B", urea, 10)) == [(bo.id, 10)]
+  })
+}
+
+test "bags that nobody needs stay at the depot, for later or for their other nutrient" {
+  with_catalog(() => {
+    ann = add_grower("ann", "2027-03-10")
+    expect add_lot("A", dap, 25).int_at("lot.at_depot") == 15
+
+    bo = add_grower("bo", "2027-03-20")
+    expect shares(office().post("/lots/1/divide", "")) == [(bo.id, 10)]
+    expect shares(office().post("/lots/1/divide?nutrient=nitrogen", ""))
+      == [(ann.id, 3), (bo.id, 2)]
+    expect office().get("/lots").int_at("items.0.at_depot") == 0
+
+    _ = add_lot("B", urea, 99)
+    expect office().post("/lots/2/divide?nutrient=phosphorus", "").text_at("field") == "nutrient"
+    expect office().post("/lots/9/divide", "").status() == 404
+  })
+}
+
+test "lots entered at once don't both fill the same need" {
+  with_catalog(() => {
+    _ = add_grower("ann", "2027-03-10")
+    left = tasks.map_index(3, i => add_lot("lot {i}", urea, 15).int_at("lot.at_depot"))
+    expect left.sorted() == [0, 10, 15]
   })
 }

@@ -25,7 +25,10 @@ pub fn cooperatives(officer: Officer, edit tx: Tx) -> List<Cooperative> {
     select * from {access.all_areas(officer)} join {access.crops()} on crop.id = crop_area.crop_id
     """)
   holdings = tx.all<HoldingRow>("""
-    select *, 0 as in_transit
+    select *, (
+      select coalesce(sum(shipment.in_transit), 0)::bigint from {access.all_shipments(officer)}
+      where shipment.cooperative_id = stock.cooperative_id
+        and shipment.product_id = stock.product_id) as in_transit
     from {access.all_stock(officer)} join {access.products()} on product.id = stock.product_id
     order by stock.product_id
     """)

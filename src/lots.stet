@@ -1,0 +1,79 @@
+// Lots that reach the district's depot. Each is divided as it's entered, and bags that nobody can
+// use stay there until the officer divides them.
+import error
+import json { Json }
+import sql { Row }
+import server/db { Page, Tx }
+import server/http { Created }
+import server/row_ids { Id }
+import server/verbs { Verbs }
+import ./access { Lots, Officer }
+import ./district { Allocation }
+import ./fields { Bags, Name, Paging }
+import ./nutrients { Nutrient }
+import ./shipments { Shipment }
+import ./survey
+
+pub fn add_routes(edit router: http.Router<Text>) {
+  router.read("GET /lots", list_lots)
+  router.query("GET /lots/preview", preview)
+  router.change("POST /lots", add_lot)
+  router.change("POST /lots/:id/divide", divide_rest)
+}
+
+data Lot is Json, Row { id: Id<Lots>, reference: Text, product_id: Int, bags: Int, at_depot: Size }
+
+// A lot as it is after a division, and the shipments that the division made.
+data Division is Json { lot: Lot, shipments: List<Shipment> }
+
+fn lots(officer: Officer) -> sql.Rows<Lot> {
+  """
+    select lot.*, lot.bags - (
+      select coalesce(sum(shipment.bags), 0)::bigint
+      from {access.all_shipments(officer)} where shipment.lot_id = lot.id) as at_depot
+    from {access.lots(officer)}
+    """
+}
+
+fn find_lot(officer: Officer, edit tx: Tx, id: Int) -> Lot {
+  error.found(tx.find<Lot>(lots(officer), id))
+}
+
+fn list_lots(officer: Officer, paging: Paging) -> Page<Lot> {
+  db.page<Lot>(lots(officer), "id desc", paging.page())
+}
+
+data Expected is http.Query { product_id: Int, bags: Bags }
+data Preview is Json { allocations: List<Allocation> }
+
+// Shows how a lot would be divided today, and saves nothing.
+fn preview(officer: Officer, edit tx: Tx, lot: Expected) -> Preview {
+  offer = shipments.offer(edit tx, lot.product_id, lot.bags, none)
+  cooperatives = survey.cooperatives(officer, edit tx)
+  Preview { allocations: district.allocate(offer, cooperatives, survey.today()) }
+}
+
+// The reference is unique, so that two officers can't both enter one delivery.
+data NewLot is Json { reference: Name, product_id: Int, bags: Bags }
+
+fn add_lot(officer: Officer, edit tx: Tx, new: NewLot) -> Created<Division> {
+  offer = shipments.offer(edit tx, new.product_id, new.bags, none)
+  id = tx.execute_one<Int>("""
+    insert into {access.lots(officer)} (reference, product_id, bags)
+    values ({new.reference}, {new.product_id}, {new.bags})
+    on conflict (reference) do nothing returning id
+    """)
+    else fail error.conflict("that lot has already been entered", code: "reference_taken")
+
+  sent = shipments.send(officer, edit tx, id, new.product_id, offer)
+  Created(Division { lot: find_lot(officer, edit tx, id), shipments: sent })
+}
+
+data DivideBy is http.Query { nutrient: Nutrient? = none }
+
+fn divide_rest(officer: Officer, edit tx: Tx, id: Int, by: DivideBy) -> Division {
+  lot = find_lot(officer, edit tx, id)
+  offer = shipments.offer(edit tx, lot.product_id, lot.at_depot, by.nutrient)
+  sent = shipments.send(officer, edit tx, id, lot.product_id, offer)
+  Division { lot: find_lot(officer, edit tx, id), shipments: sent }
+}

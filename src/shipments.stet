@@ -1,0 +1,90 @@
+// Bags on their way to a cooperative.
+import error
+import json { Json }
+import sql { Row }
+import time { Date }
+import server/db { Page, Tx }
+import server/http
+import server/verbs { Verbs }
+import ./access { Keeper, Officer }
+import ./district { Allocation, Offer }
+import ./fields { Paging }
+import ./nutrients { Label, Nutrient }
+import ./survey
+
+pub fn add_routes(edit router: http.Router<Text>) {
+  router.read("GET /shipments", list_all)
+  router.query("GET /cooperatives/:cooperative/shipments", list_own)
+}
+
+pub data Shipment is Json, Row {
+  id: Int,
+  lot_id: Int,
+  cooperative_id: Int,
+  product_id: Int,
+  bags: Int,
+  in_transit: Int,
+  sent_on: Date,
+  due_on: Date,
+}
+
+data Filter is http.Query { lot_id: Int? = none, is_in_transit: Bool? = none }
+
+fn list_all(officer: Officer, filter: Filter, paging: Paging) -> Page<Shipment> {
+  db.page<Shipment>(filtered(access.all_shipments(officer), filter), "id desc", paging.page())
+}
+
+fn list_own(keeper: Keeper, edit tx: Tx, filter: Filter, paging: Paging) -> Page<Shipment> {
+  tx.page<Shipment>(filtered(access.incoming_shipments(keeper), filter), "id desc", paging.page())
+}
+
+fn filtered(
+  shipments: sql.Writable<access.Shipments, sql.Everyone>,
+  filter: Filter,
+) -> sql.Rows<access.Shipments> {
+  var rows = shipments.read_only()
+  if filter.lot_id is some(id) { rows = rows.where("lot_id = {id}") }
+  if filter.is_in_transit is some(wanted) { rows = rows.where("(in_transit > 0) = {wanted}") }
+  rows
+}
+
+// Makes an offer of a product's bags from the depot. It's divided by the product's main nutrient,
+// unless the officer chose one.
+pub fn offer(edit tx: Tx, product_id: Int, bags: Size, chosen: Nutrient?) -> Offer {
+  found = tx.one<Label>("select * from {access.products()} where id = {product_id}")
+  label = error.check_field("product_id", found, "isn't a product")
+  nutrient = chosen else label.main_nutrient()
+  if label.percent(nutrient) == 0 {
+    fail error.with_field(error.bad_request("the product has none of that nutrient"), "nutrient")
+  }
+
+  Offer { label, nutrient, bags }
+}
+
+// Divides an offer among the cooperatives, and puts its bags on the road. No other code adds a
+// shipment, so every one follows the rules of the division.
+pub fn send(
+  officer: Officer,
+  edit tx: Tx,
+  lot_id: Int,
+  product_id: Int,
+  offer: Offer,
+) -> List<Shipment> {
+  today = survey.today()
+  allocations = district.allocate(offer, survey.cooperatives(officer, edit tx), today)
+  receivers = allocations.map(each => each.cooperative_id)
+  bags = allocations.map(each => each.bags)
+  due_dates = allocations.map(each => each.due_on)
+
+  tx.execute("""
+    insert into {access.all_stock(officer)} (cooperative_id, product_id)
+    select unnest({receivers}::bigint[]), {product_id} on conflict do nothing
+    """)
+  tx.execute_all<Shipment>("""
+    insert into {access.all_shipments(officer)}
+      (lot_id, product_id, sent_on, cooperative_id, bags, due_on)
+    select {lot_id}, {product_id}, {today}::date, allocation.*
+    from unnest({receivers}::bigint[], {bags}::bigint[], {due_dates}::date[]) allocation
+    returning *
+    """)
+}
