@@ -78,30 +78,7 @@ pub Migrations is db.Schema {
           product_id bigint not null references product,
           on_hand bigint not null default 0 check (on_hand >= 0),
           sold bigint not null default 0 check (sold >= 0),
-          primary key (cooperative_id, product_id));
-        create table entry (
-          id bigserial primary key,
-          cooperative_id bigint not null,
-          product_id bigint not null,
-          kind text not null,
-          bags bigint not null check (bags > 0),
-          recorded_by bigint not null references account,
-          recorded_at timestamptz not null default now(),
-          voided_by bigint references account,
-          foreign key (cooperative_id, product_id) references stock);
-        create index entry_by_stock on entry (cooperative_id, product_id);
-        create index entry_by_cooperative on entry (cooperative_id, id)
-        """,
-    ),
-    db_rules.always(
-      "stock_adds_up",
-      "stock",
-      """
-        on_hand = (
-          select coalesce(sum(case kind when 'brought_in' then bags else -bags end), 0)
-          from entry
-          where cooperative_id = stock.cooperative_id and product_id = stock.product_id
-            and voided_by is null)
+          primary key (cooperative_id, product_id))
         """,
     ),
     db.step(
@@ -119,19 +96,62 @@ pub Migrations is db.Schema {
           cooperative_id bigint not null,
           product_id bigint not null,
           bags bigint not null check (bags > 0),
-          in_transit bigint not null generated always as (bags) stored,
+          in_transit bigint not null check (in_transit between 0 and bags),
           sent_on date not null,
           due_on date not null,
+          unique (id, cooperative_id, product_id),
           foreign key (lot_id, product_id) references lot (id, product_id),
           foreign key (cooperative_id, product_id) references stock);
         create index shipment_by_lot on shipment (lot_id);
         create index shipment_by_stock on shipment (cooperative_id, product_id)
         """,
     ),
+    db.step(
+      "create_entry",
+      """
+        create table entry (
+          id bigserial primary key,
+          cooperative_id bigint not null,
+          product_id bigint not null,
+          shipment_id bigint,
+          kind text not null,
+          bags bigint not null check (bags > 0),
+          recorded_by bigint not null references account,
+          recorded_at timestamptz not null default now(),
+          voided_by bigint references account,
+          foreign key (cooperative_id, product_id) references stock,
+          foreign key (shipment_id, cooperative_id, product_id)
+            references shipment (id, cooperative_id, product_id),
+          check ((kind in ('received', 'lost')) = (shipment_id is not null)));
+        create index entry_by_shipment on entry (shipment_id);
+        create index entry_by_stock on entry (cooperative_id, product_id);
+        create index entry_by_cooperative on entry (cooperative_id, id)
+        """,
+    ),
     db_rules.always(
       "lot_covers_shipments",
       "lot",
       "bags >= (select coalesce(sum(bags), 0) from shipment where lot_id = lot.id)",
+    ),
+    db_rules.always(
+      "stock_adds_up",
+      "stock",
+      """
+        on_hand = (
+          select coalesce(sum(case when kind in ('sold', 'damaged') then -bags else bags end), 0)
+          from entry
+          where cooperative_id = stock.cooperative_id and product_id = stock.product_id
+            and kind <> 'lost' and voided_by is null)
+        """,
+    ),
+    db_rules.always(
+      "shipment_adds_up",
+      "shipment",
+      """
+        bags = in_transit + (
+          select coalesce(sum(bags), 0) from entry
+          where shipment_id = shipment.id and voided_by is null)
+        """,
     ),
   ]
 }

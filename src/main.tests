@@ -319,7 +319,7 @@ test "bags on the road count toward coverage, and can't be sold or divided again
   with_catalog(() => {
     ann = add_grower("ann", "2027-03-10")
     _ = add_lot("A", urea, 10)
-    expect office().get("/coverage").json_at("valleys.0.nitrogen.percent") == "50.0"
+    expect nitrogen("percent") == "50.0"
     expect ann.record("sold", urea, 1).text_at("code") == "not_on_hand"
 
     bo = add_grower("bo", "2027-03-20")
@@ -350,5 +350,48 @@ test "lots entered at once don't both fill the same need" {
     _ = add_grower("ann", "2027-03-10")
     left = tasks.map_index(3, i => add_lot("lot {i}", urea, 15).int_at("lot.at_depot"))
     expect left.sorted() == [0, 10, 15]
+  })
+}
+
+// ## Shipments
+
+// Records some of a shipment's bags as received or lost.
+fn Store.settle(self, kind: Str, shipment_id: Int, bags: Int) -> Reply {
+  entry = json.object().put("kind", kind).put("shipment_id", shipment_id).put("bags", bags)
+  @clerk.post(@path("entries"), entry.finish())
+}
+
+fn nitrogen(field: Str, valley: Int = 0) -> Text {
+  office().get("/coverage").json_at("valleys.{valley}.nitrogen.{field}")
+}
+
+test "a shipment may arrive in parts, and a bag that's lost is needed again" {
+  with_catalog(() => {
+    ann = add_grower("ann", "2027-03-10")
+    id = add_lot("A", urea, 20).int_at("shipments.0.id")
+    expect ann.settle("received", id, 12).status() == 201
+    expect nitrogen("percent") == "100.0" and nitrogen("in_transit_kg") == "184.000"
+    expect ann.settle("received", id, 9).text_at("code") == "not_in_transit"
+    expect office().get("/shipments?is_in_transit=true").int_at("items.0.in_transit") == 8
+
+    expect ann.settle("lost", id, 3).status() == 201
+      and ann.settle("received", id, 5).status() == 201
+    expect ann.stock() == (17, 0) and nitrogen("percent") == "85.0"
+    expect office().get("/shipments?is_in_transit=true").int_at("items.size") == 0
+    expect shares(add_lot("B", urea, 20)) == [(ann.id, 3)]
+  })
+}
+
+test "only its receiver takes a shipment in, and a voided receipt is back on the road" {
+  with_catalog(() => {
+    ann = add_grower("ann", "2027-03-10")
+    id = add_lot("A", urea, 20).int_at("shipments.0.id")
+    bo = add_grower("bo", "2027-03-20")
+    expect bo.settle("received", id, 1).text_at("field") == "shipment_id"
+    expect ann.record("received", urea, 1).status() == 400
+    expect ann.settle("sold", id, 1).status() == 400
+
+    expect ann.void(ann.settle("received", id, 20)).status() == 200
+    expect ann.stock() == (0, 0) and nitrogen("in_transit_kg") == "460.000"
   })
 }

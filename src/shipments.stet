@@ -82,9 +82,10 @@ pub fn send(
     """)
   tx.execute_all<Shipment>("""
     insert into {access.all_shipments(officer)}
-      (lot_id, product_id, sent_on, cooperative_id, bags, due_on)
-    select {lot_id}, {product_id}, {today}::date, allocation.*
-    from unnest({receivers}::bigint[], {bags}::bigint[], {due_dates}::date[]) allocation
+      (lot_id, product_id, sent_on, cooperative_id, bags, in_transit, due_on)
+    select {lot_id}, {product_id}, {today}::date, receiver, bags, bags, due_on
+    from unnest({receivers}::bigint[], {bags}::bigint[], {due_dates}::date[])
+      as allocation (receiver, bags, due_on)
     returning *
     """)
 }

@@ -17,12 +17,15 @@ pub fn add_routes(edit router: http.Router<Text>) {
   router.change("POST /cooperatives/:cooperative/entries/:id/void", void_entry)
 }
 
-// What each bag of an entry adds to the stock. `brought_in` is for bags that the service didn't
-// send, such as those that a cooperative starts with.
-table Kind   | adds_on_hand: Int | adds_sold: Int {
-  brought_in | 1                 | 0
-  sold       | -1                | 1
-  damaged    | -1                | 0
+// What each bag of an entry adds to the counts. `lost` is for a bag of a shipment that never
+// arrived, or arrived spoiled. `brought_in` is for bags that the service didn't send, such as those
+// that a cooperative starts with.
+table Kind   | adds_on_hand: Int | adds_sold: Int | is_of_shipment: Bool {
+  received   | 1                 | 0              | true
+  lost       | 0                 | 0              | true
+  brought_in | 1                 | 0              | false
+  sold       | -1                | 1              | false
+  damaged    | -1                | 0              | false
 }
 
 Kind is Json
@@ -34,13 +37,17 @@ data Entry is Json, Row {
   id: Int,
   kind: Kind,
   product_id: Int,
+  shipment_id: Int?,
   bags: Bags,
   recorded_by: Int,
   recorded_at: Moment,
   voided_by: Int?,
 }
 
-data NewEntry is Json { kind: Kind, product_id: Int, bags: Bags }
+data NewEntry is Json { kind: Kind, bags: Bags, product_id: Int? = none, shipment_id: Int? = none }
+  where (shipment_id is not none) == kind.is_of_shipment
+      and (product_id is none) == kind.is_of_shipment,
+    "received and lost bags need only a shipment_id, and the other kinds only a product_id"
 
 fn list_stock(keeper: Keeper, edit tx: Tx, paging: Paging) -> Page<Stock> {
   tx.page<Stock>(access.own_stock(keeper), "product_id", paging.page())
@@ -51,20 +58,31 @@ fn list_entries(keeper: Keeper, edit tx: Tx, paging: Paging) -> Page<Entry> {
 }
 
 fn add_entry(keeper: Keeper, edit tx: Tx, new: NewEntry) -> Created<Entry> {
-  found = tx.one<Int>("select id from {access.products()} where id = {new.product_id}")
-  product_id = error.check_field("product_id", found, "isn't a product")
-
+  product_id = product_of(edit tx, keeper, new)
   tx.execute("""
     insert into {access.own_stock(keeper)} (cooperative_id, product_id)
     values ({keeper.cooperative_id}, {product_id}) on conflict do nothing
     """)
   entry = row.required(tx.execute_one<Entry>("""
-    insert into {access.own_entries(keeper)} (cooperative_id, kind, product_id, bags, recorded_by)
-    values ({keeper.cooperative_id}, {new.kind}, {product_id}, {new.bags}, {keeper.account_id})
+    insert into {access.own_entries(keeper)}
+      (cooperative_id, kind, product_id, shipment_id, bags, recorded_by)
+    values ({keeper.cooperative_id}, {new.kind}, {product_id}, {new.shipment_id}, {new.bags},
+      {keeper.account_id})
     returning *
     """))
   move_bags(edit tx, keeper, entry, entry.bags)
   Created(entry)
+}
+
+fn product_of(edit tx: Tx, keeper: Keeper, new: NewEntry) -> Int {
+  if new.shipment_id is some(id) {
+    found =
+      tx.one<Int>("select product_id from {access.incoming_shipments(keeper)} where id = {id}")
+    return error.check_field("shipment_id", found, "isn't a shipment to this cooperative")
+  }
+
+  found = tx.one<Int>("select id from {access.products()} where id = {new.product_id}")
+  error.check_field("product_id", found, "isn't a product")
 }
 
 fn void_entry(keeper: Keeper, edit tx: Tx, id: Int) -> Entry {
@@ -79,8 +97,18 @@ fn void_entry(keeper: Keeper, edit tx: Tx, id: Int) -> Entry {
   voided
 }
 
-// Applies an entry to the stock, or undoes it if `bags` is negative.
+// Applies an entry to the stock and to its shipment, or undoes it if `bags` is negative.
 fn move_bags(edit tx: Tx, keeper: Keeper, entry: Entry, bags: Int) {
+  if entry.shipment_id is some(id) {
+    settled = tx.execute_and_count("""
+      update {access.incoming_shipments(keeper)} set in_transit = in_transit - {bags}
+      where id = {id} and in_transit >= {bags}
+      """)
+    if settled == 0 {
+      fail error.conflict("there aren't that many bags on the road", code: "not_in_transit")
+    }
+  }
+
   added = entry.kind.adds_on_hand * bags
   changed = tx.execute_and_count("""
     update {access.own_stock(keeper)}
