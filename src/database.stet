@@ -96,7 +96,8 @@ pub Migrations is db.Schema {
           cooperative_id bigint not null,
           product_id bigint not null,
           bags bigint not null check (bags > 0),
-          in_transit bigint not null check (in_transit between 0 and bags),
+          in_transit bigint not null check (in_transit >= 0),
+          recalled bigint not null default 0 check (recalled >= 0),
           sent_on date not null,
           due_on date not null,
           unique (id, cooperative_id, product_id),
@@ -131,7 +132,7 @@ pub Migrations is db.Schema {
     db_rules.always(
       "lot_covers_shipments",
       "lot",
-      "bags >= (select coalesce(sum(bags), 0) from shipment where lot_id = lot.id)",
+      "bags >= (select coalesce(sum(bags - recalled), 0) from shipment where lot_id = lot.id)",
     ),
     db_rules.always(
       "stock_adds_up",
@@ -148,7 +149,7 @@ pub Migrations is db.Schema {
       "shipment_adds_up",
       "shipment",
       """
-        bags = in_transit + (
+        bags = in_transit + recalled + (
           select coalesce(sum(bags), 0) from entry
           where shipment_id = shipment.id and voided_by is null)
         """,

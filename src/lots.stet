@@ -19,6 +19,7 @@ pub fn add_routes(edit router: http.Router<Text>) {
   router.query("GET /lots/preview", preview)
   router.change("POST /lots", add_lot)
   router.change("POST /lots/:id/divide", divide_rest)
+  router.change("PATCH /lots/:id", recount)
 }
 
 data Lot is Json, Row { id: Id<Lots>, reference: Text, product_id: Int, bags: Int, at_depot: Size }
@@ -29,7 +30,7 @@ data Division is Json { lot: Lot, shipments: List<Shipment> }
 fn lots(officer: Officer) -> sql.Rows<Lot> {
   """
     select lot.*, lot.bags - (
-      select coalesce(sum(shipment.bags), 0)::bigint
+      select coalesce(sum(shipment.bags - shipment.recalled), 0)::bigint
       from {access.all_shipments(officer)} where shipment.lot_id = lot.id) as at_depot
     from {access.lots(officer)}
     """
@@ -76,4 +77,18 @@ fn divide_rest(officer: Officer, edit tx: Tx, id: Int, by: DivideBy) -> Division
   offer = shipments.offer(edit tx, lot.product_id, lot.at_depot, by.nutrient)
   sent = shipments.send(officer, edit tx, id, lot.product_id, offer)
   Division { lot: find_lot(officer, edit tx, id), shipments: sent }
+}
+
+// It's 0 for a lot that was entered by mistake.
+type Count = Int where 0 <= it <= fields.max_bags
+data Recount is Json { bags: Count }
+
+fn recount(officer: Officer, edit tx: Tx, id: Int, new: Recount) -> Lot {
+  lot = find_lot(officer, edit tx, id)
+  if new.bags < lot.bags - lot.at_depot {
+    fail error.conflict("more than that has been sent, so recall some first", code: "already_sent")
+  }
+
+  tx.must_change("update {access.lots(officer)} set bags = {new.bags} where id = {id}")
+  find_lot(officer, edit tx, id)
 }

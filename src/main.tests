@@ -395,3 +395,43 @@ test "only its receiver takes a shipment in, and a voided receipt is back on the
     expect ann.stock() == (0, 0) and nitrogen("in_transit_kg") == "460.000"
   })
 }
+
+fn recall(shipment_id: Int) -> Reply { office().post("/shipments/{shipment_id}/recall", "") }
+
+test "when a road closes, the bags that are recalled can go to someone else" {
+  with_catalog(() => {
+    ann = add_grower("ann", "2027-03-10")
+    id = add_lot("A", urea, 20).int_at("shipments.0.id")
+    bo = add_grower("bo", "2027-03-20")
+    _ = ann.settle("received", id, 5)
+
+    closed = `{"name":"ann","valley_id":1,"travel_days":30}`
+    expect office().put("/cooperatives/{ann.id}", closed).status() == 200
+    expect recall(id).int_at("recalled") == 15 and nitrogen("percent") == "25.0"
+    expect recall(id).text_at("code") == "not_in_transit"
+    expect ann.settle("received", id, 1).text_at("code") == "not_in_transit"
+    expect shares(office().post("/lots/1/divide", "")) == [(bo.id, 15)]
+  })
+}
+
+test "bags that are received and recalled at once end up in one place" {
+  with_catalog(() => {
+    ann = add_grower("ann", "2027-03-10")
+    id = add_lot("A", urea, 20).int_at("shipments.0.id")
+    replies =
+      tasks.map_index(2, i => if i == 0 { recall(id) } else { ann.settle("received", id, 20) })
+    expect replies.count(reply => reply.status() == 409) == 1
+    expect ann.stock().0 + office().get("/lots").int_at("items.0.at_depot") == 20
+  })
+}
+
+test "a lot's count can be corrected, but not to less than was sent" {
+  with_catalog(() => {
+    _ = add_grower("ann", "2027-03-10")
+    id = add_lot("A", urea, 200).int_at("shipments.0.id")
+    expect office().patch("/lots/1", `{"bags":19}`).text_at("code") == "already_sent"
+    expect office().patch("/lots/1", `{"bags":20}`).int_at("at_depot") == 0
+    _ = recall(id)
+    expect office().patch("/lots/1", `{"bags":0}`).int_at("at_depot") == 0
+  })
+}

@@ -15,6 +15,7 @@ import ./survey
 pub fn add_routes(edit router: http.Router<Text>) {
   router.read("GET /shipments", list_all)
   router.query("GET /cooperatives/:cooperative/shipments", list_own)
+  router.change("POST /shipments/:id/recall", recall)
 }
 
 pub data Shipment is Json, Row {
@@ -24,6 +25,7 @@ pub data Shipment is Json, Row {
   product_id: Int,
   bags: Int,
   in_transit: Int,
+  recalled: Int,
   sent_on: Date,
   due_on: Date,
 }
@@ -46,6 +48,18 @@ fn filtered(
   if filter.lot_id is some(id) { rows = rows.where("lot_id = {id}") }
   if filter.is_in_transit is some(wanted) { rows = rows.where("(in_transit > 0) = {wanted}") }
   rows
+}
+
+// Takes the bags that are still on the road back to where they came from.
+fn recall(officer: Officer, edit tx: Tx, id: Int) -> Shipment {
+  shipment = error.found(tx.find<Shipment>(access.all_shipments(officer), id))
+  if shipment.in_transit == 0 {
+    fail error.conflict("none of its bags are on the road", code: "not_in_transit")
+  }
+
+  after = Shipment { ..shipment, in_transit: 0, recalled: shipment.recalled + shipment.in_transit }
+  tx.save(access.all_shipments(officer), shipment, after)
+  after
 }
 
 // Makes an offer of a product's bags from the depot. It's divided by the product's main nutrient,
