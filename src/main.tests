@@ -435,3 +435,22 @@ test "a lot's count can be corrected, but not to less than was sent" {
     expect office().patch("/lots/1", `{"bags":0}`).int_at("at_depot") == 0
   })
 }
+
+// ## Spare bags
+
+test "the officer sees unsold bags while they could still help a later valley" {
+  with_catalog(() => {
+    (low, high) = (add_grower("low", "2027-03-01"), add_grower("high", "2027-03-06"))
+    _ = (low.record("brought_in", urea, 18), low.record("sold", urea, 11))
+    expect office().get("/spare-bags").json_at("transfers") == "[]"
+
+    let_days_pass(1)
+    report = office().get("/spare-bags")
+    expect shares(report, "transfers") == [(low.id, 7)]
+    expect shares(report, "transfers.0.allocations") == [(high.id, 7)]
+    expect report.text_at("transfers.0.allocations.0.due_on") == "2027-03-06"
+
+    let_days_pass(1)
+    expect office().get("/spare-bags").json_at("transfers") == "[]"
+  })
+}

@@ -8,9 +8,13 @@ import server/verbs { Verbs }
 import ./access { Officer }
 import ./coverage { Coverage }
 import ./district { Cooperative }
+import ./spare { Suggestion }
 import ./survey
 
-pub fn add_routes(edit router: http.Router<Text>) { router.query("GET /coverage", show_coverage) }
+pub fn add_routes(edit router: http.Router<Text>) {
+  router.query("GET /coverage", show_coverage)
+  router.read("GET /spare-bags", show_spare_bags)
+}
 
 data CoverageReport is Json { today: Date, valleys: List<ValleyCoverage> }
 
@@ -55,4 +59,13 @@ fn valley_coverage(valley: Valley, cooperatives: [Cooperative], today: Date) -> 
       phosphorus: coverage.of([cooperative], :phosphorus),
     }),
   }
+}
+
+data SpareReport is Json { today: Date, transfers: List<Suggestion> }
+
+// This makes a division for each spare holding, so it lets other requests run meanwhile.
+fn show_spare_bags(officer: Officer, request: http.Request) -> SpareReport {
+  today = survey.today()
+  cooperatives = db.snapshot(tx => survey.cooperatives(officer, edit tx))
+  SpareReport { today, transfers: request.compute(() => spare.suggest(cooperatives, today)) }
 }

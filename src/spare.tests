@@ -1,0 +1,42 @@
+import ./samples { cooperative, dap, march, urea }
+
+// The spare bags of its first holding, in a valley that plants on the 10th.
+fn spare_on(day: Int, holdings: [Holding]) -> Int {
+  bags(cooperative(1, march(10), holdings), holdings[0], march(day))
+}
+
+test "every unsold bag is spare from the day after planting" {
+  holdings = [Holding { ..urea, on_hand: 7, sold: 3, in_transit: 2 }]
+  expect spare_on(10, holdings) == 0 and spare_on(11, holdings) == 7
+}
+
+test "before planting, a bag is spare only if neither of its nutrients would be missed" {
+  expect spare_on(1, [Holding { ..urea, on_hand: 8, sold: 15 }]) == 3
+  expect spare_on(1, [Holding { ..urea, on_hand: 8, sold: 30 }]) == 8
+  expect spare_on(1, [Holding { ..urea, on_hand: 20, in_transit: 5 }]) == 0
+  expect spare_on(1, [Holding { ..dap, on_hand: 14 }]) == 0
+  expect spare_on(1, [Holding { ..dap, on_hand: 14 }, Holding { ..urea, sold: 20 }]) == 4
+}
+
+// Each suggestion's giver, product and bags.
+fn moves(cooperatives: [Cooperative], day: Int) -> List<(Int, Int, Size)> {
+  suggest(cooperatives, march(day)).map(each => (each.cooperative_id, each.product_id, each.bags))
+}
+
+test "two early valleys don't both fill a later one's need" {
+  unsold = [Holding { ..urea, on_hand: 15 }]
+  cooperatives = [
+    cooperative(1, march(3), unsold),
+    cooperative(2, march(2), unsold),
+    cooperative(3, march(20)),
+  ]
+
+  expect moves(cooperatives, 16) == [(2, urea.product_id, 15), (1, urea.product_id, 5)]
+  expect moves(cooperatives, 17).is_empty()
+}
+
+test "one surplus isn't given away twice, as two products" {
+  giver =
+    cooperative(1, march(10), [Holding { ..urea, on_hand: 20 }, Holding { ..dap, on_hand: 23 }])
+  expect moves([giver, cooperative(2, march(20))], 1) == [(1, urea.product_id, 9)]
+}
