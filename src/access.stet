@@ -168,6 +168,11 @@ Shipments is tables.Shared {
 
 pub fn all_shipments(_: Officer) -> sql.Writable<Shipments, sql.Everyone> { Shipments.rows() }
 
+pub fn own_shipments(keeper: Keeper) -> sql.Rows<Shipments> {
+  id = keeper.cooperative_id
+  Shipments.rows().where_any(["cooperative_id = {id}", "giver_id = {id}"]).read_only()
+}
+
 pub fn incoming_shipments(keeper: Keeper) -> sql.Writable<Shipments, sql.Everyone> {
   Shipments.rows().restrict_to("cooperative_id = {keeper.cooperative_id}")
 }

@@ -92,7 +92,8 @@ pub Migrations is db.Schema {
           unique (id, product_id));
         create table shipment (
           id bigserial primary key,
-          lot_id bigint not null,
+          lot_id bigint,
+          giver_id bigint check (giver_id <> cooperative_id),
           cooperative_id bigint not null,
           product_id bigint not null,
           bags bigint not null check (bags > 0),
@@ -100,10 +101,13 @@ pub Migrations is db.Schema {
           recalled bigint not null default 0 check (recalled >= 0),
           sent_on date not null,
           due_on date not null,
+          check ((lot_id is null) <> (giver_id is null)),
           unique (id, cooperative_id, product_id),
           foreign key (lot_id, product_id) references lot (id, product_id),
+          foreign key (giver_id, product_id) references stock,
           foreign key (cooperative_id, product_id) references stock);
         create index shipment_by_lot on shipment (lot_id);
+        create index shipment_by_giver on shipment (giver_id, product_id);
         create index shipment_by_stock on shipment (cooperative_id, product_id)
         """,
     ),
@@ -142,7 +146,10 @@ pub Migrations is db.Schema {
           select coalesce(sum(case when kind in ('sold', 'damaged') then -bags else bags end), 0)
           from entry
           where cooperative_id = stock.cooperative_id and product_id = stock.product_id
-            and kind <> 'lost' and voided_by is null)
+            and kind <> 'lost' and voided_by is null
+        ) - (
+          select coalesce(sum(bags - recalled), 0) from shipment
+          where giver_id = stock.cooperative_id and product_id = stock.product_id)
         """,
     ),
     db_rules.always(

@@ -19,6 +19,7 @@ import ./lots
 import ./reports
 import ./shipments
 import ./stock
+import ./transfers
 import ./valleys
 
 fn add_routes(edit router: http.Router<Text>) {
@@ -31,6 +32,7 @@ fn add_routes(edit router: http.Router<Text>) {
   reports.add_routes(edit router)
   lots.add_routes(edit router)
   shipments.add_routes(edit router)
+  transfers.add_routes(edit router)
   router.health("/healthz", () => true)
 }
 

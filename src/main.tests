@@ -454,3 +454,55 @@ test "the officer sees unsold bags while they could still help a later valley" {
     expect office().get("/spare-bags").json_at("transfers") == "[]"
   })
 }
+
+fn transfer(giver: Store, product_id: Int, bags: Int) -> Reply {
+  body =
+    json.object().put("cooperative_id", giver.id).put("product_id", product_id).put("bags", bags)
+  office().post("/transfers", body.finish())
+}
+
+test "transferred bags leave their giver at once, and go to the least covered" {
+  with_catalog(() => {
+    low = add_grower("low", "2027-02-20")
+    (mid, high) = (add_grower("mid", "2027-03-10"), add_grower("high", "2027-03-20"))
+    _ = (low.record("brought_in", urea, 12), mid.record("brought_in", urea, 6))
+    expect transfer(low, urea, 13).text_at("code") == "not_spare"
+    expect transfer(low, dap, 1).text_at("code") == "not_spare"
+    expect transfer(mid, urea, 1).text_at("code") == "not_spare"
+    expect transfer(Store { ..low, id: 9 }, urea, 1).text_at("field") == "cooperative_id"
+
+    sent = transfer(low, urea, 10)
+    expect shares(sent) == [(mid.id, 2), (high.id, 8)]
+    expect low.record("sold", urea, 3).text_at("code") == "not_on_hand"
+    expect nitrogen("percent") == "10.0" and nitrogen("percent", valley: 2) == "40.0"
+    expect low.clerk.get(low.path("shipments")).int_at("items.size") == 2
+
+    id = sent.int_at("shipments.1.id")
+    expect low.settle("received", id, 1).text_at("field") == "shipment_id"
+    expect high.settle("received", id, 5).status() == 201 and recall(id).status() == 200
+    expect low.stock() == (5, 0) and high.stock() == (5, 0)
+  })
+}
+
+test "spare bags that nobody can use in time stay where they are" {
+  with_catalog(() => {
+    low = add_grower("low", "2027-02-20")
+    _ = (low.record("brought_in", urea, 30), add_grower("too soon", "2027-03-04"))
+    expect transfer(low, urea, 30).text_at("code") == "no_receiver"
+
+    high = add_grower("high", "2027-03-05")
+    expect shares(transfer(low, urea, 30)) == [(high.id, 20)] and low.stock() == (10, 0)
+  })
+}
+
+test "bags that are sold and transferred at once go only one way" {
+  with_catalog(() => {
+    (low, _) = (add_grower("low", "2027-02-20"), add_grower("high", "2027-03-20"))
+    _ = low.record("brought_in", urea, 10)
+    statuses = tasks.map_index(3, i => {
+      if i == 0 { low.record("sold", urea, 7).status() } else { transfer(low, urea, 7).status() }
+    })
+
+    expect statuses.sorted() == [201, 409, 409] and low.stock().0 == 3
+  })
+}

@@ -1,4 +1,4 @@
-// Bags on their way to a cooperative.
+// Bags on their way to a cooperative, from a lot or from another cooperative.
 import error
 import json { Json }
 import sql { Row }
@@ -6,8 +6,8 @@ import time { Date }
 import server/db { Page, Tx }
 import server/http
 import server/verbs { Verbs }
-import ./access { Keeper, Officer }
-import ./district { Allocation, Offer }
+import ./access { Keeper, Officer, Shipments }
+import ./district { Offer }
 import ./fields { Paging }
 import ./nutrients { Label, Nutrient }
 import ./survey
@@ -20,7 +20,8 @@ pub fn add_routes(edit router: http.Router<Text>) {
 
 pub data Shipment is Json, Row {
   id: Int,
-  lot_id: Int,
+  lot_id: Int?,
+  giver_id: Int?,
   cooperative_id: Int,
   product_id: Int,
   bags: Int,
@@ -33,18 +34,16 @@ pub data Shipment is Json, Row {
 data Filter is http.Query { lot_id: Int? = none, is_in_transit: Bool? = none }
 
 fn list_all(officer: Officer, filter: Filter, paging: Paging) -> Page<Shipment> {
-  db.page<Shipment>(filtered(access.all_shipments(officer), filter), "id desc", paging.page())
+  all = access.all_shipments(officer).read_only()
+  db.page<Shipment>(filtered(all, filter), "id desc", paging.page())
 }
 
 fn list_own(keeper: Keeper, edit tx: Tx, filter: Filter, paging: Paging) -> Page<Shipment> {
-  tx.page<Shipment>(filtered(access.incoming_shipments(keeper), filter), "id desc", paging.page())
+  tx.page<Shipment>(filtered(access.own_shipments(keeper), filter), "id desc", paging.page())
 }
 
-fn filtered(
-  shipments: sql.Writable<access.Shipments, sql.Everyone>,
-  filter: Filter,
-) -> sql.Rows<access.Shipments> {
-  var rows = shipments.read_only()
+fn filtered(take shipments: sql.Rows<Shipments>, filter: Filter) -> sql.Rows<Shipments> {
+  var rows = take shipments
   if filter.lot_id is some(id) { rows = rows.where("lot_id = {id}") }
   if filter.is_in_transit is some(wanted) { rows = rows.where("(in_transit > 0) = {wanted}") }
   rows
@@ -59,7 +58,18 @@ fn recall(officer: Officer, edit tx: Tx, id: Int) -> Shipment {
 
   after = Shipment { ..shipment, in_transit: 0, recalled: shipment.recalled + shipment.in_transit }
   tx.save(access.all_shipments(officer), shipment, after)
+  if shipment.giver_id is some(giver) {
+    add_to_stock(officer, edit tx, giver, shipment.product_id, shipment.in_transit)
+  }
+
   after
+}
+
+fn add_to_stock(officer: Officer, edit tx: Tx, cooperative_id: Int, product_id: Int, bags: Int) {
+  tx.must_change("""
+    update {access.all_stock(officer)} set on_hand = on_hand + {bags}
+    where cooperative_id = {cooperative_id} and product_id = {product_id}
+    """)
 }
 
 // Makes an offer of a product's bags from the depot. It's divided by the product's main nutrient,
@@ -75,12 +85,14 @@ pub fn offer(edit tx: Tx, product_id: Int, bags: Size, chosen: Nutrient?) -> Off
   Offer { label, nutrient, bags }
 }
 
+pub type Source = lot(Int) | cooperative(Int)
+
 // Divides an offer among the cooperatives, and puts its bags on the road. No other code adds a
 // shipment, so every one follows the rules of the division.
 pub fn send(
   officer: Officer,
   edit tx: Tx,
-  lot_id: Int,
+  source: Source,
   product_id: Int,
   offer: Offer,
 ) -> List<Shipment> {
@@ -89,6 +101,11 @@ pub fn send(
   receivers = allocations.map(each => each.cooperative_id)
   bags = allocations.map(each => each.bags)
   due_dates = allocations.map(each => each.due_on)
+  lot_id: Int? = if source is :lot(id) { id } else { none }
+  giver_id: Int? = if source is :cooperative(id) { id } else { none }
+  if giver_id is some(giver) {
+    add_to_stock(officer, edit tx, giver, product_id, -bags.sum())
+  }
 
   tx.execute("""
     insert into {access.all_stock(officer)} (cooperative_id, product_id)
@@ -96,8 +113,8 @@ pub fn send(
     """)
   tx.execute_all<Shipment>("""
     insert into {access.all_shipments(officer)}
-      (lot_id, product_id, sent_on, cooperative_id, bags, in_transit, due_on)
-    select {lot_id}, {product_id}, {today}::date, receiver, bags, bags, due_on
+      (lot_id, giver_id, product_id, sent_on, cooperative_id, bags, in_transit, due_on)
+    select {lot_id}, {giver_id}, {product_id}, {today}::date, receiver, bags, bags, due_on
     from unnest({receivers}::bigint[], {bags}::bigint[], {due_dates}::date[])
       as allocation (receiver, bags, due_on)
     returning *
