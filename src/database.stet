@@ -44,6 +44,7 @@ pub Migrations is db.Schema {
           name text not null,
           valley_id bigint not null references valley,
           travel_days integer not null,
+          season integer not null default 1,
           unique (valley_id, name))
         """,
     ),
@@ -121,6 +122,7 @@ pub Migrations is db.Schema {
           shipment_id bigint,
           kind text not null,
           bags bigint not null check (bags > 0),
+          season integer not null,
           recorded_by bigint not null references account,
           recorded_at timestamptz not null default now(),
           voided_by bigint references account,
@@ -150,6 +152,18 @@ pub Migrations is db.Schema {
         ) - (
           select coalesce(sum(bags - recalled), 0) from shipment
           where giver_id = stock.cooperative_id and product_id = stock.product_id)
+        """,
+    ),
+    db_rules.always(
+      "sales_add_up",
+      "stock",
+      """
+        sold = (
+          select coalesce(sum(entry.bags), 0)
+          from entry join cooperative on cooperative.id = entry.cooperative_id
+          where entry.cooperative_id = stock.cooperative_id and entry.product_id = stock.product_id
+            and entry.season = cooperative.season and entry.kind = 'sold'
+            and entry.voided_by is null)
         """,
     ),
     db_rules.always(

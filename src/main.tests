@@ -506,3 +506,29 @@ test "bags that are sold and transferred at once go only one way" {
     expect statuses.sorted() == [201, 409, 409] and low.stock().0 == 3
   })
 }
+
+// ## Seasons
+
+fn next_season(valley_id: Int, plants_on: Str) -> Reply {
+  office()
+    .post("/valleys/{valley_id}/next-season", json.object().put("plants_on", plants_on).finish())
+}
+
+test "in a valley's next season its unsold bags count, and last season's sales don't" {
+  with_catalog(() => {
+    (low, high) = (add_grower("low", "2027-02-28"), add_grower("high", "2027-03-01"))
+    _ = (low.record("brought_in", urea, 20), low.record("sold", urea, 13))
+    _ = (high.record("brought_in", urea, 20), high.record("sold", urea, 20))
+    mistake = low.record("sold", urea, 2)
+
+    expect next_season(2, "2027-09-01").text_at("code") == "not_planted"
+    expect next_season(1, "2027-02-28").text_at("field") == "plants_on"
+    expect next_season(1, "2027-09-01").text_at("plants_on") == "2027-09-01"
+    expect next_season(1, "2027-09-01").text_at("code") == "not_planted"
+    expect low.stock() == (5, 0) and high.stock() == (0, 20)
+
+    expect low.record("sold", urea, 3).status() == 201 and low.void(mistake).status() == 200
+    expect low.stock() == (4, 3)
+    expect shares(add_lot("A", urea, 20)) == [(low.id, 13)]
+  })
+}

@@ -39,6 +39,7 @@ data Entry is Json, Row {
   product_id: Int,
   shipment_id: Int?,
   bags: Bags,
+  season: Int,
   recorded_by: Int,
   recorded_at: Moment,
   voided_by: Int?,
@@ -59,15 +60,16 @@ fn list_entries(keeper: Keeper, edit tx: Tx, paging: Paging) -> Page<Entry> {
 
 fn add_entry(keeper: Keeper, edit tx: Tx, new: NewEntry) -> Created<Entry> {
   product_id = product_of(edit tx, keeper, new)
+  season = current_season(edit tx, keeper)
   tx.execute("""
     insert into {access.own_stock(keeper)} (cooperative_id, product_id)
     values ({keeper.cooperative_id}, {product_id}) on conflict do nothing
     """)
   entry = row.required(tx.execute_one<Entry>("""
     insert into {access.own_entries(keeper)}
-      (cooperative_id, kind, product_id, shipment_id, bags, recorded_by)
+      (cooperative_id, kind, product_id, shipment_id, bags, season, recorded_by)
     values ({keeper.cooperative_id}, {new.kind}, {product_id}, {new.shipment_id}, {new.bags},
-      {keeper.account_id})
+      {season}, {keeper.account_id})
     returning *
     """))
   move_bags(edit tx, keeper, entry, entry.bags)
@@ -83,6 +85,12 @@ fn product_of(edit tx: Tx, keeper: Keeper, new: NewEntry) -> Int {
 
   found = tx.one<Int>("select id from {access.products()} where id = {new.product_id}")
   error.check_field("product_id", found, "isn't a product")
+}
+
+fn current_season(edit tx: Tx, keeper: Keeper) -> Int {
+  row.required(
+    tx.one<Int>("select season from {access.cooperatives()} where id = {keeper.cooperative_id}")
+  )
 }
 
 fn void_entry(keeper: Keeper, edit tx: Tx, id: Int) -> Entry {
@@ -109,10 +117,17 @@ fn move_bags(edit tx: Tx, keeper: Keeper, entry: Entry, bags: Int) {
     }
   }
 
+  // The count of sold bags starts again each season, so an earlier sale isn't in it.
+  sold = if entry.season == current_season(edit tx, keeper) {
+    entry.kind.adds_sold * bags
+  } else {
+    0
+  }
+
   added = entry.kind.adds_on_hand * bags
   changed = tx.execute_and_count("""
     update {access.own_stock(keeper)}
-    set on_hand = on_hand + {added}, sold = sold + {entry.kind.adds_sold * bags}
+    set on_hand = on_hand + {added}, sold = sold + {sold}
     where product_id = {entry.product_id} and on_hand >= {-added}
     """)
   if changed == 0 {

@@ -10,11 +10,13 @@ import server/row_ids { Id }
 import server/verbs { Verbs }
 import ./access { Officer, Valleys }
 import ./fields { Name, Paging }
+import ./survey
 
 pub fn add_routes(edit router: http.Router<Text>) {
   router.read("GET /valleys", list_valleys)
   router.change("POST /valleys", add_valley)
   router.change("PUT /valleys/:id", change_valley)
+  router.change("POST /valleys/:id/next-season", start_season)
 }
 
 data Valley is Json, Row { id: Id<Valleys>, name: Text, plants_on: Date }
@@ -36,4 +38,32 @@ fn change_valley(officer: Officer, edit tx: Tx, id: Int, new: ValleyDetails) -> 
     update {access.writable_valleys(officer)} set name = {new.name}, plants_on = {new.plants_on}
     where id = {id} returning *
     """))
+}
+
+data NextSeason is Json { plants_on: Date }
+
+// Bags that were sold for the last crop stop counting. Unsold bags and crop areas carry over. This
+// can't be undone, so it's refused before planting, which also refuses a repeat.
+fn start_season(officer: Officer, edit tx: Tx, id: Int, next: NextSeason) -> Valley {
+  valley = error.found(tx.find<Valley>(access.valleys(), id))
+  today = survey.today()
+  if today <= valley.plants_on {
+    fail error.conflict("this season's planting date hasn't passed", code: "not_planted")
+  }
+
+  if next.plants_on < today {
+    fail error.with_field(error.bad_request("that date has passed"), "plants_on")
+  }
+
+  in_valley = tx.execute_all<Int>("""
+    update {access.writable_cooperatives(officer)} set season = season + 1
+    where valley_id = {id} returning id
+    """)
+  tx.execute(
+    "update {access.all_stock(officer)} set sold = 0 where cooperative_id = any({in_valley})"
+  )
+
+  after = Valley { ..valley, plants_on: next.plants_on }
+  tx.save(access.writable_valleys(officer), valley, after)
+  after
 }
