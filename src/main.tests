@@ -6,6 +6,7 @@ import tasks
 import server/db { Schema }
 import server/scenarios { Reply, TestClient, anonymous, as_user, day, kill, start, wait }
 import server/test_db
+import ./model { District, Grower, Pile, Truck }
 
 with scenarios
 
@@ -530,5 +531,119 @@ test "in a valley's next season its unsold bags count, and last season's sales d
     expect low.record("sold", urea, 3).status() == 201 and low.void(mistake).status() == 200
     expect low.stock() == (4, 3)
     expect shares(add_lot("A", urea, 20)) == [(low.id, 13)]
+  })
+}
+
+// ## The server against a plain district
+
+// Positions in the model's lists. The server's ids are one higher.
+type Who = Int where 0 <= it <= 2
+type What = Int where 0 <= it <= 1
+type Few = Int where 1 <= it <= 12
+
+type Action =
+  | lot(What, Few)
+  | divide_rest(u8)
+  | bring_in(Who, What, Few)
+  | take_out(Who, What, Few, is_sale: Bool)
+  | settle(u8, Few, is_lost: Bool)
+  | recall(u8)
+  | transfer(Who, What, Few)
+  | two_days_pass
+
+type Actions = List<Action> where it.size <= 24
+
+fn truck_shares(trucks: [Truck]) -> List<(Int, Int)> {
+  trucks.map(truck => (truck.grower + 1, truck.bags))
+}
+
+fn act_on_both(edit plain: District, stores: [Store], action: Action) {
+  match action {
+    :lot(product, bags) => {
+      plain.lots.push(Pile { product, bags })
+      trucks = plain.send(:lot(plain.lots.size - 1), product, bags)
+      expect shares(add_lot("lot {plain.lots.size}", product + 1, bags)) == truck_shares(trucks)
+    }
+    :divide_rest(pick) => if not plain.lots.is_empty() {
+      at = pick % plain.lots.size
+      Pile { product, bags } = plain.lots[at]
+      trucks = plain.send(:lot(at), product, bags)
+      expect shares(office().post("/lots/{at + 1}/divide", "")) == truck_shares(trucks)
+    }
+    :bring_in(who, product, bags) => {
+      plain.growers[who].on_hand[product] += bags
+      expect stores[who].record("brought_in", product + 1, bags).status() == 201
+    }
+    :take_out(who, product, bags, is_sale) => {
+      reply = stores[who].record(if is_sale { "sold" } else { "damaged" }, product + 1, bags)
+      edit grower = plain.growers[who]
+      expect reply.status() == if bags <= grower.on_hand[product] { 201 } else { 409 }
+      if bags > grower.on_hand[product] { return }
+      grower.on_hand[product] -= bags
+      if is_sale { grower.sold[product] += bags }
+    }
+    :settle(pick, bags, is_lost) => if not plain.trucks.is_empty() {
+      at = pick % plain.trucks.size
+      truck = plain.trucks[at]
+      reply = stores[truck.grower].settle(if is_lost { "lost" } else { "received" }, at + 1, bags)
+      expect reply.status() == if bags <= truck.bags { 201 } else { 409 }
+      if bags > truck.bags { return }
+      plain.trucks[at].bags -= bags
+      if not is_lost { plain.growers[truck.grower].on_hand[truck.product] += bags }
+    }
+    :recall(pick) => if not plain.trucks.is_empty() {
+      at = pick % plain.trucks.size
+      truck = plain.trucks[at]
+      expect recall(at + 1).status() == if truck.bags > 0 { 200 } else { 409 }
+      plain.add_to(truck.origin, truck.product, truck.bags)
+      plain.trucks[at].bags = 0
+    }
+    :transfer(who, product, bags) => {
+      reply = transfer(stores[who], product + 1, bags)
+      if not plain.can_spare(who, product, bags) {
+        expect reply.text_at("code") == "not_spare"
+        return
+      }
+
+      trucks = plain.send(:grower(who), product, bags)
+      if trucks.is_empty() {
+        expect reply.text_at("code") == "no_receiver"
+      } else {
+        expect shares(reply) == truck_shares(trucks)
+      }
+    }
+    :two_days_pass => {
+      let_days_pass(2)
+      for edit grower in plain.growers { grower.plants_in -= 2 }
+    }
+  }
+}
+
+test "the server agrees with a plain district" (actions: Actions) {
+  set_time_limit(5m)
+  with_catalog(() => {
+    stores = [
+      add_grower("low", "2027-03-02", 1),
+      add_grower("mid", "2027-03-07", 2),
+      add_grower("high", "2027-03-12", 3),
+    ]
+    var plain = District {
+      growers: [
+        Grower { hectares: 1, plants_in: 1, travel_days: 2 },
+        Grower { hectares: 2, plants_in: 6, travel_days: 2 },
+        Grower { hectares: 3, plants_in: 11, travel_days: 2 },
+      ],
+    }
+
+    // Even a short run then has bags on the road, and some to spare.
+    opening: List<Action> = [:bring_in(0, 0, 12), :bring_in(0, 1, 6), :lot(0, 7)]
+    for action in opening + actions {
+      act_on_both(edit plain, stores, action)
+      report = office().get("/coverage")
+      for who in 0..3 {
+        expect report.json_at("valleys.{who}.nitrogen.short_kg") == "{plain.lacks(who, 0)}.000"
+        expect report.json_at("valleys.{who}.phosphorus.short_kg") == "{plain.lacks(who, 1)}.000"
+      }
+    }
   })
 }
