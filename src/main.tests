@@ -2,7 +2,9 @@
 // clock starts on 2027-03-01, just after 09:00 UTC.
 import json
 import keys { FakeKeys }
+import sql
 import tasks
+import server/access_test { Customer }
 import server/db { Schema }
 import server/scenarios { Reply, TestClient, anonymous, as_user, day, kill, start, wait }
 import server/test_db
@@ -389,6 +391,7 @@ test "only its receiver takes a shipment in, and a voided receipt is back on the
     id = add_lot("A", urea, 20).int_at("shipments.0.id")
     bo = add_grower("bo", "2027-03-20")
     expect bo.settle("received", id, 1).text_at("field") == "shipment_id"
+    expect bo.clerk.get(bo.path("shipments")).int_at("items.size") == 0
     expect ann.record("received", urea, 1).status() == 400
     expect ann.settle("sold", id, 1).status() == 400
 
@@ -646,4 +649,70 @@ test "the server agrees with a plain district" (actions: Actions) {
       }
     }
   })
+}
+
+// ## What no route may do
+
+fn is_refused(statement: sql.Statement) -> Bool {
+  with db.Pool = db.new_pool(), db.Db = test_db.of_scene() {
+    db.transaction(tx => tx.must_change(statement)) catch e { return e.status != 404 }
+  }
+
+  false
+}
+
+test "the database refuses a write that makes or loses a bag" {
+  with_catalog(() => {
+    ann = add_grower("ann", "2027-03-10")
+    _ = ann.settle("received", add_lot("A", urea, 20).int_at("shipments.0.id"), 5)
+    expect not is_refused("update lot set bags = 21")
+    expect is_refused("update lot set bags = 19")
+    expect is_refused("update shipment set bags = bags + 2, in_transit = in_transit + 2")
+    expect is_refused("update shipment set in_transit = in_transit - 1")
+    expect is_refused("update stock set on_hand = on_hand + 1")
+    expect is_refused("update stock set sold = sold + 1")
+    expect is_refused("delete from entry")
+  })
+}
+
+fn set_up_cooperative(name: Str) -> Customer {
+  store = add_grower(name, "2027-03-10")
+  _ = add_lot("lot for {name}", urea, 30)
+  id = store.clerk.get(store.path("shipments")).int_at("items.0.id")
+  expect store.settle("received", id, 10).status() == 201
+  _ = store.void(store.record("sold", urea, 1))
+  for kind in ["sold", "damaged"] { _ = store.record(kind, urea, 2) }
+
+  // If it were left short, the next one's lot would rightly reach it too, and look like a leak.
+  _ = store.record("brought_in", urea, 100)
+  Customer {
+    people: [store.clerk],
+    staff: [office()],
+    staff_only: [
+      "POST /cooperatives",
+      "PUT /cooperatives/:id",
+      "PUT /cooperatives/:cooperative/areas/:crop",
+      "/accounts/*",
+      "/lots/*",
+      "/shipments/*",
+      "/transfers",
+      "/coverage",
+      "/spare-bags",
+    ],
+    refused: [
+      (store.clerk, "POST PUT PATCH DELETE /* except /cooperatives/:cooperative/entries/*"),
+    ],
+  }
+}
+
+// This finds each route by itself, and fails if one clerk can see or change another's records.
+test "each route keeps cooperatives apart" {
+  set_time_limit(5m)
+  access_test.run(with_catalog, set_up_cooperative, [
+    :shared("/valleys/*"),
+    :shared("/products/*"),
+    :shared("/crops/*"),
+    :shared_reply("GET /cooperatives"),
+    :shared_input("POST /cooperatives/:cooperative/entries", "product_id"),
+  ])
 }
