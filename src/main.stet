@@ -29,10 +29,16 @@ fn add_routes(edit router: http.Router<Text>) {
   accounts.add_routes(edit router)
   areas.add_routes(edit router)
   stock.add_routes(edit router)
-  reports.add_routes(edit router)
-  lots.add_routes(edit router)
   shipments.add_routes(edit router)
-  transfers.add_routes(edit router)
+
+  // These read the whole district. Dividing the largest lot takes about 100 ms, which is too near
+  // the usual limit for a slow machine.
+  router.with(http.Options { cpu: 5s }, group => {
+    lots.add_routes(edit group)
+    transfers.add_routes(edit group)
+    reports.add_routes(edit group)
+  })
+
   router.health("/healthz", () => true)
 }
 

@@ -1,0 +1,131 @@
+#!/usr/bin/env python3
+"""Runs two copies of the built program on one database, for a district of 1,000 cooperatives.
+
+It divides the largest lot, has clerks and officers write at once, and then counts every bag.
+"""
+import datetime
+import json
+import os
+import subprocess
+import time
+import urllib.error
+import urllib.request
+from concurrent.futures import ThreadPoolExecutor
+
+TOKEN = "the admin's token for this script"
+PORTS = [int(os.environ["PORT"]), int(os.environ["PORT"]) + 1]
+VALLEYS, COOPERATIVES, LARGEST_LOT = 50, 1000, 1_000_000
+
+
+def call(method, path, body=None, copy=0):
+    request = urllib.request.Request(
+        f"http://127.0.0.1:{PORTS[copy]}{path}",
+        method=method,
+        data=None if body is None else json.dumps(body).encode(),
+        headers={"authorization": f"Bearer {TOKEN}", "content-type": "application/json"},
+    )
+    try:
+        with urllib.request.urlopen(request, timeout=60) as reply:
+            return json.load(reply)
+    except urllib.error.HTTPError as refusal:
+        raise AssertionError(f"{method} {path}: {refusal.code} {refusal.read()}") from None
+
+
+def timed(method, path, body=None):
+    began = time.monotonic()
+    reply = call(method, path, body)
+    print(f"{method} {path}: {time.monotonic() - began:.2f} s", flush=True)
+    return reply
+
+
+def wait_until_up(port):
+    for _ in range(300):
+        try:
+            return urllib.request.urlopen(f"http://127.0.0.1:{port}/healthz", timeout=5).close()
+        except OSError:
+            time.sleep(0.1)
+    raise AssertionError("the server didn't start")
+
+
+def valley(number, days_to_planting):
+    plants_on = datetime.date.today() + datetime.timedelta(days=days_to_planting)
+    return {"name": f"valley {number}", "plants_on": str(plants_on)}
+
+
+def set_up():
+    for name, nitrogen, phosphorus in [("Urea", 46, 0), ("DAP", 18, 46)]:
+        label = {"bag_kg": 50, "nitrogen_percent": nitrogen, "phosphorus_percent": phosphorus}
+        call("POST", "/products", {"name": name, **label})
+    call("POST", "/crops", {"name": "Maize", "nitrogen_kg_per_ha": 92, "phosphorus_kg_per_ha": 46})
+    for number in range(1, VALLEYS + 1):
+        call("POST", "/valleys", valley(number, 20 + number))
+    for number in range(1, COOPERATIVES + 1):
+        details = {"name": f"store {number}", "valley_id": number % VALLEYS + 1, "travel_days": 3}
+        call("POST", "/cooperatives", details)
+        call("PUT", f"/cooperatives/{number}/areas/1", {"hectares": 500 + number})
+
+
+def total(items, field="bags"):
+    return sum(item[field] for item in items)
+
+
+def kg_in_district(nutrient):
+    parts = [each[nutrient] for each in timed("GET", "/coverage")["valleys"]]
+    return sum(total(parts, field) for field in ["on_hand_kg", "sold_kg", "in_transit_kg"])
+
+
+def receive_and_sell(shipment):
+    path, copy = f"/cooperatives/{shipment['cooperative_id']}/entries", shipment["id"] % 2
+    receipt = {"kind": "received", "shipment_id": shipment["id"], "bags": shipment["bags"]}
+    call("POST", path, receipt, copy)
+    call("POST", path, {"kind": "sold", "product_id": 1, "bags": 10}, copy)
+
+
+def run():
+    set_up()
+    timed("GET", f"/lots/preview?product_id=1&bags={LARGEST_LOT}")
+    sent = timed("POST", "/lots", {"reference": "A", "product_id": 1, "bags": LARGEST_LOT})
+    assert total(sent["shipments"]) == LARGEST_LOT and len(sent["shipments"]) == COOPERATIVES
+
+    # The district needs 4,002,000 bags, so everyone should now have about a quarter.
+    covered = [each["bags"] / (4 * (500 + each["cooperative_id"])) for each in sent["shipments"]]
+    assert max(covered) - min(covered) <= 1 / 2004
+
+    with ThreadPoolExecutor(8) as clerks, ThreadPoolExecutor(2) as officers:
+        entries = [clerks.submit(receive_and_sell, each) for each in sent["shipments"]]
+        lots = [{"reference": f"B{n}", "product_id": 2, "bags": 50_000} for n in range(4)]
+        divisions = [officers.submit(call, "POST", "/lots", lot, n % 2) for n, lot in enumerate(lots)]
+        assert all(total(each.result()["shipments"]) == 50_000 for each in divisions)
+        for each in entries:
+            each.result()
+
+    nitrogen = LARGEST_LOT * 23 + 200_000 * 9
+    assert kg_in_district("nitrogen") == nitrogen
+
+    # Half of the valleys plant, and their unsold bags can all help the rest.
+    for number in range(1, VALLEYS // 2 + 1):
+        call("PUT", f"/valleys/{number}", valley(number, -2))
+    transfers = timed("GET", "/spare-bags")["transfers"]
+    assert len(transfers) == COOPERATIVES // 2 and total(transfers) == total(transfers, "spare_bags")
+
+    for suggested in transfers[:3]:
+        asked = {field: suggested[field] for field in ["cooperative_id", "product_id", "bags"]}
+        made = timed("POST", "/transfers", asked)["shipments"]
+        assert [(each["cooperative_id"], each["bags"]) for each in made] == [
+            (each["cooperative_id"], each["bags"]) for each in suggested["allocations"]
+        ]
+    assert kg_in_district("nitrogen") == nitrogen
+
+
+servers = []
+try:
+    for port in PORTS:
+        with open(f"{port}.log", "w") as log:
+            settings = {**os.environ, "PORT": str(port), "ADMIN_TOKEN": TOKEN}
+            servers.append(subprocess.Popen([os.environ["PROGRAM"]], env=settings, stderr=log))
+        wait_until_up(port)
+    run()
+finally:
+    for server in servers:
+        server.terminate()
+        server.wait()
