@@ -14,3 +14,23 @@
 5. A cooperative's stock is what its records add up to, and is never below zero.
 6. A cooperative that has yet to plant never loses bags that it needs to another.
 7. A clerk sees and changes only their own cooperative's records, and only the office moves bags.
+
+## Other rules
+- Phosphorus is P2O5, on labels and in recommendations alike. A crop has one recommendation for the whole district.
+- Bags sold this season count toward coverage, since farmers have them. Damaged and lost bags don't.
+- A bag on the road counts until it's received, lost or recalled, even once it's overdue.
+- A tie in coverage goes to the earlier planting, and then to the cooperative that was added first.
+- A cooperative's last bag may take it past its need, by less than a bag.
+- A cooperative with no crop areas needs nothing, so it gets no bags and all of its own are spare.
+- A valley's coverage counts each cooperative only up to its own need. It's rounded down, and is null if nothing is needed.
+- From the day after planting, all of a cooperative's unsold bags are spare. Until then, only those beyond its need of each nutrient in them are, not counting what's on the road to it.
+- Spare bags go to anyone that they can reach in time, by the same rules as a lot. The officer chooses the giver and not the receivers, and bags that nobody can use stay with the giver.
+- A transfer travels by way of the depot, so it takes both cooperatives' travel days. Its bags leave the giver's stock as soon as it's ordered.
+- Suggested transfers start from the valley that plants first, and each supposes that those above it are made.
+- Bags left at the depot wait until the officer divides them. A new lot doesn't include them.
+- `brought_in` is for opening stock and other bags that the service didn't send.
+- An entry can be voided once, and only if that leaves the stock at zero or more. It stays in the list.
+- A valley's next season can start only after its planting date. Stock and crop areas carry over, and earlier sales stop counting. Moving the date with `PUT` starts no season.
+- A corrected label, recommendation, area or date changes coverage at once, but no shipment that has been sent.
+- A lot's reference can be used only once.
+- A lot, an entry or a transfer has at most 1,000,000 bags, and a bag weighs 1 to 100 whole kilograms. A crop has at most 100,000 hectares in a cooperative and 1,000 kg of a nutrient to the hectare. Travel takes at most 365 days.
