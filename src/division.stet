@@ -89,6 +89,8 @@ pub fn divide(bags: Size, per_bag: Grams, candidates: [Candidate]) -> List<Size>
     invariant is_heap(queue.items(), comes_before)
     invariant is_queue(queue.items(), shares, per_bag, candidates)
     invariant wastes_none(shares, per_bag, candidates)
+
+    // Each bag goes to the neediest, and shares only grow, so nobody becomes needier later.
     invariant passes_nobody_over(shares, per_bag, candidates)
 
     spec waiting = queue.items()
