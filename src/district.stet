@@ -5,6 +5,7 @@ import sql { Row }
 import time { Date }
 import ./division { Candidate }
 import ./nutrients { CropArea, Grams, Label, Nutrient }
+import ./rules
 
 // Days on the road between the depot and a cooperative.
 pub type TravelDays = Int where 0 <= it <= 365
@@ -36,14 +37,14 @@ pub Cooperative is Row {
 }
 
 pub fn Cooperative.need(self, nutrient: Nutrient) -> Grams {
+  claim result == rules.need(self, nutrient)
+
   @areas.sum(area => area.need(nutrient))
 }
 
 // A sold bag is with a farmer, so it still counts.
 pub fn Cooperative.supply(self, nutrient: Nutrient) -> Grams {
-  claim result == @holdings.sum(holding => {
-    (holding.on_hand + holding.sold + holding.in_transit) * holding.label.grams_per_bag(nutrient)
-  })
+  claim result == rules.supply(self, nutrient)
 
   @grams_in(nutrient, holding => holding.on_hand + holding.sold + holding.in_transit)
 }

@@ -2,6 +2,7 @@
 // Every amount is a whole number of grams, so nothing is rounded.
 import json { Json }
 import sql { Row }
+import ./rules
 
 pub type Nutrient = nitrogen | phosphorus
 pub Nutrient is Json
@@ -24,8 +25,7 @@ pub fn Label.percent(self, nutrient: Nutrient) -> Percent {
 }
 
 pub fn Label.grams_per_bag(self, nutrient: Nutrient) -> Grams {
-  // A bag has 1,000 grams to the kilogram, and a percentage is kept in thousandths of the whole.
-  claim result * 1_000 == @bag_kg * 1_000 * @percent(nutrient).units
+  claim result == rules.in_bag(self, nutrient)
 
   @bag_kg * @percent(nutrient).units
 }
@@ -33,7 +33,8 @@ pub fn Label.grams_per_bag(self, nutrient: Nutrient) -> Grams {
 // The nutrient that a product is divided by. Growers dose a balanced compound by its phosphorus,
 // and top up the nitrogen with urea, so a tie goes to phosphorus.
 pub fn Label.main_nutrient(self) -> Nutrient {
-  claim every nutrient: Nutrient { @grams_per_bag(result) >= @grams_per_bag(nutrient) }
+  claim every nutrient: Nutrient { rules.in_bag(self, result) >= rules.in_bag(self, nutrient) }
+  claim if @nitrogen_percent == @phosphorus_percent { result == :phosphorus }
 
   if @nitrogen_percent > @phosphorus_percent { :nitrogen } else { :phosphorus }
 }
@@ -48,6 +49,8 @@ pub data CropArea {
 pub CropArea is Row
 
 pub fn CropArea.need(self, nutrient: Nutrient) -> Grams {
+  claim result == rules.for_crop(self, nutrient)
+
   recommended = match nutrient {
     :nitrogen => @nitrogen_kg_per_ha
     :phosphorus => @phosphorus_kg_per_ha

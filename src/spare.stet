@@ -3,20 +3,14 @@ import json { Json }
 import time { Date }
 import ./district { Allocation, Cooperative, Holding, Offer }
 import ./nutrients { Grams, Nutrient }
+import ./rules
 
 // What's in the cooperative's store or with its farmers. A truck may never come, so nobody has to
 // give up bags because of one.
 fn delivered(cooperative: Cooperative, nutrient: Nutrient) -> Grams {
-  cooperative.grams_in(nutrient, holding => holding.on_hand + holding.sold)
-}
+  claim result == rules.delivered(cooperative, nutrient)
 
-// Whether it would still have all that it needs, of each nutrient in these bags, without them.
-spec fn can_do_without(cooperative: Cooperative, holding: Holding, bags: Int) -> Bool {
-  every nutrient: Nutrient {
-    holding.label.grams_per_bag(nutrient) == 0
-      or delivered(cooperative, nutrient) - bags * holding.label.grams_per_bag(nutrient)
-        >= cooperative.need(nutrient)
-  }
+  cooperative.grams_in(nutrient, holding => holding.on_hand + holding.sold)
 }
 
 // Returns how many of a holding's bags may be sent elsewhere. Once its valley has planted, that's
@@ -26,8 +20,9 @@ pub fn bags(cooperative: Cooperative, holding: Holding, today: Date) -> Size {
   claim if today > cooperative.plants_on {
     result == holding.on_hand
   } else {
-    (result == 0 or can_do_without(cooperative, holding, result))
-      and (result == holding.on_hand or not can_do_without(cooperative, holding, result + 1))
+    (result == 0 or rules.can_do_without(cooperative, holding.label, result))
+      and (result == holding.on_hand
+        or not rules.can_do_without(cooperative, holding.label, result + 1))
   }
 
   if today > cooperative.plants_on { return holding.on_hand }
