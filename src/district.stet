@@ -69,9 +69,11 @@ fn Cooperative.as_candidate(self, offer: Offer, today: Date) -> Candidate {
   }
 }
 
-// Returns an allocation for each cooperative that gets any bags, in their order.
+// Returns an allocation for each cooperative that gets any bags. They have to be oldest first,
+// which is how ties are broken, and means that an id names just one of them.
 pub fn allocate(offer: Offer, cooperatives: [Cooperative], today: Date) -> List<Allocation> {
-  claim result.sum(allocation => allocation.bags) <= offer.bags
+  require every at in 1..cooperatives.size { cooperatives[at - 1].id < cooperatives[at].id }
+  claim rules.is_fair(result, offer, cooperatives, today)
 
   // Nobody is sent an empty truck, or one that's due after planting.
   claim every allocation in result {
@@ -81,12 +83,18 @@ pub fn allocate(offer: Offer, cooperatives: [Cooperative], today: Date) -> List<
     }
   }
 
+  prove rules.is_oldest_first(cooperatives)
   candidates = cooperatives.map(cooperative => cooperative.as_candidate(offer, today))
   shares = division.divide(offer.bags, offer.label.grams_per_bag(offer.nutrient), candidates)
 
   var allocations = List<Allocation>()
   for at, bags in shares {
     invariant allocations.sum(allocation => allocation.bags) == shares[..at].sum()
+    invariant every i in 0..cooperatives.size {
+      rules.share(allocations, cooperatives[i].id) == if i < at { shares[i] } else { 0 }
+    }
+
+    invariant rules.is_addressed(allocations, offer, cooperatives, today)
 
     if bags == 0 { continue }
     due_on = today.plus_days(candidates[at].travel_days) else panic("it's due before planting")

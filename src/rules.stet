@@ -1,6 +1,7 @@
 // The rules of NOTES.md, in terms of cooperatives, for claims to use. They read only what was
 // entered, and call none of the code that they judge, so one slip can't change both.
-import ./district { Cooperative }
+import time { Date }
+import ./district { Allocation, Cooperative, Offer }
 import ./nutrients { CropArea, Label, Nutrient }
 
 // ## Amounts, in grams
@@ -35,6 +36,122 @@ pub spec fn supply(cooperative: Cooperative, nutrient: Nutrient) -> Int {
   cooperative.holdings.sum(held => {
     (held.on_hand + held.sold + held.in_transit) * in_bag(held.label, nutrient)
   })
+}
+
+// ## Dividing an offer
+
+pub spec fn is_oldest_first(cooperatives: [Cooperative]) -> Bool {
+  every j in 0..cooperatives.size {
+    every i in 0..j { cooperatives[i].id < cooperatives[j].id }
+  }
+}
+
+// The bags that are addressed to a cooperative.
+pub spec fn share(allocations: [Allocation], id: Int) -> Int {
+  allocations.sum(each => if each.cooperative_id == id { each.bags } else { 0 })
+}
+
+pub spec fn arrival_day(cooperative: Cooperative, offer: Offer, today: Date) -> Int {
+  today.day_number() + offer.days_to_depot + cooperative.travel_days
+}
+
+// Its supply of the offer's nutrient, with this many of the offer's bags.
+pub spec fn supply_with(cooperative: Cooperative, bags: Int, offer: Offer) -> Int {
+  supply(cooperative, offer.nutrient) + bags * in_bag(offer.label, offer.nutrient)
+}
+
+// Whether a cooperative that has this many of the offer's bags could use another, in time.
+pub spec fn can_use_more(cooperative: Cooperative, bags: Int, offer: Offer, today: Date) -> Bool {
+  arrival_day(cooperative, offer, today) <= cooperative.plants_on.day_number()
+    and supply_with(cooperative, bags, offer) < need(cooperative, offer.nutrient)
+}
+
+// Whether `a` is less covered than `b`, or as covered and planting sooner.
+pub spec fn is_ahead(
+  a: Cooperative,
+  a_bags: Int,
+  b: Cooperative,
+  b_bags: Int,
+  offer: Offer,
+) -> Bool {
+  a_coverage = supply_with(a, a_bags, offer) * need(b, offer.nutrient)
+  b_coverage = supply_with(b, b_bags, offer) * need(a, offer.nutrient)
+  a_coverage < b_coverage
+    or (a_coverage == b_coverage and a.plants_on.day_number() < b.plants_on.day_number())
+}
+
+// Rules 1 to 3, with the bags on the road counted as rule 4 says.
+pub spec fn is_fair(
+  allocations: [Allocation],
+  offer: Offer,
+  cooperatives: [Cooperative],
+  today: Date,
+) -> Bool {
+  total = allocations.sum(each => each.bags)
+  total <= offer.bags
+    and is_addressed(allocations, offer, cooperatives, today)
+    and wastes_none(allocations, offer, cooperatives, today)
+    and passes_nobody_over(allocations, offer, cooperatives, today)
+    and (total == offer.bags or leaves_nobody_short(allocations, offer, cooperatives, today))
+}
+
+// Each allocation has some bags, is one cooperative's whole share, and is due when it would arrive.
+pub spec fn is_addressed(
+  allocations: [Allocation],
+  offer: Offer,
+  cooperatives: [Cooperative],
+  today: Date,
+) -> Bool {
+  every allocation in allocations {
+    allocation.bags > 0
+      and allocation.bags == share(allocations, allocation.cooperative_id)
+      and any cooperative in cooperatives {
+        cooperative.id == allocation.cooperative_id
+          and allocation.due_on.day_number() == arrival_day(cooperative, offer, today)
+      }
+  }
+}
+
+// Even a cooperative's last bag is needed, and in time.
+pub spec fn wastes_none(
+  allocations: [Allocation],
+  offer: Offer,
+  cooperatives: [Cooperative],
+  today: Date,
+) -> Bool {
+  every cooperative in cooperatives {
+    bags = share(allocations, cooperative.id)
+    if bags > 0 { can_use_more(cooperative, bags - 1, offer, today) }
+  }
+}
+
+// Nobody who could still use a bag is ahead of where another was before its last one.
+pub spec fn passes_nobody_over(
+  allocations: [Allocation],
+  offer: Offer,
+  cooperatives: [Cooperative],
+  today: Date,
+) -> Bool {
+  every served in cooperatives {
+    every other in cooperatives {
+      served_bags = share(allocations, served.id)
+      other_bags = share(allocations, other.id)
+      if served_bags > 0 and can_use_more(other, other_bags, offer, today) {
+        not is_ahead(other, other_bags, served, served_bags - 1, offer)
+      }
+    }
+  }
+}
+
+pub spec fn leaves_nobody_short(
+  allocations: [Allocation],
+  offer: Offer,
+  cooperatives: [Cooperative],
+  today: Date,
+) -> Bool {
+  every cooperative in cooperatives {
+    not can_use_more(cooperative, share(allocations, cooperative.id), offer, today)
+  }
 }
 
 // ## Spare bags
