@@ -12,17 +12,22 @@ pub spec fn can_use_more(candidate: Candidate, share: Int, per_bag: Int) -> Bool
     and candidate.supply + share * per_bag < candidate.need
 }
 
-// Whether `a` is less covered than `b`, or as covered and planting sooner, given these shares.
+// Whether the candidate at `i` is less covered than the one at `j`, given these shares. A tie goes
+// to the earlier planting, and then to the first listed.
 pub spec fn is_needier(
-  a: Candidate,
-  a_share: Int,
-  b: Candidate,
-  b_share: Int,
+  candidates: [Candidate],
+  i: Int,
+  i_share: Int,
+  j: Int,
+  j_share: Int,
   per_bag: Int,
 ) -> Bool {
-  a_coverage = (a.supply + a_share * per_bag) * b.need
-  b_coverage = (b.supply + b_share * per_bag) * a.need
-  a_coverage < b_coverage or (a_coverage == b_coverage and a.days_to_planting < b.days_to_planting)
+  (a, b) = (candidates[i], candidates[j])
+  a_coverage = (a.supply + i_share * per_bag) * b.need
+  b_coverage = (b.supply + j_share * per_bag) * a.need
+  if a_coverage != b_coverage { return a_coverage < b_coverage }
+  if a.days_to_planting != b.days_to_planting { return a.days_to_planting < b.days_to_planting }
+  i < j
 }
 
 // What the spec asks of a division.
@@ -46,7 +51,7 @@ pub spec fn passes_nobody_over(shares: [Size], per_bag: Int, candidates: [Candid
   every i in 0..candidates.size {
     every j in 0..candidates.size {
       if shares[i] > 0 and can_use_more(candidates[j], shares[j], per_bag) {
-        not is_needier(candidates[j], shares[j], candidates[i], shares[i] - 1, per_bag)
+        not is_needier(candidates, j, shares[j], i, shares[i] - 1, per_bag)
       }
     }
   }

@@ -66,7 +66,7 @@ pub spec fn can_use_more(cooperative: Cooperative, bags: Int, offer: Offer, toda
     and supply_with(cooperative, bags, offer) < need(cooperative, offer.nutrient)
 }
 
-// Whether `a` is less covered than `b`, or as covered and planting sooner.
+// Whether `a` is less covered than `b`, or as covered and planting sooner, or else the older.
 pub spec fn is_ahead(
   a: Cooperative,
   a_bags: Int,
@@ -76,8 +76,9 @@ pub spec fn is_ahead(
 ) -> Bool {
   a_coverage = supply_with(a, a_bags, offer) * need(b, offer.nutrient)
   b_coverage = supply_with(b, b_bags, offer) * need(a, offer.nutrient)
+  (a_day, b_day) = (a.plants_on.day_number(), b.plants_on.day_number())
   a_coverage < b_coverage
-    or (a_coverage == b_coverage and a.plants_on.day_number() < b.plants_on.day_number())
+    or (a_coverage == b_coverage and (a_day < b_day or (a_day == b_day and a.id < b.id)))
 }
 
 // Rules 1 to 3, with the bags on the road counted as rule 4 says.

@@ -57,7 +57,7 @@ spec fn is_neediest(at: Int, shares: [Size], per_bag: Int, candidates: [Candidat
     and can_use_more(candidates[at], shares[at], per_bag)
     and every j in 0..candidates.size {
       if can_use_more(candidates[j], shares[j], per_bag) {
-        not is_needier(candidates[j], shares[j], candidates[at], shares[at], per_bag)
+        not is_needier(candidates, j, shares[j], at, shares[at], per_bag)
       }
     }
 }
