@@ -66,7 +66,7 @@ fn add_lot(officer: Officer, edit tx: Tx, new: NewLot) -> Created<Division> {
     """)
     else fail error.conflict("that lot has already been entered", code: "reference_taken")
 
-  sent = shipments.send(officer, edit tx, :lot(id), new.product_id, offer)
+  sent = shipments.send_lot(officer, edit tx, id, new.product_id, offer)
   Created(Division { lot: find_lot(officer, edit tx, id), shipments: sent })
 }
 
@@ -75,7 +75,7 @@ data DivideBy is http.Query { nutrient: Nutrient? = none }
 fn divide_rest(officer: Officer, edit tx: Tx, id: Int, by: DivideBy) -> Division {
   lot = find_lot(officer, edit tx, id)
   offer = shipments.offer(edit tx, lot.product_id, lot.at_depot, by.nutrient)
-  sent = shipments.send(officer, edit tx, :lot(id), lot.product_id, offer)
+  sent = shipments.send_lot(officer, edit tx, id, lot.product_id, offer)
   Division { lot: find_lot(officer, edit tx, id), shipments: sent }
 }
 

@@ -17,10 +17,25 @@ import ./cooperatives
 import ./database
 import ./lots
 import ./reports
+import ./rules
 import ./shipments
 import ./stock
+import ./survey
 import ./transfers
 import ./valleys
+
+// Whichever route sends bags, they're a fair division of an offer of that product, among the
+// cooperatives as they were read in the same transaction. A cooperative's have to be spare.
+claim before shipments.put_on_road(_, _, source, product_id, allocations, today) inside db.change {
+  last survey.today returned day
+    and day == today
+    and last survey.cooperatives returned all
+    and last shipments.offer(_, product_id, _, _) returned offer
+    and match source {
+      :lot(_) => offer.days_to_depot == 0 and rules.is_fair(allocations, offer, all, today)
+      :cooperative(id) => rules.is_fair_transfer(allocations, id, product_id, offer, all, today)
+    }
+}
 
 fn add_routes(edit router: http.Router<Text>) {
   valleys.add_routes(edit router)

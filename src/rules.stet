@@ -1,7 +1,7 @@
 // The rules of NOTES.md, in terms of cooperatives, for claims to use. They read only what was
 // entered, and call none of the code that they judge, so one slip can't change both.
 import time { Date }
-import ./district { Allocation, Cooperative, Offer }
+import ./district { Allocation, Cooperative, Holding, Offer }
 import ./nutrients { CropArea, Label, Nutrient }
 
 // ## Amounts, in grams
@@ -164,4 +164,42 @@ pub spec fn can_do_without(cooperative: Cooperative, label: Label, bags: Int) ->
       or delivered(cooperative, nutrient) - bags * in_bag(label, nutrient)
         >= need(cooperative, nutrient)
   }
+}
+
+pub spec fn has_planted(cooperative: Cooperative, today: Date) -> Bool {
+  today.day_number() > cooperative.plants_on.day_number()
+}
+
+// Rule 6, and rule 4's "can't be sent to anyone else".
+pub spec fn may_give(giver: Cooperative, holding: Holding, bags: Int, today: Date) -> Bool {
+  bags <= holding.on_hand
+    and (bags == 0 or has_planted(giver, today) or can_do_without(giver, holding.label, bags))
+}
+
+// Whether there's such a cooperative, and it may give this many bags of the product.
+pub spec fn has_spare(
+  giver_id: Int,
+  product_id: Int,
+  bags: Int,
+  cooperatives: [Cooperative],
+  today: Date,
+) -> Bool {
+  giver = cooperatives.first_where(each => each.id == giver_id) else return false
+  holding = giver.holdings.first_where(each => each.product_id == product_id) else return false
+  may_give(giver, holding, bags, today)
+}
+
+// The offer's bags are spare, and are divided as a lot is, by way of the depot.
+pub spec fn is_fair_transfer(
+  allocations: [Allocation],
+  giver_id: Int,
+  product_id: Int,
+  offer: Offer,
+  cooperatives: [Cooperative],
+  today: Date,
+) -> Bool {
+  giver = cooperatives.first_where(each => each.id == giver_id) else return false
+  from_giver = Offer { ..offer, days_to_depot: giver.travel_days }
+  has_spare(giver_id, product_id, offer.bags, cooperatives, today)
+    and is_fair(allocations, from_giver, cooperatives, today)
 }

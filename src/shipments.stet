@@ -7,9 +7,10 @@ import server/db { Page, Tx }
 import server/http
 import server/verbs { Verbs }
 import ./access { Keeper, Officer, Shipments }
-import ./district { Offer }
+import ./district { Allocation, Offer }
 import ./fields { Paging }
 import ./nutrients { Label, Nutrient }
+import ./spare
 import ./survey
 
 pub fn add_routes(edit router: http.Router<Text>) {
@@ -85,19 +86,43 @@ pub fn offer(edit tx: Tx, product_id: Int, bags: Size, chosen: Nutrient?) -> Off
   Offer { label, nutrient, bags }
 }
 
-pub type Source = lot(Int) | cooperative(Int)
-
-// Divides an offer among the cooperatives, and puts its bags on the road. No other code adds a
-// shipment, so every one follows the rules of the division.
-pub fn send(
+// Divides an offer of a lot's bags among the cooperatives, and puts them on the road.
+pub fn send_lot(
   officer: Officer,
   edit tx: Tx,
-  source: Source,
+  lot_id: Int,
   product_id: Int,
   offer: Offer,
 ) -> List<Shipment> {
   today = survey.today()
   allocations = district.allocate(offer, survey.cooperatives(officer, edit tx), today)
+  put_on_road(officer, edit tx, :lot(lot_id), product_id, allocations, today)
+}
+
+// Does the same with a cooperative's bags, if it can spare them.
+pub fn send_spare(
+  officer: Officer,
+  edit tx: Tx,
+  giver_id: Int,
+  product_id: Int,
+  offer: Offer,
+) -> List<Shipment> {
+  (today, cooperatives) = (survey.today(), survey.cooperatives(officer, edit tx))
+  allocations = spare.transfer(giver_id, product_id, offer, cooperatives, today)
+  put_on_road(officer, edit tx, :cooperative(giver_id), product_id, allocations, today)
+}
+
+pub type Source = lot(Int) | cooperative(Int)
+
+// No other code may add a shipment, since main's claim is about the calls of this.
+fn put_on_road(
+  officer: Officer,
+  edit tx: Tx,
+  source: Source,
+  product_id: Int,
+  allocations: [Allocation],
+  today: Date,
+) -> List<Shipment> {
   receivers = allocations.map(each => each.cooperative_id)
   bags = allocations.map(each => each.bags)
   due_dates = allocations.map(each => each.due_on)

@@ -16,13 +16,8 @@ fn delivered(cooperative: Cooperative, nutrient: Nutrient) -> Grams {
 // Returns how many of a holding's bags may be sent elsewhere. Once its valley has planted, that's
 // all that are on hand.
 pub fn bags(cooperative: Cooperative, holding: Holding, today: Date) -> Size {
-  claim result <= holding.on_hand
-  claim if today > cooperative.plants_on {
-    result == holding.on_hand
-  } else {
-    (result == 0 or rules.can_do_without(cooperative, holding.label, result))
-      and (result == holding.on_hand
-        or not rules.can_do_without(cooperative, holding.label, result + 1))
+  claim every count: Size {
+    rules.may_give(cooperative, holding, count, today) == (count <= result)
   }
 
   if today > cooperative.plants_on { return holding.on_hand }
@@ -37,6 +32,30 @@ fn bags_beyond_need(cooperative: Cooperative, holding: Holding, nutrient: Nutrie
   if per_bag == 0 { return holding.on_hand }
   surplus = max(delivered(cooperative, nutrient) - cooperative.need(nutrient), 0)
   min(surplus / per_bag, holding.on_hand)
+}
+
+pub type Refusal = no_such_giver | not_spare
+
+// Divides some of a cooperative's bags of a product among the others, if it can spare them all.
+pub fn transfer(
+  giver_id: Int,
+  product_id: Int,
+  offer: Offer,
+  cooperatives: [Cooperative],
+  today: Date,
+) -> List<Allocation> {
+  claim succeeds == rules.has_spare(giver_id, product_id, offer.bags, cooperatives, today)
+  claim if succeeds {
+    rules.is_fair_transfer(result, giver_id, product_id, offer, cooperatives, today)
+  }
+
+  giver = cooperatives.first_where(each => each.id == giver_id) else fail Refusal.no_such_giver
+  held = giver.holdings.first_where(each => each.product_id == product_id)
+  if held is not some(holding) or offer.bags > bags(giver, holding, today) {
+    fail Refusal.not_spare
+  }
+
+  district.allocate(Offer { ..offer, days_to_depot: giver.travel_days }, cooperatives, today)
 }
 
 pub data Suggestion is Json {

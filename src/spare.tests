@@ -40,3 +40,22 @@ test "one surplus isn't given away twice, as two products" {
     cooperative(1, march(10), [Holding { ..urea, on_hand: 20 }, Holding { ..dap, on_hand: 23 }])
   expect moves([giver, cooperative(2, march(20))], 1) == [(1, urea.product_id, 9)]
 }
+
+fn transfer_of(count: Size, giver_id: Int, cooperatives: [Cooperative]) -> List<Allocation> {
+  offer = Offer { label: urea.label, nutrient: :nitrogen, bags: count }
+  transfer(giver_id, urea.product_id, offer, cooperatives, march(1))
+}
+
+test "a transfer takes only spare bags, and its giver's road and its receiver's" {
+  cooperatives = [
+    cooperative(1, march(20), [Holding { ..urea, on_hand: 23 }], travel_days: 5),
+    cooperative(2, march(7), travel_days: 1),
+    cooperative(3, march(7), travel_days: 2),
+  ]
+
+  expect transfer_of(3, 1, cooperatives)
+    == [Allocation { cooperative_id: 2, bags: 3, due_on: march(7) }]
+  expect transfer_of(4, 1, cooperatives) fails :not_spare
+  expect transfer_of(1, 2, cooperatives) fails :not_spare
+  expect transfer_of(1, 9, cooperatives) fails :no_such_giver
+}
