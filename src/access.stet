@@ -166,7 +166,8 @@ Shipments is tables.Shared {
   fixed = ["cooperative_id", "product_id", "bags"]
 }
 
-pub fn all_shipments(_: Officer) -> sql.Writable<Shipments, sql.Everyone> { Shipments.rows() }
+pub fn all_shipments(_: Officer) -> sql.Rows<Shipments> { Shipments.rows().read_only() }
+pub fn writable_shipments(_: Officer) -> sql.Writable<Shipments, sql.Everyone> { Shipments.rows() }
 
 pub fn own_shipments(keeper: Keeper) -> sql.Rows<Shipments> {
   id = keeper.cooperative_id

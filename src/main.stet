@@ -37,6 +37,10 @@ claim before shipments.put_on_road(_, _, source, product_id, allocations, today)
     }
 }
 
+// No route can go around that, since nothing else has the shipments to write to.
+claim never uses access.writable_shipments except [shipments.put_on_road, shipments.recall]
+claim never uses access.incoming_shipments except [stock.product_of, stock.move_bags]
+
 fn add_routes(edit router: http.Router<Text>) {
   valleys.add_routes(edit router)
   catalog.add_routes(edit router)

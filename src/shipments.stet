@@ -35,8 +35,7 @@ pub data Shipment is Json, Row {
 data Filter is http.Query { lot_id: Int? = none, is_in_transit: Bool? = none }
 
 fn list_all(officer: Officer, filter: Filter, paging: Paging) -> Page<Shipment> {
-  all = access.all_shipments(officer).read_only()
-  db.page<Shipment>(filtered(all, filter), "id desc", paging.page())
+  db.page<Shipment>(filtered(access.all_shipments(officer), filter), "id desc", paging.page())
 }
 
 fn list_own(keeper: Keeper, edit tx: Tx, filter: Filter, paging: Paging) -> Page<Shipment> {
@@ -58,7 +57,7 @@ fn recall(officer: Officer, edit tx: Tx, id: Int) -> Shipment {
   }
 
   after = Shipment { ..shipment, in_transit: 0, recalled: shipment.recalled + shipment.in_transit }
-  tx.save(access.all_shipments(officer), shipment, after)
+  tx.save(access.writable_shipments(officer), shipment, after)
   if shipment.giver_id is some(giver) {
     add_to_stock(officer, edit tx, giver, shipment.product_id, shipment.in_transit)
   }
@@ -76,6 +75,10 @@ fn add_to_stock(officer: Officer, edit tx: Tx, cooperative_id: Int, product_id: 
 // Makes an offer of a product's bags from the depot. It's divided by the product's main nutrient,
 // unless the officer chose one.
 pub fn offer(edit tx: Tx, product_id: Int, bags: Size, chosen: Nutrient?) -> Offer {
+  claim if succeeds {
+    result.bags == bags and result.nutrient == (chosen else result.label.main_nutrient())
+  }
+
   found = tx.one<Label>("select * from {access.products()} where id = {product_id}")
   label = error.check_field("product_id", found, "isn't a product")
   nutrient = chosen else label.main_nutrient()
@@ -114,7 +117,7 @@ pub fn send_spare(
 
 pub type Source = lot(Int) | cooperative(Int)
 
-// No other code may add a shipment, since main's claim is about the calls of this.
+// Every shipment is added here, and main's claims say what it may be given.
 fn put_on_road(
   officer: Officer,
   edit tx: Tx,
@@ -137,7 +140,7 @@ fn put_on_road(
     select unnest({receivers}::bigint[]), {product_id} on conflict do nothing
     """)
   tx.execute_all<Shipment>("""
-    insert into {access.all_shipments(officer)}
+    insert into {access.writable_shipments(officer)}
       (lot_id, giver_id, product_id, sent_on, cooperative_id, bags, in_transit, due_on)
     select {lot_id}, {giver_id}, {product_id}, {today}::date, receiver, bags, bags, due_on
     from unnest({receivers}::bigint[], {bags}::bigint[], {due_dates}::date[])
