@@ -7,8 +7,8 @@ import server/http
 import server/verbs { Verbs }
 import ./access { Officer }
 import ./coverage { Coverage }
-import ./district { Cooperative }
-import ./spare { Suggestion }
+import ./district { Allocation, Cooperative }
+import ./spare
 import ./survey
 
 pub fn add_routes(edit router: http.Router<Text>) {
@@ -61,11 +61,29 @@ fn valley_coverage(valley: Valley, cooperatives: [Cooperative], today: Date) -> 
   }
 }
 
-data SpareReport is Json { today: Date, transfers: List<Suggestion> }
+data SpareReport is Json { today: Date, transfers: List<SuggestedTransfer> }
+
+data SuggestedTransfer is Json {
+  cooperative_id: Int,
+  product_id: Int,
+  spare_bags: Size,
+  bags: Size,
+  allocations: List<Allocation>,
+}
 
 // This makes a division for each spare holding, so it lets other requests run meanwhile.
 fn show_spare_bags(officer: Officer, request: http.Request) -> SpareReport {
   today = survey.today()
   cooperatives = db.snapshot(tx => survey.cooperatives(officer, edit tx))
-  SpareReport { today, transfers: request.compute(() => spare.suggest(cooperatives, today)) }
+  suggestions = request.compute(() => spare.suggest(cooperatives, today))
+  SpareReport {
+    today,
+    transfers: suggestions.map(each => SuggestedTransfer {
+      cooperative_id: each.cooperative_id,
+      product_id: each.product_id,
+      spare_bags: each.offer.bags,
+      bags: each.bags,
+      allocations: each.allocations,
+    }),
+  }
 }

@@ -3,6 +3,7 @@
 import time { Date }
 import ./district { Allocation, Cooperative, Holding, Offer }
 import ./nutrients { CropArea, Label, Nutrient }
+import ./spare { Suggestion }
 
 // ## Amounts, in grams
 
@@ -202,4 +203,95 @@ pub spec fn is_fair_transfer(
   from_giver = Offer { ..offer, days_to_depot: giver.travel_days }
   has_spare(giver_id, product_id, offer.bags, cooperatives, today)
     and is_fair(allocations, from_giver, cooperatives, today)
+}
+
+// ## Suggested transfers
+
+// The nutrient that these suggestions take from a cooperative.
+pub spec fn given(suggestions: [Suggestion], id: Int, nutrient: Nutrient) -> Int {
+  suggestions.sum(each => {
+    if each.cooperative_id == id { each.bags * in_bag(each.offer.label, nutrient) } else { 0 }
+  })
+}
+
+// The nutrient that they send to it.
+pub spec fn coming(suggestions: [Suggestion], id: Int, nutrient: Nutrient) -> Int {
+  suggestions.sum(each => share(each.allocations, id) * in_bag(each.offer.label, nutrient))
+}
+
+pub spec fn bags_taken(suggestions: [Suggestion], id: Int, product_id: Int) -> Int {
+  suggestions.sum(each => {
+    if each.cooperative_id == id and each.product_id == product_id { each.bags } else { 0 }
+  })
+}
+
+pub spec fn bags_on_hand(cooperative: Cooperative, product_id: Int) -> Int {
+  cooperative.holdings.sum(held => if held.product_id == product_id { held.on_hand } else { 0 })
+}
+
+// Whether `now` is what a cooperative would be once these transfers were on the road.
+pub spec fn is_after(now: Cooperative, was: Cooperative, made: [Suggestion]) -> Bool {
+  now.id == was.id
+    and now.plants_on == was.plants_on
+    and now.travel_days == was.travel_days
+    and now.areas == was.areas
+    and every nutrient: Nutrient {
+      delivered(now, nutrient) == delivered(was, nutrient) - given(made, was.id, nutrient)
+        and supply(now, nutrient)
+          == supply(was, nutrient) - given(made, was.id, nutrient) + coming(made, was.id, nutrient)
+    }
+    and every product_id: Int {
+      bags_on_hand(now, product_id)
+        == bags_on_hand(was, product_id) - bags_taken(made, was.id, product_id)
+    }
+}
+
+pub spec fn are_after(now: [Cooperative], was: [Cooperative], made: [Suggestion]) -> Bool {
+  now.size == was.size and every at in 0..was.size { is_after(now[at], was[at], made) }
+}
+
+// It offers all that its giver can spare of a holding, and moves what a fair division would.
+pub spec fn is_sound(suggestion: Suggestion, cooperatives: [Cooperative], today: Date) -> Bool {
+  offer = suggestion.offer
+  suggestion.bags == suggestion.allocations.sum(each => each.bags)
+    and suggestion.bags > 0
+    and is_fair(suggestion.allocations, offer, cooperatives, today)
+    and any giver in cooperatives {
+      giver.id == suggestion.cooperative_id
+        and giver.travel_days == offer.days_to_depot
+        and any holding in giver.holdings {
+          holding.product_id == suggestion.product_id
+            and holding.label == offer.label
+            and may_give(giver, holding, offer.bags, today)
+            and not may_give(giver, holding, offer.bags + 1, today)
+        }
+    }
+}
+
+// Each is sound once those before it have been made.
+pub spec fn are_sound(suggestions: [Suggestion], cooperatives: [Cooperative], today: Date) -> Bool {
+  latest = suggestions.last() else return true
+  earlier = suggestions[..suggestions.size - 1]
+  are_sound(earlier, cooperatives, today) and is_sound_after(latest, earlier, cooperatives, today)
+}
+
+pub spec fn is_sound_after(
+  suggestion: Suggestion,
+  made: [Suggestion],
+  cooperatives: [Cooperative],
+  today: Date,
+) -> Bool {
+  opaque
+
+  any now: [Cooperative] {
+    are_after(now, cooperatives, made) and is_sound(suggestion, now, today)
+  }
+}
+
+// Whether it would still have all that it needs of each nutrient that these would take from it.
+pub spec fn keeps_its_need(cooperative: Cooperative, made: [Suggestion]) -> Bool {
+  every nutrient: Nutrient {
+    lost = given(made, cooperative.id, nutrient)
+    lost == 0 or delivered(cooperative, nutrient) - lost >= need(cooperative, nutrient)
+  }
 }

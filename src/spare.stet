@@ -1,9 +1,10 @@
 // Unsold bags that one cooperative can do without, and where they could still help.
-import json { Json }
 import time { Date }
 import ./district { Allocation, Cooperative, Holding, Offer }
-import ./nutrients { Grams, Nutrient }
+import ./nutrients { Grams, Label, Nutrient }
 import ./rules
+
+part proofs/spare
 
 // What's in the cooperative's store or with its farmers. A truck may never come, so nobody has to
 // give up bags because of one.
@@ -58,62 +59,113 @@ pub fn transfer(
   district.allocate(Offer { ..offer, days_to_depot: giver.travel_days }, cooperatives, today)
 }
 
-pub data Suggestion is Json {
+pub data Suggestion {
   cooperative_id: Int,
   product_id: Int,
-  spare_bags: Size,
-  bags: Size,  // those that somebody could use in time
+  offer: Offer,  // all of its spare bags
+  bags: Size,    // those that somebody could use in time
   allocations: List<Allocation>,
 }
 
 // Returns the transfers that would help, starting from the valleys that plant first. Each supposes
 // that those before it are made, so that no need is filled twice and no surplus is given twice.
-pub fn suggest(take cooperatives: List<Cooperative>, today: Date) -> List<Suggestion> {
-  var after = take cooperatives, suggestions = List<Suggestion>()
-  var positions = Map<Int, Int>()
-  for at, cooperative in after { positions[cooperative.id] = at }
+pub fn suggest(cooperatives: [Cooperative], today: Date) -> List<Suggestion> {
+  require every at in 1..cooperatives.size { cooperatives[at - 1].id < cooperatives[at].id }
+  claim rules.are_sound(result, cooperatives, today)
 
+  // If the officer makes them all, nobody is asked for bags that it doesn't have, or still needs.
+  claim every cooperative in cooperatives {
+    every product_id: Int {
+      rules.bags_taken(result, cooperative.id, product_id)
+        <= rules.bags_on_hand(cooperative, product_id)
+    }
+  }
+
+  claim every cooperative in cooperatives {
+    rules.has_planted(cooperative, today) or rules.keeps_its_need(cooperative, result)
+  }
+
+  prove rules.is_oldest_first(cooperatives)
+  var after = copy cooperatives, suggestions = List<Suggestion>()
   givers = List.filled_by(after.size, at => at).sorted_by(at => after[at].plants_on)
   for giver in givers {
+    invariant is_on_track(after, cooperatives, suggestions, today)
+
     for held in 0..after[giver].holdings.size {
-      holding = after[giver].holdings[held]
-      spare_bags = bags(after[giver], holding, today)
-      if spare_bags == 0 { continue }
+      invariant is_on_track(after, cooperatives, suggestions, today)
 
-      // Bags go by way of the depot, since that's the only road whose length is known.
-      offer = Offer {
-        label: holding.label,
-        nutrient: holding.label.main_nutrient(),
-        bags: spare_bags,
-        days_to_depot: after[giver].travel_days,
-      }
-
-      allocations = district.allocate(offer, after, today)
-      if allocations.is_empty() { continue }
-
-      for each in allocations {
-        expect_bags(edit after[positions[each.cooperative_id]], holding, each.bags)
-      }
-
-      sent = allocations.sum(each => each.bags)
-      after[giver].holdings[held].on_hand -= sent
-      suggestions.push(Suggestion {
-        cooperative_id: after[giver].id,
-        product_id: holding.product_id,
-        spare_bags,
-        bags: sent,
-        allocations,
-      })
+      suggestion = suggest_one(after, giver, held, today) else continue
+      spec before = after
+      suppose_made(edit after, giver, held, suggestion)
+      proof stays_on_track(after, before, cooperatives, suggestions, suggestion, today)
+      suggestions.push(suggestion)
     }
   }
 
   suggestions
 }
 
-// Counts some bags of a product as on their way to a cooperative.
+// Divides a holding's spare bags, unless there are none that anybody could use.
+fn suggest_one(cooperatives: [Cooperative], giver: Size, held: Size, today: Date) -> Suggestion? {
+  claim if result is some(suggestion) { rules.is_sound(suggestion, cooperatives, today) }
+
+  holding = cooperatives[giver].holdings[held]
+  spare_bags = bags(cooperatives[giver], holding, today)
+  if spare_bags == 0 { return none }
+
+  // Bags go by way of the depot, since that's the only road whose length is known.
+  offer = Offer {
+    label: holding.label,
+    nutrient: holding.label.main_nutrient(),
+    bags: spare_bags,
+    days_to_depot: cooperatives[giver].travel_days,
+  }
+
+  allocations = district.allocate(offer, cooperatives, today)
+  if allocations.is_empty() { return none }
+  Suggestion {
+    cooperative_id: cooperatives[giver].id,
+    product_id: holding.product_id,
+    offer,
+    bags: allocations.sum(each => each.bags),
+    allocations,
+  }
+}
+
+// Moves a suggestion's bags from the giver's holding to the road.
+fn suppose_made(edit cooperatives: List<Cooperative>, giver: Size, held: Size, made: Suggestion) {
+  proved require rules.is_oldest_first(cooperatives), is_about(made, cooperatives, giver, held)
+  claim rules.are_after(cooperatives, old cooperatives, [made])
+
+  holding = cooperatives[giver].holdings[held]
+  cooperatives[giver].holdings[held].on_hand -= made.bags
+  spec start = cooperatives
+  for done, each in made.allocations {
+    invariant are_expecting(cooperatives, start, holding.label, made.allocations[..done])
+
+    at = cooperatives.partition_point(other => other.id < each.cooperative_id)
+    prove at < start.size and start[at].id == each.cooperative_id
+    spec before = cooperatives
+    expect_bags(edit cooperatives[at], holding, each.bags)
+    proof one_more_expects(
+      cooperatives,
+      before,
+      start,
+      holding.label,
+      made.allocations[..done],
+      each,
+      at,
+    )
+    prove made.allocations[..done + 1] == made.allocations[..done] + [each]
+  }
+}
+
+// Counts some bags of a product as on their way to a cooperative. On the road, only their label
+// matters.
 fn expect_bags(edit receiver: Cooperative, product: Holding, count: Size) {
-  if edit receiver.holdings.first_where(each => each.product_id == product.product_id)
-      is some(held) {
+  claim is_expecting(receiver, old receiver, product.label, count)
+
+  if edit receiver.holdings.first_where(each => each.label == product.label) is some(held) {
     held.in_transit += count
   } else {
     receiver.holdings.push(Holding { ..product, on_hand: 0, sold: 0, in_transit: count })

@@ -1,0 +1,169 @@
+part of spare
+
+// Whether a suggestion is of this holding, and names only cooperatives that are in the list.
+spec fn is_about(suggestion: Suggestion, all: [Cooperative], giver: Size, held: Size) -> Bool {
+  giver < all.size
+    and held < all[giver].holdings.size
+    and all[giver].id == suggestion.cooperative_id
+    and all[giver].holdings[held].product_id == suggestion.product_id
+    and all[giver].holdings[held].label == suggestion.offer.label
+    and every each in suggestion.allocations {
+      any other in all { other.id == each.cooperative_id }
+    }
+}
+
+// Whether `now` is `was`, with this many more bags on the road to it.
+spec fn is_expecting(now: Cooperative, was: Cooperative, label: Label, count: Int) -> Bool {
+  now.id == was.id
+    and now.plants_on == was.plants_on
+    and now.travel_days == was.travel_days
+    and now.areas == was.areas
+    and every nutrient: Nutrient {
+      rules.delivered(now, nutrient) == rules.delivered(was, nutrient)
+        and rules.supply(now, nutrient)
+          == rules.supply(was, nutrient) + count * rules.in_bag(label, nutrient)
+    }
+    and every product_id: Int {
+      rules.bags_on_hand(now, product_id) == rules.bags_on_hand(was, product_id)
+    }
+}
+
+spec fn are_expecting(
+  now: [Cooperative],
+  was: [Cooperative],
+  label: Label,
+  sent: [Allocation],
+) -> Bool {
+  now.size == was.size and every at in 0..was.size {
+    is_expecting(now[at], was[at], label, rules.share(sent, was[at].id))
+  }
+}
+
+proof fn expected_bags_add_up(
+  now: Cooperative,
+  before: Cooperative,
+  was: Cooperative,
+  label: Label,
+  earlier: Int,
+  later: Int,
+) {
+  require is_expecting(before, was, label, earlier), is_expecting(now, before, label, later)
+  claim is_expecting(now, was, label, earlier + later)
+}
+
+proof fn one_more_expects(
+  now: [Cooperative],
+  before: [Cooperative],
+  was: [Cooperative],
+  label: Label,
+  sent: [Allocation],
+  next: Allocation,
+  at: Size,
+) {
+  require rules.is_oldest_first(was), are_expecting(before, was, label, sent)
+  require now.size == was.size, at < was.size, was[at].id == next.cooperative_id
+  require now == before.with_item_at(at, now[at]),
+    is_expecting(now[at], before[at], label, next.bags)
+  claim are_expecting(now, was, label, sent + [next])
+
+  expected_bags_add_up(
+    now[at],
+    before[at],
+    was[at],
+    label,
+    rules.share(sent, was[at].id),
+    next.bags,
+  )
+  prove every i in 0..was.size {
+    rules.share(sent + [next], was[i].id)
+      == rules.share(sent, was[i].id) + if i == at { next.bags } else { 0 }
+  }
+}
+
+// What `suggest` keeps true, where `now` is its copy of the district.
+spec fn is_on_track(
+  now: [Cooperative],
+  was: [Cooperative],
+  made: [Suggestion],
+  today: Date,
+) -> Bool {
+  rules.are_after(now, was, made)
+    and rules.are_sound(made, was, today)
+    and every cooperative in was {
+      rules.has_planted(cooperative, today) or rules.keeps_its_need(cooperative, made)
+    }
+}
+
+proof fn transfers_add_up(
+  now: Cooperative,
+  before: Cooperative,
+  was: Cooperative,
+  made: [Suggestion],
+  next: Suggestion,
+) {
+  require rules.is_after(before, was, made), rules.is_after(now, before, [next])
+  claim rules.is_after(now, was, made + [next])
+}
+
+// A giver's spare bags are counted after its earlier gifts, so one more leaves it its need too.
+proof fn need_is_kept(
+  before: [Cooperative],
+  was: [Cooperative],
+  made: [Suggestion],
+  next: Suggestion,
+  today: Date,
+  at: Size,
+) {
+  require rules.is_oldest_first(was),
+    rules.are_after(before, was, made),
+    rules.is_sound(next, before, today)
+  require at < was.size
+  claim if not rules.has_planted(was[at], today) and rules.keeps_its_need(was[at], made) {
+    rules.keeps_its_need(was[at], made + [next])
+  }
+
+  if was[at].id == next.cooperative_id and not rules.has_planted(was[at], today) {
+    prove every other in before {
+      if other.id == next.cooperative_id { other == before[at] }
+    }
+
+    prove rules.can_do_without(before[at], next.offer.label, next.offer.bags)
+    prove rules.can_do_without(before[at], next.offer.label, next.bags)
+  }
+}
+
+proof fn one_more_is_sound(was: [Cooperative], made: [Suggestion], next: Suggestion, today: Date) {
+  require rules.are_sound(made, was, today), rules.is_sound_after(next, made, was, today)
+  claim rules.are_sound(made + [next], was, today)
+
+  prove (made + [next])[..made.size] == made
+}
+
+proof fn stays_on_track(
+  now: [Cooperative],
+  before: [Cooperative],
+  was: [Cooperative],
+  made: [Suggestion],
+  next: Suggestion,
+  today: Date,
+) {
+  require rules.is_oldest_first(was), is_on_track(before, was, made, today)
+  require rules.is_sound(next, before, today), rules.are_after(now, before, [next])
+  claim is_on_track(now, was, made + [next], today)
+
+  prove every at in 0..was.size { rules.is_after(now[at], was[at], made + [next]) } by {
+    transfers_add_up(now[at], before[at], was[at], made, next)
+  }
+
+  prove every at in 0..was.size {
+    rules.has_planted(was[at], today) or rules.keeps_its_need(was[at], made + [next])
+  } by {
+    need_is_kept(before, was, made, next, today, at)
+  }
+
+  prove rules.is_sound_after(next, made, was, today) by {
+    unfold rules.is_sound_after(next, made, was, today)
+  }
+
+  one_more_is_sound(was, made, next, today)
+}
