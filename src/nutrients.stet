@@ -34,7 +34,7 @@ pub fn Label.grams_per_bag(self, nutrient: Nutrient) -> Grams {
 // and top up the nitrogen with urea, so a tie goes to phosphorus.
 pub fn Label.main_nutrient(self) -> Nutrient {
   claim every nutrient: Nutrient { rules.in_bag(self, result) >= rules.in_bag(self, nutrient) }
-  claim if @nitrogen_percent == @phosphorus_percent { result == :phosphorus }
+  claim result == rules.main_nutrient(self)
 
   if @nitrogen_percent > @phosphorus_percent { :nitrogen } else { :phosphorus }
 }

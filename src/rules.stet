@@ -15,6 +15,10 @@ pub spec fn in_bag(label: Label, nutrient: Nutrient) -> Int {
   }
 }
 
+pub spec fn main_nutrient(label: Label) -> Nutrient {
+  if in_bag(label, :nitrogen) > in_bag(label, :phosphorus) { :nitrogen } else { :phosphorus }
+}
+
 // Hundredths of a hectare times tenths of a kilogram are grams.
 pub spec fn for_crop(area: CropArea, nutrient: Nutrient) -> Int {
   match nutrient {
@@ -255,6 +259,7 @@ pub spec fn is_sound(suggestion: Suggestion, cooperatives: [Cooperative], today:
   offer = suggestion.offer
   suggestion.bags == suggestion.allocations.sum(each => each.bags)
     and suggestion.bags > 0
+    and offer.nutrient == main_nutrient(offer.label)
     and is_fair(suggestion.allocations, offer, cooperatives, today)
     and any giver in cooperatives {
       giver.id == suggestion.cooperative_id
@@ -294,4 +299,22 @@ pub spec fn keeps_its_need(cooperative: Cooperative, made: [Suggestion]) -> Bool
     lost = given(made, cooperative.id, nutrient)
     lost == 0 or delivered(cooperative, nutrient) - lost >= need(cooperative, nutrient)
   }
+}
+
+// Whether a bag of this holding is spare, and somebody that it would reach in time is short.
+pub spec fn could_help(
+  giver: Cooperative,
+  holding: Holding,
+  cooperatives: [Cooperative],
+  today: Date,
+) -> Bool {
+  nutrient = main_nutrient(holding.label)
+  may_give(giver, holding, 1, today) and any other in cooperatives {
+    today.day_number() + giver.travel_days + other.travel_days <= other.plants_on.day_number()
+      and supply(other, nutrient) < need(other, nutrient)
+  }
+}
+
+pub spec fn cannot_help(giver: Cooperative, cooperatives: [Cooperative], today: Date) -> Bool {
+  every holding in giver.holdings { not could_help(giver, holding, cooperatives, today) }
 }

@@ -10,6 +10,7 @@ import ./access { Keeper, Officer, Shipments }
 import ./district { Allocation, Offer }
 import ./fields { Paging }
 import ./nutrients { Label, Nutrient }
+import ./rules
 import ./spare
 import ./survey
 
@@ -76,7 +77,7 @@ fn add_to_stock(officer: Officer, edit tx: Tx, cooperative_id: Int, product_id: 
 // unless the officer chose one.
 pub fn offer(edit tx: Tx, product_id: Int, bags: Size, chosen: Nutrient?) -> Offer {
   claim if succeeds {
-    result.bags == bags and result.nutrient == (chosen else result.label.main_nutrient())
+    result.bags == bags and result.nutrient == (chosen else rules.main_nutrient(result.label))
   }
 
   found = tx.one<Label>("select * from {access.products()} where id = {product_id}")

@@ -72,6 +72,9 @@ pub data Suggestion {
 pub fn suggest(cooperatives: [Cooperative], today: Date) -> List<Suggestion> {
   require every at in 1..cooperatives.size { cooperatives[at - 1].id < cooperatives[at].id }
   claim rules.are_sound(result, cooperatives, today)
+  claim if result.is_empty() {
+    every giver in cooperatives { rules.cannot_help(giver, cooperatives, today) }
+  }
 
   // If the officer makes them all, nobody is asked for bags that it doesn't have, or still needs.
   claim every cooperative in cooperatives {
@@ -88,11 +91,22 @@ pub fn suggest(cooperatives: [Cooperative], today: Date) -> List<Suggestion> {
   prove rules.is_oldest_first(cooperatives)
   var after = copy cooperatives, suggestions = List<Suggestion>()
   givers = List.filled_by(after.size, at => at).sorted_by(at => after[at].plants_on)
-  for giver in givers {
+  prove every at in 0..after.size { givers.has(at) }
+  for done, giver in givers {
     invariant is_on_track(after, cooperatives, suggestions, today)
+    invariant if suggestions.is_empty() {
+      after == cooperatives and every at in givers[..done] {
+        0 <= at < after.size and rules.cannot_help(after[at], after, today)
+      }
+    }
 
     for held in 0..after[giver].holdings.size {
       invariant is_on_track(after, cooperatives, suggestions, today)
+      invariant if suggestions.is_empty() {
+        after == cooperatives and every at in 0..held {
+          not rules.could_help(after[giver], after[giver].holdings[at], after, today)
+        }
+      }
 
       suggestion = suggest_one(after, giver, held, today) else continue
       spec before = after
@@ -108,6 +122,14 @@ pub fn suggest(cooperatives: [Cooperative], today: Date) -> List<Suggestion> {
 // Divides a holding's spare bags, unless there are none that anybody could use.
 fn suggest_one(cooperatives: [Cooperative], giver: Size, held: Size, today: Date) -> Suggestion? {
   claim if result is some(suggestion) { rules.is_sound(suggestion, cooperatives, today) }
+  claim if result is none {
+    not rules.could_help(
+      cooperatives[giver],
+      cooperatives[giver].holdings[held],
+      cooperatives,
+      today,
+    )
+  }
 
   holding = cooperatives[giver].holdings[held]
   spare_bags = bags(cooperatives[giver], holding, today)
