@@ -2,6 +2,7 @@
 import json { Json }
 import ./district { Cooperative }
 import ./nutrients { Grams, Nutrient }
+import ./rules
 
 pub type Kg = Decimal(3)
 pub type Tenths = Decimal(1)
@@ -19,6 +20,23 @@ pub Coverage is Json { writes_null = true }
 
 // Each cooperative counts only up to its own need, so one's surplus doesn't hide another's lack.
 pub fn of(cooperatives: [Cooperative], nutrient: Nutrient) -> Coverage {
+  claim result.need_kg.units == cooperatives.sum(each => rules.need(each, nutrient))
+  claim result.short_kg.units
+    == result.need_kg.units - cooperatives.sum(each => rules.met(each, nutrient))
+  claim rules.is_percent(
+    result.percent,
+    cooperatives.sum(each => rules.met(each, nutrient)),
+    result.need_kg.units,
+  )
+  claim result.on_hand_kg.units == rules.in_all(cooperatives, nutrient, bags => bags.on_hand)
+  claim result.sold_kg.units == rules.in_all(cooperatives, nutrient, bags => bags.sold)
+  claim result.in_transit_kg.units == rules.in_all(cooperatives, nutrient, bags => bags.in_transit)
+
+  // A valley never looks fully covered while one of its cooperatives is short.
+  claim if result.percent == 100 {
+    every each in cooperatives { rules.supply(each, nutrient) >= rules.need(each, nutrient) }
+  }
+
   need = cooperatives.sum(each => each.need(nutrient))
   short = cooperatives.sum(each => max(each.need(nutrient) - each.supply(nutrient), 0))
   Coverage {
@@ -36,7 +54,7 @@ pub fn of(cooperatives: [Cooperative], nutrient: Nutrient) -> Coverage {
 // Rounds down, so that it's never shown as 100% while anything is lacking.
 fn percent_covered(need: Grams, short: Grams) -> Tenths? {
   require short <= need
-  claim (result is none) == (need == 0)
+  claim rules.is_percent(result, need - short, need)
   claim if result is some(percent) { 0 <= percent <= 100 and (percent == 100) == (short == 0) }
 
   if need == 0 { return none }

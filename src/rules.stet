@@ -1,6 +1,7 @@
 // The rules of NOTES.md, in terms of cooperatives, for claims to use. They read only what was
 // entered, and call none of the code that they judge, so one slip can't change both.
 import time { Date }
+import ./coverage { Tenths }
 import ./district { Allocation, Cooperative, Holding, Offer }
 import ./nutrients { CropArea, Label, Nutrient }
 import ./spare { Suggestion }
@@ -41,6 +42,28 @@ pub spec fn supply(cooperative: Cooperative, nutrient: Nutrient) -> Int {
   cooperative.holdings.sum(held => {
     (held.on_hand + held.sold + held.in_transit) * in_bag(held.label, nutrient)
   })
+}
+
+// ## Coverage
+
+// The part of its need that's covered.
+pub spec fn met(cooperative: Cooperative, nutrient: Nutrient) -> Int {
+  min(supply(cooperative, nutrient), need(cooperative, nutrient))
+}
+
+// The nutrient in some of the bags of all these cooperatives.
+pub spec fn in_all(
+  cooperatives: [Cooperative],
+  nutrient: Nutrient,
+  bags: fn(Holding) -> Int,
+) -> Int {
+  cooperatives.sum(each => each.holdings.sum(held => bags(held) * in_bag(held.label, nutrient)))
+}
+
+// It's rounded down to a tenth, and there's none of nothing.
+pub spec fn is_percent(shown: Tenths?, part: Int, whole: Int) -> Bool {
+  percent = shown else return whole == 0
+  percent.units * whole <= part * 1_000 < (percent.units + 1) * whole
 }
 
 // ## Dividing an offer
