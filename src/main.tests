@@ -1,6 +1,6 @@
 // These tests run the real server beside an empty database, on a simulated network and clock. The
 // clock starts on 2027-03-01, just after 09:00 UTC.
-import json
+import json { Json }
 import keys { FakeKeys }
 import sql
 import tasks
@@ -8,7 +8,8 @@ import server/access_test { Customer }
 import server/db { Schema }
 import server/scenarios { Reply, TestClient, anonymous, as_user, day, kill, start, wait }
 import server/test_db
-import ./model { District, Grower, Pile, Truck }
+import ./model { Area, Crop, District, Entry, Grower, Kind, Product, later }
+import ./samples { march }
 
 with scenarios
 
@@ -539,116 +540,199 @@ test "in a valley's next season its unsold bags count, and last season's sales d
 
 // ## The server against a plain district
 
-// Positions in the model's lists. The server's ids are one higher.
-type Who = Int where 0 <= it <= 2
-type What = Int where 0 <= it <= 1
+// Few and small, so that actions often meet, and needs are often filled.
+type ValleyId = Int where 1 <= it <= 3
+type ProductId = Int where 1 <= it <= 2
 type Few = Int where 1 <= it <= 12
+type Days = Int where 0 <= it <= 4
+type PlantsIn = Int where -2 <= it <= 14
+type Quarters = Int where 0 <= it <= 12  // of a hectare
 
+data Site { valley_id: ValleyId, travel_days: Days, maize: Quarters, beans: Quarters }
+type Sites = List<Site> where 2 <= it.size <= 4
+
+// A u8 picks one of the cooperatives, lots or shipments that there are by then.
 type Action =
-  | lot(What, Few)
+  | lot(ProductId, Few)
   | divide_rest(u8)
-  | bring_in(Who, What, Few)
-  | take_out(Who, What, Few, is_sale: Bool)
+  | bring_in(u8, ProductId, Few)
+  | take_out(u8, ProductId, Few, is_sale: Bool)
   | settle(u8, Few, is_lost: Bool)
   | recall(u8)
-  | transfer(Who, What, Few)
+  | transfer(u8, ProductId, Few)
   | two_days_pass
 
-type Actions = List<Action> where it.size <= 24
+// The two are compared after each action, so a long run also tries the shorter ones in it.
+type Actions = List<Action> where 16 <= it.size <= 24
 
-fn truck_shares(trucks: [Truck]) -> List<(Int, Int)> {
-  trucks.map(truck => (truck.grower + 1, truck.bags))
+// The plain district, and the server's clerk for each of its growers.
+data Both { plain: District, stores: List<Store> = [] }
+
+fn Both.new(plants_in: [PlantsIn; 3]) -> Both {
+  beans = `{"name":"Beans","nitrogen_kg_per_ha":10.5,"phosphorus_kg_per_ha":30.1}`
+  expect office().post("/crops", beans).status() == 201
+  plants_on = plants_in.map(days => later(march(1), days))
+  for at, date in plants_on { expect add_valley("valley {at + 1}", "{date}") == at + 1 }
+
+  Both {
+    plain: District {
+      today: march(1),
+      products: [
+        Product { bag_kg: 50, percent: [46, 0] },
+        Product { bag_kg: 50, percent: [18, 46] },
+      ],
+      crops: [Crop { kg_per_ha: [92, 46] }, Crop { kg_per_ha: [10.5, 30.1] }],
+      plants_on,
+    },
+  }
 }
 
-fn act_on_both(edit plain: District, stores: [Store], action: Action) {
-  match action {
-    :lot(product, bags) => {
-      plain.lots.push(Pile { product, bags })
-      trucks = plain.send(:lot(plain.lots.size - 1), product, bags)
-      expect shares(add_lot("lot {plain.lots.size}", product + 1, bags)) == truck_shares(trucks)
-    }
-    :divide_rest(pick) => if not plain.lots.is_empty() {
-      at = pick % plain.lots.size
-      Pile { product, bags } = plain.lots[at]
-      trucks = plain.send(:lot(at), product, bags)
-      expect shares(office().post("/lots/{at + 1}/divide", "")) == truck_shares(trucks)
-    }
-    :bring_in(who, product, bags) => {
-      plain.growers[who].on_hand[product] += bags
-      expect stores[who].record("brought_in", product + 1, bags).status() == 201
-    }
-    :take_out(who, product, bags, is_sale) => {
-      reply = stores[who].record(if is_sale { "sold" } else { "damaged" }, product + 1, bags)
-      edit grower = plain.growers[who]
-      expect reply.status() == if bags <= grower.on_hand[product] { 201 } else { 409 }
-      if bags > grower.on_hand[product] { return }
-      grower.on_hand[product] -= bags
-      if is_sale { grower.sold[product] += bags }
-    }
-    :settle(pick, bags, is_lost) => if not plain.trucks.is_empty() {
-      at = pick % plain.trucks.size
-      truck = plain.trucks[at]
-      reply = stores[truck.grower].settle(if is_lost { "lost" } else { "received" }, at + 1, bags)
-      expect reply.status() == if bags <= truck.bags { 201 } else { 409 }
-      if bags > truck.bags { return }
-      plain.trucks[at].bags -= bags
-      if not is_lost { plain.growers[truck.grower].on_hand[truck.product] += bags }
-    }
-    :recall(pick) => if not plain.trucks.is_empty() {
-      at = pick % plain.trucks.size
-      truck = plain.trucks[at]
-      expect recall(at + 1).status() == if truck.bags > 0 { 200 } else { 409 }
-      plain.add_to(truck.origin, truck.product, truck.bags)
-      plain.trucks[at].bags = 0
-    }
-    :transfer(who, product, bags) => {
-      reply = transfer(stores[who], product + 1, bags)
-      if not plain.can_spare(who, product, bags) {
-        expect reply.text_at("code") == "not_spare"
-        return
-      }
+fn Both.add_site(edit self, site: Site) {
+  @stores.push(add_store("store {@stores.size + 1}", site.valley_id, site.travel_days))
+  @plain.growers.push(Grower {
+    valley_id: site.valley_id,
+    travel_days: site.travel_days,
+    hectares: [0, 0],
+  })
 
-      trucks = plain.send(:grower(who), product, bags)
-      if trucks.is_empty() {
-        expect reply.text_at("code") == "no_receiver"
-      } else {
-        expect shares(reply) == truck_shares(trucks)
-      }
+  for at, quarters in [site.maize, site.beans] {
+    if quarters > 0 { @set_area(@stores.size, at + 1, quarters) }
+  }
+}
+
+fn Both.set_area(edit self, id: Int, crop_id: Int, quarters: Quarters) {
+  hectares = Area.units(quarters * 25)
+  @plain.growers[id - 1].hectares[crop_id - 1] = hectares
+  expect outcome(office().put("/cooperatives/{id}/areas/{crop_id}", "\{\"hectares\":{hectares}}"))
+    == "done"
+}
+
+// What came of a request, in the model's words.
+fn outcome(reply: Reply) -> Text {
+  match reply.status() {
+    200 | 201 => "done"
+    409 => reply.text_at("code")
+    else => reply.body
+  }
+}
+
+fn read<T: Json + Owned>(reply: Reply, field: Str) -> List<T> {
+  json.decode<List<T>>(reply.json_at(field))
+}
+
+fn pick_id(pick: u8, count: Size) -> Int? {
+  if count == 0 { none } else { pick % count + 1 }
+}
+
+fn Both.store_id(self, pick: u8) -> Int { pick % @stores.size + 1 }
+
+// Expects a division's reply to list the shipments that it adds to the model.
+fn Both.expect_sent(edit self, reply: Reply, divide: fn(edit District) -> Text) {
+  earlier = @plain.trucks.size
+  expect outcome(reply) == divide(edit @plain)
+  if outcome(reply) == "done" {
+    expect read<model.Truck>(reply, "shipments") == @plain.trucks[earlier..]
+  }
+}
+
+fn Both.record(edit self, entry: Entry) {
+  store = @stores[entry.grower_id - 1]
+  reply = if entry.truck_id is some(id) {
+    store.settle(entry.kind.name, id, entry.bags)
+  } else {
+    store.record(entry.kind.name, entry.product_id, entry.bags)
+  }
+
+  expect outcome(reply) == @plain.record(entry)
+}
+
+fn Both.act(edit self, action: Action) {
+  match action {
+    :lot(product_id, bags) => {
+      preview = office().get("/lots/preview?product_id={product_id}&bags={bags}")
+      expect read<model.Share>(preview, "allocations") == @plain.divide(none, product_id, bags)
+      reply = add_lot("lot {@plain.lots.size + 1}", product_id, bags)
+      @expect_sent(reply, plain => plain.add_lot(product_id, bags))
+    }
+    :divide_rest(pick) => {
+      id = pick_id(pick, @plain.lots.size) else return
+      @expect_sent(office().post("/lots/{id}/divide", ""), plain => plain.divide_rest(id))
+    }
+    :bring_in(pick, product_id, bags) =>
+      @record(Entry { grower_id: @store_id(pick), kind: :brought_in, product_id, bags })
+    :take_out(pick, product_id, bags, is_sale) => {
+      kind = if is_sale { Kind.sold } else { :damaged }
+      @record(Entry { grower_id: @store_id(pick), kind, product_id, bags })
+    }
+    :settle(pick, bags, is_lost) => {
+      truck_id = pick_id(pick, @plain.trucks.size) else return
+      model.Truck { cooperative_id: grower_id, product_id, .. } = @plain.trucks[truck_id - 1]
+      kind = if is_lost { Kind.lost } else { :received }
+      @record(Entry { grower_id, kind, product_id, truck_id, bags })
+    }
+    :recall(pick) => {
+      id = pick_id(pick, @plain.trucks.size) else return
+      expect outcome(recall(id)) == @plain.recall(id)
+    }
+    :transfer(pick, product_id, bags) => {
+      id = @store_id(pick)
+      reply = transfer(@stores[id - 1], product_id, bags)
+      @expect_sent(reply, plain => plain.transfer(id, product_id, bags))
     }
     :two_days_pass => {
       let_days_pass(2)
-      for edit grower in plain.growers { grower.plants_in -= 2 }
+      @plain.today = later(@plain.today, 2)
     }
   }
 }
 
-test "the server agrees with a plain district" (actions: Actions) {
-  set_time_limit(5m)
-  with_catalog(() => {
-    stores = [
-      add_grower("low", "2027-03-02", 1),
-      add_grower("mid", "2027-03-07", 2),
-      add_grower("high", "2027-03-12", 3),
-    ]
-    var plain = District {
-      growers: [
-        Grower { hectares: 1, plants_in: 1, travel_days: 2 },
-        Grower { hectares: 2, plants_in: 6, travel_days: 2 },
-        Grower { hectares: 3, plants_in: 11, travel_days: 2 },
-      ],
+fn Both.expect_same_reports(self) {
+  expect read<model.ValleyReport>(office().get("/coverage"), "valleys") == @plain.coverage()
+}
+
+data Held is Json { product_id: Int, on_hand: Int, sold: Int }
+
+fn Both.expect_same_records(self) {
+  expect read<model.Lot>(office().get("/lots"), "items") == @plain.lots.reversed()
+  expect read<model.Truck>(office().get("/shipments"), "items") == @plain.trucks.reversed()
+  for store in @stores {
+    expect read<model.Truck>(store.clerk.get(store.path("shipments")), "items").reversed()
+      == @plain.trucks.filter(
+        truck => truck.cooperative_id == store.id or truck.giver_id == store.id
+      )
+
+    stock = read<Held>(store.clerk.get(store.path("stock")), "items")
+    for product_id in [urea, dap] {
+      held = stock.filter(each => each.product_id == product_id)
+      expect held.sum(each => each.on_hand) == @plain.on_hand(store.id, product_id)
+      expect held.sum(each => each.sold) == @plain.sold(store.id, product_id)
     }
+  }
+}
+
+fn compare(plants_in: [PlantsIn; 3], sites: [Site], actions: [Action]) {
+  with_catalog(() => {
+    var both = Both.new(plants_in)
+    for site in sites { both.add_site(site) }
 
     // Even a short run then has bags on the road, and some to spare.
-    opening: List<Action> = [:bring_in(0, 0, 12), :bring_in(0, 1, 6), :lot(0, 7)]
+    opening: List<Action> = [:bring_in(0, urea, 12), :bring_in(0, dap, 6), :lot(urea, 7)]
     for action in opening + actions {
-      act_on_both(edit plain, stores, action)
-      report = office().get("/coverage")
-      for who in 0..3 {
-        expect report.json_at("valleys.{who}.nitrogen.short_kg") == "{plain.lacks(who, 0)}.000"
-        expect report.json_at("valleys.{who}.phosphorus.short_kg") == "{plain.lacks(who, 1)}.000"
-      }
+      both.act(action)
+      both.expect_same_reports()
     }
+
+    both.expect_same_records()
   })
+}
+
+test "the server agrees with a plain district" (
+  plants_in: [PlantsIn; 3],
+  sites: Sites,
+  actions: Actions,
+) {
+  set_time_limit(5m)
+  compare(plants_in, sites, actions)
 }
 
 // ## What no route may do

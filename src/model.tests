@@ -1,74 +1,251 @@
 // A slow, plain district, written from the spec and the notes, for the server to be compared with.
-// It calls none of the program's code. Amounts are kilograms, and dates are days from today.
+// It calls none of the program's code, and keeps no totals: it adds up its records each time.
+// Amounts are grams, and an id is one more than a position in its list.
+import json { Json }
+import time { Date }
 
-// The nitrogen and phosphorus in a bag of urea and of DAP. Each is divided by the nutrient that has
-// its own position.
-const kg_per_bag = [[23, 0], [9, 23]]
-const kg_per_hectare = [92, 46]
+pub type Element = nitrogen | phosphorus
+pub type Kind = received | lost | brought_in | sold | damaged
+pub type Tenths = Decimal(1)
+pub type Area = Decimal(2)
+type Kg = Decimal(3)
 
-pub data Grower {
-  hectares: Int,
-  plants_in: Int,
-  travel_days: Int,
-  on_hand: [Int; 2] = [0, 0],
-  sold: [Int; 2] = [0, 0],
+// Each pair is of nitrogen and then phosphorus.
+pub data Product { bag_kg: Int, percent: [Tenths; 2] }
+pub data Crop { kg_per_ha: [Tenths; 2] }
+
+// `hectares` has an area for each crop.
+pub data Grower { valley_id: Int, travel_days: Int, hectares: [Area; 2] }
+pub data Entry { grower_id: Int, kind: Kind, product_id: Int, truck_id: Int? = none, bags: Int }
+
+// These have the fields of the server's replies.
+pub data Lot is Json { id: Int, product_id: Int, bags: Int, at_depot: Int }
+pub data Share is Json { cooperative_id: Int, bags: Int, due_on: Date }
+
+pub data Truck is Json {
+  id: Int,
+  lot_id: Int?,
+  giver_id: Int?,
+  cooperative_id: Int,
+  product_id: Int,
+  bags: Int,
+  in_transit: Int,
+  recalled: Int,
+  sent_on: Date,
+  due_on: Date,
 }
 
-pub type Origin = lot(Int) | grower(Int)
-pub data Truck { origin: Origin, grower: Int, product: Int, bags: Int }
-pub data Pile { product: Int, bags: Int }
-pub data District { growers: List<Grower>, lots: List<Pile> = [], trucks: List<Truck> = [] }
-
-fn Grower.need(self, nutrient: Int) -> Int { @hectares * kg_per_hectare[nutrient] }
-
-fn Grower.has(self, nutrient: Int) -> Int {
-  [0, 1].sum(product => (@on_hand[product] + @sold[product]) * kg_per_bag[product][nutrient])
+pub data District {
+  today: Date,
+  products: List<Product>,
+  crops: List<Crop>,
+  plants_on: List<Date>,  // for each valley
+  growers: List<Grower> = [],
+  lots: List<Lot> = [],
+  trucks: List<Truck> = [],
+  entries: List<Entry> = [],
 }
 
-pub fn District.lacks(self, at: Int, nutrient: Int) -> Int {
-  coming = @trucks
-    .filter(truck => truck.grower == at)
-    .sum(truck => truck.bags * kg_per_bag[truck.product][nutrient])
-  max(@growers[at].need(nutrient) - @growers[at].has(nutrient) - coming, 0)
+pub fn later(date: Date, days: Int) -> Date { date.plus_days(days) else panic("it's near today") }
+
+// ## Amounts
+
+pub fn District.grower_ids(self) -> List<Int> { List.filled_by(@growers.size, at => at + 1) }
+fn District.planting(self, id: Int) -> Date { @plants_on[@growers[id - 1].valley_id - 1] }
+
+fn District.in_bag(self, product_id: Int, element: Element) -> Int {
+  product = @products[product_id - 1]
+  product.bag_kg * 1_000 * product.percent[Int(element)].units / 1_000
 }
 
-pub fn District.can_spare(self, at: Int, product: Int, bags: Int) -> Bool {
-  var without = copy @growers[at]
-  without.on_hand[product] -= bags
-  if without.on_hand[product] < 0 { return false }
-  without.plants_in < 0 or [0, 1].all(nutrient => {
-    kg_per_bag[product][nutrient] == 0 or without.has(nutrient) >= without.need(nutrient)
+fn District.need(self, id: Int, element: Element) -> Int {
+  [0, 1].sum(
+    crop => @growers[id - 1].hectares[crop].units * @crops[crop].kg_per_ha[Int(element)].units
+  )
+}
+
+fn District.recorded(self, id: Int, product_id: Int, kind: Kind) -> Int {
+  @entries
+    .filter(
+      entry => entry.grower_id == id and entry.product_id == product_id and entry.kind == kind
+    )
+    .sum(entry => entry.bags)
+}
+
+pub fn District.on_hand(self, id: Int, product_id: Int) -> Int {
+  given = @trucks.filter(truck => truck.giver_id == id and truck.product_id == product_id)
+  came = [Kind.received, :brought_in].sum(kind => @recorded(id, product_id, kind))
+  went = [Kind.sold, :damaged].sum(kind => @recorded(id, product_id, kind))
+  came - went - given.sum(truck => truck.bags - truck.recalled)
+}
+
+pub fn District.sold(self, id: Int, product_id: Int) -> Int { @recorded(id, product_id, :sold) }
+
+fn District.coming(self, id: Int, product_id: Int) -> Int {
+  @trucks
+    .filter(truck => truck.cooperative_id == id and truck.product_id == product_id)
+    .sum(truck => truck.in_transit)
+}
+
+fn District.grams(self, element: Element, bags_of: fn(Int) -> Int) -> Int {
+  [1, 2].sum(product_id => bags_of(product_id) * @in_bag(product_id, element))
+}
+
+fn District.lacks(self, id: Int, element: Element) -> Int {
+  has = @grams(element, each => @on_hand(id, each) + @sold(id, each) + @coming(id, each))
+  @need(id, element) - has
+}
+
+fn District.can_spare(self, id: Int, product_id: Int, bags: Int) -> Bool {
+  if bags > @on_hand(id, product_id) { return false }
+  @planting(id) < @today or Element.all.all(element => {
+    lost = bags * @in_bag(product_id, element)
+    has = @grams(element, each => @on_hand(id, each) + @sold(id, each))
+    lost == 0 or has - lost >= @need(id, element)
   })
 }
 
-// Hands out bags one by one, and returns the trucks that leave.
-pub fn District.send(edit self, origin: Origin, product: Int, bags: Int) -> List<Truck> {
-  first_leg = if origin is :grower(at) { @growers[at].travel_days } else { 0 }
-  first = @trucks.size
-  for grower in 0..@growers.size { @trucks.push(Truck { origin, grower, product, bags: 0 }) }
+// ## Dividing
+
+// Hands out bags one by one, from the depot or from a giver.
+pub fn District.divide(self, giver_id: Int?, product_id: Int, bags: Int) -> List<Share> {
+  has_more_nitrogen = @in_bag(product_id, :nitrogen) > @in_bag(product_id, :phosphorus)
+  element = if has_more_nitrogen { Element.nitrogen } else { :phosphorus }
+  at_depot_on = later(@today, if giver_id is some(id) { @growers[id - 1].travel_days } else { 0 })
+  var lacks = @grower_ids().map(id => @lacks(id, element))
+  var shares = @grower_ids().map(id => {
+    Share { cooperative_id: id, bags: 0, due_on: later(at_depot_on, @growers[id - 1].travel_days) }
+  })
 
   for _ in 0..bags {
-    var takers = List<(F64, Int, Int)>()
-    for at, grower in @growers {
-      lack = @lacks(at, product)
-      if lack > 0 and first_leg + grower.travel_days <= grower.plants_in {
-        takers.push((-F64(lack) / F64(grower.need(product)), grower.plants_in, at))
-      }
-    }
-
-    (_, _, neediest) = takers.min_by(taker => taker) else break
-    @trucks[first + neediest].bags += 1
-    @add_to(origin, product, -1)
+    neediest = @grower_ids()
+        .filter(id => lacks[id - 1] > 0 and shares[id - 1].due_on <= @planting(id))
+        .min_by(id => (-F64(lacks[id - 1]) / F64(@need(id, element)), @planting(id), id))
+      else break
+    shares[neediest - 1].bags += 1
+    lacks[neediest - 1] -= @in_bag(product_id, element)
   }
 
-  leaving = @trucks.split_off(first).filter(truck => truck.bags > 0)
-  @trucks.extend(leaving)
-  leaving
+  shares.filter(share => share.bags > 0)
 }
 
-pub fn District.add_to(edit self, origin: Origin, product: Int, bags: Int) {
-  match origin {
-    :lot(at) => @lots[at].bags += bags
-    :grower(at) => @growers[at].on_hand[product] += bags
+fn District.send(edit self, lot_id: Int?, giver_id: Int?, product_id: Int, shares: [Share]) {
+  for share in shares {
+    Share { cooperative_id, bags, due_on } = share
+    @trucks.push(Truck {
+      id: @trucks.size + 1,
+      lot_id,
+      giver_id,
+      cooperative_id,
+      product_id,
+      bags,
+      in_transit: bags,
+      recalled: 0,
+      sent_on: @today,
+      due_on,
+    })
+
+    if lot_id is some(id) { @lots[id - 1].at_depot -= bags }
   }
+}
+
+// ## What people do
+// Each returns "done", or else the code of its refusal.
+
+pub fn District.add_lot(edit self, product_id: Int, bags: Int) -> Text {
+  @lots.push(Lot { id: @lots.size + 1, product_id, bags, at_depot: bags })
+  @divide_rest(@lots.size)
+}
+
+pub fn District.divide_rest(edit self, lot_id: Int) -> Text {
+  Lot { product_id, at_depot, .. } = @lots[lot_id - 1]
+  @send(lot_id, none, product_id, @divide(none, product_id, at_depot))
+  "done"
+}
+
+pub fn District.transfer(edit self, giver_id: Int, product_id: Int, bags: Int) -> Text {
+  if not @can_spare(giver_id, product_id, bags) { return "not_spare" }
+  shares = @divide(giver_id, product_id, bags)
+  @send(none, giver_id, product_id, shares)
+  if shares.is_empty() { "no_receiver" } else { "done" }
+}
+
+pub fn District.recall(edit self, truck_id: Int) -> Text {
+  edit truck = @trucks[truck_id - 1]
+  bags = replace(edit truck.in_transit, 0)
+  truck.recalled += bags
+  if truck.lot_id is some(id) { @lots[id - 1].at_depot += bags }
+  if bags == 0 { "not_in_transit" } else { "done" }
+}
+
+pub fn District.record(edit self, entry: Entry) -> Text {
+  if entry.truck_id is some(id) {
+    if entry.bags > @trucks[id - 1].in_transit { return "not_in_transit" }
+    @trucks[id - 1].in_transit -= entry.bags
+  }
+
+  if entry.kind is :sold | :damaged and entry.bags > @on_hand(entry.grower_id, entry.product_id) {
+    return "not_on_hand"
+  }
+
+  @entries.push(entry)
+  "done"
+}
+
+// ## The coverage report
+
+pub data Figures is Json {
+  percent: Tenths?,
+  need_kg: Kg,
+  short_kg: Kg,
+  on_hand_kg: Kg,
+  sold_kg: Kg,
+  in_transit_kg: Kg,
+}
+
+pub data GrowerReport is Json { id: Int, nitrogen: Figures, phosphorus: Figures }
+
+pub data ValleyReport is Json {
+  id: Int,
+  plants_on: Date,
+  days_to_planting: Int,
+  nitrogen: Figures,
+  phosphorus: Figures,
+  cooperatives: List<GrowerReport>,
+}
+
+fn District.figures(self, ids: [Int], element: Element) -> Figures {
+  need = ids.sum(id => @need(id, element))
+  short = ids.sum(id => max(@lacks(id, element), 0))
+  Figures {
+    percent: if need == 0 { none } else { Tenths.units(1_000 - (1_000 * short).ceil_div(need)) },
+    need_kg: Kg.units(need),
+    short_kg: Kg.units(short),
+    on_hand_kg: Kg.units(ids.sum(id => @grams(element, each => @on_hand(id, each)))),
+    sold_kg: Kg.units(ids.sum(id => @grams(element, each => @sold(id, each)))),
+    in_transit_kg: Kg.units(ids.sum(id => @grams(element, each => @coming(id, each)))),
+  }
+}
+
+pub fn District.coverage(self) -> List<ValleyReport> {
+  var valleys = List<ValleyReport>()
+  for at, plants_on in @plants_on {
+    ids = @grower_ids().filter(id => @growers[id - 1].valley_id == at + 1)
+    valleys.push(ValleyReport {
+      id: at + 1,
+      plants_on,
+      days_to_planting: plants_on.day_number() - @today.day_number(),
+      nitrogen: @figures(ids, :nitrogen),
+      phosphorus: @figures(ids, :phosphorus),
+      cooperatives: ids.map(id => {
+        GrowerReport {
+          id,
+          nitrogen: @figures([id], :nitrogen),
+          phosphorus: @figures([id], :phosphorus),
+        }
+      }),
+    })
+  }
+
+  valleys.sorted_by(valley => valley.plants_on)
 }
