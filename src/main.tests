@@ -8,7 +8,7 @@ import server/access_test { Customer }
 import server/db { Schema }
 import server/scenarios { Reply, TestClient, anonymous, as_user, day, kill, start, wait }
 import server/test_db
-import ./model { Area, Crop, District, Entry, Grower, Kind, Product, later }
+import ./model { Area, Crop, District, Element, Entry, Grower, Kind, Product, Tenths, later }
 import ./samples { march }
 
 with scenarios
@@ -32,9 +32,9 @@ fn add_valley(name: Str, plants_on: Str) -> Int {
   office().post("/valleys", body).int_at("id")
 }
 
-fn product(name: Str, nitrogen: Str, phosphorus: Str) -> Text {
+fn product(name: Str, nitrogen: Str, phosphorus: Str, kg: Int = 50) -> Text {
   """
-    \{"name":"{name}","bag_kg":50,"nitrogen_percent":{nitrogen},"phosphorus_percent":{phosphorus}}
+    \{"name":"{name}","bag_kg":{kg},"nitrogen_percent":{nitrogen},"phosphorus_percent":{phosphorus}}
     """
 }
 
@@ -460,9 +460,10 @@ test "the officer sees unsold bags while they could still help a later valley" {
   })
 }
 
-fn transfer(giver: Store, product_id: Int, bags: Int) -> Reply {
-  body =
+fn transfer(giver: Store, product_id: Int, bags: Int, by: Element? = none) -> Reply {
+  var body =
     json.object().put("cooperative_id", giver.id).put("product_id", product_id).put("bags", bags)
+  if by is some(nutrient) { body = body.put("nutrient", nutrient.name) }
   office().post("/transfers", body.finish())
 }
 
@@ -543,7 +544,9 @@ test "in a valley's next season its unsold bags count, and last season's sales d
 // Few and small, so that actions often meet, and needs are often filled.
 type ValleyId = Int where 1 <= it <= 3
 type ProductId = Int where 1 <= it <= 2
+type CropId = Int where 1 <= it <= 2
 type Few = Int where 1 <= it <= 12
+type Count = Int where 0 <= it <= 12
 type Days = Int where 0 <= it <= 4
 type PlantsIn = Int where -2 <= it <= 14
 type Quarters = Int where 0 <= it <= 12  // of a hectare
@@ -551,22 +554,41 @@ type Quarters = Int where 0 <= it <= 12  // of a hectare
 data Site { valley_id: ValleyId, travel_days: Days, maize: Quarters, beans: Quarters }
 type Sites = List<Site> where 2 <= it.size <= 4
 
-// A u8 picks one of the cooperatives, lots or shipments that there are by then.
+// A u8 picks one of the cooperatives, lots, shipments or entries that there are by then.
 type Action =
   | lot(ProductId, Few)
-  | divide_rest(u8)
+  | divide_rest(u8, Element?)
+  | recount(u8, Count)
   | bring_in(u8, ProductId, Few)
   | take_out(u8, ProductId, Few, is_sale: Bool)
   | settle(u8, Few, is_lost: Bool)
+  | void(u8)
   | recall(u8)
-  | transfer(u8, ProductId, Few)
+  | transfer(u8, ProductId, Few, Element?)
+  | correct(Correction)
+  | next_season(ValleyId, PlantsIn)
   | two_days_pass
+
+type Correction =
+  | label(ProductId, Blend)
+  | maize(nitrogen: Count, phosphorus: Count)
+  | area(u8, CropId, Quarters)
+  | date(ValleyId, PlantsIn)
+  | site(u8, ValleyId, Days)
+  | new_site(Site)
+
+table Blend       | bag_kg: Int | nitrogen: Tenths | phosphorus: Tenths {
+  sulphate        | 25          | 20.6             | 0
+  triple_super    | 50          | 0                | 46
+  balanced        | 40          | 20               | 20
+  mostly_nitrogen | 50          | 23               | 10.5
+}
 
 // The two are compared after each action, so a long run also tries the shorter ones in it.
 type Actions = List<Action> where 16 <= it.size <= 24
 
-// The plain district, and the server's clerk for each of its growers.
-data Both { plain: District, stores: List<Store> = [] }
+// The plain district, with the server's clerk for each of its growers, and reply for each entry.
+data Both { plain: District, stores: List<Store> = [], entries: List<Reply> = [] }
 
 fn Both.new(plants_in: [PlantsIn; 3]) -> Both {
   beans = `{"name":"Beans","nitrogen_kg_per_ha":10.5,"phosphorus_kg_per_ha":30.1}`
@@ -603,14 +625,14 @@ fn Both.add_site(edit self, site: Site) {
 fn Both.set_area(edit self, id: Int, crop_id: Int, quarters: Quarters) {
   hectares = Area.units(quarters * 25)
   @plain.growers[id - 1].hectares[crop_id - 1] = hectares
-  expect outcome(office().put("/cooperatives/{id}/areas/{crop_id}", "\{\"hectares\":{hectares}}"))
-    == "done"
+  put("/cooperatives/{id}/areas/{crop_id}", json.object().put("hectares", hectares).finish())
 }
 
 // What came of a request, in the model's words.
 fn outcome(reply: Reply) -> Text {
   match reply.status() {
     200 | 201 => "done"
+    400 => reply.text_at("field")
     409 => reply.text_at("code")
     else => reply.body
   }
@@ -644,6 +666,53 @@ fn Both.record(edit self, entry: Entry) {
   }
 
   expect outcome(reply) == @plain.record(entry)
+  if outcome(reply) == "done" { @entries.push(reply) }
+}
+
+fn put(path: Str, body: Str) { expect outcome(office().put(path, body)) == "done" }
+
+fn Both.correct(edit self, correction: Correction) {
+  match correction {
+    :label(id, blend) => {
+      @plain.products[id - 1] = Product {
+        bag_kg: blend.bag_kg,
+        percent: [blend.nitrogen, blend.phosphorus],
+      }
+
+      put(
+        "/products/{id}",
+        product("product {id}", "{blend.nitrogen}", "{blend.phosphorus}", blend.bag_kg),
+      )
+    }
+    :maize(nitrogen, phosphorus) => {
+      kg_per_ha = [Tenths.units(nitrogen * 115), Tenths.units(phosphorus * 115)]
+      @plain.crops[maize - 1] = Crop { kg_per_ha }
+      crop = json.object()
+        .put("name", "Maize")
+        .put("nitrogen_kg_per_ha", kg_per_ha[0])
+        .put("phosphorus_kg_per_ha", kg_per_ha[1])
+      put("/crops/{maize}", crop.finish())
+    }
+    :area(pick, crop_id, quarters) => @set_area(@store_id(pick), crop_id, quarters)
+    :date(id, days) => {
+      date = later(@plain.today, days)
+      @plain.plants_on[id - 1] = date
+      put(
+        "/valleys/{id}",
+        json.object().put("name", "valley {id}").put("plants_on", "{date}").finish(),
+      )
+    }
+    :site(pick, valley_id, travel_days) => {
+      id = @store_id(pick)
+      @plain.growers[id - 1] = Grower { ..@plain.growers[id - 1], valley_id, travel_days }
+      details = json.object()
+        .put("name", "store {id}")
+        .put("valley_id", valley_id)
+        .put("travel_days", travel_days)
+      put("/cooperatives/{id}", details.finish())
+    }
+    :new_site(site) => @add_site(site)
+  }
 }
 
 fn Both.act(edit self, action: Action) {
@@ -654,9 +723,16 @@ fn Both.act(edit self, action: Action) {
       reply = add_lot("lot {@plain.lots.size + 1}", product_id, bags)
       @expect_sent(reply, plain => plain.add_lot(product_id, bags))
     }
-    :divide_rest(pick) => {
+    :divide_rest(pick, by) => {
       id = pick_id(pick, @plain.lots.size) else return
-      @expect_sent(office().post("/lots/{id}/divide", ""), plain => plain.divide_rest(id))
+      query = if by is some(nutrient) { "?nutrient={nutrient.name}" } else { "" }
+      reply = office().post("/lots/{id}/divide{query}", "")
+      @expect_sent(reply, plain => plain.divide_rest(id, by))
+    }
+    :recount(pick, bags) => {
+      id = pick_id(pick, @plain.lots.size) else return
+      reply = office().patch("/lots/{id}", json.object().put("bags", bags).finish())
+      expect outcome(reply) == @plain.recount(id, bags)
     }
     :bring_in(pick, product_id, bags) =>
       @record(Entry { grower_id: @store_id(pick), kind: :brought_in, product_id, bags })
@@ -670,14 +746,24 @@ fn Both.act(edit self, action: Action) {
       kind = if is_lost { Kind.lost } else { :received }
       @record(Entry { grower_id, kind, product_id, truck_id, bags })
     }
+    :void(pick) => {
+      id = pick_id(pick, @entries.size) else return
+      reply = @stores[@plain.entries[id - 1].grower_id - 1].void(@entries[id - 1])
+      expect outcome(reply) == @plain.void(id)
+    }
     :recall(pick) => {
       id = pick_id(pick, @plain.trucks.size) else return
       expect outcome(recall(id)) == @plain.recall(id)
     }
-    :transfer(pick, product_id, bags) => {
+    :transfer(pick, product_id, bags, by) => {
       id = @store_id(pick)
-      reply = transfer(@stores[id - 1], product_id, bags)
-      @expect_sent(reply, plain => plain.transfer(id, product_id, bags))
+      reply = transfer(@stores[id - 1], product_id, bags, by)
+      @expect_sent(reply, plain => plain.transfer(id, product_id, bags, by))
+    }
+    :correct(correction) => @correct(correction)
+    :next_season(id, days) => {
+      date = later(@plain.today, days)
+      expect outcome(next_season(id, "{date}")) == @plain.start_season(id, date)
     }
     :two_days_pass => {
       let_days_pass(2)
@@ -733,6 +819,46 @@ test "the server agrees with a plain district" (
 ) {
   set_time_limit(5m)
   compare(plants_in, sites, actions)
+}
+
+// Generated runs seldom go this deep, so this one has each action work on what the others left.
+test "the server agrees with a plain district through a busy season" {
+  sites = [
+    Site { valley_id: 1, travel_days: 1, maize: 4, beans: 0 },
+    Site { valley_id: 2, travel_days: 3, maize: 8, beans: 5 },
+    Site { valley_id: 3, travel_days: 0, maize: 12, beans: 12 },
+    Site { valley_id: 3, travel_days: 4, maize: 6, beans: 0 },
+  ]
+
+  compare([1, 6, 11], sites, [
+    :settle(0, 2, is_lost: false),
+    :settle(1, 1, is_lost: true),
+    :take_out(0, urea, 3, is_sale: true),
+    :take_out(1, urea, 1, is_sale: true),
+    :take_out(0, dap, 1, is_sale: false),
+    :transfer(0, dap, 2, :nitrogen),
+    :void(3),
+    :recall(1),
+    :recount(0, 12),
+    :correct(:site(3, 2, 2)),
+    :divide_rest(0, none),
+    :two_days_pass,
+    :lot(dap, 12),
+    :lot(dap, 12),
+    :divide_rest(2, :nitrogen),
+    :correct(:label(urea, :mostly_nitrogen)),
+    :correct(:maize(12, 9)),
+    :correct(:new_site(Site { valley_id: 3, travel_days: 2, maize: 3, beans: 1 })),
+    :transfer(0, urea, 4, :phosphorus),
+    :recall(4),
+    :next_season(1, 14),
+    :take_out(0, urea, 2, is_sale: true),
+    :void(4),
+    :correct(:area(0, maize, 12)),
+    :correct(:date(2, -1)),
+    :transfer(1, urea, 1, none),
+    :lot(urea, 12),
+  ])
 }
 
 // ## What no route may do

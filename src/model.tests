@@ -16,7 +16,16 @@ pub data Crop { kg_per_ha: [Tenths; 2] }
 
 // `hectares` has an area for each crop.
 pub data Grower { valley_id: Int, travel_days: Int, hectares: [Area; 2] }
-pub data Entry { grower_id: Int, kind: Kind, product_id: Int, truck_id: Int? = none, bags: Int }
+
+pub data Entry {
+  grower_id: Int,
+  kind: Kind,
+  product_id: Int,
+  truck_id: Int? = none,
+  bags: Int,
+  is_void: Bool = false,
+  is_of_past_season: Bool = false,
+}
 
 // These have the fields of the server's replies.
 pub data Lot is Json { id: Int, product_id: Int, bags: Int, at_depot: Int }
@@ -64,22 +73,28 @@ fn District.need(self, id: Int, element: Element) -> Int {
   )
 }
 
-fn District.recorded(self, id: Int, product_id: Int, kind: Kind) -> Int {
-  @entries
-    .filter(
-      entry => entry.grower_id == id and entry.product_id == product_id and entry.kind == kind
-    )
-    .sum(entry => entry.bags)
+fn District.entries_of(self, id: Int, product_id: Int) -> List<Entry> {
+  @entries.filter(
+    each => each.grower_id == id and each.product_id == product_id and not each.is_void
+  )
 }
 
 pub fn District.on_hand(self, id: Int, product_id: Int) -> Int {
+  recorded = @entries_of(id, product_id).sum(entry => match entry.kind {
+    :received | :brought_in => entry.bags
+    :sold | :damaged => -entry.bags
+    :lost => 0
+  })
+
   given = @trucks.filter(truck => truck.giver_id == id and truck.product_id == product_id)
-  came = [Kind.received, :brought_in].sum(kind => @recorded(id, product_id, kind))
-  went = [Kind.sold, :damaged].sum(kind => @recorded(id, product_id, kind))
-  came - went - given.sum(truck => truck.bags - truck.recalled)
+  recorded - given.sum(truck => truck.bags - truck.recalled)
 }
 
-pub fn District.sold(self, id: Int, product_id: Int) -> Int { @recorded(id, product_id, :sold) }
+pub fn District.sold(self, id: Int, product_id: Int) -> Int {
+  @entries_of(id, product_id)
+    .filter(entry => entry.kind == :sold and not entry.is_of_past_season)
+    .sum(entry => entry.bags)
+}
 
 fn District.coming(self, id: Int, product_id: Int) -> Int {
   @trucks
@@ -108,9 +123,16 @@ fn District.can_spare(self, id: Int, product_id: Int, bags: Int) -> Bool {
 // ## Dividing
 
 // Hands out bags one by one, from the depot or from a giver.
-pub fn District.divide(self, giver_id: Int?, product_id: Int, bags: Int) -> List<Share> {
+pub fn District.divide(
+  self,
+  giver_id: Int?,
+  product_id: Int,
+  bags: Int,
+  chosen: Element? = none,
+) -> List<Share> {
   has_more_nitrogen = @in_bag(product_id, :nitrogen) > @in_bag(product_id, :phosphorus)
-  element = if has_more_nitrogen { Element.nitrogen } else { :phosphorus }
+  main = if has_more_nitrogen { Element.nitrogen } else { :phosphorus }
+  element = chosen else main
   at_depot_on = later(@today, if giver_id is some(id) { @growers[id - 1].travel_days } else { 0 })
   var lacks = @grower_ids().map(id => @lacks(id, element))
   var shares = @grower_ids().map(id => {
@@ -150,22 +172,39 @@ fn District.send(edit self, lot_id: Int?, giver_id: Int?, product_id: Int, share
 }
 
 // ## What people do
-// Each returns "done", or else the code of its refusal.
+// Each returns "done", or else the code of its refusal or the field that's at fault.
 
 pub fn District.add_lot(edit self, product_id: Int, bags: Int) -> Text {
   @lots.push(Lot { id: @lots.size + 1, product_id, bags, at_depot: bags })
-  @divide_rest(@lots.size)
+  @divide_rest(@lots.size, none)
 }
 
-pub fn District.divide_rest(edit self, lot_id: Int) -> Text {
+pub fn District.divide_rest(edit self, lot_id: Int, chosen: Element?) -> Text {
   Lot { product_id, at_depot, .. } = @lots[lot_id - 1]
-  @send(lot_id, none, product_id, @divide(none, product_id, at_depot))
+  if chosen is some(element) and @in_bag(product_id, element) == 0 { return "nutrient" }
+  @send(lot_id, none, product_id, @divide(none, product_id, at_depot, chosen))
   "done"
 }
 
-pub fn District.transfer(edit self, giver_id: Int, product_id: Int, bags: Int) -> Text {
+pub fn District.recount(edit self, lot_id: Int, bags: Int) -> Text {
+  edit lot = @lots[lot_id - 1]
+  sent = lot.bags - lot.at_depot
+  if bags < sent { return "already_sent" }
+  lot.bags = bags
+  lot.at_depot = bags - sent
+  "done"
+}
+
+pub fn District.transfer(
+  edit self,
+  giver_id: Int,
+  product_id: Int,
+  bags: Int,
+  chosen: Element?,
+) -> Text {
+  if chosen is some(element) and @in_bag(product_id, element) == 0 { return "nutrient" }
   if not @can_spare(giver_id, product_id, bags) { return "not_spare" }
-  shares = @divide(giver_id, product_id, bags)
+  shares = @divide(giver_id, product_id, bags, chosen)
   @send(none, giver_id, product_id, shares)
   if shares.is_empty() { "no_receiver" } else { "done" }
 }
@@ -189,6 +228,30 @@ pub fn District.record(edit self, entry: Entry) -> Text {
   }
 
   @entries.push(entry)
+  "done"
+}
+
+pub fn District.void(edit self, entry_id: Int) -> Text {
+  entry = @entries[entry_id - 1]
+  if entry.is_void { return "already_void" }
+  if entry.kind is :received | :brought_in
+      and entry.bags > @on_hand(entry.grower_id, entry.product_id) {
+    return "not_on_hand"
+  }
+
+  @entries[entry_id - 1].is_void = true
+  if entry.truck_id is some(id) { @trucks[id - 1].in_transit += entry.bags }
+  "done"
+}
+
+pub fn District.start_season(edit self, valley_id: Int, plants_on: Date) -> Text {
+  if @plants_on[valley_id - 1] >= @today { return "not_planted" }
+  if plants_on < @today { return "plants_on" }
+  @plants_on[valley_id - 1] = plants_on
+  for edit entry in @entries {
+    if @growers[entry.grower_id - 1].valley_id == valley_id { entry.is_of_past_season = true }
+  }
+
   "done"
 }
 
