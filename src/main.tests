@@ -596,17 +596,7 @@ fn Both.new(plants_in: [PlantsIn; 3]) -> Both {
   plants_on = plants_in.map(days => later(march(1), days))
   for at, date in plants_on { expect add_valley("valley {at + 1}", "{date}") == at + 1 }
 
-  Both {
-    plain: District {
-      today: march(1),
-      products: [
-        Product { bag_kg: 50, percent: [46, 0] },
-        Product { bag_kg: 50, percent: [18, 46] },
-      ],
-      crops: [Crop { kg_per_ha: [92, 46] }, Crop { kg_per_ha: [10.5, 30.1] }],
-      plants_on,
-    },
-  }
+  Both { plain: model.with_catalog(march(1), plants_on) }
 }
 
 fn Both.add_site(edit self, site: Site) {
@@ -774,6 +764,7 @@ fn Both.act(edit self, action: Action) {
 
 fn Both.expect_same_reports(self) {
   expect read<model.ValleyReport>(office().get("/coverage"), "valleys") == @plain.coverage()
+  expect read<model.Advice>(office().get("/spare-bags"), "transfers") == @plain.advise()
 }
 
 data Held is Json { product_id: Int, on_hand: Int, sold: Int }

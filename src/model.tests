@@ -55,6 +55,16 @@ pub data District {
   entries: List<Entry> = [],
 }
 
+// Starts with urea and DAP, and maize and beans.
+pub fn with_catalog(today: Date, plants_on: [Date]) -> District {
+  District {
+    today,
+    products: [Product { bag_kg: 50, percent: [46, 0] }, Product { bag_kg: 50, percent: [18, 46] }],
+    crops: [Crop { kg_per_ha: [92, 46] }, Crop { kg_per_ha: [10.5, 30.1] }],
+    plants_on,
+  }
+}
+
 pub fn later(date: Date, days: Int) -> Date { date.plus_days(days) else panic("it's near today") }
 
 // ## Amounts
@@ -151,7 +161,7 @@ pub fn District.divide(
   shares.filter(share => share.bags > 0)
 }
 
-fn District.send(edit self, lot_id: Int?, giver_id: Int?, product_id: Int, shares: [Share]) {
+pub fn District.send(edit self, lot_id: Int?, giver_id: Int?, product_id: Int, shares: [Share]) {
   for share in shares {
     Share { cooperative_id, bags, due_on } = share
     @trucks.push(Truck {
@@ -311,4 +321,33 @@ pub fn District.coverage(self) -> List<ValleyReport> {
   }
 
   valleys.sorted_by(valley => valley.plants_on)
+}
+
+// ## Suggested transfers
+
+pub data Advice is Json {
+  cooperative_id: Int,
+  product_id: Int,
+  spare_bags: Int,
+  bags: Int,
+  allocations: List<Share>,
+}
+
+// Tries each transfer in a copy of the district, as an officer with time to spare might.
+pub fn District.advise(self) -> List<Advice> {
+  var trial = copy self, advice = List<Advice>()
+  for id in @grower_ids().sorted_by(each => (@planting(each), each)) {
+    for product_id in [1, 2] {
+      var spare_bags = 0
+      while trial.can_spare(id, product_id, spare_bags + 1) { spare_bags += 1 }
+
+      allocations = trial.divide(id, product_id, spare_bags)
+      if allocations.is_empty() { continue }
+      trial.send(none, id, product_id, allocations)
+      bags = allocations.sum(share => share.bags)
+      advice.push(Advice { cooperative_id: id, product_id, spare_bags, bags, allocations })
+    }
+  }
+
+  advice
 }

@@ -1,3 +1,5 @@
+import ./model { Advice, Area, District, Entry, Grower, Share }
+import ./nutrients { Hectares }
 import ./samples { cooperative, dap, march, urea }
 
 // The spare bags of its first holding, in a valley that plants on the 10th.
@@ -58,4 +60,61 @@ test "a transfer takes only spare bags, and its giver's road and its receiver's"
   expect transfer_of(4, 1, cooperatives) fails :not_spare
   expect transfer_of(1, 2, cooperatives) fails :not_spare
   expect transfer_of(1, 9, cooperatives) fails :no_such_giver
+}
+
+// ## Against the plain district
+
+type Few = Int where 0 <= it <= 6
+data Counts { on_hand: Few, sold: Few, in_transit: Few }
+
+// A cooperative with a valley of its own, and its urea and DAP.
+data Drawn { plants_in: Few, travel_days: Few, hectares: Few, bags: [Counts; 2] }
+type Draws = List<Drawn> where it.size <= 6
+
+// The 3rd is today, so some have planted.
+fn Drawn.plants_on(self) -> Date { march(1 + 2 * @plants_in) }
+
+fn Drawn.as_cooperative(self, id: Int) -> Cooperative {
+  var holdings = List<Holding>()
+  for at, product in [urea, dap] {
+    Counts { on_hand, sold, in_transit } = @bags[at]
+    holdings.push(Holding { ..product, on_hand: on_hand * 3, sold, in_transit })
+  }
+
+  var real = cooperative(id, @plants_on(), holdings, @travel_days)
+  real.areas[0].hectares = Hectares.units(@hectares * 100)
+  real
+}
+
+fn Drawn.add_to(self, edit plain: District) {
+  plain.plants_on.push(@plants_on())
+  id = plain.plants_on.size
+  hectares = [Area.units(@hectares * 100), 0]
+  plain.growers.push(Grower { valley_id: id, travel_days: @travel_days, hectares })
+  for at, counts in @bags {
+    sale = Entry { grower_id: id, kind: :sold, product_id: at + 1, bags: counts.sold }
+    plain.entries.push(Entry { ..sale, kind: :brought_in, bags: counts.on_hand * 3 + counts.sold })
+    plain.entries.push(sale)
+    plain.send(none, none, at + 1, [
+      Share { cooperative_id: id, bags: counts.in_transit, due_on: plain.today },
+    ])
+  }
+}
+
+test "it suggests what the plain district does, in the same order" (draws: Draws) {
+  var plain = model.with_catalog(march(3), []), cooperatives = List<Cooperative>()
+  for at, drawn in draws {
+    drawn.add_to(edit plain)
+    cooperatives.push(drawn.as_cooperative(at + 1))
+  }
+
+  expect plain.advise() == suggest(cooperatives, march(3)).map(each => Advice {
+    cooperative_id: each.cooperative_id,
+    product_id: each.product_id,
+    spare_bags: each.offer.bags,
+    bags: each.bags,
+    allocations: each.allocations.map(sent => {
+      Share { cooperative_id: sent.cooperative_id, bags: sent.bags, due_on: sent.due_on }
+    }),
+  })
 }
