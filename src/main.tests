@@ -876,16 +876,25 @@ test "the database refuses a write that makes or loses a bag" {
   })
 }
 
+// It uses only DAP, which can be divided by either nutrient. With a second product, both clerks'
+// stock would have the same cursor, after product 1, and that would look like a leak.
 fn set_up_cooperative(name: Str) -> Customer {
   store = add_grower(name, "2027-03-10")
-  _ = add_lot("lot for {name}", urea, 30)
+  officer = json.object().put("name", "officer for {name}").put("role", "officer")
+  expect office().post("/accounts", officer.finish()).status() == 201
+
+  lot_id = add_lot("lot for {name}", dap, 30).int_at("lot.id")
+  for nutrient in Element.all {
+    expect office().post("/lots/{lot_id}/divide?nutrient={nutrient.name}", "").status() == 200
+  }
+
   id = store.clerk.get(store.path("shipments")).int_at("items.0.id")
   expect store.settle("received", id, 10).status() == 201
-  _ = store.void(store.record("sold", urea, 1))
-  for kind in ["sold", "damaged"] { _ = store.record(kind, urea, 2) }
+  _ = store.void(store.record("sold", dap, 1))
+  for kind in ["sold", "damaged"] { _ = store.record(kind, dap, 2) }
 
   // If it were left short, the next one's lot would rightly reach it too, and look like a leak.
-  _ = store.record("brought_in", urea, 100)
+  _ = store.record("brought_in", dap, 100)
   Customer {
     people: [store.clerk],
     staff: [office()],
