@@ -8,6 +8,7 @@ import server/access_test { Customer }
 import server/db { Schema }
 import server/scenarios { Reply, TestClient, anonymous, as_user, day, kill, start, wait }
 import server/test_db
+import server/two_worlds
 import ./model { Area, Crop, District, Element, Entry, Grower, Kind, Product, Tenths, later }
 import ./samples { march }
 
@@ -925,4 +926,23 @@ test "each route keeps cooperatives apart" {
     :shared_reply("GET /cooperatives"),
     :shared_input("POST /cooperatives/:cooperative/entries", "product_id"),
   ])
+}
+
+// Entries are numbered across the district, so Bo can tell that there was one, but no more.
+test "no reply or refusal tells a clerk what another cooperative recorded" {
+  set_time_limit(5m)
+  two_worlds.run(with_catalog, worlds => {
+    (ann, bo) = (add_grower("ann", "2027-03-10"), add_grower("bo", "2027-03-20"))
+    lot = add_lot("A", urea, 20)
+    (anns, bos) = (lot.int_at("shipments.0.id"), lot.int_at("shipments.1.id"))
+    entry = worlds.secretly_either(
+      owner: ann.clerk,
+      outsiders: [bo.clerk, anonymous()],
+      () => ann.settle("received", anns, 10),
+      () => ann.record("brought_in", dap, 3),
+    )
+
+    _ = (bo.settle("received", bos, 4), bo.settle("received", anns, 1), bo.void(entry))
+    _ = (bo.record("sold", urea, 5), bo.record("sold", dap, 1))
+  })
 }
