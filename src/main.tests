@@ -514,6 +514,27 @@ test "bags that are sold and transferred at once go only one way" {
   })
 }
 
+test "one surplus isn't transferred twice at once, as two products" {
+  with_catalog(() => {
+    (rich, _) = (add_grower("rich", "2027-03-20"), add_grower("poor", "2027-03-20", hectares: 50))
+
+    // It has 207 kg of nitrogen too many, which is 9 bags of urea, or up to 13 of DAP.
+    _ = (rich.record("brought_in", urea, 20), rich.record("brought_in", dap, 23))
+    statuses = tasks.map_index(2, i => transfer(rich, [urea, dap][i], 9).status())
+    expect statuses.sorted() == [201, 409] and nitrogen("percent") == "100.0"
+  })
+}
+
+test "a lot and a transfer at once don't both fill the same need" {
+  with_catalog(() => {
+    (low, _) = (add_grower("low", "2027-02-20"), add_grower("high", "2027-03-20"))
+    _ = low.record("brought_in", urea, 15)
+    replies =
+      tasks.map_index(2, i => if i == 0 { add_lot("A", urea, 15) } else { transfer(low, urea, 15) })
+    expect replies.map(reply => reply.int_at("shipments.0.bags")).sorted() == [5, 15]
+  })
+}
+
 // ## Seasons
 
 fn next_season(valley_id: Int, plants_on: Str) -> Reply {
@@ -875,6 +896,33 @@ test "the database refuses a write that makes or loses a bag" {
     expect is_refused("update stock set sold = sold + 1")
     expect is_refused("delete from entry")
   })
+}
+
+// In each of these the counts still add up, so only the constraint can refuse it.
+test "the database refuses to take bags that aren't there" {
+  with_catalog(() => {
+    ann = add_grower("ann", "2027-03-10")
+    _ = ann.settle("received", add_lot("A", urea, 20).int_at("shipments.0.id"), 5)
+    _ = ann.record("damaged", urea, 1)
+
+    expect not is_refused(write_off(4)) and is_refused(write_off(1))
+    expect not is_refused(receive(15)) and is_refused(receive(1))
+  })
+}
+
+fn write_off(bags: Int) -> sql.Statement {
+  """
+    with more as (update entry set bags = bags + {bags} where kind = 'damaged')
+    update stock set on_hand = on_hand - {bags}
+    """
+}
+
+fn receive(bags: Int) -> sql.Statement {
+  """
+    with more as (update entry set bags = bags + {bags} where kind = 'received'),
+      stored as (update stock set on_hand = on_hand + {bags})
+    update shipment set in_transit = in_transit - {bags}
+    """
 }
 
 // It uses only DAP, which can be divided by either nutrient. With a second product, both clerks'
