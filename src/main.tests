@@ -871,6 +871,11 @@ test "the server agrees with a plain district through a busy season" {
     :correct(:date(2, -1)),
     :transfer(1, urea, 1, none),
     :lot(urea, 12),
+    :bring_in(3, dap, 2),
+    :take_out(3, dap, 2, is_sale: true),
+    :correct(:label(dap, :balanced)),
+    :next_season(2, 9),
+    :lot(dap, 5),
   ])
 }
 
