@@ -529,8 +529,10 @@ test "a lot and a transfer at once don't both fill the same need" {
   with_catalog(() => {
     (low, _) = (add_grower("low", "2027-02-20"), add_grower("high", "2027-03-20"))
     _ = low.record("brought_in", urea, 15)
-    replies =
+    replies = simulate(only: [], () => {
       tasks.map_index(2, i => if i == 0 { add_lot("A", urea, 15) } else { transfer(low, urea, 15) })
+    })
+
     expect replies.map(reply => reply.int_at("shipments.0.bags")).sorted() == [5, 15]
   })
 }
