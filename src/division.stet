@@ -92,6 +92,8 @@ pub fn divide(bags: Size, per_bag: Grams, candidates: [Candidate]) -> List<Size>
   for given in 0..bags {
     invariant shares.size == candidates.size and shares.sum() == given
     invariant is_heap(queue.items(), comes_before)
+
+    // The queue has just those who can use a bag, so no bag that it hands out is wasted.
     invariant is_queue(queue.items(), shares, per_bag, candidates)
     invariant wastes_none(shares, per_bag, candidates)
 

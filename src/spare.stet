@@ -88,11 +88,11 @@ pub fn suggest(cooperatives: [Cooperative], today: Date) -> List<Suggestion> {
     rules.has_planted(cooperative, today) or rules.keeps_its_need(cooperative, result)
   }
 
-  prove rules.is_oldest_first(cooperatives)
   var after = copy cooperatives, suggestions = List<Suggestion>()
   givers = List.filled_by(after.size, at => at).sorted_by(at => after[at].plants_on)
   prove every at in 0..after.size { givers.has(at) }
   for done, giver in givers {
+    // The copy is the district as the suggestions so far would leave it, and they're all sound.
     invariant is_on_track(after, cooperatives, suggestions, today)
     invariant if suggestions.is_empty() {
       after == cooperatives and every at in givers[..done] {
@@ -101,6 +101,7 @@ pub fn suggest(cooperatives: [Cooperative], today: Date) -> List<Suggestion> {
     }
 
     for held in 0..after[giver].holdings.size {
+      // Each holding's suggestion keeps that true.
       invariant is_on_track(after, cooperatives, suggestions, today)
       invariant if suggestions.is_empty() {
         after == cooperatives and every at in 0..held {

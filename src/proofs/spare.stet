@@ -39,18 +39,6 @@ spec fn are_expecting(
   }
 }
 
-proof fn expected_bags_add_up(
-  now: Cooperative,
-  before: Cooperative,
-  was: Cooperative,
-  label: Label,
-  earlier: Int,
-  later: Int,
-) {
-  require is_expecting(before, was, label, earlier), is_expecting(now, before, label, later)
-  claim is_expecting(now, was, label, earlier + later)
-}
-
 proof fn one_more_expects(
   now: [Cooperative],
   before: [Cooperative],
@@ -65,19 +53,6 @@ proof fn one_more_expects(
   require now == before.with_item_at(at, now[at]),
     is_expecting(now[at], before[at], label, next.bags)
   claim are_expecting(now, was, label, sent + [next])
-
-  expected_bags_add_up(
-    now[at],
-    before[at],
-    was[at],
-    label,
-    rules.share(sent, was[at].id),
-    next.bags,
-  )
-  prove every i in 0..was.size {
-    rules.share(sent + [next], was[i].id)
-      == rules.share(sent, was[i].id) + if i == at { next.bags } else { 0 }
-  }
 }
 
 // What `suggest` keeps true, where `now` is its copy of the district.
@@ -121,22 +96,6 @@ proof fn need_is_kept(
   claim if not rules.has_planted(was[at], today) and rules.keeps_its_need(was[at], made) {
     rules.keeps_its_need(was[at], made + [next])
   }
-
-  if was[at].id == next.cooperative_id and not rules.has_planted(was[at], today) {
-    prove every other in before {
-      if other.id == next.cooperative_id { other == before[at] }
-    }
-
-    prove rules.can_do_without(before[at], next.offer.label, next.offer.bags)
-    prove rules.can_do_without(before[at], next.offer.label, next.bags)
-  }
-}
-
-proof fn one_more_is_sound(was: [Cooperative], made: [Suggestion], next: Suggestion, today: Date) {
-  require rules.are_sound(made, was, today), rules.is_sound_after(next, made, was, today)
-  claim rules.are_sound(made + [next], was, today)
-
-  prove (made + [next])[..made.size] == made
 }
 
 proof fn stays_on_track(
@@ -160,10 +119,4 @@ proof fn stays_on_track(
   } by {
     need_is_kept(before, was, made, next, today, at)
   }
-
-  prove rules.is_sound_after(next, made, was, today) by {
-    unfold rules.is_sound_after(next, made, was, today)
-  }
-
-  one_more_is_sound(was, made, next, today)
 }
