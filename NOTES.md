@@ -26,11 +26,12 @@
 - From the day after planting, all of a cooperative's unsold bags are spare. Until then, only those beyond its need of each nutrient in them are, not counting what's on the road to it.
 - Spare bags go to anyone that they can reach in time, by the same rules as a lot. The officer chooses the giver and not the receivers, and bags that nobody can use stay with the giver.
 - A transfer travels by way of the depot, so it takes both cooperatives' travel days. Its bags leave the giver's stock as soon as it's ordered.
-- Suggested transfers start from the valley that plants first, and each supposes that those above it are made.
+- Suggested transfers start from the valley that plants first, and then go by the oldest cooperative and product. Each is divided by its product's main nutrient, and supposes that those above it are made.
 - Bags left at the depot wait until the officer divides them. A new lot doesn't include them.
 - `brought_in` is for opening stock and other bags that the service didn't send.
 - An entry can be voided once, and only if that leaves the stock at zero or more. It stays in the list.
-- A valley's next season can start only after its planting date. Stock and crop areas carry over, and earlier sales stop counting. Moving the date with `PUT` starts no season.
+- A valley's next season can start only after its planting date. Stock and crop areas carry over, and earlier sales stop counting. Moving the date with `PUT` starts no season, and nor does moving a cooperative to another valley, so its sales still count.
 - A corrected label, recommendation, area or date changes coverage at once, but no shipment that has been sent.
+- Entries, shipments and lots are numbered across the district, so a clerk can tell from the gaps how many others there have been, but not what they say.
 - A lot's reference can be used only once.
 - A lot, an entry or a transfer has at most 1,000,000 bags, and a bag weighs 1 to 100 whole kilograms. A crop has at most 100,000 hectares in a cooperative and 1,000 kg of a nutrient to the hectare. Travel takes at most 365 days.

@@ -50,13 +50,22 @@ An officer may use them all. A clerk may list valleys, cooperatives, products an
 A list has up to 200 `items`. Pass its `next` as `?after=` for more. Send an `Idempotency-Key` header with a write, and a retry won't repeat it.
 
 ## How sure it is
-**Proved,** for every input:
-- Given each cooperative's need, supply, days of travel and days to planting, a division is in whole bags and never totals more than was offered. Every bag is needed and in time. Nobody gets a bag ahead of someone who could use it and is less covered, or as covered and planting sooner. Bags are left over only if nobody can use one.
-- The allocations that are made from a division never total more than was offered, and none is due after its receiver plants.
-- A cooperative's supply is the nutrient in its bags on hand, sold and on the road.
-- Only bags on hand are counted as spare. Before planting, they're exactly those whose nutrients the cooperative could lose and still meet its need.
-- Coverage shows as 100% only if the shortfall is zero.
+**Proved,** for every input. src/rules.stet states these in terms of each cooperative's areas, bags and dates, and calls none of the code that it judges. The numbers are those of the rules in NOTES.md.
+- A cooperative's need is its areas times what's recommended. Its supply is the nutrient in its bags on hand, sold and on the road to it (4).
+- A division is in whole bags, and never totals more than was offered (1). Every bag goes to a cooperative that needs it, and is due on the day that it would arrive, which is no later than planting. Bags are left over only if nobody can use one (3).
+- Nobody gets a bag ahead of a cooperative that could use it in time and is less covered. A tie goes to the earlier planting, and then to the one that was added first (2).
+- A transfer's bags count as spare exactly when its giver has them on hand, and has either planted or would still meet its need of each nutrient in them, without counting what's on the road (4, 6). They're then divided in the same way, with both cooperatives' travel days.
+- Whichever route adds shipments, what it passes to be saved is such a division, of the district as it was read in the same transaction. Only recalls and entries have any other way to write to shipments.
+- Each suggested transfer offers all of a holding's spare bags and divides them in the same way, supposing that those above it are made. Together they take no bag that isn't on hand, and none that's needed by a cooperative that has yet to plant. The list is empty only if no spare bag could reach anyone in time who lacks its main nutrient.
+- Given a valley's cooperatives, each figure of its coverage is exact, and the percent is rounded down to a tenth. It's 100 only if none of them is short.
 
-**Checked by the database** at every commit: a lot's shipments never total more than the lot, each bag of a shipment is on the road, received, lost or recalled, and a cooperative's stock is what its entries and transfers add up to, and never negative.
+**Where the proofs stop.** They're about calls that return, and they can't see what a SQL statement does. So they take the district, the product's label and today's date as they were read, and end at the values that are handed to the statements or the reply. They don't say that a route offers the right number of bags, or sends any. Nor would they notice a new route that changed the district between reading it and sending.
 
-**Only tested:** working out the nutrient in a bag, needs, shortfalls and what has been delivered; reading the district from the database, passing it to the division and saving the result; that a transfer takes only spare bags; the suggested transfers; seasons; who may do what; and requests that race. The tests compare the server with a plain model on generated actions, and run two copies of it for 1,000 cooperatives. There a lot of a million bags is divided and saved in under half a second. `/spare-bags` takes about a second for each ten million bags that it would move.
+**Checked at run time:** the database checks at every commit that a lot's shipments never total more than the lot (1), that each bag of a shipment is on the road, received, lost or recalled (4), and that a cooperative's stock is what its entries and transfers add up to, and never negative (5). Each division checks that its cooperatives are listed once each, oldest first.
+
+**Only tested:**
+- Reading the district, saving a division and writing the replies, and entries, voids, recalls, corrections and seasons. The server is compared with a plain model (src/model.tests), on generated districts and actions. The preview, coverage and suggestions have to agree at each step, and the lots, shipments and stock at the end.
+- The order of the suggestions, and that none is left out of a list that has some.
+- Who may do what (7). One test tries every route as another cooperative's clerk, and another that no reply or refusal depends on what a neighbor recorded.
+- Requests that race, and retries.
+- Two copies of the server, for 1,000 cooperatives. There a lot of a million bags is divided and saved in about half a second. `/spare-bags` takes about a second for each ten million bags that it would move.
