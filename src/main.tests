@@ -180,6 +180,30 @@ test "only the office hands out tokens, and it can replace or end one" {
   })
 }
 
+// Sends a request whose body takes a second to come, and calls `meanwhile` halfway through it.
+fn send_slowly(sender: TestClient, method: Str, path: Str, meanwhile: fn() -> Reply) -> Reply {
+  replies = tasks.map_index(2, i => {
+    if i == 0 {
+      return sender.with_slow_body(1s).call(method, path, " ".repeat(20))
+    }
+
+    _ = tasks.sleep(500ms)
+    meanwhile()
+  })
+
+  expect replies[1].status() is 201 | 204
+  replies[0]
+}
+
+test "an officer whose token has been ended can't issue themselves another" {
+  with_server(() => {
+    id = office().post("/accounts", `{"name":"bo","role":"officer"}`).int_at("id")
+    path = "/accounts/{id}/token"
+    bo = with_token("bo", office().post(path, "").text_at("token"))
+    expect send_slowly(bo, "POST", path, () => office().delete(path)).status() == 401
+  })
+}
+
 // ## Stock
 
 fn Store.record(self, kind: Str, product_id: Int, bags: Int) -> Reply {
