@@ -6,7 +6,9 @@ import sql
 import tasks
 import server/access_test { Customer }
 import server/db { Schema }
-import server/scenarios { Reply, TestClient, anonymous, as_user, day, kill, start, wait }
+import server/scenarios {
+  Reply, TestClient, anonymous, as_user, day, fill_in_path, kill, served_routes, start, wait,
+}
 import server/test_db
 import server/two_worlds
 import ./model { Area, Crop, District, Element, Entry, Grower, Kind, Product, Tenths, later }
@@ -1005,6 +1007,29 @@ test "each route keeps cooperatives apart" {
     :shared_reply("GET /cooperatives"),
     :shared_input("POST /cooperatives/:cooperative/entries", "product_id"),
   ])
+}
+
+// This finds each route by itself too. A caller is refused before the body is read, so any will do.
+test "every route refuses a write whose token was ended or replaced while it was on its way" {
+  with_catalog(() => {
+    ann = add_grower("ann", "2027-03-10")
+    bo = office().post("/accounts", `{"name":"bo","role":"officer"}`).int_at("id")
+    writes = served_routes().filter(((method, _)) => method != "GET")
+    expect not writes.is_empty()
+
+    for (method, pattern) in writes {
+      callers: List<Int> = if pattern.contains("/entries") { [bo, ann.account_id] } else { [bo] }
+      for account_id in callers {
+        for ending in ["DELETE", "POST"] {
+          tokens = "/accounts/{account_id}/token"
+          caller = with_token("leaver", office().post(tokens, "").text_at("token"))
+          path = fill_in_path(pattern, ["1"])[0]
+          reply = send_slowly(caller, method, path, () => office().call(ending, tokens, ""))
+          expect (method, path, reply.status()) == (method, path, 401)
+        }
+      }
+    }
+  })
 }
 
 // Entries are numbered across the district, so Bo can tell that there was one, but no more.
