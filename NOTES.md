@@ -14,6 +14,7 @@
 5. A cooperative's stock is what its records add up to, and is never below zero.
 6. A cooperative that has yet to plant never loses bags that it needs to another.
 7. A clerk sees and changes only their own cooperative's records, and only the office moves bags.
+8. A token that has been ended or replaced can start no write, even in a request that was already on its way.
 
 ## Other rules
 - Phosphorus is P2O5, on labels and in recommendations alike. A crop has one recommendation for the whole district.

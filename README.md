@@ -67,5 +67,6 @@ A list has up to 200 `items`. Pass its `next` as `?after=` for more. Send an `Id
 - Reading the district, saving a division and writing the replies, and entries, voids, recalls, corrections and seasons. The server is compared with a plain model (src/model.tests), on generated districts and actions. The preview, coverage and suggestions have to agree at each step, and the lots, shipments and stock at the end.
 - The order of the suggestions, and that none is left out of a list that has some.
 - Who may do what (7). One test tries every route as another cooperative's clerk, and another that no reply or refusal depends on what a neighbor recorded.
+- That an ended token can't write (8), on every route.
 - Requests that race, and retries.
 - Two copies of the server, for 1,000 cooperatives. There a lot of a million bags is divided and saved in about half a second. `/spare-bags` takes about a second for each ten million bags that it would move.

@@ -19,18 +19,42 @@ pub type Role = clerk | officer
 pub Role is Json
 pub Role is Row
 
-pub type Officer = Staff<Text>
+// Whose token a request came with. The admin's isn't stored, so it has no hash.
+pub type Login { account_id: Int, token_hash: List<u8>? }
+
+// A token can be ended after its request has signed in, so each caller below looks at it again, in
+// the handler's transaction.
+fn check_token(edit tx: Tx, caller: SignedIn<Login>) {
+  hash = caller.id.token_hash else return
+  found =
+    tx.one<Int>("select id from {Accounts.readable(caller.owner())} where token_hash = {hash}")
+  if found is none {
+    fail error.new(401, "that token has ended", code: "token_ended")
+  }
+}
+
+pub check Officer { staff: Staff<Login> }
+
+pub Officer is verbs.Caller<Login> {
+  checks = ["its token hasn't ended"]
+
+  fn admit(take by: Staff<Login>, _given: (), edit tx: Tx) -> Officer {
+    check_token(edit tx, http.caller_of_staff(by))
+    Officer { staff: by }
+  }
+}
 
 // Someone who may keep the records of the cooperative in the path: its clerk, or an officer.
 pub check Keeper { pub account_id: Int, pub cooperative_id: Int }
 
 pub data InCooperative { cooperative: Int }
 
-pub Keeper is verbs.Caller<Text> {
-  checks = ["its clerk or an officer"]
+pub Keeper is verbs.Caller<Login> {
+  checks = ["its token hasn't ended", "its clerk or an officer"]
 
   // To a clerk, another cooperative's records look as if they didn't exist.
-  fn admit(take by: SignedIn<Text>, given: InCooperative, edit tx: Tx) -> Keeper {
+  fn admit(take by: SignedIn<Login>, given: InCooperative, edit tx: Tx) -> Keeper {
+    check_token(edit tx, by)
     account_id = error.found(tx.one<Int>("""
       select account.id from {Accounts.readable(by.owner())}, {cooperatives()}
       where cooperative.id = {given.cooperative}
@@ -41,25 +65,30 @@ pub Keeper is verbs.Caller<Text> {
 }
 
 // A migration adds this account, which is an officer's.
-const admin_id: Str = "1"
+const admin_id = 1
 
 data TokenOwner is Row { id: Int, role: Role }
 
 // The admin's token is a setting. Every other is stored, as its hash.
-pub fn sign_in(request: http.SignInRequest, admin_token: keys.Key) -> auth.SignIn<Text> {
+pub fn sign_in(request: http.SignInRequest, admin_token: keys.Key) -> auth.SignIn<Login> {
   proof = auth.verify_key("ADMIN_TOKEN", request.bearer(), admin_token) catch e {
     return auth.key_unavailable(e)
   }
 
   if proof is not none {
-    return auth.by_proof_lookup(proof, _ => :found(copy admin_id, Int(Role.officer)))
+    admin = Login { account_id: admin_id, token_hash: none }
+    return auth.by_proof_lookup_with_id(proof, _ => :found(admin, Int(Role.officer)), account_of)
   }
 
-  auth.by_hash(request.bearer(), hash => {
-    owner = Accounts.whole().find_by_token<TokenOwner>("token_hash", hash) else return :unknown
-    :found("{owner.id}", Int(owner.role))
-  })
+  auth.by_hash_with_id(request.bearer(), find_login, account_of)
 }
+
+fn find_login(take hash: [u8; 32]) -> auth.LookupResult<Login> {
+  owner = Accounts.whole().find_by_token<TokenOwner>("token_hash", hash) else return :unknown
+  :found(Login { account_id: owner.id, token_hash: copy hash[..] }, Int(owner.role))
+}
+
+fn account_of(login: Login) -> Text { "{login.account_id}" }
 
 pub type Accounts {}
 
@@ -74,7 +103,7 @@ pub Accounts is row_ids.Table {
 }
 
 pub fn accounts(officer: Officer) -> sql.Writable<Accounts, sql.Everyone> {
-  Accounts.whole().for_staff(officer)
+  Accounts.whole().for_staff(officer.staff)
 }
 
 // ## What the office enters

@@ -6,11 +6,11 @@ import server/db { Page, Tx }
 import server/http
 import server/row
 import server/verbs { Verbs }
-import ./access { Keeper, Officer }
+import ./access { Keeper, Login, Officer }
 import ./fields { Paging }
 import ./nutrients { Hectares }
 
-pub fn add_routes(edit router: http.Router<Text>) {
+pub fn add_routes(edit router: http.Router<Login>) {
   router.query("GET /cooperatives/:cooperative/areas", list_areas)
   router.change("PUT /cooperatives/:cooperative/areas/:crop", set_area)
 }

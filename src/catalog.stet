@@ -8,11 +8,11 @@ import server/http { Created, SignedIn }
 import server/row
 import server/row_ids { Id }
 import server/verbs { Verbs }
-import ./access { Crops, Officer, Products }
+import ./access { Crops, Login, Officer, Products }
 import ./fields { Name, Paging }
 import ./nutrients { BagKg, KgPerHectare, Percent }
 
-pub fn add_routes(edit router: http.Router<Text>) {
+pub fn add_routes(edit router: http.Router<Login>) {
   router.read("GET /products", list_products)
   router.change("POST /products", add_product)
   router.change("PUT /products/:id", change_product)
@@ -40,7 +40,7 @@ data ProductDetails is Json {
   where 0 < nitrogen_percent + phosphorus_percent <= 100,
     "the two percentages must add up to more than 0, and at most 100"
 
-fn list_products(_: SignedIn<Text>, paging: Paging) -> Page<Product> {
+fn list_products(_: SignedIn<Login>, paging: Paging) -> Page<Product> {
   db.page<Product>(access.products(), "id", paging.page())
 }
 
@@ -77,7 +77,7 @@ data CropDetails is Json {
   phosphorus_kg_per_ha: KgPerHectare,
 }
 
-fn list_crops(_: SignedIn<Text>, paging: Paging) -> Page<Crop> {
+fn list_crops(_: SignedIn<Login>, paging: Paging) -> Page<Crop> {
   db.page<Crop>(access.crops(), "id", paging.page())
 }
 

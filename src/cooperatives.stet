@@ -7,11 +7,11 @@ import server/http { Created, SignedIn }
 import server/row
 import server/row_ids { Id }
 import server/verbs { Verbs }
-import ./access { Cooperatives, Officer }
+import ./access { Cooperatives, Login, Officer }
 import ./district { TravelDays }
 import ./fields { Name, Paging }
 
-pub fn add_routes(edit router: http.Router<Text>) {
+pub fn add_routes(edit router: http.Router<Login>) {
   router.read("GET /cooperatives", list_cooperatives)
   router.change("POST /cooperatives", add_cooperative)
   router.change("PUT /cooperatives/:id", change_cooperative)
@@ -20,7 +20,7 @@ pub fn add_routes(edit router: http.Router<Text>) {
 data Cooperative is Json, Row { id: Id<Cooperatives>, name: Text, valley_id: Int, travel_days: Int }
 data CooperativeDetails is Json { name: Name, valley_id: Int, travel_days: TravelDays }
 
-fn list_cooperatives(_: SignedIn<Text>, paging: Paging) -> Page<Cooperative> {
+fn list_cooperatives(_: SignedIn<Login>, paging: Paging) -> Page<Cooperative> {
   db.page<Cooperative>(access.cooperatives(), "id", paging.page())
 }
 

@@ -7,14 +7,14 @@ import server/db { Page, Tx }
 import server/http { Created }
 import server/row_ids { Id }
 import server/verbs { Verbs }
-import ./access { Lots, Officer }
+import ./access { Login, Lots, Officer }
 import ./district { Allocation }
 import ./fields { Bags, Name, Paging }
 import ./nutrients { Nutrient }
 import ./shipments { Shipment }
 import ./survey
 
-pub fn add_routes(edit router: http.Router<Text>) {
+pub fn add_routes(edit router: http.Router<Login>) {
   router.read("GET /lots", list_lots)
   router.query("GET /lots/preview", preview)
   router.change("POST /lots", add_lot)

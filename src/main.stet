@@ -9,7 +9,7 @@ import zone
 import server/config
 import server/db { Db, Tx }
 import server/http
-import ./access { Role }
+import ./access { Login, Role }
 import ./accounts
 import ./areas
 import ./catalog
@@ -41,7 +41,7 @@ claim before shipments.put_on_road(_, _, source, product_id, allocations, today)
 claim never uses access.writable_shipments except [shipments.put_on_road, shipments.recall]
 claim never uses access.incoming_shipments except [stock.product_of, stock.move_bags]
 
-fn add_routes(edit router: http.Router<Text>) {
+fn add_routes(edit router: http.Router<Login>) {
   valleys.add_routes(edit router)
   catalog.add_routes(edit router)
   cooperatives.add_routes(edit router)

@@ -5,13 +5,13 @@ import time { Date }
 import server/db { Tx }
 import server/http
 import server/verbs { Verbs }
-import ./access { Officer }
+import ./access { Login, Officer }
 import ./coverage { Coverage }
 import ./district { Allocation, Cooperative }
 import ./spare
 import ./survey
 
-pub fn add_routes(edit router: http.Router<Text>) {
+pub fn add_routes(edit router: http.Router<Login>) {
   router.query("GET /coverage", show_coverage)
   router.read("GET /spare-bags", show_spare_bags)
 }

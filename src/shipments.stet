@@ -6,7 +6,7 @@ import time { Date }
 import server/db { Page, Tx }
 import server/http
 import server/verbs { Verbs }
-import ./access { Keeper, Officer, Shipments }
+import ./access { Keeper, Login, Officer, Shipments }
 import ./district { Allocation, Offer }
 import ./fields { Paging }
 import ./nutrients { Label, Nutrient }
@@ -14,7 +14,7 @@ import ./rules
 import ./spare
 import ./survey
 
-pub fn add_routes(edit router: http.Router<Text>) {
+pub fn add_routes(edit router: http.Router<Login>) {
   router.read("GET /shipments", list_all)
   router.query("GET /cooperatives/:cooperative/shipments", list_own)
   router.change("POST /shipments/:id/recall", recall)

@@ -7,10 +7,10 @@ import server/db { Page, Tx }
 import server/http { Created }
 import server/row
 import server/verbs { Verbs }
-import ./access { Keeper }
+import ./access { Keeper, Login }
 import ./fields { Bags, Paging }
 
-pub fn add_routes(edit router: http.Router<Text>) {
+pub fn add_routes(edit router: http.Router<Login>) {
   router.query("GET /cooperatives/:cooperative/stock", list_stock)
   router.query("GET /cooperatives/:cooperative/entries", list_entries)
   router.change("POST /cooperatives/:cooperative/entries", add_entry)

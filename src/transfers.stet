@@ -5,13 +5,13 @@ import json { Json }
 import server/db { Tx }
 import server/http { Created }
 import server/verbs { Verbs }
-import ./access { Officer }
+import ./access { Login, Officer }
 import ./fields { Bags }
 import ./nutrients { Nutrient }
 import ./shipments { Shipment }
 import ./spare
 
-pub fn add_routes(edit router: http.Router<Text>) { router.change("POST /transfers", transfer) }
+pub fn add_routes(edit router: http.Router<Login>) { router.change("POST /transfers", transfer) }
 
 data NewTransfer is Json {
   cooperative_id: Int,

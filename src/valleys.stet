@@ -8,11 +8,11 @@ import server/http { Created, SignedIn }
 import server/row
 import server/row_ids { Id }
 import server/verbs { Verbs }
-import ./access { Officer, Valleys }
+import ./access { Login, Officer, Valleys }
 import ./fields { Name, Paging }
 import ./survey
 
-pub fn add_routes(edit router: http.Router<Text>) {
+pub fn add_routes(edit router: http.Router<Login>) {
   router.read("GET /valleys", list_valleys)
   router.change("POST /valleys", add_valley)
   router.change("PUT /valleys/:id", change_valley)
@@ -22,7 +22,7 @@ pub fn add_routes(edit router: http.Router<Text>) {
 data Valley is Json, Row { id: Id<Valleys>, name: Text, plants_on: Date }
 data ValleyDetails is Json { name: Name, plants_on: Date }
 
-fn list_valleys(_: SignedIn<Text>, paging: Paging) -> Page<Valley> {
+fn list_valleys(_: SignedIn<Login>, paging: Paging) -> Page<Valley> {
   db.page<Valley>(access.valleys(), "id", paging.page())
 }
 
