@@ -182,6 +182,13 @@ test "only the office hands out tokens, and it can replace or end one" {
   })
 }
 
+test "the admin's token is a setting, so no route says that it has ended or replaced it" {
+  with_server(() => {
+    expect office().delete("/accounts/1/token").status() == 409
+    expect office().post("/accounts/1/token", "").text_at("code") == "token_is_setting"
+  })
+}
+
 // Sends a request whose body takes a second to come, and calls `meanwhile` halfway through it.
 fn send_slowly(sender: TestClient, method: Str, path: Str, meanwhile: fn() -> Reply) -> Reply {
   replies = tasks.map_index(2, i => {
