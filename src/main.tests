@@ -189,6 +189,44 @@ test "the admin's token is a setting, so no route says that it has ended or repl
   })
 }
 
+// The admin, an officer and a clerk.
+type AccountId = Int where 1 <= it <= 3
+data TokenStep { account_id: AccountId, is_issue: Bool }
+type TokenSteps = List<TokenStep> where it.size <= 6
+
+data Issued { account_id: Int, token: Text, is_ended: Bool = false }
+
+test "a token works until the office is told that it's ended or replaced" (steps: TokenSteps) {
+  with_server(() => {
+    officer = `{"name":"bo","role":"officer"}`
+    expect office().post("/accounts", officer).int_at("id") == 2
+    expect add_store("ann", add_valley("Low", "2027-03-10")).account_id == 3
+
+    // A fourth account does the asking, so that it keeps its own token.
+    expect office().post("/accounts", officer).int_at("id") == 4
+    asker = with_token("asker", office().post("/accounts/4/token", "").text_at("token"))
+    var issued: List<Issued> = [Issued { account_id: 1, token: admin_token }]
+    for step in steps {
+      path = "/accounts/{step.account_id}/token"
+      reply = if step.is_issue { asker.post(path, "") } else { asker.delete(path) }
+      if reply.status() < 300 {
+        for edit each in issued {
+          if each.account_id == step.account_id { each.is_ended = true }
+        }
+      }
+
+      if reply.status() == 201 {
+        issued.push(Issued { account_id: step.account_id, token: reply.text_at("token") })
+      }
+
+      for each in issued {
+        status = with_token("holder", each.token).get("/valleys").status()
+        expect status == if each.is_ended { 401 } else { 200 }
+      }
+    }
+  })
+}
+
 // Sends a request whose body takes a second to come, and calls `meanwhile` halfway through it.
 fn send_slowly(sender: TestClient, method: Str, path: Str, meanwhile: fn() -> Reply) -> Reply {
   replies = tasks.map_index(2, i => {
