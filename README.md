@@ -29,7 +29,7 @@ An officer may use them all. A clerk may list valleys, cooperatives, products an
 | `GET`, `POST /valleys`, `/cooperatives`, `/products`, `/crops` | List or add, as above. `PUT …/:id` corrects one, with the same fields |
 | `PUT /cooperatives/:id/areas/:crop` | Set a crop's `hectares` |
 | `GET`, `POST /accounts` | List or add: `name`, `role` (`officer` or `clerk`), and a clerk's `cooperative_id` |
-| `POST`, `DELETE /accounts/:id/token` | Issue a token in place of the last, or end it |
+| `POST`, `DELETE /accounts/:id/token` | Issue a token in place of the last, or end it. For account 1, change ADMIN_TOKEN and restart instead |
 | `GET /lots/preview?product_id=&bags=` | See how a lot would be divided |
 | `GET`, `POST /lots` | List lots, or enter one, which divides and sends it |
 | `POST /lots/:id/divide` | Divide what's still at the depot, by another `?nutrient=` if you like |

@@ -65,7 +65,7 @@ pub Keeper is verbs.Caller<Login> {
 }
 
 // A migration adds this account, which is an officer's.
-const admin_id = 1
+pub const admin_id = 1
 
 data TokenOwner is Row { id: Int, role: Role }
 

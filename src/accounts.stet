@@ -44,11 +44,19 @@ fn add_account(officer: Officer, edit tx: Tx, new: NewAccount) -> Created<Accoun
 
 // The account's last token stops working.
 fn replace_token(officer: Officer, edit tx: Tx, id: Int) -> http.Response {
+  refuse_for_admin(id)
   token = auth.new_token()
   tx.must_change("update {access.accounts(officer)} set token_hash = {token.hash} where id = {id}")
   http.json_with_token(201, "token", token)
 }
 
 fn end_token(officer: Officer, edit tx: Tx, id: Int) {
+  refuse_for_admin(id)
   tx.must_change("update {access.accounts(officer)} set token_hash = null where id = {id}")
+}
+
+fn refuse_for_admin(id: Int) {
+  if id == access.admin_id {
+    fail error.conflict("change ADMIN_TOKEN instead, and restart", code: "token_is_setting")
+  }
 }

@@ -186,6 +186,7 @@ test "the admin's token is a setting, so no route says that it has ended or repl
   with_server(() => {
     expect office().delete("/accounts/1/token").status() == 409
     expect office().post("/accounts/1/token", "").text_at("code") == "token_is_setting"
+    expect is_refused("update account set token_hash = 'spare' where id = 1")
   })
 }
 
