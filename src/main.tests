@@ -392,6 +392,19 @@ test "a lot goes to the least covered of those that it can reach in time" {
   })
 }
 
+test "a delivery is entered once, however its reference is capitalized or padded" {
+  with_catalog(() => {
+    _ = add_grower("ann", "2027-03-10")
+    expect add_lot("Perú 17", urea, 5).text_at("lot.reference") == "Perú 17"
+    for again in ["Perú 17 ", " Perú 17", "perú 17", "PERÚ 17", "Peru\u{301} 17"] {
+      expect add_lot(again, urea, 5).status() == 409
+    }
+
+    statuses = tasks.map_index(2, i => add_lot(["Perú 18", "perú 18"][i], urea, 5).status())
+    expect statuses.sorted() == [201, 409] and nitrogen("percent") == "50.0"
+  })
+}
+
 test "bags on the road count toward coverage, and can't be sold or divided again" {
   with_catalog(() => {
     ann = add_grower("ann", "2027-03-10")
