@@ -34,5 +34,5 @@
 - A valley's next season can start only after its planting date. Stock and crop areas carry over, and earlier sales stop counting. Moving the date with `PUT` starts no season, and nor does moving a cooperative to another valley, so its sales still count.
 - A corrected label, recommendation, area or date changes coverage at once, but no shipment that has been sent.
 - Entries, shipments and lots are numbered across the district, so a clerk can tell from the gaps how many others there have been, but not what they say.
-- A lot's reference can be used only once.
+- A lot's reference can be used only once. Capitals, and spaces at either end, don't make it a new one.
 - A lot, an entry or a transfer has at most 1,000,000 bags, and a bag weighs 1 to 100 whole kilograms. A crop has at most 100,000 hectares in a cooperative and 1,000 kg of a nutrient to the hectare. Travel takes at most 365 days.

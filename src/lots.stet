@@ -3,8 +3,10 @@
 import error
 import json { Json }
 import sql { Row }
+import unicode
 import server/db { Page, Tx }
 import server/http { Created }
+import server/row
 import server/row_ids { Id }
 import server/verbs { Verbs }
 import ./access { Login, Lots, Officer }
@@ -59,15 +61,23 @@ data NewLot is Json { reference: Name, product_id: Int, bags: Bags }
 
 fn add_lot(officer: Officer, edit tx: Tx, new: NewLot) -> Created<Division> {
   offer = shipments.offer(edit tx, new.product_id, new.bags, none)
-  id = tx.execute_one<Int>("""
-    insert into {access.lots(officer)} (reference, product_id, bags)
-    values ({new.reference}, {new.product_id}, {new.bags})
-    on conflict (reference) do nothing returning id
-    """)
-    else fail error.conflict("that lot has already been entered", code: "reference_taken")
+  if is_entered(officer, edit tx, new.reference) {
+    fail error.conflict("that lot has already been entered", code: "reference_taken")
+  }
 
+  id = row.required(tx.execute_one<Int>("""
+    insert into {access.lots(officer)} (reference, product_id, bags)
+    values ({new.reference}, {new.product_id}, {new.bags}) returning id
+    """))
   sent = shipments.send_lot(officer, edit tx, id, new.product_id, offer)
   Created(Division { lot: find_lot(officer, edit tx, id), shipments: sent })
+}
+
+// People type references, so capitals and spaces at either end don't make a new one.
+fn is_entered(officer: Officer, edit tx: Tx, reference: Str) -> Bool {
+  key = unicode.name_key(reference)
+  entered = tx.all<Text>("select reference from {access.lots(officer)}")
+  entered.any(each => unicode.name_key(each) == key)
 }
 
 data DivideBy is http.Query { nutrient: Nutrient? = none }
