@@ -256,12 +256,25 @@ pub spec fn bags_on_hand(cooperative: Cooperative, product_id: Int) -> Int {
   cooperative.holdings.sum(held => if held.product_id == product_id { held.on_hand } else { 0 })
 }
 
+// Each holding keeps its product and its label, and no bags appear on hand.
+pub spec fn keeps_its_holdings(now: Cooperative, was: Cooperative) -> Bool {
+  now.holdings.size >= was.holdings.size
+    and every at in 0..was.holdings.size {
+      (held, earlier) = (now.holdings[at], was.holdings[at])
+      held.product_id == earlier.product_id
+        and held.label == earlier.label
+        and held.on_hand <= earlier.on_hand
+    }
+    and every at in was.holdings.size..now.holdings.size { now.holdings[at].on_hand == 0 }
+}
+
 // Whether `now` is what a cooperative would be once these transfers were on the road.
 pub spec fn is_after(now: Cooperative, was: Cooperative, made: [Suggestion]) -> Bool {
   now.id == was.id
     and now.plants_on == was.plants_on
     and now.travel_days == was.travel_days
     and now.areas == was.areas
+    and keeps_its_holdings(now, was)
     and every nutrient: Nutrient {
       delivered(now, nutrient) == delivered(was, nutrient) - given(made, was.id, nutrient)
         and supply(now, nutrient)

@@ -18,6 +18,7 @@ spec fn is_expecting(now: Cooperative, was: Cooperative, label: Label, count: In
     and now.plants_on == was.plants_on
     and now.travel_days == was.travel_days
     and now.areas == was.areas
+    and rules.keeps_its_holdings(now, was)
     and every nutrient: Nutrient {
       rules.delivered(now, nutrient) == rules.delivered(was, nutrient)
         and rules.supply(now, nutrient)
