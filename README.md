@@ -47,26 +47,26 @@ An officer may use them all. A clerk may list valleys, cooperatives, products an
 | `POST /entries` | Record `bags` of a `kind`: `received` or `lost`, with a `shipment_id`, or `sold`, `damaged` or `brought_in`, with a `product_id` |
 | `POST /entries/:id/void` | Undo a mistake |
 
-A list has up to 200 `items`. Pass its `next` as `?after=` for more. Send an `Idempotency-Key` header with a write, and a retry won't repeat it.
+A list has up to 200 `items`. Pass its `next` as `?after=` for more. Send an `Idempotency-Key` header with a write, and a retry within a day won't repeat it, though a request for a token always gets a new one.
 
 ## How sure it is
 **Proved,** for every input. src/rules.stet states these in terms of each cooperative's areas, bags and dates, and calls none of the code that it judges. The numbers are those of the rules in NOTES.md.
 - A cooperative's need is its areas times what's recommended. Its supply is the nutrient in its bags on hand, sold and on the road to it (4).
-- A division is in whole bags, and never totals more than was offered (1). Every bag goes to a cooperative that needs it, and is due on the day that it would arrive, which is no later than planting. Bags are left over only if nobody can use one (3).
-- Nobody gets a bag ahead of a cooperative that could use it in time and is less covered. A tie goes to the earlier planting, and then to the one that was added first (2).
+- A division is in whole bags, and never totals more than was offered (1). It goes by one nutrient: the product's main one, unless the officer chose the other. Every bag goes to a cooperative that lacks that nutrient, and is due on the day that it would arrive, which is no later than planting. Bags are left over only if nobody who lacks it can be reached in time (3).
+- Nobody gets a bag ahead of a cooperative that could use it in time and is less covered in that nutrient. A tie goes to the earlier planting, and then to the one that was added first (2).
 - A transfer's bags count as spare exactly when its giver has them on hand, and has either planted or would still meet its need of each nutrient in them, without counting what's on the road (4, 6). They're then divided in the same way, with both cooperatives' travel days.
 - Whichever route adds shipments, what it passes to be saved is such a division, of the district as it was read in the same transaction. Only recalls and entries have any other way to write to shipments.
 - Each suggested transfer offers all of a holding's spare bags and divides them in the same way, supposing that those above it are made. Together they take no bag that isn't on hand, and none that's needed by a cooperative that has yet to plant. The list is empty only if no spare bag could reach anyone in time who lacks its main nutrient.
 - Given a valley's cooperatives, each figure of its coverage is exact, and the percent is rounded down to a tenth. It's 100 only if none of them is short.
 
-**Where the proofs stop.** They're about calls that return, and they can't see what a SQL statement does. So they take the district, the product's label and today's date as they were read, and end at the values that are handed to the statements or the reply. They don't say that a route offers the right number of bags, or sends any. Nor would they notice a new route that changed the district between reading it and sending.
+**Where the proofs stop.** They're about calls that return, and they can't see what a SQL statement does. So they take the district, the product's label and today's date as they were read, and end at the values that are handed to the statements or the reply. They don't say that a route passes on the number of bags and the nutrient that were asked for, or sends any. Nor would they notice a new route that changed the district between reading it and sending.
 
 **Checked at run time:** the database checks at every commit that a lot's shipments never total more than the lot (1), that each bag of a shipment is on the road, received, lost or recalled (4), and that a cooperative's stock is what its entries and transfers add up to, and never negative (5). Each division checks that its cooperatives are listed once each, oldest first.
 
 **Only tested:**
 - Reading the district, saving a division and writing the replies, and entries, voids, recalls, corrections and seasons. The server is compared with a plain model (src/model.tests), on generated districts and actions. The preview, coverage and suggestions have to agree at each step, and the lots, shipments and stock at the end.
 - The order of the suggestions, and that none is left out of a list that has some.
-- Who may do what (7). One test tries every route as another cooperative's clerk, and another that no reply or refusal depends on what a neighbor recorded.
+- Who may do what (7). One test tries every route as another cooperative's clerk, and another that a clerk's replies and refusals don't give away a neighbor's entry.
 - That an ended token can't write (8), on every route.
 - Requests that race, and retries.
 - Two copies of the server, for 1,000 cooperatives. There a lot of a million bags is divided and saved in about half a second. `/spare-bags` takes about a second for each ten million bags that it would move.
