@@ -648,6 +648,68 @@ test "in a valley's next season its unsold bags count, and last season's sales d
   })
 }
 
+// ## Moving a cooperative
+
+const low_valley = 1
+const high_valley = 2
+
+// Ridge is in Low, which planted 100 days ago, and has sold all of its 20 bags of urea. Ford has no
+// bags, and is in High, whose next season plants in 30 days. Each is a day from the depot.
+fn with_ridge_and_ford(scene: fn(Store, Store)) {
+  with_catalog(() => {
+    expect add_valley("Low", "2026-11-21") == low_valley
+    expect add_valley("High", "2026-12-01") == high_valley
+    expect next_season(high_valley, "2027-03-31").status() == 200
+    (ridge, ford) = (add_store("Ridge", low_valley, 1), add_store("Ford", high_valley, 1))
+    for store in [ridge, ford] { put(store.path("areas/{maize}"), `{"hectares":5}`) }
+
+    expect ridge.record("brought_in", urea, 20).status() == 201
+    expect ridge.record("sold", urea, 20).int_at("id") == 2
+    scene(ridge, ford)
+  })
+}
+
+const void_ridges_sale: Str = "/cooperatives/1/entries/2/void"
+
+fn Store.move(self, valley_id: Int, new_season: Bool? = none, travel_days: Int = 1) -> Reply {
+  var body = json.object()
+    .put("name", "store {@id}")
+    .put("valley_id", valley_id)
+    .put("travel_days", travel_days)
+  if new_season is some(is_new) { body = body.put("new_season", is_new) }
+  office().put("/cooperatives/{@id}", body.finish())
+}
+
+test "a cooperative that has sales isn't moved until the officer says whether they count" {
+  with_ridge_and_ford((ridge, ford) => {
+    unclear = ridge.move(high_valley)
+    expect unclear.status() == 409 and unclear.text_at("code") == "season_unclear"
+    expect unclear.text_at("error").contains("new_season")
+    expect office().get("/cooperatives").int_at("items.0.valley_id") == low_valley
+
+    expect ridge.move(low_valley).text_at("name") == "store 1"
+    expect ford.move(low_valley).int_at("valley_id") == low_valley
+  })
+}
+
+test "a move can start a season for that cooperative, once" {
+  with_ridge_and_ford((ridge, ford) => {
+    expect ridge.move(high_valley, new_season: true).status() == 200 and ridge.stock() == (0, 0)
+    expect shares(add_lot("A", urea, 20)) == [(ridge.id, 10), (ford.id, 10)]
+
+    again = ridge.move(high_valley, new_season: true)
+    expect again.status() == 400 and again.text_at("field") == "new_season"
+    expect office().post(void_ridges_sale, "").status() == 200 and ridge.stock() == (20, 0)
+  })
+}
+
+test "a move that's a correction keeps the cooperative's sales" {
+  with_ridge_and_ford((ridge, _) => {
+    expect ridge.move(high_valley, new_season: false).status() == 200
+    expect office().get("/coverage").json_at("valleys.1.cooperatives.0.nitrogen.percent") == "100.0"
+  })
+}
+
 // ## The server against a plain district
 
 // Few and small, so that actions often meet, and needs are often filled.
