@@ -737,6 +737,7 @@ type Action =
   | recall(u8)
   | transfer(u8, ProductId, Few, Element?)
   | correct(Correction)
+  | move(u8, ValleyId, Days, new_season: Bool?)
   | next_season(ValleyId, PlantsIn)
   | two_days_pass
 
@@ -745,7 +746,6 @@ type Correction =
   | maize(nitrogen: Count, phosphorus: Count)
   | area(u8, CropId, Quarters)
   | date(ValleyId, PlantsIn)
-  | site(u8, ValleyId, Days)
   | new_site(Site)
 
 table Blend       | bag_kg: Int | nitrogen: Tenths | phosphorus: Tenths {
@@ -863,15 +863,6 @@ fn Both.correct(edit self, correction: Correction) {
         json.object().put("name", "valley {id}").put("plants_on", "{date}").finish(),
       )
     }
-    :site(pick, valley_id, travel_days) => {
-      id = @store_id(pick)
-      @plain.growers[id - 1] = Grower { ..@plain.growers[id - 1], valley_id, travel_days }
-      details = json.object()
-        .put("name", "store {id}")
-        .put("valley_id", valley_id)
-        .put("travel_days", travel_days)
-      put("/cooperatives/{id}", details.finish())
-    }
     :new_site(site) => @add_site(site)
   }
 }
@@ -922,6 +913,11 @@ fn Both.act(edit self, action: Action) {
       @expect_sent(reply, plain => plain.transfer(id, product_id, bags, by))
     }
     :correct(correction) => @correct(correction)
+    :move(pick, valley_id, travel_days, new_season) => {
+      id = @store_id(pick)
+      reply = @stores[id - 1].move(valley_id, new_season, travel_days)
+      expect outcome(reply) == @plain.move(id, valley_id, travel_days, new_season)
+    }
     :next_season(id, days) => {
       date = later(@plain.today, days)
       expect outcome(next_season(id, "{date}")) == @plain.start_season(id, date)
@@ -983,6 +979,40 @@ test "the server agrees with a plain district" (
   compare(plants_in, sites, actions)
 }
 
+// Up to two sales, perhaps a void or a valley's next season, and then a move.
+data Round {
+  store: u8,
+  sales: [ProductId?; 2],
+  voided: u8?,
+  restarted: ValleyId?,
+  to: ValleyId,
+  new_season: Bool?,
+}
+
+fn Round.actions(self) -> List<Action> {
+  var actions = List<Action>()
+  for sale in @sales {
+    product_id = sale else continue
+    actions.push(:bring_in(@store, product_id, 3))
+    actions.push(:take_out(@store, product_id, 2, is_sale: true))
+  }
+
+  if @voided is some(pick) { actions.push(:void(pick)) }
+  if @restarted is some(valley_id) { actions.push(:next_season(valley_id, 9)) }
+  actions.push(:move(@store, @to, 1, new_season: @new_season))
+  actions
+}
+
+// Few of the moves in the runs above are of a cooperative that has sold anything.
+test "sales follow a cooperative to another valley only if the officer said so" (
+  rounds: [Round; 4],
+) {
+  set_time_limit(5m)
+  site = Site { valley_id: 1, travel_days: 1, maize: 12, beans: 0 }
+  sites = [site, site, Site { ..site, valley_id: 3 }]
+  compare([-1, -2, 9], sites, rounds.flat_map(round => round.actions()))
+}
+
 // Generated runs seldom go this deep, so this one has each action work on what the others left.
 test "the server agrees with a plain district through a busy season" {
   sites = [
@@ -1002,7 +1032,7 @@ test "the server agrees with a plain district through a busy season" {
     :void(3),
     :recall(1),
     :recount(0, 12),
-    :correct(:site(3, 2, 2)),
+    :move(3, 2, 2, new_season: none),
     :divide_rest(0, none),
     :two_days_pass,
     :lot(dap, 12),

@@ -265,6 +265,26 @@ pub fn District.start_season(edit self, valley_id: Int, plants_on: Date) -> Text
   "done"
 }
 
+pub fn District.move(
+  edit self,
+  id: Int,
+  valley_id: Int,
+  travel_days: Int,
+  new_season: Bool?,
+) -> Text {
+  stays = @growers[id - 1].valley_id == valley_id
+  has_sales = [1, 2].any(product_id => @sold(id, product_id) > 0)
+  if stays and new_season == true { return "new_season" }
+  if not stays and has_sales and new_season is none { return "season_unclear" }
+
+  @growers[id - 1] = Grower { ..@growers[id - 1], valley_id, travel_days }
+  for edit entry in @entries {
+    if entry.grower_id == id and new_season == true { entry.is_of_past_season = true }
+  }
+
+  "done"
+}
+
 // ## The coverage report
 
 pub data Figures is Json {
