@@ -1,7 +1,6 @@
 # Notes
 
 ## Open questions
-- **Should a cooperative's sales follow it to another valley?** They do, since a move is taken to be a correction. But if that valley has begun its next season, last season's sales count in it, so the cooperative can look covered and get no bags until the season after. The other choice is to let the officer start a season for one cooperative.
 - **Should a bag that can no longer come in time still count?** It does, as the spec says of bags in transit, even if it's overdue, due after a planting date that was moved, or from last season. Its receiver gets no other until it's recorded as lost or recalled, and the coverage doesn't flag it.
 
 ## Rules that must always hold
@@ -13,6 +12,7 @@
 6. A cooperative that has yet to plant never loses bags that it needs to another.
 7. A clerk sees and changes only their own cooperative's records, and only the office moves bags.
 8. A token that has been ended or replaced can start no write, even in a request that was already on its way.
+9. A cooperative's sales follow it to another valley only if the officer said so.
 
 ## Other rules
 - Phosphorus is P2O5, on labels and in recommendations alike. A crop has one recommendation for the whole district.

@@ -27,6 +27,7 @@ An officer may use them all. A clerk may list valleys, cooperatives, products an
 | For officers | |
 |-|-|
 | `GET`, `POST /valleys`, `/cooperatives`, `/products`, `/crops` | List or add, as above. `PUT …/:id` corrects one, with the same fields |
+| `PUT /cooperatives/:id` | With another `valley_id`, move it. See `new_season`, below |
 | `PUT /cooperatives/:id/areas/:crop` | Set a crop's `hectares` |
 | `GET`, `POST /accounts` | List or add: `name`, `role` (`officer` or `clerk`), and a clerk's `cooperative_id` |
 | `POST`, `DELETE /accounts/:id/token` | Issue a token in place of the last, or end it. For account 1, change ADMIN_TOKEN and restart instead |
@@ -47,6 +48,8 @@ An officer may use them all. A clerk may list valleys, cooperatives, products an
 | `POST /entries` | Record `bags` of a `kind`: `received` or `lost`, with a `shipment_id`, or `sold`, `damaged` or `brought_in`, with a `product_id` |
 | `POST /entries/:id/void` | Undo a mistake |
 
+When a cooperative moves to another valley, `"new_season": true` starts a season for it alone: its stock and areas carry over, and its earlier sales stop counting. `false` keeps its sales. If it has sales that count and you say neither, the answer is 409 `season_unclear`. `true` without a change of valley gets 400. A move keeps all of the season's sales or none.
+
 A list has up to 200 `items`. Pass its `next` as `?after=` for more. Send an `Idempotency-Key` header with a write, and a retry within a day won't repeat it, though a request for a token always gets a new one.
 
 ## How sure it is
@@ -65,6 +68,7 @@ A list has up to 200 `items`. Pass its `next` as `?after=` for more. Send an `Id
 
 **Only tested:**
 - Reading the district, saving a division and writing the replies, and entries, voids, recalls, corrections and seasons. The server is compared with a plain model (src/model.tests), on generated districts and actions. The preview, coverage and suggestions have to agree at each step, and the lots, shipments and stock at the end.
+- That sales follow a moved cooperative only if the officer said so (9), against the same model.
 - The order of the suggestions, and that none is left out of a list that has some.
 - Who may do what (7). One test tries every route as another cooperative's clerk, and another that a clerk's replies and refusals don't give away a neighbor's entry.
 - That an ended token can't write (8), on every route.

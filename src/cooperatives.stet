@@ -32,18 +32,57 @@ fn add_cooperative(officer: Officer, edit tx: Tx, new: CooperativeDetails) -> Cr
     """)))
 }
 
+data CooperativeChange is Json {
+  name: Name,
+  valley_id: Int,
+  travel_days: TravelDays,
+  new_season: Bool? = none,
+}
+
+// Only the officer knows whether a move to another valley is a correction, so sales that count
+// never follow a cooperative unless they say.
 fn change_cooperative(
   officer: Officer,
   edit tx: Tx,
   id: Int,
-  new: CooperativeDetails,
+  new: CooperativeChange,
 ) -> Cooperative {
   check_valley(edit tx, new.valley_id)
+  current = error.found(tx.find<Cooperative>(access.cooperatives(), id))
+  is_move = new.valley_id != current.valley_id
+  if is_move and new.new_season is none and has_sales(officer, edit tx, id) {
+    fail error.conflict(
+      "it has sales this season, so set new_season: true to stop counting them, or false to keep them",
+      code: "season_unclear",
+    )
+  }
+
+  if new.new_season == true {
+    if not is_move {
+      fail error.with_field(error.bad_request("it needs a change of valley"), "new_season")
+    }
+
+    start_season(officer, edit tx, [id])
+  }
+
   error.found(tx.execute_one<Cooperative>("""
     update {access.writable_cooperatives(officer)}
     set name = {new.name}, valley_id = {new.valley_id}, travel_days = {new.travel_days}
     where id = {id} returning *
     """))
+}
+
+fn has_sales(officer: Officer, edit tx: Tx, id: Int) -> Bool {
+  sold = tx.all<Int>("select sold from {access.all_stock(officer)} where cooperative_id = {id}")
+  sold.any(bags => bags > 0)
+}
+
+// Bags that these cooperatives have sold stop counting. Unsold bags and crop areas carry over.
+pub fn start_season(officer: Officer, edit tx: Tx, ids: [Int]) {
+  tx.execute(
+    "update {access.writable_cooperatives(officer)} set season = season + 1 where id = any({ids})"
+  )
+  tx.execute("update {access.all_stock(officer)} set sold = 0 where cooperative_id = any({ids})")
 }
 
 fn check_valley(edit tx: Tx, id: Int) {

@@ -710,6 +710,29 @@ test "a move that's a correction keeps the cooperative's sales" {
   })
 }
 
+test "a move's new season starts only if the move is made" {
+  with_ridge_and_ford((ridge, _) => {
+    body = `{"name":"Ford","valley_id":2,"travel_days":1,"new_season":true}`
+    expect office().put("/cooperatives/{ridge.id}", body).status() == 409
+    expect office().put("/cooperatives/9", body).status() == 404
+    expect office().post("/cooperatives", body).text_at("field") == "new_season"
+    expect ridge.move(9, new_season: true).text_at("field") == "valley_id"
+    expect ridge.stock() == (0, 20)
+  })
+}
+
+test "of two moves and a sale at once, one starts a season, and the sale counts only in its own" {
+  with_ridge_and_ford((ridge, _) => {
+    _ = ridge.record("brought_in", urea, 3)
+    replies = tasks.map_index(3, i => {
+      if i == 0 { ridge.record("sold", urea, 3) } else { ridge.move(high_valley, new_season: true) }
+    })
+
+    expect replies.map(reply => reply.status()).sorted() == [200, 201, 400]
+    expect ridge.stock() == (0, if replies[0].int_at("season") == 2 { 3 } else { 0 })
+  })
+}
+
 // ## The server against a plain district
 
 // Few and small, so that actions often meet, and needs are often filled.
@@ -1115,6 +1138,15 @@ fn set_up_cooperative(name: Str) -> Customer {
   store = add_grower(name, "2027-03-10")
   officer = json.object().put("name", "officer for {name}").put("role", "officer")
   expect office().post("/accounts", officer.finish()).status() == 201
+
+  for new_season in [true, false] {
+    move = json.object()
+      .put("name", name)
+      .put("valley_id", add_valley("{name} {new_season}", "2027-03-10"))
+      .put("travel_days", 2)
+      .put("new_season", new_season)
+    put("/cooperatives/{store.id}", move.finish())
+  }
 
   lot_id = add_lot("lot for {name}", dap, 30).int_at("lot.id")
   for nutrient in Element.all {

@@ -9,6 +9,7 @@ import server/row
 import server/row_ids { Id }
 import server/verbs { Verbs }
 import ./access { Login, Officer, Valleys }
+import ./cooperatives
 import ./fields { Name, Paging }
 import ./survey
 
@@ -42,8 +43,7 @@ fn change_valley(officer: Officer, edit tx: Tx, id: Int, new: ValleyDetails) -> 
 
 data NextSeason is Json { plants_on: Date }
 
-// Bags that were sold for the last crop stop counting. Unsold bags and crop areas carry over. This
-// can't be undone, so it's refused before planting, which also refuses a repeat.
+// This can't be undone, so it's refused before planting, which also refuses a repeat.
 fn start_season(officer: Officer, edit tx: Tx, id: Int, next: NextSeason) -> Valley {
   valley = error.found(tx.find<Valley>(access.valleys(), id))
   today = survey.today()
@@ -55,13 +55,8 @@ fn start_season(officer: Officer, edit tx: Tx, id: Int, next: NextSeason) -> Val
     fail error.with_field(error.bad_request("that date has passed"), "plants_on")
   }
 
-  in_valley = tx.execute_all<Int>("""
-    update {access.writable_cooperatives(officer)} set season = season + 1
-    where valley_id = {id} returning id
-    """)
-  tx.execute(
-    "update {access.all_stock(officer)} set sold = 0 where cooperative_id = any({in_valley})"
-  )
+  in_valley = tx.all<Int>("select id from {access.cooperatives()} where valley_id = {id}")
+  cooperatives.start_season(officer, edit tx, in_valley)
 
   after = Valley { ..valley, plants_on: next.plants_on }
   tx.save(access.writable_valleys(officer), valley, after)
