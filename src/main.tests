@@ -353,9 +353,16 @@ test "today is the district's date, and not UTC's" {
 
 // ## Lots
 
-fn add_lot(reference: Str, product_id: Int, bags: Int) -> Reply {
-  lot = json.object().put("reference", reference).put("product_id", product_id).put("bags", bags)
+fn add_lot(reference: Str, product_id: Int, bags: Int, by: Element? = none) -> Reply {
+  var lot =
+    json.object().put("reference", reference).put("product_id", product_id).put("bags", bags)
+  if by is some(nutrient) { lot = lot.put("nutrient", nutrient.name) }
   office().post("/lots", lot.finish())
+}
+
+fn preview_lot(product_id: Int, bags: Int, by: Element? = none) -> Reply {
+  choice = if by is some(nutrient) { "&nutrient={nutrient.name}" } else { "" }
+  office().get("/lots/preview?product_id={product_id}&bags={bags}{choice}")
 }
 
 // Who gets how many bags, in a reply's list of shipments or allocations.
@@ -378,7 +385,7 @@ test "a lot goes to the least covered of those that it can reach in time" {
     (mid, high) = (add_grower("mid", "2027-03-03"), add_grower("high", "2027-04-01"))
     _ = mid.record("brought_in", urea, 6)
 
-    preview = office().get("/lots/preview?product_id={urea}&bags=11")
+    preview = preview_lot(urea, 11)
     lot = add_lot("A", urea, 11)
     expect shares(lot) == [(mid.id, 3), (high.id, 8)] and lot.int_at("lot.at_depot") == 0
     expect shares(preview, "allocations") == shares(lot)
@@ -730,6 +737,60 @@ test "of two moves and a sale at once, one starts a season, and the sale counts 
 
     expect replies.map(reply => reply.status()).sorted() == [200, 201, 400]
     expect ridge.stock() == (0, if replies[0].int_at("season") == 2 { 3 } else { 0 })
+  })
+}
+
+// ## What the officer asks for
+
+test "a preview and a new lot go by the nutrient that was chosen, for that division alone" {
+  with_ridge_and_ford((ridge, ford) => {
+    _ = ridge.move(high_valley, new_season: false)
+    expect shares(preview_lot(dap, 10), "allocations") == [(ridge.id, 5), (ford.id, 5)]
+    expect shares(preview_lot(dap, 10, :nitrogen), "allocations") == [(ford.id, 10)]
+    expect shares(add_lot("A", dap, 10, :nitrogen)) == [(ford.id, 10)]
+
+    expect recall(1).status() == 200
+    expect shares(office().post("/lots/1/divide", "")) == [(ridge.id, 5), (ford.id, 5)]
+  })
+}
+
+test "a preview or a new lot whose choice can't be followed is refused" {
+  with_ridge_and_ford((_, ford) => {
+    for choice in [
+      "nutrient=phosphorus",
+      "nutrient=potash",
+      "nutrint=nitrogen",
+      "nutri%65nt=phosphorus",
+      "nutrient=nitrogen&nutrient=phosphorus",
+    ] {
+      expect office().get("/lots/preview?product_id={urea}&bags=20&{choice}").status() == 400
+    }
+
+    lacking = add_lot("A", urea, 20, :phosphorus)
+    expect lacking.status() == 400 and lacking.text_at("field") == "nutrient"
+    lot = `{"reference":"A","product_id":1,"bags":20}`
+    expect office().post("/lots?nutrient=nitrogen", lot).status() == 400
+    expect office().get("/lots").int_at("items.size") == 0
+    expect shares(office().post("/lots", lot)) == [(ford.id, 20)]
+  })
+}
+
+test "a recall, a divide, a void or a transfer that asks for what it can't do changes nothing" {
+  with_ridge_and_ford((ridge, ford) => {
+    expect shares(add_lot("A", urea, 20)) == [(ford.id, 20)]
+    expect office().post("/shipments/1/recall", `{"bags": 2}`).status() == 400
+    expect office().get("/shipments").int_at("items.0.in_transit") == 20
+    expect office().post("/shipments/1/recall", `{}`).int_at("recalled") == 20
+
+    expect office().post("/lots/1/divide", `{"nutrient": "nitrogen"}`).status() == 400
+    expect office().get("/lots").int_at("items.0.at_depot") == 20
+
+    expect office().post(void_ridges_sale, `{"bags": 2}`).status() == 400
+    expect office().post(void_ridges_sale, "").status() == 200
+
+    all = `{"cooperative_id":1,"product_id":1,"bags":20}`
+    expect office().post("/transfers?nutrient=nitrogen", all).status() == 400
+    expect ridge.stock() == (20, 0)
   })
 }
 
