@@ -794,6 +794,61 @@ test "a recall, a divide, a void or a transfer that asks for what it can't do ch
   })
 }
 
+// A request that works, with all that it takes.
+data Asked { method: Str = "POST", target: Str, body: Str = "" }
+
+test "no route that divides bags or takes them back ignores any part of a request" {
+  requests = [
+    Asked { method: "GET", target: "/lots/preview?product_id=2&bags=9&nutrient=nitrogen" },
+    Asked {
+      target: "/lots",
+      body: `"reference":"A","product_id":2,"bags":9,"nutrient":"nitrogen"`,
+    },
+    Asked { target: "/shipments/1/recall" },
+    Asked { target: "/lots/1/divide?nutrient=nitrogen" },
+    Asked { target: void_ridges_sale },
+    Asked {
+      target: "/transfers",
+      body: `"cooperative_id":1,"product_id":1,"bags":9,"nutrient":"nitrogen"`,
+    },
+  ]
+
+  // Each name that one of them takes somewhere, and some that none does.
+  names = [
+    "nutrient", "bags", "product_id", "cooperative_id", "reference", "id", "limit", "Nutrient",
+  ]
+
+  with_ridge_and_ford((ridge, _) => {
+    lists: List<Text> = ["/lots", "/shipments", ridge.path("entries")]
+    for request in requests {
+      Asked { method, target, body } = request
+      records = lists.map(path => office().get(path).body)
+      for name in names {
+        value = if name.contains("utrient") { "nitrogen" } else { "1" }
+        if not target.contains("?{name}=") and not target.contains("&{name}=") {
+          mark = if target.contains("?") { "&" } else { "?" }
+          reply = office().call(method, "{target}{mark}{name}={value}", "\{{body}}")
+          expect (target, reply.status(), outcome(reply)) == (target, 400, name)
+        }
+
+        if not body.contains(json.quote(name)) {
+          comma = if body.is_empty() { "" } else { "," }
+          member = "{json.quote(name)}:{json.quote(value)}"
+          reply = office().call(method, target, "\{{body}{comma}{member}}")
+          expect (target, reply.status(), outcome(reply)) == (target, 400, name)
+        }
+      }
+
+      for odd in ["2", "null", "[]", `""`, "bags=2", `{}{"bags":2}`] {
+        expect (target, office().call(method, target, odd).status()) == (target, 400)
+      }
+
+      expect lists.map(path => office().get(path).body) == records
+      expect outcome(office().call(method, target, "\{{body}}")) == "done"
+    }
+  })
+}
+
 // ## The server against a plain district
 
 // Few and small, so that actions often meet, and needs are often filled.
@@ -811,7 +866,7 @@ type Sites = List<Site> where 2 <= it.size <= 4
 
 // A u8 picks one of the cooperatives, lots, shipments or entries that there are by then.
 type Action =
-  | lot(ProductId, Few)
+  | lot(ProductId, Few, Element?)
   | divide_rest(u8, Element?)
   | recount(u8, Count)
   | bring_in(u8, ProductId, Few)
@@ -953,11 +1008,16 @@ fn Both.correct(edit self, correction: Correction) {
 
 fn Both.act(edit self, action: Action) {
   match action {
-    :lot(product_id, bags) => {
-      preview = office().get("/lots/preview?product_id={product_id}&bags={bags}")
-      expect read<model.Share>(preview, "allocations") == @plain.divide(none, product_id, bags)
-      reply = add_lot("lot {@plain.lots.size + 1}", product_id, bags)
-      @expect_sent(reply, plain => plain.add_lot(product_id, bags))
+    :lot(product_id, bags, by) => {
+      preview = preview_lot(product_id, bags, by)
+      reply = add_lot("lot {@plain.lots.size + 1}", product_id, bags, by)
+      expect outcome(preview) == outcome(reply)
+      if outcome(preview) == "done" {
+        expect read<model.Share>(preview, "allocations")
+          == @plain.divide(none, product_id, bags, by)
+      }
+
+      @expect_sent(reply, plain => plain.add_lot(product_id, bags, by))
     }
     :divide_rest(pick, by) => {
       id = pick_id(pick, @plain.lots.size) else return
@@ -1044,7 +1104,7 @@ fn compare(plants_in: [PlantsIn; 3], sites: [Site], actions: [Action]) {
     for site in sites { both.add_site(site) }
 
     // Even a short run then has bags on the road, and some to spare.
-    opening: List<Action> = [:bring_in(0, urea, 12), :bring_in(0, dap, 6), :lot(urea, 7)]
+    opening: List<Action> = [:bring_in(0, urea, 12), :bring_in(0, dap, 6), :lot(urea, 7, none)]
     for action in opening + actions {
       both.act(action)
       both.expect_same_reports()
@@ -1119,8 +1179,8 @@ test "the server agrees with a plain district through a busy season" {
     :move(3, 2, 2, new_season: none),
     :divide_rest(0, none),
     :two_days_pass,
-    :lot(dap, 12),
-    :lot(dap, 12),
+    :lot(dap, 12, none),
+    :lot(dap, 12, none),
     :divide_rest(2, :nitrogen),
     :correct(:label(urea, :mostly_nitrogen)),
     :correct(:maize(12, 9)),
@@ -1133,12 +1193,13 @@ test "the server agrees with a plain district through a busy season" {
     :correct(:area(0, maize, 12)),
     :correct(:date(2, -1)),
     :transfer(1, urea, 1, none),
-    :lot(urea, 12),
+    :lot(urea, 12, none),
     :bring_in(3, dap, 2),
     :take_out(3, dap, 2, is_sale: true),
     :correct(:label(dap, :balanced)),
     :next_season(2, 9),
-    :lot(dap, 5),
+    :lot(dap, 5, none),
+    :lot(urea, 9, :phosphorus),
   ])
 }
 

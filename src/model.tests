@@ -184,9 +184,10 @@ pub fn District.send(edit self, lot_id: Int?, giver_id: Int?, product_id: Int, s
 // ## What people do
 // Each returns "done", or else the code of its refusal or the field that's at fault.
 
-pub fn District.add_lot(edit self, product_id: Int, bags: Int) -> Text {
+pub fn District.add_lot(edit self, product_id: Int, bags: Int, chosen: Element?) -> Text {
+  if chosen is some(element) and @in_bag(product_id, element) == 0 { return "nutrient" }
   @lots.push(Lot { id: @lots.size + 1, product_id, bags, at_depot: bags })
-  @divide_rest(@lots.size, none)
+  @divide_rest(@lots.size, chosen)
 }
 
 pub fn District.divide_rest(edit self, lot_id: Int, chosen: Element?) -> Text {
