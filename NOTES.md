@@ -13,6 +13,7 @@
 7. A clerk sees and changes only their own cooperative's records, and only the office moves bags.
 8. A token that has been ended or replaced can start no write, even in a request that was already on its way.
 9. A cooperative's sales follow it to another valley only if the officer said so.
+10. Bags are divided by the nutrient that was asked for, or the request is refused and changes nothing. A preview shows just what entering that lot would send.
 
 ## Other rules
 - Phosphorus is P2O5, on labels and in recommendations alike. A crop has one recommendation for the whole district.
@@ -21,6 +22,7 @@
 - The planting date only decides who's in time, and breaks ties. A tie in coverage goes to the earlier planting, and then to the cooperative that was added first.
 - A bag is in time if it arrives on or before the valley's planting date. None is sent to arrive later, even as a top dressing.
 - A product is divided by its main nutrient unless the officer chooses the other, and nothing prompts them to. The main one is the one that it has more of, and phosphorus if they're equal. Both count once it's sent.
+- A `nutrient` that's null, or empty in a query, chooses nothing.
 - A cooperative's last bag may take it past its need, by less than a bag.
 - A cooperative with no crop areas needs nothing, so it gets no bags and all of its own are spare.
 - A valley's coverage counts each cooperative only up to its own need. It's rounded down, and is null if nothing is needed.

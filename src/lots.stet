@@ -11,6 +11,7 @@ import server/row_ids { Id }
 import server/verbs { Verbs }
 import ./access { Login, Lots, Officer }
 import ./district { Allocation }
+import ./exact
 import ./fields { Bags, Name, Paging }
 import ./nutrients { Nutrient }
 import ./shipments { Shipment }
@@ -46,21 +47,27 @@ fn list_lots(officer: Officer, paging: Paging) -> Page<Lot> {
   db.page<Lot>(lots(officer), "id desc", paging.page())
 }
 
-data Expected is http.Query { product_id: Int, bags: Bags }
+data Expected is http.Query { product_id: Int, bags: Bags, nutrient: Nutrient? = none }
 data Preview is Json { allocations: List<Allocation> }
 
 // Shows how a lot would be divided today, and saves nothing.
-fn preview(officer: Officer, edit tx: Tx, lot: Expected) -> Preview {
-  offer = shipments.offer(edit tx, lot.product_id, lot.bags, none)
+fn preview(
+  officer: Officer,
+  edit tx: Tx,
+  query: exact.Query<Expected>,
+  _body: exact.NoBody,
+) -> Preview {
+  lot = query.value
+  offer = shipments.offer(edit tx, lot.product_id, lot.bags, lot.nutrient)
   cooperatives = survey.cooperatives(officer, edit tx)
   Preview { allocations: district.allocate(offer, cooperatives, survey.today()) }
 }
 
 // The reference is unique, so that two officers can't both enter one delivery.
-data NewLot is Json { reference: Name, product_id: Int, bags: Bags }
+data NewLot is Json { reference: Name, product_id: Int, bags: Bags, nutrient: Nutrient? = none }
 
-fn add_lot(officer: Officer, edit tx: Tx, new: NewLot) -> Created<Division> {
-  offer = shipments.offer(edit tx, new.product_id, new.bags, none)
+fn add_lot(officer: Officer, edit tx: Tx, _query: exact.NoQuery, new: NewLot) -> Created<Division> {
+  offer = shipments.offer(edit tx, new.product_id, new.bags, new.nutrient)
   if is_entered(officer, edit tx, new.reference) {
     fail error.conflict("that lot has already been entered", code: "reference_taken")
   }
@@ -82,9 +89,15 @@ fn is_entered(officer: Officer, edit tx: Tx, reference: Str) -> Bool {
 
 data DivideBy is http.Query { nutrient: Nutrient? = none }
 
-fn divide_rest(officer: Officer, edit tx: Tx, id: Int, by: DivideBy) -> Division {
+fn divide_rest(
+  officer: Officer,
+  edit tx: Tx,
+  id: Int,
+  by: exact.Query<DivideBy>,
+  _body: exact.NoBody,
+) -> Division {
   lot = find_lot(officer, edit tx, id)
-  offer = shipments.offer(edit tx, lot.product_id, lot.at_depot, by.nutrient)
+  offer = shipments.offer(edit tx, lot.product_id, lot.at_depot, by.value.nutrient)
   sent = shipments.send_lot(officer, edit tx, id, lot.product_id, offer)
   Division { lot: find_lot(officer, edit tx, id), shipments: sent }
 }

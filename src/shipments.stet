@@ -8,6 +8,7 @@ import server/http
 import server/verbs { Verbs }
 import ./access { Keeper, Login, Officer, Shipments }
 import ./district { Allocation, Offer }
+import ./exact
 import ./fields { Paging }
 import ./nutrients { Label, Nutrient }
 import ./rules
@@ -51,7 +52,13 @@ fn filtered(take shipments: sql.Rows<Shipments>, filter: Filter) -> sql.Rows<Shi
 }
 
 // Takes the bags that are still on the road back to where they came from.
-fn recall(officer: Officer, edit tx: Tx, id: Int) -> Shipment {
+fn recall(
+  officer: Officer,
+  edit tx: Tx,
+  id: Int,
+  _query: exact.NoQuery,
+  _body: exact.NoBody,
+) -> Shipment {
   shipment = error.found(tx.find<Shipment>(access.all_shipments(officer), id))
   if shipment.in_transit == 0 {
     fail error.conflict("none of its bags are on the road", code: "not_in_transit")

@@ -8,6 +8,7 @@ import server/http { Created }
 import server/row
 import server/verbs { Verbs }
 import ./access { Keeper, Login }
+import ./exact
 import ./fields { Bags, Paging }
 
 pub fn add_routes(edit router: http.Router<Login>) {
@@ -93,7 +94,13 @@ fn current_season(edit tx: Tx, keeper: Keeper) -> Int {
   )
 }
 
-fn void_entry(keeper: Keeper, edit tx: Tx, id: Int) -> Entry {
+fn void_entry(
+  keeper: Keeper,
+  edit tx: Tx,
+  id: Int,
+  _query: exact.NoQuery,
+  _body: exact.NoBody,
+) -> Entry {
   entry = error.found(tx.find<Entry>(access.own_entries(keeper), id))
   if entry.voided_by is not none {
     fail error.conflict("that entry is already void", code: "already_void")

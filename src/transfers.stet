@@ -6,6 +6,7 @@ import server/db { Tx }
 import server/http { Created }
 import server/verbs { Verbs }
 import ./access { Login, Officer }
+import ./exact
 import ./fields { Bags }
 import ./nutrients { Nutrient }
 import ./shipments { Shipment }
@@ -23,7 +24,12 @@ data NewTransfer is Json {
 data Transfer is Json { shipments: List<Shipment> }
 
 // Any of the bags that nobody can use stay where they are.
-fn transfer(officer: Officer, edit tx: Tx, new: NewTransfer) -> Created<Transfer> {
+fn transfer(
+  officer: Officer,
+  edit tx: Tx,
+  _query: exact.NoQuery,
+  new: NewTransfer,
+) -> Created<Transfer> {
   NewTransfer { cooperative_id: giver, product_id, bags, nutrient } = new
   offer = shipments.offer(edit tx, product_id, bags, nutrient)
   sent = shipments.send_spare(officer, edit tx, giver, product_id, offer) catch spare.Refusal(why) {
