@@ -849,6 +849,78 @@ test "no route that divides bags or takes them back ignores any part of a reques
   })
 }
 
+// ## Late bags
+
+// Ford's percent of nitrogen, and its kilograms in transit and late, which are also High's.
+fn fords_nitrogen() -> List<Text> {
+  report = office().get("/coverage")
+  expect report.json_at("valleys.1.cooperatives.0.nitrogen") == report.json_at("valleys.1.nitrogen")
+  ["percent", "in_transit_kg", "late_kg"].map(field => report.json_at("valleys.1.nitrogen.{field}"))
+}
+
+// The shipments that a filter lists, which are the same for the officer and this one's clerk.
+fn Store.listed(self, filter: Str) -> List<Int> {
+  items = read<model.Truck>(@clerk.get(@path("shipments?{filter}")), "items")
+  expect items == read<model.Truck>(office().get("/shipments?{filter}"), "items")
+  items.map(each => each.id)
+}
+
+test "bags that are due after a moved planting date still count, and show as late" {
+  with_ridge_and_ford((_, ford) => {
+    expect add_lot("A", urea, 20).text_at("shipments.0.due_on") == "2027-03-02"
+    expect ford.listed("is_late=true").is_empty()
+    expect fords_nitrogen() == ["100.0", "460.000", "0.000"]
+
+    put("/valleys/{high_valley}", `{"name":"High","plants_on":"2027-03-02"}`)
+    expect ford.listed("is_late=true").is_empty()
+    expect fords_nitrogen() == ["100.0", "460.000", "0.000"]
+
+    put("/valleys/{high_valley}", `{"name":"High","plants_on":"2027-03-01"}`)
+    expect ford.listed("is_late=true") == [1] and ford.listed("is_late=false").is_empty()
+    expect fords_nitrogen() == ["100.0", "460.000", "460.000"]
+
+    expect ford.settle("received", 1, 5).status() == 201
+    expect fords_nitrogen() == ["100.0", "345.000", "345.000"]
+  })
+}
+
+test "overdue bags count, and show as late, until they're recorded as lost" {
+  with_ridge_and_ford((_, ford) => {
+    _ = add_lot("A", urea, 20)
+    let_days_pass(1)
+    expect fords_nitrogen() == ["100.0", "460.000", "0.000"]
+
+    let_days_pass(1)
+    expect fords_nitrogen() == ["100.0", "460.000", "460.000"]
+    expect shares(preview_lot(urea, 20), "allocations").is_empty()
+
+    expect ford.settle("lost", 1, 20).status() == 201
+    expect fords_nitrogen() == ["0.0", "0.000", "0.000"]
+    expect ford.listed("is_late=false") == [1] and ford.listed("is_late=true").is_empty()
+  })
+}
+
+test "a transfer is late by its receiver's planting date, even in its giver's list" {
+  with_ridge_and_ford((ridge, ford) => {
+    _ = (ridge.record("brought_in", urea, 5), transfer(ridge, urea, 5))
+    expect ridge.listed("is_late=false") == [1] and ridge.listed("is_late=true").is_empty()
+    expect ford.move(low_valley).status() == 200 and ridge.listed("is_late=true") == [1]
+  })
+}
+
+test "the filter for late shipments combines with the others" {
+  with_ridge_and_ford((_, ford) => {
+    for reference in ["A", "B", "C"] { _ = add_lot(reference, urea, 5) }
+
+    let_days_pass(2)
+    _ = (ford.settle("received", 3, 5), add_lot("D", urea, 5))
+    expect ford.listed("is_late=true") == [2, 1] and ford.listed("is_late=true&limit=1") == [2]
+    expect ford.listed("is_late=true&lot_id=1") == [1]
+    expect ford.listed("is_late=true&is_in_transit=false").is_empty()
+    expect ford.listed("is_late=false&is_in_transit=true") == [4]
+  })
+}
+
 // ## The server against a plain district
 
 // Few and small, so that actions often meet, and needs are often filled.
