@@ -1152,14 +1152,22 @@ fn Both.expect_same_reports(self) {
 
 data Held is Json { product_id: Int, on_hand: Int, sold: Int }
 
+fn Both.expect_listed(self, reader: TestClient, path: Str, trucks: [model.Truck]) {
+  expect read<model.Truck>(reader.get(path), "items").reversed() == trucks
+  for is_late in [true, false] {
+    expect read<model.Truck>(reader.get("{path}?is_late={is_late}"), "items").reversed()
+      == trucks.filter(truck => (@plain.late_on(truck) > 0) == is_late)
+  }
+}
+
 fn Both.expect_same_records(self) {
   expect read<model.Lot>(office().get("/lots"), "items") == @plain.lots.reversed()
-  expect read<model.Truck>(office().get("/shipments"), "items") == @plain.trucks.reversed()
+  @expect_listed(office(), "/shipments", @plain.trucks)
   for store in @stores {
-    expect read<model.Truck>(store.clerk.get(store.path("shipments")), "items").reversed()
-      == @plain.trucks.filter(
-        truck => truck.cooperative_id == store.id or truck.giver_id == store.id
-      )
+    own = @plain.trucks.filter(
+      truck => truck.cooperative_id == store.id or truck.giver_id == store.id
+    )
+    @expect_listed(store.clerk, store.path("shipments"), own)
 
     stock = read<Held>(store.clerk.get(store.path("stock")), "items")
     for product_id in [urea, dap] {

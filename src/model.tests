@@ -112,6 +112,16 @@ fn District.coming(self, id: Int, product_id: Int) -> Int {
     .sum(truck => truck.in_transit)
 }
 
+pub fn District.late_on(self, truck: Truck) -> Int {
+  if @today <= truck.due_on <= @planting(truck.cooperative_id) { 0 } else { truck.in_transit }
+}
+
+fn District.late(self, id: Int, product_id: Int) -> Int {
+  @trucks
+    .filter(truck => truck.cooperative_id == id and truck.product_id == product_id)
+    .sum(truck => @late_on(truck))
+}
+
 fn District.grams(self, element: Element, bags_of: fn(Int) -> Int) -> Int {
   [1, 2].sum(product_id => bags_of(product_id) * @in_bag(product_id, element))
 }
@@ -295,6 +305,7 @@ pub data Figures is Json {
   on_hand_kg: Kg,
   sold_kg: Kg,
   in_transit_kg: Kg,
+  late_kg: Kg,
 }
 
 pub data GrowerReport is Json { id: Int, nitrogen: Figures, phosphorus: Figures }
@@ -318,6 +329,7 @@ fn District.figures(self, ids: [Int], element: Element) -> Figures {
     on_hand_kg: Kg.units(ids.sum(id => @grams(element, each => @on_hand(id, each)))),
     sold_kg: Kg.units(ids.sum(id => @grams(element, each => @sold(id, each)))),
     in_transit_kg: Kg.units(ids.sum(id => @grams(element, each => @coming(id, each)))),
+    late_kg: Kg.units(ids.sum(id => @grams(element, each => @late(id, each)))),
   }
 }
 
