@@ -1,7 +1,7 @@
 # Notes
 
 ## Open questions
-- **Should a bag that can no longer come in time still count?** It does, as the spec says of bags in transit, even if it's overdue, due after a planting date that was moved, or from last season. Its receiver gets no other until it's recorded as lost or recalled, and the coverage doesn't flag it.
+None.
 
 ## Rules that must always hold
 1. A lot is divided in whole bags, and never into more bags than it has.
@@ -14,6 +14,7 @@
 8. A token that has been ended or replaced can start no write, even in a request that was already on its way.
 9. A cooperative's sales follow it to another valley only if the officer said so.
 10. Bags are divided by the nutrient that was asked for, or the request is refused and changes nothing. A preview shows just what entering that lot would send.
+11. Every late bag shows in `late_kg`, and being late changes no percent and no division.
 
 ## Other rules
 - Phosphorus is P2O5, on labels and in recommendations alike. A crop has one recommendation for the whole district.

@@ -35,22 +35,24 @@ An officer may use them all. A clerk may list valleys, cooperatives, products an
 | `GET`, `POST /lots` | List lots, or enter one, which divides and sends it, by another `nutrient` if you like |
 | `POST /lots/:id/divide` | Divide what's still at the depot, by another `?nutrient=` if you like |
 | `PATCH /lots/:id` | Correct its `bags` |
-| `GET /shipments` | List, by `?lot_id=` or `?is_in_transit=` if you like |
+| `GET /shipments` | List, by any of `?lot_id=`, `?is_in_transit=` and `?is_late=` if you like |
 | `POST /shipments/:id/recall` | Return what's still on the road to its lot or its giver |
-| `GET /coverage` | Each valley's and cooperative's need, supply and shortfall |
+| `GET /coverage` | Each valley's and cooperative's need, supply, shortfall and late bags |
 | `GET /spare-bags` | Transfers of unsold bags that would help |
 | `POST /transfers` | Send on a giver's bags: `cooperative_id`, `product_id`, `bags`, and `nutrient` if you like |
 | `POST /valleys/:id/next-season` | Start again with a new `plants_on` |
 
 | Under `/cooperatives/:id` | |
 |-|-|
-| `GET /areas`, `/stock`, `/shipments`, `/entries` | Its records |
+| `GET /areas`, `/stock`, `/shipments`, `/entries` | Its records. Shipments take the same filters |
 | `POST /entries` | Record `bags` of a `kind`: `received` or `lost`, with a `shipment_id`, or `sold`, `damaged` or `brought_in`, with a `product_id` |
 | `POST /entries/:id/void` | Undo a mistake |
 
 When a cooperative moves to another valley, `"new_season": true` starts a season for it alone: its stock and areas carry over, and its earlier sales stop counting. `false` keeps its sales. If it has sales that count and you say neither, the answer is 409 `season_unclear`. `true` without a change of valley gets 400. A move keeps all of the season's sales or none.
 
 A choice of `nutrient` is for that one division, and gets 400 if the product has none of it. The preview, a new lot, a divide, a transfer, a recall and a void answer 400 to a query parameter that they don't take. The preview, a divide, a recall and a void also answer 400 to any body but an empty one or `{}`.
+
+A bag on the road is late if its due date is before today, or after its receiver's planting date as that now stands. It goes on counting toward coverage unless it's recorded as lost or recalled. In `/coverage`, `late_kg` is the late part of `in_transit_kg`. `?is_late=true` lists the shipments with a late bag, and `false` the rest.
 
 A list has up to 200 `items`. Pass its `next` as `?after=` for more. Send an `Idempotency-Key` header with a write, and a retry within a day won't repeat it, though a request for a token always gets a new one.
 
@@ -72,6 +74,7 @@ A list has up to 200 `items`. Pass its `next` as `?after=` for more. Send an `Id
 - Reading the district, saving a division and writing the replies, and entries, voids, recalls, corrections and seasons. The server is compared with a plain model (src/model.tests), on generated districts and actions. The preview, coverage and suggestions have to agree at each step, and the lots, shipments and stock at the end.
 - That sales follow a moved cooperative only if the officer said so (9), against the same model.
 - That a request is refused, and changes nothing, if it has a query parameter or a body that its route doesn't take (10), on the six routes that promise it.
+- Which bags are late (11), in the coverage and in both lists, against the model too.
 - The order of the suggestions, and that none is left out of a list that has some.
 - Who may do what (7). One test tries every route as another cooperative's clerk, and another that a clerk's replies and refusals don't give away a neighbor's entry.
 - That an ended token can't write (8), on every route.

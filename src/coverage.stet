@@ -14,6 +14,7 @@ pub data Coverage {
   on_hand_kg: Kg,
   sold_kg: Kg,
   in_transit_kg: Kg,
+  late_kg: Kg,  // of what's in transit
 }
 
 pub Coverage is Json { writes_null = true }
@@ -31,6 +32,7 @@ pub fn of(cooperatives: [Cooperative], nutrient: Nutrient) -> Coverage {
   claim result.on_hand_kg.units == rules.in_all(cooperatives, nutrient, bags => bags.on_hand)
   claim result.sold_kg.units == rules.in_all(cooperatives, nutrient, bags => bags.sold)
   claim result.in_transit_kg.units == rules.in_all(cooperatives, nutrient, bags => bags.in_transit)
+  claim result.late_kg.units == rules.in_all(cooperatives, nutrient, bags => bags.late)
 
   // A valley never looks fully covered while one of its cooperatives is short.
   claim if result.percent == 100 {
@@ -48,6 +50,7 @@ pub fn of(cooperatives: [Cooperative], nutrient: Nutrient) -> Coverage {
     in_transit_kg: Kg.units(
       cooperatives.sum(each => each.grams_in(nutrient, bags => bags.in_transit))
     ),
+    late_kg: Kg.units(cooperatives.sum(each => each.grams_in(nutrient, bags => bags.late))),
   }
 }
 

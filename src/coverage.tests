@@ -3,7 +3,7 @@ import ./samples { cooperative, march, urea }
 
 test "one cooperative's surplus doesn't hide its neighbor's lack" {
   rich = cooperative(1, march(9), [Holding { ..urea, on_hand: 30, sold: 10 }])
-  poor = cooperative(2, march(9), [Holding { ..urea, in_transit: 5 }])
+  poor = cooperative(2, march(9), [Holding { ..urea, in_transit: 5, late: 2 }])
   expect of([rich, poor], :nitrogen) == Coverage {
     percent: 62.5,
     need_kg: 920,
@@ -11,6 +11,7 @@ test "one cooperative's surplus doesn't hide its neighbor's lack" {
     on_hand_kg: 690,
     sold_kg: 230,
     in_transit_kg: 115,
+    late_kg: 46,
   }
 }
 

@@ -17,6 +17,7 @@ pub data Holding {
   on_hand: Size,
   sold: Size,  // this season
   in_transit: Size,
+  late: Size,  // of those in transit
 }
 
 pub Holding is Row

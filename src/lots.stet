@@ -59,8 +59,9 @@ fn preview(
 ) -> Preview {
   lot = query.value
   offer = shipments.offer(edit tx, lot.product_id, lot.bags, lot.nutrient)
-  cooperatives = survey.cooperatives(officer, edit tx)
-  Preview { allocations: district.allocate(offer, cooperatives, survey.today()) }
+  today = survey.today()
+  cooperatives = survey.cooperatives(officer, edit tx, today)
+  Preview { allocations: district.allocate(offer, cooperatives, today) }
 }
 
 // The reference is unique, so that two officers can't both enter one delivery.

@@ -337,7 +337,7 @@ test "the officer sees each valley's coverage, soonest first" {
     expect report.int_at("valleys.0.days_to_planting") == 9
     expect report.json_at("valleys.0.phosphorus")
       == `{"percent":50.0,"need_kg":230.000,"short_kg":115.000,"on_hand_kg":69.000,`
-        + `"sold_kg":46.000,"in_transit_kg":0.000}`
+        + `"sold_kg":46.000,"in_transit_kg":0.000,"late_kg":0.000}`
     expect report.json_at("valleys.0.cooperatives.0.nitrogen.percent") == "9.7"
     expect report.json_at("valleys.1.nitrogen.percent") == "0.0"
     expect report.json_at("valleys.2.nitrogen.percent") == "null"

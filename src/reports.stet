@@ -35,7 +35,8 @@ data Valley is Row { id: Int, name: Text, plants_on: Date }
 fn show_coverage(officer: Officer, edit tx: Tx) -> CoverageReport {
   today = survey.today()
   valleys = tx.all<Valley>("select * from {access.valleys()} order by plants_on, id")
-  by_valley = survey.cooperatives(officer, edit tx).group_by(cooperative => cooperative.valley_id)
+  by_valley =
+    survey.cooperatives(officer, edit tx, today).group_by(cooperative => cooperative.valley_id)
   CoverageReport {
     today,
     valleys: valleys.map(
@@ -74,7 +75,7 @@ data SuggestedTransfer is Json {
 // This makes a division for each spare holding, so it lets other requests run meanwhile.
 fn show_spare_bags(officer: Officer, request: http.Request) -> SpareReport {
   today = survey.today()
-  cooperatives = db.snapshot(tx => survey.cooperatives(officer, edit tx))
+  cooperatives = db.snapshot(tx => survey.cooperatives(officer, edit tx, today))
   suggestions = request.compute(() => spare.suggest(cooperatives, today))
   SpareReport {
     today,

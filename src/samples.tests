@@ -9,6 +9,7 @@ pub const urea = Holding {
   on_hand: 0,
   sold: 0,
   in_transit: 0,
+  late: 0,
 }
 
 pub const dap = Holding {

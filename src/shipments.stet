@@ -34,7 +34,11 @@ pub data Shipment is Json, Row {
   due_on: Date,
 }
 
-data Filter is http.Query { lot_id: Int? = none, is_in_transit: Bool? = none }
+data Filter is http.Query {
+  lot_id: Int? = none,
+  is_in_transit: Bool? = none,
+  is_late: Bool? = none,
+}
 
 fn list_all(officer: Officer, filter: Filter, paging: Paging) -> Page<Shipment> {
   db.page<Shipment>(filtered(access.all_shipments(officer), filter), "id desc", paging.page())
@@ -48,6 +52,16 @@ fn filtered(take shipments: sql.Rows<Shipments>, filter: Filter) -> sql.Rows<Shi
   var rows = take shipments
   if filter.lot_id is some(id) { rows = rows.where("lot_id = {id}") }
   if filter.is_in_transit is some(wanted) { rows = rows.where("(in_transit > 0) = {wanted}") }
+  if filter.is_late is some(wanted) {
+    rows = rows.where("""
+      (in_transit > 0 and exists (
+        select 1
+        from {access.cooperatives()} join {access.valleys()} on valley.id = cooperative.valley_id
+        where cooperative.id = shipment.cooperative_id and {survey.is_late(survey.today())}
+      )) = {wanted}
+      """)
+  }
+
   rows
 }
 
@@ -106,7 +120,7 @@ pub fn send_lot(
   offer: Offer,
 ) -> List<Shipment> {
   today = survey.today()
-  allocations = district.allocate(offer, survey.cooperatives(officer, edit tx), today)
+  allocations = district.allocate(offer, survey.cooperatives(officer, edit tx, today), today)
   put_on_road(officer, edit tx, :lot(lot_id), product_id, allocations, today)
 }
 
@@ -118,7 +132,8 @@ pub fn send_spare(
   product_id: Int,
   offer: Offer,
 ) -> List<Shipment> {
-  (today, cooperatives) = (survey.today(), survey.cooperatives(officer, edit tx))
+  today = survey.today()
+  cooperatives = survey.cooperatives(officer, edit tx, today)
   allocations = spare.transfer(giver_id, product_id, offer, cooperatives, today)
   put_on_road(officer, edit tx, :cooperative(giver_id), product_id, allocations, today)
 }

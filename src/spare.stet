@@ -191,6 +191,6 @@ fn expect_bags(edit receiver: Cooperative, product: Holding, count: Size) {
   if edit receiver.holdings.first_where(each => each.label == product.label) is some(held) {
     held.in_transit += count
   } else {
-    receiver.holdings.push(Holding { ..product, on_hand: 0, sold: 0, in_transit: count })
+    receiver.holdings.push(Holding { ..product, on_hand: 0, sold: 0, in_transit: count, late: 0 })
   }
 }

@@ -11,11 +11,18 @@ import ./nutrients { CropArea }
 // The date in the district's own time zone.
 pub fn today() -> Date { settings.Given<Zone>.get().to_local(Clock.now()).date }
 
+pub type Lateness {}
+
+// Whether any bags that `shipment` has on the road are late, where `valley` is its receiver's.
+pub fn is_late(today: Date) -> sql.Fragment<Lateness> {
+  "(shipment.due_on < {today} or shipment.due_on > valley.plants_on)"
+}
+
 data AreaRow is Row { cooperative_id: Int, area: CropArea }
 data HoldingRow is Row { cooperative_id: Int, holding: Holding }
 
 // Returns every cooperative, oldest first, with its crops and its bags.
-pub fn cooperatives(officer: Officer, edit tx: Tx) -> List<Cooperative> {
+pub fn cooperatives(officer: Officer, edit tx: Tx, today: Date) -> List<Cooperative> {
   var all = tx.all<Cooperative>("""
     select cooperative.*, valley.plants_on
     from {access.cooperatives()} join {access.valleys()} on valley.id = cooperative.valley_id
@@ -25,11 +32,17 @@ pub fn cooperatives(officer: Officer, edit tx: Tx) -> List<Cooperative> {
     select * from {access.all_areas(officer)} join {access.crops()} on crop.id = crop_area.crop_id
     """)
   holdings = tx.all<HoldingRow>("""
-    select *, (
-      select coalesce(sum(shipment.in_transit), 0)::bigint from {access.all_shipments(officer)}
-      where shipment.cooperative_id = stock.cooperative_id
-        and shipment.product_id = stock.product_id) as in_transit
-    from {access.all_stock(officer)} join {access.products()} on product.id = stock.product_id
+    select stock.*, product.*, road.*
+    from {access.all_stock(officer)}
+      join {access.products()} on product.id = stock.product_id
+      join {access.cooperatives()} on cooperative.id = stock.cooperative_id
+      join {access.valleys()} on valley.id = cooperative.valley_id
+      cross join lateral (
+        select coalesce(sum(shipment.in_transit), 0)::bigint as in_transit,
+          coalesce(sum(shipment.in_transit) filter (where {is_late(today)}), 0)::bigint as late
+        from {access.all_shipments(officer)}
+        where shipment.cooperative_id = stock.cooperative_id
+          and shipment.product_id = stock.product_id) as road
     order by stock.product_id
     """)
 
