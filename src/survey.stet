@@ -11,6 +11,7 @@ import ./nutrients { CropArea }
 // The date in the district's own time zone.
 pub fn today() -> Date { settings.Given<Zone>.get().to_local(Clock.now()).date }
 
+// stet tries a statement with every fragment of a type, so this one has a type of its own.
 pub type Lateness {}
 
 // Whether any bags that `shipment` has on the road are late, where `valley` is its receiver's.
