@@ -69,6 +69,10 @@ def total(items, field="bags"):
     return sum(item[field] for item in items)
 
 
+def shares(items):
+    return [(each["cooperative_id"], each["bags"]) for each in items]
+
+
 def kg_in_district(nutrient):
     parts = [each[nutrient] for each in timed("GET", "/coverage")["valleys"]]
     return sum(total(parts, field) for field in ["on_hand_kg", "sold_kg", "in_transit_kg"])
@@ -111,10 +115,23 @@ def run():
     for suggested in transfers[:3]:
         asked = {field: suggested[field] for field in ["cooperative_id", "product_id", "bags"]}
         made = timed("POST", "/transfers", asked)["shipments"]
-        assert [(each["cooperative_id"], each["bags"]) for each in made] == [
-            (each["cooperative_id"], each["bags"]) for each in suggested["allocations"]
-        ]
+        assert shares(made) == shares(suggested["allocations"])
     assert kg_in_district("nitrogen") == nitrogen
+
+    # What's still on the road to those that have planted is late, and nothing else is.
+    for each in call("GET", "/coverage")["valleys"]:
+        late = each["nitrogen"]["in_transit_kg"] if each["days_to_planting"] < 0 else 0
+        assert each["nitrogen"]["late_kg"] == late
+    assert len(timed("GET", "/shipments?is_late=true&limit=200")["items"]) == 200
+
+    move = {"name": "store 1", "valley_id": VALLEYS, "travel_days": 3, "new_season": True}
+    timed("PUT", "/cooperatives/1", move)
+    assert kg_in_district("nitrogen") == nitrogen - 10 * 23
+
+    preview = timed("GET", f"/lots/preview?product_id=2&bags={LARGEST_LOT}&nutrient=nitrogen")
+    lot = {"reference": "D", "product_id": 2, "bags": LARGEST_LOT, "nutrient": "nitrogen"}
+    made = timed("POST", "/lots", lot)["shipments"]
+    assert total(made) == LARGEST_LOT and shares(made) == shares(preview["allocations"])
 
 
 servers = []
