@@ -1,6 +1,6 @@
 # Fertilizer Before Planting
 
-An HTTP service on Postgres that divides late, partial fertilizer lots among a district's cooperatives. It turns crop areas and bags into nitrogen and phosphorus, and gives each bag to the least covered cooperative that it can still reach by planting. The officer sees each valley's coverage, and the unsold bags that could help a later valley. NOTES.md has the rules, and the questions that the spec leaves open.
+An HTTP service on Postgres that divides late, partial fertilizer lots among a district's cooperatives. It turns crop areas and bags into nitrogen and phosphorus, and gives each bag to the least covered cooperative that it can still reach by planting. The officer sees each valley's coverage, and the unsold bags that could help a later valley. NOTES.md has the rules.
 
 ## Running it
 `stet build` writes tmp/main. It needs Postgres 14 or later, and creates its own tables.
@@ -58,15 +58,16 @@ A list has up to 200 `items`. Pass its `next` as `?after=` for more. Send an `Id
 
 ## How sure it is
 **Proved,** for every input. src/rules.stet states these in terms of each cooperative's areas, bags and dates, and calls none of the code that it judges. The numbers are those of the rules in NOTES.md.
-- A cooperative's need is its areas times what's recommended. Its supply is the nutrient in its bags on hand, sold and on the road to it (4).
+- A cooperative's need is its areas times what's recommended. Its supply is the nutrient in its bags on hand, sold and on the road to it (4), late or not. So being late changes no percent and no division (11).
 - A division is in whole bags, and never totals more than was offered (1). It goes by one nutrient: the product's main one, unless the officer chose the other. Every bag goes to a cooperative that lacks that nutrient, and is due on the day that it would arrive, which is no later than planting. Bags are left over only if nobody who lacks it can be reached in time (3).
 - Nobody gets a bag ahead of a cooperative that could use it in time and is less covered in that nutrient. A tie goes to the earlier planting, and then to the one that was added first (2).
 - A transfer's bags count as spare exactly when its giver has them on hand, and has either planted or would still meet its need of each nutrient in them, without counting what's on the road (4, 6). They're then divided in the same way, with both cooperatives' travel days.
 - Whichever route adds shipments, what it passes to be saved is such a division, of the district as it was read in the same transaction. Only recalls and entries have any other way to write to shipments.
+- A new lot, a divide and a transfer go by the nutrient that their handler was given, if any. A preview shows such a division too, of the bags and by the nutrient that it was given (10).
 - Each suggested transfer offers all of a holding's spare bags and divides them in the same way, supposing that those above it are made. Together they take no bag that isn't on hand, and none that's needed by a cooperative that has yet to plant. The list is empty only if no spare bag could reach anyone in time who lacks its main nutrient.
-- Given a valley's cooperatives, each figure of its coverage is exact, and the percent is rounded down to a tenth. It's 100 only if none of them is short.
+- Given a valley's cooperatives and how many of their bags are late, each figure of its coverage is exact, and the percent is rounded down to a tenth. It's 100 only if none of them is short.
 
-**Where the proofs stop.** They're about calls that return, and they can't see what a SQL statement does. So they take the district, the product's label and today's date as they were read, and end at the values that are handed to the statements or the reply. They don't say that a route passes on the number of bags and the nutrient that were asked for, or sends any. Nor would they notice a new route that changed the district between reading it and sending.
+**Where the proofs stop.** They're about calls that return, and they can't see what a SQL statement does. So they take the district, the product's label and today's date as they were read, and end at the values that are handed to the statements or the reply. They don't say how a request is read, or that a route sends any bags. Nor would they notice a new route that changed the district between reading it and sending.
 
 **Checked at run time:** the database checks at every commit that a lot's shipments never total more than the lot (1), that each bag of a shipment is on the road, received, lost or recalled (4), and that a cooperative's stock is what its entries and transfers add up to, and never negative (5). Each division checks that its cooperatives are listed once each, oldest first.
 

@@ -16,6 +16,7 @@ import ./fields { Bags, Name, Paging }
 import ./nutrients { Nutrient }
 import ./shipments { Shipment }
 import ./survey
+import ./rules
 
 pub fn add_routes(edit router: http.Router<Login>) {
   router.read("GET /lots", list_lots)
@@ -57,6 +58,16 @@ fn preview(
   query: exact.Query<Expected>,
   _body: exact.NoBody,
 ) -> Preview {
+  // It's held to the same rule as a lot that's entered, in main.
+  claim if succeeds {
+    asked = query.value
+    last survey.today returned day
+      and last survey.cooperatives returned all
+      and last shipments.offer(_, asked.product_id, asked.bags, asked.nutrient) returned made
+      and made.days_to_depot == 0
+      and rules.is_fair(result.allocations, made, all, day)
+  }
+
   lot = query.value
   offer = shipments.offer(edit tx, lot.product_id, lot.bags, lot.nutrient)
   today = survey.today()
@@ -68,6 +79,10 @@ fn preview(
 data NewLot is Json { reference: Name, product_id: Int, bags: Bags, nutrient: Nutrient? = none }
 
 fn add_lot(officer: Officer, edit tx: Tx, _query: exact.NoQuery, new: NewLot) -> Created<Division> {
+  claim before shipments.offer(_, product, count, chosen) {
+    product == new.product_id and count == new.bags and chosen == new.nutrient
+  }
+
   offer = shipments.offer(edit tx, new.product_id, new.bags, new.nutrient)
   if is_entered(officer, edit tx, new.reference) {
     fail error.conflict("that lot has already been entered", code: "reference_taken")
@@ -97,6 +112,8 @@ fn divide_rest(
   by: exact.Query<DivideBy>,
   _body: exact.NoBody,
 ) -> Division {
+  claim before shipments.offer(_, _, _, chosen) { chosen == by.value.nutrient }
+
   lot = find_lot(officer, edit tx, id)
   offer = shipments.offer(edit tx, lot.product_id, lot.at_depot, by.value.nutrient)
   sent = shipments.send_lot(officer, edit tx, id, lot.product_id, offer)

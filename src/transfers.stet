@@ -30,6 +30,10 @@ fn transfer(
   _query: exact.NoQuery,
   new: NewTransfer,
 ) -> Created<Transfer> {
+  claim before shipments.offer(_, product, count, chosen) {
+    product == new.product_id and count == new.bags and chosen == new.nutrient
+  }
+
   NewTransfer { cooperative_id: giver, product_id, bags, nutrient } = new
   offer = shipments.offer(edit tx, product_id, bags, nutrient)
   sent = shipments.send_spare(officer, edit tx, giver, product_id, offer) catch spare.Refusal(why) {
