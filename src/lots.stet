@@ -14,9 +14,9 @@ import ./district { Allocation }
 import ./exact
 import ./fields { Bags, Name, Paging }
 import ./nutrients { Nutrient }
+import ./rules
 import ./shipments { Shipment }
 import ./survey
-import ./rules
 
 pub fn add_routes(edit router: http.Router<Login>) {
   router.read("GET /lots", list_lots)
