@@ -5,32 +5,39 @@ None.
 
 ## Rules that must always hold
 1. A lot is divided in whole bags, and never into more bags than it has.
-2. Nobody gets a bag while a less covered cooperative that could use it in time goes without.
+2. Nobody gets a bag while a cooperative that could use it in time, and is less covered counting expected bags, goes without. Once all in time are covered that way, real bags alone decide.
 3. No bag is sent where it would come after planting or isn't needed, and none is held back while someone could use it.
 4. A bag on the road counts toward its receiver's coverage, and can't be sold or sent to anyone else.
 5. A cooperative's stock is what its records add up to, and is never below zero.
-6. A cooperative that has yet to plant never loses bags that it needs to another.
+6. A cooperative that has yet to plant never loses bags that it needs to another. Expected bags never make a bag spare.
 7. A clerk sees and changes only their own cooperative's records, and only the office moves bags.
 8. A token that has been ended or replaced can start no write, even in a request that was already on its way.
 9. A cooperative's sales follow it to another valley only if the officer said so.
 10. Bags are divided by the nutrient that was asked for, or the request is refused and changes nothing. A preview shows just what entering that lot would send.
 11. Every late bag shows in `late_kg`, and being late changes no percent and no division.
+12. An announcement changes who gets a division's bags, never how many are sent. With nothing expected, a division goes by real bags alone.
+13. No more bags are expected than are outstanding, and none where it would come after planting or isn't needed. An expected bag can't be received, sold or sent.
 
 ## Other rules
 - Phosphorus is P2O5, on labels and in recommendations alike. A crop has one recommendation for the whole district.
 - Bags sold this season count toward coverage, since farmers have them. Damaged and lost bags don't.
 - Bags are given one at a time, each to whoever is least covered at that moment, so a short lot levels the cooperatives up.
+- Real bags are divided in two steps. The first counts as supply the bags that were expected just before the division. The second divides any that are left, counting those just given and no expected ones. A cooperative gets one shipment for both.
+- Expected bags are worked out afresh each time, from the announcements that aren't overdue: latest date first, and on a tie oldest first. Each is divided by its product's main nutrient as if it left the depot on its date, counting both nutrients of those before it. Bags that nobody could use then go to nobody.
+- An announcement's `bags` is its whole count, with what has already come. Its lots come off in full, whether their bags were sent, recalled or left at the depot.
+- A cancelled or complete announcement keeps its reference, and is expected again if it's given more bags. An overdue one also needs a new date.
+- A lot's announcement can't be changed. To undo a wrong one, correct the announcement's bags, or recall the lot, correct it to 0 and enter it under a new reference.
 - The planting date only decides who's in time, and breaks ties. A tie in coverage goes to the earlier planting, and then to the cooperative that was added first.
 - A bag is in time if it arrives on or before the valley's planting date. None is sent to arrive later, even as a top dressing.
 - A product is divided by its main nutrient unless the officer chooses the other, and nothing prompts them to. The main one is the one that it has more of, and phosphorus if they're equal. Both count once it's sent.
-- A `nutrient` that's null, or empty in a query, chooses nothing.
+- A `nutrient` that's null, or empty in a query, chooses nothing, and such an `announcement_id` names nothing. A null in an announcement's `PATCH` counts as left out.
 - A cooperative's last bag may take it past its need, by less than a bag.
 - A cooperative with no crop areas needs nothing, so it gets no bags and all of its own are spare.
 - A valley's coverage counts each cooperative only up to its own need. It's rounded down, and is null if nothing is needed.
 - From the day after planting, all of a cooperative's unsold bags are spare. Until then, only those beyond its need of each nutrient in them are, not counting what's on the road to it.
 - Spare bags go to anyone that they can reach in time, by the same rules as a lot. The officer chooses the giver and not the receivers, and bags that nobody can use stay with the giver.
 - A transfer travels by way of the depot, so it takes both cooperatives' travel days. Its bags leave the giver's stock as soon as it's ordered.
-- Suggested transfers start from the valley that plants first, and then go by the oldest cooperative and product. Each is divided by its product's main nutrient, and supposes that those above it are made.
+- Suggested transfers start from the valley that plants first, and then go by the oldest cooperative and product. Each is divided by its product's main nutrient, and supposes that those above it are made, with the expected bags worked out again after them.
 - Bags left at the depot wait until the officer divides them. A new lot doesn't include them.
 - A recalled bag is back at once, so it can be sold or sent again that day.
 - `brought_in` is for opening stock and other bags that the service didn't send.
@@ -40,6 +47,6 @@ None.
 - A corrected label, recommendation, area or date changes coverage at once, but no shipment that has been sent.
 - A giver's clerk sees its transfers, and so how many of their bags are still on the road.
 - Entries, shipments and lots are numbered across the district, so the gaps show a clerk how many others there have been.
-- A lot's reference can be used only once. Capitals, and spaces at either end, don't make it a new one.
+- A lot's reference can be used only once. Capitals, and spaces at either end, don't make it a new one. The same goes for an announcement's, but a lot may share one with an announcement.
 - Valleys, products, crops and a valley's cooperatives each need a name of their own, but names are compared exactly, so "Ridge" and "ridge" are two.
-- A lot, an entry or a transfer has at most 1,000,000 bags, and a bag weighs 1 to 100 whole kilograms. A crop has at most 100,000 hectares in a cooperative and 1,000 kg of a nutrient to the hectare. Travel takes at most 365 days.
+- A lot, an announcement, an entry or a transfer has at most 1,000,000 bags, and a bag weighs 1 to 100 whole kilograms. A crop has at most 100,000 hectares in a cooperative and 1,000 kg of a nutrient to the hectare. Travel takes at most 365 days.
