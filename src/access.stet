@@ -218,3 +218,19 @@ pub Lots is row_ids.Table {
 }
 
 pub fn lots(_: Officer) -> sql.Writable<Lots, sql.Everyone> { Lots.rows() }
+
+pub type Announcements {}
+
+Announcements is tables.Shared {
+  name = "announcement"
+  fixed = ["reference", "product_id"]
+}
+
+pub Announcements is row_ids.Table {
+  Key = Int
+  fn column() -> row_ids.Column { Announcements.whole().ids_in("id") }
+}
+
+pub fn announcements(_: Officer) -> sql.Writable<Announcements, sql.Everyone> {
+  Announcements.rows()
+}

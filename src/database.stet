@@ -183,5 +183,17 @@ pub Migrations is db.Schema {
           add constraint admin_has_no_stored_token check (id <> 1 or token_hash is null)
         """,
     ),
+    db.step(
+      "create_announcement",
+      """
+        create table announcement (
+          id bigserial primary key,
+          reference text not null unique,
+          product_id bigint not null references product,
+          bags bigint not null check (bags >= 0),
+          expected_on date not null,
+          unique (id, product_id))
+        """,
+    ),
   ]
 }

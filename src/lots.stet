@@ -3,7 +3,6 @@
 import error
 import json { Json }
 import sql { Row }
-import unicode
 import server/db { Page, Tx }
 import server/http { Created }
 import server/row
@@ -12,7 +11,7 @@ import server/verbs { Verbs }
 import ./access { Login, Lots, Officer }
 import ./district { Allocation }
 import ./exact
-import ./fields { Bags, Name, Paging }
+import ./fields { Bags, Count, Name, Paging }
 import ./nutrients { Nutrient }
 import ./rules
 import ./shipments { Shipment }
@@ -84,7 +83,8 @@ fn add_lot(officer: Officer, edit tx: Tx, _query: exact.NoQuery, new: NewLot) ->
   }
 
   offer = shipments.offer(edit tx, new.product_id, new.bags, new.nutrient)
-  if is_entered(officer, edit tx, new.reference) {
+  taken = tx.all<Text>("select reference from {access.lots(officer)}")
+  if fields.has_reference(taken, new.reference) {
     fail error.conflict("that lot has already been entered", code: "reference_taken")
   }
 
@@ -94,13 +94,6 @@ fn add_lot(officer: Officer, edit tx: Tx, _query: exact.NoQuery, new: NewLot) ->
     """))
   sent = shipments.send_lot(officer, edit tx, id, new.product_id, offer)
   Created(Division { lot: find_lot(officer, edit tx, id), shipments: sent })
-}
-
-// People type references, so capitals and spaces at either end don't make a new one.
-fn is_entered(officer: Officer, edit tx: Tx, reference: Str) -> Bool {
-  key = unicode.name_key(reference)
-  entered = tx.all<Text>("select reference from {access.lots(officer)}")
-  entered.any(each => unicode.name_key(each) == key)
 }
 
 data DivideBy is http.Query { nutrient: Nutrient? = none }
@@ -120,8 +113,6 @@ fn divide_rest(
   Division { lot: find_lot(officer, edit tx, id), shipments: sent }
 }
 
-// It's 0 for a lot that was entered by mistake.
-type Count = Int where 0 <= it <= fields.max_bags
 data Recount is Json { bags: Count }
 
 fn recount(officer: Officer, edit tx: Tx, id: Int, new: Recount) -> Lot {

@@ -11,6 +11,7 @@ import server/db { Db, Tx }
 import server/http
 import ./access { Login, Role }
 import ./accounts
+import ./announcements
 import ./areas
 import ./catalog
 import ./cooperatives
@@ -53,6 +54,7 @@ fn add_routes(edit router: http.Router<Login>) {
   // These read the whole district. Dividing the largest lot takes about 100 ms, which is too near
   // the usual limit for a slow machine.
   router.with(http.Options { cpu: 5s }, group => {
+    announcements.add_routes(edit group)
     lots.add_routes(edit group)
     transfers.add_routes(edit group)
     reports.add_routes(edit group)

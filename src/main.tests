@@ -921,6 +921,103 @@ test "the filter for late shipments combines with the others" {
   })
 }
 
+// ## Announcements
+
+fn on_day(number: Int) -> Text { "{later(march(1), number)}" }
+
+// It's day 0. Ford plants on day 5, Mill on day 20 and Ridge on day 40. Each needs 20 bags of urea,
+// and is a day from the depot.
+fn with_three_valleys(scene: fn(Store, Store, Store)) {
+  with_catalog(() => {
+    sites = [("Ford", "Low", 5), ("Mill", "Mid", 20), ("Ridge", "High", 40)]
+    stores =
+      sites.map(((name, valley, days)) => add_store(name, add_valley(valley, on_day(days)), 1))
+    for store in stores { put(store.path("areas/{maize}"), `{"hectares":5}`) }
+
+    scene(stores[0], stores[1], stores[2])
+  })
+}
+
+fn announcement(reference: Str, product_id: Int, bags: Int, for_day: Int) -> Text {
+  json.object()
+    .put("reference", reference)
+    .put("product_id", product_id)
+    .put("bags", bags)
+    .put("expected_on", on_day(for_day))
+    .finish()
+}
+
+fn announce(reference: Str, product_id: Int, bags: Int, for_day: Int) -> Reply {
+  office().post("/announcements", announcement(reference, product_id, bags, for_day))
+}
+
+fn amend(id: Int, bags: Int? = none, for_day: Int? = none) -> Reply {
+  var body = json.object()
+  if bags is some(count) { body = body.put("bags", count) }
+  if for_day is some(number) { body = body.put("expected_on", on_day(number)) }
+  office().patch("/announcements/{id}", body.finish())
+}
+
+fn announced() -> Reply { office().get("/announcements") }
+
+test "an announcement is of some bags of a product, within a year, and is made once" {
+  with_three_valleys((_, _, _) => {
+    for days in [-1, 366] {
+      expect outcome(announce("A", urea, 5, days)) == "expected_on"
+    }
+
+    for bags in [0, 1_000_001] { expect outcome(announce("A", urea, bags, 9)) == "bags" }
+
+    expect outcome(announce("A", 9, 5, 9)) == "product_id"
+    expect outcome(announce(" ", urea, 5, 9)) == "reference"
+    body = announcement("A", urea, 5, 9)
+    expect office().post("/announcements?nutrient=nitrogen", body).status() == 400
+    expect announced().int_at("items.size") == 0
+
+    expect announce("Letter 7", urea, 5, 365).status() == 201
+    again = announce(" letter 7", urea, 5, 365)
+    expect again.status() == 409 and again.text_at("code") == "reference_taken"
+    statuses = tasks.map_index(2, i => announce(["Letter 8", "letter 8"][i], dap, 5, 0).status())
+    expect statuses.sorted() == [201, 409]
+
+    newest = office().get("/announcements?limit=1")
+    expect newest.int_at("items.size") == 1 and newest.int_at("items.0.product_id") == dap
+    rest = office().get("/announcements?after={newest.text_at("next")}")
+    expect rest.int_at("items.size") == 1 and rest.text_at("items.0.reference") == "Letter 7"
+  })
+}
+
+test "only an officer sees or changes announcements, and only their bags and date" {
+  with_three_valleys((ford, _, _) => {
+    made = announce("A", urea, 5, 9)
+    expect ford.clerk.get("/announcements").status() == 403
+    expect ford.clerk.post("/announcements", announcement("B", urea, 5, 9)).status() == 403
+    expect ford.clerk.patch("/announcements/1", `{"bags":1}`).status() == 403
+    expect amend(9, bags: 1).status() == 404
+    expect office().patch("/announcements/1?bags=1", `{"bags":1}`).status() == 400
+    for body in [
+      `{}`,
+      `{"bags":null}`,
+      `{"bags":-1}`,
+      `{"bags":1000001}`,
+      `{"bags":1,"product_id":2}`,
+    ] {
+      expect office().patch("/announcements/1", body).status() == 400
+    }
+
+    for days in [-1, 366] {
+      expect outcome(amend(1, bags: 1, for_day: days)) == "expected_on"
+    }
+
+    expect announced().json_at("items") == "[{made.body}]"
+    expect amend(1, bags: 0).text_at("expected_on") == on_day(9)
+    expect amend(1, for_day: 365).int_at("bags") == 0
+    both = amend(1, bags: 7, for_day: 0)
+    expect both.int_at("bags") == 7 and both.text_at("expected_on") == on_day(0)
+    expect announced().json_at("items") == "[{both.body}]"
+  })
+}
+
 // ## The server against a plain district
 
 // Few and small, so that actions often meet, and needs are often filled.
@@ -1350,6 +1447,7 @@ fn set_up_cooperative(name: Str) -> Customer {
     put("/cooperatives/{store.id}", move.finish())
   }
 
+  expect announce("letter for {name}", dap, 40, 5).status() == 201
   lot_id = add_lot("lot for {name}", dap, 30).int_at("lot.id")
   for nutrient in Element.all {
     expect office().post("/lots/{lot_id}/divide?nutrient={nutrient.name}", "").status() == 200
@@ -1370,6 +1468,7 @@ fn set_up_cooperative(name: Str) -> Customer {
       "PUT /cooperatives/:id",
       "PUT /cooperatives/:cooperative/areas/:crop",
       "/accounts/*",
+      "/announcements/*",
       "/lots/*",
       "/shipments/*",
       "/transfers",
