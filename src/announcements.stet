@@ -1,17 +1,16 @@
 // Lots that the officer has been told of, and that haven't all come.
 import error
+import format { Flat }
 import json { Json }
-import sql { Row }
 import time { Date }
 import server/db { Page, Tx }
 import server/http { Created }
 import server/row
-import server/row_ids { Id }
 import server/verbs { Verbs }
-import ./access { Announcements, Login, Officer }
+import ./access { Login, Officer }
 import ./exact
 import ./fields { Bags, Count, Name, Paging }
-import ./survey
+import ./survey { Announcement }
 
 pub fn add_routes(edit router: http.Router<Login>) {
   router.query("GET /announcements", list_announcements)
@@ -19,16 +18,22 @@ pub fn add_routes(edit router: http.Router<Login>) {
   router.change("PATCH /announcements/:id", change_announcement)
 }
 
-data Announcement is Json, Row {
-  id: Id<Announcements>,
-  reference: Text,
-  product_id: Int,
-  bags: Int,
-  expected_on: Date,
+// An announcement as it stands today.
+data Standing is Json { announcement: Flat<Announcement>, is_overdue: Bool }
+
+fn standing(take announcement: Announcement, today: Date) -> Standing {
+  is_overdue = announcement.outstanding > 0 and announcement.expected_on < today
+  Standing { announcement: Flat(announcement), is_overdue }
 }
 
-fn list_announcements(officer: Officer, edit tx: Tx, paging: Paging) -> Page<Announcement> {
-  tx.page<Announcement>(access.announcements(officer), "id desc", paging.page())
+fn find_announcement(officer: Officer, edit tx: Tx, id: Int) -> Announcement {
+  error.found(tx.find<Announcement>(survey.announcements(officer), id))
+}
+
+fn list_announcements(officer: Officer, edit tx: Tx, paging: Paging) -> Page<Standing> {
+  today = survey.today()
+  page = tx.page<Announcement>(survey.announcements(officer), "id desc", paging.page())
+  Page { items: page.items.map(each => standing(each, today)), next: page.next }
 }
 
 data NewAnnouncement is Json { reference: Name, product_id: Int, bags: Bags, expected_on: Date }
@@ -38,8 +43,9 @@ fn add_announcement(
   edit tx: Tx,
   _query: exact.NoQuery,
   new: NewAnnouncement,
-) -> Created<Announcement> {
-  check_date(new.expected_on, survey.today())
+) -> Created<Standing> {
+  today = survey.today()
+  check_date(new.expected_on, today)
   product = tx.one<Int>("select id from {access.products()} where id = {new.product_id}")
   _ = error.check_field("product_id", product, "isn't a product")
   taken = tx.all<Text>("select reference from {access.announcements(officer)}")
@@ -47,10 +53,11 @@ fn add_announcement(
     fail error.conflict("that lot has already been announced", code: "reference_taken")
   }
 
-  Created(row.required(tx.execute_one<Announcement>("""
+  id = row.required(tx.execute_one<Int>("""
     insert into {access.announcements(officer)} (reference, product_id, bags, expected_on)
-    values ({new.reference}, {new.product_id}, {new.bags}, {new.expected_on}) returning *
-    """)))
+    values ({new.reference}, {new.product_id}, {new.bags}, {new.expected_on}) returning id
+    """))
+  Created(standing(find_announcement(officer, edit tx, id), today))
 }
 
 data AnnouncementChange is Json { bags: Count? = none, expected_on: Date? = none }
@@ -61,21 +68,20 @@ fn change_announcement(
   id: Int,
   _query: exact.NoQuery,
   new: AnnouncementChange,
-) -> Announcement {
-  current = error.found(tx.find<Announcement>(access.announcements(officer), id))
+) -> Standing {
+  current = find_announcement(officer, edit tx, id)
   if new.bags is none and new.expected_on is none {
     fail error.bad_request("it needs bags, expected_on or both")
   }
 
-  if new.expected_on is some(date) { check_date(date, survey.today()) }
-  after = Announcement {
-    ..current,
-    bags: new.bags else current.bags,
-    expected_on: new.expected_on else current.expected_on,
-  }
-
-  tx.save(access.announcements(officer), current, after)
-  after
+  today = survey.today()
+  if new.expected_on is some(date) { check_date(date, today) }
+  (bags, expected_on) = (new.bags else current.bags, new.expected_on else current.expected_on)
+  tx.must_change("""
+    update {access.announcements(officer)} set bags = {bags}, expected_on = {expected_on}
+    where id = {id}
+    """)
+  standing(find_announcement(officer, edit tx, id), today)
 }
 
 fn check_date(expected_on: Date, today: Date) {

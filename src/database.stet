@@ -195,5 +195,14 @@ pub Migrations is db.Schema {
           unique (id, product_id))
         """,
     ),
+    db.step(
+      "lot_names_announcement",
+      """
+        alter table lot
+          add column announcement_id bigint,
+          add foreign key (announcement_id, product_id) references announcement (id, product_id);
+        create index lot_by_announcement on lot (announcement_id)
+        """,
+    ),
   ]
 }

@@ -25,7 +25,14 @@ pub fn add_routes(edit router: http.Router<Login>) {
   router.change("PATCH /lots/:id", recount)
 }
 
-data Lot is Json, Row { id: Id<Lots>, reference: Text, product_id: Int, bags: Int, at_depot: Size }
+data Lot is Json, Row {
+  id: Id<Lots>,
+  reference: Text,
+  product_id: Int,
+  bags: Int,
+  at_depot: Size,
+  announcement_id: Int?,
+}
 
 // A lot as it is after a division, and the shipments that the division made.
 data Division is Json { lot: Lot, shipments: List<Shipment> }
@@ -47,7 +54,13 @@ fn list_lots(officer: Officer, paging: Paging) -> Page<Lot> {
   db.page<Lot>(lots(officer), "id desc", paging.page())
 }
 
-data Expected is http.Query { product_id: Int, bags: Bags, nutrient: Nutrient? = none }
+data Expected is http.Query {
+  product_id: Int,
+  bags: Bags,
+  nutrient: Nutrient? = none,
+  announcement_id: Int? = none,
+}
+
 data Preview is Json { allocations: List<Allocation> }
 
 // Shows how a lot would be divided today, and saves nothing.
@@ -69,13 +82,20 @@ fn preview(
 
   lot = query.value
   offer = shipments.offer(edit tx, lot.product_id, lot.bags, lot.nutrient)
+  check_announcement(officer, edit tx, lot.announcement_id, lot.product_id)
   today = survey.today()
   cooperatives = survey.cooperatives(officer, edit tx, today)
   Preview { allocations: district.allocate(offer, cooperatives, today) }
 }
 
 // The reference is unique, so that two officers can't both enter one delivery.
-data NewLot is Json { reference: Name, product_id: Int, bags: Bags, nutrient: Nutrient? = none }
+data NewLot is Json {
+  reference: Name,
+  product_id: Int,
+  bags: Bags,
+  nutrient: Nutrient? = none,
+  announcement_id: Int? = none,
+}
 
 fn add_lot(officer: Officer, edit tx: Tx, _query: exact.NoQuery, new: NewLot) -> Created<Division> {
   claim before shipments.offer(_, product, count, chosen) {
@@ -83,17 +103,26 @@ fn add_lot(officer: Officer, edit tx: Tx, _query: exact.NoQuery, new: NewLot) ->
   }
 
   offer = shipments.offer(edit tx, new.product_id, new.bags, new.nutrient)
+  check_announcement(officer, edit tx, new.announcement_id, new.product_id)
   taken = tx.all<Text>("select reference from {access.lots(officer)}")
   if fields.has_reference(taken, new.reference) {
     fail error.conflict("that lot has already been entered", code: "reference_taken")
   }
 
   id = row.required(tx.execute_one<Int>("""
-    insert into {access.lots(officer)} (reference, product_id, bags)
-    values ({new.reference}, {new.product_id}, {new.bags}) returning id
+    insert into {access.lots(officer)} (reference, product_id, bags, announcement_id)
+    values ({new.reference}, {new.product_id}, {new.bags}, {new.announcement_id}) returning id
     """))
   sent = shipments.send_lot(officer, edit tx, id, new.product_id, offer)
   Created(Division { lot: find_lot(officer, edit tx, id), shipments: sent })
+}
+
+fn check_announcement(officer: Officer, edit tx: Tx, named: Int?, product_id: Int) {
+  id = named else return
+  found = tx.one<Int>(
+    "select id from {access.announcements(officer)} where id = {id} and product_id = {product_id}"
+  )
+  _ = error.check_field("announcement_id", found, "isn't an announcement of that product")
 }
 
 data DivideBy is http.Query { nutrient: Nutrient? = none }

@@ -4,6 +4,7 @@ import json { Json }
 import keys { FakeKeys }
 import sql
 import tasks
+import time
 import server/access_test { Customer }
 import server/db { Schema }
 import server/scenarios {
@@ -11,7 +12,9 @@ import server/scenarios {
 }
 import server/test_db
 import server/two_worlds
-import ./model { Area, Crop, District, Element, Entry, Grower, Kind, Product, Tenths, later }
+import ./model {
+  Area, Crop, District, Element, Entry, Grower, Kind, Product, Promise, Tenths, later,
+}
 import ./samples { march }
 
 with scenarios
@@ -353,16 +356,24 @@ test "today is the district's date, and not UTC's" {
 
 // ## Lots
 
-fn add_lot(reference: Str, product_id: Int, bags: Int, by: Element? = none) -> Reply {
+fn add_lot(
+  reference: Str,
+  product_id: Int,
+  bags: Int,
+  by: Element? = none,
+  of: Int? = none,
+) -> Reply {
   var lot =
     json.object().put("reference", reference).put("product_id", product_id).put("bags", bags)
   if by is some(nutrient) { lot = lot.put("nutrient", nutrient.name) }
+  if of is some(id) { lot = lot.put("announcement_id", id) }
   office().post("/lots", lot.finish())
 }
 
-fn preview_lot(product_id: Int, bags: Int, by: Element? = none) -> Reply {
+fn preview_lot(product_id: Int, bags: Int, by: Element? = none, of: Int? = none) -> Reply {
   choice = if by is some(nutrient) { "&nutrient={nutrient.name}" } else { "" }
-  office().get("/lots/preview?product_id={product_id}&bags={bags}{choice}")
+  named = if of is some(id) { "&announcement_id={id}" } else { "" }
+  office().get("/lots/preview?product_id={product_id}&bags={bags}{choice}{named}")
 }
 
 // Who gets how many bags, in a reply's list of shipments or allocations.
@@ -1018,6 +1029,49 @@ test "only an officer sees or changes announcements, and only their bags and dat
   })
 }
 
+// A field of an announcement, as it's listed.
+fn listed(id: Int, field: Str) -> Text {
+  list = announced()
+  list.json_at("items.{list.int_at("items.size") - id}.{field}")
+}
+
+test "a lot names an announcement of its own product, and may share its reference" {
+  with_three_valleys((_, _, _) => {
+    id = announce("Letter 7", urea, 5, 365).int_at("id")
+    for (product_id, named) in [(dap, id), (urea, 9)] {
+      for reply in [add_lot("A", product_id, 5, of: named), preview_lot(product_id, 5, of: named)] {
+        expect reply.status() == 400 and reply.text_at("field") == "announcement_id"
+      }
+    }
+
+    expect office().get("/lots").int_at("items.size") == 0
+    lot = add_lot("Letter 7", urea, 5, of: id)
+    expect lot.status() == 201 and lot.int_at("lot.announcement_id") == id
+    expect office().get("/lots").int_at("items.0.announcement_id") == id
+    expect is_refused("update announcement set product_id = 2")
+  })
+}
+
+test "an announcement's lots come off it, even if it's overdue, complete or cancelled" {
+  with_three_valleys((_, _, _) => {
+    expect announce("A", urea, 10, 0).int_at("outstanding") == 10
+    expect not add_lot("unannounced", urea, 4).contains("announcement_id")
+    expect listed(1, "outstanding") == "10" and listed(1, "is_overdue") == "false"
+
+    let_days_pass(1)
+    expect tasks.map_index(2, i => add_lot("part {i}", urea, 3, of: 1).status()) == [201, 201]
+    expect listed(1, "outstanding") == "4" and listed(1, "is_overdue") == "true"
+    for reference in ["too many", "after it's complete"] {
+      expect add_lot(reference, urea, 5, of: 1).status() == 201
+      expect listed(1, "outstanding") == "0" and listed(1, "is_overdue") == "false"
+    }
+
+    expect amend(1, bags: 0).int_at("outstanding") == 0
+    expect add_lot("after it's cancelled", urea, 1, of: 1).status() == 201
+    expect amend(1, bags: 20).int_at("outstanding") == 3
+  })
+}
+
 // ## The server against a plain district
 
 // Few and small, so that actions often meet, and needs are often filled.
@@ -1028,14 +1082,19 @@ type Few = Int where 1 <= it <= 12
 type Count = Int where 0 <= it <= 12
 type Days = Int where 0 <= it <= 4
 type PlantsIn = Int where -2 <= it <= 14
+type ComesIn = Int where -1 <= it <= 10
 type Quarters = Int where 0 <= it <= 12  // of a hectare
 
 data Site { valley_id: ValleyId, travel_days: Days, maize: Quarters, beans: Quarters }
 type Sites = List<Site> where 2 <= it.size <= 4
 
-// A u8 picks one of the cooperatives, lots, shipments or entries that there are by then.
+// A u8 picks one of the cooperatives, announcements, lots, shipments or entries that there are by
+// then.
 type Action =
   | lot(ProductId, Few, Element?)
+  | announce(ProductId, Few, ComesIn)
+  | amend(u8, Count?, ComesIn?)
+  | announced_lot(u8, Few, Element?)
   | divide_rest(u8, Element?)
   | recount(u8, Count)
   | bring_in(u8, ProductId, Few)
@@ -1126,6 +1185,23 @@ fn Both.expect_sent(edit self, reply: Reply, divide: fn(edit District) -> Text) 
   }
 }
 
+// Previews a lot, and then enters it.
+fn Both.add_lot(edit self, product_id: Int, bags: Int, by: Element?, of: Int?) {
+  preview = preview_lot(product_id, bags, by, of)
+  reply = add_lot("lot {@plain.lots.size + 1}", product_id, bags, by, of)
+  @expect_sent(reply, plain => plain.add_lot(product_id, bags, by, of))
+  expect outcome(preview) == outcome(reply)
+  if outcome(preview) == "done" {
+    expect read<model.Share>(preview, "allocations") == read<model.Share>(reply, "shipments")
+  }
+}
+
+fn Both.expect_shown(self, reply: Reply, announcement_id: Int) {
+  if outcome(reply) == "done" {
+    expect json.decode<model.Notice>(reply.body) == @plain.notices()[announcement_id - 1]
+  }
+}
+
 fn Both.record(edit self, entry: Entry) {
   store = @stores[entry.grower_id - 1]
   reply = if entry.truck_id is some(id) {
@@ -1177,16 +1253,29 @@ fn Both.correct(edit self, correction: Correction) {
 
 fn Both.act(edit self, action: Action) {
   match action {
-    :lot(product_id, bags, by) => {
-      preview = preview_lot(product_id, bags, by)
-      reply = add_lot("lot {@plain.lots.size + 1}", product_id, bags, by)
-      expect outcome(preview) == outcome(reply)
-      if outcome(preview) == "done" {
-        expect read<model.Share>(preview, "allocations")
-          == @plain.divide(none, product_id, bags, by)
+    :lot(product_id, bags, by) => @add_lot(product_id, bags, by, none)
+    :announce(product_id, bags, days) => {
+      expected_on = later(@plain.today, days)
+      reference = "letter {@plain.promises.size + 1}"
+      reply = announce(reference, product_id, bags, time.days_between(march(1), expected_on))
+      expect outcome(reply) == @plain.announce(Promise { product_id, bags, expected_on })
+      @expect_shown(reply, @plain.promises.size)
+    }
+    :amend(pick, bags, days) => {
+      id = pick_id(pick, @plain.promises.size) else return
+      date = days.map(count => later(@plain.today, count))
+      reply = amend(id, bags, date.map(new => time.days_between(march(1), new)))
+      if bags is none and days is none {
+        expect reply.status() == 400
+        return
       }
 
-      @expect_sent(reply, plain => plain.add_lot(product_id, bags, by))
+      expect outcome(reply) == @plain.amend(id, bags, date)
+      @expect_shown(reply, id)
+    }
+    :announced_lot(pick, bags, by) => {
+      id = pick_id(pick, @plain.promises.size) else return
+      @add_lot(@plain.promises[id - 1].product_id, bags, by, id)
     }
     :divide_rest(pick, by) => {
       id = pick_id(pick, @plain.lots.size) else return
@@ -1245,6 +1334,7 @@ fn Both.act(edit self, action: Action) {
 fn Both.expect_same_reports(self) {
   expect read<model.ValleyReport>(office().get("/coverage"), "valleys") == @plain.coverage()
   expect read<model.Advice>(office().get("/spare-bags"), "transfers") == @plain.advise()
+  expect read<model.Notice>(announced(), "items").reversed() == @plain.notices()
 }
 
 data Held is Json { product_id: Int, on_hand: Int, sold: Int }
@@ -1447,8 +1537,8 @@ fn set_up_cooperative(name: Str) -> Customer {
     put("/cooperatives/{store.id}", move.finish())
   }
 
-  expect announce("letter for {name}", dap, 40, 5).status() == 201
-  lot_id = add_lot("lot for {name}", dap, 30).int_at("lot.id")
+  announcement_id = announce("letter for {name}", dap, 40, 5).int_at("id")
+  lot_id = add_lot("lot for {name}", dap, 30, of: announcement_id).int_at("lot.id")
   for nutrient in Element.all {
     expect office().post("/lots/{lot_id}/divide?nutrient={nutrient.name}", "").status() == 200
   }

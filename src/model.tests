@@ -27,8 +27,10 @@ pub data Entry {
   is_of_past_season: Bool = false,
 }
 
+pub data Promise { product_id: Int, bags: Int, expected_on: Date }
+
 // These have the fields of the server's replies.
-pub data Lot is Json { id: Int, product_id: Int, bags: Int, at_depot: Int }
+pub data Lot is Json { id: Int, product_id: Int, bags: Int, at_depot: Int, announcement_id: Int? }
 pub data Share is Json { cooperative_id: Int, bags: Int, due_on: Date }
 
 pub data Truck is Json {
@@ -51,6 +53,7 @@ pub data District {
   plants_on: List<Date>,  // for each valley
   growers: List<Grower> = [],
   lots: List<Lot> = [],
+  promises: List<Promise> = [],
   trucks: List<Truck> = [],
   entries: List<Entry> = [],
 }
@@ -140,6 +143,31 @@ fn District.can_spare(self, id: Int, product_id: Int, bags: Int) -> Bool {
   })
 }
 
+// ## Announcements
+
+fn District.outstanding(self, id: Int) -> Int {
+  come = @lots.filter(lot => lot.announcement_id == id).sum(lot => lot.bags)
+  max(@promises[id - 1].bags - come, 0)
+}
+
+pub data Notice is Json {
+  id: Int,
+  product_id: Int,
+  bags: Int,
+  expected_on: Date,
+  outstanding: Int,
+  is_overdue: Bool,
+}
+
+pub fn District.notices(self) -> List<Notice> {
+  List.filled_by(@promises.size, at => {
+    Promise { product_id, bags, expected_on } = @promises[at]
+    outstanding = @outstanding(at + 1)
+    is_overdue = outstanding > 0 and expected_on < @today
+    Notice { id: at + 1, product_id, bags, expected_on, outstanding, is_overdue }
+  })
+}
+
 // ## Dividing
 
 // Hands out bags one by one, from the depot or from a giver.
@@ -194,9 +222,35 @@ pub fn District.send(edit self, lot_id: Int?, giver_id: Int?, product_id: Int, s
 // ## What people do
 // Each returns "done", or else the code of its refusal or the field that's at fault.
 
-pub fn District.add_lot(edit self, product_id: Int, bags: Int, chosen: Element?) -> Text {
+pub fn District.announce(edit self, promise: Promise) -> Text {
+  if not (@today <= promise.expected_on <= later(@today, 365)) { return "expected_on" }
+  @promises.push(promise)
+  "done"
+}
+
+pub fn District.amend(edit self, id: Int, bags: Int?, expected_on: Date?) -> Text {
+  if expected_on is some(date) {
+    if not (@today <= date <= later(@today, 365)) { return "expected_on" }
+    @promises[id - 1].expected_on = date
+  }
+
+  if bags is some(count) { @promises[id - 1].bags = count }
+  "done"
+}
+
+pub fn District.add_lot(
+  edit self,
+  product_id: Int,
+  bags: Int,
+  chosen: Element?,
+  announcement_id: Int?,
+) -> Text {
   if chosen is some(element) and @in_bag(product_id, element) == 0 { return "nutrient" }
-  @lots.push(Lot { id: @lots.size + 1, product_id, bags, at_depot: bags })
+  if announcement_id is some(id) and @promises.get(id - 1)?.product_id != product_id {
+    return "announcement_id"
+  }
+
+  @lots.push(Lot { id: @lots.size + 1, product_id, bags, at_depot: bags, announcement_id })
   @divide_rest(@lots.size, chosen)
 }
 

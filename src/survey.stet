@@ -1,10 +1,12 @@
 // Reads the state of the district, for the rules in district.stet to work on.
+import json { Json }
 import settings
 import sql { Row }
 import time { Date }
 import zone { Zone }
 import server/db { Tx }
-import ./access { Officer }
+import server/row_ids { Id }
+import ./access { Announcements, Officer }
 import ./district { Cooperative, Holding }
 import ./nutrients { CropArea }
 
@@ -57,4 +59,22 @@ pub fn cooperatives(officer: Officer, edit tx: Tx, today: Date) -> List<Cooperat
   }
 
   all
+}
+
+pub data Announcement is Json, Row {
+  id: Id<Announcements>,
+  reference: Text,
+  product_id: Int,
+  bags: Int,
+  expected_on: Date,
+  outstanding: Size,  // of its bags, those that have yet to reach the depot
+}
+
+pub fn announcements(officer: Officer) -> sql.Rows<Announcement> {
+  """
+    select announcement.*, greatest(0, announcement.bags - (
+      select coalesce(sum(lot.bags), 0)::bigint
+      from {access.lots(officer)} where lot.announcement_id = announcement.id)) as outstanding
+    from {access.announcements(officer)}
+    """
 }
