@@ -8,8 +8,10 @@ import server/http { Created }
 import server/row
 import server/verbs { Verbs }
 import ./access { Login, Officer }
+import ./district { Allocation }
 import ./exact
 import ./fields { Bags, Count, Name, Paging }
+import ./forecast
 import ./survey { Announcement }
 
 pub fn add_routes(edit router: http.Router<Login>) {
@@ -19,21 +21,34 @@ pub fn add_routes(edit router: http.Router<Login>) {
 }
 
 // An announcement as it stands today.
-data Standing is Json { announcement: Flat<Announcement>, is_overdue: Bool }
+data Standing is Json {
+  announcement: Flat<Announcement>,
+  is_overdue: Bool,
+  allocations: List<Allocation>,
+}
 
-fn standing(take announcement: Announcement, today: Date) -> Standing {
-  is_overdue = announcement.outstanding > 0 and announcement.expected_on < today
-  Standing { announcement: Flat(announcement), is_overdue }
+fn standings(officer: Officer, edit tx: Tx, shown: [Announcement], today: Date) -> List<Standing> {
+  cooperatives = survey.cooperatives(officer, edit tx, today)
+  expected = forecast.of(survey.promises(officer, edit tx), cooperatives, today)
+  shown.map(each => Standing {
+    announcement: Flat(each),
+    is_overdue: each.outstanding > 0 and each.expected_on < today,
+    allocations: expected.allocations(each.id.value),
+  })
 }
 
 fn find_announcement(officer: Officer, edit tx: Tx, id: Int) -> Announcement {
   error.found(tx.find<Announcement>(survey.announcements(officer), id))
 }
 
+fn find_standing(officer: Officer, edit tx: Tx, id: Int, today: Date) -> Standing {
+  announcement = find_announcement(officer, edit tx, id)
+  standings(officer, edit tx, [announcement], today)[0]
+}
+
 fn list_announcements(officer: Officer, edit tx: Tx, paging: Paging) -> Page<Standing> {
-  today = survey.today()
   page = tx.page<Announcement>(survey.announcements(officer), "id desc", paging.page())
-  Page { items: page.items.map(each => standing(each, today)), next: page.next }
+  Page { items: standings(officer, edit tx, page.items, survey.today()), next: page.next }
 }
 
 data NewAnnouncement is Json { reference: Name, product_id: Int, bags: Bags, expected_on: Date }
@@ -57,7 +72,7 @@ fn add_announcement(
     insert into {access.announcements(officer)} (reference, product_id, bags, expected_on)
     values ({new.reference}, {new.product_id}, {new.bags}, {new.expected_on}) returning id
     """))
-  Created(standing(find_announcement(officer, edit tx, id), today))
+  Created(find_standing(officer, edit tx, id, today))
 }
 
 data AnnouncementChange is Json { bags: Count? = none, expected_on: Date? = none }
@@ -81,7 +96,7 @@ fn change_announcement(
     update {access.announcements(officer)} set bags = {bags}, expected_on = {expected_on}
     where id = {id}
     """)
-  standing(find_announcement(officer, edit tx, id), today)
+  find_standing(officer, edit tx, id, today)
 }
 
 fn check_date(expected_on: Date, today: Date) {

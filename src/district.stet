@@ -4,6 +4,7 @@ import json { Json }
 import sql { Row }
 import time { Date }
 import ./division { Candidate }
+import ./forecast { Forecast }
 import ./nutrients { CropArea, Grams, Label, Nutrient }
 import ./rules
 
@@ -61,12 +62,12 @@ pub data Offer { label: Label, nutrient: Nutrient, bags: Size, days_to_depot: Tr
 
 pub data Allocation is Json { cooperative_id: Int, bags: Size, due_on: Date }
 
-fn Cooperative.as_candidate(self, offer: Offer, today: Date) -> Candidate {
+fn Cooperative.as_candidate(self, offer: Offer, leaves_on: Date) -> Candidate {
   Candidate {
     need: @need(offer.nutrient),
     supply: @supply(offer.nutrient),
     travel_days: offer.days_to_depot + @travel_days,
-    days_to_planting: time.days_between(today, @plants_on),
+    days_to_planting: time.days_between(leaves_on, @plants_on),
   }
 }
 
@@ -87,6 +88,40 @@ pub fn allocate(offer: Offer, cooperatives: [Cooperative], today: Date) -> List<
   prove rules.is_oldest_first(cooperatives)
   candidates = cooperatives.map(cooperative => cooperative.as_candidate(offer, today))
   shares = division.divide(offer.bags, offer.label.grams_per_bag(offer.nutrient), candidates)
+  address(shares, offer, cooperatives, today)
+}
+
+// Divides bags that have yet to come, counting those that are already expected as supply.
+pub fn pencil_in(
+  offer: Offer,
+  cooperatives: [Cooperative],
+  expected: Forecast,
+  leaves_on: Date,
+) -> List<Allocation> {
+  require every at in 1..cooperatives.size { cooperatives[at - 1].id < cooperatives[at].id }
+  claim rules.is_fair_counting(result, offer, cooperatives, expected.lots, leaves_on)
+
+  prove rules.is_oldest_first(cooperatives)
+  candidates = cooperatives.map(cooperative => {
+    cooperative.as_candidate(offer, leaves_on)
+      .with_more(expected.grams(cooperative.id, offer.nutrient))
+  })
+
+  shares = division.divide(offer.bags, offer.label.grams_per_bag(offer.nutrient), candidates)
+  address(shares, offer, cooperatives, leaves_on)
+}
+
+// Turns a share for each cooperative into an allocation for each that has any bags.
+fn address(
+  shares: [Size],
+  offer: Offer,
+  cooperatives: [Cooperative],
+  leaves_on: Date,
+) -> List<Allocation> {
+  proved require rules.is_oldest_first(cooperatives), shares.size == cooperatives.size
+  claim result.sum(allocation => allocation.bags) == shares.sum()
+  claim every at in 0..cooperatives.size { rules.share(result, cooperatives[at].id) == shares[at] }
+  claim rules.is_addressed(result, offer, cooperatives, leaves_on)
 
   var allocations = List<Allocation>()
   for at, bags in shares {
@@ -95,10 +130,11 @@ pub fn allocate(offer: Offer, cooperatives: [Cooperative], today: Date) -> List<
       rules.share(allocations, cooperatives[i].id) == if i < at { shares[i] } else { 0 }
     }
 
-    invariant rules.is_addressed(allocations, offer, cooperatives, today)
+    invariant rules.is_addressed(allocations, offer, cooperatives, leaves_on)
 
     if bags == 0 { continue }
-    due_on = today.plus_days(candidates[at].travel_days) else panic("it's due before planting")
+    travel_days = offer.days_to_depot + cooperatives[at].travel_days
+    due_on = leaves_on.plus_days(travel_days) else panic("it's due before planting")
     allocations.push(Allocation { cooperative_id: cooperatives[at].id, bags, due_on })
   }
 

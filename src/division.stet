@@ -6,6 +6,10 @@ part proofs/division
 // A cooperative that might get bags. Its need and supply are of the nutrient being divided.
 pub data Candidate { need: Grams, supply: Grams, travel_days: Int, days_to_planting: Int }
 
+pub fn Candidate.with_more(self, grams: Grams) -> Candidate {
+  Candidate { ..self, supply: @supply + grams }
+}
+
 // Whether a candidate that has been given `share` bags could use another, in time.
 pub spec fn can_use_more(candidate: Candidate, share: Int, per_bag: Int) -> Bool {
   candidate.travel_days <= candidate.days_to_planting

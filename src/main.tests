@@ -1072,6 +1072,55 @@ test "an announcement's lots come off it, even if it's overdue, complete or canc
   })
 }
 
+// Who is expected to get how many of an announcement's bags.
+fn pencilled(id: Int) -> List<(Int, Int)> {
+  list = announced()
+  shares(list, "items.{list.int_at("items.size") - id}.allocations")
+}
+
+test "an announcement is pencilled in for those that it would reach in time, until it's overdue" {
+  with_three_valleys((_, mill, ridge) => {
+    expect shares(announce("A", urea, 10, 19), "allocations") == [(mill.id, 5), (ridge.id, 5)]
+    expect shares(amend(1, for_day: 20), "allocations") == [(ridge.id, 10)]
+
+    let_days_pass(20)
+    expect listed(1, "is_overdue") == "false" and pencilled(1) == [(ridge.id, 10)]
+
+    let_days_pass(1)
+    expect listed(1, "is_overdue") == "true" and listed(1, "outstanding") == "10"
+    expect pencilled(1).is_empty()
+
+    fewer = amend(1, bags: 8)
+    expect fewer.status() == 200 and fewer.json_at("is_overdue") == "true"
+    expect amend(1, for_day: 20).status() == 400
+    renewed = amend(1, for_day: 21)
+    expect shares(renewed, "allocations") == [(ridge.id, 8)]
+    expect renewed.text_at("allocations.0.due_on") == on_day(22)
+  })
+}
+
+test "announcements are pencilled in latest first, then oldest first, counting both nutrients" {
+  with_three_valleys((_, _, ridge) => {
+    expect announce("too late", urea, 5, 365).json_at("allocations") == "[]"
+    _ = (announce("B", urea, 12, 25), announce("C", urea, 12, 25), announce("D", dap, 12, 30))
+
+    // The DAP has the nitrogen of nearly 4 bags of urea.
+    expect [2, 3, 4].map(pencilled) == [[(ridge.id, 12)], [(ridge.id, 5)], [(ridge.id, 10)]]
+    expect office().get("/announcements?limit=1").json_at("items.0")
+      == announced().json_at("items.0")
+  })
+}
+
+test "an expected bag can't be received, sold or sent" {
+  with_three_valleys((_, _, ridge) => {
+    expect shares(announce("A", urea, 30, 30), "allocations") == [(ridge.id, 20)]
+    expect office().get("/shipments").int_at("items.size") == 0
+    expect outcome(ridge.settle("received", 1, 1)) == "shipment_id"
+    expect outcome(ridge.record("sold", urea, 1)) == "not_on_hand"
+    expect outcome(transfer(ridge, urea, 1)) == "not_spare"
+  })
+}
+
 // ## The server against a plain district
 
 // Few and small, so that actions often meet, and needs are often filled.

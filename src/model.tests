@@ -150,6 +150,35 @@ fn District.outstanding(self, id: Int) -> Int {
   max(@promises[id - 1].bags - come, 0)
 }
 
+// The bags that are pencilled in from each announcement.
+fn District.pencilled(self) -> List<List<Share>> {
+  var plan = @promises.map(_ => List<Share>())
+  ids = List.filled_by(@promises.size, at => at + 1)
+  for id in ids.sorted_by(each => (-@promises[each - 1].expected_on.day_number(), each)) {
+    Promise { product_id, expected_on, .. } = @promises[id - 1]
+    if expected_on < @today { continue }
+    element = @main_element(product_id)
+    counted = @grower_ids().map(grower_id => @expects(plan, grower_id, element))
+    shares = @hand_out(product_id, @outstanding(id), element, expected_on, counted)
+    plan[id - 1] = shares.filter(share => share.bags > 0)
+  }
+
+  plan
+}
+
+fn District.expects(self, plan: [List<Share>], id: Int, element: Element) -> Int {
+  var grams = 0
+  for at, shares in plan {
+    for share in shares {
+      if share.cooperative_id == id {
+        grams += share.bags * @in_bag(@promises[at].product_id, element)
+      }
+    }
+  }
+
+  grams
+}
+
 pub data Notice is Json {
   id: Int,
   product_id: Int,
@@ -157,32 +186,45 @@ pub data Notice is Json {
   expected_on: Date,
   outstanding: Int,
   is_overdue: Bool,
+  allocations: List<Share>,
 }
 
 pub fn District.notices(self) -> List<Notice> {
+  plan = @pencilled()
   List.filled_by(@promises.size, at => {
     Promise { product_id, bags, expected_on } = @promises[at]
     outstanding = @outstanding(at + 1)
     is_overdue = outstanding > 0 and expected_on < @today
-    Notice { id: at + 1, product_id, bags, expected_on, outstanding, is_overdue }
+    Notice {
+      id: at + 1,
+      product_id,
+      bags,
+      expected_on,
+      outstanding,
+      is_overdue,
+      allocations: plan[at],
+    }
   })
 }
 
 // ## Dividing
 
-// Hands out bags one by one, from the depot or from a giver.
-pub fn District.divide(
+fn District.main_element(self, product_id: Int) -> Element {
+  has_more_nitrogen = @in_bag(product_id, :nitrogen) > @in_bag(product_id, :phosphorus)
+  if has_more_nitrogen { :nitrogen } else { :phosphorus }
+}
+
+// Hands out bags one by one, and returns every grower's share. `counted` is the grams that each is
+// taken to have, besides its own.
+fn District.hand_out(
   self,
-  giver_id: Int?,
   product_id: Int,
   bags: Int,
-  chosen: Element? = none,
+  element: Element,
+  at_depot_on: Date,
+  counted: [Int],
 ) -> List<Share> {
-  has_more_nitrogen = @in_bag(product_id, :nitrogen) > @in_bag(product_id, :phosphorus)
-  main = if has_more_nitrogen { Element.nitrogen } else { :phosphorus }
-  element = chosen else main
-  at_depot_on = later(@today, if giver_id is some(id) { @growers[id - 1].travel_days } else { 0 })
-  var lacks = @grower_ids().map(id => @lacks(id, element))
+  var lacks = @grower_ids().map(id => @lacks(id, element) - counted[id - 1])
   var shares = @grower_ids().map(id => {
     Share { cooperative_id: id, bags: 0, due_on: later(at_depot_on, @growers[id - 1].travel_days) }
   })
@@ -196,6 +238,20 @@ pub fn District.divide(
     lacks[neediest - 1] -= @in_bag(product_id, element)
   }
 
+  shares
+}
+
+// Divides real bags, from the depot or from a giver.
+pub fn District.divide(
+  self,
+  giver_id: Int?,
+  product_id: Int,
+  bags: Int,
+  chosen: Element? = none,
+) -> List<Share> {
+  element = chosen else @main_element(product_id)
+  at_depot_on = later(@today, if giver_id is some(id) { @growers[id - 1].travel_days } else { 0 })
+  shares = @hand_out(product_id, bags, element, at_depot_on, @growers.map(_ => 0))
   shares.filter(share => share.bags > 0)
 }
 

@@ -3,6 +3,7 @@
 import time { Date }
 import ./coverage { Tenths }
 import ./district { Allocation, Cooperative, Holding, Offer }
+import ./forecast { Pencilled, Promise }
 import ./nutrients { CropArea, Label, Nutrient }
 import ./spare { Suggestion }
 
@@ -44,11 +45,27 @@ pub spec fn supply(cooperative: Cooperative, nutrient: Nutrient) -> Int {
   })
 }
 
+// What's pencilled in for it from these announced lots.
+pub spec fn expected(lots: [Pencilled], id: Int, nutrient: Nutrient) -> Int {
+  lots.sum(lot => share(lot.allocations, id) * in_bag(lot.promise.label, nutrient))
+}
+
 // ## Coverage
 
 // The part of its need that's covered.
 pub spec fn met(cooperative: Cooperative, nutrient: Nutrient) -> Int {
   min(supply(cooperative, nutrient), need(cooperative, nutrient))
+}
+
+pub spec fn met_counting(
+  cooperative: Cooperative,
+  counted: [Pencilled],
+  nutrient: Nutrient,
+) -> Int {
+  min(
+    supply(cooperative, nutrient) + expected(counted, cooperative.id, nutrient),
+    need(cooperative, nutrient),
+  )
 }
 
 // The nutrient in some of the bags of all these cooperatives.
@@ -67,6 +84,7 @@ pub spec fn is_percent(shown: Tenths?, part: Int, whole: Int) -> Bool {
 }
 
 // ## Dividing an offer
+// `counted` is the expected bags that count as supply. Where it's [], only real bags do.
 
 pub spec fn is_oldest_first(cooperatives: [Cooperative]) -> Bool {
   every j in 0..cooperatives.size {
@@ -84,14 +102,27 @@ pub spec fn arrival_day(cooperative: Cooperative, offer: Offer, today: Date) -> 
 }
 
 // Its supply of the offer's nutrient, with this many of the offer's bags.
-pub spec fn supply_with(cooperative: Cooperative, bags: Int, offer: Offer) -> Int {
-  supply(cooperative, offer.nutrient) + bags * in_bag(offer.label, offer.nutrient)
+pub spec fn supply_with(
+  cooperative: Cooperative,
+  bags: Int,
+  offer: Offer,
+  counted: [Pencilled],
+) -> Int {
+  supply(cooperative, offer.nutrient)
+    + expected(counted, cooperative.id, offer.nutrient)
+    + bags * in_bag(offer.label, offer.nutrient)
 }
 
 // Whether a cooperative that has this many of the offer's bags could use another, in time.
-pub spec fn can_use_more(cooperative: Cooperative, bags: Int, offer: Offer, today: Date) -> Bool {
+pub spec fn can_use_more(
+  cooperative: Cooperative,
+  bags: Int,
+  offer: Offer,
+  counted: [Pencilled],
+  today: Date,
+) -> Bool {
   arrival_day(cooperative, offer, today) <= cooperative.plants_on.day_number()
-    and supply_with(cooperative, bags, offer) < need(cooperative, offer.nutrient)
+    and supply_with(cooperative, bags, offer, counted) < need(cooperative, offer.nutrient)
 }
 
 // Whether `a` is less covered than `b`, or as covered and planting sooner, or else the older.
@@ -101,9 +132,10 @@ pub spec fn is_ahead(
   b: Cooperative,
   b_bags: Int,
   offer: Offer,
+  counted: [Pencilled],
 ) -> Bool {
-  a_coverage = supply_with(a, a_bags, offer) * need(b, offer.nutrient)
-  b_coverage = supply_with(b, b_bags, offer) * need(a, offer.nutrient)
+  a_coverage = supply_with(a, a_bags, offer, counted) * need(b, offer.nutrient)
+  b_coverage = supply_with(b, b_bags, offer, counted) * need(a, offer.nutrient)
   (a_day, b_day) = (a.plants_on.day_number(), b.plants_on.day_number())
   a_coverage < b_coverage
     or (a_coverage == b_coverage and (a_day < b_day or (a_day == b_day and a.id < b.id)))
@@ -116,12 +148,24 @@ pub spec fn is_fair(
   cooperatives: [Cooperative],
   today: Date,
 ) -> Bool {
+  is_fair_counting(allocations, offer, cooperatives, [], today)
+}
+
+// The same, in one step that counts some expected bags as if they were real.
+pub spec fn is_fair_counting(
+  allocations: [Allocation],
+  offer: Offer,
+  cooperatives: [Cooperative],
+  counted: [Pencilled],
+  today: Date,
+) -> Bool {
   total = allocations.sum(each => each.bags)
   total <= offer.bags
     and is_addressed(allocations, offer, cooperatives, today)
-    and wastes_none(allocations, offer, cooperatives, today)
-    and passes_nobody_over(allocations, offer, cooperatives, today)
-    and (total == offer.bags or leaves_nobody_short(allocations, offer, cooperatives, today))
+    and wastes_none(allocations, offer, cooperatives, counted, today)
+    and passes_nobody_over(allocations, offer, cooperatives, counted, today)
+    and (total == offer.bags
+      or leaves_nobody_short(allocations, offer, cooperatives, counted, today))
 }
 
 // Each allocation has some bags, is one cooperative's whole share, and is due when it would arrive.
@@ -146,11 +190,12 @@ pub spec fn wastes_none(
   allocations: [Allocation],
   offer: Offer,
   cooperatives: [Cooperative],
+  counted: [Pencilled],
   today: Date,
 ) -> Bool {
   every cooperative in cooperatives {
     bags = share(allocations, cooperative.id)
-    if bags > 0 { can_use_more(cooperative, bags - 1, offer, today) }
+    if bags > 0 { can_use_more(cooperative, bags - 1, offer, counted, today) }
   }
 }
 
@@ -159,14 +204,15 @@ pub spec fn passes_nobody_over(
   allocations: [Allocation],
   offer: Offer,
   cooperatives: [Cooperative],
+  counted: [Pencilled],
   today: Date,
 ) -> Bool {
   every served in cooperatives {
     every other in cooperatives {
       served_bags = share(allocations, served.id)
       other_bags = share(allocations, other.id)
-      if served_bags > 0 and can_use_more(other, other_bags, offer, today) {
-        not is_ahead(other, other_bags, served, served_bags - 1, offer)
+      if served_bags > 0 and can_use_more(other, other_bags, offer, counted, today) {
+        not is_ahead(other, other_bags, served, served_bags - 1, offer, counted)
       }
     }
   }
@@ -176,11 +222,46 @@ pub spec fn leaves_nobody_short(
   allocations: [Allocation],
   offer: Offer,
   cooperatives: [Cooperative],
+  counted: [Pencilled],
   today: Date,
 ) -> Bool {
   every cooperative in cooperatives {
-    not can_use_more(cooperative, share(allocations, cooperative.id), offer, today)
+    not can_use_more(cooperative, share(allocations, cooperative.id), offer, counted, today)
   }
+}
+
+// ## Expected bags
+
+// Latest date first, and on a tie oldest first.
+pub spec fn may_precede(a: Promise, b: Promise) -> Bool {
+  (a_day, b_day) = (a.expected_on.day_number(), b.expected_on.day_number())
+  a_day > b_day or (a_day == b_day and a.id <= b.id)
+}
+
+// Its outstanding bags are divided by their main nutrient, as if they left the depot on its date.
+pub spec fn is_pencilled(
+  lot: Pencilled,
+  earlier: [Pencilled],
+  cooperatives: [Cooperative],
+) -> Bool {
+  Promise { label, outstanding, expected_on, .. } = lot.promise
+  offer = Offer { label, nutrient: main_nutrient(label), bags: outstanding }
+  is_fair_counting(lot.allocations, offer, cooperatives, earlier, expected_on)
+}
+
+// Rule 13. Each promise that isn't overdue is pencilled in once, in its turn.
+pub spec fn is_forecast(
+  lots: [Pencilled],
+  promises: [Promise],
+  cooperatives: [Cooperative],
+  today: Date,
+) -> Bool {
+  current = promises.filter(each => each.expected_on.day_number() >= today.day_number())
+  is_permutation(lots.map(lot => lot.promise), current)
+    and every j in 0..lots.size {
+      every i in 0..j { may_precede(lots[i].promise, lots[j].promise) }
+    }
+    and every at in 0..lots.size { is_pencilled(lots[at], lots[..at], cooperatives) }
 }
 
 // ## Spare bags

@@ -8,6 +8,7 @@ import server/db { Tx }
 import server/row_ids { Id }
 import ./access { Announcements, Officer }
 import ./district { Cooperative, Holding }
+import ./forecast { Promise }
 import ./nutrients { CropArea }
 
 // The date in the district's own time zone.
@@ -77,4 +78,14 @@ pub fn announcements(officer: Officer) -> sql.Rows<Announcement> {
       from {access.lots(officer)} where lot.announcement_id = announcement.id)) as outstanding
     from {access.announcements(officer)}
     """
+}
+
+// Returns the announcements that have bags outstanding, overdue or not.
+pub fn promises(officer: Officer, edit tx: Tx) -> List<Promise> {
+  tx.all<Promise>("""
+    select announcement.*, product.bag_kg, product.nitrogen_percent, product.phosphorus_percent
+    from {announcements(officer)}
+      join {access.products()} on product.id = announcement.product_id
+    where announcement.outstanding > 0
+    """)
 }
