@@ -1,6 +1,7 @@
 // How much of a need is met, for one cooperative or for a whole valley.
 import json { Json }
 import ./district { Cooperative }
+import ./forecast { Forecast }
 import ./nutrients { Grams, Nutrient }
 import ./rules
 
@@ -8,7 +9,9 @@ pub type Kg = Decimal(3)
 pub type Tenths = Decimal(1)
 
 pub data Coverage {
-  percent: Tenths?,  // none if nothing is needed
+  percent: Tenths?,           // none if nothing is needed
+  expected_percent: Tenths?,  // the only figure that counts expected bags with the real ones
+  expected_kg: Kg,
   need_kg: Kg,
   short_kg: Kg,
   on_hand_kg: Kg,
@@ -20,7 +23,7 @@ pub data Coverage {
 pub Coverage is Json { writes_null = true }
 
 // Each cooperative counts only up to its own need, so one's surplus doesn't hide another's lack.
-pub fn of(cooperatives: [Cooperative], nutrient: Nutrient) -> Coverage {
+pub fn of(cooperatives: [Cooperative], expected: Forecast, nutrient: Nutrient) -> Coverage {
   claim result.need_kg.units == cooperatives.sum(each => rules.need(each, nutrient))
   claim result.short_kg.units
     == result.need_kg.units - cooperatives.sum(each => rules.met(each, nutrient))
@@ -33,6 +36,13 @@ pub fn of(cooperatives: [Cooperative], nutrient: Nutrient) -> Coverage {
   claim result.sold_kg.units == rules.in_all(cooperatives, nutrient, bags => bags.sold)
   claim result.in_transit_kg.units == rules.in_all(cooperatives, nutrient, bags => bags.in_transit)
   claim result.late_kg.units == rules.in_all(cooperatives, nutrient, bags => bags.late)
+  claim result.expected_kg.units
+    == cooperatives.sum(each => rules.expected(expected.lots, each.id, nutrient))
+  claim rules.is_percent(
+    result.expected_percent,
+    cooperatives.sum(each => rules.met_counting(each, expected.lots, nutrient)),
+    result.need_kg.units,
+  )
 
   // A valley never looks fully covered while one of its cooperatives is short.
   claim if result.percent == 100 {
@@ -41,8 +51,14 @@ pub fn of(cooperatives: [Cooperative], nutrient: Nutrient) -> Coverage {
 
   need = cooperatives.sum(each => each.need(nutrient))
   short = cooperatives.sum(each => max(each.need(nutrient) - each.supply(nutrient), 0))
+  still_short = cooperatives.sum(each => {
+    max(each.need(nutrient) - each.supply(nutrient) - expected.grams(each.id, nutrient), 0)
+  })
+
   Coverage {
     percent: percent_covered(need, short),
+    expected_percent: percent_covered(need, still_short),
+    expected_kg: Kg.units(cooperatives.sum(each => expected.grams(each.id, nutrient))),
     need_kg: Kg.units(need),
     short_kg: Kg.units(short),
     on_hand_kg: Kg.units(cooperatives.sum(each => each.grams_in(nutrient, bags => bags.on_hand))),

@@ -1,11 +1,16 @@
 import ./district { Holding }
+import ./forecast { Promise }
 import ./samples { cooperative, march, urea }
 
 test "one cooperative's surplus doesn't hide its neighbor's lack" {
   rich = cooperative(1, march(9), [Holding { ..urea, on_hand: 30, sold: 10 }])
   poor = cooperative(2, march(9), [Holding { ..urea, in_transit: 5, late: 2 }])
-  expect of([rich, poor], :nitrogen) == Coverage {
+  promise = Promise { id: 1, label: urea.label, outstanding: 4, expected_on: march(2) }
+  expected = forecast.of([promise], [rich, poor], march(1))
+  expect of([rich, poor], expected, :nitrogen) == Coverage {
     percent: 62.5,
+    expected_percent: 72.5,
+    expected_kg: 92,
     need_kg: 920,
     short_kg: 345,
     on_hand_kg: 690,
@@ -16,4 +21,6 @@ test "one cooperative's surplus doesn't hide its neighbor's lack" {
 }
 
 expect percent_covered(1_000_000, 1) == 99.9
-expect of([], :phosphorus).percent is none
+
+expect of([], forecast.of([], [], march(1)), :phosphorus)
+  is Coverage { percent: none, expected_percent: none, .. }

@@ -339,7 +339,8 @@ test "the officer sees each valley's coverage, soonest first" {
     expect report.text_at("valleys.0.name") == "low"
     expect report.int_at("valleys.0.days_to_planting") == 9
     expect report.json_at("valleys.0.phosphorus")
-      == `{"percent":50.0,"need_kg":230.000,"short_kg":115.000,"on_hand_kg":69.000,`
+      == `{"percent":50.0,"expected_percent":50.0,"expected_kg":0.000,"need_kg":230.000,`
+        + `"short_kg":115.000,"on_hand_kg":69.000,`
         + `"sold_kg":46.000,"in_transit_kg":0.000,"late_kg":0.000}`
     expect report.json_at("valleys.0.cooperatives.0.nitrogen.percent") == "9.7"
     expect report.json_at("valleys.1.nitrogen.percent") == "0.0"
@@ -1078,6 +1079,14 @@ fn pencilled(id: Int) -> List<(Int, Int)> {
   shares(list, "items.{list.int_at("items.size") - id}.allocations")
 }
 
+// Its percent, expected kilograms and expected percent, which are also its valley's.
+fn Store.outlook(self, nutrient: Element = :nitrogen) -> List<Text> {
+  (report, valley) = (office().get("/coverage"), "valleys.{@id - 1}")
+  figures = "{valley}.cooperatives.0.{nutrient.name}"
+  expect report.json_at(figures) == report.json_at("{valley}.{nutrient.name}")
+  ["percent", "expected_kg", "expected_percent"].map(field => report.json_at("{figures}.{field}"))
+}
+
 test "an announcement is pencilled in for those that it would reach in time, until it's overdue" {
   with_three_valleys((_, mill, ridge) => {
     expect shares(announce("A", urea, 10, 19), "allocations") == [(mill.id, 5), (ridge.id, 5)]
@@ -1085,10 +1094,11 @@ test "an announcement is pencilled in for those that it would reach in time, unt
 
     let_days_pass(20)
     expect listed(1, "is_overdue") == "false" and pencilled(1) == [(ridge.id, 10)]
+    expect ridge.outlook() == ["0.0", "230.000", "50.0"]
 
     let_days_pass(1)
     expect listed(1, "is_overdue") == "true" and listed(1, "outstanding") == "10"
-    expect pencilled(1).is_empty()
+    expect pencilled(1).is_empty() and ridge.outlook() == ["0.0", "0.000", "0.0"]
 
     fewer = amend(1, bags: 8)
     expect fewer.status() == 200 and fewer.json_at("is_overdue") == "true"
@@ -1106,6 +1116,8 @@ test "announcements are pencilled in latest first, then oldest first, counting b
 
     // The DAP has the nitrogen of nearly 4 bags of urea.
     expect [2, 3, 4].map(pencilled) == [[(ridge.id, 12)], [(ridge.id, 5)], [(ridge.id, 10)]]
+    expect ridge.outlook() == ["0.0", "481.000", "100.0"]
+    expect ridge.outlook(:phosphorus) == ["0.0", "230.000", "100.0"]
     expect office().get("/announcements?limit=1").json_at("items.0")
       == announced().json_at("items.0")
   })

@@ -410,6 +410,8 @@ pub fn District.move(
 
 pub data Figures is Json {
   percent: Tenths?,
+  expected_percent: Tenths?,
+  expected_kg: Kg,
   need_kg: Kg,
   short_kg: Kg,
   on_hand_kg: Kg,
@@ -429,11 +431,19 @@ pub data ValleyReport is Json {
   cooperatives: List<GrowerReport>,
 }
 
+fn percent(need: Int, short: Int) -> Tenths? {
+  if need == 0 { none } else { Tenths.units(1_000 - (1_000 * short).ceil_div(need)) }
+}
+
 fn District.figures(self, ids: [Int], element: Element) -> Figures {
   need = ids.sum(id => @need(id, element))
   short = ids.sum(id => max(@lacks(id, element), 0))
+  plan = @pencilled()
+  still_short = ids.sum(id => max(@lacks(id, element) - @expects(plan, id, element), 0))
   Figures {
-    percent: if need == 0 { none } else { Tenths.units(1_000 - (1_000 * short).ceil_div(need)) },
+    percent: percent(need, short),
+    expected_percent: percent(need, still_short),
+    expected_kg: Kg.units(ids.sum(id => @expects(plan, id, element))),
     need_kg: Kg.units(need),
     short_kg: Kg.units(short),
     on_hand_kg: Kg.units(ids.sum(id => @grams(element, each => @on_hand(id, each)))),

@@ -8,6 +8,7 @@ import server/verbs { Verbs }
 import ./access { Login, Officer }
 import ./coverage { Coverage }
 import ./district { Allocation, Cooperative }
+import ./forecast { Forecast }
 import ./spare
 import ./survey
 
@@ -35,29 +36,35 @@ data Valley is Row { id: Int, name: Text, plants_on: Date }
 fn show_coverage(officer: Officer, edit tx: Tx) -> CoverageReport {
   today = survey.today()
   valleys = tx.all<Valley>("select * from {access.valleys()} order by plants_on, id")
-  by_valley =
-    survey.cooperatives(officer, edit tx, today).group_by(cooperative => cooperative.valley_id)
+  cooperatives = survey.cooperatives(officer, edit tx, today)
+  expected = forecast.of(survey.promises(officer, edit tx), cooperatives, today)
+  by_valley = cooperatives.group_by(cooperative => cooperative.valley_id)
   CoverageReport {
     today,
     valleys: valleys.map(
-      valley => valley_coverage(valley, by_valley.get(valley.id) else [], today)
+      valley => valley_coverage(valley, by_valley.get(valley.id) else [], expected, today)
     ),
   }
 }
 
-fn valley_coverage(valley: Valley, cooperatives: [Cooperative], today: Date) -> ValleyCoverage {
+fn valley_coverage(
+  valley: Valley,
+  cooperatives: [Cooperative],
+  expected: Forecast,
+  today: Date,
+) -> ValleyCoverage {
   ValleyCoverage {
     id: valley.id,
     name: valley.name,
     plants_on: valley.plants_on,
     days_to_planting: time.days_between(today, valley.plants_on),
-    nitrogen: coverage.of(cooperatives, :nitrogen),
-    phosphorus: coverage.of(cooperatives, :phosphorus),
+    nitrogen: coverage.of(cooperatives, expected, :nitrogen),
+    phosphorus: coverage.of(cooperatives, expected, :phosphorus),
     cooperatives: cooperatives.map(cooperative => CooperativeCoverage {
       id: cooperative.id,
       name: cooperative.name,
-      nitrogen: coverage.of([cooperative], :nitrogen),
-      phosphorus: coverage.of([cooperative], :phosphorus),
+      nitrogen: coverage.of([cooperative], expected, :nitrogen),
+      phosphorus: coverage.of([cooperative], expected, :phosphorus),
     }),
   }
 }
