@@ -1,6 +1,6 @@
 import ./district { Holding }
 import ./forecast { Promise }
-import ./samples { cooperative, march, urea }
+import ./samples { cooperative, march, nothing_expected, urea }
 
 test "one cooperative's surplus doesn't hide its neighbor's lack" {
   rich = cooperative(1, march(9), [Holding { ..urea, on_hand: 30, sold: 10 }])
@@ -22,5 +22,5 @@ test "one cooperative's surplus doesn't hide its neighbor's lack" {
 
 expect percent_covered(1_000_000, 1) == 99.9
 
-expect of([], forecast.of([], [], march(1)), :phosphorus)
+expect of([], nothing_expected(), :phosphorus)
   is Coverage { percent: none, expected_percent: none, .. }

@@ -73,9 +73,14 @@ fn Cooperative.as_candidate(self, offer: Offer, leaves_on: Date) -> Candidate {
 
 // Returns an allocation for each cooperative that gets any bags. They have to be oldest first,
 // which is how ties are broken, and means that an id names just one of them.
-pub fn allocate(offer: Offer, cooperatives: [Cooperative], today: Date) -> List<Allocation> {
+pub fn allocate(
+  offer: Offer,
+  cooperatives: [Cooperative],
+  expected: Forecast,
+  today: Date,
+) -> List<Allocation> {
   require every at in 1..cooperatives.size { cooperatives[at - 1].id < cooperatives[at].id }
-  claim rules.is_fair(result, offer, cooperatives, today)
+  claim rules.is_fair(result, offer, cooperatives, expected.lots, today)
 
   // Nobody is sent an empty truck, or one that's due after planting.
   claim every allocation in result {
@@ -87,7 +92,9 @@ pub fn allocate(offer: Offer, cooperatives: [Cooperative], today: Date) -> List<
 
   prove rules.is_oldest_first(cooperatives)
   candidates = cooperatives.map(cooperative => cooperative.as_candidate(offer, today))
-  shares = division.divide(offer.bags, offer.label.grams_per_bag(offer.nutrient), candidates)
+  coming = cooperatives.map(cooperative => expected.grams(cooperative.id, offer.nutrient))
+  per_bag = offer.label.grams_per_bag(offer.nutrient)
+  shares = division.divide_expecting(offer.bags, per_bag, candidates, coming)
   address(shares, offer, cooperatives, today)
 }
 

@@ -1,11 +1,12 @@
-import ./samples { cooperative, dap, march, urea }
+import ./samples { cooperative, dap, march, nothing_expected, urea }
 
 fn offer_of(product: Holding, bags: Size) -> Offer {
   Offer { label: product.label, nutrient: product.label.main_nutrient(), bags }
 }
 
 fn shares(offer: Offer, cooperatives: [Cooperative]) -> List<(Int, Size)> {
-  allocate(offer, cooperatives, march(1)).map(each => (each.cooperative_id, each.bags))
+  allocate(offer, cooperatives, nothing_expected(), march(1))
+    .map(each => (each.cooperative_id, each.bags))
 }
 
 test "bags on hand, sold and on the road all count, whatever their product" {
@@ -33,7 +34,7 @@ test "both legs of the road have to fit before planting" {
   cooperatives = [cooperative(1, march(5)), cooperative(2, march(6))]
   from_afar = Offer { ..offer_of(urea, 6), days_to_depot: 3 }
   expect shares(offer_of(urea, 6), cooperatives) == [(1, 3), (2, 3)]
-  expect allocate(from_afar, cooperatives, march(1))
+  expect allocate(from_afar, cooperatives, nothing_expected(), march(1))
     == [Allocation { cooperative_id: 2, bags: 6, due_on: march(6) }]
 }
 

@@ -116,3 +116,23 @@ pub fn divide(bags: Size, per_bag: Grams, candidates: [Candidate]) -> List<Size>
 
   shares
 }
+
+// Divides real bags, given the grams that each candidate expects. Those count as supply until they
+// leave nobody short. The bags that are left then go by real supply, so none waits for a promise.
+pub fn divide_expecting(
+  bags: Size,
+  per_bag: Grams,
+  candidates: [Candidate],
+  expected: [Grams],
+) -> List<Size> {
+  require per_bag > 0, expected.size == candidates.size
+
+  hopeful = List.filled_by(candidates.size, at => candidates[at].with_more(expected[at]))
+  first = divide(bags, per_bag, hopeful)
+  left = bags - first.sum()
+  if left == 0 { return first }
+
+  served = List.filled_by(candidates.size, at => candidates[at].with_more(first[at] * per_bag))
+  second = divide(left, per_bag, served)
+  List.filled_by(candidates.size, at => first[at] + second[at])
+}

@@ -12,6 +12,16 @@ pub data Promise { id: Int, label: Label, outstanding: Size, expected_on: Date }
 
 pub Promise is Row
 
+// Returns what would still be promised once a lot had come, which may name an announcement.
+pub fn after_lot(promises: [Promise], named: Int?, bags: Size) -> List<Promise> {
+  claim rules.is_rest(result, promises, named, bags)
+
+  promises.map(each => {
+    come = if named == each.id { min(bags, each.outstanding) } else { 0 }
+    Promise { ..each, outstanding: each.outstanding - come }
+  })
+}
+
 pub data Pencilled { promise: Promise, allocations: List<Allocation> }
 
 // `totals` is by cooperative, so that a division needn't search every allocation for each of them.

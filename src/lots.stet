@@ -12,6 +12,7 @@ import ./access { Login, Lots, Officer }
 import ./district { Allocation }
 import ./exact
 import ./fields { Bags, Count, Name, Paging }
+import ./forecast
 import ./nutrients { Nutrient }
 import ./rules
 import ./shipments { Shipment }
@@ -54,7 +55,7 @@ fn list_lots(officer: Officer, paging: Paging) -> Page<Lot> {
   db.page<Lot>(lots(officer), "id desc", paging.page())
 }
 
-data Expected is http.Query {
+data Proposed is http.Query {
   product_id: Int,
   bags: Bags,
   nutrient: Nutrient? = none,
@@ -67,7 +68,7 @@ data Preview is Json { allocations: List<Allocation> }
 fn preview(
   officer: Officer,
   edit tx: Tx,
-  query: exact.Query<Expected>,
+  query: exact.Query<Proposed>,
   _body: exact.NoBody,
 ) -> Preview {
   // It's held to the same rule as a lot that's entered, in main.
@@ -77,7 +78,12 @@ fn preview(
       and last survey.cooperatives returned all
       and last shipments.offer(_, asked.product_id, asked.bags, asked.nutrient) returned made
       and made.days_to_depot == 0
-      and rules.is_fair(result.allocations, made, all, day)
+      and last survey.promises returned promises
+      and last forecast.after_lot returned rest
+      and rules.is_rest(rest, promises, asked.announcement_id, asked.bags)
+      and last forecast.of returned planned
+      and rules.is_forecast(planned.lots, rest, all, day)
+      and rules.is_fair(result.allocations, made, all, planned.lots, day)
   }
 
   lot = query.value
@@ -85,7 +91,9 @@ fn preview(
   check_announcement(officer, edit tx, lot.announcement_id, lot.product_id)
   today = survey.today()
   cooperatives = survey.cooperatives(officer, edit tx, today)
-  Preview { allocations: district.allocate(offer, cooperatives, today) }
+  promises = forecast.after_lot(survey.promises(officer, edit tx), lot.announcement_id, lot.bags)
+  expected = forecast.of(promises, cooperatives, today)
+  Preview { allocations: district.allocate(offer, cooperatives, expected, today) }
 }
 
 // The reference is unique, so that two officers can't both enter one delivery.
@@ -109,6 +117,7 @@ fn add_lot(officer: Officer, edit tx: Tx, _query: exact.NoQuery, new: NewLot) ->
     fail error.conflict("that lot has already been entered", code: "reference_taken")
   }
 
+  // It's saved first, so that its bags are no longer outstanding when it's divided.
   id = row.required(tx.execute_one<Int>("""
     insert into {access.lots(officer)} (reference, product_id, bags, announcement_id)
     values ({new.reference}, {new.product_id}, {new.bags}, {new.announcement_id}) returning id

@@ -16,6 +16,7 @@ import ./areas
 import ./catalog
 import ./cooperatives
 import ./database
+import ./forecast
 import ./lots
 import ./reports
 import ./rules
@@ -25,16 +26,22 @@ import ./survey
 import ./transfers
 import ./valleys
 
-// Whichever route sends bags, they're a fair division of an offer of that product, among the
-// cooperatives as they were read in the same transaction. A cooperative's have to be spare.
+// Whichever route sends bags, they're a fair division of an offer of that product, given the
+// cooperatives and the announcements as they were read in the same transaction. A cooperative's
+// have to be spare.
 claim before shipments.put_on_road(_, _, source, product_id, allocations, today) inside db.change {
   last survey.today returned day
     and day == today
     and last survey.cooperatives returned all
+    and last survey.promises returned promises
+    and last forecast.of returned expected
+    and rules.is_forecast(expected.lots, promises, all, today)
     and last shipments.offer(_, product_id, _, _) returned offer
     and match source {
-      :lot(_) => offer.days_to_depot == 0 and rules.is_fair(allocations, offer, all, today)
-      :cooperative(id) => rules.is_fair_transfer(allocations, id, product_id, offer, all, today)
+      :lot(_) =>
+        offer.days_to_depot == 0 and rules.is_fair(allocations, offer, all, expected.lots, today)
+      :cooperative(id) =>
+        rules.is_fair_transfer(allocations, id, product_id, offer, all, expected.lots, today)
     }
 }
 

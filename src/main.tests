@@ -1133,6 +1133,104 @@ test "an expected bag can't be received, sold or sent" {
   })
 }
 
+// ## Dividing with bags expected
+
+test "a lot passes over a valley that an announced lot will serve" {
+  with_three_valleys((ford, mill, ridge) => {
+    expect shares(preview_lot(urea, 30), "allocations")
+      == [(ford.id, 10), (mill.id, 10), (ridge.id, 10)]
+
+    made = announce("A", urea, 15, 30)
+    expect made.status() == 201 and made.int_at("outstanding") == 15
+    expect shares(made, "allocations") == [(ridge.id, 15)]
+    expect made.text_at("allocations.0.due_on") == on_day(31)
+    expect ridge.outlook() == ["0.0", "345.000", "75.0"]
+      and nitrogen("short_kg", valley: 2) == "460.000"
+    expect office().get("/shipments").int_at("items.size") == 0
+
+    expect shares(preview_lot(urea, 30), "allocations") == [(ford.id, 15), (mill.id, 15)]
+    expect shares(add_lot("B", urea, 30)) == [(ford.id, 15), (mill.id, 15)]
+  })
+}
+
+test "three lots that are known of leave three valleys equally covered" {
+  with_three_valleys((ford, mill, ridge) => {
+    expect shares(announce("A", urea, 15, 10), "allocations") == [(mill.id, 8), (ridge.id, 7)]
+    expect shares(announce("B", urea, 15, 30), "allocations") == [(ridge.id, 15)]
+    expect pencilled(1) == [(mill.id, 15)]
+    expect shares(add_lot("today's", urea, 15)) == [(ford.id, 15)]
+
+    let_days_pass(10)
+    expect shares(add_lot("A", urea, 15, of: 1)) == [(mill.id, 15)]
+    let_days_pass(20)
+    expect shares(add_lot("B", urea, 15, of: 2)) == [(ridge.id, 15)]
+    for store in [ford, mill, ridge] { expect store.outlook() == ["75.0", "0.000", "75.0"] }
+    for id in [1, 2] {
+      expect listed(id, "outstanding") == "0" and listed(id, "is_overdue") == "false"
+    }
+  })
+}
+
+test "a real bag never waits because of a promise" {
+  with_three_valleys((ford, mill, ridge) => {
+    expect shares(announce("A", urea, 40, 10), "allocations") == [(mill.id, 20), (ridge.id, 20)]
+    expect shares(add_lot("B", urea, 25)) == [(ford.id, 20), (mill.id, 3), (ridge.id, 2)]
+    expect pencilled(1) == [(mill.id, 17), (ridge.id, 18)]
+
+    lot = add_lot("C", urea, 40)
+    expect shares(lot) == [(mill.id, 17), (ridge.id, 18)] and lot.int_at("lot.at_depot") == 5
+    expect listed(1, "outstanding") == "40" and pencilled(1).is_empty()
+  })
+}
+
+test "a lot's bags come off its announcement before it's divided, and the rest stay expected" {
+  with_three_valleys((ford, mill, ridge) => {
+    _ = announce("A", urea, 20, 30)
+    expect shares(preview_lot(urea, 17), "allocations") == [(ford.id, 9), (mill.id, 8)]
+    previewed = shares(preview_lot(urea, 17, of: 1), "allocations")
+    expect previewed == [(ford.id, 7), (mill.id, 7), (ridge.id, 3)]
+    expect listed(1, "outstanding") == "20"
+
+    expect shares(add_lot("A", urea, 17, of: 1)) == previewed and listed(1, "outstanding") == "3"
+    expect recall(3).int_at("cooperative_id") == ridge.id and listed(1, "outstanding") == "3"
+    expect office().patch("/lots/1", `{"bags":14}`).status() == 200
+    expect listed(1, "outstanding") == "6" and pencilled(1) == [(ridge.id, 6)]
+
+    records = ["/lots", "/shipments"].map(path => office().get(path).body)
+    expect amend(1, bags: 0).int_at("outstanding") == 0
+    expect ["/lots", "/shipments"].map(path => office().get(path).body) == records
+  })
+}
+
+test "the nitrogen in expected DAP counts when urea is divided" {
+  with_three_valleys((ford, mill, ridge) => {
+    expect shares(announce("A", dap, 10, 30), "allocations") == [(ridge.id, 10)]
+    expect ridge.outlook(:phosphorus) == ["0.0", "230.000", "100.0"]
+    expect ridge.outlook() == ["0.0", "90.000", "19.5"]
+    expect shares(add_lot("B", urea, 12)) == [(ford.id, 5), (mill.id, 5), (ridge.id, 2)]
+  })
+}
+
+test "expected bags steer a transfer and its suggestion, but make no bag spare" {
+  with_three_valleys((ford, mill, ridge) => {
+    _ = (ford.record("brought_in", urea, 30), ridge.record("brought_in", urea, 5))
+    earlier = office().get("/spare-bags")
+    expect shares(earlier, "transfers") == [(ford.id, 10)]
+    expect shares(earlier, "transfers.0.allocations") == [(mill.id, 8), (ridge.id, 2)]
+
+    _ = (announce("A", urea, 20, 30), announce("B", dap, 10, 25))
+    expect [1, 2].map(pencilled) == [[(ridge.id, 15)], [(ridge.id, 10)]]
+    expect ridge.outlook() == ["25.0", "435.000", "100.0"]
+    refused = transfer(ridge, urea, 1)
+    expect refused.status() == 409 and refused.text_at("code") == "not_spare"
+
+    report = office().get("/spare-bags")
+    expect shares(report, "transfers") == [(ford.id, 10)]
+    expect shares(report, "transfers.0.allocations") == [(mill.id, 10)]
+    expect shares(transfer(ford, urea, 10)) == [(mill.id, 10)]
+  })
+}
+
 // ## The server against a plain district
 
 // Few and small, so that actions often meet, and needs are often filled.

@@ -251,7 +251,16 @@ pub fn District.divide(
 ) -> List<Share> {
   element = chosen else @main_element(product_id)
   at_depot_on = later(@today, if giver_id is some(id) { @growers[id - 1].travel_days } else { 0 })
-  shares = @hand_out(product_id, bags, element, at_depot_on, @growers.map(_ => 0))
+  plan = @pencilled()
+  expected = @grower_ids().map(id => @expects(plan, id, element))
+  var shares = @hand_out(product_id, bags, element, at_depot_on, expected)
+
+  left = bags - shares.sum(share => share.bags)
+  given = shares.map(share => share.bags * @in_bag(product_id, element))
+  for at, more in @hand_out(product_id, left, element, at_depot_on, given) {
+    shares[at].bags += more.bags
+  }
+
   shares.filter(share => share.bags > 0)
 }
 

@@ -82,8 +82,11 @@ data SuggestedTransfer is Json {
 // This makes a division for each spare holding, so it lets other requests run meanwhile.
 fn show_spare_bags(officer: Officer, request: http.Request) -> SpareReport {
   today = survey.today()
-  cooperatives = db.snapshot(tx => survey.cooperatives(officer, edit tx, today))
-  suggestions = request.compute(() => spare.suggest(cooperatives, today))
+  (cooperatives, promises) = db.snapshot(tx => {
+    (survey.cooperatives(officer, edit tx, today), survey.promises(officer, edit tx))
+  })
+
+  suggestions = request.compute(() => spare.suggest(cooperatives, promises, today))
   SpareReport {
     today,
     transfers: suggestions.map(each => SuggestedTransfer {

@@ -141,17 +141,25 @@ pub spec fn is_ahead(
     or (a_coverage == b_coverage and (a_day < b_day or (a_day == b_day and a.id < b.id)))
 }
 
-// Rules 1 to 3, with the bags on the road counted as rule 4 says.
+// Rules 1 to 3 for real bags, with those on the road counted as rule 4 says. What's expected has a
+// say in who is served first, and in nothing else.
 pub spec fn is_fair(
   allocations: [Allocation],
   offer: Offer,
   cooperatives: [Cooperative],
+  counted: [Pencilled],
   today: Date,
 ) -> Bool {
-  is_fair_counting(allocations, offer, cooperatives, [], today)
+  total = allocations.sum(each => each.bags)
+  total <= offer.bags
+    and is_addressed(allocations, offer, cooperatives, today)
+    and wastes_none(allocations, offer, cooperatives, [], today)
+    and passes_nobody_over(allocations, offer, cooperatives, counted, today)
+    and real_bags_decide_the_rest(allocations, offer, cooperatives, counted, today)
+    and (total == offer.bags or leaves_nobody_short(allocations, offer, cooperatives, [], today))
 }
 
-// The same, in one step that counts some expected bags as if they were real.
+// Rules 1 to 3 in one step, which takes the counted bags to be as good as real.
 pub spec fn is_fair_counting(
   allocations: [Allocation],
   offer: Offer,
@@ -218,6 +226,28 @@ pub spec fn passes_nobody_over(
   }
 }
 
+// If expected bags would have done in place of a cooperative's last one, then nobody who could
+// still use a bag is ahead of where it was, by real bags alone.
+pub spec fn real_bags_decide_the_rest(
+  allocations: [Allocation],
+  offer: Offer,
+  cooperatives: [Cooperative],
+  counted: [Pencilled],
+  today: Date,
+) -> Bool {
+  every served in cooperatives {
+    every other in cooperatives {
+      served_bags = share(allocations, served.id)
+      other_bags = share(allocations, other.id)
+      if served_bags > 0
+          and not can_use_more(served, served_bags - 1, offer, counted, today)
+          and can_use_more(other, other_bags, offer, [], today) {
+        not is_ahead(other, other_bags, served, served_bags - 1, offer, [])
+      }
+    }
+  }
+}
+
 pub spec fn leaves_nobody_short(
   allocations: [Allocation],
   offer: Offer,
@@ -264,6 +294,18 @@ pub spec fn is_forecast(
     and every at in 0..lots.size { is_pencilled(lots[at], lots[..at], cooperatives) }
 }
 
+// Whether `rest` is what's still promised once a lot has come, which may name an announcement.
+pub spec fn is_rest(rest: [Promise], promises: [Promise], named: Int?, bags: Int) -> Bool {
+  rest.size == promises.size and every at in 0..promises.size {
+    (now, was) = (rest[at], promises[at])
+    now.id == was.id
+      and now.label == was.label
+      and now.expected_on == was.expected_on
+      and now.outstanding
+        == if named == was.id { max(was.outstanding - bags, 0) } else { was.outstanding }
+  }
+}
+
 // ## Spare bags
 
 // Whether it would still have all that it needs, of each nutrient in these bags, without them.
@@ -305,12 +347,13 @@ pub spec fn is_fair_transfer(
   product_id: Int,
   offer: Offer,
   cooperatives: [Cooperative],
+  counted: [Pencilled],
   today: Date,
 ) -> Bool {
   giver = cooperatives.first_where(each => each.id == giver_id) else return false
   from_giver = Offer { ..offer, days_to_depot: giver.travel_days }
   has_spare(giver_id, product_id, offer.bags, cooperatives, today)
-    and is_fair(allocations, from_giver, cooperatives, today)
+    and is_fair(allocations, from_giver, cooperatives, counted, today)
 }
 
 // ## Suggested transfers
@@ -372,12 +415,20 @@ pub spec fn are_after(now: [Cooperative], was: [Cooperative], made: [Suggestion]
 }
 
 // It offers all that its giver can spare of a holding, and moves what a fair division would.
-pub spec fn is_sound(suggestion: Suggestion, cooperatives: [Cooperative], today: Date) -> Bool {
+pub spec fn is_sound(
+  suggestion: Suggestion,
+  cooperatives: [Cooperative],
+  promises: [Promise],
+  today: Date,
+) -> Bool {
   offer = suggestion.offer
   suggestion.bags == suggestion.allocations.sum(each => each.bags)
     and suggestion.bags > 0
     and offer.nutrient == main_nutrient(offer.label)
-    and is_fair(suggestion.allocations, offer, cooperatives, today)
+    and any lots: [Pencilled] {
+      is_forecast(lots, promises, cooperatives, today)
+        and is_fair(suggestion.allocations, offer, cooperatives, lots, today)
+    }
     and any giver in cooperatives {
       giver.id == suggestion.cooperative_id
         and giver.travel_days == offer.days_to_depot
@@ -391,22 +442,29 @@ pub spec fn is_sound(suggestion: Suggestion, cooperatives: [Cooperative], today:
 }
 
 // Each is sound once those before it have been made.
-pub spec fn are_sound(suggestions: [Suggestion], cooperatives: [Cooperative], today: Date) -> Bool {
+pub spec fn are_sound(
+  suggestions: [Suggestion],
+  cooperatives: [Cooperative],
+  promises: [Promise],
+  today: Date,
+) -> Bool {
   latest = suggestions.last() else return true
   earlier = suggestions[..suggestions.size - 1]
-  are_sound(earlier, cooperatives, today) and is_sound_after(latest, earlier, cooperatives, today)
+  are_sound(earlier, cooperatives, promises, today)
+    and is_sound_after(latest, earlier, cooperatives, promises, today)
 }
 
 pub spec fn is_sound_after(
   suggestion: Suggestion,
   made: [Suggestion],
   cooperatives: [Cooperative],
+  promises: [Promise],
   today: Date,
 ) -> Bool {
   opaque
 
   any now: [Cooperative] {
-    are_after(now, cooperatives, made) and is_sound(suggestion, now, today)
+    are_after(now, cooperatives, made) and is_sound(suggestion, now, promises, today)
   }
 }
 

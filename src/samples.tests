@@ -1,6 +1,7 @@
 // Products and cooperatives for the tests that need no server.
 import time { Date }
 import ./district { Cooperative, Holding, TravelDays }
+import ./forecast { Forecast }
 import ./nutrients { CropArea, Label }
 
 pub const urea = Holding {
@@ -19,6 +20,8 @@ pub const dap = Holding {
 }
 
 pub fn march(day: Int) -> Date { Date.of(2027, 3, day) else panic("March has that day") }
+
+pub fn nothing_expected() -> Forecast { forecast.of([], [], march(1)) }
 
 // It needs the nitrogen of 20 bags of urea, and the phosphorus of 10 bags of DAP.
 pub fn cooperative(

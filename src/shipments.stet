@@ -10,6 +10,7 @@ import ./access { Keeper, Login, Officer, Shipments }
 import ./district { Allocation, Offer }
 import ./exact
 import ./fields { Paging }
+import ./forecast
 import ./nutrients { Label, Nutrient }
 import ./rules
 import ./spare
@@ -120,7 +121,9 @@ pub fn send_lot(
   offer: Offer,
 ) -> List<Shipment> {
   today = survey.today()
-  allocations = district.allocate(offer, survey.cooperatives(officer, edit tx, today), today)
+  cooperatives = survey.cooperatives(officer, edit tx, today)
+  expected = forecast.of(survey.promises(officer, edit tx), cooperatives, today)
+  allocations = district.allocate(offer, cooperatives, expected, today)
   put_on_road(officer, edit tx, :lot(lot_id), product_id, allocations, today)
 }
 
@@ -134,7 +137,8 @@ pub fn send_spare(
 ) -> List<Shipment> {
   today = survey.today()
   cooperatives = survey.cooperatives(officer, edit tx, today)
-  allocations = spare.transfer(giver_id, product_id, offer, cooperatives, today)
+  expected = forecast.of(survey.promises(officer, edit tx), cooperatives, today)
+  allocations = spare.transfer(giver_id, product_id, offer, cooperatives, expected, today)
   put_on_road(officer, edit tx, :cooperative(giver_id), product_id, allocations, today)
 }
 

@@ -1,6 +1,7 @@
 // Unsold bags that one cooperative can do without, and where they could still help.
 import time { Date }
 import ./district { Allocation, Cooperative, Holding, Offer }
+import ./forecast { Forecast, Promise }
 import ./nutrients { Grams, Label, Nutrient }
 import ./rules
 
@@ -43,11 +44,12 @@ pub fn transfer(
   product_id: Int,
   offer: Offer,
   cooperatives: [Cooperative],
+  expected: Forecast,
   today: Date,
 ) -> List<Allocation> {
   claim succeeds == rules.has_spare(giver_id, product_id, offer.bags, cooperatives, today)
   claim if succeeds {
-    rules.is_fair_transfer(result, giver_id, product_id, offer, cooperatives, today)
+    rules.is_fair_transfer(result, giver_id, product_id, offer, cooperatives, expected.lots, today)
   }
 
   giver = cooperatives.first_where(each => each.id == giver_id) else fail Refusal.no_such_giver
@@ -56,7 +58,12 @@ pub fn transfer(
     fail Refusal.not_spare
   }
 
-  district.allocate(Offer { ..offer, days_to_depot: giver.travel_days }, cooperatives, today)
+  district.allocate(
+    Offer { ..offer, days_to_depot: giver.travel_days },
+    cooperatives,
+    expected,
+    today,
+  )
 }
 
 pub data Suggestion {
@@ -69,9 +76,9 @@ pub data Suggestion {
 
 // Returns the transfers that would help, starting from the valleys that plant first. Each supposes
 // that those before it are made, so that no need is filled twice and no surplus is given twice.
-pub fn suggest(cooperatives: [Cooperative], today: Date) -> List<Suggestion> {
+pub fn suggest(cooperatives: [Cooperative], promises: [Promise], today: Date) -> List<Suggestion> {
   require every at in 1..cooperatives.size { cooperatives[at - 1].id < cooperatives[at].id }
-  claim rules.are_sound(result, cooperatives, today)
+  claim rules.are_sound(result, cooperatives, promises, today)
   claim if result.is_empty() {
     every giver in cooperatives { rules.cannot_help(giver, cooperatives, today) }
   }
@@ -93,7 +100,7 @@ pub fn suggest(cooperatives: [Cooperative], today: Date) -> List<Suggestion> {
   prove every at in 0..after.size { givers.has(at) }
   for done, giver in givers {
     // The copy is the district as the suggestions so far would leave it, and they're all sound.
-    invariant is_on_track(after, cooperatives, suggestions, today)
+    invariant is_on_track(after, cooperatives, promises, suggestions, today)
     invariant if suggestions.is_empty() {
       after == cooperatives and every at in givers[..done] {
         0 <= at < after.size and rules.cannot_help(after[at], after, today)
@@ -102,17 +109,17 @@ pub fn suggest(cooperatives: [Cooperative], today: Date) -> List<Suggestion> {
 
     for held in 0..after[giver].holdings.size {
       // Each holding's suggestion keeps that true.
-      invariant is_on_track(after, cooperatives, suggestions, today)
+      invariant is_on_track(after, cooperatives, promises, suggestions, today)
       invariant if suggestions.is_empty() {
         after == cooperatives and every at in 0..held {
           not rules.could_help(after[giver], after[giver].holdings[at], after, today)
         }
       }
 
-      suggestion = suggest_one(after, giver, held, today) else continue
+      suggestion = suggest_one(after, promises, giver, held, today) else continue
       spec before = after
       suppose_made(edit after, giver, held, suggestion)
-      proof stays_on_track(after, before, cooperatives, suggestions, suggestion, today)
+      proof stays_on_track(after, before, cooperatives, promises, suggestions, suggestion, today)
       suggestions.push(suggestion)
     }
   }
@@ -121,8 +128,14 @@ pub fn suggest(cooperatives: [Cooperative], today: Date) -> List<Suggestion> {
 }
 
 // Divides a holding's spare bags, unless there are none that anybody could use.
-fn suggest_one(cooperatives: [Cooperative], giver: Size, held: Size, today: Date) -> Suggestion? {
-  claim if result is some(suggestion) { rules.is_sound(suggestion, cooperatives, today) }
+fn suggest_one(
+  cooperatives: [Cooperative],
+  promises: [Promise],
+  giver: Size,
+  held: Size,
+  today: Date,
+) -> Suggestion? {
+  claim if result is some(suggestion) { rules.is_sound(suggestion, cooperatives, promises, today) }
   claim if result is none {
     not rules.could_help(
       cooperatives[giver],
@@ -144,7 +157,9 @@ fn suggest_one(cooperatives: [Cooperative], giver: Size, held: Size, today: Date
     days_to_depot: cooperatives[giver].travel_days,
   }
 
-  allocations = district.allocate(offer, cooperatives, today)
+  // Each transfer changes who lacks what, and so where the announced bags would go.
+  expected = forecast.of(promises, cooperatives, today)
+  allocations = district.allocate(offer, cooperatives, expected, today)
   if allocations.is_empty() { return none }
   Suggestion {
     cooperative_id: cooperatives[giver].id,

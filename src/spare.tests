@@ -1,6 +1,7 @@
+import ./forecast { Promise }
 import ./model { Advice, Area, District, Entry, Grower, Share }
 import ./nutrients { Hectares }
-import ./samples { cooperative, dap, march, urea }
+import ./samples { cooperative, dap, march, nothing_expected, urea }
 
 // The spare bags of its first holding, in a valley that plants on the 10th.
 fn spare_on(day: Int, holdings: [Holding]) -> Int {
@@ -22,7 +23,8 @@ test "before planting, a bag is spare only if neither of its nutrients would be 
 
 // Each suggestion's giver, product and bags.
 fn moves(cooperatives: [Cooperative], day: Int) -> List<(Int, Int, Size)> {
-  suggest(cooperatives, march(day)).map(each => (each.cooperative_id, each.product_id, each.bags))
+  suggest(cooperatives, [], march(day))
+    .map(each => (each.cooperative_id, each.product_id, each.bags))
 }
 
 test "two early valleys don't both fill a later one's need" {
@@ -45,7 +47,7 @@ test "one surplus isn't given away twice, as two products" {
 
 fn transfer_of(count: Size, giver_id: Int, cooperatives: [Cooperative]) -> List<Allocation> {
   offer = Offer { label: urea.label, nutrient: :nitrogen, bags: count }
-  transfer(giver_id, urea.product_id, offer, cooperatives, march(1))
+  transfer(giver_id, urea.product_id, offer, cooperatives, nothing_expected(), march(1))
 }
 
 test "a transfer takes only spare bags, and its giver's road and its receiver's" {
@@ -70,6 +72,10 @@ data Counts { on_hand: Few, sold: Few, in_transit: Few }
 // A cooperative with a valley of its own, and its urea and DAP.
 data Drawn { plants_in: Few, travel_days: Few, hectares: Few, bags: [Counts; 2] }
 type Draws = List<Drawn> where it.size <= 6
+
+// An announcement, which may be overdue.
+data Letter { is_dap: Bool, bags: Few, comes_in: Few }
+type Letters = List<Letter> where it.size <= 4
 
 // The 3rd is today, so some have planted.
 fn Drawn.plants_on(self) -> Date { march(1 + 2 * @plants_in) }
@@ -101,14 +107,25 @@ fn Drawn.add_to(self, edit plain: District) {
   }
 }
 
-test "it suggests what the plain district does, in the same order" (draws: Draws) {
+test "it suggests what the plain district does, in the same order" (
+  draws: Draws,
+  letters: Letters,
+) {
   var plain = model.with_catalog(march(3), []), cooperatives = List<Cooperative>()
   for at, drawn in draws {
     drawn.add_to(edit plain)
     cooperatives.push(drawn.as_cooperative(at + 1))
   }
 
-  expect plain.advise() == suggest(cooperatives, march(3)).map(each => Advice {
+  var promises = List<Promise>()
+  for at, letter in letters {
+    Holding { product_id, label, .. } = if letter.is_dap { dap } else { urea }
+    (outstanding, expected_on) = (letter.bags * 5, march(2 + letter.comes_in))
+    plain.promises.push(model.Promise { product_id, bags: outstanding, expected_on })
+    promises.push(Promise { id: at + 1, label, outstanding, expected_on })
+  }
+
+  expect plain.advise() == suggest(cooperatives, promises, march(3)).map(each => Advice {
     cooperative_id: each.cooperative_id,
     product_id: each.product_id,
     spare_bags: each.offer.bags,
