@@ -809,7 +809,7 @@ test "a recall, a divide, a void or a transfer that asks for what it can't do ch
 // A request that works, with all that it takes.
 data Asked { method: Str = "POST", target: Str, body: Str = "" }
 
-test "no route that divides bags or takes them back ignores any part of a request" {
+test "no route that announces bags, divides them or takes them back ignores any part of a request" {
   requests = [
     Asked { method: "GET", target: "/lots/preview?product_id=2&bags=9&nutrient=nitrogen" },
     Asked {
@@ -823,6 +823,11 @@ test "no route that divides bags or takes them back ignores any part of a reques
       target: "/transfers",
       body: `"cooperative_id":1,"product_id":1,"bags":9,"nutrient":"nitrogen"`,
     },
+    Asked {
+      target: "/announcements",
+      body: `"reference":"A","product_id":2,"bags":9,"expected_on":"2027-03-09"`,
+    },
+    Asked { method: "PATCH", target: "/announcements/1", body: `"bags":8` },
   ]
 
   // Each name that one of them takes somewhere, and some that none does.
@@ -831,7 +836,7 @@ test "no route that divides bags or takes them back ignores any part of a reques
   ]
 
   with_ridge_and_ford((ridge, _) => {
-    lists: List<Text> = ["/lots", "/shipments", ridge.path("entries")]
+    lists: List<Text> = ["/announcements", "/lots", "/shipments", ridge.path("entries")]
     for request in requests {
       Asked { method, target, body } = request
       records = lists.map(path => office().get(path).body)
@@ -857,6 +862,15 @@ test "no route that divides bags or takes them back ignores any part of a reques
 
       expect lists.map(path => office().get(path).body) == records
       expect outcome(office().call(method, target, "\{{body}}")) == "done"
+    }
+  })
+}
+
+test "the suggestions take no query parameter" {
+  with_server(() => {
+    for name in ["nutrient", "limit", "announcement_id"] {
+      reply = office().get("/spare-bags?{name}=nitrogen")
+      expect reply.status() == 400 and reply.text_at("field") == name
     }
   })
 }

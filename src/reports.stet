@@ -8,6 +8,7 @@ import server/verbs { Verbs }
 import ./access { Login, Officer }
 import ./coverage { Coverage }
 import ./district { Allocation, Cooperative }
+import ./exact
 import ./forecast { Forecast }
 import ./spare
 import ./survey
@@ -80,7 +81,7 @@ data SuggestedTransfer is Json {
 }
 
 // This makes a division for each spare holding, so it lets other requests run meanwhile.
-fn show_spare_bags(officer: Officer, request: http.Request) -> SpareReport {
+fn show_spare_bags(officer: Officer, request: http.Request, _query: exact.NoQuery) -> SpareReport {
   today = survey.today()
   (cooperatives, promises) = db.snapshot(tx => {
     (survey.cooperatives(officer, edit tx, today), survey.promises(officer, edit tx))
