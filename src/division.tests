@@ -59,3 +59,15 @@ test "it matches a division by hand" (bags: u8, size: Few, drawn: List<(Few, Few
   expect divide(bags, size + 1, candidates).map(share => Int(share))
     == divide_by_hand(bags, size + 1, candidates)
 }
+
+test "what's expected changes who gets bags, and never how many are sent" (
+  bags: u8,
+  size: Few,
+  drawn: List<(Few, Few, Few)>,
+) {
+  candidates = drawn.map(((need, supply, _)) => in_time(need * 5, supply))
+  expected = drawn.map(((_, _, grams)) => Grams(grams * 5))
+  unannounced = divide(bags, size + 1, candidates)
+  expect divide_expecting(bags, size + 1, candidates, expected).sum() == unannounced.sum()
+  expect divide_expecting(bags, size + 1, candidates, expected.map(_ => Grams(0))) == unannounced
+}

@@ -1245,6 +1245,41 @@ test "expected bags steer a transfer and its suggestion, but make no bag spare" 
   })
 }
 
+test "each suggestion goes by what would be expected once those above it are made" {
+  with_three_valleys((ford, mill, ridge) => {
+    far = add_store("Far", add_valley("Planted", on_day(-1)), travel_days: 25)
+    _ = (far.record("brought_in", urea, 10), ford.record("brought_in", urea, 30))
+    expect shares(announce("A", urea, 10, 10), "allocations") == [(mill.id, 5), (ridge.id, 5)]
+
+    // Far's bags can only reach Ridge, which leaves all of the announced ones for Mill.
+    report = office().get("/spare-bags")
+    expect shares(report, "transfers") == [(far.id, 10), (ford.id, 10)]
+    expect shares(report, "transfers.1.allocations") == [(mill.id, 5), (ridge.id, 5)]
+    for at, giver in [far, ford] {
+      expect shares(transfer(giver, urea, 10)) == shares(report, "transfers.{at}.allocations")
+    }
+  })
+}
+
+test "two lots of one announcement at once are divided as if one came first" {
+  with_three_valleys((ford, mill, ridge) => {
+    _ = announce("A", urea, 18, 30)
+    lots = tasks.map_index(2, i => shares(add_lot("part {i}", urea, 9, of: 1)))
+    expect lots.sorted()
+      == [[(ford.id, 1), (mill.id, 2), (ridge.id, 6)], [(ford.id, 5), (mill.id, 4)]]
+    expect listed(1, "outstanding") == "0"
+  })
+}
+
+test "of two changes to an announcement at once, neither is lost" {
+  with_three_valleys((_, _, _) => {
+    _ = announce("A", urea, 18, 30)
+    replies = tasks.map_index(2, i => if i == 0 { amend(1, bags: 7) } else { amend(1, for_day: 9) })
+    expect replies.all(reply => reply.status() == 200)
+    expect listed(1, "bags") == "7" and listed(1, "expected_on") == json.quote(on_day(9))
+  })
+}
+
 // ## The server against a plain district
 
 // Few and small, so that actions often meet, and needs are often filled.
@@ -1640,6 +1675,43 @@ test "the server agrees with a plain district through a busy season" {
     :next_season(2, 9),
     :lot(dap, 5, none),
     :lot(urea, 9, :phosphorus),
+  ])
+}
+
+test "the server agrees with a plain district through a season of announced lots" {
+  sites = [
+    Site { valley_id: 1, travel_days: 1, maize: 8, beans: 0 },
+    Site { valley_id: 2, travel_days: 2, maize: 12, beans: 5 },
+    Site { valley_id: 3, travel_days: 0, maize: 12, beans: 12 },
+    Site { valley_id: 3, travel_days: 4, maize: 10, beans: 0 },
+  ]
+
+  compare([1, 7, 13], sites, [
+    :announce(urea, 12, 3),
+    :announce(dap, 9, 10),
+    :announce(urea, 6, 10),
+    :lot(dap, 4, :nitrogen),
+    :transfer(0, urea, 2, none),
+    :announced_lot(0, 5, none),
+    :recall(1),
+    :divide_rest(0, none),
+    :two_days_pass,
+    :correct(:label(dap, :mostly_nitrogen)),
+    :correct(:maize(12, 9)),
+    :recount(2, 9),
+    :move(3, 2, 1, new_season: none),
+    :two_days_pass,
+    :amend(0, 11, none),
+    :transfer(0, dap, 3, :phosphorus),
+    :amend(0, none, 0),
+    :correct(:date(2, 14)),
+    :next_season(1, 14),
+    :announced_lot(1, 12, :phosphorus),
+    :amend(2, 0, none),
+    :divide_rest(2, none),
+    :amend(2, 12, 9),
+    :lot(urea, 12, none),
+    :announced_lot(2, 8, none),
   ])
 }
 
