@@ -78,22 +78,57 @@ fn comes_before(a: Turn, b: Turn) -> Bool {
   a.at < b.at
 }
 
+// A coverage, in parts of `full`.
+const full = 1 << 32
+type Level = Int where 0 <= it <= full
+
+// Returns the fewest bags that would cover it up to a level, or 0 if they'd come too late.
+fn Candidate.bags_to_reach(self, level: Level, per_bag: Grams) -> Int {
+  require per_bag > 0
+
+  if @travel_days > @days_to_planting { return 0 }
+  target = Int((i128(@need) * level + full - 1) / full)
+  if @supply < target { (target - @supply).ceil_div(per_bag) } else { 0 }
+}
+
+// Giving out bags one by one raises everyone to each level in turn. This skips to a level that
+// leaves only about a bag for each candidate, so that a large lot costs little more than a small
+// one. That matters because each suggested transfer divides every announcement again.
+fn head_start(bags: Size, per_bag: Grams, candidates: [Candidate]) -> List<Size> {
+  require per_bag > 0
+  claim result.size == candidates.size and result.sum() <= bags
+  claim wastes_none(result, per_bag, candidates) and passes_nobody_over(result, per_bag, candidates)
+
+  var level = 0, step = full, given = 0
+  while step > 0 and level + step <= full and bags - given > candidates.size {
+    needed = candidates.sum(each => each.bags_to_reach(level + step, per_bag))
+    if needed <= bags {
+      level += step
+      given = needed
+    }
+
+    step /= 2
+  }
+
+  candidates.map(each => Size(each.bags_to_reach(level, per_bag)))
+}
+
 // Returns how many bags each candidate gets, in their order.
 pub fn divide(bags: Size, per_bag: Grams, candidates: [Candidate]) -> List<Size> {
   require per_bag > 0
   claim is_fair(result, bags, per_bag, candidates)
 
   proof turns_are_ordered()
-  var shares = List<Size>(), queue = Heap<Turn>()
+  var shares = head_start(bags, per_bag, candidates), queue = Heap<Turn>()
   for at, candidate in candidates {
-    Candidate { need, supply, travel_days, days_to_planting } = candidate
-    shares.push(0)
+    Candidate { need, supply, travel_days, days_to_planting } =
+      candidate.with_more(shares[at] * per_bag)
     if travel_days <= days_to_planting and supply < need {
       queue.push(Turn { at, need, supply, days_to_planting }, comes_before)
     }
   }
 
-  for given in 0..bags {
+  for given in shares.sum()..bags {
     invariant shares.size == candidates.size and shares.sum() == given
     invariant is_heap(queue.items(), comes_before)
 

@@ -31,6 +31,12 @@ test "coverages too close for a float are still told apart" {
   expect divide(1, 10, [in_time(need, need - 1), in_time(need, need - 2)]) == [0, 1]
 }
 
+test "the largest lot is divided exactly, even where it's a tiny part of the need" {
+  expect divide(1_000_000, 10, [in_time(30_000_000, 0), in_time(10_000_000, 0)])
+    == [750_000, 250_000]
+  expect divide(1_000_000, 1, [in_time(1 << 56, 2), in_time(1 << 56, 0)]) == [499_999, 500_001]
+}
+
 // Small, so that ties and full cooperatives are common.
 type Few = Int where 0 <= it <= 12
 

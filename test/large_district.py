@@ -2,6 +2,7 @@
 """Runs two copies of the built program on one database, for a district of 1,000 cooperatives.
 
 It divides the largest lot, has clerks and officers write at once, and then counts every bag.
+Last, it does the same with several of the largest lots announced.
 """
 import datetime
 import json
@@ -47,9 +48,12 @@ def wait_until_up(port):
     raise AssertionError("the server didn't start")
 
 
+def in_days(days):
+    return str(datetime.date.today() + datetime.timedelta(days=days))
+
+
 def valley(number, days_to_planting):
-    plants_on = datetime.date.today() + datetime.timedelta(days=days_to_planting)
-    return {"name": f"valley {number}", "plants_on": str(plants_on)}
+    return {"name": f"valley {number}", "plants_on": in_days(days_to_planting)}
 
 
 def set_up():
@@ -85,6 +89,16 @@ def receive_and_sell(shipment):
     call("POST", path, {"kind": "sold", "product_id": 1, "bags": 10}, copy)
 
 
+def make_first_suggestions(listed):
+    transfers = timed("GET", "/spare-bags")["transfers"]
+    assert len(transfers) == listed and total(transfers) == total(transfers, "spare_bags")
+
+    for suggested in transfers[:3]:
+        asked = {field: suggested[field] for field in ["cooperative_id", "product_id", "bags"]}
+        made = timed("POST", "/transfers", asked)["shipments"]
+        assert shares(made) == shares(suggested["allocations"])
+
+
 def run():
     set_up()
     timed("GET", f"/lots/preview?product_id=1&bags={LARGEST_LOT}")
@@ -109,13 +123,7 @@ def run():
     # Half of the valleys plant, and their unsold bags can all help the rest.
     for number in range(1, VALLEYS // 2 + 1):
         call("PUT", f"/valleys/{number}", valley(number, -2))
-    transfers = timed("GET", "/spare-bags")["transfers"]
-    assert len(transfers) == COOPERATIVES // 2 and total(transfers) == total(transfers, "spare_bags")
-
-    for suggested in transfers[:3]:
-        asked = {field: suggested[field] for field in ["cooperative_id", "product_id", "bags"]}
-        made = timed("POST", "/transfers", asked)["shipments"]
-        assert shares(made) == shares(suggested["allocations"])
+    make_first_suggestions(COOPERATIVES // 2)
     assert kg_in_district("nitrogen") == nitrogen
 
     # What's still on the road to those that have planted is late, and nothing else is.
@@ -134,6 +142,31 @@ def run():
     assert total(made) == LARGEST_LOT and shares(made) == shares(preview["allocations"])
 
 
+def run_with_announcements():
+    # With ten times the nitrogen recommended, every announced bag is needed.
+    maize = {"name": "Maize", "nitrogen_kg_per_ha": 920, "phosphorus_kg_per_ha": 46}
+    call("PUT", "/crops/1", maize)
+    nitrogen = kg_in_district("nitrogen")
+    for number in range(6):
+        letter = {"reference": f"letter {number}", "product_id": 1, "bags": LARGEST_LOT}
+        timed("POST", "/announcements", {**letter, "expected_on": in_days(10 * number)})
+    timed("PATCH", "/announcements/6", {"expected_on": in_days(55)})
+    listed = timed("GET", "/announcements")["items"]
+    assert [total(each["allocations"]) for each in listed] == [LARGEST_LOT] * 6
+    parts = [each["nitrogen"] for each in timed("GET", "/coverage")["valleys"]]
+    assert total(parts, "expected_kg") == 6 * LARGEST_LOT * 23
+
+    # The first three givers have already sent theirs.
+    make_first_suggestions(COOPERATIVES // 2 - 3)
+
+    preview = timed("GET", f"/lots/preview?product_id=1&bags={LARGEST_LOT}&announcement_id=1")
+    lot = {"reference": "E", "product_id": 1, "bags": LARGEST_LOT, "announcement_id": 1}
+    made = timed("POST", "/lots", lot)["shipments"]
+    assert total(made) == LARGEST_LOT and shares(made) == shares(preview["allocations"])
+    assert total(call("GET", "/announcements")["items"], "outstanding") == 5 * LARGEST_LOT
+    assert kg_in_district("nitrogen") == nitrogen + LARGEST_LOT * 23
+
+
 servers = []
 try:
     for port in PORTS:
@@ -142,6 +175,7 @@ try:
             servers.append(subprocess.Popen([os.environ["PROGRAM"]], env=settings, stderr=log))
         wait_until_up(port)
     run()
+    run_with_announcements()
 finally:
     for server in servers:
         server.terminate()
