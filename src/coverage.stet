@@ -51,10 +51,7 @@ pub fn of(cooperatives: [Cooperative], expected: Forecast, nutrient: Nutrient) -
 
   need = cooperatives.sum(each => each.need(nutrient))
   short = cooperatives.sum(each => max(each.need(nutrient) - each.supply(nutrient), 0))
-  still_short = cooperatives.sum(each => {
-    max(each.need(nutrient) - each.supply(nutrient) - expected.grams(each.id, nutrient), 0)
-  })
-
+  still_short = short_counting(cooperatives, expected, nutrient)
   Coverage {
     percent: percent_covered(need, short),
     expected_percent: percent_covered(need, still_short),
@@ -68,6 +65,17 @@ pub fn of(cooperatives: [Cooperative], expected: Forecast, nutrient: Nutrient) -
     ),
     late_kg: Kg.units(cooperatives.sum(each => each.grams_in(nutrient, bags => bags.late))),
   }
+}
+
+// What they'd still lack once the expected bags had come.
+fn short_counting(cooperatives: [Cooperative], expected: Forecast, nutrient: Nutrient) -> Grams {
+  claim result
+    == cooperatives.sum(each => rules.need(each, nutrient))
+      - cooperatives.sum(each => rules.met_counting(each, expected.lots, nutrient))
+
+  cooperatives.sum(each => {
+    max(each.need(nutrient) - each.supply(nutrient) - expected.grams(each.id, nutrient), 0)
+  })
 }
 
 // Rounds down, so that it's never shown as 100% while anything is lacking.

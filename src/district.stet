@@ -4,9 +4,11 @@ import json { Json }
 import sql { Row }
 import time { Date }
 import ./division { Candidate }
-import ./forecast { Forecast }
+import ./forecast { Forecast, Pencilled }
 import ./nutrients { CropArea, Grams, Label, Nutrient }
 import ./rules
+
+part proofs/district
 
 // Days on the road between the depot and a cooperative.
 pub type TravelDays = Int where 0 <= it <= 365
@@ -62,13 +64,38 @@ pub data Offer { label: Label, nutrient: Nutrient, bags: Size, days_to_depot: Tr
 
 pub data Allocation is Json { cooperative_id: Int, bags: Size, due_on: Date }
 
-fn Cooperative.as_candidate(self, offer: Offer, leaves_on: Date) -> Candidate {
-  Candidate {
-    need: @need(offer.nutrient),
-    supply: @supply(offer.nutrient),
-    travel_days: offer.days_to_depot + @travel_days,
-    days_to_planting: time.days_between(leaves_on, @plants_on),
+fn as_candidates(cooperatives: [Cooperative], offer: Offer, leaves_on: Date) -> List<Candidate> {
+  claim stand_for(result, cooperatives, offer, [], leaves_on)
+
+  cooperatives.map(cooperative => Candidate {
+    need: cooperative.need(offer.nutrient),
+    supply: cooperative.supply(offer.nutrient),
+    travel_days: offer.days_to_depot + cooperative.travel_days,
+    days_to_planting: time.days_between(leaves_on, cooperative.plants_on),
+  })
+}
+
+// Adds what each cooperative expects to its candidate's supply.
+fn counting(
+  expected: Forecast,
+  nutrient: Nutrient,
+  candidates: [Candidate],
+  cooperatives: [Cooperative],
+) -> List<Candidate> {
+  require candidates.size == cooperatives.size
+  claim result.size == candidates.size and every at in 0..candidates.size {
+    division.has_more(
+      result[at],
+      candidates[at],
+      rules.expected(expected.lots, cooperatives[at].id, nutrient),
+    )
   }
+
+  claim division.have_no_less(result, candidates)
+
+  List.filled_by(candidates.size, at => {
+    candidates[at].with_more(expected.grams(cooperatives[at].id, nutrient))
+  })
 }
 
 // Returns an allocation for each cooperative that gets any bags. They have to be oldest first,
@@ -91,11 +118,19 @@ pub fn allocate(
   }
 
   prove rules.is_oldest_first(cooperatives)
-  candidates = cooperatives.map(cooperative => cooperative.as_candidate(offer, today))
-  coming = cooperatives.map(cooperative => expected.grams(cooperative.id, offer.nutrient))
+  candidates = as_candidates(cooperatives, offer, today)
+  hopeful = counting(expected, offer.nutrient, candidates, cooperatives)
+  prove stand_for(hopeful, cooperatives, offer, expected.lots, today)
   per_bag = offer.label.grams_per_bag(offer.nutrient)
-  shares = division.divide_expecting(offer.bags, per_bag, candidates, coming)
-  address(shares, offer, cooperatives, today)
+  shares = division.divide_expecting(offer.bags, per_bag, candidates, hopeful)
+  allocations = address(shares, offer, cooperatives, today)
+  proof nobody_is_passed_over(
+    allocations, shares, hopeful, cooperatives, offer, expected.lots, today,
+  )
+  proof real_bags_decide(
+    allocations, shares, candidates, hopeful, cooperatives, offer, expected.lots, today,
+  )
+  allocations
 }
 
 // Divides bags that have yet to come, counting those that are already expected as supply.
@@ -109,13 +144,15 @@ pub fn pencil_in(
   claim rules.is_fair_counting(result, offer, cooperatives, expected.lots, leaves_on)
 
   prove rules.is_oldest_first(cooperatives)
-  candidates = cooperatives.map(cooperative => {
-    cooperative.as_candidate(offer, leaves_on)
-      .with_more(expected.grams(cooperative.id, offer.nutrient))
-  })
-
-  shares = division.divide(offer.bags, offer.label.grams_per_bag(offer.nutrient), candidates)
-  address(shares, offer, cooperatives, leaves_on)
+  candidates = as_candidates(cooperatives, offer, leaves_on)
+  hopeful = counting(expected, offer.nutrient, candidates, cooperatives)
+  prove stand_for(hopeful, cooperatives, offer, expected.lots, leaves_on)
+  shares = division.divide(offer.bags, offer.label.grams_per_bag(offer.nutrient), hopeful)
+  allocations = address(shares, offer, cooperatives, leaves_on)
+  proof nobody_is_passed_over(
+    allocations, shares, hopeful, cooperatives, offer, expected.lots, leaves_on,
+  )
+  allocations
 }
 
 // Turns a share for each cooperative into an allocation for each that has any bags.
@@ -127,7 +164,7 @@ fn address(
 ) -> List<Allocation> {
   proved require rules.is_oldest_first(cooperatives), shares.size == cooperatives.size
   claim result.sum(allocation => allocation.bags) == shares.sum()
-  claim every at in 0..cooperatives.size { rules.share(result, cooperatives[at].id) == shares[at] }
+  claim has_shares(result, shares, cooperatives)
   claim rules.is_addressed(result, offer, cooperatives, leaves_on)
 
   var allocations = List<Allocation>()

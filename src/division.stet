@@ -6,6 +6,20 @@ part proofs/division
 // A cooperative that might get bags. Its need and supply are of the nutrient being divided.
 pub data Candidate { need: Grams, supply: Grams, travel_days: Int, days_to_planting: Int }
 
+pub spec fn has_more(now: Candidate, was: Candidate, grams: Int) -> Bool {
+  now.need == was.need
+    and now.supply == was.supply + grams
+    and now.travel_days == was.travel_days
+    and now.days_to_planting == was.days_to_planting
+}
+
+// Whether these are the same candidates, but for any more supply.
+pub spec fn have_no_less(now: [Candidate], was: [Candidate]) -> Bool {
+  now.size == was.size and every at in 0..was.size {
+    now[at].supply >= was[at].supply and has_more(now[at], was[at], now[at].supply - was[at].supply)
+  }
+}
+
 pub fn Candidate.with_more(self, grams: Grams) -> Candidate {
   Candidate { ..self, supply: @supply + grams }
 }
@@ -61,6 +75,24 @@ pub spec fn passes_nobody_over(shares: [Size], per_bag: Int, candidates: [Candid
   }
 }
 
+// A last bag that wasn't needed by the hopeful count went to the neediest by the real one.
+pub spec fn real_bags_decide_the_rest(
+  shares: [Size],
+  per_bag: Int,
+  candidates: [Candidate],
+  hopeful: [Candidate],
+) -> Bool {
+  every i in 0..candidates.size {
+    every j in 0..candidates.size {
+      if shares[i] > 0
+          and not can_use_more(hopeful[i], shares[i] - 1, per_bag)
+          and can_use_more(candidates[j], shares[j], per_bag) {
+        not is_needier(candidates, j, shares[j], i, shares[i] - 1, per_bag)
+      }
+    }
+  }
+}
+
 pub spec fn leaves_nobody_short(shares: [Size], per_bag: Int, candidates: [Candidate]) -> Bool {
   every i in 0..candidates.size { not can_use_more(candidates[i], shares[i], per_bag) }
 }
@@ -85,6 +117,7 @@ type Level = Int where 0 <= it <= full
 // Returns the fewest bags that would cover it up to a level, or 0 if they'd come too late.
 fn Candidate.bags_to_reach(self, level: Level, per_bag: Grams) -> Int {
   require per_bag > 0
+  claim result >= 0 and just_reaches(self, result, level, per_bag)
 
   if @travel_days > @days_to_planting { return 0 }
   target = Int((i128(@need) * level + full - 1) / full)
@@ -110,7 +143,9 @@ fn head_start(bags: Size, per_bag: Grams, candidates: [Candidate]) -> List<Size>
     step /= 2
   }
 
-  candidates.map(each => Size(each.bags_to_reach(level, per_bag)))
+  shares = candidates.map(each => Size(each.bags_to_reach(level, per_bag)))
+  proof level_is_fair(shares, level, per_bag, candidates)
+  shares
 }
 
 // Returns how many bags each candidate gets, in their order.
@@ -152,22 +187,30 @@ pub fn divide(bags: Size, per_bag: Grams, candidates: [Candidate]) -> List<Size>
   shares
 }
 
-// Divides real bags, given the grams that each candidate expects. Those count as supply until they
-// leave nobody short. The bags that are left then go by real supply, so none waits for a promise.
+// Divides real bags. They go by `hopeful`, where expected bags count as supply, until it has nobody
+// short. Any that are left then go by real supply, so that none waits for a promise.
 pub fn divide_expecting(
   bags: Size,
   per_bag: Grams,
   candidates: [Candidate],
-  expected: [Grams],
+  hopeful: [Candidate],
 ) -> List<Size> {
-  require per_bag > 0, expected.size == candidates.size
+  require per_bag > 0
+  proved require have_no_less(hopeful, candidates)
+  claim result.size == candidates.size and result.sum() <= bags
+  claim wastes_none(result, per_bag, candidates)
+  claim passes_nobody_over(result, per_bag, hopeful)
+  claim real_bags_decide_the_rest(result, per_bag, candidates, hopeful)
+  claim result.sum() == bags or leaves_nobody_short(result, per_bag, candidates)
 
-  hopeful = List.filled_by(candidates.size, at => candidates[at].with_more(expected[at]))
   first = divide(bags, per_bag, hopeful)
   left = bags - first.sum()
   if left == 0 { return first }
 
   served = List.filled_by(candidates.size, at => candidates[at].with_more(first[at] * per_bag))
   second = divide(left, per_bag, served)
-  List.filled_by(candidates.size, at => first[at] + second[at])
+  shares = List.filled_by(candidates.size, at => Size(first[at] + second[at]))
+  proof sums_add(shares, first, second)
+  proof steps_add_up(shares, first, second, per_bag, candidates, hopeful, served)
+  shares
 }

@@ -51,11 +51,19 @@ fn Forecast.add(edit self, take lot: Pencilled) {
   claim @lots == old @lots + [lot]
 
   label = lot.promise.label
-  for each in lot.allocations {
-    for nutrient in Nutrient.all {
-      @totals.get_or_insert((each.cooperative_id, nutrient), 0) += each.bags
-        * label.grams_per_bag(nutrient)
+  for done, each in lot.allocations {
+    invariant every id: Int {
+      every nutrient: Nutrient {
+        (@totals.get((id, nutrient)) else 0)
+          == rules.expected(@lots, id, nutrient)
+            + rules.share(lot.allocations[..done], id) * rules.in_bag(label, nutrient)
+      }
     }
+
+    Allocation { cooperative_id, bags, .. } = each
+    @totals.get_or_insert((cooperative_id, :nitrogen), 0) += bags * label.grams_per_bag(:nitrogen)
+    @totals.get_or_insert((cooperative_id, :phosphorus), 0) += bags
+      * label.grams_per_bag(:phosphorus)
   }
 
   @lots.push(lot)
@@ -70,7 +78,16 @@ pub fn of(promises: [Promise], cooperatives: [Cooperative], today: Date) -> Fore
     .filter(promise => promise.expected_on >= today)
     .sorted_by(promise => (-promise.expected_on.day_number(), promise.id))
   var forecast = Forecast {}
-  for promise in in_turn {
+  prove every j in 0..in_turn.size {
+    every i in 0..j { rules.may_precede(in_turn[i], in_turn[j]) }
+  }
+
+  for done, promise in in_turn {
+    invariant forecast.lots.map(lot => lot.promise) == in_turn[..done]
+    invariant every at in 0..forecast.lots.size {
+      rules.is_pencilled(forecast.lots[at], forecast.lots[..at], cooperatives)
+    }
+
     label = promise.label
     offer = Offer { label, nutrient: label.main_nutrient(), bags: promise.outstanding }
     allocations = district.pencil_in(offer, cooperatives, forecast, promise.expected_on)

@@ -76,3 +76,73 @@ proof fn first_is_neediest(
 
   queue_has_everyone(turns, shares, per_bag, candidates)
 }
+
+// Whether a candidate that's in time is below a level before its last bag, and not after it.
+spec fn just_reaches(candidate: Candidate, share: Int, level: Int, per_bag: Int) -> Bool {
+  if candidate.travel_days > candidate.days_to_planting { return share == 0 }
+  (candidate.supply + share * per_bag) * full >= candidate.need * level
+    and (share == 0 or (candidate.supply + (share - 1) * per_bag) * full < candidate.need * level)
+}
+
+spec data Ratio { part: Int, whole: Int }
+
+proof fn level_divides(below: Ratio, above: Ratio, level: Level) {
+  require below.whole > 0, above.whole > 0
+  require below.part * full < below.whole * level, above.part * full >= above.whole * level
+  claim below.part * above.whole < above.part * below.whole
+
+  prove below.part * full * above.whole < below.whole * level * above.whole
+  prove above.part * full * below.whole >= above.whole * level * below.whole
+}
+
+proof fn level_is_fair(shares: [Size], level: Level, per_bag: Grams, candidates: [Candidate]) {
+  require shares.size == candidates.size, per_bag > 0
+  require every at in 0..shares.size { just_reaches(candidates[at], shares[at], level, per_bag) }
+  claim wastes_none(shares, per_bag, candidates)
+  claim every i in 0..shares.size {
+    every j in 0..shares.size {
+      if shares[i] > 0 and can_use_more(candidates[j], shares[j], per_bag) {
+        not is_needier(candidates, j, shares[j], i, shares[i] - 1, per_bag)
+      }
+    }
+  } by {
+    level_divides(
+      Ratio { part: candidates[i].supply + (shares[i] - 1) * per_bag, whole: candidates[i].need },
+      Ratio { part: candidates[j].supply + shares[j] * per_bag, whole: candidates[j].need },
+      level,
+    )
+  }
+}
+
+spec fn is_both(shares: [Size], first: [Size], second: [Size]) -> Bool {
+  first.size == shares.size
+    and second.size == shares.size
+    and every at in 0..shares.size { shares[at] == first[at] + second[at] }
+}
+
+proof fn sums_add(shares: [Size], first: [Size], second: [Size]) {
+  require is_both(shares, first, second)
+  claim shares.sum() == first.sum() + second.sum()
+}
+
+proof fn steps_add_up(
+  shares: [Size],
+  first: [Size],
+  second: [Size],
+  per_bag: Grams,
+  candidates: [Candidate],
+  hopeful: [Candidate],
+  served: [Candidate],
+) {
+  require per_bag > 0, is_both(shares, first, second), have_no_less(hopeful, candidates)
+  require shares.size == candidates.size, served.size == candidates.size
+  require every at in 0..shares.size { has_more(served[at], candidates[at], first[at] * per_bag) }
+  require wastes_none(first, per_bag, hopeful), leaves_nobody_short(first, per_bag, hopeful)
+  require wastes_none(second, per_bag, served), passes_nobody_over(second, per_bag, served)
+  claim wastes_none(shares, per_bag, candidates)
+  claim leaves_nobody_short(shares, per_bag, hopeful)
+  claim real_bags_decide_the_rest(shares, per_bag, candidates, hopeful)
+  claim if leaves_nobody_short(second, per_bag, served) {
+    leaves_nobody_short(shares, per_bag, candidates)
+  }
+}
