@@ -109,6 +109,17 @@ pub fn allocate(
   require every at in 1..cooperatives.size { cooperatives[at - 1].id < cooperatives[at].id }
   claim rules.is_fair(result, offer, cooperatives, expected.lots, today)
 
+  // An announcement that never comes has kept no bag at the depot, and sent none too many.
+  claim result.sum(allocation => allocation.bags)
+    == min(offer.bags, cooperatives.sum(each => rules.room(each, offer, today)))
+
+  // With nothing expected, it's one step by real bags.
+  claim if every each in cooperatives {
+    rules.expected(expected.lots, each.id, offer.nutrient) == 0
+  } {
+    rules.is_fair_counting(result, offer, cooperatives, [], today)
+  }
+
   // Nobody is sent an empty truck, or one that's due after planting.
   claim every allocation in result {
     allocation.bags > 0 and any cooperative in cooperatives {
@@ -127,6 +138,7 @@ pub fn allocate(
   proof nobody_is_passed_over(
     allocations, shares, hopeful, cooperatives, offer, expected.lots, today,
   )
+  proof all_that_fit_are_sent(shares, candidates, cooperatives, offer, today)
   proof real_bags_decide(
     allocations, shares, candidates, hopeful, cooperatives, offer, expected.lots, today,
   )

@@ -74,6 +74,13 @@ fn Forecast.add(edit self, take lot: Pencilled) {
 pub fn of(promises: [Promise], cooperatives: [Cooperative], today: Date) -> Forecast {
   claim rules.is_forecast(result.lots, promises, cooperatives, today)
 
+  // Nobody is told to count on bags that aren't coming, or that would be of no use to it.
+  claim every lot in result.lots {
+    promises.has(lot.promise)
+      and lot.promise.expected_on >= today
+      and rules.is_credible(lot, cooperatives)
+  }
+
   in_turn = promises
     .filter(promise => promise.expected_on >= today)
     .sorted_by(promise => (-promise.expected_on.day_number(), promise.id))
@@ -87,6 +94,8 @@ pub fn of(promises: [Promise], cooperatives: [Cooperative], today: Date) -> Fore
     invariant every at in 0..forecast.lots.size {
       rules.is_pencilled(forecast.lots[at], forecast.lots[..at], cooperatives)
     }
+
+    invariant every lot in forecast.lots { rules.is_credible(lot, cooperatives) }
 
     label = promise.label
     offer = Offer { label, nutrient: label.main_nutrient(), bags: promise.outstanding }

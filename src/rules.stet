@@ -260,6 +260,13 @@ pub spec fn leaves_nobody_short(
   }
 }
 
+// The bags that it would take to meet its need, if they can come in time. Nothing expected counts.
+pub spec fn room(cooperative: Cooperative, offer: Offer, today: Date) -> Int {
+  lacking = need(cooperative, offer.nutrient) - supply(cooperative, offer.nutrient)
+  is_in_time = arrival_day(cooperative, offer, today) <= cooperative.plants_on.day_number()
+  if is_in_time and lacking > 0 { lacking.ceil_div(in_bag(offer.label, offer.nutrient)) } else { 0 }
+}
+
 // ## Expected bags
 
 // Latest date first, and on a tie oldest first.
@@ -292,6 +299,19 @@ pub spec fn is_forecast(
       every i in 0..j { may_precede(lots[i].promise, lots[j].promise) }
     }
     and every at in 0..lots.size { is_pencilled(lots[at], lots[..at], cooperatives) }
+}
+
+// It has no more bags than are outstanding, each for someone who's short and has yet to plant.
+pub spec fn is_credible(lot: Pencilled, cooperatives: [Cooperative]) -> Bool {
+  nutrient = main_nutrient(lot.promise.label)
+  lot.allocations.sum(each => each.bags) <= lot.promise.outstanding
+    and every allocation in lot.allocations {
+      any cooperative in cooperatives {
+        cooperative.id == allocation.cooperative_id
+          and allocation.due_on.day_number() <= cooperative.plants_on.day_number()
+          and supply(cooperative, nutrient) < need(cooperative, nutrient)
+      }
+    }
 }
 
 // Whether `rest` is what's still promised once a lot has come, which may name an announcement.

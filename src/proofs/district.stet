@@ -117,3 +117,40 @@ proof fn real_bags_decide(
     terms_agree(hopeful, cooperatives, offer, counted, today, j, shares[j], i, shares[i] - 1)
   }
 }
+
+proof fn shares_fit(shares: [Size], cooperatives: [Cooperative], offer: Offer, today: Date) {
+  require shares.size == cooperatives.size
+
+  spec room = cooperatives.sum(each => rules.room(each, offer, today))
+  claim if every at in 0..shares.size { shares[at] <= rules.room(cooperatives[at], offer, today) } {
+    shares.sum() <= room
+  }
+
+  claim if every at in 0..shares.size { shares[at] >= rules.room(cooperatives[at], offer, today) } {
+    shares.sum() >= room
+  }
+}
+
+proof fn all_that_fit_are_sent(
+  shares: [Size],
+  candidates: [Candidate],
+  cooperatives: [Cooperative],
+  offer: Offer,
+  today: Date,
+) {
+  spec per_bag = rules.in_bag(offer.label, offer.nutrient)
+
+  require shares.size == cooperatives.size, stand_for(candidates, cooperatives, offer, [], today)
+  require division.wastes_none(shares, per_bag, candidates)
+
+  spec room = cooperatives.sum(each => rules.room(each, offer, today))
+  claim shares.sum() <= room
+  claim if division.leaves_nobody_short(shares, per_bag, candidates) { shares.sum() == room }
+
+  prove every at in 0..shares.size { shares[at] <= rules.room(cooperatives[at], offer, today) }
+  prove if division.leaves_nobody_short(shares, per_bag, candidates) {
+    every at in 0..shares.size { shares[at] >= rules.room(cooperatives[at], offer, today) }
+  }
+
+  shares_fit(shares, cooperatives, offer, today)
+}
