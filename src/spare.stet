@@ -136,6 +136,7 @@ fn suggest_one(
   today: Date,
 ) -> Suggestion? {
   claim if result is some(suggestion) { rules.is_sound(suggestion, cooperatives, promises, today) }
+  claim if result is some(suggestion) { is_about(suggestion, cooperatives, giver, held) }
   claim if result is none {
     not rules.could_help(
       cooperatives[giver],
