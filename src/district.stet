@@ -155,10 +155,8 @@ pub fn pencil_in(
   require every at in 1..cooperatives.size { cooperatives[at - 1].id < cooperatives[at].id }
   claim rules.is_fair_counting(result, offer, cooperatives, expected.lots, leaves_on)
 
-  prove rules.is_oldest_first(cooperatives)
   candidates = as_candidates(cooperatives, offer, leaves_on)
   hopeful = counting(expected, offer.nutrient, candidates, cooperatives)
-  prove stand_for(hopeful, cooperatives, offer, expected.lots, leaves_on)
   shares = division.divide(offer.bags, offer.label.grams_per_bag(offer.nutrient), hopeful)
   allocations = address(shares, offer, cooperatives, leaves_on)
   proof nobody_is_passed_over(
@@ -185,8 +183,6 @@ fn address(
     invariant every i in 0..cooperatives.size {
       rules.share(allocations, cooperatives[i].id) == if i < at { shares[i] } else { 0 }
     }
-
-    invariant rules.is_addressed(allocations, offer, cooperatives, leaves_on)
 
     if bags == 0 { continue }
     travel_days = offer.days_to_depot + cooperatives[at].travel_days

@@ -153,7 +153,6 @@ pub fn divide(bags: Size, per_bag: Grams, candidates: [Candidate]) -> List<Size>
   require per_bag > 0
   claim is_fair(result, bags, per_bag, candidates)
 
-  proof turns_are_ordered()
   var shares = head_start(bags, per_bag, candidates), queue = Heap<Turn>()
   for at, candidate in candidates {
     Candidate { need, supply, travel_days, days_to_planting } =
@@ -167,8 +166,10 @@ pub fn divide(bags: Size, per_bag: Grams, candidates: [Candidate]) -> List<Size>
     invariant shares.size == candidates.size and shares.sum() == given
     invariant is_heap(queue.items(), comes_before)
 
-    // The queue has just those who can use a bag, so no bag that it hands out is wasted.
+    // The queue has just those who can use a bag.
     invariant is_queue(queue.items(), shares, per_bag, candidates)
+
+    // So no bag that it hands out is wasted.
     invariant wastes_none(shares, per_bag, candidates)
 
     // Each bag goes to the neediest, and shares only grow, so nobody becomes needier later.
@@ -210,7 +211,6 @@ pub fn divide_expecting(
   served = List.filled_by(candidates.size, at => candidates[at].with_more(first[at] * per_bag))
   second = divide(left, per_bag, served)
   shares = List.filled_by(candidates.size, at => Size(first[at] + second[at]))
-  proof sums_add(shares, first, second)
   proof steps_add_up(shares, first, second, per_bag, candidates, hopeful, served)
   shares
 }

@@ -63,24 +63,6 @@ proof fn nobody_is_passed_over(
   require stand_for(candidates, cooperatives, offer, counted, leaves_on)
   require division.passes_nobody_over(shares, rules.in_bag(offer.label, offer.nutrient), candidates)
   claim rules.passes_nobody_over(allocations, offer, cooperatives, counted, leaves_on)
-
-  prove every i in 0..shares.size {
-    every j in 0..shares.size {
-      if shares[i] > 0
-          and rules.can_use_more(cooperatives[j], shares[j], offer, counted, leaves_on) {
-        not rules.is_ahead(
-          cooperatives[j],
-          shares[j],
-          cooperatives[i],
-          shares[i] - 1,
-          offer,
-          counted,
-        )
-      }
-    }
-  } by {
-    terms_agree(candidates, cooperatives, offer, counted, leaves_on, j, shares[j], i, shares[i] - 1)
-  }
 }
 
 proof fn real_bags_decide(
@@ -114,20 +96,6 @@ proof fn real_bags_decide(
     }
   } by {
     terms_agree(candidates, cooperatives, offer, [], today, j, shares[j], i, shares[i] - 1)
-    terms_agree(hopeful, cooperatives, offer, counted, today, j, shares[j], i, shares[i] - 1)
-  }
-}
-
-proof fn shares_fit(shares: [Size], cooperatives: [Cooperative], offer: Offer, today: Date) {
-  require shares.size == cooperatives.size
-
-  spec room = cooperatives.sum(each => rules.room(each, offer, today))
-  claim if every at in 0..shares.size { shares[at] <= rules.room(cooperatives[at], offer, today) } {
-    shares.sum() <= room
-  }
-
-  claim if every at in 0..shares.size { shares[at] >= rules.room(cooperatives[at], offer, today) } {
-    shares.sum() >= room
   }
 }
 
@@ -148,9 +116,4 @@ proof fn all_that_fit_are_sent(
   claim if division.leaves_nobody_short(shares, per_bag, candidates) { shares.sum() == room }
 
   prove every at in 0..shares.size { shares[at] <= rules.room(cooperatives[at], offer, today) }
-  prove if division.leaves_nobody_short(shares, per_bag, candidates) {
-    every at in 0..shares.size { shares[at] >= rules.room(cooperatives[at], offer, today) }
-  }
-
-  shares_fit(shares, cooperatives, offer, today)
 }

@@ -17,10 +17,6 @@ spec fn is_queue(turns: [Turn], shares: [Size], per_bag: Int, candidates: [Candi
   }
 }
 
-proof fn turns_are_ordered() {
-  claim every turns: [Turn] { is_strict_weak_order(turns, comes_before) }
-}
-
 proof fn queue_has_one(
   turns: [Turn],
   shares: [Size],
@@ -90,11 +86,9 @@ proof fn level_divides(below: Ratio, above: Ratio, level: Level) {
   require below.whole > 0, above.whole > 0
   require below.part * full < below.whole * level, above.part * full >= above.whole * level
   claim below.part * above.whole < above.part * below.whole
-
-  prove below.part * full * above.whole < below.whole * level * above.whole
-  prove above.part * full * below.whole >= above.whole * level * below.whole
 }
 
+// Everyone was below the level before their last bag, and nobody in time is below it now.
 proof fn level_is_fair(shares: [Size], level: Level, per_bag: Grams, candidates: [Candidate]) {
   require shares.size == candidates.size, per_bag > 0
   require every at in 0..shares.size { just_reaches(candidates[at], shares[at], level, per_bag) }
@@ -120,11 +114,8 @@ spec fn is_both(shares: [Size], first: [Size], second: [Size]) -> Bool {
     and every at in 0..shares.size { shares[at] == first[at] + second[at] }
 }
 
-proof fn sums_add(shares: [Size], first: [Size], second: [Size]) {
-  require is_both(shares, first, second)
-  claim shares.sum() == first.sum() + second.sum()
-}
-
+// There's a second step only if the first left nobody short by the hopeful count. So a last bag
+// that wasn't needed by that count is one of the second's.
 proof fn steps_add_up(
   shares: [Size],
   first: [Size],
