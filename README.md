@@ -1,6 +1,6 @@
 # Fertilizer Before Planting
 
-An HTTP service on Postgres that divides late, partial fertilizer lots among a district's cooperatives. It turns crop areas and bags into nitrogen and phosphorus, and gives each bag to the least covered cooperative that it can still reach by planting. The officer sees each valley's coverage, and the unsold bags that could help a later valley. NOTES.md has the rules.
+An HTTP service on Postgres that divides late, partial fertilizer lots among a district's cooperatives. It turns crop areas and bags into nitrogen and phosphorus, and gives each bag to the least covered cooperative that it can still reach by planting, counting the lots that have been announced but haven't come. The officer sees each valley's coverage, and the unsold bags that could help a later valley. NOTES.md has the rules.
 
 ## Running it
 `stet build` writes tmp/main. It needs Postgres 14 or later, and creates its own tables.
@@ -31,13 +31,15 @@ An officer may use them all. A clerk may list valleys, cooperatives, products an
 | `PUT /cooperatives/:id/areas/:crop` | Set a crop's `hectares` |
 | `GET`, `POST /accounts` | List or add: `name`, `role` (`officer` or `clerk`), and a clerk's `cooperative_id` |
 | `POST`, `DELETE /accounts/:id/token` | Issue a token in place of the last, or end it. For account 1, change ADMIN_TOKEN and restart instead |
-| `GET /lots/preview?product_id=&bags=` | See how a lot would be divided, by another `&nutrient=` if you like |
-| `GET`, `POST /lots` | List lots, or enter one, which divides and sends it, by another `nutrient` if you like |
+| `GET`, `POST /announcements` | List announced lots, newest first, or add one: `reference`, `product_id`, `bags`, `expected_on` |
+| `PATCH /announcements/:id` | Change its `bags`, `expected_on` or both. 0 bags cancels it |
+| `GET /lots/preview?product_id=&bags=` | See how a lot would be divided, with another `&nutrient=` or its `&announcement_id=` if you like |
+| `GET`, `POST /lots` | List lots, or enter one, which divides and sends it, with another `nutrient` or its `announcement_id` if you like |
 | `POST /lots/:id/divide` | Divide what's still at the depot, by another `?nutrient=` if you like |
 | `PATCH /lots/:id` | Correct its `bags` |
 | `GET /shipments` | List, by any of `?lot_id=`, `?is_in_transit=` and `?is_late=` if you like |
 | `POST /shipments/:id/recall` | Return what's still on the road to its lot or its giver |
-| `GET /coverage` | Each valley's and cooperative's need, supply, shortfall and late bags |
+| `GET /coverage` | Each valley's and cooperative's need, supply, shortfall, and late and expected bags |
 | `GET /spare-bags` | Transfers of unsold bags that would help |
 | `POST /transfers` | Send on a giver's bags: `cooperative_id`, `product_id`, `bags`, and `nutrient` if you like |
 | `POST /valleys/:id/next-season` | Start again with a new `plants_on` |
@@ -50,34 +52,47 @@ An officer may use them all. A clerk may list valleys, cooperatives, products an
 
 When a cooperative moves to another valley, `"new_season": true` starts a season for it alone: its stock and areas carry over, and its earlier sales stop counting. `false` keeps its sales. If it has sales that count and you say neither, the answer is 409 `season_unclear`. `true` without a change of valley gets 400. A move keeps all of the season's sales or none.
 
-A choice of `nutrient` is for that one division, and gets 400 if the product has none of it. The preview, a new lot, a divide, a transfer, a recall and a void answer 400 to a query parameter that they don't take. The preview, a divide, a recall and a void also answer 400 to any body but an empty one or `{}`.
+A choice of `nutrient` is for that one division, and gets 400 if the product has none of it. The preview, a new lot, a divide, a transfer, a recall, a void, a new or changed announcement and `/spare-bags` answer 400 to a query parameter that they don't take. The preview, a divide, a recall and a void also answer 400 to any body but an empty one or `{}`.
 
 A bag on the road is late if its due date is before today, or after its receiver's planting date as that now stands. It goes on counting toward coverage unless it's recorded as lost or recalled. In `/coverage`, `late_kg` is the late part of `in_transit_kg`. `?is_late=true` lists the shipments with a late bag, and `false` the rest.
 
 A list has up to 200 `items`. Pass its `next` as `?after=` for more. Send an `Idempotency-Key` header with a write, and a retry within a day won't repeat it, though a request for a token always gets a new one.
 
+## Announced lots
+Announce a lot that you know is coming, with the day that it should reach the depot, from today to 365 days ahead. Its `outstanding` bags are its own less those of the lots that name it. They're pencilled in for the cooperatives that they could reach in time, as its `allocations`, afresh at every request. Real bags then go first to whoever is least covered counting those, and any that are left go by real bags alone, so none waits for a promise. When the lot comes, enter it with its `announcement_id`, which has to be of the same product. It's divided afresh, and the rest of a short delivery stays expected on the same date.
+
+An announcement `is_overdue` if bags are outstanding and its date is before today. It then counts for nothing until it gets a new date. In `/coverage`, `expected_kg` is the nutrient in the expected bags, and `expected_percent` is `percent` counting them. The other figures count real bags only.
+
+There are two limits:
+- **A lot entered without `announcement_id` takes nothing off any announcement,** even one with the same reference. Its bags are then both sent and still expected, until you correct the announcement.
+- **If an announced lot never comes, the late valleys bear the loss,** since earlier lots will have passed them over. So announce only what's likely.
+
 ## How sure it is
 **Proved,** for every input. src/rules.stet states these in terms of each cooperative's areas, bags and dates, and calls none of the code that it judges. The numbers are those of the rules in NOTES.md.
 - A cooperative's need is its areas times what's recommended. Its supply is the nutrient in its bags on hand, sold and on the road to it (4), late or not. So being late changes no percent and no division (11).
 - A division is in whole bags, and never totals more than was offered (1). It goes by one nutrient: the product's main one, unless the officer chose the other. Every bag goes to a cooperative that lacks that nutrient, and is due on the day that it would arrive, which is no later than planting. Bags are left over only if nobody who lacks it can be reached in time (3).
-- Nobody gets a bag ahead of a cooperative that could use it in time and is less covered in that nutrient. A tie goes to the earlier planting, and then to the one that was added first (2).
-- A transfer's bags count as spare exactly when its giver has them on hand, and has either planted or would still meet its need of each nutrient in them, without counting what's on the road (4, 6). They're then divided in the same way, with both cooperatives' travel days.
-- Whichever route adds shipments, what it passes to be saved is such a division, of the district as it was read in the same transaction. Only recalls and entries have any other way to write to shipments.
-- A new lot, a divide and a transfer go by the nutrient that their handler was given, if any. A preview shows such a division too, of the bags and by the nutrient that it was given (10).
-- Each suggested transfer offers all of a holding's spare bags and divides them in the same way, supposing that those above it are made. Together they take no bag that isn't on hand, and none that's needed by a cooperative that has yet to plant. The list is empty only if no spare bag could reach anyone in time who lacks its main nutrient.
-- Given a valley's cooperatives and how many of their bags are late, each figure of its coverage is exact, and the percent is rounded down to a tenth. It's 100 only if none of them is short.
+- Nobody gets a bag ahead of a cooperative that could use it in time and is less covered in that nutrient, counting expected bags. Once all in time are covered that way, real bags alone decide. A tie goes to the earlier planting, and then to the one that was added first (2).
+- A division sends all of its bags, or as many as those in time really lack if that's fewer, whatever is expected. With nothing expected, it goes by real bags alone (12).
+- Given each announcement's outstanding bags, the expected ones are those of every announcement that isn't overdue, latest date first and then oldest first. Each is divided by its main nutrient as if it left on its date, counting both nutrients of those before it. So no more are expected than are outstanding, and none where it would come after planting or isn't needed (13).
+- A transfer's bags count as spare exactly when its giver has them on hand, and has either planted or would still meet its need of each nutrient in them, without counting what's on the road or expected (4, 6). They're then divided in the same way, with both cooperatives' travel days.
+- Whichever route adds shipments, what it passes to be saved is such a division, of the district and the announcements as they were read in the same transaction. Only recalls and entries have any other way to write to shipments.
+- A new lot, a divide and a transfer go by the nutrient that their handler was given, if any. A preview shows such a division too, of the bags and by the nutrient that it was given, with those bags taken off the announcement that it names (10).
+- Each suggested transfer offers all of a holding's spare bags and divides them in the same way, supposing that those above it are made, and counting the bags that would then be expected. Together they take no bag that isn't on hand, and none that's needed by a cooperative that has yet to plant. The list is empty only if no spare bag could reach anyone in time who lacks its main nutrient.
+- Given a valley's cooperatives, how many of their bags are late and which are expected, each figure of its coverage is exact, and both percents are rounded down to a tenth. `percent` is 100 only if none of them is short.
 
-**Where the proofs stop.** They're about calls that return, and they can't see what a SQL statement does. So they take the district, the product's label and today's date as they were read, and end at the values that are handed to the statements or the reply. They don't say how a request is read, or that a route sends any bags. Nor would they notice a new route that changed the district between reading it and sending.
+**Where the proofs stop.** They're about calls that return, and they can't see what a SQL statement does. So they take the district, the outstanding bags, the product's label and today's date as they were read, and end at the values that are handed to the statements or the reply. They don't say how a request is read, or that a route sends any bags. Nor would they notice a new route that changed the district between reading it and sending.
 
-**Checked at run time:** the database checks at every commit that a lot's shipments never total more than the lot (1), that each bag of a shipment is on the road, received, lost or recalled (4), and that a cooperative's stock is what its entries and transfers add up to, and never negative (5). Each division checks that its cooperatives are listed once each, oldest first.
+**Checked at run time:** the database checks at every commit that a lot's shipments never total more than the lot (1), that each bag of a shipment is on the road, received, lost or recalled (4), and that a cooperative's stock is what its entries and transfers add up to, and never negative (5). It also refuses a lot that names an announcement of another product. Each division checks that its cooperatives are listed once each, oldest first.
 
 **Only tested:**
-- Reading the district, saving a division and writing the replies, and entries, voids, recalls, corrections and seasons. The server is compared with a plain model (src/model.tests), on generated districts and actions. The preview, coverage and suggestions have to agree at each step, and the lots, shipments and stock at the end.
+- Reading the district, saving a division and writing the replies, and entries, voids, recalls, corrections and seasons. The server is compared with a plain model (src/model.tests), on generated districts and actions. The preview, coverage, suggestions and announcements have to agree at each step, and the lots, shipments and stock at the end.
+- An announcement's `outstanding` and `is_overdue`, that a new lot comes off it before it's divided, and that each announcement's `allocations` and the coverage show the bags that are expected, against the same model.
+- That an expected bag can't be received or sold (13).
 - That sales follow a moved cooperative only if the officer said so (9), against the same model.
-- That a request is refused, and changes nothing, if it has a query parameter or a body that its route doesn't take (10), on the six routes that promise it.
+- That a request is refused, and changes nothing, if it has a query parameter or a body that its route doesn't take (10), on the routes that promise it.
 - Which bags are late (11), in the coverage and in both lists, against the model too.
 - The order of the suggestions, and that none is left out of a list that has some.
 - Who may do what (7). One test tries every route as another cooperative's clerk, and another that a clerk's replies and refusals don't give away a neighbor's entry.
 - That an ended token can't write (8), on every route.
 - Requests that race, and retries.
-- Two copies of the server, for 1,000 cooperatives. There a lot of a million bags is divided and saved in about half a second. `/spare-bags` takes about a second for each ten million bags that it would move.
+- Two copies of the server, for 1,000 cooperatives. There a lot of a million bags is divided and saved in about 0.1 s. `/spare-bags` divides every outstanding announcement again for each spare holding. For 500 of those it takes about 0.2 s, and 0.05 s more for each such announcement, so several hundred would take it past the 30 s that a request may have.
