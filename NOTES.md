@@ -1,12 +1,12 @@
 # Notes
 
 ## Open questions
-None.
+- **May a restore take back bags that their giver now needs?** A giver's need can grow after its transfer leaves, as when its area is corrected or its next season starts. Once they're recalled, those bags are its own again, and rule 6 protects them. So that restore gets 409 `not_spare`, even straight after a mistaken recall, though the ticket would have it undone. To allow it, the owner would have to make an exception to rule 6.
 
 ## Rules that must always hold
 1. A lot is divided in whole bags, and never into more bags than it has.
-2. Nobody gets a bag while a cooperative that could use it in time, and is less covered counting expected bags, goes without. Once all in time are covered that way, real bags alone decide.
-3. No bag is sent where it would come after planting or isn't needed, and none is held back while someone could use it.
+2. In a division, nobody gets a bag while a cooperative that could use it in time, and is less covered counting expected bags, goes without. Once all in time are covered that way, real bags alone decide.
+3. No division sends a bag where it would come after planting or isn't needed, or holds one back while someone could use it.
 4. A bag on the road counts toward its receiver's coverage, and can't be sold or sent to anyone else.
 5. A cooperative's stock is what its records add up to, and is never below zero.
 6. A cooperative that has yet to plant never loses bags that it needs to another. Expected bags never make a bag spare.
@@ -17,6 +17,8 @@ None.
 11. Every late bag shows in `late_kg`, and being late changes no percent and no division.
 12. An announcement changes who gets a division's bags, never how many are sent. With nothing expected, a division goes by real bags alone.
 13. No more bags are expected than are outstanding, and none where it would come after planting or isn't needed. An expected bag can't be received, sold or sent.
+14. A restore puts all of a shipment's recalled bags back on the road, or is refused and changes nothing. It isn't a division: the shipment keeps its receiver and its dates, and no other shipment or entry changes.
+15. If a shipment is recalled for the first time and then restored, with nothing in between, every list and figure is as it was.
 
 ## Other rules
 - Phosphorus is P2O5, on labels and in recommendations alike. A crop has one recommendation for the whole district.
@@ -40,6 +42,7 @@ None.
 - Suggested transfers start from the valley that plants first, and then go by the oldest cooperative and product. Each is divided by its product's main nutrient, and supposes that those above it are made, with the expected bags worked out again after them.
 - Bags left at the depot wait until the officer divides them. A new lot doesn't include them.
 - A recalled bag is back at once, so it can be sold or sent again that day.
+- A restore needs as many bags as were recalled, though not the same ones: at the depot in the shipment's own lot, or spare at its giver as things now stand. It has no time limit, and covers all of that shipment's recalls.
 - `brought_in` is for opening stock and other bags that the service didn't send.
 - An entry is in the season in which it's recorded, even if it's a sale for the last crop.
 - An entry can be voided once, and only if that leaves the stock at zero or more. It stays in the list.
