@@ -39,6 +39,7 @@ An officer may use them all. A clerk may list valleys, cooperatives, products an
 | `PATCH /lots/:id` | Correct its `bags` |
 | `GET /shipments` | List, by any of `?lot_id=`, `?is_in_transit=` and `?is_late=` if you like |
 | `POST /shipments/:id/recall` | Return what's still on the road to its lot or its giver |
+| `POST /shipments/:id/restore` | Undo that: put all of its recalled bags back on the road |
 | `GET /coverage` | Each valley's and cooperative's need, supply, shortfall, and late and expected bags |
 | `GET /spare-bags` | Transfers of unsold bags that would help |
 | `POST /transfers` | Send on a giver's bags: `cooperative_id`, `product_id`, `bags`, and `nutrient` if you like |

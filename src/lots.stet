@@ -26,7 +26,7 @@ pub fn add_routes(edit router: http.Router<Login>) {
   router.change("PATCH /lots/:id", recount)
 }
 
-data Lot is Json, Row {
+pub data Lot is Json, Row {
   id: Id<Lots>,
   reference: Text,
   product_id: Int,
@@ -47,7 +47,7 @@ fn lots(officer: Officer) -> sql.Rows<Lot> {
     """
 }
 
-fn find_lot(officer: Officer, edit tx: Tx, id: Int) -> Lot {
+pub fn find_lot(officer: Officer, edit tx: Tx, id: Int) -> Lot {
   error.found(tx.find<Lot>(lots(officer), id))
 }
 

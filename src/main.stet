@@ -19,6 +19,7 @@ import ./database
 import ./forecast
 import ./lots
 import ./reports
+import ./restores
 import ./rules
 import ./shipments
 import ./stock
@@ -46,7 +47,12 @@ claim before shipments.put_on_road(_, _, source, product_id, allocations, today)
 }
 
 // No route can go around that, since nothing else has the shipments to write to.
-claim never uses access.writable_shipments except [shipments.put_on_road, shipments.recall]
+claim never uses access.writable_shipments except [
+  shipments.put_on_road,
+  shipments.recall,
+  shipments.put_back_on_road,
+]
+
 claim never uses access.incoming_shipments except [stock.product_of, stock.move_bags]
 
 fn add_routes(edit router: http.Router<Login>) {
@@ -64,6 +70,7 @@ fn add_routes(edit router: http.Router<Login>) {
     announcements.add_routes(edit group)
     lots.add_routes(edit group)
     transfers.add_routes(edit group)
+    restores.add_routes(edit group)
     reports.add_routes(edit group)
   })
 

@@ -817,6 +817,8 @@ test "no route that announces bags, divides them or takes them back ignores any 
       body: `"reference":"A","product_id":2,"bags":9,"nutrient":"nitrogen"`,
     },
     Asked { target: "/shipments/1/recall" },
+    Asked { target: "/shipments/1/restore" },
+    Asked { target: "/shipments/1/recall" },  // so that there are bags to divide
     Asked { target: "/lots/1/divide?nutrient=nitrogen" },
     Asked { target: void_ridges_sale },
     Asked {
@@ -952,12 +954,13 @@ test "the filter for late shipments combines with the others" {
 fn on_day(number: Int) -> Text { "{later(march(1), number)}" }
 
 // It's day 0. Ford plants on day 5, Mill on day 20 and Ridge on day 40. Each needs 20 bags of urea,
-// and is a day from the depot.
-fn with_three_valleys(scene: fn(Store, Store, Store)) {
+// and is a day from the depot unless that's given.
+fn with_three_valleys(travel_days: Int = 1, scene: fn(Store, Store, Store)) {
   with_catalog(() => {
     sites = [("Ford", "Low", 5), ("Mill", "Mid", 20), ("Ridge", "High", 40)]
-    stores =
-      sites.map(((name, valley, days)) => add_store(name, add_valley(valley, on_day(days)), 1))
+    stores = sites.map(
+      ((name, valley, days)) => add_store(name, add_valley(valley, on_day(days)), travel_days)
+    )
     for store in stores { put(store.path("areas/{maize}"), `{"hectares":5}`) }
 
     scene(stores[0], stores[1], stores[2])
@@ -1277,6 +1280,206 @@ test "of two changes to an announcement at once, neither is lost" {
     replies = tasks.map_index(2, i => if i == 0 { amend(1, bags: 7) } else { amend(1, for_day: 9) })
     expect replies.all(reply => reply.status() == 200)
     expect listed(1, "bags") == "7" and listed(1, "expected_on") == json.quote(on_day(9))
+  })
+}
+
+// ## Undoing a recall
+
+fn restore(shipment_id: Int) -> Reply { office().post("/shipments/{shipment_id}/restore", "") }
+fn at_depot() -> Int { office().get("/lots").int_at("items.0.at_depot") }
+
+// A shipment's bags, and how many of them are on the road and recalled.
+fn counts(shipment: Reply) -> List<Int> {
+  ["bags", "in_transit", "recalled"].map(field => shipment.int_at(field))
+}
+
+// Every list and figure that has to do with bags.
+fn everything() -> List<Text> {
+  var paths: List<Text> = [
+    "/lots", "/shipments", "/shipments?is_late=true", "/announcements", "/coverage", "/spare-bags",
+  ]
+
+  for id in 1..=office().get("/cooperatives").int_at("items.size") {
+    for list in ["stock", "entries", "shipments"] { paths.push("/cooperatives/{id}/{list}") }
+  }
+
+  paths.map(path => office().get(path).body)
+}
+
+// Expects a restore to get 409 and change nothing. Returns its code and its message.
+fn refusal_to_restore(shipment_id: Int) -> (Text, Text) {
+  earlier = everything()
+  reply = restore(shipment_id)
+  expect reply.status() == 409 and everything() == earlier
+  (reply.text_at("code"), reply.text_at("error"))
+}
+
+// Ford, Mill and Ridge are each sent 10 bags of urea, due on day 3, in shipments 1, 2 and 3.
+fn with_ten_each(scene: fn(Store, Store, Store)) {
+  with_three_valleys(travel_days: 3, (ford, mill, ridge) => {
+    expect shares(add_lot("A", urea, 30)) == [(ford.id, 10), (mill.id, 10), (ridge.id, 10)]
+    scene(ford, mill, ridge)
+  })
+}
+
+test "a shipment that's recalled by mistake is restored, when a new one would be too late" {
+  with_ten_each((ford, _, _) => {
+    let_days_pass(3)
+    earlier = everything()
+    expect recall(1).status() == 200 and at_depot() == 10 and nitrogen("percent") == "0.0"
+
+    back = restore(1)
+    expect back.status() == 200 and back.int_at("id") == 1 and counts(back) == [10, 10, 0]
+    expect back.text_at("sent_on") == on_day(0) and back.text_at("due_on") == on_day(3)
+    expect at_depot() == 0 and office().get("/shipments").int_at("items.size") == 3
+    expect nitrogen("percent") == "50.0" and nitrogen("late_kg") == "0.000"
+    expect everything() == earlier
+    expect ford.settle("received", 1, 10).status() == 201
+  })
+}
+
+test "a restore leaves received and lost bags alone, and works once for each recall" {
+  with_ten_each((_, mill, _) => {
+    _ = (mill.settle("received", 2, 4), mill.settle("lost", 2, 1))
+    expect recall(2).int_at("recalled") == 5 and nitrogen("percent", valley: 1) == "20.0"
+    expect counts(restore(2)) == [10, 5, 0]
+    expect mill.stock() == (4, 0) and nitrogen("percent", valley: 1) == "45.0"
+    expect refusal_to_restore(2) == ("not_recalled", "none of its bags are recalled")
+    expect recall(2).status() == 200 and restore(2).status() == 200
+  })
+}
+
+test "a restore adds the bags of every recall to any that are on the road" {
+  with_ten_each((_, mill, _) => {
+    (first, second) = (mill.settle("received", 2, 4), mill.settle("lost", 2, 1))
+    _ = (recall(2), mill.void(first))
+    expect counts(recall(2)) == [10, 0, 9] and mill.void(second).status() == 200
+    expect counts(restore(2)) == [10, 10, 0] and at_depot() == 0
+  })
+}
+
+test "restored bags are late by their first due date" {
+  with_ten_each((_, _, _) => {
+    let_days_pass(1)
+    expect recall(2).status() == 200
+    let_days_pass(3)
+    expect restore(2).text_at("due_on") == on_day(3)
+    expect nitrogen("percent", valley: 1) == "50.0" and nitrogen("late_kg", valley: 1) == "230.000"
+    expect office().get("/shipments?is_late=true").int_at("items.1.id") == 2
+  })
+}
+
+test "a shipment is restored even if its receiver has planted, and is covered" {
+  with_ten_each((ford, _, _) => {
+    _ = (recall(1), ford.record("brought_in", urea, 20))
+    let_days_pass(6)
+    expect counts(restore(1)) == [10, 10, 0] and nitrogen("late_kg") == "230.000"
+  })
+}
+
+test "a restored transfer comes back out of its giver's stock" {
+  with_three_valleys(travel_days: 3, (ford, mill, ridge) => {
+    _ = ford.record("brought_in", urea, 12)
+    let_days_pass(6)
+    sent = transfer(ford, urea, 12)
+    expect shares(sent) == [(mill.id, 6), (ridge.id, 6)]
+    expect sent.text_at("shipments.1.due_on") == on_day(12)
+
+    earlier = everything()
+    expect recall(2).status() == 200 and ford.stock() == (6, 0)
+    expect shares(office().get("/spare-bags"), "transfers.0.allocations") == [(ridge.id, 6)]
+    expect restore(2).status() == 200 and ford.stock() == (0, 0)
+    expect nitrogen("percent", valley: 2) == "30.0"
+    expect office().get("/spare-bags").json_at("transfers") == "[]" and everything() == earlier
+  })
+}
+
+test "expected bags follow a recall and its restore" {
+  with_three_valleys(travel_days: 3, (ford, mill, ridge) => {
+    _ = announce("A", urea, 20, 10)
+    expect shares(add_lot("B", urea, 30)) == [(ford.id, 17), (mill.id, 7), (ridge.id, 6)]
+    expect pencilled(1) == [(mill.id, 10), (ridge.id, 10)] and listed(1, "outstanding") == "20"
+    expect recall(3).status() == 200
+    expect pencilled(1) == [(mill.id, 7), (ridge.id, 13)] and listed(1, "outstanding") == "20"
+    expect restore(3).status() == 200
+    expect pencilled(1) == [(mill.id, 10), (ridge.id, 10)] and listed(1, "outstanding") == "20"
+  })
+}
+
+test "only an officer restores a shipment, and only all of its recalled bags" {
+  with_ten_each((ford, _, _) => {
+    _ = recall(1)
+    (path, earlier) = ("/shipments/1/restore", everything())
+    expect ford.clerk.post(path, "").status() == 403
+    expect office().post("{path}?bags=1", "").status() == 400
+    expect office().post(path, `{"bags": 1}`).status() == 400
+    expect refusal_to_restore(2).0 == "not_recalled" and restore(9).status() == 404
+    expect at_depot() == 10 and everything() == earlier
+    expect office().post(path, `{}`).status() == 200
+  })
+}
+
+test "a lot's shipment is restored only if that lot has all of the bags at the depot" {
+  with_ten_each((_, mill, ridge) => {
+    let_days_pass(3)
+    _ = recall(1)
+    expect office().patch("/lots/1", `{"bags":29}`).int_at("at_depot") == 9
+    expect refusal_to_restore(1)
+      == ("not_at_depot", "its lot now has only 9 at the depot, of the 10 recalled")
+
+    expect office().patch("/lots/1", `{"bags":30}`).int_at("at_depot") == 10
+    expect shares(office().post("/lots/1/divide", "")) == [(mill.id, 5), (ridge.id, 5)]
+    expect add_lot("B", urea, 99).int_at("lot.at_depot") == 89
+    expect refusal_to_restore(1).0 == "not_at_depot"
+
+    _ = (recall(4), recall(5))
+    expect counts(restore(1)) == [10, 10, 0] and refusal_to_restore(4).0 == "not_at_depot"
+  })
+}
+
+// Ford has yet to plant. It had 26 bags of urea, and its spare 6 are on their way to Mill and
+// Ridge, in shipments 1 and 2.
+fn with_fords_surplus_sent(scene: fn(Store)) {
+  with_three_valleys((ford, mill, ridge) => {
+    _ = ford.record("brought_in", urea, 26)
+    expect shares(transfer(ford, urea, 6)) == [(mill.id, 3), (ridge.id, 3)]
+    scene(ford)
+  })
+}
+
+test "a transfer is restored only if its giver has all of the bags on hand" {
+  with_fords_surplus_sent(ford => {
+    _ = recall(1)
+    sale = ford.record("sold", urea, 21)
+    expect refusal_to_restore(1)
+      == ("not_on_hand", "its giver now has only 2 on hand, of the 3 recalled")
+
+    _ = (ford.void(sale), ford.record("sold", urea, 20))
+    expect counts(restore(1)) == [3, 3, 0] and ford.stock() == (0, 20)
+  })
+}
+
+test "a restore takes no bag that its giver needs, until it has planted" {
+  with_fords_surplus_sent(ford => {
+    _ = (recall(1), ford.record("damaged", urea, 1))
+    expect refusal_to_restore(1)
+      == ("not_spare", "its giver has yet to plant, and can now spare only 2 of the 3 recalled")
+
+    // Nor do bags on the road to it, or expected, make up for them.
+    expect shares(announce("A", dap, 30, 1), "allocations").has((ford.id, 10))
+    expect shares(add_lot("B", dap, 30)).has((ford.id, 10))
+    let_days_pass(5)
+    expect refusal_to_restore(1).0 == "not_spare"
+
+    let_days_pass(1)
+    expect restore(1).status() == 200 and ford.stock() == (19, 0)
+  })
+}
+
+test "a giver whose need has grown keeps its recalled bags, even if the recall was a mistake" {
+  with_fords_surplus_sent(ford => {
+    put(ford.path("areas/{maize}"), `{"hectares":6}`)
+    expect recall(1).status() == 200 and refusal_to_restore(1).0 == "not_spare"
   })
 }
 

@@ -88,6 +88,17 @@ fn recall(
   after
 }
 
+// The reverse of a recall, for all of a shipment's recalled bags.
+pub fn put_back_on_road(officer: Officer, edit tx: Tx, shipment: Shipment) -> Shipment {
+  after = Shipment { ..shipment, in_transit: shipment.in_transit + shipment.recalled, recalled: 0 }
+  tx.save(access.writable_shipments(officer), shipment, after)
+  if shipment.giver_id is some(giver) {
+    add_to_stock(officer, edit tx, giver, shipment.product_id, -shipment.recalled)
+  }
+
+  after
+}
+
 fn add_to_stock(officer: Officer, edit tx: Tx, cooperative_id: Int, product_id: Int, bags: Int) {
   tx.must_change("""
     update {access.all_stock(officer)} set on_hand = on_hand + {bags}

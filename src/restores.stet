@@ -1,0 +1,72 @@
+// Undoes a recall. The truck never turned round, so nothing is divided and the receiver isn't
+// looked at. But the bags have been free to use since, so their lot or their giver has to have them
+// still.
+import error
+import server/db { Tx }
+import server/http
+import server/verbs { Verbs }
+import ./access { Login, Officer }
+import ./exact
+import ./lots
+import ./shipments { Shipment }
+import ./spare
+import ./survey
+
+pub fn add_routes(edit router: http.Router<Login>) {
+  router.change("POST /shipments/:id/restore", restore)
+}
+
+fn restore(
+  officer: Officer,
+  edit tx: Tx,
+  id: Int,
+  _query: exact.NoQuery,
+  _body: exact.NoBody,
+) -> Shipment {
+  shipment = error.found(tx.find<Shipment>(access.all_shipments(officer), id))
+  bags = shipment.recalled
+  if bags == 0 {
+    fail error.conflict("none of its bags are recalled", code: "not_recalled")
+  }
+
+  if shipment.lot_id is some(lot_id) { check_depot(officer, edit tx, lot_id, bags) }
+  if shipment.giver_id is some(giver_id) {
+    check_giver(officer, edit tx, giver_id, shipment.product_id, bags)
+  }
+
+  shipments.put_back_on_road(officer, edit tx, shipment)
+}
+
+fn check_depot(officer: Officer, edit tx: Tx, lot_id: Int, bags: Int) {
+  at_depot = lots.find_lot(officer, edit tx, lot_id).at_depot
+  if bags > at_depot {
+    fail error.conflict(
+      "its lot now has only {at_depot} at the depot, of the {bags} recalled",
+      code: "not_at_depot",
+    )
+  }
+}
+
+// The bags have to be spare today, as a new transfer's would.
+fn check_giver(officer: Officer, edit tx: Tx, giver_id: Int, product_id: Int, bags: Int) {
+  today = survey.today()
+  cooperatives = survey.cooperatives(officer, edit tx, today)
+  giver = cooperatives.first_where(each => each.id == giver_id)
+    else panic("a shipment's giver is a cooperative")
+  holding = giver.holdings.first_where(each => each.product_id == product_id)
+    else panic("a shipment refers to its giver's stock")
+  if bags > holding.on_hand {
+    fail error.conflict(
+      "its giver now has only {holding.on_hand} on hand, of the {bags} recalled",
+      code: "not_on_hand",
+    )
+  }
+
+  spare_bags = spare.bags(giver, holding, today)
+  if bags > spare_bags {
+    fail error.conflict(
+      "its giver has yet to plant, and can now spare only {spare_bags} of the {bags} recalled",
+      code: "not_spare",
+    )
+  }
+}
