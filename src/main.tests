@@ -1513,6 +1513,7 @@ type Action =
   | settle(u8, Few, is_lost: Bool)
   | void(u8)
   | recall(u8)
+  | restore(u8)
   | transfer(u8, ProductId, Few, Element?)
   | correct(Correction)
   | move(u8, ValleyId, Days, new_season: Bool?)
@@ -1720,6 +1721,14 @@ fn Both.act(edit self, action: Action) {
       id = pick_id(pick, @plain.trucks.size) else return
       expect outcome(recall(id)) == @plain.recall(id)
     }
+    :restore(pick) => {
+      id = pick_id(pick, @plain.trucks.size) else return
+      reply = restore(id)
+      expect outcome(reply) == @plain.restore(id)
+      if outcome(reply) == "done" {
+        expect json.decode<model.Truck>(reply.body) == @plain.trucks[id - 1]
+      }
+    }
     :transfer(pick, product_id, bags, by) => {
       id = @store_id(pick)
       reply = transfer(@stores[id - 1], product_id, bags, by)
@@ -1833,6 +1842,60 @@ test "sales follow a cooperative to another valley only if the officer said so" 
   site = Site { valley_id: 1, travel_days: 1, maize: 12, beans: 0 }
   sites = [site, site, Site { ..site, valley_id: 3 }]
   compare([-1, -2, 9], sites, rounds.flat_map(round => round.actions()))
+}
+
+// What may become of the first lot's bags, or the first cooperative's, while some are recalled.
+type Meanwhile = divide | recount(Count) | damage(Few) | transfer(Few) | area(Quarters) | wait
+
+fn Meanwhile.action(self) -> Action {
+  match self {
+    :divide => :divide_rest(0, none)
+    :recount(bags) => :recount(0, bags)
+    :damage(bags) => :take_out(0, urea, bags, is_sale: false)
+    :transfer(bags) => :transfer(0, urea, bags, none)
+    :area(quarters) => :correct(:area(0, maize, quarters))
+    :wait => :two_days_pass
+  }
+}
+
+data Mistake { shipment: u8, meanwhile: [Meanwhile?; 2] }
+
+fn Both.recall_and_restore(edit self, mistake: Mistake) {
+  at = mistake.shipment % @plain.trucks.size
+  (truck, earlier) = (copy @plain.trucks[at], everything())
+  @act(:recall(u8(at)))
+  for event in mistake.meanwhile { @act(event?.action() else continue) }
+
+  @act(:restore(u8(at)))
+  @expect_same_reports()
+  is_at_once = truck.recalled == 0 and mistake.meanwhile.all(event => event is none)
+  if is_at_once and @plain.trucks[at].recalled == 0 { expect everything() == earlier }
+}
+
+// Few of the restores in the runs above are of a shipment that has been recalled.
+test "a recall is undone as in a plain district, whatever happens in between" (
+  giver_plants_in: PlantsIn,
+  mistakes: [Mistake; 6],
+) {
+  set_time_limit(5m)
+  with_catalog(() => {
+    var both = Both.new([giver_plants_in, 9, 14])
+    for (valley_id, quarters) in [(1, 4), (2, 12), (3, 12)] {
+      both.add_site(Site { valley_id, travel_days: 1, maize: quarters, beans: 0 })
+    }
+
+    opening: List<Action> = [
+      :bring_in(0, urea, 12),
+      :transfer(0, urea, 8, none),
+      :lot(urea, 7, none),
+    ]
+
+    for action in opening { both.act(action) }
+
+    for mistake in mistakes { both.recall_and_restore(mistake) }
+
+    both.expect_same_records()
+  })
 }
 
 // Generated runs seldom go this deep, so this one has each action work on what the others left.

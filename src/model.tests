@@ -357,6 +357,24 @@ pub fn District.recall(edit self, truck_id: Int) -> Text {
   if bags == 0 { "not_in_transit" } else { "done" }
 }
 
+pub fn District.restore(edit self, truck_id: Int) -> Text {
+  Truck { lot_id, giver_id, product_id, recalled, .. } = @trucks[truck_id - 1]
+  if recalled == 0 { return "not_recalled" }
+  if giver_id is some(id) {
+    if recalled > @on_hand(id, product_id) { return "not_on_hand" }
+    if not @can_spare(id, product_id, recalled) { return "not_spare" }
+  }
+
+  if lot_id is some(id) {
+    if recalled > @lots[id - 1].at_depot { return "not_at_depot" }
+    @lots[id - 1].at_depot -= recalled
+  }
+
+  @trucks[truck_id - 1].in_transit += recalled
+  @trucks[truck_id - 1].recalled = 0
+  "done"
+}
+
 pub fn District.record(edit self, entry: Entry) -> Text {
   if entry.truck_id is some(id) {
     if entry.bags > @trucks[id - 1].in_transit { return "not_in_transit" }
