@@ -1483,6 +1483,37 @@ test "a giver whose need has grown keeps its recalled bags, even if the recall w
   })
 }
 
+test "of two restores and a divide at once, only one gets the recalled bags" {
+  with_ten_each((_, _, _) => {
+    _ = recall(1)
+    replies =
+      tasks.map_index(3, i => if i == 0 { office().post("/lots/1/divide", "") } else { restore(1) })
+    is_divided = not shares(replies[0]).is_empty()
+    expect replies[1..].map(outcome).sorted()
+      == if is_divided { ["not_at_depot", "not_at_depot"] } else { ["done", "not_recalled"] }
+    expect at_depot() == 0
+  })
+}
+
+test "two restores at once don't both take the last of a giver's surplus" {
+  with_fords_surplus_sent(ford => {
+    _ = (recall(1), recall(2), ford.record("damaged", urea, 3))
+    expect tasks.map_index(2, i => outcome(restore(i + 1))).sorted() == ["done", "not_spare"]
+    expect ford.stock() == (20, 0)
+  })
+}
+
+test "bags that are sold and restored at once go only one way" {
+  with_fords_surplus_sent(ford => {
+    _ = (ford.record("sold", urea, 20), recall(1))
+    outcomes = tasks.map_index(
+      2,
+      i => outcome(if i == 0 { ford.record("sold", urea, 3) } else { restore(1) }),
+    )
+    expect outcomes.sorted() == ["done", "not_on_hand"] and ford.stock().0 == 0
+  })
+}
+
 // ## The server against a plain district
 
 // Few and small, so that actions often meet, and needs are often filled.

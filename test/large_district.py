@@ -89,6 +89,13 @@ def receive_and_sell(shipment):
     call("POST", path, {"kind": "sold", "product_id": 1, "bags": 10}, copy)
 
 
+def recall_and_restore(shipment):
+    coverage, path = call("GET", "/coverage"), f"/shipments/{shipment['id']}"
+    assert call("POST", f"{path}/recall", copy=1)["recalled"] == shipment["bags"]
+    assert timed("POST", f"{path}/restore") == shipment
+    assert call("GET", "/coverage") == coverage
+
+
 def make_first_suggestions(listed):
     transfers = timed("GET", "/spare-bags")["transfers"]
     assert len(transfers) == listed and total(transfers) == total(transfers, "spare_bags")
@@ -97,6 +104,7 @@ def make_first_suggestions(listed):
         asked = {field: suggested[field] for field in ["cooperative_id", "product_id", "bags"]}
         made = timed("POST", "/transfers", asked)["shipments"]
         assert shares(made) == shares(suggested["allocations"])
+        recall_and_restore(made[0])
 
 
 def run():
@@ -104,6 +112,7 @@ def run():
     timed("GET", f"/lots/preview?product_id=1&bags={LARGEST_LOT}")
     sent = timed("POST", "/lots", {"reference": "A", "product_id": 1, "bags": LARGEST_LOT})
     assert total(sent["shipments"]) == LARGEST_LOT and len(sent["shipments"]) == COOPERATIVES
+    recall_and_restore(sent["shipments"][-1])
 
     # The district needs 4,002,000 bags, so everyone should now have about a quarter.
     covered = [each["bags"] / (4 * (500 + each["cooperative_id"])) for each in sent["shipments"]]
