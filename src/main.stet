@@ -46,7 +46,23 @@ claim before shipments.put_on_road(_, _, source, product_id, allocations, today)
     }
 }
 
-// No route can go around that, since nothing else has the shipments to write to.
+// Whichever route undoes a recall, the bags are at the depot or are spare, as read in the same
+// transaction.
+claim before shipments.put_back_on_road(_, _, shipment) inside db.change {
+  if shipment.lot_id is some(id) {
+    last lots.find_lot(_, _, id) returned lot and shipment.recalled <= lot.at_depot
+  }
+}
+
+claim before shipments.put_back_on_road(_, _, shipment) inside db.change {
+  if shipment.giver_id is some(id) {
+    last survey.today returned today
+      and last survey.cooperatives returned all
+      and rules.has_spare(id, shipment.product_id, shipment.recalled, all, today)
+  }
+}
+
+// No route can go around those, since nothing else has the shipments to write to.
 claim never uses access.writable_shipments except [
   shipments.put_on_road,
   shipments.recall,

@@ -37,7 +37,7 @@ fn restore(
   shipments.put_back_on_road(officer, edit tx, shipment)
 }
 
-fn check_depot(officer: Officer, edit tx: Tx, lot_id: Int, bags: Int) {
+fn check_depot(officer: Officer, edit tx: Tx, lot_id: Int, bags: Size) {
   at_depot = lots.find_lot(officer, edit tx, lot_id).at_depot
   if bags > at_depot {
     fail error.conflict(
@@ -48,7 +48,7 @@ fn check_depot(officer: Officer, edit tx: Tx, lot_id: Int, bags: Int) {
 }
 
 // The bags have to be spare today, as a new transfer's would.
-fn check_giver(officer: Officer, edit tx: Tx, giver_id: Int, product_id: Int, bags: Int) {
+fn check_giver(officer: Officer, edit tx: Tx, giver_id: Int, product_id: Int, bags: Size) {
   today = survey.today()
   cooperatives = survey.cooperatives(officer, edit tx, today)
   giver = cooperatives.first_where(each => each.id == giver_id)
