@@ -26,3 +26,29 @@ All by HTTP, on the committed program and Postgres.
 - 1,000 cooperatives with 120,000 shipments. A lot took at most 0.5 s while 8 callers recorded 30,000 receipts, and none was refused.
 
 Not tried: a database outage, or the date changing while the server runs.
+
+## 2027-01-09, at 7fe7d7b
+**No bug found.** This review looked where the one above didn't. The code is the same, so those five gaps still stand.
+
+### For the owner to decide
+These follow the rules in NOTES.md, but can hurt a user. Worst first. All but 3 start from the same district as above.
+
+1. **Correcting last season's sale makes it count for this season.** Ford sold 20 bags, has planted, and starts a season 30 days ahead, at 0.0%. Its clerk finds that the sale was of 19, voids it and enters 19. With 1 bag on hand, Ford now shows 100.0%, and a lot of 30 would send it none, where it would have had 10. You settled that an entry is in the season in which it's recorded. But a void and a new entry are how a clerk corrects a mistake, and nothing warns anyone.
+2. **A cooperative whose areas haven't been entered yet looks as if it needs nothing.** Add New to Ford's valley, with 20 bags brought in and no areas. `/spare-bags` suggests sending all 20 away, and that transfer gets 201, five days before New plants. A lot of 60 sends it none, and its valley then shows 100.0%. The only sign is New's own `percent`, which is null. Should "not entered" differ from 0 hectares?
+3. **Neighbors in a far valley can't help each other.** Upper and Lower share a valley that plants on day 9. Each needs 20 bags, and is 5 days from the depot. Upper has 40 and Lower none. By way of the depot takes 10 days, so `/spare-bags` is empty, and a transfer gets 409 `no_receiver`. The officer isn't shown that 20 spare bags are in the same valley as a cooperative at 0.0%.
+4. **Bags at the depot are in neither report.** A lot of 100 sends 20 to each, and 40 stay. Mill records its 20 as lost. `/coverage` shows Mill at 0.0% with nothing expected, and `/spare-bags` is empty. Only `GET /lots` shows the 40 that could still reach it, and they wait until the officer thinks to divide them.
+5. **Moving a cooperative back doesn't undo `"new_season": true`.** Mill has sold its 20 bags. Move it by mistake with `true`, and back with `false`. It shows 0.0%, and a lot of 30 would send it 10 that it doesn't need.
+6. **A mistaken second recall can't be undone once the first one's bags have gone.** After a lot of 30, Mill receives 4. Recall its other 6, and divide them. Void the receipt, and recall those 4 by mistake. A restore asks for all 10, so it gets 409 `not_at_depot`, and entering the receipt again gets 409 `not_in_transit`.
+
+### What was tried
+All by HTTP, on the committed program and Postgres. The largest districts and most of the long histories were loaded by SQL.
+- **Database outages:** about 1,800 cut connections, 218 of them at the reply to a commit, two 6 s outages and four `kill -9`s, during sales, lots and transfers. With an `Idempotency-Key`, each of 4,953 writes was saved exactly once. Without one, the extra writes that were saved were fewer than the replies that said "it may have been done". `/healthz` stays 200 while the database is down.
+- **Midnight while the server runs:** who's in time, and what's spare, late or overdue, all changed with the district's date, and so did `next-season`. A misspelled `TZ` stops the server at startup.
+- **Upgrades** from the builds at 98fa418 and ea9efe8, with the old copy still running, then `pg_dump` and `pg_restore`, and a new ADMIN_TOKEN. Nothing was lost, and recalls from before the upgrade could be restored.
+- **100 clerks and 2 officers at once,** on two copies. None of 13,582 writes was refused. The slowest took 0.2 s with pauses of about a second, and 15 s with none. Eight `/spare-bags` that ran out of time didn't hold up an entry.
+- **Long histories:** up to 360,000 sales, and up to three seasons. `next-season` took about 0.1 s at most, once Postgres had analyzed the tables. In a database less than a minute old it took 0.6, 2.5 and 9 s for one cooperative's 1,000, 2,000 and 4,000 sales. I couldn't make that happen in a database that had been analyzed, so I don't count it.
+- One key used for another shipment, route, query or account, and after a token was replaced.
+- Escaped and malformed query names, chunked, compressed and form bodies, references in other scripts, and a move onto a name that's taken.
+- Paging through 24,200 shipments while lots were entered, and through 230 announcements. A million bags among 7,000 cooperatives, with a retry. The smallest and largest bags, with 300 crops of the largest area. README.md's sample requests.
+
+Not tried: a failover to a standby, a connection pooler, or a full disk.
