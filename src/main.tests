@@ -1514,6 +1514,63 @@ test "bags that are sold and restored at once go only one way" {
   })
 }
 
+// ## A valley's next date
+
+// Ford, which plants on day 5, has brought in 20 bags of urea and sold them. The scene gets that
+// sale.
+fn with_ford_sold_out(scene: fn(Store, Store, Store, Reply)) {
+  with_three_valleys(travel_days: 3, (ford, mill, ridge) => {
+    expect ford.record("brought_in", urea, 20).status() == 201
+    scene(ford, mill, ridge, ford.record("sold", urea, 20))
+  })
+}
+
+fn change_valley(id: Int, name: Str, for_day: Int, new_season: Bool? = none) -> Reply {
+  var body = json.object().put("name", name).put("plants_on", on_day(for_day))
+  if new_season is some(is_new) { body = body.put("new_season", is_new) }
+  office().put("/valleys/{id}", body.finish())
+}
+
+test "a valley that has planted and has sales gets no new date until the officer says if they count" {
+  with_ford_sold_out((ford, mill, ridge, _) => {
+    let_days_pass(6)
+    earlier = office().get("/valleys").body
+    unclear = change_valley(1, "Lower", 106)
+    expect unclear.status() == 409 and unclear.text_at("code") == "season_unclear"
+    expect unclear.text_at("error").contains("new_season")
+    null = `{"name":"Lower","plants_on":"2027-06-15","new_season":null}`
+    expect outcome(office().put("/valleys/1", null)) == "season_unclear"
+    expect office().get("/valleys").body == earlier
+
+    changed = change_valley(1, "Lower", 106, new_season: true)
+    expect changed.status() == 200 and changed.text_at("name") == "Lower"
+    expect changed.text_at("plants_on") == on_day(106) and nitrogen("percent", valley: 2) == "0.0"
+    expect shares(preview_lot(urea, 30), "allocations")
+      == [(ford.id, 10), (mill.id, 10), (ridge.id, 10)]
+
+    again = change_valley(1, "Lower", 106, new_season: true)
+    expect again.status() == 400 and again.text_at("field") == "new_season"
+  })
+}
+
+test "a postponed planting keeps its sales, and only a date that has passed is asked about" {
+  with_ford_sold_out((_, _, _, _) => {
+    let_days_pass(5)
+    expect outcome(change_valley(1, "Low", 8, new_season: true)) == "new_season"
+    expect change_valley(1, "Low", 8).status() == 200
+
+    let_days_pass(5)
+    expect outcome(change_valley(1, "Low", 9, new_season: true)) == "new_season"
+    expect change_valley(1, "Low", 9).status() == 200
+    expect outcome(change_valley(1, "Low", 10)) == "season_unclear"
+    expect change_valley(1, "Low", 10, new_season: false).status() == 200
+    expect nitrogen("percent") == "100.0"
+
+    let_days_pass(11)
+    expect change_valley(2, "Mid", 30).status() == 200
+  })
+}
+
 // ## The server against a plain district
 
 // Few and small, so that actions often meet, and needs are often filled.
