@@ -1612,7 +1612,7 @@ type Correction =
   | label(ProductId, Blend)
   | maize(nitrogen: Count, phosphorus: Count)
   | area(u8, CropId, Quarters)
-  | date(ValleyId, PlantsIn)
+  | date(ValleyId, PlantsIn, new_season: Bool?)
   | new_site(Site)
 
 table Blend       | bag_kg: Int | nitrogen: Tenths | phosphorus: Tenths {
@@ -1739,13 +1739,10 @@ fn Both.correct(edit self, correction: Correction) {
       put("/crops/{maize}", crop.finish())
     }
     :area(pick, crop_id, quarters) => @set_area(@store_id(pick), crop_id, quarters)
-    :date(id, days) => {
+    :date(id, days, new_season) => {
       date = later(@plain.today, days)
-      @plain.plants_on[id - 1] = date
-      put(
-        "/valleys/{id}",
-        json.object().put("name", "valley {id}").put("plants_on", "{date}").finish(),
-      )
+      reply = change_valley(id, "valley {id}", time.days_between(march(1), date), new_season)
+      expect outcome(reply) == @plain.change_date(id, date, new_season)
     }
     :new_site(site) => @add_site(site)
   }
@@ -1873,6 +1870,14 @@ fn Both.expect_same_records(self) {
   }
 }
 
+// Whether the officer says that sales go on counting.
+fn Action.keeps_sales(self) -> Bool {
+  match self {
+    :move(_, _, _, new_season) | :correct(:date(_, _, new_season)) => new_season == false
+    else => false
+  }
+}
+
 fn compare(plants_in: [PlantsIn; 3], sites: [Site], actions: [Action]) {
   with_catalog(() => {
     var both = Both.new(plants_in)
@@ -1881,8 +1886,13 @@ fn compare(plants_in: [PlantsIn; 3], sites: [Site], actions: [Action]) {
     // Even a short run then has bags on the road, and some to spare.
     opening: List<Action> = [:bring_in(0, urea, 12), :bring_in(0, dap, 6), :lot(urea, 7, none)]
     for action in opening + actions {
+      planted = both.plain.grower_ids().filter(id => both.plain.has_planted(id))
       both.act(action)
       both.expect_same_reports()
+
+      // However a cooperative gets its next planting, the last one's sales don't cover it unasked.
+      replanting = planted.filter(id => not both.plain.has_planted(id))
+      expect action.keeps_sales() or not replanting.any(id => both.plain.has_sales(id))
     }
 
     both.expect_same_records()
@@ -1930,6 +1940,31 @@ test "sales follow a cooperative to another valley only if the officer said so" 
   site = Site { valley_id: 1, travel_days: 1, maize: 12, beans: 0 }
   sites = [site, site, Site { ..site, valley_id: 3 }]
   compare([-1, -2, 9], sites, rounds.flat_map(round => round.actions()))
+}
+
+// Perhaps a sale, and then a new date for a valley, which is often within a day of today.
+type Near = Int where -2 <= it <= 2
+data Redating { seller: u8?, valley_id: ValleyId, days: Near, new_season: Bool?, waits: Bool }
+
+fn Redating.actions(self) -> List<Action> {
+  var actions = List<Action>()
+  if @seller is some(pick) {
+    actions.push(:bring_in(pick, dap, 3))
+    actions.push(:take_out(pick, dap, 2, is_sale: true))
+  }
+
+  actions.push(:correct(:date(@valley_id, @days, new_season: @new_season)))
+  if @waits { actions.push(:two_days_pass) }
+  actions
+}
+
+test "a valley takes its sales to a new planting only if the officer said so" (
+  redatings: [Redating; 6],
+) {
+  set_time_limit(5m)
+  site = Site { valley_id: 1, travel_days: 0, maize: 12, beans: 0 }
+  sites = [site, site, Site { ..site, valley_id: 2 }]
+  compare([-1, 0, -2], sites, redatings.flat_map(each => each.actions()))
 }
 
 // What may become of the first lot's bags, or the first cooperative's, while some are recalled.
@@ -2020,7 +2055,7 @@ test "the server agrees with a plain district through a busy season" {
     :take_out(0, urea, 2, is_sale: true),
     :void(4),
     :correct(:area(0, maize, 12)),
-    :correct(:date(2, -1)),
+    :correct(:date(2, -1, new_season: none)),
     :transfer(1, urea, 1, none),
     :lot(urea, 12, none),
     :bring_in(3, dap, 2),
@@ -2058,7 +2093,7 @@ test "the server agrees with a plain district through a season of announced lots
     :amend(0, 11, none),
     :transfer(0, dap, 3, :phosphorus),
     :amend(0, none, 0),
-    :correct(:date(2, 14)),
+    :correct(:date(2, 14, new_season: none)),
     :next_season(1, 14),
     :announced_lot(1, 12, :phosphorus),
     :amend(2, 0, none),

@@ -74,6 +74,11 @@ pub fn later(date: Date, days: Int) -> Date { date.plus_days(days) else panic("i
 
 pub fn District.grower_ids(self) -> List<Int> { List.filled_by(@growers.size, at => at + 1) }
 fn District.planting(self, id: Int) -> Date { @plants_on[@growers[id - 1].valley_id - 1] }
+pub fn District.has_planted(self, id: Int) -> Bool { @planting(id) < @today }
+
+fn District.growers_in(self, valley_id: Int) -> List<Int> {
+  @grower_ids().filter(id => @growers[id - 1].valley_id == valley_id)
+}
 
 fn District.in_bag(self, product_id: Int, element: Element) -> Int {
   product = @products[product_id - 1]
@@ -109,6 +114,10 @@ pub fn District.sold(self, id: Int, product_id: Int) -> Int {
     .sum(entry => entry.bags)
 }
 
+pub fn District.has_sales(self, id: Int) -> Bool {
+  [1, 2].any(product_id => @sold(id, product_id) > 0)
+}
+
 fn District.coming(self, id: Int, product_id: Int) -> Int {
   @trucks
     .filter(truck => truck.cooperative_id == id and truck.product_id == product_id)
@@ -136,7 +145,7 @@ fn District.lacks(self, id: Int, element: Element) -> Int {
 
 fn District.can_spare(self, id: Int, product_id: Int, bags: Int) -> Bool {
   if bags > @on_hand(id, product_id) { return false }
-  @planting(id) < @today or Element.all.all(element => {
+  @has_planted(id) or Element.all.all(element => {
     lost = bags * @in_bag(product_id, element)
     has = @grams(element, each => @on_hand(id, each) + @sold(id, each))
     lost == 0 or has - lost >= @need(id, element)
@@ -413,6 +422,19 @@ pub fn District.start_season(edit self, valley_id: Int, plants_on: Date) -> Text
   "done"
 }
 
+pub fn District.change_date(edit self, valley_id: Int, plants_on: Date, new_season: Bool?) -> Text {
+  if @plants_on[valley_id - 1] < @today and plants_on >= @today {
+    if new_season == true { return @start_season(valley_id, plants_on) }
+    if new_season is none and @growers_in(valley_id).any(id => @has_sales(id)) {
+      return "season_unclear"
+    }
+  }
+
+  if new_season == true { return "new_season" }
+  @plants_on[valley_id - 1] = plants_on
+  "done"
+}
+
 pub fn District.move(
   edit self,
   id: Int,
@@ -421,9 +443,8 @@ pub fn District.move(
   new_season: Bool?,
 ) -> Text {
   stays = @growers[id - 1].valley_id == valley_id
-  has_sales = [1, 2].any(product_id => @sold(id, product_id) > 0)
   if stays and new_season == true { return "new_season" }
-  if not stays and has_sales and new_season is none { return "season_unclear" }
+  if not stays and @has_sales(id) and new_season is none { return "season_unclear" }
 
   @growers[id - 1] = Grower { ..@growers[id - 1], valley_id, travel_days }
   for edit entry in @entries {
@@ -483,7 +504,7 @@ fn District.figures(self, ids: [Int], element: Element) -> Figures {
 pub fn District.coverage(self) -> List<ValleyReport> {
   var valleys = List<ValleyReport>()
   for at, plants_on in @plants_on {
-    ids = @grower_ids().filter(id => @growers[id - 1].valley_id == at + 1)
+    ids = @growers_in(at + 1)
     valleys.push(ValleyReport {
       id: at + 1,
       plants_on,
