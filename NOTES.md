@@ -12,7 +12,7 @@
 6. A cooperative that has yet to plant never loses bags that it needs to another. Expected bags never make a bag spare.
 7. A clerk sees and changes only their own cooperative's records, and only the office moves bags.
 8. A token that has been ended or replaced can start no write, even in a request that was already on its way.
-9. A cooperative's sales follow it to another valley only if the officer said so.
+9. A cooperative's sales follow it to another valley only if the officer said so. The same goes for a valley that has planted, and takes its sales to a new planting.
 10. Bags are divided by the nutrient that was asked for, or the request is refused and changes nothing. A preview shows just what entering that lot would send.
 11. Every late bag shows in `late_kg`, and being late changes no percent and no division.
 12. An announcement changes who gets a division's bags, never how many are sent. With nothing expected, a division goes by real bags alone.
@@ -46,7 +46,7 @@
 - `brought_in` is for opening stock and other bags that the service didn't send.
 - An entry is in the season in which it's recorded, even if it's a sale for the last crop.
 - An entry can be voided once, and only if that leaves the stock at zero or more. It stays in the list.
-- A valley's next season can start only after its planting date. Stock and crop areas carry over, and earlier sales stop counting. Moving the date with `PUT` starts no season.
+- A valley's next season can start only after its planting date. Stock and crop areas carry over, and earlier sales stop counting.
 - A corrected label, recommendation, area or date changes coverage at once, but no shipment that has been sent.
 - A giver's clerk sees its transfers, and so how many of their bags are still on the road.
 - Entries, shipments and lots are numbered across the district, so the gaps show a clerk how many others there have been.

@@ -27,6 +27,7 @@ An officer may use them all. A clerk may list valleys, cooperatives, products an
 | For officers | |
 |-|-|
 | `GET`, `POST /valleys`, `/cooperatives`, `/products`, `/crops` | List or add, as above. `PUT …/:id` corrects one, with the same fields |
+| `PUT /valleys/:id` | Change its `plants_on`, which may start its next season. See `new_season`, below |
 | `PUT /cooperatives/:id` | With another `valley_id`, move it. See `new_season`, below |
 | `PUT /cooperatives/:id/areas/:crop` | Set a crop's `hectares` |
 | `GET`, `POST /accounts` | List or add: `name`, `role` (`officer` or `clerk`), and a clerk's `cooperative_id` |
@@ -52,6 +53,8 @@ An officer may use them all. A clerk may list valleys, cooperatives, products an
 | `POST /entries/:id/void` | Undo a mistake |
 
 When a cooperative moves to another valley, `"new_season": true` starts a season for it alone: its stock and areas carry over, and its earlier sales stop counting. `false` keeps its sales. If it has sales that count and you say neither, the answer is 409 `season_unclear`. `true` without a change of valley gets 400. A move keeps all of the season's sales or none.
+
+`PUT /valleys/:id` takes `new_season` too, for when the valley's date is before today and the new one isn't. `true` starts its next season, as `next-season` does. `false` keeps the sales, as for a postponed planting. If any of its cooperatives has sales that count and you say neither, the answer is 409 `season_unclear`. With no such sales, it just changes the date. For any other change, `true` gets 400 and `false` does nothing. So **changing a date that hasn't passed starts no season, and nothing asks.**
 
 A choice of `nutrient` is for that one division, and gets 400 if the product has none of it. The preview, a new lot, a divide, a transfer, a recall, a restore, a void, a new or changed announcement and `/spare-bags` answer 400 to a query parameter that they don't take. The preview, a divide, a recall, a restore and a void also answer 400 to any body but an empty one or `{}`.
 
@@ -104,7 +107,7 @@ There are two limits:
 - An announcement's `outstanding` and `is_overdue`, that a new lot comes off it before it's divided, and that each announcement's `allocations` and the coverage show the bags that are expected, against the same model.
 - That a restore isn't refused without cause, what it changes (14), and that it undoes a first recall exactly (15). A transfer's restore can get `not_spare` even straight after its recall, which is an open question in NOTES.md.
 - That an expected bag can't be received or sold (13).
-- That sales follow a moved cooperative only if the officer said so (9), against the same model.
+- That sales follow a moved cooperative, or go to a valley's new planting, only if the officer said so (9), against the same model.
 - That a request is refused, and changes nothing, if it has a query parameter or a body that its route doesn't take (10), on the routes that promise it.
 - Which bags are late, in the coverage and in both lists, and that they still count as on the road (11), against the model too.
 - The order of the suggestions, and that none is left out of a list that has some.

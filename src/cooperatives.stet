@@ -39,8 +39,6 @@ data CooperativeChange is Json {
   new_season: Bool? = none,
 }
 
-// Only the officer knows whether a move to another valley is a correction, so sales that count
-// never follow a cooperative unless they say.
 fn change_cooperative(
   officer: Officer,
   edit tx: Tx,
@@ -49,20 +47,10 @@ fn change_cooperative(
 ) -> Cooperative {
   check_valley(edit tx, new.valley_id)
   current = error.found(tx.find<Cooperative>(access.cooperatives(), id))
-  is_move = new.valley_id != current.valley_id
-  if is_move and new.new_season is none and has_sales(officer, edit tx, id) {
-    fail error.conflict(
-      "it has sales this season, so set new_season: true to stop counting them, or false to keep them",
-      code: "season_unclear",
-    )
-  }
-
-  if new.new_season == true {
-    if not is_move {
-      fail error.with_field(error.bad_request("it needs a change of valley"), "new_season")
-    }
-
-    start_season(officer, edit tx, [id])
+  if new.valley_id != current.valley_id {
+    settle_season(officer, edit tx, [id], new.new_season)
+  } else if new.new_season == true {
+    fail error.with_field(error.bad_request("it needs a change of valley"), "new_season")
   }
 
   error.found(tx.execute_one<Cooperative>("""
@@ -72,8 +60,22 @@ fn change_cooperative(
     """))
 }
 
-fn has_sales(officer: Officer, edit tx: Tx, id: Int) -> Bool {
-  sold = tx.all<Int>("select sold from {access.all_stock(officer)} where cooperative_id = {id}")
+// For cooperatives that are getting another planting date. Only the officer knows whether that's a
+// new season or a correction, so sales that count never go with them unless the officer says.
+pub fn settle_season(officer: Officer, edit tx: Tx, ids: [Int], new_season: Bool?) {
+  if new_season is none and have_sales(officer, edit tx, ids) {
+    fail error.conflict(
+      "it has sales this season, so set new_season: true to stop counting them, or false to keep them",
+      code: "season_unclear",
+    )
+  }
+
+  if new_season == true { start_season(officer, edit tx, ids) }
+}
+
+fn have_sales(officer: Officer, edit tx: Tx, ids: [Int]) -> Bool {
+  sold =
+    tx.all<Int>("select sold from {access.all_stock(officer)} where cooperative_id = any({ids})")
   sold.any(bags => bags > 0)
 }
 

@@ -1571,6 +1571,34 @@ test "a postponed planting keeps its sales, and only a date that has passed is a
   })
 }
 
+test "a new date starts a season only if the change is made" {
+  with_ford_sold_out((ford, _, _, _) => {
+    let_days_pass(6)
+    expect change_valley(1, "Mid", 106, new_season: true).status() == 409
+    expect change_valley(9, "Low", 106, new_season: true).status() == 404
+    body = `{"name":"Top","plants_on":"2027-06-15","new_season":true}`
+    expect outcome(office().post("/valleys", body)) == "new_season"
+    expect ford.stock() == (0, 20)
+  })
+}
+
+test "of two new dates and a sale at once, one starts a season, and the sale counts only in its own" {
+  with_ford_sold_out((ford, _, _, _) => {
+    _ = ford.record("brought_in", urea, 3)
+    let_days_pass(6)
+    replies = tasks.map_index(3, i => {
+      if i == 0 {
+        ford.record("sold", urea, 3)
+      } else {
+        change_valley(1, "Low", 106, new_season: true)
+      }
+    })
+
+    expect replies.map(reply => reply.status()).sorted() == [200, 201, 400]
+    expect ford.stock() == (0, if replies[0].int_at("season") == 2 { 3 } else { 0 })
+  })
+}
+
 // ## The server against a plain district
 
 // Few and small, so that actions often meet, and needs are often filled.
@@ -2163,9 +2191,11 @@ fn set_up_cooperative(name: Str) -> Customer {
   expect office().post("/accounts", officer.finish()).status() == 201
 
   for new_season in [true, false] {
+    valley_id = add_valley("{name} {new_season}", on_day(-1))
+    expect change_valley(valley_id, "{name} {new_season}", 9, new_season).status() == 200
     move = json.object()
       .put("name", name)
-      .put("valley_id", add_valley("{name} {new_season}", "2027-03-10"))
+      .put("valley_id", valley_id)
       .put("travel_days", 2)
       .put("new_season", new_season)
     put("/cooperatives/{store.id}", move.finish())

@@ -34,7 +34,18 @@ fn add_valley(officer: Officer, edit tx: Tx, new: ValleyDetails) -> Created<Vall
     """)))
 }
 
-fn change_valley(officer: Officer, edit tx: Tx, id: Int, new: ValleyDetails) -> Valley {
+data ValleyChange is Json { name: Name, plants_on: Date, new_season: Bool? = none }
+
+fn change_valley(officer: Officer, edit tx: Tx, id: Int, new: ValleyChange) -> Valley {
+  current = error.found(tx.find<Valley>(access.valleys(), id))
+  is_new_planting = current.plants_on < survey.today() <= new.plants_on
+  if is_new_planting {
+    cooperatives.settle_season(officer, edit tx, cooperatives_in(edit tx, id), new.new_season)
+  } else if new.new_season == true {
+    why = error.bad_request("it needs a change from a date that has passed to one that hasn't")
+    fail error.with_field(why, "new_season")
+  }
+
   error.found(tx.execute_one<Valley>("""
     update {access.writable_valleys(officer)} set name = {new.name}, plants_on = {new.plants_on}
     where id = {id} returning *
@@ -55,10 +66,13 @@ fn start_season(officer: Officer, edit tx: Tx, id: Int, next: NextSeason) -> Val
     fail error.with_field(error.bad_request("that date has passed"), "plants_on")
   }
 
-  in_valley = tx.all<Int>("select id from {access.cooperatives()} where valley_id = {id}")
-  cooperatives.start_season(officer, edit tx, in_valley)
+  cooperatives.start_season(officer, edit tx, cooperatives_in(edit tx, id))
 
   after = Valley { ..valley, plants_on: next.plants_on }
   tx.save(access.writable_valleys(officer), valley, after)
   after
+}
+
+fn cooperatives_in(edit tx: Tx, id: Int) -> List<Int> {
+  tx.all<Int>("select id from {access.cooperatives()} where valley_id = {id}")
 }
