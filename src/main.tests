@@ -1599,6 +1599,56 @@ test "of two new dates and a sale at once, one starts a season, and the sale cou
   })
 }
 
+// ## A sale's season
+
+fn Store.record_in(self, season: Int, kind: Str, product_id: Int, bags: Int) -> Reply {
+  entry = json.object().put("kind", kind).put("product_id", product_id).put("bags", bags)
+  @clerk.post(@path("entries"), entry.put("season", season).finish())
+}
+
+test "a sale that's corrected after its season has ended stays in that season" {
+  with_ford_sold_out((ford, mill, ridge, sale) => {
+    let_days_pass(6)
+    expect next_season(1, on_day(36)).status() == 200 and ford.void(sale).status() == 200
+    unclear = ford.record("sold", urea, 19)
+    expect unclear.status() == 409 and unclear.text_at("code") == "season_unclear"
+    expect unclear.text_at("error").contains("set season")
+      and unclear.text_at("error").contains("current one is 2")
+    expect ford.stock() == (20, 0)
+
+    corrected = ford.record_in(1, "sold", urea, 19)
+    expect corrected.status() == 201 and corrected.int_at("season") == 1
+    expect ford.stock() == (1, 0) and nitrogen("percent", valley: 1) == "5.0"
+    expect shares(preview_lot(urea, 30), "allocations")
+      == [(ford.id, 9), (mill.id, 11), (ridge.id, 10)]
+
+    last = ford.record("sold", urea, 1)
+    expect last.status() == 201 and last.int_at("season") == 2
+    expect nitrogen("percent", valley: 1) == "5.0"
+  })
+}
+
+test "a sale may name any season so far, and an earlier one's counts for nothing now" {
+  with_three_valleys(travel_days: 3, (ford, _, _) => {
+    _ = ford.record("brought_in", urea, 20)
+    let_days_pass(6)
+    expect next_season(1, on_day(36)).status() == 200
+    expect ford.record_in(1, "sold", urea, 5).status() == 201
+    expect ford.stock() == (15, 0) and nitrogen("percent", valley: 1) == "75.0"
+    too_many = ford.record_in(1, "sold", urea, 16)
+    expect too_many.status() == 409 and too_many.text_at("code") == "not_on_hand"
+
+    for (season, kind) in [(0, "sold"), (3, "sold"), (2, "damaged"), (1, "brought_in")] {
+      refused = ford.record_in(season, kind, urea, 1)
+      expect refused.status() == 400 and refused.text_at("field") == "season"
+    }
+
+    sale = ford.record_in(2, "sold", urea, 5)
+    expect ford.stock() == (10, 5) and ford.void(sale).status() == 200
+    expect ford.record("sold", urea, 4).status() == 201
+  })
+}
+
 // ## The server against a plain district
 
 // Few and small, so that actions often meet, and needs are often filled.
