@@ -1660,6 +1660,7 @@ type Count = Int where 0 <= it <= 12
 type Days = Int where 0 <= it <= 4
 type PlantsIn = Int where -2 <= it <= 14
 type ComesIn = Int where -1 <= it <= 10
+type Season = Int where 0 <= it <= 3
 type Quarters = Int where 0 <= it <= 12  // of a hectare
 
 data Site { valley_id: ValleyId, travel_days: Days, maize: Quarters, beans: Quarters }
@@ -1676,6 +1677,7 @@ type Action =
   | recount(u8, Count)
   | bring_in(u8, ProductId, Few)
   | take_out(u8, ProductId, Few, is_sale: Bool)
+  | sell_in(Season, u8, ProductId, Few)
   | settle(u8, Few, is_lost: Bool)
   | void(u8)
   | recall(u8)
@@ -1784,12 +1786,17 @@ fn Both.record(edit self, entry: Entry) {
   store = @stores[entry.grower_id - 1]
   reply = if entry.truck_id is some(id) {
     store.settle(entry.kind.name, id, entry.bags)
+  } else if entry.season is some(season) {
+    store.record_in(season, entry.kind.name, entry.product_id, entry.bags)
   } else {
     store.record(entry.kind.name, entry.product_id, entry.bags)
   }
 
   expect outcome(reply) == @plain.record(entry)
-  if outcome(reply) == "done" { @entries.push(reply) }
+  if outcome(reply) == "done" {
+    expect @plain.entries[@entries.size].season == reply.int_at("season")
+    @entries.push(reply)
+  }
 }
 
 fn put(path: Str, body: Str) { expect outcome(office().put(path, body)) == "done" }
@@ -1869,6 +1876,8 @@ fn Both.act(edit self, action: Action) {
       kind = if is_sale { Kind.sold } else { :damaged }
       @record(Entry { grower_id: @store_id(pick), kind, product_id, bags })
     }
+    :sell_in(season, pick, product_id, bags) =>
+      @record(Entry { grower_id: @store_id(pick), kind: :sold, product_id, bags, season })
     :settle(pick, bags, is_lost) => {
       truck_id = pick_id(pick, @plain.trucks.size) else return
       model.Truck { cooperative_id: grower_id, product_id, .. } = @plain.trucks[truck_id - 1]
@@ -2043,6 +2052,55 @@ test "a valley takes its sales to a new planting only if the officer said so" (
   site = Site { valley_id: 1, travel_days: 0, maize: 12, beans: 0 }
   sites = [site, site, Site { ..site, valley_id: 2 }]
   compare([-1, 0, -2], sites, redatings.flat_map(each => each.actions()))
+}
+
+type Back = Int where 1 <= it <= 5  // from the latest entry
+
+// What two neighbors' clerks and the officer may do about sales, once a second season has begun.
+type Bookkeeping =
+  | sell(is_neighbor: Bool, ProductId, Season?)
+  | damage(ProductId)
+  | void(Back)
+  | new_season(ValleyId)
+
+fn Both.keep_books(edit self, step: Bookkeeping) {
+  @act(match step {
+    :sell(is_neighbor, product_id, season) => {
+      pick: u8 = if is_neighbor { 1 } else { 0 }
+      if season is some(number) {
+        :sell_in(number, pick, product_id, 1)
+      } else {
+        :take_out(pick, product_id, 1, is_sale: true)
+      }
+    }
+    :damage(product_id) => :take_out(0, product_id, 1, is_sale: false)
+    :void(back) => :void(u8(@entries.size - back))
+    :new_season(valley_id) => :move(0, valley_id, 1, new_season: true)
+  })
+}
+
+// Few of the voids in the runs above are of a sale whose season has ended.
+test "a sale counts only in its own season, however it's corrected" (steps: [Bookkeeping; 16]) {
+  set_time_limit(5m)
+  with_catalog(() => {
+    var both = Both.new([-1, 9, 9])
+    for _ in 0..2 {
+      both.add_site(Site { valley_id: 1, travel_days: 1, maize: 12, beans: 0 })
+    }
+
+    stocks: List<(u8, ProductId)> = [(1, dap), (1, urea), (0, dap), (0, urea)]
+    for (pick, product_id) in stocks { both.act(:bring_in(pick, product_id, 5)) }
+
+    for (pick, product_id) in stocks { both.act(:take_out(pick, product_id, 2, is_sale: true)) }
+
+    both.act(:next_season(1, 9))
+    for step in steps {
+      both.keep_books(step)
+      both.expect_same_reports()
+    }
+
+    both.expect_same_records()
+  })
 }
 
 // What may become of the first lot's bags, or the first cooperative's, while some are recalled.

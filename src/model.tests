@@ -15,7 +15,7 @@ pub data Product { bag_kg: Int, percent: [Tenths; 2] }
 pub data Crop { kg_per_ha: [Tenths; 2] }
 
 // `hectares` has an area for each crop.
-pub data Grower { valley_id: Int, travel_days: Int, hectares: [Area; 2] }
+pub data Grower { valley_id: Int, travel_days: Int, hectares: [Area; 2], season: Int = 1 }
 
 pub data Entry {
   grower_id: Int,
@@ -24,7 +24,11 @@ pub data Entry {
   truck_id: Int? = none,
   bags: Int,
   is_void: Bool = false,
-  is_of_past_season: Bool = false,
+  season: Int? = none,  // It's filled in when the entry is recorded.
+}
+
+fn Entry.is_of_same_stock(self, other: Entry) -> Bool {
+  @grower_id == other.grower_id and @product_id == other.product_id
 }
 
 pub data Promise { product_id: Int, bags: Int, expected_on: Date }
@@ -56,6 +60,7 @@ pub data District {
   promises: List<Promise> = [],
   trucks: List<Truck> = [],
   entries: List<Entry> = [],
+  to_correct: List<Entry> = [],  // sales that were voided after their season, with none since
 }
 
 // Starts with urea and DAP, and maize and beans.
@@ -110,7 +115,7 @@ pub fn District.on_hand(self, id: Int, product_id: Int) -> Int {
 
 pub fn District.sold(self, id: Int, product_id: Int) -> Int {
   @entries_of(id, product_id)
-    .filter(entry => entry.kind == :sold and not entry.is_of_past_season)
+    .filter(entry => entry.kind == :sold and entry.season == @growers[id - 1].season)
     .sum(entry => entry.bags)
 }
 
@@ -385,6 +390,13 @@ pub fn District.restore(edit self, truck_id: Int) -> Text {
 }
 
 pub fn District.record(edit self, entry: Entry) -> Text {
+  (current, is_sale) = (@growers[entry.grower_id - 1].season, entry.kind == :sold)
+  if entry.season is some(season) {
+    if not is_sale or season < 1 or season > current { return "season" }
+  } else if is_sale and @to_correct.any(sale => sale.is_of_same_stock(entry)) {
+    return "season_unclear"
+  }
+
   if entry.truck_id is some(id) {
     if entry.bags > @trucks[id - 1].in_transit { return "not_in_transit" }
     @trucks[id - 1].in_transit -= entry.bags
@@ -394,7 +406,8 @@ pub fn District.record(edit self, entry: Entry) -> Text {
     return "not_on_hand"
   }
 
-  @entries.push(entry)
+  if is_sale { @to_correct.retain(sale => not sale.is_of_same_stock(entry)) }
+  @entries.push(Entry { ..entry, season: entry.season else current })
   "done"
 }
 
@@ -407,6 +420,10 @@ pub fn District.void(edit self, entry_id: Int) -> Text {
   }
 
   @entries[entry_id - 1].is_void = true
+  if entry.kind == :sold and entry.season != @growers[entry.grower_id - 1].season {
+    @to_correct.push(entry)
+  }
+
   if entry.truck_id is some(id) { @trucks[id - 1].in_transit += entry.bags }
   "done"
 }
@@ -415,9 +432,7 @@ pub fn District.start_season(edit self, valley_id: Int, plants_on: Date) -> Text
   if @plants_on[valley_id - 1] >= @today { return "not_planted" }
   if plants_on < @today { return "plants_on" }
   @plants_on[valley_id - 1] = plants_on
-  for edit entry in @entries {
-    if @growers[entry.grower_id - 1].valley_id == valley_id { entry.is_of_past_season = true }
-  }
+  for id in @growers_in(valley_id) { @growers[id - 1].season += 1 }
 
   "done"
 }
@@ -447,10 +462,7 @@ pub fn District.move(
   if not stays and @has_sales(id) and new_season is none { return "season_unclear" }
 
   @growers[id - 1] = Grower { ..@growers[id - 1], valley_id, travel_days }
-  for edit entry in @entries {
-    if entry.grower_id == id and new_season == true { entry.is_of_past_season = true }
-  }
-
+  if new_season == true { @growers[id - 1].season += 1 }
   "done"
 }
 

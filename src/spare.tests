@@ -98,7 +98,7 @@ fn Drawn.add_to(self, edit plain: District) {
   hectares = [Area.units(@hectares * 100), 0]
   plain.growers.push(Grower { valley_id: id, travel_days: @travel_days, hectares })
   for at, counts in @bags {
-    sale = Entry { grower_id: id, kind: :sold, product_id: at + 1, bags: counts.sold }
+    sale = Entry { grower_id: id, kind: :sold, product_id: at + 1, bags: counts.sold, season: 1 }
     plain.entries.push(Entry { ..sale, kind: :brought_in, bags: counts.on_hand * 3 + counts.sold })
     plain.entries.push(sale)
     plain.send(none, none, at + 1, [
