@@ -19,6 +19,7 @@
 13. No more bags are expected than are outstanding, and none where it would come after planting or isn't needed. An expected bag can't be received, sold or sent.
 14. A restore puts all of a shipment's recalled bags back on the road, or is refused and changes nothing. It isn't a division: the shipment keeps its receiver and its dates, and no other shipment or entry changes.
 15. If a shipment is recalled for the first time and then restored, with nothing in between, every list and figure is as it was.
+16. A sale counts only in its own season.
 
 ## Other rules
 - Phosphorus is P2O5, on labels and in recommendations alike. A crop has one recommendation for the whole district.
@@ -44,7 +45,9 @@
 - A recalled bag is back at once, so it can be sold or sent again that day.
 - A restore needs as many bags as were recalled, though not the same ones: at the depot in the shipment's own lot, or spare at its giver as things now stand. It has no time limit, and covers all of that shipment's recalls.
 - `brought_in` is for opening stock and other bags that the service didn't send.
-- An entry is in the season in which it's recorded, even if it's a sale for the last crop.
+- Each cooperative numbers its own seasons, from 1. An entry is in the season in which it's recorded, unless it's a sale that gives another. A `season` that's null counts as left out, on any kind.
+- After a sale is voided late, one sale that's made with `season` ends the asking, however many were voided. A refused sale or a new season doesn't. `season_unclear` comes before `not_on_hand`.
+- A void that was made by a build without `season` asks for nothing, since its time wasn't kept.
 - An entry can be voided once, and only if that leaves the stock at zero or more. It stays in the list.
 - A valley's next season can start only after its planting date. Stock and crop areas carry over, and earlier sales stop counting.
 - A corrected label, recommendation, area or date changes coverage at once, but no shipment that has been sent.

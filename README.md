@@ -49,12 +49,14 @@ An officer may use them all. A clerk may list valleys, cooperatives, products an
 | Under `/cooperatives/:id` | |
 |-|-|
 | `GET /areas`, `/stock`, `/shipments`, `/entries` | Its records. Shipments take the same filters |
-| `POST /entries` | Record `bags` of a `kind`: `received` or `lost`, with a `shipment_id`, or `sold`, `damaged` or `brought_in`, with a `product_id` |
+| `POST /entries` | Record `bags` of a `kind`: `received` or `lost`, with a `shipment_id`, or `sold`, `damaged` or `brought_in`, with a `product_id`. A sale may give its `season` |
 | `POST /entries/:id/void` | Undo a mistake |
 
 When a cooperative moves to another valley, `"new_season": true` starts a season for it alone: its stock and areas carry over, and its earlier sales stop counting. `false` keeps its sales. If it has sales that count and you say neither, the answer is 409 `season_unclear`. `true` without a change of valley gets 400. A move keeps all of the season's sales or none.
 
 `PUT /valleys/:id` takes `new_season` too, for when the valley's date is before today and the new one isn't. `true` starts its next season, as `next-season` does. `false` keeps the sales, as for a postponed planting. If any of its cooperatives has sales that count and you say neither, the answer is 409 `season_unclear`. With no such sales, it just changes the date. For any other change, `true` gets 400 and `false` does nothing. So **changing a date that hasn't passed starts no season, and nothing asks.**
+
+A sale's `season` is the number that entries show, from 1 to the cooperative's current one. Any other number gets 400, as does `season` on another kind of entry. A sale in an earlier season takes its bags from stock, but counts toward neither `sold` nor coverage. Left out, it's the current season, with one exception. Once a sale is voided after its season has ended, that cooperative's next sale of that product has to give `season`, and until one does the answer is 409 `season_unclear`. **Nothing asks about any other late sale,** so one for the last crop counts for the next unless the clerk gives its season.
 
 A choice of `nutrient` is for that one division, and gets 400 if the product has none of it. The preview, a new lot, a divide, a transfer, a recall, a restore, a void, a new or changed announcement and `/spare-bags` answer 400 to a query parameter that they don't take. The preview, a divide, a recall, a restore and a void also answer 400 to any body but an empty one or `{}`.
 
@@ -100,7 +102,7 @@ There are two limits:
 - **What `/coverage`, `/spare-bags` and `/announcements` show.** Their calculations are proved. That they're given the right cooperatives and announcements, and that each answer goes in the right field, are only tested.
 - **A new route that changed the district between reading it and sending.**
 
-**Checked at run time:** the database checks at every commit that a lot's shipments never total more than the lot (1), that each bag of a shipment is on the road, received, lost or recalled (4), and that a cooperative's stock is what its entries and transfers add up to, and never negative (5). It also refuses a lot that names an announcement of another product. Each division checks that its cooperatives are listed once each, oldest first.
+**Checked at run time:** the database checks at every commit that a lot's shipments never total more than the lot (1), that each bag of a shipment is on the road, received, lost or recalled (4), and that a cooperative's stock is what its entries and transfers add up to, and never negative (5). It checks too that the sold bags that count are just those of the sales in its current season (16). It also refuses a lot that names an announcement of another product. Each division checks that its cooperatives are listed once each, oldest first.
 
 **Only tested:**
 - Reading the district, saving a division and writing the replies, and entries, voids, recalls, restores, corrections and seasons. The server is compared with a plain model (src/model.tests), on generated districts and actions. The preview, coverage, suggestions and announcements have to agree at each step, and the lots, shipments and stock at the end.
@@ -108,6 +110,7 @@ There are two limits:
 - That a restore isn't refused without cause, what it changes (14), and that it undoes a first recall exactly (15). A transfer's restore can get `not_spare` even straight after its recall, which is an open question in NOTES.md.
 - That an expected bag can't be received or sold (13).
 - That sales follow a moved cooperative, or go to a valley's new planting, only if the officer said so (9), against the same model.
+- Which season a sale is put in, and when it has to give one (16), against the same model.
 - That a request is refused, and changes nothing, if it has a query parameter or a body that its route doesn't take (10), on the routes that promise it.
 - Which bags are late, in the coverage and in both lists, and that they still count as on the road (11), against the model too.
 - The order of the suggestions, and that none is left out of a list that has some.

@@ -204,5 +204,9 @@ pub Migrations is db.Schema {
         create index lot_by_announcement on lot (announcement_id)
         """,
     ),
+    db.step(
+      "stock_needs_season",
+      "alter table stock add column needs_season boolean not null default false",
+    ),
   ]
 }

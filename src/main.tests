@@ -1649,6 +1649,37 @@ test "a sale may name any season so far, and an earlier one's counts for nothing
   })
 }
 
+test "only a sale that's made, and gives its season, ends the asking" {
+  with_ford_sold_out((ford, _, _, sale) => {
+    let_days_pass(6)
+    _ = (next_season(1, on_day(6)), ford.void(sale), ford.record("brought_in", dap, 1))
+    expect outcome(ford.record("sold", dap, 1)) == "done"
+    expect outcome(ford.record("damaged", urea, 1)) == "done"
+    expect outcome(ford.record_in(1, "sold", urea, 20)) == "not_on_hand"
+
+    let_days_pass(1)
+    expect next_season(1, on_day(36)).status() == 200
+    null = `{"kind":"sold","product_id":1,"bags":1,"season":null}`
+    expect outcome(office().post(ford.path("entries"), null)) == "season_unclear"
+    expect ford.record_in(3, "sold", urea, 1).status() == 201
+    expect office().post(ford.path("entries"), null).int_at("season") == 3
+    expect ford.stock() == (17, 2)
+  })
+}
+
+test "a correction that races its void never counts in the new season" {
+  with_ford_sold_out((ford, _, _, sale) => {
+    let_days_pass(6)
+    _ = next_season(1, on_day(36))
+    replies = simulate(only: [], () => {
+      tasks.map_index(2, i => if i == 0 { ford.void(sale) } else { ford.record("sold", urea, 19) })
+    })
+
+    expect outcome(replies[0]) == "done" and outcome(replies[1]) is "not_on_hand" | "season_unclear"
+    expect ford.stock() == (20, 0)
+  })
+}
+
 // ## The server against a plain district
 
 // Few and small, so that actions often meet, and needs are often filled.
@@ -2317,7 +2348,7 @@ fn set_up_cooperative(name: Str) -> Customer {
 
   id = store.clerk.get(store.path("shipments")).int_at("items.0.id")
   expect store.settle("received", id, 10).status() == 201
-  _ = store.void(store.record("sold", dap, 1))
+  _ = store.void(store.record_in(2, "sold", dap, 1))
   for kind in ["sold", "damaged"] { _ = store.record(kind, dap, 2) }
 
   // If it were left short, the next one's lot would rightly reach it too, and look like a leak.

@@ -46,7 +46,13 @@ data Entry is Json, Row {
   voided_by: Int?,
 }
 
-data NewEntry is Json { kind: Kind, bags: Bags, product_id: Int? = none, shipment_id: Int? = none }
+data NewEntry is Json {
+  kind: Kind,
+  bags: Bags,
+  product_id: Int? = none,
+  shipment_id: Int? = none,
+  season: Int? = none,
+}
   where (shipment_id is not none) == kind.is_of_shipment
       and (product_id is none) == kind.is_of_shipment,
     "received and lost bags need only a shipment_id, and the other kinds only a product_id"
@@ -61,7 +67,7 @@ fn list_entries(keeper: Keeper, edit tx: Tx, paging: Paging) -> Page<Entry> {
 
 fn add_entry(keeper: Keeper, edit tx: Tx, new: NewEntry) -> Created<Entry> {
   product_id = product_of(edit tx, keeper, new)
-  season = current_season(edit tx, keeper)
+  season = season_of(edit tx, keeper, new, product_id)
   tx.execute("""
     insert into {access.own_stock(keeper)} (cooperative_id, product_id)
     values ({keeper.cooperative_id}, {product_id}) on conflict do nothing
@@ -74,6 +80,7 @@ fn add_entry(keeper: Keeper, edit tx: Tx, new: NewEntry) -> Created<Entry> {
     returning *
     """))
   move_bags(edit tx, keeper, entry, entry.bags)
+  if new.season is not none { set_needs_season(edit tx, keeper, product_id, false) }
   Created(entry)
 }
 
@@ -86,6 +93,44 @@ fn product_of(edit tx: Tx, keeper: Keeper, new: NewEntry) -> Int {
 
   found = tx.one<Int>("select id from {access.products()} where id = {new.product_id}")
   error.check_field("product_id", found, "isn't a product")
+}
+
+fn season_of(edit tx: Tx, keeper: Keeper, new: NewEntry, product_id: Int) -> Int {
+  current = current_season(edit tx, keeper)
+  if new.season is some(season) {
+    if new.kind != :sold {
+      fail error.with_field(error.bad_request("only a sale can have one"), "season")
+    }
+
+    if not (1 <= season <= current) {
+      fail error.with_field(error.bad_request("it must be 1 to {current}"), "season")
+    }
+
+    return season
+  }
+
+  if new.kind == :sold and needs_season(edit tx, keeper, product_id) {
+    fail error.conflict(
+      "an earlier season's sale was voided, so set season for this sale: the current one is {current}",
+      code: "season_unclear",
+    )
+  }
+
+  current
+}
+
+// Once a sale is voided after its season has ended, only the clerk knows whether the next sale of
+// that product is its correction or a new one. So that sale has to give its season.
+fn needs_season(edit tx: Tx, keeper: Keeper, product_id: Int) -> Bool {
+  tx.one<Bool>(
+    "select needs_season from {access.own_stock(keeper)} where product_id = {product_id}"
+  ) == true
+}
+
+fn set_needs_season(edit tx: Tx, keeper: Keeper, product_id: Int, is_needed: Bool) {
+  tx.must_change("""
+    update {access.own_stock(keeper)} set needs_season = {is_needed} where product_id = {product_id}
+    """)
 }
 
 fn current_season(edit tx: Tx, keeper: Keeper) -> Int {
@@ -109,6 +154,10 @@ fn void_entry(
   voided = Entry { ..entry, voided_by: keeper.account_id }
   tx.save(access.own_entries(keeper), entry, voided)
   move_bags(edit tx, keeper, entry, -entry.bags)
+  if entry.kind == :sold and entry.season < current_season(edit tx, keeper) {
+    set_needs_season(edit tx, keeper, entry.product_id, true)
+  }
+
   voided
 }
 
