@@ -1680,6 +1680,58 @@ test "a correction that races its void never counts in the new season" {
   })
 }
 
+// ## Areas that haven't been entered
+
+// New is in Ford's valley, which plants on day 5. It has 20 bags of urea, and no areas.
+fn with_new(scene: fn(Store, Store, Store, Store)) {
+  with_three_valleys(travel_days: 3, (ford, mill, ridge) => {
+    new = add_store("New", 1, travel_days: 3)
+    expect new.record("brought_in", urea, 20).status() == 201
+    scene(new, ford, mill, ridge)
+  })
+}
+
+fn without_areas() -> List<List<Int>> {
+  report = office().get("/coverage")
+  [0, 1, 2].map(at => read<Int>(report, "valleys.{at}.without_areas"))
+}
+
+test "a cooperative keeps its bags, and is pointed out, until an area is entered for it" {
+  with_new((new, ford, mill, ridge) => {
+    expect office().get("/spare-bags").json_at("transfers") == "[]"
+    refused = transfer(new, urea, 1)
+    expect refused.status() == 409 and refused.text_at("code") == "not_spare"
+    expect without_areas() == [[new.id], [], []]
+    expect shares(preview_lot(urea, 60), "allocations")
+      == [(ford.id, 20), (mill.id, 20), (ridge.id, 20)]
+
+    put(new.path("areas/{maize}"), `{"hectares":0}`)
+    expect without_areas() == [[], [], []]
+    report = office().get("/spare-bags")
+    expect shares(report, "transfers") == [(new.id, 20)]
+    expect shares(report, "transfers.0.allocations") == [(mill.id, 10), (ridge.id, 10)]
+  })
+}
+
+test "a cooperative with no areas has spare bags only once it has planted, even for a restore" {
+  with_new((new, _, mill, ridge) => {
+    let_days_pass(5)
+    expect office().get("/spare-bags").json_at("transfers") == "[]"
+
+    let_days_pass(1)
+    report = office().get("/spare-bags")
+    expect shares(report, "transfers") == [(new.id, 20)]
+    expect shares(report, "transfers.0.allocations") == [(mill.id, 10), (ridge.id, 10)]
+    expect read<model.Share>(report, "transfers.0.allocations")
+      .all(share => "{share.due_on}" == on_day(12))
+    expect transfer(new, urea, 20).status() == 201 and without_areas() == [[new.id], [], []]
+
+    expect recall(1).status() == 200 and restore(1).status() == 200
+    expect next_season(1, on_day(36)).status() == 200
+    expect recall(1).status() == 200 and refusal_to_restore(1).0 == "not_spare"
+  })
+}
+
 // ## The server against a plain district
 
 // Few and small, so that actions often meet, and needs are often filled.
