@@ -1805,7 +1805,7 @@ fn Both.add_site(edit self, site: Site) {
   @plain.growers.push(Grower {
     valley_id: site.valley_id,
     travel_days: site.travel_days,
-    hectares: [0, 0],
+    hectares: [none, none],
   })
 
   for at, quarters in [site.maize, site.beans] {
@@ -2283,6 +2283,12 @@ test "the server agrees with a plain district through a busy season" {
     :next_season(2, 9),
     :lot(dap, 5, none),
     :lot(urea, 9, :phosphorus),
+    :correct(:new_site(Site { valley_id: 2, travel_days: 0, maize: 0, beans: 0 })),
+    :correct(:new_site(Site { valley_id: 3, travel_days: 0, maize: 0, beans: 0 })),
+    :move(5, 3, 0, new_season: none),
+    :bring_in(5, urea, 4),
+    :transfer(5, urea, 1, none),
+    :correct(:area(5, 2, 0)),
   ])
 }
 

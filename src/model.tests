@@ -14,8 +14,8 @@ type Kg = Decimal(3)
 pub data Product { bag_kg: Int, percent: [Tenths; 2] }
 pub data Crop { kg_per_ha: [Tenths; 2] }
 
-// `hectares` has an area for each crop.
-pub data Grower { valley_id: Int, travel_days: Int, hectares: [Area; 2], season: Int = 1 }
+// `hectares` has an area for each crop, if it has been entered.
+pub data Grower { valley_id: Int, travel_days: Int, hectares: [Area?; 2], season: Int = 1 }
 
 pub data Entry {
   grower_id: Int,
@@ -90,9 +90,14 @@ fn District.in_bag(self, product_id: Int, element: Element) -> Int {
   product.bag_kg * 1_000 * product.percent[Int(element)].units / 1_000
 }
 
+fn District.has_areas(self, id: Int) -> Bool {
+  @growers[id - 1].hectares.any(area => area is not none)
+}
+
 fn District.need(self, id: Int, element: Element) -> Int {
   [0, 1].sum(
-    crop => @growers[id - 1].hectares[crop].units * @crops[crop].kg_per_ha[Int(element)].units
+    crop => (@growers[id - 1].hectares[crop]?.units else 0)
+      * @crops[crop].kg_per_ha[Int(element)].units
   )
 }
 
@@ -150,7 +155,8 @@ fn District.lacks(self, id: Int, element: Element) -> Int {
 
 fn District.can_spare(self, id: Int, product_id: Int, bags: Int) -> Bool {
   if bags > @on_hand(id, product_id) { return false }
-  @has_planted(id) or Element.all.all(element => {
+  if @has_planted(id) { return true }
+  @has_areas(id) and Element.all.all(element => {
     lost = bags * @in_bag(product_id, element)
     has = @grams(element, each => @on_hand(id, each) + @sold(id, each))
     lost == 0 or has - lost >= @need(id, element)
@@ -488,6 +494,7 @@ pub data ValleyReport is Json {
   days_to_planting: Int,
   nitrogen: Figures,
   phosphorus: Figures,
+  without_areas: List<Int>,
   cooperatives: List<GrowerReport>,
 }
 
@@ -523,6 +530,7 @@ pub fn District.coverage(self) -> List<ValleyReport> {
       days_to_planting: plants_on.day_number() - @today.day_number(),
       nitrogen: @figures(ids, :nitrogen),
       phosphorus: @figures(ids, :phosphorus),
+      without_areas: ids.filter(id => not @has_areas(id)),
       cooperatives: ids.map(id => {
         GrowerReport {
           id,

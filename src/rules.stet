@@ -328,9 +328,12 @@ pub spec fn is_rest(rest: [Promise], promises: [Promise], named: Int?, bags: Int
 
 // ## Spare bags
 
+// Until an area is entered, even one of 0 hectares, nobody has said what it needs.
+pub spec fn is_need_known(cooperative: Cooperative) -> Bool { cooperative.areas.size > 0 }
+
 // Whether it would still have all that it needs, of each nutrient in these bags, without them.
 pub spec fn can_do_without(cooperative: Cooperative, label: Label, bags: Int) -> Bool {
-  every nutrient: Nutrient {
+  is_need_known(cooperative) and every nutrient: Nutrient {
     in_bag(label, nutrient) == 0
       or delivered(cooperative, nutrient) - bags * in_bag(label, nutrient)
         >= need(cooperative, nutrient)
@@ -341,7 +344,7 @@ pub spec fn has_planted(cooperative: Cooperative, today: Date) -> Bool {
   today.day_number() > cooperative.plants_on.day_number()
 }
 
-// Rule 6, and rule 4's "can't be sent to anyone else".
+// Rules 6 and 17, and rule 4's "can't be sent to anyone else".
 pub spec fn may_give(giver: Cooperative, holding: Holding, bags: Int, today: Date) -> Bool {
   bags <= holding.on_hand
     and (bags == 0 or has_planted(giver, today) or can_do_without(giver, holding.label, bags))
@@ -492,7 +495,9 @@ pub spec fn is_sound_after(
 pub spec fn keeps_its_need(cooperative: Cooperative, made: [Suggestion]) -> Bool {
   every nutrient: Nutrient {
     lost = given(made, cooperative.id, nutrient)
-    lost == 0 or delivered(cooperative, nutrient) - lost >= need(cooperative, nutrient)
+    lost == 0
+      or (is_need_known(cooperative)
+        and delivered(cooperative, nutrient) - lost >= need(cooperative, nutrient))
   }
 }
 

@@ -22,6 +22,11 @@ pub fn bags(cooperative: Cooperative, holding: Holding, today: Date) -> Size {
     rules.may_give(cooperative, holding, count, today) == (count <= result)
   }
 
+  // Whoever has yet to plant doesn't lose a bag because the office is behind with its areas.
+  claim if result > 0 {
+    rules.has_planted(cooperative, today) or not cooperative.areas.is_empty()
+  }
+
   if today > cooperative.plants_on { return holding.on_hand }
   min(
     bags_beyond_need(cooperative, holding, :nitrogen),

@@ -70,7 +70,7 @@ type Few = Int where 0 <= it <= 6
 data Counts { on_hand: Few, sold: Few, in_transit: Few }
 
 // A cooperative with a valley of its own, and its urea and DAP.
-data Drawn { plants_in: Few, travel_days: Few, hectares: Few, bags: [Counts; 2] }
+data Drawn { plants_in: Few, travel_days: Few, hectares: Few?, bags: [Counts; 2] }
 type Draws = List<Drawn> where it.size <= 6
 
 // An announcement, which may be overdue.
@@ -88,14 +88,19 @@ fn Drawn.as_cooperative(self, id: Int) -> Cooperative {
   }
 
   var real = cooperative(id, @plants_on(), holdings, @travel_days)
-  real.areas[0].hectares = Hectares.units(@hectares * 100)
+  if @hectares is some(count) {
+    real.areas[0].hectares = Hectares.units(count * 100)
+  } else {
+    real.areas.clear()
+  }
+
   real
 }
 
 fn Drawn.add_to(self, edit plain: District) {
   plain.plants_on.push(@plants_on())
   id = plain.plants_on.size
-  hectares = [Area.units(@hectares * 100), 0]
+  hectares: [Area?; 2] = [@hectares.map(count => Area.units(count * 100)), none]
   plain.growers.push(Grower { valley_id: id, travel_days: @travel_days, hectares })
   for at, counts in @bags {
     sale = Entry { grower_id: id, kind: :sold, product_id: at + 1, bags: counts.sold, season: 1 }
