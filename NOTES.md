@@ -20,6 +20,7 @@
 14. A restore puts all of a shipment's recalled bags back on the road, or is refused and changes nothing. It isn't a division: the shipment keeps its receiver and its dates, and no other shipment or entry changes.
 15. If a shipment is recalled for the first time and then restored, with nothing in between, every list and figure is as it was.
 16. A sale counts only in its own season.
+17. A cooperative that has yet to plant gives up no bags before an area is entered for it.
 
 ## Other rules
 - Phosphorus is P2O5, on labels and in recommendations alike. A crop has one recommendation for the whole district.
@@ -35,7 +36,7 @@
 - A product is divided by its main nutrient unless the officer chooses the other, and nothing prompts them to. The main one is the one that it has more of, and phosphorus if they're equal. Both count once it's sent.
 - A `nutrient` that's null, or empty in a query, chooses nothing, and such an `announcement_id` names nothing. A null in an announcement's `PATCH` counts as left out.
 - A cooperative's last bag may take it past its need, by less than a bag.
-- A cooperative with no crop areas needs nothing, so it gets no bags and all of its own are spare.
+- One area of any crop, even of 0 hectares, is enough for rule 17. Any crop that has none then counts as not grown.
 - A valley's coverage counts each cooperative only up to its own need. It's rounded down, and is null if nothing is needed.
 - From the day after planting, all of a cooperative's unsold bags are spare. Until then, only those beyond its need of each nutrient in them are, not counting what's on the road to it.
 - Spare bags go to anyone that they can reach in time, by the same rules as a lot. The officer chooses the giver and not the receivers, and bags that nobody can use stay with the giver.

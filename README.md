@@ -41,7 +41,7 @@ An officer may use them all. A clerk may list valleys, cooperatives, products an
 | `GET /shipments` | List, by any of `?lot_id=`, `?is_in_transit=` and `?is_late=` if you like |
 | `POST /shipments/:id/recall` | Return what's still on the road to its lot or its giver |
 | `POST /shipments/:id/restore` | Undo that: put all of its recalled bags back on the road |
-| `GET /coverage` | Each valley's and cooperative's need, supply, shortfall, and late and expected bags |
+| `GET /coverage` | Each valley's and cooperative's need, supply, shortfall, and late and expected bags. Each valley's `without_areas` |
 | `GET /spare-bags` | Transfers of unsold bags that would help |
 | `POST /transfers` | Send on a giver's bags: `cooperative_id`, `product_id`, `bags`, and `nutrient` if you like |
 | `POST /valleys/:id/next-season` | Start again with a new `plants_on` |
@@ -58,6 +58,8 @@ When a cooperative moves to another valley, `"new_season": true` starts a season
 
 A sale's `season` is the number that entries show, from 1 to the cooperative's current one. Any other number gets 400, as does `season` on another kind of entry. A sale in an earlier season takes its bags from stock, but counts toward neither `sold` nor coverage. Left out, it's the current season, with one exception. Once a sale is voided after its season has ended, that cooperative's next sale of that product has to give `season`, and until one does the answer is 409 `season_unclear`. **Nothing asks about any other late sale,** so one for the last crop counts for the next unless the clerk gives its season.
 
+A cooperative with no area entered gets no bags, and has no part in its valley's percents. Until the day after its planting, none of its own bags are spare, for a suggestion, a transfer or a restore. In `/coverage`, each valley's `without_areas` has the ids of such cooperatives, oldest first. An area of 0 hectares counts as entered.
+
 A choice of `nutrient` is for that one division, and gets 400 if the product has none of it. The preview, a new lot, a divide, a transfer, a recall, a restore, a void, a new or changed announcement and `/spare-bags` answer 400 to a query parameter that they don't take. The preview, a divide, a recall, a restore and a void also answer 400 to any body but an empty one or `{}`.
 
 A restore isn't a new division. The shipment keeps its id, its receiver and its dates, whatever the receiver's coverage or planting date now is. The bags come back out of the lot's `at_depot` or the giver's stock, all of them or none, so it gets 409 if:
@@ -67,7 +69,7 @@ A restore isn't a new division. The shipment keeps its id, its receiver and its 
 | `not_recalled` | The shipment has no recalled bags |
 | `not_at_depot` | Its lot has too few at the depot, since they've been divided again or its count was corrected |
 | `not_on_hand` | Its giver has too few on hand |
-| `not_spare` | Its giver has yet to plant, and now needs some of them |
+| `not_spare` | Its giver has yet to plant, and now needs some of them or has no area entered |
 
 A bag on the road is late if its due date is before today, or after its receiver's planting date as that now stands. It goes on counting toward coverage unless it's recorded as lost or recalled. In `/coverage`, `late_kg` is the late part of `in_transit_kg`. `?is_late=true` lists the shipments with a late bag, and `false` the rest.
 
@@ -89,11 +91,11 @@ There are two limits:
 - In a division, nobody gets a bag ahead of a cooperative that could use it in time and is less covered in that nutrient, counting expected bags. Once all in time are covered that way, real bags alone decide. A tie goes to the earlier planting, and then to the one that was added first (2).
 - A division sends all of its bags, or enough to cover everyone in time if that's fewer. Expected bags don't change that number. With nothing expected, it goes by real bags alone (12).
 - Expected bags come from the outstanding bags of every announcement that isn't overdue, taken latest date first and then oldest first. Each announcement is divided by its main nutrient as if it left on its date, counting both nutrients of those before it. So no more are expected than are outstanding, and none where it would come after planting or isn't needed (13).
-- A transfer's bags count as spare exactly when its giver has them on hand, and has either planted or would still meet its need of each nutrient in them, without counting what's on the road or expected (4, 6). They're then divided in the same way, with both cooperatives' travel days.
+- A transfer's bags count as spare exactly when its giver has them on hand, and either has planted, or has an area entered and would still meet its need of each nutrient in them, without counting what's on the road or expected (4, 6, 17). They're then divided in the same way, with both cooperatives' travel days.
 - Every new shipment, from any route, comes from a division that follows these rules, using the district and the announcements as read in the same transaction. Only recalls, restores and entries can change a shipment afterwards.
-- A restore goes ahead only if the shipment's lot has at least its recalled bags at the depot (1), or its giver can spare them as for a transfer (5, 6), as read in the same transaction.
+- A restore goes ahead only if the shipment's lot has at least its recalled bags at the depot (1), or its giver can spare them as for a transfer (5, 6, 17), as read in the same transaction.
 - A new lot, a divide, a transfer and a preview go by the nutrient that was asked for, if any (10). A preview follows the same rules as a lot, with its bags first taken off the announcement that it names.
-- Each suggested transfer offers all of a holding's spare bags and divides them in the same way, supposing that those above it are made, and counting the bags that would then be expected. Together they take no bag that isn't on hand, and none that's needed by a cooperative that has yet to plant. The list is empty only if no spare bag could reach anyone in time who lacks its main nutrient.
+- Each suggested transfer offers all of a holding's spare bags and divides them in the same way, supposing that those above it are made, and counting the bags that would then be expected. Together they take no bag that isn't on hand, and none from a cooperative that has yet to plant and either needs it or has no area entered. The list is empty only if no spare bag could reach anyone in time who lacks its main nutrient.
 - Each figure of a valley's coverage is worked out exactly from its cooperatives' areas and bags, and both percents are rounded down to a tenth. `percent` is 100 only if none of them is short.
 
 **Where the proofs stop.** They cover the calculations, in requests that finish. They don't cover:
@@ -111,6 +113,7 @@ There are two limits:
 - That an expected bag can't be received or sold (13).
 - That sales follow a moved cooperative, or go to a valley's new planting, only if the officer said so (9), against the same model.
 - Which season a sale is put in, and when it has to give one (16), against the same model.
+- Who is in `without_areas`, against the same model.
 - That a request is refused, and changes nothing, if it has a query parameter or a body that its route doesn't take (10), on the routes that promise it.
 - Which bags are late, in the coverage and in both lists, and that they still count as on the road (11), against the model too.
 - The order of the suggestions, and that none is left out of a list that has some.

@@ -27,6 +27,7 @@ data ValleyCoverage is Json {
   days_to_planting: Int,
   nitrogen: Coverage,
   phosphorus: Coverage,
+  without_areas: List<Int>,
   cooperatives: List<CooperativeCoverage>,
 }
 
@@ -61,6 +62,7 @@ fn valley_coverage(
     days_to_planting: time.days_between(today, valley.plants_on),
     nitrogen: coverage.of(cooperatives, expected, :nitrogen),
     phosphorus: coverage.of(cooperatives, expected, :phosphorus),
+    without_areas: cooperatives.filter(each => each.areas.is_empty()).map(each => each.id),
     cooperatives: cooperatives.map(cooperative => CooperativeCoverage {
       id: cooperative.id,
       name: cooperative.name,

@@ -16,7 +16,7 @@ fn delivered(cooperative: Cooperative, nutrient: Nutrient) -> Grams {
 }
 
 // Returns how many of a holding's bags may be sent elsewhere. Once its valley has planted, that's
-// all that are on hand.
+// all that are on hand. Before then, it's none until an area has been entered for it.
 pub fn bags(cooperative: Cooperative, holding: Holding, today: Date) -> Size {
   claim every count: Size {
     rules.may_give(cooperative, holding, count, today) == (count <= result)
@@ -28,6 +28,7 @@ pub fn bags(cooperative: Cooperative, holding: Holding, today: Date) -> Size {
   }
 
   if today > cooperative.plants_on { return holding.on_hand }
+  if cooperative.areas.is_empty() { return 0 }
   min(
     bags_beyond_need(cooperative, holding, :nitrogen),
     bags_beyond_need(cooperative, holding, :phosphorus),
