@@ -1732,6 +1732,50 @@ test "a cooperative with no areas has spare bags only once it has planted, even 
   })
 }
 
+// ## Bags at the depot
+
+// Each lot in `/spare-bags`, with who would get how many of its bags.
+fn waiting_lots() -> List<(Int, List<(Int, Int)>)> {
+  report = office().get("/spare-bags")
+  List.filled_by(Size(report.int_at("lots.size")), at => {
+    (report.int_at("lots.{at}.lot_id"), shares(report, "lots.{at}.allocations"))
+  })
+}
+
+test "the officer sees bags at the depot once they could help, and a divide sends just those" {
+  with_three_valleys(travel_days: 3, (ford, mill, ridge) => {
+    expect shares(add_lot("A", urea, 100)) == [(ford.id, 20), (mill.id, 20), (ridge.id, 20)]
+    expect waiting_lots().is_empty()
+
+    expect mill.settle("lost", 2, 20).status() == 201
+    expect office().get("/spare-bags").json_at("lots")
+      == `[{"lot_id":1,"product_id":1,"at_depot":40,"bags":20,`
+        + `"allocations":[{"cooperative_id":2,"bags":20,"due_on":"2027-03-04"}]}]`
+
+    divided = office().post("/lots/1/divide", "")
+    expect shares(divided) == [(mill.id, 20)] and divided.text_at("shipments.0.due_on") == on_day(3)
+    expect waiting_lots().is_empty()
+  })
+}
+
+test "each lot at the depot is worked out alone, counting what's expected and who is in time" {
+  with_three_valleys(travel_days: 3, (ford, mill, ridge) => {
+    expect shares(add_lot("A", urea, 65)) == [(ford.id, 20), (mill.id, 20), (ridge.id, 20)]
+    expect shares(add_lot("B", urea, 30)).is_empty()
+    _ = (mill.settle("lost", 2, 20), ridge.settle("lost", 3, 20))
+    expect waiting_lots()
+      == [(1, [(mill.id, 3), (ridge.id, 2)]), (2, [(mill.id, 15), (ridge.id, 15)])]
+
+    _ = announce("C", urea, 20, 30)
+    expect waiting_lots() == [(1, [(mill.id, 5)]), (2, [(mill.id, 20), (ridge.id, 10)])]
+
+    let_days_pass(18)
+    expect waiting_lots() == [(1, [(ridge.id, 5)]), (2, [(ridge.id, 20)])]
+    report = office().get("/spare-bags")
+    expect report.int_at("lots.1.at_depot") == 30 and report.int_at("lots.1.bags") == 20
+  })
+}
+
 // ## The server against a plain district
 
 // Few and small, so that actions often meet, and needs are often filled.
