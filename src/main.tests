@@ -2052,7 +2052,9 @@ fn Both.act(edit self, action: Action) {
 
 fn Both.expect_same_reports(self) {
   expect read<model.ValleyReport>(office().get("/coverage"), "valleys") == @plain.coverage()
-  expect read<model.Advice>(office().get("/spare-bags"), "transfers") == @plain.advise()
+  spare_bags = office().get("/spare-bags")
+  expect read<model.Advice>(spare_bags, "transfers") == @plain.advise()
+  expect read<model.LotAdvice>(spare_bags, "lots") == @plain.advise_on_lots()
   expect read<model.Notice>(announced(), "items").reversed() == @plain.notices()
 }
 
@@ -2281,6 +2283,56 @@ test "a recall is undone as in a plain district, whatever happens in between" (
     for mistake in mistakes { both.recall_and_restore(mistake) }
 
     both.expect_same_records()
+  })
+}
+
+// What may give somebody a use for bags at the depot, or change who would get them.
+type Setback =
+  | loss(u8)
+  | recall(u8)
+  | area(u8, Quarters)
+  | label(ProductId, Blend)
+  | announce(ProductId, Few, ComesIn)
+  | wait
+
+fn Setback.action(self) -> Action {
+  match self {
+    :loss(pick) => :settle(pick, 2, is_lost: true)
+    :recall(pick) => :recall(pick)
+    :area(pick, quarters) => :correct(:area(pick, maize, quarters))
+    :label(product_id, blend) => :correct(:label(product_id, blend))
+    :announce(product_id, bags, days) => :announce(product_id, bags, days)
+    :wait => :two_days_pass
+  }
+}
+
+data Neglect { setbacks: [Setback; 3], divided: u8 }
+
+// Few of the lots in the runs above leave any bags at the depot.
+test "a divide sends just what was shown for its lot, and nothing from one that wasn't shown" (
+  neglects: [Neglect; 4],
+) {
+  set_time_limit(5m)
+  with_catalog(() => {
+    var both = Both.new([3, 7, 14])
+    for valley_id in 1..=3 {
+      both.add_site(Site { valley_id, travel_days: 1, maize: 3, beans: 0 })
+    }
+
+    for product_id in [urea, dap, urea] { both.act(:lot(product_id, 12, none)) }
+
+    both.act(:bring_in(0, urea, 4))
+    for neglect in neglects {
+      for setback in neglect.setbacks { both.act(setback.action()) }
+
+      both.expect_same_reports()
+      shown = read<model.LotAdvice>(office().get("/spare-bags"), "lots")
+      id = neglect.divided % 3 + 1
+      reply = office().post("/lots/{id}/divide", "")
+      both.expect_sent(reply, plain => plain.divide_rest(id, none))
+      expect read<model.Share>(reply, "shipments")
+        == shown.filter(lot => lot.lot_id == id).flat_map(lot => lot.allocations)
+    }
   })
 }
 

@@ -572,3 +572,27 @@ pub fn District.advise(self) -> List<Advice> {
 
   advice
 }
+
+// ## Lots that could still help
+
+pub data LotAdvice is Json {
+  lot_id: Int,
+  product_id: Int,
+  at_depot: Int,
+  bags: Int,
+  allocations: List<Share>,
+}
+
+pub fn District.advise_on_lots(self) -> List<LotAdvice> {
+  var advice = List<LotAdvice>()
+  for lot in @lots {
+    Lot { id: lot_id, product_id, at_depot, .. } = lot
+    allocations = @divide(none, product_id, at_depot)
+    bags = allocations.sum(share => share.bags)
+    if bags > 0 {
+      advice.push(LotAdvice { lot_id, product_id, at_depot, bags, allocations })
+    }
+  }
+
+  advice
+}
