@@ -21,6 +21,7 @@
 15. If a shipment is recalled for the first time and then restored, with nothing in between, every list and figure is as it was.
 16. A sale counts only in its own season.
 17. A cooperative that has yet to plant gives up no bags before an area is entered for it.
+18. `/spare-bags` lists every lot that a divide by its main nutrient would send bags from, and shows just what it would send.
 
 ## Other rules
 - Phosphorus is P2O5, on labels and in recommendations alike. A crop has one recommendation for the whole district.
@@ -42,7 +43,7 @@
 - Spare bags go to anyone that they can reach in time, by the same rules as a lot. The officer chooses the giver and not the receivers, and bags that nobody can use stay with the giver.
 - A transfer travels by way of the depot, so it takes both cooperatives' travel days. Its bags leave the giver's stock as soon as it's ordered.
 - Suggested transfers start from the valley that plants first, and then go by the oldest cooperative and product. Each is divided by its product's main nutrient, and supposes that those above it are made, with the expected bags worked out again after them.
-- Bags left at the depot wait until the officer divides them. A new lot doesn't include them.
+- Bags left at the depot wait until the officer divides them. A new lot doesn't include them. A lot that would help only by its other nutrient isn't in `/spare-bags`.
 - A recalled bag is back at once, so it can be sold or sent again that day.
 - A restore needs as many bags as were recalled, though not the same ones: at the depot in the shipment's own lot, or spare at its giver as things now stand. It has no time limit, and covers all of that shipment's recalls.
 - `brought_in` is for opening stock and other bags that the service didn't send.

@@ -42,7 +42,7 @@ An officer may use them all. A clerk may list valleys, cooperatives, products an
 | `POST /shipments/:id/recall` | Return what's still on the road to its lot or its giver |
 | `POST /shipments/:id/restore` | Undo that: put all of its recalled bags back on the road |
 | `GET /coverage` | Each valley's and cooperative's need, supply, shortfall, and late and expected bags. Each valley's `without_areas` |
-| `GET /spare-bags` | Transfers of unsold bags that would help |
+| `GET /spare-bags` | The `transfers` of unsold bags that would help, and the `lots` at the depot that would |
 | `POST /transfers` | Send on a giver's bags: `cooperative_id`, `product_id`, `bags`, and `nutrient` if you like |
 | `POST /valleys/:id/next-season` | Start again with a new `plants_on` |
 
@@ -59,6 +59,8 @@ When a cooperative moves to another valley, `"new_season": true` starts a season
 A sale's `season` is the number that entries show, from 1 to the cooperative's current one. Any other number gets 400, as does `season` on another kind of entry. A sale in an earlier season takes its bags from stock, but counts toward neither `sold` nor coverage. Left out, it's the current season, with one exception. Once a sale is voided after its season has ended, that cooperative's next sale of that product has to give `season`, and until one does the answer is 409 `season_unclear`. **Nothing asks about any other late sale,** so one for the last crop counts for the next unless the clerk gives its season.
 
 A cooperative with no area entered gets no bags, and has no part in its valley's percents. Until the day after its planting, none of its own bags are spare, for a suggestion, a transfer or a restore. In `/coverage`, each valley's `without_areas` has the ids of such cooperatives, oldest first. An area of 0 hectares counts as entered.
+
+In `/spare-bags`, `lots` has each lot of which a divide by its main nutrient would send something now, oldest first. Each shows its `lot_id`, `product_id` and `at_depot`, the `bags` that would go, and their `allocations`. Each is worked out alone, and `transfers` takes no account of them. So **they may meet the same need: look again after each divide.**
 
 A choice of `nutrient` is for that one division, and gets 400 if the product has none of it. The preview, a new lot, a divide, a transfer, a recall, a restore, a void, a new or changed announcement and `/spare-bags` answer 400 to a query parameter that they don't take. The preview, a divide, a recall, a restore and a void also answer 400 to any body but an empty one or `{}`.
 

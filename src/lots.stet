@@ -9,6 +9,7 @@ import server/row
 import server/row_ids { Id }
 import server/verbs { Verbs }
 import ./access { Login, Lots, Officer }
+import ./depot { Leftover }
 import ./district { Allocation }
 import ./exact
 import ./fields { Bags, Count, Name, Paging }
@@ -49,6 +50,15 @@ fn lots(officer: Officer) -> sql.Rows<Lot> {
 
 pub fn find_lot(officer: Officer, edit tx: Tx, id: Int) -> Lot {
   error.found(tx.find<Lot>(lots(officer), id))
+}
+
+// Returns the lots that have bags at the depot, oldest first.
+pub fn leftovers(officer: Officer, edit tx: Tx) -> List<Leftover> {
+  tx.all<Leftover>("""
+    select lot.id as lot_id, lot.product_id, lot.at_depot, product.*
+    from {lots(officer)} join {access.products()} on product.id = lot.product_id
+    where lot.at_depot > 0 order by lot.id
+    """)
 }
 
 fn list_lots(officer: Officer, paging: Paging) -> Page<Lot> {

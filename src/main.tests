@@ -1776,6 +1776,19 @@ test "each lot at the depot is worked out alone, counting what's expected and wh
   })
 }
 
+test "a lot is shown by its main nutrient alone, and changes no suggested transfer" {
+  with_three_valleys(travel_days: 3, (ford, _, ridge) => {
+    expect add_lot("A", dap, 40).int_at("lot.at_depot") == 10 and waiting_lots().is_empty()
+    _ = ford.record("brought_in", urea, 30)
+    expect recall(3).status() == 200 and waiting_lots() == [(1, [(ridge.id, 10)])]
+
+    transfers = office().get("/spare-bags").json_at("transfers")
+    expect office().patch("/lots/1", `{"bags":20}`).int_at("at_depot") == 0
+    expect waiting_lots().is_empty() and transfers != "[]"
+    expect office().get("/spare-bags").json_at("transfers") == transfers
+  })
+}
+
 // ## The server against a plain district
 
 // Few and small, so that actions often meet, and needs are often filled.

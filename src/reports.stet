@@ -7,9 +7,11 @@ import server/http
 import server/verbs { Verbs }
 import ./access { Login, Officer }
 import ./coverage { Coverage }
+import ./depot { UsefulLot }
 import ./district { Allocation, Cooperative }
 import ./exact
 import ./forecast { Forecast }
+import ./lots
 import ./spare
 import ./survey
 
@@ -72,7 +74,7 @@ fn valley_coverage(
   }
 }
 
-data SpareReport is Json { today: Date, transfers: List<SuggestedTransfer> }
+data SpareReport is Json { today: Date, transfers: List<SuggestedTransfer>, lots: List<UsefulLot> }
 
 data SuggestedTransfer is Json {
   cooperative_id: Int,
@@ -82,11 +84,15 @@ data SuggestedTransfer is Json {
   allocations: List<Allocation>,
 }
 
-// This makes a division for each spare holding, so it lets other requests run meanwhile.
+// This makes a division for each spare holding and lot, so it lets other requests run meanwhile.
 fn show_spare_bags(officer: Officer, request: http.Request, _query: exact.NoQuery) -> SpareReport {
   today = survey.today()
-  (cooperatives, promises) = db.snapshot(tx => {
-    (survey.cooperatives(officer, edit tx, today), survey.promises(officer, edit tx))
+  (cooperatives, promises, leftovers) = db.snapshot(tx => {
+    (
+      survey.cooperatives(officer, edit tx, today),
+      survey.promises(officer, edit tx),
+      lots.leftovers(officer, edit tx),
+    )
   })
 
   suggestions = request.compute(() => spare.suggest(cooperatives, promises, today))
@@ -98,6 +104,9 @@ fn show_spare_bags(officer: Officer, request: http.Request, _query: exact.NoQuer
       spare_bags: each.offer.bags,
       bags: each.bags,
       allocations: each.allocations,
+    }),
+    lots: request.compute(() => {
+      depot.useful_lots(leftovers, cooperatives, forecast.of(promises, cooperatives, today), today)
     }),
   }
 }
