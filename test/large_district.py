@@ -2,7 +2,8 @@
 """Runs two copies of the built program on one database, for a district of 1,000 cooperatives.
 
 It divides the largest lot, has clerks and officers write at once, and then counts every bag.
-Last, it does the same with several of the largest lots announced.
+It does the same with several of the largest lots announced. Last, it leaves many of them at the
+depot, and starts a valley's next season.
 """
 import datetime
 import json
@@ -16,6 +17,7 @@ from concurrent.futures import ThreadPoolExecutor
 TOKEN = "the admin's token for this script"
 PORTS = [int(os.environ["PORT"]), int(os.environ["PORT"]) + 1]
 VALLEYS, COOPERATIVES, LARGEST_LOT = 50, 1000, 1_000_000
+WAITING_LOTS = 210  # more than a page of any list
 
 
 def call(method, path, body=None, copy=0):
@@ -176,6 +178,33 @@ def run_with_announcements():
     assert kg_in_district("nitrogen") == nitrogen + LARGEST_LOT * 23
 
 
+def run_with_lots_waiting():
+    # The lots come while no phosphorus is recommended, so they all stay at the depot.
+    maize = {"name": "Maize", "nitrogen_kg_per_ha": 920}
+    call("PUT", "/crops/1", {**maize, "phosphorus_kg_per_ha": 0})
+    lots = [{"reference": f"F{n}", "product_id": 2, "bags": LARGEST_LOT} for n in range(WAITING_LOTS)]
+    ids = [call("POST", "/lots", lot)["lot"]["id"] for lot in lots]
+    call("PUT", "/crops/1", {**maize, "phosphorus_kg_per_ha": 460})
+
+    shown = timed("GET", "/spare-bags")["lots"]
+    assert [(each["lot_id"], each["bags"]) for each in shown] == [(id, LARGEST_LOT) for id in ids]
+    made = timed("POST", f"/lots/{ids[-1]}/divide")["shipments"]
+    assert shares(made) == shares(shown[-1]["allocations"])
+
+
+def run_with_next_season():
+    # Each cooperative sold 10 bags of urea, and store 50 is in the first valley, which has planted.
+    nitrogen, entries = kg_in_district("nitrogen"), "/cooperatives/50/entries"
+    timed("PUT", "/valleys/1", {**valley(1, 300), "new_season": True})
+    nitrogen -= COOPERATIVES // VALLEYS * 10 * 23
+    assert kg_in_district("nitrogen") == nitrogen
+
+    sale = next(each for each in call("GET", entries)["items"] if each["kind"] == "sold")
+    timed("POST", f"{entries}/{sale['id']}/void")
+    timed("POST", entries, {"kind": "sold", "product_id": 1, "bags": 9, "season": 1})
+    assert kg_in_district("nitrogen") == nitrogen + 23
+
+
 servers = []
 try:
     for port in PORTS:
@@ -185,6 +214,8 @@ try:
         wait_until_up(port)
     run()
     run_with_announcements()
+    run_with_lots_waiting()
+    run_with_next_season()
 finally:
     for server in servers:
         server.terminate()
