@@ -98,12 +98,13 @@ There are two limits:
 - A restore goes ahead only if the shipment's lot has at least its recalled bags at the depot (1), or its giver can spare them as for a transfer (5, 6, 17), as read in the same transaction.
 - A new lot, a divide, a transfer and a preview go by the nutrient that was asked for, if any (10). A preview follows the same rules as a lot, with its bags first taken off the announcement that it names.
 - Each suggested transfer offers all of a holding's spare bags and divides them in the same way, supposing that those above it are made, and counting the bags that would then be expected. Together they take no bag that isn't on hand, and none from a cooperative that has yet to plant and either needs it or has no area entered. The list is empty only if no spare bag could reach anyone in time who lacks its main nutrient.
+- Of the lots that were read, just those are listed that have a bag at the depot that could reach someone in time who lacks its main nutrient, and they keep their order. Each shows a division of all of its bags there by that nutrient, by the same rules as a divide, and as if there were no other lots (18).
 - Each figure of a valley's coverage is worked out exactly from its cooperatives' areas and bags, and both percents are rounded down to a tenth. `percent` is 100 only if none of them is short.
 
 **Where the proofs stop.** They cover the calculations, in requests that finish. They don't cover:
 - **Reading a request, or anything that SQL reads or saves.** They take on trust today's date, the labels, and every count of bags: on hand, sold, on the road, late, outstanding and at the depot.
 - **Which bags a route divides.** That a divide takes all of its lot's bags at the depot, that a transfer takes from the cooperative that was named, and that a route sends anything at all, are only tested.
-- **What `/coverage`, `/spare-bags` and `/announcements` show.** Their calculations are proved. That they're given the right cooperatives and announcements, and that each answer goes in the right field, are only tested.
+- **What `/coverage`, `/spare-bags` and `/announcements` show.** Their calculations are proved. That they're given the right cooperatives, announcements and lots, and that each answer goes in the right field, are only tested.
 - **A new route that changed the district between reading it and sending.**
 
 **Checked at run time:** the database checks at every commit that a lot's shipments never total more than the lot (1), that each bag of a shipment is on the road, received, lost or recalled (4), and that a cooperative's stock is what its entries and transfers add up to, and never negative (5). It checks too that the sold bags that count are just those of the sales in its current season (16). It also refuses a lot that names an announcement of another product. Each division checks that its cooperatives are listed once each, oldest first.
@@ -119,6 +120,7 @@ There are two limits:
 - That a request is refused, and changes nothing, if it has a query parameter or a body that its route doesn't take (10), on the routes that promise it.
 - Which bags are late, in the coverage and in both lists, and that they still count as on the road (11), against the model too.
 - The order of the suggestions, and that none is left out of a list that has some.
+- That `/spare-bags` reads every lot, oldest first, and that a divide then sends what it showed (18).
 - Who may do what (7). One test tries every route as another cooperative's clerk, and another that a clerk's replies and refusals don't give away a neighbor's entry.
 - That an ended token can't write (8), on every route.
 - Requests that race, and retries.

@@ -5,6 +5,7 @@ import time { Date }
 import ./district { Allocation, Cooperative, Offer }
 import ./forecast { Forecast }
 import ./nutrients { Label }
+import ./rules
 
 // What's still at the depot of a lot.
 pub data Leftover { lot_id: Int, product_id: Int, label: Label, at_depot: Size }
@@ -28,16 +29,34 @@ pub fn useful_lots(
   expected: Forecast,
   today: Date,
 ) -> List<UsefulLot> {
+  claim rules.shows_useful_lots(result, leftovers, cooperatives, expected.lots, today)
+
   var useful = List<UsefulLot>()
-  for leftover in leftovers {
-    Leftover { lot_id, product_id, label, at_depot } = leftover
-    offer = Offer { label, nutrient: label.main_nutrient(), bags: at_depot }
-    allocations = district.allocate(offer, cooperatives, expected, today)
-    bags = allocations.sum(each => each.bags)
-    if bags > 0 {
-      useful.push(UsefulLot { lot_id, product_id, at_depot, bags, allocations })
-    }
+  for done, leftover in leftovers {
+    invariant rules.shows_useful_lots(useful, leftovers[..done], cooperatives, expected.lots, today)
+
+    prove leftovers[..done + 1] == leftovers[..done] + [leftover]
+    if try_divide(leftover, cooperatives, expected, today) is some(lot) { useful.push(lot) }
   }
 
   useful
+}
+
+// Divides what's left of a lot, unless nobody could use any of it.
+fn try_divide(
+  leftover: Leftover,
+  cooperatives: [Cooperative],
+  expected: Forecast,
+  today: Date,
+) -> UsefulLot? {
+  claim (result is not none) == rules.is_useful(leftover, cooperatives, today)
+  claim if result is some(lot) {
+    rules.shows_divide(lot, leftover, cooperatives, expected.lots, today)
+  }
+
+  Leftover { lot_id, product_id, label, at_depot } = leftover
+  offer = Offer { label, nutrient: label.main_nutrient(), bags: at_depot }
+  allocations = district.allocate(offer, cooperatives, expected, today)
+  if allocations.is_empty() { return none }
+  UsefulLot { lot_id, product_id, at_depot, bags: allocations.sum(each => each.bags), allocations }
 }

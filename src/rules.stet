@@ -2,6 +2,7 @@
 // entered, and call none of the code that they judge, so one slip can't change both.
 import time { Date }
 import ./coverage { Tenths }
+import ./depot { Leftover, UsefulLot }
 import ./district { Allocation, Cooperative, Holding, Offer }
 import ./forecast { Pencilled, Promise }
 import ./nutrients { CropArea, Label, Nutrient }
@@ -517,4 +518,46 @@ pub spec fn could_help(
 
 pub spec fn cannot_help(giver: Cooperative, cooperatives: [Cooperative], today: Date) -> Bool {
   every holding in giver.holdings { not could_help(giver, holding, cooperatives, today) }
+}
+
+// ## Lots at the depot
+
+// Whether it has a bag left, and somebody that it would reach in time lacks its main nutrient.
+pub spec fn is_useful(leftover: Leftover, cooperatives: [Cooperative], today: Date) -> Bool {
+  nutrient = main_nutrient(leftover.label)
+  leftover.at_depot > 0 and any other in cooperatives {
+    today.day_number() + other.travel_days <= other.plants_on.day_number()
+      and supply(other, nutrient) < need(other, nutrient)
+  }
+}
+
+// Whether it shows a fair division of all that's left of this lot, by its main nutrient.
+pub spec fn shows_divide(
+  shown: UsefulLot,
+  leftover: Leftover,
+  cooperatives: [Cooperative],
+  counted: [Pencilled],
+  today: Date,
+) -> Bool {
+  Leftover { lot_id, product_id, label, at_depot } = leftover
+  offer = Offer { label, nutrient: main_nutrient(label), bags: at_depot }
+  shown.lot_id == lot_id
+    and shown.product_id == product_id
+    and shown.at_depot == at_depot
+    and shown.bags == shown.allocations.sum(each => each.bags)
+    and is_fair(shown.allocations, offer, cooperatives, counted, today)
+}
+
+// Rule 18. Just the useful lots are shown, in their order, and each as if there were no others.
+pub spec fn shows_useful_lots(
+  shown: [UsefulLot],
+  leftovers: [Leftover],
+  cooperatives: [Cooperative],
+  counted: [Pencilled],
+  today: Date,
+) -> Bool {
+  useful = leftovers.filter(each => is_useful(each, cooperatives, today))
+  shown.size == useful.size and every at in 0..useful.size {
+    shows_divide(shown[at], useful[at], cooperatives, counted, today)
+  }
 }
