@@ -31,15 +31,7 @@ pub fn useful_lots(
 ) -> List<UsefulLot> {
   claim rules.shows_useful_lots(result, leftovers, cooperatives, expected.lots, today)
 
-  var useful = List<UsefulLot>()
-  for done, leftover in leftovers {
-    invariant rules.shows_useful_lots(useful, leftovers[..done], cooperatives, expected.lots, today)
-
-    prove leftovers[..done + 1] == leftovers[..done] + [leftover]
-    if try_divide(leftover, cooperatives, expected, today) is some(lot) { useful.push(lot) }
-  }
-
-  useful
+  leftovers.filter_map(leftover => try_divide(leftover, cooperatives, expected, today))
 }
 
 // Divides what's left of a lot, unless nobody could use any of it.
