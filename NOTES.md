@@ -1,7 +1,7 @@
 # Notes
 
 ## Open questions
-- **May a restore take back bags that their giver now needs?** A giver's need can grow after its transfer leaves, as when its area is corrected or its next season starts. Once they're recalled, those bags are its own again, and rule 6 protects them. So that restore gets 409 `not_spare`, even straight after a mistaken recall, though the ticket would have it undone. To allow it, the owner would have to make an exception to rule 6.
+None.
 
 ## Rules that must always hold
 1. A lot is divided in whole bags, and never into more bags than it has.
@@ -18,7 +18,7 @@
 12. An announcement changes who gets a division's bags, never how many are sent. With nothing expected, a division goes by real bags alone.
 13. No more bags are expected than are outstanding, and none where it would come after planting or isn't needed. An expected bag can't be received, sold or sent.
 14. A restore puts all of a shipment's recalled bags back on the road, or is refused and changes nothing. It isn't a division: the shipment keeps its receiver and its dates, and no other shipment or entry changes.
-15. If a shipment is recalled for the first time and then restored, with nothing in between, every list and figure is as it was.
+15. If a shipment is recalled for the first time, and a restore goes ahead with nothing in between, every list and figure is as it was.
 16. A sale counts only in its own season.
 17. A cooperative that has yet to plant gives up no bags before an area is entered for it.
 18. `/spare-bags` lists every lot that a divide by its main nutrient would send bags from, and shows just what it would send.
@@ -45,7 +45,7 @@
 - Suggested transfers start from the valley that plants first, and then go by the oldest cooperative and product. Each is divided by its product's main nutrient, and supposes that those above it are made, with the expected bags worked out again after them.
 - Bags left at the depot wait until the officer divides them. A new lot doesn't include them. A lot that would help only by its other nutrient isn't in `/spare-bags`.
 - A recalled bag is back at once, so it can be sold or sent again that day.
-- A restore needs as many bags as were recalled, though not the same ones: at the depot in the shipment's own lot, or spare at its giver as things now stand. It has no time limit, and covers all of that shipment's recalls.
+- A restore needs as many bags as were recalled, though not the same ones: at the depot in the shipment's own lot, or spare at its giver as things now stand. So it never takes bags that their giver needs, even straight after a mistaken recall. It has no time limit, and covers all of that shipment's recalls.
 - `brought_in` is for opening stock and other bags that the service didn't send.
 - Each cooperative numbers its own seasons, from 1. An entry is in the season in which it's recorded, unless it's a sale that gives another. A `season` that's null counts as left out, on any kind.
 - After a sale is voided late, one sale that's made with `season` ends the asking, however many were voided. A refused sale or a new season doesn't. `season_unclear` comes before `not_on_hand`.

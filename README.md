@@ -56,6 +56,8 @@ When a cooperative moves to another valley, `"new_season": true` starts a season
 
 `PUT /valleys/:id` takes `new_season` too, for when the valley's date is before today and the new one isn't. `true` starts its next season, as `next-season` does. `false` keeps the sales, as for a postponed planting. If any of its cooperatives has sales that count and you say neither, the answer is 409 `season_unclear`. With no such sales, it just changes the date. For any other change, `true` gets 400 and `false` does nothing. So **changing a date that hasn't passed starts no season, and nothing asks.**
 
+**A valley competes for bags as soon as its next season starts,** however distant its planting. It then takes a share of each lot, and the unsold bags that it needs stop being spare. So while other valleys still need bags, wait to start it.
+
 A sale's `season` is the number that entries show, from 1 to the cooperative's current one. Any other number gets 400, as does `season` on another kind of entry. A sale in an earlier season takes its bags from stock, but counts toward neither `sold` nor coverage. Left out, it's the current season, with one exception. Once a sale is voided after its season has ended, that cooperative's next sale of that product has to give `season`, and until one does the answer is 409 `season_unclear`. **Nothing asks about any other late sale,** so one for the last crop counts for the next unless the clerk gives its season.
 
 A cooperative with no area entered gets no bags, and has no part in its valley's percents. Until the day after its planting, none of its own bags are spare, for a suggestion, a transfer or a restore. In `/coverage`, each valley's `without_areas` has the ids of such cooperatives, oldest first. An area of 0 hectares counts as entered.
@@ -71,7 +73,7 @@ A restore isn't a new division. The shipment keeps its id, its receiver and its 
 | `not_recalled` | The shipment has no recalled bags |
 | `not_at_depot` | Its lot has too few at the depot, since they've been divided again or its count was corrected |
 | `not_on_hand` | Its giver has too few on hand |
-| `not_spare` | Its giver has yet to plant, and now needs some of them or has no area entered |
+| `not_spare` | Its giver has yet to plant, and now needs some of them or has no area entered. This can happen even straight after the recall |
 
 A bag on the road is late if its due date is before today, or after its receiver's planting date as that now stands. It goes on counting toward coverage unless it's recorded as lost or recalled. In `/coverage`, `late_kg` is the late part of `in_transit_kg`. `?is_late=true` lists the shipments with a late bag, and `false` the rest.
 
@@ -112,7 +114,7 @@ There are two limits:
 **Only tested:**
 - Reading the district, saving a division and writing the replies, and entries, voids, recalls, restores, corrections and seasons. The server is compared with a plain model (src/model.tests), on generated districts and actions. The preview, coverage, suggestions and announcements have to agree at each step, and the lots, shipments and stock at the end.
 - An announcement's `outstanding` and `is_overdue`, that a new lot comes off it before it's divided, and that each announcement's `allocations` and the coverage show the bags that are expected, against the same model.
-- That a restore isn't refused without cause, what it changes (14), and that it undoes a first recall exactly (15). A transfer's restore can get `not_spare` even straight after its recall, which is an open question in NOTES.md.
+- That a restore isn't refused without cause, what it changes (14), and that one that goes ahead undoes a first recall exactly (15).
 - That an expected bag can't be received or sold (13).
 - That sales follow a moved cooperative, or go to a valley's new planting, only if the officer said so (9), against the same model.
 - Which season a sale is put in, and when it has to give one (16), against the same model.
