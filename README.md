@@ -126,4 +126,4 @@ There are two limits:
 - Who may do what (7). One test tries every route as another cooperative's clerk, and another that a clerk's replies and refusals don't give away a neighbor's entry.
 - That an ended token can't write (8), on every route.
 - Requests that race, and retries.
-- Two copies of the server, for 1,000 cooperatives. There a lot of a million bags is divided and saved in about 0.1 s, and a restore takes about 0.02 s. `/spare-bags` divides every outstanding announcement again for each spare holding. For 500 of those it takes about 0.2 s, and 0.05 s more for each such announcement, so several hundred would take it past the 30 s that a request may have. With 3,000 spare holdings, 40 announcements are enough to do that.
+- Two copies of the server, for 1,000 cooperatives. There a lot of a million bags is divided and saved in about 0.1 s, and a restore takes about 0.02 s. `/spare-bags` divides every outstanding announcement again for each spare holding. For 500 of those it takes about 0.2 s, and 0.05 s more for each such announcement, so several hundred would take it past the 30 s that a request may have. With 3,000 spare holdings, 40 announcements are enough to do that. Its `lots` aren't paged: 2,000 that could each reach all 1,000 cooperatives take 0.3 s and make a reply of about 110 MB, and with 3,000 it runs out of memory and gets 507.
