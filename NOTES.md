@@ -5,23 +5,17 @@ None.
 
 ## Rules that must always hold
 1. A lot is divided in whole bags, and never into more bags than it has.
-2. In a division, nobody gets a bag while a cooperative that could use it in time, and is less covered counting expected bags, goes without. Once all in time are covered that way, real bags alone decide.
-3. No division sends a bag where it would come after planting or isn't needed, or holds one back while someone could use it.
-4. A bag on the road counts toward its receiver's coverage, and can't be sold or sent to anyone else.
-5. A cooperative's stock is what its records add up to, and is never below zero.
-6. A cooperative that has yet to plant never loses bags that it needs to another. Expected bags never make a bag spare.
-7. A clerk sees and changes only their own cooperative's records, and only the office moves bags.
-8. A token that has been ended or replaced can start no write, even in a request that was already on its way.
-9. A cooperative's sales follow it to another valley only if the officer said so. The same goes for a valley that has planted, and takes its sales to a new planting.
-10. Bags are divided by the nutrient that was asked for, or the request is refused and changes nothing. A preview shows just what entering that lot would send.
-11. Every late bag shows in `late_kg`, and being late changes no percent and no division.
-12. An announcement changes who gets a division's bags, never how many are sent. With nothing expected, a division goes by real bags alone.
-13. No more bags are expected than are outstanding, and none where it would come after planting or isn't needed. An expected bag can't be received, sold or sent.
-14. A restore puts all of a shipment's recalled bags back on the road, or is refused and changes nothing. It isn't a division: the shipment keeps its receiver and its dates, and no other shipment or entry changes.
-15. If a shipment is recalled for the first time, and a restore goes ahead with nothing in between, every list and figure is as it was.
-16. A sale counts only in its own season.
-17. A cooperative that has yet to plant gives up no bags before an area is entered for it.
-18. `/spare-bags` lists every lot that a divide by its main nutrient would send bags from, and shows just what it would send.
+2. A division sends no bag where it would come after planting or isn't needed, and holds none back while someone could use it. Nobody gets a bag while a cooperative that could use it in time, and is less covered counting expected bags, goes without. Once all in time are covered that way, real bags alone decide. So an announcement changes who gets the bags, and never how many are sent.
+3. A bag on the road counts toward its receiver's coverage, and can't be sold or sent to anyone else. That goes for a late bag too, and every late bag shows in `late_kg`.
+4. A cooperative's stock is what its records add up to, and is never below zero.
+5. A cooperative that has yet to plant never gives up bags that it needs, and gives up none before an area is entered for it. Expected bags never make a bag spare.
+6. A clerk sees and changes only their own cooperative's records, and only the office moves bags.
+7. A token that has been ended or replaced can start no write, even in a request that was already on its way.
+8. A sale counts only in its own season. It follows its cooperative to another valley, or a valley that has planted to a new planting, only if the officer said so.
+9. Bags are divided by the nutrient that was asked for, or the request is refused and changes nothing. A preview shows just what entering that lot would send.
+10. No more bags are expected than are outstanding, and none where it would come after planting or isn't needed. An expected bag can't be received, sold or sent.
+11. A restore puts all of a shipment's recalled bags back on the road, to the same receiver and with the same dates, and changes no other shipment or entry. Or else it's refused and changes nothing. So one that goes ahead straight after a shipment's first recall leaves every list and figure as it was before that recall.
+12. `/spare-bags` lists every lot that a divide by its main nutrient would send bags from, and shows just what it would send.
 
 ## Other rules
 - Phosphorus is P2O5, on labels and in recommendations alike. A crop has one recommendation for the whole district.
@@ -37,7 +31,7 @@ None.
 - A product is divided by its main nutrient unless the officer chooses the other, and nothing prompts them to. The main one is the one that it has more of, and phosphorus if they're equal. Both count once it's sent.
 - A `nutrient` that's null, or empty in a query, chooses nothing, and such an `announcement_id` names nothing. A null in an announcement's `PATCH` counts as left out.
 - A cooperative's last bag may take it past its need, by less than a bag.
-- One area of any crop, even of 0 hectares, is enough for rule 17. Any crop that has none then counts as not grown.
+- One area of any crop, even of 0 hectares, is enough for rule 5. Any crop that has none then counts as not grown.
 - A valley's coverage counts each cooperative only up to its own need. It's rounded down, and is null if nothing is needed.
 - From the day after planting, all of a cooperative's unsold bags are spare. Until then, only those beyond its need of each nutrient in them are, not counting what's on the road to it.
 - Spare bags go to anyone that they can reach in time, by the same rules as a lot. The officer chooses the giver and not the receivers, and bags that nobody can use stay with the giver.

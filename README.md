@@ -90,17 +90,17 @@ There are two limits:
 
 ## How sure it is
 **Proved,** for every input. src/rules.stet states these in terms of each cooperative's areas, bags and dates, and calls none of the code that it judges. The numbers are those of the rules in NOTES.md.
-- A cooperative's need is its areas times what's recommended. Its supply is the nutrient in its bags on hand, sold this season and on the road to it (4). How many of those are marked late changes no percent and no division (11).
-- A division is in whole bags, and never totals more than it was given to divide (1). It goes by one nutrient: the product's main one, unless the officer chose the other. Every bag goes to a cooperative that lacks that nutrient, and is due on the day that it would arrive, which is no later than planting. Bags are left over only if nobody who lacks it can be reached in time (3).
+- A cooperative's need is its areas times what's recommended. Its supply is the nutrient in its bags on hand, sold this season and on the road to it (3). How many of those are marked late changes no percent and no division (3).
+- A division is in whole bags, and never totals more than it was given to divide (1). It goes by one nutrient: the product's main one, unless the officer chose the other. Every bag goes to a cooperative that lacks that nutrient, and is due on the day that it would arrive, which is no later than planting. Bags are left over only if nobody who lacks it can be reached in time (2).
 - In a division, nobody gets a bag ahead of a cooperative that could use it in time and is less covered in that nutrient, counting expected bags. Once all in time are covered that way, real bags alone decide. A tie goes to the earlier planting, and then to the one that was added first (2).
-- A division sends all of its bags, or enough to cover everyone in time if that's fewer. Expected bags don't change that number. With nothing expected, it goes by real bags alone (12).
-- Expected bags come from the outstanding bags of every announcement that isn't overdue, taken latest date first and then oldest first. Each announcement is divided by its main nutrient as if it left on its date, counting both nutrients of those before it. So no more are expected than are outstanding, and none where it would come after planting or isn't needed (13).
-- A transfer's bags count as spare exactly when its giver has them on hand, and either has planted, or has an area entered and would still meet its need of each nutrient in them, without counting what's on the road or expected (4, 6, 17). They're then divided in the same way, with both cooperatives' travel days.
+- A division sends all of its bags, or enough to cover everyone in time if that's fewer. Expected bags don't change that number. With nothing expected, it goes by real bags alone (2).
+- Expected bags come from the outstanding bags of every announcement that isn't overdue, taken latest date first and then oldest first. Each announcement is divided by its main nutrient as if it left on its date, counting both nutrients of those before it. So no more are expected than are outstanding, and none where it would come after planting or isn't needed (10).
+- A transfer's bags count as spare exactly when its giver has them on hand, and either has planted, or has an area entered and would still meet its need of each nutrient in them, without counting what's on the road or expected (3, 5). They're then divided in the same way, with both cooperatives' travel days.
 - Every new shipment, from any route, comes from a division that follows these rules, using the district and the announcements as read in the same transaction. Only recalls, restores and entries can change a shipment afterwards.
-- A restore goes ahead only if the shipment's lot has at least its recalled bags at the depot (1), or its giver can spare them as for a transfer (5, 6, 17), as read in the same transaction.
-- A new lot, a divide, a transfer and a preview go by the nutrient that was asked for, if any (10). A preview follows the same rules as a lot, with its bags first taken off the announcement that it names.
+- A restore goes ahead only if the shipment's lot has at least its recalled bags at the depot (1), or its giver can spare them as for a transfer (4, 5), as read in the same transaction.
+- A new lot, a divide, a transfer and a preview go by the nutrient that was asked for, if any (9). A preview follows the same rules as a lot, with its bags first taken off the announcement that it names.
 - Each suggested transfer offers all of a holding's spare bags and divides them in the same way, supposing that those above it are made, and counting the bags that would then be expected. Together they take no bag that isn't on hand, and none from a cooperative that has yet to plant and either needs it or has no area entered. The list is empty only if no spare bag could reach anyone in time who lacks its main nutrient.
-- Of the lots that were read, just those are listed that have a bag at the depot that could reach someone in time who lacks its main nutrient, and they keep their order. Each shows a division of all of its bags there by that nutrient, by the same rules as a divide, and as if there were no other lots (18).
+- Of the lots that were read, just those are listed that have a bag at the depot that could reach someone in time who lacks its main nutrient, and they keep their order. Each shows a division of all of its bags there by that nutrient, by the same rules as a divide, and as if there were no other lots (12).
 - Each figure of a valley's coverage is worked out exactly from its cooperatives' areas and bags, and both percents are rounded down to a tenth. `percent` is 100 only if none of them is short.
 
 **Where the proofs stop.** They cover the calculations, in requests that finish. They don't cover:
@@ -109,21 +109,21 @@ There are two limits:
 - **What `/coverage`, `/spare-bags` and `/announcements` show.** Their calculations are proved. That they're given the right cooperatives, announcements and lots, and that each answer goes in the right field, are only tested.
 - **A new route that changed the district between reading it and sending.**
 
-**Checked at run time:** the database checks at every commit that a lot's shipments never total more than the lot (1), that each bag of a shipment is on the road, received, lost or recalled (4), and that a cooperative's stock is what its entries and transfers add up to, and never negative (5). It checks too that the sold bags that count are just those of the sales in its current season (16). It also refuses a lot that names an announcement of another product. Each division checks that its cooperatives are listed once each, oldest first.
+**Checked at run time:** the database checks at every commit that a lot's shipments never total more than the lot (1), that each bag of a shipment is on the road, received, lost or recalled (3), and that a cooperative's stock is what its entries and transfers add up to, and never negative (4). It checks too that the sold bags that count are just those of the sales in its current season (8). It also refuses a lot that names an announcement of another product. Each division checks that its cooperatives are listed once each, oldest first.
 
 **Only tested:**
 - Reading the district, saving a division and writing the replies, and entries, voids, recalls, restores, corrections and seasons. The server is compared with a plain model (src/model.tests), on generated districts and actions. The preview, coverage, suggestions and announcements have to agree at each step, and the lots, shipments and stock at the end.
 - An announcement's `outstanding` and `is_overdue`, that a new lot comes off it before it's divided, and that each announcement's `allocations` and the coverage show the bags that are expected, against the same model.
-- That a restore isn't refused without cause, what it changes (14), and that one that goes ahead undoes a first recall exactly (15).
-- That an expected bag can't be received or sold (13).
-- That sales follow a moved cooperative, or go to a valley's new planting, only if the officer said so (9), against the same model.
-- Which season a sale is put in, and when it has to give one (16), against the same model.
+- That a restore isn't refused without cause, what it changes (11), and that one that goes ahead undoes a first recall exactly (11).
+- That an expected bag can't be received or sold (10).
+- That sales follow a moved cooperative, or go to a valley's new planting, only if the officer said so (8), against the same model.
+- Which season a sale is put in, and when it has to give one (8), against the same model.
 - Who is in `without_areas`, against the same model.
-- That a request is refused, and changes nothing, if it has a query parameter or a body that its route doesn't take (10), on the routes that promise it.
-- Which bags are late, in the coverage and in both lists, and that they still count as on the road (11), against the model too.
+- That a request is refused, and changes nothing, if it has a query parameter or a body that its route doesn't take (9), on the routes that promise it.
+- Which bags are late, in the coverage and in both lists, and that they still count as on the road (3), against the model too.
 - The order of the suggestions, and that none is left out of a list that has some.
-- That `/spare-bags` reads every lot, oldest first, and that a divide then sends what it showed (18).
-- Who may do what (7). One test tries every route as another cooperative's clerk, and another that a clerk's replies and refusals don't give away a neighbor's entry.
-- That an ended token can't write (8), on every route.
+- That `/spare-bags` reads every lot, oldest first, and that a divide then sends what it showed (12).
+- Who may do what (6). One test tries every route as another cooperative's clerk, and another that a clerk's replies and refusals don't give away a neighbor's entry.
+- That an ended token can't write (7), on every route.
 - Requests that race, and retries.
 - Two copies of the server, for 1,000 cooperatives. There a lot of a million bags is divided and saved in about 0.1 s, and a restore takes about 0.02 s. `/spare-bags` divides every outstanding announcement again for each spare holding. For 500 of those it takes about 0.2 s, and 0.05 s more for each such announcement, so several hundred would take it past the 30 s that a request may have. With 3,000 spare holdings, 40 announcements are enough to do that. Its `lots` aren't paged: 2,000 that could each reach all 1,000 cooperatives take 0.3 s and make a reply of about 110 MB, and with 3,000 it runs out of memory and gets 507.

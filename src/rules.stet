@@ -142,7 +142,7 @@ pub spec fn is_ahead(
     or (a_coverage == b_coverage and (a_day < b_day or (a_day == b_day and a.id < b.id)))
 }
 
-// Rules 1 to 3 for real bags, with those on the road counted as rule 4 says. What's expected has a
+// Rules 1 and 2 for real bags, with those on the road counted as rule 3 says. What's expected has a
 // say in who is served first, and in nothing else.
 pub spec fn is_fair(
   allocations: [Allocation],
@@ -160,7 +160,7 @@ pub spec fn is_fair(
     and (total == offer.bags or leaves_nobody_short(allocations, offer, cooperatives, [], today))
 }
 
-// Rules 1 to 3 in one step, which takes the counted bags to be as good as real.
+// Rules 1 and 2 in one step, which takes the counted bags to be as good as real.
 pub spec fn is_fair_counting(
   allocations: [Allocation],
   offer: Offer,
@@ -287,7 +287,7 @@ pub spec fn is_pencilled(
   is_fair_counting(lot.allocations, offer, cooperatives, earlier, expected_on)
 }
 
-// Rule 13. Each promise that isn't overdue is pencilled in once, in its turn.
+// Rule 10. Each promise that isn't overdue is pencilled in once, in its turn.
 pub spec fn is_forecast(
   lots: [Pencilled],
   promises: [Promise],
@@ -345,7 +345,7 @@ pub spec fn has_planted(cooperative: Cooperative, today: Date) -> Bool {
   today.day_number() > cooperative.plants_on.day_number()
 }
 
-// Rules 6 and 17, and rule 4's "can't be sent to anyone else".
+// Rule 5, and rule 3's "can't be sent to anyone else".
 pub spec fn may_give(giver: Cooperative, holding: Holding, bags: Int, today: Date) -> Bool {
   bags <= holding.on_hand
     and (bags == 0 or has_planted(giver, today) or can_do_without(giver, holding.label, bags))
@@ -548,7 +548,7 @@ pub spec fn shows_divide(
     and is_fair(shown.allocations, offer, cooperatives, counted, today)
 }
 
-// Rule 18. Just the useful lots are shown, in their order, and each as if there were no others.
+// Rule 12. Just the useful lots are shown, in their order, and each as if there were no others.
 pub spec fn shows_useful_lots(
   shown: [UsefulLot],
   leftovers: [Leftover],
