@@ -1,64 +1,24 @@
 // These tests run the real server beside an empty database, on a simulated network and clock. The
 // clock starts on 2027-03-01, just after 09:00 UTC.
 import json { Json }
-import keys { FakeKeys }
 import sql
 import tasks
 import time
 import server/access_test { Customer }
-import server/db { Schema }
-import server/scenarios {
-  Reply, TestClient, anonymous, as_user, day, fill_in_path, kill, served_routes, start, wait,
-}
-import server/test_db
+import server/scenarios { Reply, TestClient, anonymous, fill_in_path, served_routes }
 import server/two_worlds
 import ./model {
   Area, Crop, District, Element, Entry, Grower, Kind, Product, Promise, Tenths, later,
 }
 import ./samples { march }
-
-with scenarios
-
-const admin_token: Str = "the admin's token for tests"
-
-// The test database accepts any client, so its password is empty.
-with Keys, KeyChecks =
-  FakeKeys.with_keys([("DATABASE_URL", "".bytes), ("ADMIN_TOKEN", admin_token.bytes)])
-
-fn with_server(scene: fn()) { test_db.run(main, database.Migrations.steps, scene) }
-
-fn with_token(name: Str, token: Str) -> TestClient {
-  as_user(name).with_header("authorization", "Bearer {token}")
+import ./scenes/requests {
+  Store, add_lot, add_store, add_valley, amend, announce, announced, announcement, at_depot,
+  change_valley, everything, is_refused, let_days_pass, listed, next_season, nitrogen, office,
+  on_day, outcome, pencilled, preview_lot, product, put, read, recall, refusal_to_restore, restore,
+  send_slowly, shares, transfer, with_token,
 }
 
-fn office() -> TestClient { with_token("office", admin_token) }
-
-fn add_valley(name: Str, plants_on: Str) -> Int {
-  body = json.object().put("name", name).put("plants_on", plants_on).finish()
-  office().post("/valleys", body).int_at("id")
-}
-
-fn product(name: Str, nitrogen: Str, phosphorus: Str, kg: Int = 50) -> Text {
-  """
-    \{"name":"{name}","bag_kg":{kg},"nitrogen_percent":{nitrogen},"phosphorus_percent":{phosphorus}}
-    """
-}
-
-// A cooperative, and a client for its clerk.
-data Store { id: Int, clerk: TestClient, account_id: Int }
-
-fn add_store(name: Str, valley_id: Int, travel_days: Int = 2) -> Store {
-  details =
-    json.object().put("name", name).put("valley_id", valley_id).put("travel_days", travel_days)
-  id = office().post("/cooperatives", details.finish()).int_at("id")
-
-  account = json.object().put("name", name).put("role", "clerk").put("cooperative_id", id)
-  account_id = office().post("/accounts", account.finish()).int_at("id")
-  token = office().post("/accounts/{account_id}/token", "").text_at("token")
-  Store { id, clerk: with_token(name, token), account_id }
-}
-
-fn Store.path(self, rest: Str) -> Text { "/cooperatives/{@id}/{rest}" }
+with main
 
 const urea = 1
 const dap = 2
@@ -231,21 +191,6 @@ test "a token works until the office is told that it's ended or replaced" (steps
   })
 }
 
-// Sends a request whose body takes a second to come, and calls `meanwhile` halfway through it.
-fn send_slowly(sender: TestClient, method: Str, path: Str, meanwhile: fn() -> Reply) -> Reply {
-  replies = tasks.map_index(2, i => {
-    if i == 0 {
-      return sender.with_slow_body(1s).call(method, path, " ".repeat(20))
-    }
-
-    _ = tasks.sleep(500ms)
-    meanwhile()
-  })
-
-  expect replies[1].status() is 201 | 204
-  replies[0]
-}
-
 test "an officer whose token has been ended can't issue themselves another" {
   with_server(() => {
     id = office().post("/accounts", `{"name":"bo","role":"officer"}`).int_at("id")
@@ -256,21 +201,6 @@ test "an officer whose token has been ended can't issue themselves another" {
 }
 
 // ## Stock
-
-fn Store.record(self, kind: Str, product_id: Int, bags: Int) -> Reply {
-  entry = json.object().put("kind", kind).put("product_id", product_id).put("bags", bags)
-  @clerk.post(@path("entries"), entry.finish())
-}
-
-fn Store.void(self, entry: Reply) -> Reply {
-  @clerk.post(@path("entries/{entry.int_at("id")}/void"), "")
-}
-
-// The bags on hand and sold, of the first product that it has had.
-fn Store.stock(self) -> (Int, Int) {
-  stock = @clerk.get(@path("stock"))
-  (stock.int_at("items.0.on_hand"), stock.int_at("items.0.sold"))
-}
 
 test "a cooperative sells or writes off only whole bags that it has" {
   with_catalog(() => {
@@ -350,46 +280,12 @@ test "the officer sees each valley's coverage, soonest first" {
 }
 
 test "today is the district's date, and not UTC's" {
-  test_db.run(main, database.Migrations.steps, settings: ["TZ=HST10"], () => {
+  with_server(["TZ=HST10"], () => {
     expect office().get("/coverage").text_at("today") == "2027-02-28"
   })
 }
 
 // ## Lots
-
-fn add_lot(
-  reference: Str,
-  product_id: Int,
-  bags: Int,
-  by: Element? = none,
-  of: Int? = none,
-) -> Reply {
-  var lot =
-    json.object().put("reference", reference).put("product_id", product_id).put("bags", bags)
-  if by is some(nutrient) { lot = lot.put("nutrient", nutrient.name) }
-  if of is some(id) { lot = lot.put("announcement_id", id) }
-  office().post("/lots", lot.finish())
-}
-
-fn preview_lot(product_id: Int, bags: Int, by: Element? = none, of: Int? = none) -> Reply {
-  choice = if by is some(nutrient) { "&nutrient={nutrient.name}" } else { "" }
-  named = if of is some(id) { "&announcement_id={id}" } else { "" }
-  office().get("/lots/preview?product_id={product_id}&bags={bags}{choice}{named}")
-}
-
-// Who gets how many bags, in a reply's list of shipments or allocations.
-fn shares(reply: Reply, list: Str = "shipments") -> List<(Int, Int)> {
-  List.filled_by(Size(reply.int_at("{list}.size")), at => {
-    (reply.int_at("{list}.{at}.cooperative_id"), reply.int_at("{list}.{at}.bags"))
-  })
-}
-
-// Time passes quickest while the server is off.
-fn let_days_pass(days: Int) {
-  kill()
-  wait(day * days)
-  start([])
-}
 
 test "a lot goes to the least covered of those that it can reach in time" {
   with_catalog(() => {
@@ -464,16 +360,6 @@ test "lots entered at once don't both fill the same need" {
 
 // ## Shipments
 
-// Records some of a shipment's bags as received or lost.
-fn Store.settle(self, kind: Str, shipment_id: Int, bags: Int) -> Reply {
-  entry = json.object().put("kind", kind).put("shipment_id", shipment_id).put("bags", bags)
-  @clerk.post(@path("entries"), entry.finish())
-}
-
-fn nitrogen(field: Str, valley: Int = 0) -> Text {
-  office().get("/coverage").json_at("valleys.{valley}.nitrogen.{field}")
-}
-
 test "a shipment may arrive in parts, and a bag that's lost is needed again" {
   with_catalog(() => {
     ann = add_grower("ann", "2027-03-10")
@@ -505,8 +391,6 @@ test "only its receiver takes a shipment in, and a voided receipt is back on the
     expect ann.stock() == (0, 0) and nitrogen("in_transit_kg") == "460.000"
   })
 }
-
-fn recall(shipment_id: Int) -> Reply { office().post("/shipments/{shipment_id}/recall", "") }
 
 test "when a road closes, the bags that are recalled can go to someone else" {
   with_catalog(() => {
@@ -563,13 +447,6 @@ test "the officer sees unsold bags while they could still help a later valley" {
     let_days_pass(1)
     expect office().get("/spare-bags").json_at("transfers") == "[]"
   })
-}
-
-fn transfer(giver: Store, product_id: Int, bags: Int, by: Element? = none) -> Reply {
-  var body =
-    json.object().put("cooperative_id", giver.id).put("product_id", product_id).put("bags", bags)
-  if by is some(nutrient) { body = body.put("nutrient", nutrient.name) }
-  office().post("/transfers", body.finish())
 }
 
 test "transferred bags leave their giver at once, and go to the least covered" {
@@ -643,11 +520,6 @@ test "a lot and a transfer at once don't both fill the same need" {
 
 // ## Seasons
 
-fn next_season(valley_id: Int, plants_on: Str) -> Reply {
-  office()
-    .post("/valleys/{valley_id}/next-season", json.object().put("plants_on", plants_on).finish())
-}
-
 test "in a valley's next season its unsold bags count, and last season's sales don't" {
   with_catalog(() => {
     (low, high) = (add_grower("low", "2027-02-28"), add_grower("high", "2027-03-01"))
@@ -689,15 +561,6 @@ fn with_ridge_and_ford(scene: fn(Store, Store)) {
 }
 
 const void_ridges_sale: Str = "/cooperatives/1/entries/2/void"
-
-fn Store.move(self, valley_id: Int, new_season: Bool? = none, travel_days: Int = 1) -> Reply {
-  var body = json.object()
-    .put("name", "store {@id}")
-    .put("valley_id", valley_id)
-    .put("travel_days", travel_days)
-  if new_season is some(is_new) { body = body.put("new_season", is_new) }
-  office().put("/cooperatives/{@id}", body.finish())
-}
 
 test "a cooperative that has sales isn't moved until the officer says whether they count" {
   with_ridge_and_ford((ridge, ford) => {
@@ -951,8 +814,6 @@ test "the filter for late shipments combines with the others" {
 
 // ## Announcements
 
-fn on_day(number: Int) -> Text { "{later(march(1), number)}" }
-
 // It's day 0. Ford plants on day 5, Mill on day 20 and Ridge on day 40. Each needs 20 bags of urea,
 // and is a day from the depot unless that's given.
 fn with_three_valleys(travel_days: Int = 1, scene: fn(Store, Store, Store)) {
@@ -966,28 +827,6 @@ fn with_three_valleys(travel_days: Int = 1, scene: fn(Store, Store, Store)) {
     scene(stores[0], stores[1], stores[2])
   })
 }
-
-fn announcement(reference: Str, product_id: Int, bags: Int, for_day: Int) -> Text {
-  json.object()
-    .put("reference", reference)
-    .put("product_id", product_id)
-    .put("bags", bags)
-    .put("expected_on", on_day(for_day))
-    .finish()
-}
-
-fn announce(reference: Str, product_id: Int, bags: Int, for_day: Int) -> Reply {
-  office().post("/announcements", announcement(reference, product_id, bags, for_day))
-}
-
-fn amend(id: Int, bags: Int? = none, for_day: Int? = none) -> Reply {
-  var body = json.object()
-  if bags is some(count) { body = body.put("bags", count) }
-  if for_day is some(number) { body = body.put("expected_on", on_day(number)) }
-  office().patch("/announcements/{id}", body.finish())
-}
-
-fn announced() -> Reply { office().get("/announcements") }
 
 test "an announcement is of some bags of a product, within a year, and is made once" {
   with_three_valleys((_, _, _) => {
@@ -1047,12 +886,6 @@ test "only an officer sees or changes announcements, and only their bags and dat
   })
 }
 
-// A field of an announcement, as it's listed.
-fn listed(id: Int, field: Str) -> Text {
-  list = announced()
-  list.json_at("items.{list.int_at("items.size") - id}.{field}")
-}
-
 test "a lot names an announcement of its own product, and may share its reference" {
   with_three_valleys((_, _, _) => {
     id = announce("Letter 7", urea, 5, 365).int_at("id")
@@ -1088,20 +921,6 @@ test "an announcement's lots come off it, even if it's overdue, complete or canc
     expect add_lot("after it's cancelled", urea, 1, of: 1).status() == 201
     expect amend(1, bags: 20).int_at("outstanding") == 3
   })
-}
-
-// Who is expected to get how many of an announcement's bags.
-fn pencilled(id: Int) -> List<(Int, Int)> {
-  list = announced()
-  shares(list, "items.{list.int_at("items.size") - id}.allocations")
-}
-
-// Its percent, expected kilograms and expected percent, which are also its valley's.
-fn Store.outlook(self, nutrient: Element = :nitrogen) -> List<Text> {
-  (report, valley) = (office().get("/coverage"), "valleys.{@id - 1}")
-  figures = "{valley}.cooperatives.0.{nutrient.name}"
-  expect report.json_at(figures) == report.json_at("{valley}.{nutrient.name}")
-  ["percent", "expected_kg", "expected_percent"].map(field => report.json_at("{figures}.{field}"))
 }
 
 test "an announcement is pencilled in for those that it would reach in time, until it's overdue" {
@@ -1285,33 +1104,9 @@ test "of two changes to an announcement at once, neither is lost" {
 
 // ## Undoing a recall
 
-fn restore(shipment_id: Int) -> Reply { office().post("/shipments/{shipment_id}/restore", "") }
-fn at_depot() -> Int { office().get("/lots").int_at("items.0.at_depot") }
-
 // A shipment's bags, and how many of them are on the road and recalled.
 fn counts(shipment: Reply) -> List<Int> {
   ["bags", "in_transit", "recalled"].map(field => shipment.int_at(field))
-}
-
-// Every list and figure that has to do with bags.
-fn everything() -> List<Text> {
-  var paths: List<Text> = [
-    "/lots", "/shipments", "/shipments?is_late=true", "/announcements", "/coverage", "/spare-bags",
-  ]
-
-  for id in 1..=office().get("/cooperatives").int_at("items.size") {
-    for list in ["stock", "entries", "shipments"] { paths.push("/cooperatives/{id}/{list}") }
-  }
-
-  paths.map(path => office().get(path).body)
-}
-
-// Expects a restore to get 409 and change nothing. Returns its code and its message.
-fn refusal_to_restore(shipment_id: Int) -> (Text, Text) {
-  earlier = everything()
-  reply = restore(shipment_id)
-  expect reply.status() == 409 and everything() == earlier
-  (reply.text_at("code"), reply.text_at("error"))
 }
 
 // Ford, Mill and Ridge are each sent 10 bags of urea, due on day 3, in shipments 1, 2 and 3.
@@ -1525,12 +1320,6 @@ fn with_ford_sold_out(scene: fn(Store, Store, Store, Reply)) {
   })
 }
 
-fn change_valley(id: Int, name: Str, for_day: Int, new_season: Bool? = none) -> Reply {
-  var body = json.object().put("name", name).put("plants_on", on_day(for_day))
-  if new_season is some(is_new) { body = body.put("new_season", is_new) }
-  office().put("/valleys/{id}", body.finish())
-}
-
 test "a valley that has planted and has sales gets no new date until the officer says if they count" {
   with_ford_sold_out((ford, mill, ridge, _) => {
     let_days_pass(6)
@@ -1600,11 +1389,6 @@ test "of two new dates and a sale at once, one starts a season, and the sale cou
 }
 
 // ## A sale's season
-
-fn Store.record_in(self, season: Int, kind: Str, product_id: Int, bags: Int) -> Reply {
-  entry = json.object().put("kind", kind).put("product_id", product_id).put("bags", bags)
-  @clerk.post(@path("entries"), entry.put("season", season).finish())
-}
 
 test "a sale that's corrected after its season has ended stays in that season" {
   with_ford_sold_out((ford, mill, ridge, sale) => {
@@ -1876,20 +1660,6 @@ fn Both.set_area(edit self, id: Int, crop_id: Int, quarters: Quarters) {
   put("/cooperatives/{id}/areas/{crop_id}", json.object().put("hectares", hectares).finish())
 }
 
-// What came of a request, in the model's words.
-fn outcome(reply: Reply) -> Text {
-  match reply.status() {
-    200 | 201 => "done"
-    400 => reply.text_at("field")
-    409 => reply.text_at("code")
-    else => reply.body
-  }
-}
-
-fn read<T: Json + Owned>(reply: Reply, field: Str) -> List<T> {
-  json.decode<List<T>>(reply.json_at(field))
-}
-
 fn pick_id(pick: u8, count: Size) -> Int? {
   if count == 0 { none } else { pick % count + 1 }
 }
@@ -1938,8 +1708,6 @@ fn Both.record(edit self, entry: Entry) {
     @entries.push(reply)
   }
 }
-
-fn put(path: Str, body: Str) { expect outcome(office().put(path, body)) == "done" }
 
 fn Both.correct(edit self, correction: Correction) {
   match correction {
@@ -2439,14 +2207,6 @@ test "the server agrees with a plain district through a season of announced lots
 }
 
 // ## What no route may do
-
-fn is_refused(statement: sql.Statement) -> Bool {
-  with db.Pool = db.new_pool(), db.Db = test_db.of_scene() {
-    db.transaction(tx => tx.must_change(statement)) catch e { return e.status != 404 }
-  }
-
-  false
-}
 
 test "the database refuses a write that makes or loses a bag" {
   with_catalog(() => {
