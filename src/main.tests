@@ -12,10 +12,10 @@ import ./model {
 }
 import ./samples { march }
 import ./scenes/requests {
-  Store, add_lot, add_store, add_valley, amend, announce, announced, announcement, at_depot,
-  change_valley, everything, is_refused, let_days_pass, listed, next_season, nitrogen, office,
-  on_day, outcome, pencilled, preview_lot, product, put, read, recall, refusal_to_restore, restore,
-  send_slowly, shares, transfer, with_token,
+  Store, add_lot, add_store, add_valley, amend, announce, announced, announcement,
+  announcement_field, at_depot, change_valley, everything, is_refused, let_days_pass, next_season,
+  nitrogen, office, on_day, outcome, pencilled, preview_lot, product, put, read, recall,
+  refusal_to_restore, restore, send_slowly, shares, transfer, with_token,
 }
 
 with main
@@ -364,13 +364,13 @@ test "a shipment may arrive in parts, and a bag that's lost is needed again" {
   with_catalog(() => {
     ann = add_grower("ann", "2027-03-10")
     id = add_lot("A", urea, 20).int_at("shipments.0.id")
-    expect ann.settle("received", id, 12).status() == 201
+    expect ann.record("received", bags: 12, shipment_id: id).status() == 201
     expect nitrogen("percent") == "100.0" and nitrogen("in_transit_kg") == "184.000"
-    expect ann.settle("received", id, 9).text_at("code") == "not_in_transit"
+    expect ann.record("received", bags: 9, shipment_id: id).text_at("code") == "not_in_transit"
     expect office().get("/shipments?is_in_transit=true").int_at("items.0.in_transit") == 8
 
-    expect ann.settle("lost", id, 3).status() == 201
-      and ann.settle("received", id, 5).status() == 201
+    expect ann.record("lost", bags: 3, shipment_id: id).status() == 201
+      and ann.record("received", bags: 5, shipment_id: id).status() == 201
     expect ann.stock() == (17, 0) and nitrogen("percent") == "85.0"
     expect office().get("/shipments?is_in_transit=true").int_at("items.size") == 0
     expect shares(add_lot("B", urea, 20)) == [(ann.id, 3)]
@@ -382,12 +382,12 @@ test "only its receiver takes a shipment in, and a voided receipt is back on the
     ann = add_grower("ann", "2027-03-10")
     id = add_lot("A", urea, 20).int_at("shipments.0.id")
     bo = add_grower("bo", "2027-03-20")
-    expect bo.settle("received", id, 1).text_at("field") == "shipment_id"
+    expect bo.record("received", bags: 1, shipment_id: id).text_at("field") == "shipment_id"
     expect bo.clerk.get(bo.path("shipments")).int_at("items.size") == 0
     expect ann.record("received", urea, 1).status() == 400
-    expect ann.settle("sold", id, 1).status() == 400
+    expect ann.record("sold", bags: 1, shipment_id: id).status() == 400
 
-    expect ann.void(ann.settle("received", id, 20)).status() == 200
+    expect ann.void(ann.record("received", bags: 20, shipment_id: id)).status() == 200
     expect ann.stock() == (0, 0) and nitrogen("in_transit_kg") == "460.000"
   })
 }
@@ -397,13 +397,13 @@ test "when a road closes, the bags that are recalled can go to someone else" {
     ann = add_grower("ann", "2027-03-10")
     id = add_lot("A", urea, 20).int_at("shipments.0.id")
     bo = add_grower("bo", "2027-03-20")
-    _ = ann.settle("received", id, 5)
+    _ = ann.record("received", bags: 5, shipment_id: id)
 
     closed = `{"name":"ann","valley_id":1,"travel_days":30}`
     expect office().put("/cooperatives/{ann.id}", closed).status() == 200
     expect recall(id).int_at("recalled") == 15 and nitrogen("percent") == "25.0"
     expect recall(id).text_at("code") == "not_in_transit"
-    expect ann.settle("received", id, 1).text_at("code") == "not_in_transit"
+    expect ann.record("received", bags: 1, shipment_id: id).text_at("code") == "not_in_transit"
     expect shares(office().post("/lots/1/divide", "")) == [(bo.id, 15)]
   })
 }
@@ -412,8 +412,12 @@ test "bags that are received and recalled at once end up in one place" {
   with_catalog(() => {
     ann = add_grower("ann", "2027-03-10")
     id = add_lot("A", urea, 20).int_at("shipments.0.id")
-    replies =
-      tasks.map_index(2, i => if i == 0 { recall(id) } else { ann.settle("received", id, 20) })
+    replies = tasks.map_index(2, i => if i == 0 {
+      recall(id)
+    } else {
+      ann.record("received", bags: 20, shipment_id: id)
+    })
+
     expect replies.count(reply => reply.status() == 409) == 1
     expect ann.stock().0 + office().get("/lots").int_at("items.0.at_depot") == 20
   })
@@ -466,8 +470,9 @@ test "transferred bags leave their giver at once, and go to the least covered" {
     expect low.clerk.get(low.path("shipments")).int_at("items.size") == 2
 
     id = sent.int_at("shipments.1.id")
-    expect low.settle("received", id, 1).text_at("field") == "shipment_id"
-    expect high.settle("received", id, 5).status() == 201 and recall(id).status() == 200
+    expect low.record("received", bags: 1, shipment_id: id).text_at("field") == "shipment_id"
+    expect high.record("received", bags: 5, shipment_id: id).status() == 201
+      and recall(id).status() == 200
     expect low.stock() == (5, 0) and high.stock() == (5, 0)
   })
 }
@@ -750,7 +755,7 @@ fn fords_nitrogen() -> List<Text> {
 }
 
 // The shipments that a filter lists, which are the same for the officer and this one's clerk.
-fn Store.listed(self, filter: Str) -> List<Int> {
+fn Store.shipment_ids(self, filter: Str) -> List<Int> {
   items = read<model.Truck>(@clerk.get(@path("shipments?{filter}")), "items")
   expect items == read<model.Truck>(office().get("/shipments?{filter}"), "items")
   items.map(each => each.id)
@@ -759,18 +764,19 @@ fn Store.listed(self, filter: Str) -> List<Int> {
 test "bags that are due after a moved planting date still count, and show as late" {
   with_ridge_and_ford((_, ford) => {
     expect add_lot("A", urea, 20).text_at("shipments.0.due_on") == "2027-03-02"
-    expect ford.listed("is_late=true").is_empty()
+    expect ford.shipment_ids("is_late=true").is_empty()
     expect fords_nitrogen() == ["100.0", "460.000", "0.000"]
 
     put("/valleys/{high_valley}", `{"name":"High","plants_on":"2027-03-02"}`)
-    expect ford.listed("is_late=true").is_empty()
+    expect ford.shipment_ids("is_late=true").is_empty()
     expect fords_nitrogen() == ["100.0", "460.000", "0.000"]
 
     put("/valleys/{high_valley}", `{"name":"High","plants_on":"2027-03-01"}`)
-    expect ford.listed("is_late=true") == [1] and ford.listed("is_late=false").is_empty()
+    expect ford.shipment_ids("is_late=true") == [1]
+      and ford.shipment_ids("is_late=false").is_empty()
     expect fords_nitrogen() == ["100.0", "460.000", "460.000"]
 
-    expect ford.settle("received", 1, 5).status() == 201
+    expect ford.record("received", bags: 5, shipment_id: 1).status() == 201
     expect fords_nitrogen() == ["100.0", "345.000", "345.000"]
   })
 }
@@ -785,17 +791,19 @@ test "overdue bags count, and show as late, until they're recorded as lost" {
     expect fords_nitrogen() == ["100.0", "460.000", "460.000"]
     expect shares(preview_lot(urea, 20), "allocations").is_empty()
 
-    expect ford.settle("lost", 1, 20).status() == 201
+    expect ford.record("lost", bags: 20, shipment_id: 1).status() == 201
     expect fords_nitrogen() == ["0.0", "0.000", "0.000"]
-    expect ford.listed("is_late=false") == [1] and ford.listed("is_late=true").is_empty()
+    expect ford.shipment_ids("is_late=false") == [1]
+      and ford.shipment_ids("is_late=true").is_empty()
   })
 }
 
 test "a transfer is late by its receiver's planting date, even in its giver's list" {
   with_ridge_and_ford((ridge, ford) => {
     _ = (ridge.record("brought_in", urea, 5), transfer(ridge, urea, 5))
-    expect ridge.listed("is_late=false") == [1] and ridge.listed("is_late=true").is_empty()
-    expect ford.move(low_valley).status() == 200 and ridge.listed("is_late=true") == [1]
+    expect ridge.shipment_ids("is_late=false") == [1]
+      and ridge.shipment_ids("is_late=true").is_empty()
+    expect ford.move(low_valley).status() == 200 and ridge.shipment_ids("is_late=true") == [1]
   })
 }
 
@@ -804,11 +812,12 @@ test "the filter for late shipments combines with the others" {
     for reference in ["A", "B", "C"] { _ = add_lot(reference, urea, 5) }
 
     let_days_pass(2)
-    _ = (ford.settle("received", 3, 5), add_lot("D", urea, 5))
-    expect ford.listed("is_late=true") == [2, 1] and ford.listed("is_late=true&limit=1") == [2]
-    expect ford.listed("is_late=true&lot_id=1") == [1]
-    expect ford.listed("is_late=true&is_in_transit=false").is_empty()
-    expect ford.listed("is_late=false&is_in_transit=true") == [4]
+    _ = (ford.record("received", bags: 5, shipment_id: 3), add_lot("D", urea, 5))
+    expect ford.shipment_ids("is_late=true") == [2, 1]
+      and ford.shipment_ids("is_late=true&limit=1") == [2]
+    expect ford.shipment_ids("is_late=true&lot_id=1") == [1]
+    expect ford.shipment_ids("is_late=true&is_in_transit=false").is_empty()
+    expect ford.shipment_ids("is_late=false&is_in_transit=true") == [4]
   })
 }
 
@@ -907,14 +916,17 @@ test "an announcement's lots come off it, even if it's overdue, complete or canc
   with_three_valleys((_, _, _) => {
     expect announce("A", urea, 10, 0).int_at("outstanding") == 10
     expect not add_lot("unannounced", urea, 4).contains("announcement_id")
-    expect listed(1, "outstanding") == "10" and listed(1, "is_overdue") == "false"
+    expect announcement_field(1, "outstanding") == "10"
+      and announcement_field(1, "is_overdue") == "false"
 
     let_days_pass(1)
     expect tasks.map_index(2, i => add_lot("part {i}", urea, 3, of: 1).status()) == [201, 201]
-    expect listed(1, "outstanding") == "4" and listed(1, "is_overdue") == "true"
+    expect announcement_field(1, "outstanding") == "4"
+      and announcement_field(1, "is_overdue") == "true"
     for reference in ["too many", "after it's complete"] {
       expect add_lot(reference, urea, 5, of: 1).status() == 201
-      expect listed(1, "outstanding") == "0" and listed(1, "is_overdue") == "false"
+      expect announcement_field(1, "outstanding") == "0"
+        and announcement_field(1, "is_overdue") == "false"
     }
 
     expect amend(1, bags: 0).int_at("outstanding") == 0
@@ -929,11 +941,12 @@ test "an announcement is pencilled in for those that it would reach in time, unt
     expect shares(amend(1, for_day: 20), "allocations") == [(ridge.id, 10)]
 
     let_days_pass(20)
-    expect listed(1, "is_overdue") == "false" and pencilled(1) == [(ridge.id, 10)]
+    expect announcement_field(1, "is_overdue") == "false" and pencilled(1) == [(ridge.id, 10)]
     expect ridge.outlook() == ["0.0", "230.000", "50.0"]
 
     let_days_pass(1)
-    expect listed(1, "is_overdue") == "true" and listed(1, "outstanding") == "10"
+    expect announcement_field(1, "is_overdue") == "true"
+      and announcement_field(1, "outstanding") == "10"
     expect pencilled(1).is_empty() and ridge.outlook() == ["0.0", "0.000", "0.0"]
 
     fewer = amend(1, bags: 8)
@@ -963,7 +976,7 @@ test "an expected bag can't be received, sold or sent" {
   with_three_valleys((_, _, ridge) => {
     expect shares(announce("A", urea, 30, 30), "allocations") == [(ridge.id, 20)]
     expect office().get("/shipments").int_at("items.size") == 0
-    expect outcome(ridge.settle("received", 1, 1)) == "shipment_id"
+    expect outcome(ridge.record("received", bags: 1, shipment_id: 1)) == "shipment_id"
     expect outcome(ridge.record("sold", urea, 1)) == "not_on_hand"
     expect outcome(transfer(ridge, urea, 1)) == "not_spare"
   })
@@ -1002,7 +1015,8 @@ test "three lots that are known of leave three valleys equally covered" {
     expect shares(add_lot("B", urea, 15, of: 2)) == [(ridge.id, 15)]
     for store in [ford, mill, ridge] { expect store.outlook() == ["75.0", "0.000", "75.0"] }
     for id in [1, 2] {
-      expect listed(id, "outstanding") == "0" and listed(id, "is_overdue") == "false"
+      expect announcement_field(id, "outstanding") == "0"
+        and announcement_field(id, "is_overdue") == "false"
     }
   })
 }
@@ -1015,7 +1029,7 @@ test "a real bag never waits because of a promise" {
 
     lot = add_lot("C", urea, 40)
     expect shares(lot) == [(mill.id, 17), (ridge.id, 18)] and lot.int_at("lot.at_depot") == 5
-    expect listed(1, "outstanding") == "40" and pencilled(1).is_empty()
+    expect announcement_field(1, "outstanding") == "40" and pencilled(1).is_empty()
   })
 }
 
@@ -1025,12 +1039,14 @@ test "a lot's bags come off its announcement before it's divided, and the rest s
     expect shares(preview_lot(urea, 17), "allocations") == [(ford.id, 9), (mill.id, 8)]
     previewed = shares(preview_lot(urea, 17, of: 1), "allocations")
     expect previewed == [(ford.id, 7), (mill.id, 7), (ridge.id, 3)]
-    expect listed(1, "outstanding") == "20"
+    expect announcement_field(1, "outstanding") == "20"
 
-    expect shares(add_lot("A", urea, 17, of: 1)) == previewed and listed(1, "outstanding") == "3"
-    expect recall(3).int_at("cooperative_id") == ridge.id and listed(1, "outstanding") == "3"
+    expect shares(add_lot("A", urea, 17, of: 1)) == previewed
+      and announcement_field(1, "outstanding") == "3"
+    expect recall(3).int_at("cooperative_id") == ridge.id
+      and announcement_field(1, "outstanding") == "3"
     expect office().patch("/lots/1", `{"bags":14}`).status() == 200
-    expect listed(1, "outstanding") == "6" and pencilled(1) == [(ridge.id, 6)]
+    expect announcement_field(1, "outstanding") == "6" and pencilled(1) == [(ridge.id, 6)]
 
     records = ["/lots", "/shipments"].map(path => office().get(path).body)
     expect amend(1, bags: 0).int_at("outstanding") == 0
@@ -1089,7 +1105,7 @@ test "two lots of one announcement at once are divided as if one came first" {
     lots = tasks.map_index(2, i => shares(add_lot("part {i}", urea, 9, of: 1)))
     expect lots.sorted()
       == [[(ford.id, 1), (mill.id, 2), (ridge.id, 6)], [(ford.id, 5), (mill.id, 4)]]
-    expect listed(1, "outstanding") == "0"
+    expect announcement_field(1, "outstanding") == "0"
   })
 }
 
@@ -1098,7 +1114,8 @@ test "of two changes to an announcement at once, neither is lost" {
     _ = announce("A", urea, 18, 30)
     replies = tasks.map_index(2, i => if i == 0 { amend(1, bags: 7) } else { amend(1, for_day: 9) })
     expect replies.all(reply => reply.status() == 200)
-    expect listed(1, "bags") == "7" and listed(1, "expected_on") == json.quote(on_day(9))
+    expect announcement_field(1, "bags") == "7"
+      and announcement_field(1, "expected_on") == json.quote(on_day(9))
   })
 }
 
@@ -1129,13 +1146,16 @@ test "a shipment that's recalled by mistake is restored, when a new one would be
     expect at_depot() == 0 and office().get("/shipments").int_at("items.size") == 3
     expect nitrogen("percent") == "50.0" and nitrogen("late_kg") == "0.000"
     expect everything() == earlier
-    expect ford.settle("received", 1, 10).status() == 201
+    expect ford.record("received", bags: 10, shipment_id: 1).status() == 201
   })
 }
 
 test "a restore leaves received and lost bags alone, and works once for each recall" {
   with_ten_each((_, mill, _) => {
-    _ = (mill.settle("received", 2, 4), mill.settle("lost", 2, 1))
+    _ = (
+      mill.record("received", bags: 4, shipment_id: 2),
+      mill.record("lost", bags: 1, shipment_id: 2),
+    )
     expect recall(2).int_at("recalled") == 5 and nitrogen("percent", valley: 1) == "20.0"
     expect counts(restore(2)) == [10, 5, 0]
     expect mill.stock() == (4, 0) and nitrogen("percent", valley: 1) == "45.0"
@@ -1146,7 +1166,10 @@ test "a restore leaves received and lost bags alone, and works once for each rec
 
 test "a restore adds the bags of every recall to any that are on the road" {
   with_ten_each((_, mill, _) => {
-    (first, second) = (mill.settle("received", 2, 4), mill.settle("lost", 2, 1))
+    (first, second) = (
+      mill.record("received", bags: 4, shipment_id: 2),
+      mill.record("lost", bags: 1, shipment_id: 2),
+    )
     _ = (recall(2), mill.void(first))
     expect counts(recall(2)) == [10, 0, 9] and mill.void(second).status() == 200
     expect counts(restore(2)) == [10, 10, 0] and at_depot() == 0
@@ -1193,11 +1216,14 @@ test "expected bags follow a recall and its restore" {
   with_three_valleys(travel_days: 3, (ford, mill, ridge) => {
     _ = announce("A", urea, 20, 10)
     expect shares(add_lot("B", urea, 30)) == [(ford.id, 17), (mill.id, 7), (ridge.id, 6)]
-    expect pencilled(1) == [(mill.id, 10), (ridge.id, 10)] and listed(1, "outstanding") == "20"
+    expect pencilled(1) == [(mill.id, 10), (ridge.id, 10)]
+      and announcement_field(1, "outstanding") == "20"
     expect recall(3).status() == 200
-    expect pencilled(1) == [(mill.id, 7), (ridge.id, 13)] and listed(1, "outstanding") == "20"
+    expect pencilled(1) == [(mill.id, 7), (ridge.id, 13)]
+      and announcement_field(1, "outstanding") == "20"
     expect restore(3).status() == 200
-    expect pencilled(1) == [(mill.id, 10), (ridge.id, 10)] and listed(1, "outstanding") == "20"
+    expect pencilled(1) == [(mill.id, 10), (ridge.id, 10)]
+      and announcement_field(1, "outstanding") == "20"
   })
 }
 
@@ -1400,7 +1426,7 @@ test "a sale that's corrected after its season has ended stays in that season" {
       and unclear.text_at("error").contains("current one is 2")
     expect ford.stock() == (20, 0)
 
-    corrected = ford.record_in(1, "sold", urea, 19)
+    corrected = ford.record("sold", urea, 19, season: 1)
     expect corrected.status() == 201 and corrected.int_at("season") == 1
     expect ford.stock() == (1, 0) and nitrogen("percent", valley: 1) == "5.0"
     expect shares(preview_lot(urea, 30), "allocations")
@@ -1417,17 +1443,17 @@ test "a sale may name any season so far, and an earlier one's counts for nothing
     _ = ford.record("brought_in", urea, 20)
     let_days_pass(6)
     expect next_season(1, on_day(36)).status() == 200
-    expect ford.record_in(1, "sold", urea, 5).status() == 201
+    expect ford.record("sold", urea, 5, season: 1).status() == 201
     expect ford.stock() == (15, 0) and nitrogen("percent", valley: 1) == "75.0"
-    too_many = ford.record_in(1, "sold", urea, 16)
+    too_many = ford.record("sold", urea, 16, season: 1)
     expect too_many.status() == 409 and too_many.text_at("code") == "not_on_hand"
 
     for (season, kind) in [(0, "sold"), (3, "sold"), (2, "damaged"), (1, "brought_in")] {
-      refused = ford.record_in(season, kind, urea, 1)
+      refused = ford.record(kind, urea, 1, season: season)
       expect refused.status() == 400 and refused.text_at("field") == "season"
     }
 
-    sale = ford.record_in(2, "sold", urea, 5)
+    sale = ford.record("sold", urea, 5, season: 2)
     expect ford.stock() == (10, 5) and ford.void(sale).status() == 200
     expect ford.record("sold", urea, 4).status() == 201
   })
@@ -1439,13 +1465,13 @@ test "only a sale that's made, and gives its season, ends the asking" {
     _ = (next_season(1, on_day(6)), ford.void(sale), ford.record("brought_in", dap, 1))
     expect outcome(ford.record("sold", dap, 1)) == "done"
     expect outcome(ford.record("damaged", urea, 1)) == "done"
-    expect outcome(ford.record_in(1, "sold", urea, 20)) == "not_on_hand"
+    expect outcome(ford.record("sold", urea, 20, season: 1)) == "not_on_hand"
 
     let_days_pass(1)
     expect next_season(1, on_day(36)).status() == 200
     null = `{"kind":"sold","product_id":1,"bags":1,"season":null}`
     expect outcome(office().post(ford.path("entries"), null)) == "season_unclear"
-    expect ford.record_in(3, "sold", urea, 1).status() == 201
+    expect ford.record("sold", urea, 1, season: 3).status() == 201
     expect office().post(ford.path("entries"), null).int_at("season") == 3
     expect ford.stock() == (17, 2)
   })
@@ -1531,7 +1557,7 @@ test "the officer sees bags at the depot once they could help, and a divide send
     expect shares(add_lot("A", urea, 100)) == [(ford.id, 20), (mill.id, 20), (ridge.id, 20)]
     expect waiting_lots().is_empty()
 
-    expect mill.settle("lost", 2, 20).status() == 201
+    expect mill.record("lost", bags: 20, shipment_id: 2).status() == 201
     expect office().get("/spare-bags").json_at("lots")
       == `[{"lot_id":1,"product_id":1,"at_depot":40,"bags":20,`
         + `"allocations":[{"cooperative_id":2,"bags":20,"due_on":"2027-03-04"}]}]`
@@ -1546,7 +1572,10 @@ test "each lot at the depot is worked out alone, counting what's expected and wh
   with_three_valleys(travel_days: 3, (ford, mill, ridge) => {
     expect shares(add_lot("A", urea, 65)) == [(ford.id, 20), (mill.id, 20), (ridge.id, 20)]
     expect shares(add_lot("B", urea, 30)).is_empty()
-    _ = (mill.settle("lost", 2, 20), ridge.settle("lost", 3, 20))
+    _ = (
+      mill.record("lost", bags: 20, shipment_id: 2),
+      ridge.record("lost", bags: 20, shipment_id: 3),
+    )
     expect waiting_lots()
       == [(1, [(mill.id, 3), (ridge.id, 2)]), (2, [(mill.id, 15), (ridge.id, 15)])]
 
@@ -1694,14 +1723,8 @@ fn Both.expect_shown(self, reply: Reply, announcement_id: Int) {
 
 fn Both.record(edit self, entry: Entry) {
   store = @stores[entry.grower_id - 1]
-  reply = if entry.truck_id is some(id) {
-    store.settle(entry.kind.name, id, entry.bags)
-  } else if entry.season is some(season) {
-    store.record_in(season, entry.kind.name, entry.product_id, entry.bags)
-  } else {
-    store.record(entry.kind.name, entry.product_id, entry.bags)
-  }
-
+  product_id: Int? = if entry.truck_id is none { entry.product_id } else { none }
+  reply = store.record(entry.kind.name, product_id, entry.bags, entry.truck_id, entry.season)
   expect outcome(reply) == @plain.record(entry)
   if outcome(reply) == "done" {
     expect @plain.entries[@entries.size].season == reply.int_at("season")
@@ -2211,7 +2234,8 @@ test "the server agrees with a plain district through a season of announced lots
 test "the database refuses a write that makes or loses a bag" {
   with_catalog(() => {
     ann = add_grower("ann", "2027-03-10")
-    _ = ann.settle("received", add_lot("A", urea, 20).int_at("shipments.0.id"), 5)
+    id = add_lot("A", urea, 20).int_at("shipments.0.id")
+    _ = ann.record("received", bags: 5, shipment_id: id)
     expect not is_refused("update lot set bags = 21")
     expect is_refused("update lot set bags = 19")
     expect is_refused("update shipment set bags = bags + 2, in_transit = in_transit + 2")
@@ -2226,7 +2250,8 @@ test "the database refuses a write that makes or loses a bag" {
 test "the database refuses to take bags that aren't there" {
   with_catalog(() => {
     ann = add_grower("ann", "2027-03-10")
-    _ = ann.settle("received", add_lot("A", urea, 20).int_at("shipments.0.id"), 5)
+    id = add_lot("A", urea, 20).int_at("shipments.0.id")
+    _ = ann.record("received", bags: 5, shipment_id: id)
     _ = ann.record("damaged", urea, 1)
 
     expect not is_refused(write_off(4)) and is_refused(write_off(1))
@@ -2274,8 +2299,8 @@ fn set_up_cooperative(name: Str) -> Customer {
   }
 
   id = store.clerk.get(store.path("shipments")).int_at("items.0.id")
-  expect store.settle("received", id, 10).status() == 201
-  _ = store.void(store.record_in(2, "sold", dap, 1))
+  expect store.record("received", bags: 10, shipment_id: id).status() == 201
+  _ = store.void(store.record("sold", dap, 1, season: 2))
   for kind in ["sold", "damaged"] { _ = store.record(kind, dap, 2) }
 
   // If it were left short, the next one's lot would rightly reach it too, and look like a leak.
@@ -2346,11 +2371,15 @@ test "no reply or refusal tells a clerk what another cooperative recorded" {
     entry = worlds.secretly_either(
       owner: ann.clerk,
       outsiders: [bo.clerk, anonymous()],
-      () => ann.settle("received", anns, 10),
+      () => ann.record("received", bags: 10, shipment_id: anns),
       () => ann.record("brought_in", dap, 3),
     )
 
-    _ = (bo.settle("received", bos, 4), bo.settle("received", anns, 1), bo.void(entry))
+    _ = (
+      bo.record("received", bags: 4, shipment_id: bos),
+      bo.record("received", bags: 1, shipment_id: anns),
+      bo.void(entry),
+    )
     _ = (bo.record("sold", urea, 5), bo.record("sold", dap, 1))
   })
 }

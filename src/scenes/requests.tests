@@ -104,19 +104,19 @@ pub fn Store.move(self, valley_id: Int, new_season: Bool? = none, travel_days: I
 
 // ## Entries
 
-pub fn Store.record(self, kind: Str, product_id: Int, bags: Int) -> Reply {
-  entry = json.object().put("kind", kind).put("product_id", product_id).put("bags", bags)
-  @clerk.post(@path("entries"), entry.finish())
-}
-
-pub fn Store.record_in(self, season: Int, kind: Str, product_id: Int, bags: Int) -> Reply {
-  entry = json.object().put("kind", kind).put("product_id", product_id).put("bags", bags)
-  @clerk.post(@path("entries"), entry.put("season", season).finish())
-}
-
-// Records some of a shipment's bags as received or lost.
-pub fn Store.settle(self, kind: Str, shipment_id: Int, bags: Int) -> Reply {
-  entry = json.object().put("kind", kind).put("shipment_id", shipment_id).put("bags", bags)
+// Sends just the fields that it's given, even if its kind of entry can't have them.
+pub fn Store.record(
+  self,
+  kind: Str,
+  product_id: Int? = none,
+  bags: Int,
+  shipment_id: Int? = none,
+  season: Int? = none,
+) -> Reply {
+  var entry = json.object().put("kind", kind).put("bags", bags)
+  if product_id is some(id) { entry = entry.put("product_id", id) }
+  if shipment_id is some(id) { entry = entry.put("shipment_id", id) }
+  if season is some(number) { entry = entry.put("season", number) }
   @clerk.post(@path("entries"), entry.finish())
 }
 
@@ -198,7 +198,7 @@ pub fn amend(id: Int, bags: Int? = none, for_day: Int? = none) -> Reply {
 pub fn announced() -> Reply { office().get("/announcements") }
 
 // A field of an announcement, as it's listed.
-pub fn listed(id: Int, field: Str) -> Text {
+pub fn announcement_field(id: Int, field: Str) -> Text {
   list = announced()
   list.json_at("items.{list.int_at("items.size") - id}.{field}")
 }
