@@ -15,7 +15,7 @@ import ./scenes/requests {
   Store, add_lot, add_store, add_valley, amend, announce, announced, announcement,
   announcement_field, at_depot, change_valley, everything, is_refused, let_days_pass, next_season,
   nitrogen, office, on_day, outcome, pencilled, preview_lot, product, put, read, recall,
-  refusal_to_restore, restore, send_slowly, shares, transfer, with_token,
+  refusal_to_restore, restore, send_slowly, shares, transfer, valley_details, with_token,
 }
 
 with main
@@ -37,8 +37,8 @@ fn with_catalog(scene: fn()) {
 }
 
 // Adds a valley with one cooperative, which needs 20 bags of urea unless its area is given.
-fn add_grower(name: Str, plants_on: Str, hectares: Int = 5) -> Store {
-  store = add_store(name, add_valley(name, plants_on))
+fn add_grower(name: Str, for_day: Int, hectares: Int = 5) -> Store {
+  store = add_store(name, add_valley(name, for_day))
   area = json.object().put("hectares", hectares).finish()
   expect office().put(store.path("areas/{maize}"), area).status() == 200
   store
@@ -48,21 +48,21 @@ fn add_grower(name: Str, plants_on: Str, hectares: Int = 5) -> Store {
 
 test "the office adds a valley, once, with a real date" {
   with_server(() => {
-    valley = `{"name":"Low","plants_on":"2027-03-10"}`
+    valley = valley_details("Low", 9)
     expect anonymous().post("/valleys", valley).status() == 401
-    expect office().post("/valleys", valley).text_at("plants_on") == "2027-03-10"
+    expect office().post("/valleys", valley).text_at("plants_on") == on_day(9)
     expect office().post("/valleys", valley).status() == 409
     expect office().post("/valleys", `{"name":"Mid","plants_on":"2027-02-30"}`).status() == 400
-    expect office().post("/valleys", `{"name":" ","plants_on":"2027-03-10"}`).status() == 400
+    expect office().post("/valleys", valley_details(" ", 9)).status() == 400
   })
 }
 
 test "the office moves a planting date" {
   with_server(() => {
-    (id, later) = (add_valley("Low", "2027-03-10"), `{"name":"Low","plants_on":"2027-03-12"}`)
-    expect office().put("/valleys/{id}", later).status() == 200
-    expect office().put("/valleys/99", later).status() == 404
-    expect office().get("/valleys").text_at("items.0.plants_on") == "2027-03-12"
+    id = add_valley("Low", 9)
+    expect change_valley(id, "Low", 11).status() == 200
+    expect change_valley(99, "Low", 11).status() == 404
+    expect office().get("/valleys").text_at("items.0.plants_on") == on_day(11)
   })
 }
 
@@ -90,7 +90,7 @@ test "the office enters and corrects a crop's recommended amounts" {
 
 test "a cooperative is in a valley that exists" {
   with_server(() => {
-    ann = add_store("ann", add_valley("Low", "2027-03-10"))
+    ann = add_store("ann", add_valley("Low", 9))
     details = `{"name":"ann","valley_id":9,"travel_days":4}`
     expect office().post("/cooperatives", details).text_at("field") == "valley_id"
     expect office().put("/cooperatives/{ann.id}", details).text_at("field") == "valley_id"
@@ -101,7 +101,7 @@ test "a cooperative is in a valley that exists" {
 
 test "the office sets a crop's area, and only that cooperative's clerk sees it" {
   with_catalog(() => {
-    (ann, bo) = (add_grower("ann", "2027-03-10"), add_grower("bo", "2027-03-20"))
+    (ann, bo) = (add_grower("ann", 9), add_grower("bo", 19))
     area = `{"hectares":2.25}`
     expect office().put(ann.path("areas/{maize}"), area).status() == 200
     expect ann.clerk.get(ann.path("areas")).json_at("items") == `[{"crop_id":1,"hectares":2.25}]`
@@ -117,7 +117,7 @@ test "the office sets a crop's area, and only that cooperative's clerk sees it" 
 
 test "a clerk belongs to a cooperative, and an officer to none" {
   with_server(() => {
-    _ = add_store("ann", add_valley("Low", "2027-03-10"))
+    _ = add_store("ann", add_valley("Low", 9))
     for body in [
       `{"name":"bo","role":"clerk"}`,
       `{"name":"bo","role":"clerk","cooperative_id":9}`,
@@ -134,7 +134,7 @@ test "a clerk belongs to a cooperative, and an officer to none" {
 
 test "only the office hands out tokens, and it can replace or end one" {
   with_server(() => {
-    ann = add_store("ann", add_valley("Low", "2027-03-10"))
+    ann = add_store("ann", add_valley("Low", 9))
     path = "/accounts/{ann.account_id}/token"
     expect ann.clerk.get("/valleys").status() == 200 and ann.clerk.post(path, "").status() == 403
 
@@ -164,7 +164,7 @@ test "a token works until the office is told that it's ended or replaced" (steps
   with_server(() => {
     officer = `{"name":"bo","role":"officer"}`
     expect office().post("/accounts", officer).int_at("id") == 2
-    expect add_store("ann", add_valley("Low", "2027-03-10")).account_id == 3
+    expect add_store("ann", add_valley("Low", 9)).account_id == 3
 
     // A fourth account does the asking, so that it keeps its own token.
     expect office().post("/accounts", officer).int_at("id") == 4
@@ -204,7 +204,7 @@ test "an officer whose token has been ended can't issue themselves another" {
 
 test "a cooperative sells or writes off only whole bags that it has" {
   with_catalog(() => {
-    ann = add_grower("ann", "2027-03-10")
+    ann = add_grower("ann", 9)
     expect ann.record("sold", urea, 1).text_at("code") == "not_on_hand"
     expect ann.record("brought_in", urea, 10).status() == 201
     expect ann.record("sold", urea, 6).status() == 201
@@ -224,7 +224,7 @@ test "a cooperative sells or writes off only whole bags that it has" {
 
 test "voiding an entry undoes it once, unless its bags have gone" {
   with_catalog(() => {
-    (ann, bo) = (add_grower("ann", "2027-03-10"), add_grower("bo", "2027-03-20"))
+    (ann, bo) = (add_grower("ann", 9), add_grower("bo", 19))
     (opening, sale) = (ann.record("brought_in", urea, 10), ann.record("sold", urea, 6))
     expect ann.void(opening).text_at("code") == "not_on_hand"
     expect bo.void(sale).status() == 404
@@ -237,7 +237,7 @@ test "voiding an entry undoes it once, unless its bags have gone" {
 
 test "of three sales at once, only those that the stock covers are made" {
   with_catalog(() => {
-    ann = add_grower("ann", "2027-03-10")
+    ann = add_grower("ann", 9)
     _ = ann.record("brought_in", urea, 10)
     expect tasks.map_index(3, _ => ann.record("sold", urea, 4).status()).sorted() == [201, 201, 409]
     expect ann.stock() == (2, 8)
@@ -246,7 +246,7 @@ test "of three sales at once, only those that the stock covers are made" {
 
 test "a retry doesn't sell twice, even if a reply is lost" {
   with_catalog(() => {
-    ann = add_grower("ann", "2027-03-10")
+    ann = add_grower("ann", 9)
     _ = ann.record("brought_in", urea, 10)
     retrying = Store { ..ann, clerk: ann.clerk.with_header("idempotency-key", "sale-1") }
     _ = simulate(only: [:lost_reply], () => retrying.record("sold", urea, 4))
@@ -259,8 +259,8 @@ test "a retry doesn't sell twice, even if a reply is lost" {
 
 test "the officer sees each valley's coverage, soonest first" {
   with_catalog(() => {
-    (_, low) = (add_grower("high", "2027-04-01"), add_grower("low", "2027-03-10"))
-    _ = add_valley("empty", "2027-05-01")
+    (_, low) = (add_grower("high", 31), add_grower("low", 9))
+    _ = add_valley("empty", 61)
     for (kind, bags) in [("brought_in", 8), ("sold", 2), ("damaged", 3)] {
       expect low.record(kind, dap, bags).status() == 201
     }
@@ -281,7 +281,7 @@ test "the officer sees each valley's coverage, soonest first" {
 
 test "today is the district's date, and not UTC's" {
   with_server(["TZ=HST10"], () => {
-    expect office().get("/coverage").text_at("today") == "2027-02-28"
+    expect office().get("/coverage").text_at("today") == on_day(-1)
   })
 }
 
@@ -289,8 +289,8 @@ test "today is the district's date, and not UTC's" {
 
 test "a lot goes to the least covered of those that it can reach in time" {
   with_catalog(() => {
-    _ = add_grower("too soon", "2027-03-02")
-    (mid, high) = (add_grower("mid", "2027-03-03"), add_grower("high", "2027-04-01"))
+    _ = add_grower("too soon", 1)
+    (mid, high) = (add_grower("mid", 2), add_grower("high", 31))
     _ = mid.record("brought_in", urea, 6)
 
     preview = preview_lot(urea, 11)
@@ -298,7 +298,7 @@ test "a lot goes to the least covered of those that it can reach in time" {
     expect shares(lot) == [(mid.id, 3), (high.id, 8)] and lot.int_at("lot.at_depot") == 0
     expect shares(preview, "allocations") == shares(lot)
     expect shares(high.clerk.get(high.path("shipments")), "items") == [(high.id, 8)]
-    expect lot.text_at("shipments.0.due_on") == "2027-03-03"
+    expect lot.text_at("shipments.0.due_on") == on_day(2)
     expect add_lot("A", urea, 11).text_at("code") == "reference_taken"
     expect add_lot("B", 9, 11).text_at("field") == "product_id"
 
@@ -309,7 +309,7 @@ test "a lot goes to the least covered of those that it can reach in time" {
 
 test "a delivery is entered once, however its reference is capitalized or padded" {
   with_catalog(() => {
-    _ = add_grower("ann", "2027-03-10")
+    _ = add_grower("ann", 9)
     expect add_lot("Perú 17", urea, 5).text_at("lot.reference") == "Perú 17"
     for again in ["Perú 17 ", " Perú 17", "perú 17", "PERÚ 17", "Peru\u{301} 17"] {
       expect add_lot(again, urea, 5).status() == 409
@@ -322,12 +322,12 @@ test "a delivery is entered once, however its reference is capitalized or padded
 
 test "bags on the road count toward coverage, and can't be sold or divided again" {
   with_catalog(() => {
-    ann = add_grower("ann", "2027-03-10")
+    ann = add_grower("ann", 9)
     _ = add_lot("A", urea, 10)
     expect nitrogen("percent") == "50.0"
     expect ann.record("sold", urea, 1).text_at("code") == "not_on_hand"
 
-    bo = add_grower("bo", "2027-03-20")
+    bo = add_grower("bo", 19)
     expect shares(office().post("/lots/1/divide", "")).is_empty()
     expect shares(add_lot("B", urea, 10)) == [(bo.id, 10)]
   })
@@ -335,10 +335,10 @@ test "bags on the road count toward coverage, and can't be sold or divided again
 
 test "bags that nobody needs stay at the depot, for later or for their other nutrient" {
   with_catalog(() => {
-    ann = add_grower("ann", "2027-03-10")
+    ann = add_grower("ann", 9)
     expect add_lot("A", dap, 25).int_at("lot.at_depot") == 15
 
-    bo = add_grower("bo", "2027-03-20")
+    bo = add_grower("bo", 19)
     expect shares(office().post("/lots/1/divide", "")) == [(bo.id, 10)]
     expect shares(office().post("/lots/1/divide?nutrient=nitrogen", ""))
       == [(ann.id, 3), (bo.id, 2)]
@@ -352,7 +352,7 @@ test "bags that nobody needs stay at the depot, for later or for their other nut
 
 test "lots entered at once don't both fill the same need" {
   with_catalog(() => {
-    _ = add_grower("ann", "2027-03-10")
+    _ = add_grower("ann", 9)
     left = tasks.map_index(3, i => add_lot("lot {i}", urea, 15).int_at("lot.at_depot"))
     expect left.sorted() == [0, 10, 15]
   })
@@ -362,7 +362,7 @@ test "lots entered at once don't both fill the same need" {
 
 test "a shipment may arrive in parts, and a bag that's lost is needed again" {
   with_catalog(() => {
-    ann = add_grower("ann", "2027-03-10")
+    ann = add_grower("ann", 9)
     id = add_lot("A", urea, 20).int_at("shipments.0.id")
     expect ann.record("received", bags: 12, shipment_id: id).status() == 201
     expect nitrogen("percent") == "100.0" and nitrogen("in_transit_kg") == "184.000"
@@ -379,9 +379,9 @@ test "a shipment may arrive in parts, and a bag that's lost is needed again" {
 
 test "only its receiver takes a shipment in, and a voided receipt is back on the road" {
   with_catalog(() => {
-    ann = add_grower("ann", "2027-03-10")
+    ann = add_grower("ann", 9)
     id = add_lot("A", urea, 20).int_at("shipments.0.id")
-    bo = add_grower("bo", "2027-03-20")
+    bo = add_grower("bo", 19)
     expect bo.record("received", bags: 1, shipment_id: id).text_at("field") == "shipment_id"
     expect bo.clerk.get(bo.path("shipments")).int_at("items.size") == 0
     expect ann.record("received", urea, 1).status() == 400
@@ -394,9 +394,9 @@ test "only its receiver takes a shipment in, and a voided receipt is back on the
 
 test "when a road closes, the bags that are recalled can go to someone else" {
   with_catalog(() => {
-    ann = add_grower("ann", "2027-03-10")
+    ann = add_grower("ann", 9)
     id = add_lot("A", urea, 20).int_at("shipments.0.id")
-    bo = add_grower("bo", "2027-03-20")
+    bo = add_grower("bo", 19)
     _ = ann.record("received", bags: 5, shipment_id: id)
 
     closed = `{"name":"ann","valley_id":1,"travel_days":30}`
@@ -410,7 +410,7 @@ test "when a road closes, the bags that are recalled can go to someone else" {
 
 test "bags that are received and recalled at once end up in one place" {
   with_catalog(() => {
-    ann = add_grower("ann", "2027-03-10")
+    ann = add_grower("ann", 9)
     id = add_lot("A", urea, 20).int_at("shipments.0.id")
     replies = tasks.map_index(2, i => if i == 0 {
       recall(id)
@@ -425,7 +425,7 @@ test "bags that are received and recalled at once end up in one place" {
 
 test "a lot's count can be corrected, but not to less than was sent" {
   with_catalog(() => {
-    _ = add_grower("ann", "2027-03-10")
+    _ = add_grower("ann", 9)
     id = add_lot("A", urea, 200).int_at("shipments.0.id")
     expect office().patch("/lots/1", `{"bags":19}`).text_at("code") == "already_sent"
     expect office().patch("/lots/1", `{"bags":20}`).int_at("at_depot") == 0
@@ -438,7 +438,7 @@ test "a lot's count can be corrected, but not to less than was sent" {
 
 test "the officer sees unsold bags while they could still help a later valley" {
   with_catalog(() => {
-    (low, high) = (add_grower("low", "2027-03-01"), add_grower("high", "2027-03-06"))
+    (low, high) = (add_grower("low", 0), add_grower("high", 5))
     _ = (low.record("brought_in", urea, 18), low.record("sold", urea, 11))
     expect office().get("/spare-bags").json_at("transfers") == "[]"
 
@@ -446,7 +446,7 @@ test "the officer sees unsold bags while they could still help a later valley" {
     report = office().get("/spare-bags")
     expect shares(report, "transfers") == [(low.id, 7)]
     expect shares(report, "transfers.0.allocations") == [(high.id, 7)]
-    expect report.text_at("transfers.0.allocations.0.due_on") == "2027-03-06"
+    expect report.text_at("transfers.0.allocations.0.due_on") == on_day(5)
 
     let_days_pass(1)
     expect office().get("/spare-bags").json_at("transfers") == "[]"
@@ -455,8 +455,8 @@ test "the officer sees unsold bags while they could still help a later valley" {
 
 test "transferred bags leave their giver at once, and go to the least covered" {
   with_catalog(() => {
-    low = add_grower("low", "2027-02-20")
-    (mid, high) = (add_grower("mid", "2027-03-10"), add_grower("high", "2027-03-20"))
+    low = add_grower("low", -9)
+    (mid, high) = (add_grower("mid", 9), add_grower("high", 19))
     _ = (low.record("brought_in", urea, 12), mid.record("brought_in", urea, 6))
     expect transfer(low, urea, 13).text_at("code") == "not_spare"
     expect transfer(low, dap, 1).text_at("code") == "not_spare"
@@ -479,18 +479,18 @@ test "transferred bags leave their giver at once, and go to the least covered" {
 
 test "spare bags that nobody can use in time stay where they are" {
   with_catalog(() => {
-    low = add_grower("low", "2027-02-20")
-    _ = (low.record("brought_in", urea, 30), add_grower("too soon", "2027-03-04"))
+    low = add_grower("low", -9)
+    _ = (low.record("brought_in", urea, 30), add_grower("too soon", 3))
     expect transfer(low, urea, 30).text_at("code") == "no_receiver"
 
-    high = add_grower("high", "2027-03-05")
+    high = add_grower("high", 4)
     expect shares(transfer(low, urea, 30)) == [(high.id, 20)] and low.stock() == (10, 0)
   })
 }
 
 test "bags that are sold and transferred at once go only one way" {
   with_catalog(() => {
-    (low, _) = (add_grower("low", "2027-02-20"), add_grower("high", "2027-03-20"))
+    (low, _) = (add_grower("low", -9), add_grower("high", 19))
     _ = low.record("brought_in", urea, 10)
     statuses = tasks.map_index(3, i => {
       if i == 0 { low.record("sold", urea, 7).status() } else { transfer(low, urea, 7).status() }
@@ -502,7 +502,7 @@ test "bags that are sold and transferred at once go only one way" {
 
 test "one surplus isn't transferred twice at once, as two products" {
   with_catalog(() => {
-    (rich, _) = (add_grower("rich", "2027-03-20"), add_grower("poor", "2027-03-20", hectares: 50))
+    (rich, _) = (add_grower("rich", 19), add_grower("poor", 19, hectares: 50))
 
     // It has 207 kg of nitrogen too many, which is 9 bags of urea, or up to 13 of DAP.
     _ = (rich.record("brought_in", urea, 20), rich.record("brought_in", dap, 23))
@@ -513,7 +513,7 @@ test "one surplus isn't transferred twice at once, as two products" {
 
 test "a lot and a transfer at once don't both fill the same need" {
   with_catalog(() => {
-    (low, _) = (add_grower("low", "2027-02-20"), add_grower("high", "2027-03-20"))
+    (low, _) = (add_grower("low", -9), add_grower("high", 19))
     _ = low.record("brought_in", urea, 15)
     replies = simulate(only: [], () => {
       tasks.map_index(2, i => if i == 0 { add_lot("A", urea, 15) } else { transfer(low, urea, 15) })
@@ -527,15 +527,15 @@ test "a lot and a transfer at once don't both fill the same need" {
 
 test "in a valley's next season its unsold bags count, and last season's sales don't" {
   with_catalog(() => {
-    (low, high) = (add_grower("low", "2027-02-28"), add_grower("high", "2027-03-01"))
+    (low, high) = (add_grower("low", -1), add_grower("high", 0))
     _ = (low.record("brought_in", urea, 20), low.record("sold", urea, 13))
     _ = (high.record("brought_in", urea, 20), high.record("sold", urea, 20))
     mistake = low.record("sold", urea, 2)
 
-    expect next_season(2, "2027-09-01").text_at("code") == "not_planted"
-    expect next_season(1, "2027-02-28").text_at("field") == "plants_on"
-    expect next_season(1, "2027-09-01").text_at("plants_on") == "2027-09-01"
-    expect next_season(1, "2027-09-01").text_at("code") == "not_planted"
+    expect next_season(2, 184).text_at("code") == "not_planted"
+    expect next_season(1, -1).text_at("field") == "plants_on"
+    expect next_season(1, 184).text_at("plants_on") == on_day(184)
+    expect next_season(1, 184).text_at("code") == "not_planted"
     expect low.stock() == (5, 0) and high.stock() == (0, 20)
 
     expect low.record("sold", urea, 3).status() == 201 and low.void(mistake).status() == 200
@@ -553,9 +553,9 @@ const high_valley = 2
 // bags, and is in High, whose next season plants in 30 days. Each is a day from the depot.
 fn with_ridge_and_ford(scene: fn(Store, Store)) {
   with_catalog(() => {
-    expect add_valley("Low", "2026-11-21") == low_valley
-    expect add_valley("High", "2026-12-01") == high_valley
-    expect next_season(high_valley, "2027-03-31").status() == 200
+    expect add_valley("Low", -100) == low_valley
+    expect add_valley("High", -90) == high_valley
+    expect next_season(high_valley, 30).status() == 200
     (ridge, ford) = (add_store("Ridge", low_valley, 1), add_store("Ford", high_valley, 1))
     for store in [ridge, ford] { put(store.path("areas/{maize}"), `{"hectares":5}`) }
 
@@ -675,7 +675,7 @@ test "a recall, a divide, a void or a transfer that asks for what it can't do ch
 }
 
 // A request that works, with all that it takes.
-data Asked { method: Str = "POST", target: Str, body: Str = "" }
+data Asked { method: Str = "POST", target: Str, body: Text = "" }
 
 test "no route that announces bags, divides them or takes them back ignores any part of a request" {
   requests = [
@@ -695,7 +695,7 @@ test "no route that announces bags, divides them or takes them back ignores any 
     },
     Asked {
       target: "/announcements",
-      body: `"reference":"A","product_id":2,"bags":9,"expected_on":"2027-03-09"`,
+      body: `"reference":"A","product_id":2,"bags":9,"expected_on":"` + on_day(8) + `"`,
     },
     Asked { method: "PATCH", target: "/announcements/1", body: `"bags":8` },
   ]
@@ -763,15 +763,15 @@ fn Store.shipment_ids(self, filter: Str) -> List<Int> {
 
 test "bags that are due after a moved planting date still count, and show as late" {
   with_ridge_and_ford((_, ford) => {
-    expect add_lot("A", urea, 20).text_at("shipments.0.due_on") == "2027-03-02"
+    expect add_lot("A", urea, 20).text_at("shipments.0.due_on") == on_day(1)
     expect ford.shipment_ids("is_late=true").is_empty()
     expect fords_nitrogen() == ["100.0", "460.000", "0.000"]
 
-    put("/valleys/{high_valley}", `{"name":"High","plants_on":"2027-03-02"}`)
+    expect change_valley(high_valley, "High", 1).status() == 200
     expect ford.shipment_ids("is_late=true").is_empty()
     expect fords_nitrogen() == ["100.0", "460.000", "0.000"]
 
-    put("/valleys/{high_valley}", `{"name":"High","plants_on":"2027-03-01"}`)
+    expect change_valley(high_valley, "High", 0).status() == 200
     expect ford.shipment_ids("is_late=true") == [1]
       and ford.shipment_ids("is_late=false").is_empty()
     expect fords_nitrogen() == ["100.0", "460.000", "460.000"]
@@ -828,9 +828,8 @@ test "the filter for late shipments combines with the others" {
 fn with_three_valleys(travel_days: Int = 1, scene: fn(Store, Store, Store)) {
   with_catalog(() => {
     sites = [("Ford", "Low", 5), ("Mill", "Mid", 20), ("Ridge", "High", 40)]
-    stores = sites.map(
-      ((name, valley, days)) => add_store(name, add_valley(valley, on_day(days)), travel_days)
-    )
+    stores =
+      sites.map(((name, valley, days)) => add_store(name, add_valley(valley, days), travel_days))
     for store in stores { put(store.path("areas/{maize}"), `{"hectares":5}`) }
 
     scene(stores[0], stores[1], stores[2])
@@ -1085,7 +1084,7 @@ test "expected bags steer a transfer and its suggestion, but make no bag spare" 
 
 test "each suggestion goes by what would be expected once those above it are made" {
   with_three_valleys((ford, mill, ridge) => {
-    far = add_store("Far", add_valley("Planted", on_day(-1)), travel_days: 25)
+    far = add_store("Far", add_valley("Planted", -1), travel_days: 25)
     _ = (far.record("brought_in", urea, 10), ford.record("brought_in", urea, 30))
     expect shares(announce("A", urea, 10, 10), "allocations") == [(mill.id, 5), (ridge.id, 5)]
 
@@ -1353,7 +1352,7 @@ test "a valley that has planted and has sales gets no new date until the officer
     unclear = change_valley(1, "Lower", 106)
     expect unclear.status() == 409 and unclear.text_at("code") == "season_unclear"
     expect unclear.text_at("error").contains("new_season")
-    null = `{"name":"Lower","plants_on":"2027-06-15","new_season":null}`
+    null = `{"name":"Lower","plants_on":"` + on_day(106) + `","new_season":null}`
     expect outcome(office().put("/valleys/1", null)) == "season_unclear"
     expect office().get("/valleys").body == earlier
 
@@ -1391,7 +1390,7 @@ test "a new date starts a season only if the change is made" {
     let_days_pass(6)
     expect change_valley(1, "Mid", 106, new_season: true).status() == 409
     expect change_valley(9, "Low", 106, new_season: true).status() == 404
-    body = `{"name":"Top","plants_on":"2027-06-15","new_season":true}`
+    body = valley_details("Top", 106, new_season: true)
     expect outcome(office().post("/valleys", body)) == "new_season"
     expect ford.stock() == (0, 20)
   })
@@ -1419,7 +1418,7 @@ test "of two new dates and a sale at once, one starts a season, and the sale cou
 test "a sale that's corrected after its season has ended stays in that season" {
   with_ford_sold_out((ford, mill, ridge, sale) => {
     let_days_pass(6)
-    expect next_season(1, on_day(36)).status() == 200 and ford.void(sale).status() == 200
+    expect next_season(1, 36).status() == 200 and ford.void(sale).status() == 200
     unclear = ford.record("sold", urea, 19)
     expect unclear.status() == 409 and unclear.text_at("code") == "season_unclear"
     expect unclear.text_at("error").contains("set season")
@@ -1442,7 +1441,7 @@ test "a sale may name any season so far, and an earlier one's counts for nothing
   with_three_valleys(travel_days: 3, (ford, _, _) => {
     _ = ford.record("brought_in", urea, 20)
     let_days_pass(6)
-    expect next_season(1, on_day(36)).status() == 200
+    expect next_season(1, 36).status() == 200
     expect ford.record("sold", urea, 5, season: 1).status() == 201
     expect ford.stock() == (15, 0) and nitrogen("percent", valley: 1) == "75.0"
     too_many = ford.record("sold", urea, 16, season: 1)
@@ -1462,13 +1461,13 @@ test "a sale may name any season so far, and an earlier one's counts for nothing
 test "only a sale that's made, and gives its season, ends the asking" {
   with_ford_sold_out((ford, _, _, sale) => {
     let_days_pass(6)
-    _ = (next_season(1, on_day(6)), ford.void(sale), ford.record("brought_in", dap, 1))
+    _ = (next_season(1, 6), ford.void(sale), ford.record("brought_in", dap, 1))
     expect outcome(ford.record("sold", dap, 1)) == "done"
     expect outcome(ford.record("damaged", urea, 1)) == "done"
     expect outcome(ford.record("sold", urea, 20, season: 1)) == "not_on_hand"
 
     let_days_pass(1)
-    expect next_season(1, on_day(36)).status() == 200
+    expect next_season(1, 36).status() == 200
     null = `{"kind":"sold","product_id":1,"bags":1,"season":null}`
     expect outcome(office().post(ford.path("entries"), null)) == "season_unclear"
     expect ford.record("sold", urea, 1, season: 3).status() == 201
@@ -1480,7 +1479,7 @@ test "only a sale that's made, and gives its season, ends the asking" {
 test "a correction that races its void never counts in the new season" {
   with_ford_sold_out((ford, _, _, sale) => {
     let_days_pass(6)
-    _ = next_season(1, on_day(36))
+    _ = next_season(1, 36)
     replies = simulate(only: [], () => {
       tasks.map_index(2, i => if i == 0 { ford.void(sale) } else { ford.record("sold", urea, 19) })
     })
@@ -1537,7 +1536,7 @@ test "a cooperative with no areas has spare bags only once it has planted, even 
     expect transfer(new, urea, 20).status() == 201 and without_areas() == [[new.id], [], []]
 
     expect recall(1).status() == 200 and restore(1).status() == 200
-    expect next_season(1, on_day(36)).status() == 200
+    expect next_season(1, 36).status() == 200
     expect recall(1).status() == 200 and refusal_to_restore(1).0 == "not_spare"
   })
 }
@@ -1560,7 +1559,9 @@ test "the officer sees bags at the depot once they could help, and a divide send
     expect mill.record("lost", bags: 20, shipment_id: 2).status() == 201
     expect office().get("/spare-bags").json_at("lots")
       == `[{"lot_id":1,"product_id":1,"at_depot":40,"bags":20,`
-        + `"allocations":[{"cooperative_id":2,"bags":20,"due_on":"2027-03-04"}]}]`
+        + `"allocations":[{"cooperative_id":2,"bags":20,"due_on":"`
+        + on_day(3)
+        + `"}]}]`
 
     divided = office().post("/lots/1/divide", "")
     expect shares(divided) == [(mill.id, 20)] and divided.text_at("shipments.0.due_on") == on_day(3)
@@ -1664,10 +1665,9 @@ data Both { plain: District, stores: List<Store> = [], entries: List<Reply> = []
 fn Both.new(plants_in: [PlantsIn; 3]) -> Both {
   beans = `{"name":"Beans","nitrogen_kg_per_ha":10.5,"phosphorus_kg_per_ha":30.1}`
   expect office().post("/crops", beans).status() == 201
-  plants_on = plants_in.map(days => later(march(1), days))
-  for at, date in plants_on { expect add_valley("valley {at + 1}", "{date}") == at + 1 }
+  for at, days in plants_in { expect add_valley("valley {at + 1}", days) == at + 1 }
 
-  Both { plain: model.with_catalog(march(1), plants_on) }
+  Both { plain: model.with_catalog(march(1), plants_in.map(days => later(march(1), days))) }
 }
 
 fn Both.add_site(edit self, site: Site) {
@@ -1688,6 +1688,8 @@ fn Both.set_area(edit self, id: Int, crop_id: Int, quarters: Quarters) {
   @plain.growers[id - 1].hectares[crop_id - 1] = hectares
   put("/cooperatives/{id}/areas/{crop_id}", json.object().put("hectares", hectares).finish())
 }
+
+fn day_of(date: time.Date) -> Int { time.days_between(march(1), date) }
 
 fn pick_id(pick: u8, count: Size) -> Int? {
   if count == 0 { none } else { pick % count + 1 }
@@ -1757,7 +1759,7 @@ fn Both.correct(edit self, correction: Correction) {
     :area(pick, crop_id, quarters) => @set_area(@store_id(pick), crop_id, quarters)
     :date(id, days, new_season) => {
       date = later(@plain.today, days)
-      reply = change_valley(id, "valley {id}", time.days_between(march(1), date), new_season)
+      reply = change_valley(id, "valley {id}", day_of(date), new_season)
       expect outcome(reply) == @plain.change_date(id, date, new_season)
     }
     :new_site(site) => @add_site(site)
@@ -1770,14 +1772,14 @@ fn Both.act(edit self, action: Action) {
     :announce(product_id, bags, days) => {
       expected_on = later(@plain.today, days)
       reference = "letter {@plain.promises.size + 1}"
-      reply = announce(reference, product_id, bags, time.days_between(march(1), expected_on))
+      reply = announce(reference, product_id, bags, day_of(expected_on))
       expect outcome(reply) == @plain.announce(Promise { product_id, bags, expected_on })
       @expect_shown(reply, @plain.promises.size)
     }
     :amend(pick, bags, days) => {
       id = pick_id(pick, @plain.promises.size) else return
       date = days.map(count => later(@plain.today, count))
-      reply = amend(id, bags, date.map(new => time.days_between(march(1), new)))
+      reply = amend(id, bags, date.map(new => day_of(new)))
       if bags is none and days is none {
         expect reply.status() == 400
         return
@@ -1845,7 +1847,7 @@ fn Both.act(edit self, action: Action) {
     }
     :next_season(id, days) => {
       date = later(@plain.today, days)
-      expect outcome(next_season(id, "{date}")) == @plain.start_season(id, date)
+      expect outcome(next_season(id, day_of(date))) == @plain.start_season(id, date)
     }
     :two_days_pass => {
       let_days_pass(2)
@@ -2233,7 +2235,7 @@ test "the server agrees with a plain district through a season of announced lots
 
 test "the database refuses a write that makes or loses a bag" {
   with_catalog(() => {
-    ann = add_grower("ann", "2027-03-10")
+    ann = add_grower("ann", 9)
     id = add_lot("A", urea, 20).int_at("shipments.0.id")
     _ = ann.record("received", bags: 5, shipment_id: id)
     expect not is_refused("update lot set bags = 21")
@@ -2249,7 +2251,7 @@ test "the database refuses a write that makes or loses a bag" {
 // In each of these the counts still add up, so only the constraint can refuse it.
 test "the database refuses to take bags that aren't there" {
   with_catalog(() => {
-    ann = add_grower("ann", "2027-03-10")
+    ann = add_grower("ann", 9)
     id = add_lot("A", urea, 20).int_at("shipments.0.id")
     _ = ann.record("received", bags: 5, shipment_id: id)
     _ = ann.record("damaged", urea, 1)
@@ -2277,12 +2279,12 @@ fn receive(bags: Int) -> sql.Statement {
 // It uses only DAP, which can be divided by either nutrient. With a second product, both clerks'
 // stock would have the same cursor, after product 1, and that would look like a leak.
 fn set_up_cooperative(name: Str) -> Customer {
-  store = add_grower(name, "2027-03-10")
+  store = add_grower(name, 9)
   officer = json.object().put("name", "officer for {name}").put("role", "officer")
   expect office().post("/accounts", officer.finish()).status() == 201
 
   for new_season in [true, false] {
-    valley_id = add_valley("{name} {new_season}", on_day(-1))
+    valley_id = add_valley("{name} {new_season}", -1)
     expect change_valley(valley_id, "{name} {new_season}", 9, new_season).status() == 200
     move = json.object()
       .put("name", name)
@@ -2341,7 +2343,7 @@ test "each route keeps cooperatives apart" {
 // This finds each route by itself too. A caller is refused before the body is read, so any will do.
 test "every route refuses a write whose token was ended or replaced while it was on its way" {
   with_catalog(() => {
-    ann = add_grower("ann", "2027-03-10")
+    ann = add_grower("ann", 9)
     bo = office().post("/accounts", `{"name":"bo","role":"officer"}`).int_at("id")
     writes = served_routes().filter(((method, _)) => method != "GET")
     expect not writes.is_empty()
@@ -2365,7 +2367,7 @@ test "every route refuses a write whose token was ended or replaced while it was
 test "no reply or refusal tells a clerk what another cooperative recorded" {
   set_time_limit(5m)
   two_worlds.run(with_catalog, worlds => {
-    (ann, bo) = (add_grower("ann", "2027-03-10"), add_grower("bo", "2027-03-20"))
+    (ann, bo) = (add_grower("ann", 9), add_grower("bo", 19))
     lot = add_lot("A", urea, 20)
     (anns, bos) = (lot.int_at("shipments.0.id"), lot.int_at("shipments.1.id"))
     entry = worlds.secretly_either(

@@ -24,6 +24,7 @@ pub fn Store.path(self, rest: Str) -> Text { "/cooperatives/{@id}/{rest}" }
 
 // ## Days
 
+// A scene begins on day 0, which is 2027-03-01, just after 09:00 UTC. Helpers take a day's number.
 pub fn on_day(number: Int) -> Text { "{later(march(1), number)}" }
 
 // Time passes quickest while the server is off.
@@ -66,20 +67,23 @@ pub fn product(name: Str, nitrogen: Str, phosphorus: Str, kg: Int = 50) -> Text 
     """
 }
 
-pub fn add_valley(name: Str, plants_on: Str) -> Int {
-  body = json.object().put("name", name).put("plants_on", plants_on).finish()
-  office().post("/valleys", body).int_at("id")
+pub fn valley_details(name: Str, for_day: Int, new_season: Bool? = none) -> Text {
+  var body = json.object().put("name", name).put("plants_on", on_day(for_day))
+  if new_season is some(is_new) { body = body.put("new_season", is_new) }
+  body.finish()
+}
+
+pub fn add_valley(name: Str, for_day: Int) -> Int {
+  office().post("/valleys", valley_details(name, for_day)).int_at("id")
 }
 
 pub fn change_valley(id: Int, name: Str, for_day: Int, new_season: Bool? = none) -> Reply {
-  var body = json.object().put("name", name).put("plants_on", on_day(for_day))
-  if new_season is some(is_new) { body = body.put("new_season", is_new) }
-  office().put("/valleys/{id}", body.finish())
+  office().put("/valleys/{id}", valley_details(name, for_day, new_season))
 }
 
-pub fn next_season(valley_id: Int, plants_on: Str) -> Reply {
-  office()
-    .post("/valleys/{valley_id}/next-season", json.object().put("plants_on", plants_on).finish())
+pub fn next_season(valley_id: Int, for_day: Int) -> Reply {
+  body = json.object().put("plants_on", on_day(for_day)).finish()
+  office().post("/valleys/{valley_id}/next-season", body)
 }
 
 pub fn add_store(name: Str, valley_id: Int, travel_days: Int = 2) -> Store {
