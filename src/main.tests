@@ -11,6 +11,10 @@ import ./model {
   Area, Crop, District, Element, Entry, Grower, Kind, Product, Promise, Tenths, later,
 }
 import ./samples { march }
+import ./scenes/districts {
+  add_grower, dap, high_valley, low_valley, maize, urea, void_fords_sale, with_catalog,
+  with_three_valleys, with_two_valleys,
+}
 import ./scenes/requests {
   Store, add_lot, add_store, add_valley, amend, announce, announced, announcement,
   announcement_field, at_depot, change_valley, everything, is_refused, let_days_pass, next_season,
@@ -19,30 +23,6 @@ import ./scenes/requests {
 }
 
 with main
-
-const urea = 1
-const dap = 2
-const maize = 1
-
-// Starts with two products and a crop. A hectare of it needs the nitrogen of 4 bags of urea, and
-// the phosphorus of 2 bags of DAP.
-fn with_catalog(scene: fn()) {
-  with_server(() => {
-    expect office().post("/products", product("Urea", "46", "0")).int_at("id") == urea
-    expect office().post("/products", product("DAP", "18", "46")).int_at("id") == dap
-    crop = `{"name":"Maize","nitrogen_kg_per_ha":92,"phosphorus_kg_per_ha":46}`
-    expect office().post("/crops", crop).int_at("id") == maize
-    scene()
-  })
-}
-
-// Adds a valley with one cooperative, which needs 20 bags of urea unless its area is given.
-fn add_grower(name: Str, for_day: Int, hectares: Int = 5) -> Store {
-  store = add_store(name, add_valley(name, for_day))
-  area = json.object().put("hectares", hectares).finish()
-  expect office().put(store.path("areas/{maize}"), area).status() == 200
-  store
-}
 
 // ## What the office enters
 
@@ -546,96 +526,75 @@ test "in a valley's next season its unsold bags count, and last season's sales d
 
 // ## Moving a cooperative
 
-const low_valley = 1
-const high_valley = 2
-
-// Ridge is in Low, which planted 100 days ago, and has sold all of its 20 bags of urea. Ford has no
-// bags, and is in High, whose next season plants in 30 days. Each is a day from the depot.
-fn with_ridge_and_ford(scene: fn(Store, Store)) {
-  with_catalog(() => {
-    expect add_valley("Low", -100) == low_valley
-    expect add_valley("High", -90) == high_valley
-    expect next_season(high_valley, 30).status() == 200
-    (ridge, ford) = (add_store("Ridge", low_valley, 1), add_store("Ford", high_valley, 1))
-    for store in [ridge, ford] { put(store.path("areas/{maize}"), `{"hectares":5}`) }
-
-    expect ridge.record("brought_in", urea, 20).status() == 201
-    expect ridge.record("sold", urea, 20).int_at("id") == 2
-    scene(ridge, ford)
-  })
-}
-
-const void_ridges_sale: Str = "/cooperatives/1/entries/2/void"
-
 test "a cooperative that has sales isn't moved until the officer says whether they count" {
-  with_ridge_and_ford((ridge, ford) => {
-    unclear = ridge.move(high_valley)
+  with_two_valleys((ford, ridge) => {
+    unclear = ford.move(high_valley)
     expect unclear.status() == 409 and unclear.text_at("code") == "season_unclear"
     expect unclear.text_at("error").contains("new_season")
     expect office().get("/cooperatives").int_at("items.0.valley_id") == low_valley
 
-    expect ridge.move(low_valley).text_at("name") == "store 1"
-    expect ford.move(low_valley).int_at("valley_id") == low_valley
+    expect ford.move(low_valley).text_at("name") == "store 1"
+    expect ridge.move(low_valley).int_at("valley_id") == low_valley
   })
 }
 
 test "a move can start a season for that cooperative, once" {
-  with_ridge_and_ford((ridge, ford) => {
-    expect ridge.move(high_valley, new_season: true).status() == 200 and ridge.stock() == (0, 0)
-    expect shares(add_lot("A", urea, 20)) == [(ridge.id, 10), (ford.id, 10)]
+  with_two_valleys((ford, ridge) => {
+    expect ford.move(high_valley, new_season: true).status() == 200 and ford.stock() == (0, 0)
+    expect shares(add_lot("A", urea, 20)) == [(ford.id, 10), (ridge.id, 10)]
 
-    again = ridge.move(high_valley, new_season: true)
+    again = ford.move(high_valley, new_season: true)
     expect again.status() == 400 and again.text_at("field") == "new_season"
-    expect office().post(void_ridges_sale, "").status() == 200 and ridge.stock() == (20, 0)
+    expect office().post(void_fords_sale, "").status() == 200 and ford.stock() == (20, 0)
   })
 }
 
 test "a move that's a correction keeps the cooperative's sales" {
-  with_ridge_and_ford((ridge, _) => {
-    expect ridge.move(high_valley, new_season: false).status() == 200
+  with_two_valleys((ford, _) => {
+    expect ford.move(high_valley, new_season: false).status() == 200
     expect office().get("/coverage").json_at("valleys.1.cooperatives.0.nitrogen.percent") == "100.0"
   })
 }
 
 test "a move's new season starts only if the move is made" {
-  with_ridge_and_ford((ridge, _) => {
-    body = `{"name":"Ford","valley_id":2,"travel_days":1,"new_season":true}`
-    expect office().put("/cooperatives/{ridge.id}", body).status() == 409
+  with_two_valleys((ford, _) => {
+    body = `{"name":"Ridge","valley_id":2,"travel_days":1,"new_season":true}`
+    expect office().put("/cooperatives/{ford.id}", body).status() == 409
     expect office().put("/cooperatives/9", body).status() == 404
     expect office().post("/cooperatives", body).text_at("field") == "new_season"
-    expect ridge.move(9, new_season: true).text_at("field") == "valley_id"
-    expect ridge.stock() == (0, 20)
+    expect ford.move(9, new_season: true).text_at("field") == "valley_id"
+    expect ford.stock() == (0, 20)
   })
 }
 
 test "of two moves and a sale at once, one starts a season, and the sale counts only in its own" {
-  with_ridge_and_ford((ridge, _) => {
-    _ = ridge.record("brought_in", urea, 3)
+  with_two_valleys((ford, _) => {
+    _ = ford.record("brought_in", urea, 3)
     replies = tasks.map_index(3, i => {
-      if i == 0 { ridge.record("sold", urea, 3) } else { ridge.move(high_valley, new_season: true) }
+      if i == 0 { ford.record("sold", urea, 3) } else { ford.move(high_valley, new_season: true) }
     })
 
     expect replies.map(reply => reply.status()).sorted() == [200, 201, 400]
-    expect ridge.stock() == (0, if replies[0].int_at("season") == 2 { 3 } else { 0 })
+    expect ford.stock() == (0, if replies[0].int_at("season") == 2 { 3 } else { 0 })
   })
 }
 
 // ## What the officer asks for
 
 test "a preview and a new lot go by the nutrient that was chosen, for that division alone" {
-  with_ridge_and_ford((ridge, ford) => {
-    _ = ridge.move(high_valley, new_season: false)
-    expect shares(preview_lot(dap, 10), "allocations") == [(ridge.id, 5), (ford.id, 5)]
-    expect shares(preview_lot(dap, 10, :nitrogen), "allocations") == [(ford.id, 10)]
-    expect shares(add_lot("A", dap, 10, :nitrogen)) == [(ford.id, 10)]
+  with_two_valleys((ford, ridge) => {
+    _ = ford.move(high_valley, new_season: false)
+    expect shares(preview_lot(dap, 10), "allocations") == [(ford.id, 5), (ridge.id, 5)]
+    expect shares(preview_lot(dap, 10, :nitrogen), "allocations") == [(ridge.id, 10)]
+    expect shares(add_lot("A", dap, 10, :nitrogen)) == [(ridge.id, 10)]
 
     expect recall(1).status() == 200
-    expect shares(office().post("/lots/1/divide", "")) == [(ridge.id, 5), (ford.id, 5)]
+    expect shares(office().post("/lots/1/divide", "")) == [(ford.id, 5), (ridge.id, 5)]
   })
 }
 
 test "a preview or a new lot whose choice can't be followed is refused" {
-  with_ridge_and_ford((_, ford) => {
+  with_two_valleys((_, ridge) => {
     for choice in [
       "nutrient=phosphorus",
       "nutrient=potash",
@@ -651,13 +610,13 @@ test "a preview or a new lot whose choice can't be followed is refused" {
     lot = `{"reference":"A","product_id":1,"bags":20}`
     expect office().post("/lots?nutrient=nitrogen", lot).status() == 400
     expect office().get("/lots").int_at("items.size") == 0
-    expect shares(office().post("/lots", lot)) == [(ford.id, 20)]
+    expect shares(office().post("/lots", lot)) == [(ridge.id, 20)]
   })
 }
 
 test "a recall, a divide, a void or a transfer that asks for what it can't do changes nothing" {
-  with_ridge_and_ford((ridge, ford) => {
-    expect shares(add_lot("A", urea, 20)) == [(ford.id, 20)]
+  with_two_valleys((ford, ridge) => {
+    expect shares(add_lot("A", urea, 20)) == [(ridge.id, 20)]
     expect office().post("/shipments/1/recall", `{"bags": 2}`).status() == 400
     expect office().get("/shipments").int_at("items.0.in_transit") == 20
     expect office().post("/shipments/1/recall", `{}`).int_at("recalled") == 20
@@ -665,12 +624,12 @@ test "a recall, a divide, a void or a transfer that asks for what it can't do ch
     expect office().post("/lots/1/divide", `{"nutrient": "nitrogen"}`).status() == 400
     expect office().get("/lots").int_at("items.0.at_depot") == 20
 
-    expect office().post(void_ridges_sale, `{"bags": 2}`).status() == 400
-    expect office().post(void_ridges_sale, "").status() == 200
+    expect office().post(void_fords_sale, `{"bags": 2}`).status() == 400
+    expect office().post(void_fords_sale, "").status() == 200
 
     all = `{"cooperative_id":1,"product_id":1,"bags":20}`
     expect office().post("/transfers?nutrient=nitrogen", all).status() == 400
-    expect ridge.stock() == (20, 0)
+    expect ford.stock() == (20, 0)
   })
 }
 
@@ -688,7 +647,7 @@ test "no route that announces bags, divides them or takes them back ignores any 
     Asked { target: "/shipments/1/restore" },
     Asked { target: "/shipments/1/recall" },  // so that there are bags to divide
     Asked { target: "/lots/1/divide?nutrient=nitrogen" },
-    Asked { target: void_ridges_sale },
+    Asked { target: void_fords_sale },
     Asked {
       target: "/transfers",
       body: `"cooperative_id":1,"product_id":1,"bags":9,"nutrient":"nitrogen"`,
@@ -705,8 +664,8 @@ test "no route that announces bags, divides them or takes them back ignores any 
     "nutrient", "bags", "product_id", "cooperative_id", "reference", "id", "limit", "Nutrient",
   ]
 
-  with_ridge_and_ford((ridge, _) => {
-    lists: List<Text> = ["/announcements", "/lots", "/shipments", ridge.path("entries")]
+  with_two_valleys((ford, _) => {
+    lists: List<Text> = ["/announcements", "/lots", "/shipments", ford.path("entries")]
     for request in requests {
       Asked { method, target, body } = request
       records = lists.map(path => office().get(path).body)
@@ -747,8 +706,8 @@ test "the suggestions take no query parameter" {
 
 // ## Late bags
 
-// Ford's percent of nitrogen, and its kilograms in transit and late, which are also High's.
-fn fords_nitrogen() -> List<Text> {
+// Ridge's percent of nitrogen, and its kilograms in transit and late, which are also High's.
+fn ridges_nitrogen() -> List<Text> {
   report = office().get("/coverage")
   expect report.json_at("valleys.1.cooperatives.0.nitrogen") == report.json_at("valleys.1.nitrogen")
   ["percent", "in_transit_kg", "late_kg"].map(field => report.json_at("valleys.1.nitrogen.{field}"))
@@ -762,79 +721,66 @@ fn Store.shipment_ids(self, filter: Str) -> List<Int> {
 }
 
 test "bags that are due after a moved planting date still count, and show as late" {
-  with_ridge_and_ford((_, ford) => {
+  with_two_valleys((_, ridge) => {
     expect add_lot("A", urea, 20).text_at("shipments.0.due_on") == on_day(1)
-    expect ford.shipment_ids("is_late=true").is_empty()
-    expect fords_nitrogen() == ["100.0", "460.000", "0.000"]
+    expect ridge.shipment_ids("is_late=true").is_empty()
+    expect ridges_nitrogen() == ["100.0", "460.000", "0.000"]
 
     expect change_valley(high_valley, "High", 1).status() == 200
-    expect ford.shipment_ids("is_late=true").is_empty()
-    expect fords_nitrogen() == ["100.0", "460.000", "0.000"]
+    expect ridge.shipment_ids("is_late=true").is_empty()
+    expect ridges_nitrogen() == ["100.0", "460.000", "0.000"]
 
     expect change_valley(high_valley, "High", 0).status() == 200
-    expect ford.shipment_ids("is_late=true") == [1]
-      and ford.shipment_ids("is_late=false").is_empty()
-    expect fords_nitrogen() == ["100.0", "460.000", "460.000"]
+    expect ridge.shipment_ids("is_late=true") == [1]
+      and ridge.shipment_ids("is_late=false").is_empty()
+    expect ridges_nitrogen() == ["100.0", "460.000", "460.000"]
 
-    expect ford.record("received", bags: 5, shipment_id: 1).status() == 201
-    expect fords_nitrogen() == ["100.0", "345.000", "345.000"]
+    expect ridge.record("received", bags: 5, shipment_id: 1).status() == 201
+    expect ridges_nitrogen() == ["100.0", "345.000", "345.000"]
   })
 }
 
 test "overdue bags count, and show as late, until they're recorded as lost" {
-  with_ridge_and_ford((_, ford) => {
+  with_two_valleys((_, ridge) => {
     _ = add_lot("A", urea, 20)
     let_days_pass(1)
-    expect fords_nitrogen() == ["100.0", "460.000", "0.000"]
+    expect ridges_nitrogen() == ["100.0", "460.000", "0.000"]
 
     let_days_pass(1)
-    expect fords_nitrogen() == ["100.0", "460.000", "460.000"]
+    expect ridges_nitrogen() == ["100.0", "460.000", "460.000"]
     expect shares(preview_lot(urea, 20), "allocations").is_empty()
 
-    expect ford.record("lost", bags: 20, shipment_id: 1).status() == 201
-    expect fords_nitrogen() == ["0.0", "0.000", "0.000"]
-    expect ford.shipment_ids("is_late=false") == [1]
-      and ford.shipment_ids("is_late=true").is_empty()
+    expect ridge.record("lost", bags: 20, shipment_id: 1).status() == 201
+    expect ridges_nitrogen() == ["0.0", "0.000", "0.000"]
+    expect ridge.shipment_ids("is_late=false") == [1]
+      and ridge.shipment_ids("is_late=true").is_empty()
   })
 }
 
 test "a transfer is late by its receiver's planting date, even in its giver's list" {
-  with_ridge_and_ford((ridge, ford) => {
-    _ = (ridge.record("brought_in", urea, 5), transfer(ridge, urea, 5))
-    expect ridge.shipment_ids("is_late=false") == [1]
-      and ridge.shipment_ids("is_late=true").is_empty()
-    expect ford.move(low_valley).status() == 200 and ridge.shipment_ids("is_late=true") == [1]
+  with_two_valleys((ford, ridge) => {
+    _ = (ford.record("brought_in", urea, 5), transfer(ford, urea, 5))
+    expect ford.shipment_ids("is_late=false") == [1]
+      and ford.shipment_ids("is_late=true").is_empty()
+    expect ridge.move(low_valley).status() == 200 and ford.shipment_ids("is_late=true") == [1]
   })
 }
 
 test "the filter for late shipments combines with the others" {
-  with_ridge_and_ford((_, ford) => {
+  with_two_valleys((_, ridge) => {
     for reference in ["A", "B", "C"] { _ = add_lot(reference, urea, 5) }
 
     let_days_pass(2)
-    _ = (ford.record("received", bags: 5, shipment_id: 3), add_lot("D", urea, 5))
-    expect ford.shipment_ids("is_late=true") == [2, 1]
-      and ford.shipment_ids("is_late=true&limit=1") == [2]
-    expect ford.shipment_ids("is_late=true&lot_id=1") == [1]
-    expect ford.shipment_ids("is_late=true&is_in_transit=false").is_empty()
-    expect ford.shipment_ids("is_late=false&is_in_transit=true") == [4]
+    _ = (ridge.record("received", bags: 5, shipment_id: 3), add_lot("D", urea, 5))
+    expect ridge.shipment_ids("is_late=true") == [2, 1]
+      and ridge.shipment_ids("is_late=true&limit=1") == [2]
+    expect ridge.shipment_ids("is_late=true&lot_id=1") == [1]
+    expect ridge.shipment_ids("is_late=true&is_in_transit=false").is_empty()
+    expect ridge.shipment_ids("is_late=false&is_in_transit=true") == [4]
   })
 }
 
 // ## Announcements
-
-// It's day 0. Ford plants on day 5, Mill on day 20 and Ridge on day 40. Each needs 20 bags of urea,
-// and is a day from the depot unless that's given.
-fn with_three_valleys(travel_days: Int = 1, scene: fn(Store, Store, Store)) {
-  with_catalog(() => {
-    sites = [("Ford", "Low", 5), ("Mill", "Mid", 20), ("Ridge", "High", 40)]
-    stores =
-      sites.map(((name, valley, days)) => add_store(name, add_valley(valley, days), travel_days))
-    for store in stores { put(store.path("areas/{maize}"), `{"hectares":5}`) }
-
-    scene(stores[0], stores[1], stores[2])
-  })
-}
 
 test "an announcement is of some bags of a product, within a year, and is made once" {
   with_three_valleys((_, _, _) => {
