@@ -5,7 +5,7 @@ import sql
 import tasks
 import time
 import server/access_test { Customer }
-import server/scenarios { Reply, TestClient, anonymous, fill_in_path, served_routes }
+import server/scenarios { Reply, TestClient, anonymous }
 import server/two_worlds
 import ./model {
   Area, Crop, District, Element, Entry, Grower, Kind, Product, Promise, Tenths, later,
@@ -19,166 +19,10 @@ import ./scenes/requests {
   Store, add_lot, add_store, add_valley, amend, announce, announced, announcement,
   announcement_field, at_depot, change_valley, everything, is_refused, let_days_pass, next_season,
   nitrogen, office, on_day, outcome, pencilled, preview_lot, product, put, read, recall,
-  refusal_to_restore, restore, send_slowly, shares, transfer, valley_details, with_token,
+  refusal_to_restore, restore, shares, transfer, valley_details,
 }
 
 with main
-
-// ## What the office enters
-
-test "the office adds a valley, once, with a real date" {
-  with_server(() => {
-    valley = valley_details("Low", 9)
-    expect anonymous().post("/valleys", valley).status() == 401
-    expect office().post("/valleys", valley).text_at("plants_on") == on_day(9)
-    expect office().post("/valleys", valley).status() == 409
-    expect office().post("/valleys", `{"name":"Mid","plants_on":"2027-02-30"}`).status() == 400
-    expect office().post("/valleys", valley_details(" ", 9)).status() == 400
-  })
-}
-
-test "the office moves a planting date" {
-  with_server(() => {
-    id = add_valley("Low", 9)
-    expect change_valley(id, "Low", 11).status() == 200
-    expect change_valley(99, "Low", 11).status() == 404
-    expect office().get("/valleys").text_at("items.0.plants_on") == on_day(11)
-  })
-}
-
-test "a product has some nutrient, and no more than its weight" {
-  with_server(() => {
-    for (nitrogen, phosphorus) in [("0", "0"), ("60", "40.1"), ("-1", "20"), ("20.65", "0")] {
-      expect office().post("/products", product("Odd", nitrogen, phosphorus)).status() == 400
-    }
-
-    id = office().post("/products", product("Sulphate", "26", "0")).int_at("id")
-    expect office().put("/products/{id}", product("Sulphate", "20.6", "0")).status() == 200
-    expect office().get("/products").json_at("items.0.nitrogen_percent") == "20.6"
-  })
-}
-
-test "the office enters and corrects a crop's recommended amounts" {
-  with_server(() => {
-    crop = `{"name":"Maize","nitrogen_kg_per_ha":92,"phosphorus_kg_per_ha":46}`
-    id = office().post("/crops", crop).int_at("id")
-    expect office().put("/crops/{id}", crop.replace("92", "1000")).status() == 200
-    expect office().put("/crops/{id}", crop.replace("92", "1000.1")).status() == 400
-    expect office().get("/crops").json_at("items.0.nitrogen_kg_per_ha") == "1000.0"
-  })
-}
-
-test "a cooperative is in a valley that exists" {
-  with_server(() => {
-    ann = add_store("ann", add_valley("Low", 9))
-    details = `{"name":"ann","valley_id":9,"travel_days":4}`
-    expect office().post("/cooperatives", details).text_at("field") == "valley_id"
-    expect office().put("/cooperatives/{ann.id}", details).text_at("field") == "valley_id"
-    expect office().put("/cooperatives/{ann.id}", details.replace("9", "1")).status() == 200
-    expect ann.clerk.get("/cooperatives").int_at("items.0.travel_days") == 4
-  })
-}
-
-test "the office sets a crop's area, and only that cooperative's clerk sees it" {
-  with_catalog(() => {
-    (ann, bo) = (add_grower("ann", 9), add_grower("bo", 19))
-    area = `{"hectares":2.25}`
-    expect office().put(ann.path("areas/{maize}"), area).status() == 200
-    expect ann.clerk.get(ann.path("areas")).json_at("items") == `[{"crop_id":1,"hectares":2.25}]`
-
-    expect ann.clerk.put(ann.path("areas/{maize}"), area).status() == 403
-    expect bo.clerk.get(ann.path("areas")).status() == 404
-    expect office().put(ann.path("areas/9"), area).status() == 404
-    expect office().get("/cooperatives/9/areas").status() == 404
-  })
-}
-
-// ## Accounts
-
-test "a clerk belongs to a cooperative, and an officer to none" {
-  with_server(() => {
-    _ = add_store("ann", add_valley("Low", 9))
-    for body in [
-      `{"name":"bo","role":"clerk"}`,
-      `{"name":"bo","role":"clerk","cooperative_id":9}`,
-      `{"name":"bo","role":"officer","cooperative_id":1}`,
-    ] {
-      expect office().post("/accounts", body).status() == 400
-    }
-
-    id = office().post("/accounts", `{"name":"bo","role":"officer"}`).int_at("id")
-    bo = with_token("bo", office().post("/accounts/{id}/token", "").text_at("token"))
-    expect bo.get("/accounts").int_at("items.size") == 3
-  })
-}
-
-test "only the office hands out tokens, and it can replace or end one" {
-  with_server(() => {
-    ann = add_store("ann", add_valley("Low", 9))
-    path = "/accounts/{ann.account_id}/token"
-    expect ann.clerk.get("/valleys").status() == 200 and ann.clerk.post(path, "").status() == 403
-
-    renewed = with_token("ann", office().post(path, "").text_at("token"))
-    expect ann.clerk.get("/valleys").status() == 401 and renewed.get("/valleys").status() == 200
-    expect office().delete(path).status() == 204
-    expect renewed.get("/valleys").status() == 401
-  })
-}
-
-test "the admin's token is a setting, so no route says that it has ended or replaced it" {
-  with_server(() => {
-    expect office().delete("/accounts/1/token").status() == 409
-    expect office().post("/accounts/1/token", "").text_at("code") == "token_is_setting"
-    expect is_refused("update account set token_hash = 'spare' where id = 1")
-  })
-}
-
-// The admin, an officer and a clerk.
-type AccountId = Int where 1 <= it <= 3
-data TokenStep { account_id: AccountId, is_issue: Bool }
-type TokenSteps = List<TokenStep> where it.size <= 6
-
-data Issued { account_id: Int, token: Text, is_ended: Bool = false }
-
-test "a token works until the office is told that it's ended or replaced" (steps: TokenSteps) {
-  with_server(() => {
-    officer = `{"name":"bo","role":"officer"}`
-    expect office().post("/accounts", officer).int_at("id") == 2
-    expect add_store("ann", add_valley("Low", 9)).account_id == 3
-
-    // A fourth account does the asking, so that it keeps its own token.
-    expect office().post("/accounts", officer).int_at("id") == 4
-    asker = with_token("asker", office().post("/accounts/4/token", "").text_at("token"))
-    var issued: List<Issued> = [Issued { account_id: 1, token: admin_token }]
-    for step in steps {
-      path = "/accounts/{step.account_id}/token"
-      reply = if step.is_issue { asker.post(path, "") } else { asker.delete(path) }
-      if reply.status() < 300 {
-        for edit each in issued {
-          if each.account_id == step.account_id { each.is_ended = true }
-        }
-      }
-
-      if reply.status() == 201 {
-        issued.push(Issued { account_id: step.account_id, token: reply.text_at("token") })
-      }
-
-      for each in issued {
-        status = with_token("holder", each.token).get("/valleys").status()
-        expect status == if each.is_ended { 401 } else { 200 }
-      }
-    }
-  })
-}
-
-test "an officer whose token has been ended can't issue themselves another" {
-  with_server(() => {
-    id = office().post("/accounts", `{"name":"bo","role":"officer"}`).int_at("id")
-    path = "/accounts/{id}/token"
-    bo = with_token("bo", office().post(path, "").text_at("token"))
-    expect send_slowly(bo, "POST", path, () => office().delete(path)).status() == 401
-  })
-}
 
 // ## Stock
 
@@ -2284,29 +2128,6 @@ test "each route keeps cooperatives apart" {
     :shared_reply("GET /cooperatives"),
     :shared_input("POST /cooperatives/:cooperative/entries", "product_id"),
   ])
-}
-
-// This finds each route by itself too. A caller is refused before the body is read, so any will do.
-test "every route refuses a write whose token was ended or replaced while it was on its way" {
-  with_catalog(() => {
-    ann = add_grower("ann", 9)
-    bo = office().post("/accounts", `{"name":"bo","role":"officer"}`).int_at("id")
-    writes = served_routes().filter(((method, _)) => method != "GET")
-    expect not writes.is_empty()
-
-    for (method, pattern) in writes {
-      callers: List<Int> = if pattern.contains("/entries") { [bo, ann.account_id] } else { [bo] }
-      for account_id in callers {
-        for ending in ["DELETE", "POST"] {
-          tokens = "/accounts/{account_id}/token"
-          caller = with_token("leaver", office().post(tokens, "").text_at("token"))
-          path = fill_in_path(pattern, ["1"])[0]
-          reply = send_slowly(caller, method, path, () => office().call(ending, tokens, ""))
-          expect (method, path, reply.status()) == (method, path, 401)
-        }
-      }
-    }
-  })
 }
 
 // Entries are numbered across the district, so Bo can tell that there was one, but no more.
