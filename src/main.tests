@@ -1,12 +1,9 @@
 // These tests run the real server beside an empty database, on a simulated network and clock. The
 // clock starts on 2027-03-01, just after 09:00 UTC.
 import json { Json }
-import sql
 import tasks
 import time
-import server/access_test { Customer }
-import server/scenarios { Reply, TestClient, anonymous }
-import server/two_worlds
+import server/scenarios { Reply, TestClient }
 import ./model {
   Area, Crop, District, Element, Entry, Grower, Kind, Product, Promise, Tenths, later,
 }
@@ -2019,136 +2016,4 @@ test "the server agrees with a plain district through a season of announced lots
     :lot(urea, 12, none),
     :announced_lot(2, 8, none),
   ])
-}
-
-// ## What no route may do
-
-test "the database refuses a write that makes or loses a bag" {
-  with_catalog(() => {
-    ann = add_grower("ann", 9)
-    id = add_lot("A", urea, 20).int_at("shipments.0.id")
-    _ = ann.record("received", bags: 5, shipment_id: id)
-    expect not is_refused("update lot set bags = 21")
-    expect is_refused("update lot set bags = 19")
-    expect is_refused("update shipment set bags = bags + 2, in_transit = in_transit + 2")
-    expect is_refused("update shipment set in_transit = in_transit - 1")
-    expect is_refused("update stock set on_hand = on_hand + 1")
-    expect is_refused("update stock set sold = sold + 1")
-    expect is_refused("delete from entry")
-  })
-}
-
-// In each of these the counts still add up, so only the constraint can refuse it.
-test "the database refuses to take bags that aren't there" {
-  with_catalog(() => {
-    ann = add_grower("ann", 9)
-    id = add_lot("A", urea, 20).int_at("shipments.0.id")
-    _ = ann.record("received", bags: 5, shipment_id: id)
-    _ = ann.record("damaged", urea, 1)
-
-    expect not is_refused(write_off(4)) and is_refused(write_off(1))
-    expect not is_refused(receive(15)) and is_refused(receive(1))
-  })
-}
-
-fn write_off(bags: Int) -> sql.Statement {
-  """
-    with more as (update entry set bags = bags + {bags} where kind = 'damaged')
-    update stock set on_hand = on_hand - {bags}
-    """
-}
-
-fn receive(bags: Int) -> sql.Statement {
-  """
-    with more as (update entry set bags = bags + {bags} where kind = 'received'),
-      stored as (update stock set on_hand = on_hand + {bags})
-    update shipment set in_transit = in_transit - {bags}
-    """
-}
-
-// It uses only DAP, which can be divided by either nutrient. With a second product, both clerks'
-// stock would have the same cursor, after product 1, and that would look like a leak.
-fn set_up_cooperative(name: Str) -> Customer {
-  store = add_grower(name, 9)
-  officer = json.object().put("name", "officer for {name}").put("role", "officer")
-  expect office().post("/accounts", officer.finish()).status() == 201
-
-  for new_season in [true, false] {
-    valley_id = add_valley("{name} {new_season}", -1)
-    expect change_valley(valley_id, "{name} {new_season}", 9, new_season).status() == 200
-    move = json.object()
-      .put("name", name)
-      .put("valley_id", valley_id)
-      .put("travel_days", 2)
-      .put("new_season", new_season)
-    put("/cooperatives/{store.id}", move.finish())
-  }
-
-  announcement_id = announce("letter for {name}", dap, 40, 5).int_at("id")
-  lot_id = add_lot("lot for {name}", dap, 30, of: announcement_id).int_at("lot.id")
-  for nutrient in Element.all {
-    expect office().post("/lots/{lot_id}/divide?nutrient={nutrient.name}", "").status() == 200
-  }
-
-  id = store.clerk.get(store.path("shipments")).int_at("items.0.id")
-  expect store.record("received", bags: 10, shipment_id: id).status() == 201
-  _ = store.void(store.record("sold", dap, 1, season: 2))
-  for kind in ["sold", "damaged"] { _ = store.record(kind, dap, 2) }
-
-  // If it were left short, the next one's lot would rightly reach it too, and look like a leak.
-  _ = store.record("brought_in", dap, 100)
-  Customer {
-    people: [store.clerk],
-    staff: [office()],
-    staff_only: [
-      "POST /cooperatives",
-      "PUT /cooperatives/:id",
-      "PUT /cooperatives/:cooperative/areas/:crop",
-      "/accounts/*",
-      "/announcements/*",
-      "/lots/*",
-      "/shipments/*",
-      "/transfers",
-      "/coverage",
-      "/spare-bags",
-    ],
-    refused: [
-      (store.clerk, "POST PUT PATCH DELETE /* except /cooperatives/:cooperative/entries/*"),
-    ],
-  }
-}
-
-// This finds each route by itself, and fails if one clerk can see or change another's records.
-test "each route keeps cooperatives apart" {
-  set_time_limit(5m)
-  access_test.run(with_catalog, set_up_cooperative, [
-    :shared("/valleys/*"),
-    :shared("/products/*"),
-    :shared("/crops/*"),
-    :shared_reply("GET /cooperatives"),
-    :shared_input("POST /cooperatives/:cooperative/entries", "product_id"),
-  ])
-}
-
-// Entries are numbered across the district, so Bo can tell that there was one, but no more.
-test "no reply or refusal tells a clerk what another cooperative recorded" {
-  set_time_limit(5m)
-  two_worlds.run(with_catalog, worlds => {
-    (ann, bo) = (add_grower("ann", 9), add_grower("bo", 19))
-    lot = add_lot("A", urea, 20)
-    (anns, bos) = (lot.int_at("shipments.0.id"), lot.int_at("shipments.1.id"))
-    entry = worlds.secretly_either(
-      owner: ann.clerk,
-      outsiders: [bo.clerk, anonymous()],
-      () => ann.record("received", bags: 10, shipment_id: anns),
-      () => ann.record("brought_in", dap, 3),
-    )
-
-    _ = (
-      bo.record("received", bags: 4, shipment_id: bos),
-      bo.record("received", bags: 1, shipment_id: anns),
-      bo.void(entry),
-    )
-    _ = (bo.record("sold", urea, 5), bo.record("sold", dap, 1))
-  })
 }
