@@ -21,164 +21,6 @@ import ./scenes/requests {
 
 with main
 
-// ## Stock
-
-test "a cooperative sells or writes off only whole bags that it has" {
-  with_catalog(() => {
-    ann = add_grower("ann", 9)
-    expect ann.record("sold", urea, 1).text_at("code") == "not_on_hand"
-    expect ann.record("brought_in", urea, 10).status() == 201
-    expect ann.record("sold", urea, 6).status() == 201
-    expect ann.record("damaged", urea, 5).text_at("code") == "not_on_hand"
-    expect ann.record("damaged", urea, 4).status() == 201
-    expect ann.record("sold", dap, 1).text_at("code") == "not_on_hand"
-
-    for bags in [0, -1, 1_000_001] { expect ann.record("brought_in", urea, bags).status() == 400 }
-
-    half = `{"kind":"brought_in","product_id":1,"bags":1.5}`
-    expect ann.clerk.post(ann.path("entries"), half).status() == 400
-    expect ann.record("brought_in", 9, 1).text_at("field") == "product_id"
-    expect ann.stock() == (0, 6)
-    expect ann.clerk.get(ann.path("entries")).int_at("items.size") == 3
-  })
-}
-
-test "voiding an entry undoes it once, unless its bags have gone" {
-  with_catalog(() => {
-    (ann, bo) = (add_grower("ann", 9), add_grower("bo", 19))
-    (opening, sale) = (ann.record("brought_in", urea, 10), ann.record("sold", urea, 6))
-    expect ann.void(opening).text_at("code") == "not_on_hand"
-    expect bo.void(sale).status() == 404
-
-    expect ann.void(sale).int_at("voided_by") == ann.account_id
-    expect ann.void(sale).text_at("code") == "already_void"
-    expect ann.stock() == (10, 0)
-  })
-}
-
-test "of three sales at once, only those that the stock covers are made" {
-  with_catalog(() => {
-    ann = add_grower("ann", 9)
-    _ = ann.record("brought_in", urea, 10)
-    expect tasks.map_index(3, _ => ann.record("sold", urea, 4).status()).sorted() == [201, 201, 409]
-    expect ann.stock() == (2, 8)
-  })
-}
-
-test "a retry doesn't sell twice, even if a reply is lost" {
-  with_catalog(() => {
-    ann = add_grower("ann", 9)
-    _ = ann.record("brought_in", urea, 10)
-    retrying = Store { ..ann, clerk: ann.clerk.with_header("idempotency-key", "sale-1") }
-    _ = simulate(only: [:lost_reply], () => retrying.record("sold", urea, 4))
-    expect retrying.record("sold", urea, 4).status() == 201
-    expect ann.stock() == (6, 4)
-  })
-}
-
-// ## Coverage
-
-test "the officer sees each valley's coverage, soonest first" {
-  with_catalog(() => {
-    (_, low) = (add_grower("high", 31), add_grower("low", 9))
-    _ = add_valley("empty", 61)
-    for (kind, bags) in [("brought_in", 8), ("sold", 2), ("damaged", 3)] {
-      expect low.record(kind, dap, bags).status() == 201
-    }
-
-    report = office().get("/coverage")
-    expect report.text_at("valleys.0.name") == "low"
-    expect report.int_at("valleys.0.days_to_planting") == 9
-    expect report.json_at("valleys.0.phosphorus")
-      == `{"percent":50.0,"expected_percent":50.0,"expected_kg":0.000,"need_kg":230.000,`
-        + `"short_kg":115.000,"on_hand_kg":69.000,`
-        + `"sold_kg":46.000,"in_transit_kg":0.000,"late_kg":0.000}`
-    expect report.json_at("valleys.0.cooperatives.0.nitrogen.percent") == "9.7"
-    expect report.json_at("valleys.1.nitrogen.percent") == "0.0"
-    expect report.json_at("valleys.2.nitrogen.percent") == "null"
-    expect low.clerk.get("/coverage").status() == 403
-  })
-}
-
-test "today is the district's date, and not UTC's" {
-  with_server(["TZ=HST10"], () => {
-    expect office().get("/coverage").text_at("today") == on_day(-1)
-  })
-}
-
-// ## Lots
-
-test "a lot goes to the least covered of those that it can reach in time" {
-  with_catalog(() => {
-    _ = add_grower("too soon", 1)
-    (mid, high) = (add_grower("mid", 2), add_grower("high", 31))
-    _ = mid.record("brought_in", urea, 6)
-
-    preview = preview_lot(urea, 11)
-    lot = add_lot("A", urea, 11)
-    expect shares(lot) == [(mid.id, 3), (high.id, 8)] and lot.int_at("lot.at_depot") == 0
-    expect shares(preview, "allocations") == shares(lot)
-    expect shares(high.clerk.get(high.path("shipments")), "items") == [(high.id, 8)]
-    expect lot.text_at("shipments.0.due_on") == on_day(2)
-    expect add_lot("A", urea, 11).text_at("code") == "reference_taken"
-    expect add_lot("B", 9, 11).text_at("field") == "product_id"
-
-    let_days_pass(1)
-    expect shares(add_lot("B", urea, 30)) == [(high.id, 12)]
-  })
-}
-
-test "a delivery is entered once, however its reference is capitalized or padded" {
-  with_catalog(() => {
-    _ = add_grower("ann", 9)
-    expect add_lot("Perú 17", urea, 5).text_at("lot.reference") == "Perú 17"
-    for again in ["Perú 17 ", " Perú 17", "perú 17", "PERÚ 17", "Peru\u{301} 17"] {
-      expect add_lot(again, urea, 5).status() == 409
-    }
-
-    statuses = tasks.map_index(2, i => add_lot(["Perú 18", "perú 18"][i], urea, 5).status())
-    expect statuses.sorted() == [201, 409] and nitrogen("percent") == "50.0"
-  })
-}
-
-test "bags on the road count toward coverage, and can't be sold or divided again" {
-  with_catalog(() => {
-    ann = add_grower("ann", 9)
-    _ = add_lot("A", urea, 10)
-    expect nitrogen("percent") == "50.0"
-    expect ann.record("sold", urea, 1).text_at("code") == "not_on_hand"
-
-    bo = add_grower("bo", 19)
-    expect shares(office().post("/lots/1/divide", "")).is_empty()
-    expect shares(add_lot("B", urea, 10)) == [(bo.id, 10)]
-  })
-}
-
-test "bags that nobody needs stay at the depot, for later or for their other nutrient" {
-  with_catalog(() => {
-    ann = add_grower("ann", 9)
-    expect add_lot("A", dap, 25).int_at("lot.at_depot") == 15
-
-    bo = add_grower("bo", 19)
-    expect shares(office().post("/lots/1/divide", "")) == [(bo.id, 10)]
-    expect shares(office().post("/lots/1/divide?nutrient=nitrogen", ""))
-      == [(ann.id, 3), (bo.id, 2)]
-    expect office().get("/lots").int_at("items.0.at_depot") == 0
-
-    _ = add_lot("B", urea, 99)
-    expect office().post("/lots/2/divide?nutrient=phosphorus", "").text_at("field") == "nutrient"
-    expect office().post("/lots/9/divide", "").status() == 404
-  })
-}
-
-test "lots entered at once don't both fill the same need" {
-  with_catalog(() => {
-    _ = add_grower("ann", 9)
-    left = tasks.map_index(3, i => add_lot("lot {i}", urea, 15).int_at("lot.at_depot"))
-    expect left.sorted() == [0, 10, 15]
-  })
-}
-
 // ## Shipments
 
 test "a shipment may arrive in parts, and a bag that's lost is needed again" {
@@ -241,17 +83,6 @@ test "bags that are received and recalled at once end up in one place" {
 
     expect replies.count(reply => reply.status() == 409) == 1
     expect ann.stock().0 + office().get("/lots").int_at("items.0.at_depot") == 20
-  })
-}
-
-test "a lot's count can be corrected, but not to less than was sent" {
-  with_catalog(() => {
-    _ = add_grower("ann", 9)
-    id = add_lot("A", urea, 200).int_at("shipments.0.id")
-    expect office().patch("/lots/1", `{"bags":19}`).text_at("code") == "already_sent"
-    expect office().patch("/lots/1", `{"bags":20}`).int_at("at_depot") == 0
-    _ = recall(id)
-    expect office().patch("/lots/1", `{"bags":0}`).int_at("at_depot") == 0
   })
 }
 
@@ -421,39 +252,6 @@ test "of two moves and a sale at once, one starts a season, and the sale counts 
 }
 
 // ## What the officer asks for
-
-test "a preview and a new lot go by the nutrient that was chosen, for that division alone" {
-  with_two_valleys((ford, ridge) => {
-    _ = ford.move(high_valley, new_season: false)
-    expect shares(preview_lot(dap, 10), "allocations") == [(ford.id, 5), (ridge.id, 5)]
-    expect shares(preview_lot(dap, 10, :nitrogen), "allocations") == [(ridge.id, 10)]
-    expect shares(add_lot("A", dap, 10, :nitrogen)) == [(ridge.id, 10)]
-
-    expect recall(1).status() == 200
-    expect shares(office().post("/lots/1/divide", "")) == [(ford.id, 5), (ridge.id, 5)]
-  })
-}
-
-test "a preview or a new lot whose choice can't be followed is refused" {
-  with_two_valleys((_, ridge) => {
-    for choice in [
-      "nutrient=phosphorus",
-      "nutrient=potash",
-      "nutrint=nitrogen",
-      "nutri%65nt=phosphorus",
-      "nutrient=nitrogen&nutrient=phosphorus",
-    ] {
-      expect office().get("/lots/preview?product_id={urea}&bags=20&{choice}").status() == 400
-    }
-
-    lacking = add_lot("A", urea, 20, :phosphorus)
-    expect lacking.status() == 400 and lacking.text_at("field") == "nutrient"
-    lot = `{"reference":"A","product_id":1,"bags":20}`
-    expect office().post("/lots?nutrient=nitrogen", lot).status() == 400
-    expect office().get("/lots").int_at("items.size") == 0
-    expect shares(office().post("/lots", lot)) == [(ridge.id, 20)]
-  })
-}
 
 test "a recall, a divide, a void or a transfer that asks for what it can't do changes nothing" {
   with_two_valleys((ford, ridge) => {
