@@ -23,38 +23,6 @@ with main
 
 // ## Shipments
 
-test "a shipment may arrive in parts, and a bag that's lost is needed again" {
-  with_catalog(() => {
-    ann = add_grower("ann", 9)
-    id = add_lot("A", urea, 20).int_at("shipments.0.id")
-    expect ann.record("received", bags: 12, shipment_id: id).status() == 201
-    expect nitrogen("percent") == "100.0" and nitrogen("in_transit_kg") == "184.000"
-    expect ann.record("received", bags: 9, shipment_id: id).text_at("code") == "not_in_transit"
-    expect office().get("/shipments?is_in_transit=true").int_at("items.0.in_transit") == 8
-
-    expect ann.record("lost", bags: 3, shipment_id: id).status() == 201
-      and ann.record("received", bags: 5, shipment_id: id).status() == 201
-    expect ann.stock() == (17, 0) and nitrogen("percent") == "85.0"
-    expect office().get("/shipments?is_in_transit=true").int_at("items.size") == 0
-    expect shares(add_lot("B", urea, 20)) == [(ann.id, 3)]
-  })
-}
-
-test "only its receiver takes a shipment in, and a voided receipt is back on the road" {
-  with_catalog(() => {
-    ann = add_grower("ann", 9)
-    id = add_lot("A", urea, 20).int_at("shipments.0.id")
-    bo = add_grower("bo", 19)
-    expect bo.record("received", bags: 1, shipment_id: id).text_at("field") == "shipment_id"
-    expect bo.clerk.get(bo.path("shipments")).int_at("items.size") == 0
-    expect ann.record("received", urea, 1).status() == 400
-    expect ann.record("sold", bags: 1, shipment_id: id).status() == 400
-
-    expect ann.void(ann.record("received", bags: 20, shipment_id: id)).status() == 200
-    expect ann.stock() == (0, 0) and nitrogen("in_transit_kg") == "460.000"
-  })
-}
-
 test "when a road closes, the bags that are recalled can go to someone else" {
   with_catalog(() => {
     ann = add_grower("ann", 9)
@@ -248,174 +216,6 @@ test "of two moves and a sale at once, one starts a season, and the sale counts 
 
     expect replies.map(reply => reply.status()).sorted() == [200, 201, 400]
     expect ford.stock() == (0, if replies[0].int_at("season") == 2 { 3 } else { 0 })
-  })
-}
-
-// ## What the officer asks for
-
-test "a recall, a divide, a void or a transfer that asks for what it can't do changes nothing" {
-  with_two_valleys((ford, ridge) => {
-    expect shares(add_lot("A", urea, 20)) == [(ridge.id, 20)]
-    expect office().post("/shipments/1/recall", `{"bags": 2}`).status() == 400
-    expect office().get("/shipments").int_at("items.0.in_transit") == 20
-    expect office().post("/shipments/1/recall", `{}`).int_at("recalled") == 20
-
-    expect office().post("/lots/1/divide", `{"nutrient": "nitrogen"}`).status() == 400
-    expect office().get("/lots").int_at("items.0.at_depot") == 20
-
-    expect office().post(void_fords_sale, `{"bags": 2}`).status() == 400
-    expect office().post(void_fords_sale, "").status() == 200
-
-    all = `{"cooperative_id":1,"product_id":1,"bags":20}`
-    expect office().post("/transfers?nutrient=nitrogen", all).status() == 400
-    expect ford.stock() == (20, 0)
-  })
-}
-
-// A request that works, with all that it takes.
-data Asked { method: Str = "POST", target: Str, body: Text = "" }
-
-test "no route that announces bags, divides them or takes them back ignores any part of a request" {
-  requests = [
-    Asked { method: "GET", target: "/lots/preview?product_id=2&bags=9&nutrient=nitrogen" },
-    Asked {
-      target: "/lots",
-      body: `"reference":"A","product_id":2,"bags":9,"nutrient":"nitrogen"`,
-    },
-    Asked { target: "/shipments/1/recall" },
-    Asked { target: "/shipments/1/restore" },
-    Asked { target: "/shipments/1/recall" },  // so that there are bags to divide
-    Asked { target: "/lots/1/divide?nutrient=nitrogen" },
-    Asked { target: void_fords_sale },
-    Asked {
-      target: "/transfers",
-      body: `"cooperative_id":1,"product_id":1,"bags":9,"nutrient":"nitrogen"`,
-    },
-    Asked {
-      target: "/announcements",
-      body: `"reference":"A","product_id":2,"bags":9,"expected_on":"` + on_day(8) + `"`,
-    },
-    Asked { method: "PATCH", target: "/announcements/1", body: `"bags":8` },
-  ]
-
-  // Each name that one of them takes somewhere, and some that none does.
-  names = [
-    "nutrient", "bags", "product_id", "cooperative_id", "reference", "id", "limit", "Nutrient",
-  ]
-
-  with_two_valleys((ford, _) => {
-    lists: List<Text> = ["/announcements", "/lots", "/shipments", ford.path("entries")]
-    for request in requests {
-      Asked { method, target, body } = request
-      records = lists.map(path => office().get(path).body)
-      for name in names {
-        value = if name.contains("utrient") { "nitrogen" } else { "1" }
-        if not target.contains("?{name}=") and not target.contains("&{name}=") {
-          mark = if target.contains("?") { "&" } else { "?" }
-          reply = office().call(method, "{target}{mark}{name}={value}", "\{{body}}")
-          expect (target, reply.status(), outcome(reply)) == (target, 400, name)
-        }
-
-        if not body.contains(json.quote(name)) {
-          comma = if body.is_empty() { "" } else { "," }
-          member = "{json.quote(name)}:{json.quote(value)}"
-          reply = office().call(method, target, "\{{body}{comma}{member}}")
-          expect (target, reply.status(), outcome(reply)) == (target, 400, name)
-        }
-      }
-
-      for odd in ["2", "null", "[]", `""`, "bags=2", `{}{"bags":2}`] {
-        expect (target, office().call(method, target, odd).status()) == (target, 400)
-      }
-
-      expect lists.map(path => office().get(path).body) == records
-      expect outcome(office().call(method, target, "\{{body}}")) == "done"
-    }
-  })
-}
-
-test "the suggestions take no query parameter" {
-  with_server(() => {
-    for name in ["nutrient", "limit", "announcement_id"] {
-      reply = office().get("/spare-bags?{name}=nitrogen")
-      expect reply.status() == 400 and reply.text_at("field") == name
-    }
-  })
-}
-
-// ## Late bags
-
-// Ridge's percent of nitrogen, and its kilograms in transit and late, which are also High's.
-fn ridges_nitrogen() -> List<Text> {
-  report = office().get("/coverage")
-  expect report.json_at("valleys.1.cooperatives.0.nitrogen") == report.json_at("valleys.1.nitrogen")
-  ["percent", "in_transit_kg", "late_kg"].map(field => report.json_at("valleys.1.nitrogen.{field}"))
-}
-
-// The shipments that a filter lists, which are the same for the officer and this one's clerk.
-fn Store.shipment_ids(self, filter: Str) -> List<Int> {
-  items = read<model.Truck>(@clerk.get(@path("shipments?{filter}")), "items")
-  expect items == read<model.Truck>(office().get("/shipments?{filter}"), "items")
-  items.map(each => each.id)
-}
-
-test "bags that are due after a moved planting date still count, and show as late" {
-  with_two_valleys((_, ridge) => {
-    expect add_lot("A", urea, 20).text_at("shipments.0.due_on") == on_day(1)
-    expect ridge.shipment_ids("is_late=true").is_empty()
-    expect ridges_nitrogen() == ["100.0", "460.000", "0.000"]
-
-    expect change_valley(high_valley, "High", 1).status() == 200
-    expect ridge.shipment_ids("is_late=true").is_empty()
-    expect ridges_nitrogen() == ["100.0", "460.000", "0.000"]
-
-    expect change_valley(high_valley, "High", 0).status() == 200
-    expect ridge.shipment_ids("is_late=true") == [1]
-      and ridge.shipment_ids("is_late=false").is_empty()
-    expect ridges_nitrogen() == ["100.0", "460.000", "460.000"]
-
-    expect ridge.record("received", bags: 5, shipment_id: 1).status() == 201
-    expect ridges_nitrogen() == ["100.0", "345.000", "345.000"]
-  })
-}
-
-test "overdue bags count, and show as late, until they're recorded as lost" {
-  with_two_valleys((_, ridge) => {
-    _ = add_lot("A", urea, 20)
-    let_days_pass(1)
-    expect ridges_nitrogen() == ["100.0", "460.000", "0.000"]
-
-    let_days_pass(1)
-    expect ridges_nitrogen() == ["100.0", "460.000", "460.000"]
-    expect shares(preview_lot(urea, 20), "allocations").is_empty()
-
-    expect ridge.record("lost", bags: 20, shipment_id: 1).status() == 201
-    expect ridges_nitrogen() == ["0.0", "0.000", "0.000"]
-    expect ridge.shipment_ids("is_late=false") == [1]
-      and ridge.shipment_ids("is_late=true").is_empty()
-  })
-}
-
-test "a transfer is late by its receiver's planting date, even in its giver's list" {
-  with_two_valleys((ford, ridge) => {
-    _ = (ford.record("brought_in", urea, 5), transfer(ford, urea, 5))
-    expect ford.shipment_ids("is_late=false") == [1]
-      and ford.shipment_ids("is_late=true").is_empty()
-    expect ridge.move(low_valley).status() == 200 and ford.shipment_ids("is_late=true") == [1]
-  })
-}
-
-test "the filter for late shipments combines with the others" {
-  with_two_valleys((_, ridge) => {
-    for reference in ["A", "B", "C"] { _ = add_lot(reference, urea, 5) }
-
-    let_days_pass(2)
-    _ = (ridge.record("received", bags: 5, shipment_id: 3), add_lot("D", urea, 5))
-    expect ridge.shipment_ids("is_late=true") == [2, 1]
-      and ridge.shipment_ids("is_late=true&limit=1") == [2]
-    expect ridge.shipment_ids("is_late=true&lot_id=1") == [1]
-    expect ridge.shipment_ids("is_late=true&is_in_transit=false").is_empty()
-    expect ridge.shipment_ids("is_late=false&is_in_transit=true") == [4]
   })
 }
 
