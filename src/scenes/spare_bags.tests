@@ -1,17 +1,17 @@
-// These tests run the real server beside an empty database, on a simulated network and clock. The
-// clock starts on 2027-03-01, just after 09:00 UTC.
+// Bags that could help elsewhere: a cooperative's unsold ones, and those at the depot.
 import tasks
-import ./model
-import ./scenes/comparison { Action, Blend, Both, ComesIn, Few, ProductId, Quarters, Site }
-import ./scenes/districts { add_grower, dap, maize, urea, with_catalog, with_three_valleys }
-import ./scenes/requests {
+import ../main
+import ../model
+import ./comparison { Action, Blend, Both, ComesIn, Few, ProductId, Quarters, Site }
+import ./districts { add_grower, dap, maize, urea, with_catalog, with_three_valleys }
+import ./requests {
   Store, add_lot, add_store, announce, let_days_pass, next_season, nitrogen, office, on_day,
   preview_lot, put, read, recall, refusal_to_restore, restore, shares, transfer,
 }
 
 with main
 
-// ## Spare bags
+// ## Suggestions and transfers
 
 test "the officer sees unsold bags while they could still help a later valley" {
   with_catalog(() => {
@@ -214,8 +214,6 @@ test "a lot is shown by its main nutrient alone, and changes no suggested transf
   })
 }
 
-// ## The server against a plain district
-
 // What may give somebody a use for bags at the depot, or change who would get them.
 type Setback =
   | loss(u8)
@@ -238,7 +236,7 @@ fn Setback.action(self) -> Action {
 
 data Neglect { setbacks: [Setback; 3], divided: u8 }
 
-// Few of the lots in the runs above leave any bags at the depot.
+// Few of the lots in comparison.tests leave any bags at the depot.
 test "a divide sends just what was shown for its lot, and nothing from one that wasn't shown" (
   neglects: [Neglect; 4],
 ) {
