@@ -109,6 +109,22 @@ test "an announcement's lots come off it, even if it's overdue, complete or canc
   })
 }
 
+test "a cancelled announcement keeps its reference, and is expected again if it's given bags" {
+  with_three_valleys(travel_days: 3, (ford, mill, ridge) => {
+    expect announce("A", urea, 15, 30).status() == 201 and amend(1, bags: 0).status() == 200
+    expect shares(preview_lot(urea, 30), "allocations")
+      == [(ford.id, 10), (mill.id, 10), (ridge.id, 10)]
+    again = announce("A", urea, 15, 30)
+    expect again.status() == 409 and again.text_at("code") == "reference_taken"
+
+    // A null or an empty value counts as left out.
+    renewed = office().patch("/announcements/1", `{"bags": 15, "expected_on": null}`)
+    expect shares(renewed, "allocations") == [(ridge.id, 15)]
+    preview = office().get("/lots/preview?product_id={urea}&bags=30&nutrient=&announcement_id=")
+    expect shares(preview, "allocations") == [(ford.id, 15), (mill.id, 15)]
+  })
+}
+
 test "of two changes to an announcement at once, neither is lost" {
   with_three_valleys((_, _, _) => {
     _ = announce("A", urea, 18, 30)

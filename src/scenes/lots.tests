@@ -1,8 +1,13 @@
 // Previewing, entering, dividing and correcting a lot.
 import tasks
 import ../main
-import ./districts { add_grower, dap, high_valley, urea, with_catalog, with_two_valleys }
-import ./requests { add_lot, let_days_pass, nitrogen, office, on_day, preview_lot, recall, shares }
+import ./districts {
+  add_grower, dap, high_valley, urea, with_catalog, with_three_valleys, with_two_valleys,
+}
+import ./requests {
+  add_lot, change_valley, let_days_pass, nitrogen, office, on_day, outcome, preview_lot, recall,
+  shares,
+}
 
 with main
 
@@ -36,6 +41,32 @@ test "a delivery is entered once, however its reference is capitalized or padded
 
     statuses = tasks.map_index(2, i => add_lot(["Perú 18", "perú 18"][i], urea, 5).status())
     expect statuses.sorted() == [201, 409] and nitrogen("percent") == "50.0"
+  })
+}
+
+test "a lot's faults are refused in order: product, nutrient, announcement and then reference" {
+  with_three_valleys(travel_days: 3, (_, _, _) => {
+    expect shares(add_lot("T1", urea, 30)).size == 3
+    for id in 1..=3 { expect recall(id).status() == 200 }
+
+    expect office().patch("/lots/1", `{"bags":0}`).status() == 200
+    taken = add_lot("t1", urea, 30)
+    expect taken.status() == 409 and taken.text_at("code") == "reference_taken"
+    expect outcome(add_lot("t1", urea, 30, of: 9)) == "announcement_id"
+    expect outcome(add_lot("t1", urea, 30, :phosphorus, of: 9)) == "nutrient"
+    expect outcome(add_lot("t1", 9, 30, :phosphorus, of: 9)) == "product_id"
+  })
+}
+
+test "valleys that plant on one day are listed, and served in a tie, oldest first" {
+  with_three_valleys(travel_days: 3, (ford, mill, ridge) => {
+    expect change_valley(3, "High", 5).status() == 200
+    report = office().get("/coverage")
+    expect [0, 1, 2].map(at => report.text_at("valleys.{at}.name")) == ["Low", "High", "Mid"]
+    expect shares(preview_lot(urea, 1), "allocations") == [(ford.id, 1)]
+    expect shares(preview_lot(urea, 2), "allocations") == [(ford.id, 1), (ridge.id, 1)]
+    expect shares(preview_lot(urea, 5), "allocations")
+      == [(ford.id, 2), (mill.id, 1), (ridge.id, 2)]
   })
 }
 

@@ -1,7 +1,8 @@
 // What the office enters: valleys, products, crops, cooperatives and their areas.
-import server/scenarios { anonymous }
+import json
+import server/scenarios { Reply, anonymous }
 import ../main { with_server }
-import ./districts { add_grower, maize, with_catalog }
+import ./districts { add_grower, maize, with_catalog, with_three_valleys }
 import ./requests {
   add_store, add_valley, change_valley, nitrogen, office, on_day, product, valley_details,
 }
@@ -58,6 +59,21 @@ test "a cooperative is in a valley that exists" {
     expect office().put("/cooperatives/{ann.id}", details).text_at("field") == "valley_id"
     expect office().put("/cooperatives/{ann.id}", details.replace("9", "1")).status() == 200
     expect ann.clerk.get("/cooperatives").int_at("items.0.travel_days") == 4
+  })
+}
+
+fn add_cooperative(name: Str, valley_id: Int) -> Reply {
+  details = json.object().put("name", name).put("valley_id", valley_id).put("travel_days", 3)
+  office().post("/cooperatives", details.finish())
+}
+
+test "a cooperative's name has up to 100 letters, and differs from the others in its valley" {
+  with_three_valleys(travel_days: 3, (_, _, _) => {
+    expect add_cooperative("Ford", 1).status() == 409 and add_cooperative("Ford", 2).status() == 201
+    expect add_cooperative("ford", 1).status() == 201
+    expect add_cooperative("a".repeat(100), 1).status() == 201
+    too_long = add_cooperative("a".repeat(101), 1)
+    expect too_long.status() == 400 and too_long.text_at("field") == "name"
   })
 }
 

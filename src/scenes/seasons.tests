@@ -182,6 +182,21 @@ test "a move's new season starts only if the move is made" {
   })
 }
 
+test "moving back doesn't undo a new season, but the sale can be entered again in it" {
+  with_three_valleys(travel_days: 3, (_, mill, _) => {
+    _ = mill.record("brought_in", urea, 20)
+    sale = mill.record("sold", urea, 20)
+    expect mill.move(3, new_season: true, travel_days: 3).status() == 200
+    expect mill.move(2, travel_days: 3).status() == 200 and nitrogen("percent", valley: 1) == "0.0"
+
+    expect mill.void(sale).status() == 200
+    unclear = mill.record("sold", urea, 20)
+    expect unclear.status() == 409 and unclear.text_at("code") == "season_unclear"
+    expect mill.record("sold", urea, 20, season: 2).status() == 201
+    expect nitrogen("percent", valley: 1) == "100.0"
+  })
+}
+
 test "of two moves and a sale at once, one starts a season, and the sale counts only in its own" {
   with_two_valleys((ford, _) => {
     _ = ford.record("brought_in", urea, 3)
@@ -288,6 +303,27 @@ test "only a sale that's made, and gives its season, ends the asking" {
     expect ford.record("sold", urea, 1, season: 3).status() == 201
     expect office().post(ford.path("entries"), null).int_at("season") == 3
     expect ford.stock() == (17, 2)
+  })
+}
+
+test "one sale with its season ends the asking, however many were voided" {
+  with_three_valleys(travel_days: 3, (ford, _, _) => {
+    _ = ford.record("brought_in", urea, 20)
+    sales = [8, 12].map(bags => ford.record("sold", urea, bags))
+    let_days_pass(6)
+    expect next_season(1, 36).status() == 200
+    for sale in sales { expect ford.void(sale).status() == 200 }
+
+    // It's asked before its bags are counted, and it has only 20.
+    unclear = ford.record("sold", urea, 21)
+    expect unclear.status() == 409 and unclear.text_at("code") == "season_unclear"
+    damage = `{"kind":"damaged","product_id":1,"bags":1,"season":null}`
+    expect ford.clerk.post(ford.path("entries"), damage).status() == 201
+    expect ford.record("sold", urea, 7, season: 1).status() == 201
+
+    last = ford.record("sold", urea, 11)
+    expect last.status() == 201 and last.int_at("season") == 2
+    expect ford.stock() == (1, 11) and nitrogen("percent", valley: 1) == "60.0"
   })
 }
 

@@ -6,7 +6,7 @@ import ./comparison { Action, Blend, Both, ComesIn, Few, ProductId, Quarters, Si
 import ./districts { add_grower, dap, maize, urea, with_catalog, with_three_valleys }
 import ./requests {
   Store, add_lot, add_store, announce, let_days_pass, next_season, nitrogen, office, on_day,
-  preview_lot, put, read, recall, refusal_to_restore, restore, shares, transfer,
+  preview_lot, product, put, read, recall, refusal_to_restore, restore, shares, transfer,
 }
 
 with main
@@ -62,6 +62,27 @@ test "spare bags that nobody can use in time stay where they are" {
 
     high = add_grower("high", 4)
     expect shares(transfer(low, urea, 30)) == [(high.id, 20)] and low.stock() == (10, 0)
+  })
+}
+
+test "two products with one label are suggested and transferred apart" {
+  with_three_valleys(travel_days: 3, (ford, mill, ridge) => {
+    twin = office().post("/products", product("Other urea", "46", "0")).int_at("id")
+    _ = (ford.record("brought_in", urea, 12), ford.record("brought_in", twin, 30))
+    _ = mill.record("brought_in", urea, 4)
+
+    let_days_pass(6)
+    report = office().get("/spare-bags")
+    expect shares(report, "transfers") == [(ford.id, 12), (ford.id, 24)]
+    expect [0, 1].map(at => report.int_at("transfers.{at}.product_id")) == [urea, twin]
+    expect [0, 1].map(at => report.int_at("transfers.{at}.spare_bags")) == [12, 30]
+    expect shares(report, "transfers.0.allocations") == [(mill.id, 4), (ridge.id, 8)]
+    expect shares(report, "transfers.1.allocations") == [(mill.id, 12), (ridge.id, 12)]
+
+    expect shares(transfer(ford, urea, 12)) == [(mill.id, 4), (ridge.id, 8)]
+    expect shares(transfer(ford, twin, 30)) == [(mill.id, 12), (ridge.id, 12)]
+    stock = ford.clerk.get(ford.path("stock"))
+    expect [0, 1].map(at => stock.int_at("items.{at}.on_hand")) == [0, 6]
   })
 }
 
