@@ -186,13 +186,13 @@ fn suppose_made(edit cooperatives: List<Cooperative>, giver: Size, held: Size, m
   cooperatives[giver].holdings[held].on_hand -= made.bags
   spec start = cooperatives
   for done, each in made.allocations {
-    invariant are_expecting(cooperatives, start, holding.label, made.allocations[..done])
+    invariant have_more_in_transit(cooperatives, start, holding.label, made.allocations[..done])
 
     at = cooperatives.partition_point(other => other.id < each.cooperative_id)
     prove at < start.size and start[at].id == each.cooperative_id
     spec before = cooperatives
-    expect_bags(edit cooperatives[at], holding, each.bags)
-    proof one_more_expects(
+    add_in_transit(edit cooperatives[at], holding, each.bags)
+    proof one_more_is_in_transit(
       cooperatives,
       before,
       start,
@@ -207,8 +207,8 @@ fn suppose_made(edit cooperatives: List<Cooperative>, giver: Size, held: Size, m
 
 // Counts some bags of a product as on their way to a cooperative. On the road, only their label
 // matters.
-fn expect_bags(edit receiver: Cooperative, product: Holding, count: Size) {
-  claim is_expecting(receiver, old receiver, product.label, count)
+fn add_in_transit(edit receiver: Cooperative, product: Holding, count: Size) {
+  claim has_more_in_transit(receiver, old receiver, product.label, count)
 
   if edit receiver.holdings.first_where(each => each.label == product.label) is some(held) {
     held.in_transit += count

@@ -13,7 +13,7 @@ spec fn is_about(suggestion: Suggestion, all: [Cooperative], giver: Size, held: 
 }
 
 // Whether `now` is `was`, with this many more bags on the road to it.
-spec fn is_expecting(now: Cooperative, was: Cooperative, label: Label, count: Int) -> Bool {
+spec fn has_more_in_transit(now: Cooperative, was: Cooperative, label: Label, count: Int) -> Bool {
   now.id == was.id
     and now.plants_on == was.plants_on
     and now.travel_days == was.travel_days
@@ -29,18 +29,18 @@ spec fn is_expecting(now: Cooperative, was: Cooperative, label: Label, count: In
     }
 }
 
-spec fn are_expecting(
+spec fn have_more_in_transit(
   now: [Cooperative],
   was: [Cooperative],
   label: Label,
   sent: [Allocation],
 ) -> Bool {
   now.size == was.size and every at in 0..was.size {
-    is_expecting(now[at], was[at], label, rules.share(sent, was[at].id))
+    has_more_in_transit(now[at], was[at], label, rules.share(sent, was[at].id))
   }
 }
 
-proof fn one_more_expects(
+proof fn one_more_is_in_transit(
   now: [Cooperative],
   before: [Cooperative],
   was: [Cooperative],
@@ -49,11 +49,11 @@ proof fn one_more_expects(
   next: Allocation,
   at: Size,
 ) {
-  require rules.is_oldest_first(was), are_expecting(before, was, label, sent)
+  require rules.is_oldest_first(was), have_more_in_transit(before, was, label, sent)
   require now.size == was.size, at < was.size, was[at].id == next.cooperative_id
   require now == before.with_item_at(at, now[at]),
-    is_expecting(now[at], before[at], label, next.bags)
-  claim are_expecting(now, was, label, sent + [next])
+    has_more_in_transit(now[at], before[at], label, next.bags)
+  claim have_more_in_transit(now, was, label, sent + [next])
 }
 
 // What `suggest` keeps true, where `now` is its copy of the district.
