@@ -29,7 +29,7 @@ data Standing is Json {
 
 fn standings(officer: Officer, edit tx: Tx, shown: [Announcement], today: Date) -> List<Standing> {
   cooperatives = survey.cooperatives(officer, edit tx, today)
-  expected = forecast.of(survey.promises(officer, edit tx), cooperatives, today)
+  expected = forecast.of(survey.outstanding(officer, edit tx), cooperatives, today)
   shown.map(each => Standing {
     announcement: Flat(each),
     is_overdue: each.outstanding > 0 and each.expected_on < today,

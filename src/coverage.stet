@@ -37,10 +37,10 @@ pub fn of(cooperatives: [Cooperative], expected: Forecast, nutrient: Nutrient) -
   claim result.in_transit_kg.units == rules.in_all(cooperatives, nutrient, bags => bags.in_transit)
   claim result.late_kg.units == rules.in_all(cooperatives, nutrient, bags => bags.late)
   claim result.expected_kg.units
-    == cooperatives.sum(each => rules.expected(expected.lots, each.id, nutrient))
+    == cooperatives.sum(each => rules.grams_expected(expected.by_announcement, each.id, nutrient))
   claim rules.is_percent(
     result.expected_percent,
-    cooperatives.sum(each => rules.met_counting(each, expected.lots, nutrient)),
+    cooperatives.sum(each => rules.met_counting(each, expected.by_announcement, nutrient)),
     result.need_kg.units,
   )
 
@@ -71,7 +71,7 @@ pub fn of(cooperatives: [Cooperative], expected: Forecast, nutrient: Nutrient) -
 fn short_counting(cooperatives: [Cooperative], expected: Forecast, nutrient: Nutrient) -> Grams {
   claim result
     == cooperatives.sum(each => rules.need(each, nutrient))
-      - cooperatives.sum(each => rules.met_counting(each, expected.lots, nutrient))
+      - cooperatives.sum(each => rules.met_counting(each, expected.by_announcement, nutrient))
 
   cooperatives.sum(each => {
     max(each.need(nutrient) - each.supply(nutrient) - expected.grams(each.id, nutrient), 0)

@@ -1,12 +1,18 @@
 import ./district { Holding }
-import ./forecast { Promise }
+import ./forecast { Outstanding }
 import ./samples { cooperative, march, nothing_expected, urea }
 
 test "one cooperative's surplus doesn't hide its neighbor's lack" {
   rich = cooperative(1, march(9), [Holding { ..urea, on_hand: 30, sold: 10 }])
   poor = cooperative(2, march(9), [Holding { ..urea, in_transit: 5, late: 2 }])
-  promise = Promise { id: 1, label: urea.label, outstanding: 4, expected_on: march(2) }
-  expected = forecast.of([promise], [rich, poor], march(1))
+  outstanding = Outstanding {
+    announcement_id: 1,
+    label: urea.label,
+    bags: 4,
+    expected_on: march(2),
+  }
+
+  expected = forecast.of([outstanding], [rich, poor], march(1))
   expect of([rich, poor], expected, :nitrogen) == Coverage {
     percent: 62.5,
     expected_percent: 72.5,

@@ -29,7 +29,7 @@ pub fn useful_lots(
   expected: Forecast,
   today: Date,
 ) -> List<UsefulLot> {
-  claim rules.shows_useful_lots(result, leftovers, cooperatives, expected.lots, today)
+  claim rules.shows_useful_lots(result, leftovers, cooperatives, expected.by_announcement, today)
 
   leftovers.filter_map(leftover => try_divide(leftover, cooperatives, expected, today))
 }
@@ -43,7 +43,7 @@ fn try_divide(
 ) -> UsefulLot? {
   claim (result is not none) == rules.is_useful(leftover, cooperatives, today)
   claim if result is some(lot) {
-    rules.shows_divide(lot, leftover, cooperatives, expected.lots, today)
+    rules.shows_divide(lot, leftover, cooperatives, expected.by_announcement, today)
   }
 
   Leftover { lot_id, product_id, label, at_depot } = leftover

@@ -4,7 +4,7 @@ import json { Json }
 import sql { Row }
 import time { Date }
 import ./division { Candidate }
-import ./forecast { Forecast, Pencilled }
+import ./forecast { Forecast, Expected }
 import ./nutrients { CropArea, Grams, Label, Nutrient }
 import ./rules
 
@@ -87,7 +87,7 @@ fn counting(
     division.has_more(
       result[at],
       candidates[at],
-      rules.expected(expected.lots, cooperatives[at].id, nutrient),
+      rules.grams_expected(expected.by_announcement, cooperatives[at].id, nutrient),
     )
   }
 
@@ -107,7 +107,7 @@ pub fn allocate(
   today: Date,
 ) -> List<Allocation> {
   require every at in 1..cooperatives.size { cooperatives[at - 1].id < cooperatives[at].id }
-  claim rules.is_fair(result, offer, cooperatives, expected.lots, today)
+  claim rules.is_fair(result, offer, cooperatives, expected.by_announcement, today)
 
   // An announcement that never comes has kept no bag at the depot, and sent none too many.
   claim result.sum(allocation => allocation.bags)
@@ -115,7 +115,7 @@ pub fn allocate(
 
   // With nothing expected, it's one step by real bags.
   claim if every each in cooperatives {
-    rules.expected(expected.lots, each.id, offer.nutrient) == 0
+    rules.grams_expected(expected.by_announcement, each.id, offer.nutrient) == 0
   } {
     rules.is_fair_counting(result, offer, cooperatives, [], today)
   }
@@ -131,36 +131,36 @@ pub fn allocate(
   prove rules.is_oldest_first(cooperatives)
   candidates = as_candidates(cooperatives, offer, today)
   hopeful = counting(expected, offer.nutrient, candidates, cooperatives)
-  prove stand_for(hopeful, cooperatives, offer, expected.lots, today)
+  prove stand_for(hopeful, cooperatives, offer, expected.by_announcement, today)
   per_bag = offer.label.grams_per_bag(offer.nutrient)
   shares = division.divide_expecting(offer.bags, per_bag, candidates, hopeful)
   allocations = address(shares, offer, cooperatives, today)
   proof nobody_is_passed_over(
-    allocations, shares, hopeful, cooperatives, offer, expected.lots, today,
+    allocations, shares, hopeful, cooperatives, offer, expected.by_announcement, today,
   )
   proof all_that_fit_are_sent(shares, candidates, cooperatives, offer, today)
   proof real_bags_decide(
-    allocations, shares, candidates, hopeful, cooperatives, offer, expected.lots, today,
+    allocations, shares, candidates, hopeful, cooperatives, offer, expected.by_announcement, today,
   )
   allocations
 }
 
 // Divides bags that have yet to come, counting those that are already expected as supply.
-pub fn pencil_in(
+pub fn allocate_outstanding(
   offer: Offer,
   cooperatives: [Cooperative],
   expected: Forecast,
   leaves_on: Date,
 ) -> List<Allocation> {
   require every at in 1..cooperatives.size { cooperatives[at - 1].id < cooperatives[at].id }
-  claim rules.is_fair_counting(result, offer, cooperatives, expected.lots, leaves_on)
+  claim rules.is_fair_counting(result, offer, cooperatives, expected.by_announcement, leaves_on)
 
   candidates = as_candidates(cooperatives, offer, leaves_on)
   hopeful = counting(expected, offer.nutrient, candidates, cooperatives)
   shares = division.divide(offer.bags, offer.label.grams_per_bag(offer.nutrient), hopeful)
   allocations = address(shares, offer, cooperatives, leaves_on)
   proof nobody_is_passed_over(
-    allocations, shares, hopeful, cooperatives, offer, expected.lots, leaves_on,
+    allocations, shares, hopeful, cooperatives, offer, expected.by_announcement, leaves_on,
   )
   allocations
 }

@@ -189,7 +189,7 @@ pub fn divide(bags: Size, per_bag: Grams, candidates: [Candidate]) -> List<Size>
 }
 
 // Divides real bags. They go by `hopeful`, where expected bags count as supply, until it has nobody
-// short. Any that are left then go by real supply, so that none waits for a promise.
+// short. Any that are left then go by real supply, so that none waits for an announcement.
 pub fn divide_expecting(
   bags: Size,
   per_bag: Grams,

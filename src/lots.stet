@@ -88,12 +88,12 @@ fn preview(
       and last survey.cooperatives returned all
       and last shipments.offer(_, asked.product_id, asked.bags, asked.nutrient) returned made
       and made.days_to_depot == 0
-      and last survey.promises returned promises
+      and last survey.outstanding returned outstanding
       and last forecast.after_lot returned rest
-      and rules.is_rest(rest, promises, asked.announcement_id, asked.bags)
+      and rules.is_rest(rest, outstanding, asked.announcement_id, asked.bags)
       and last forecast.of returned planned
-      and rules.is_forecast(planned.lots, rest, all, day)
-      and rules.is_fair(result.allocations, made, all, planned.lots, day)
+      and rules.is_forecast(planned.by_announcement, rest, all, day)
+      and rules.is_fair(result.allocations, made, all, planned.by_announcement, day)
   }
 
   lot = query.value
@@ -101,8 +101,9 @@ fn preview(
   check_announcement(officer, edit tx, lot.announcement_id, lot.product_id)
   today = survey.today()
   cooperatives = survey.cooperatives(officer, edit tx, today)
-  promises = forecast.after_lot(survey.promises(officer, edit tx), lot.announcement_id, lot.bags)
-  expected = forecast.of(promises, cooperatives, today)
+  outstanding =
+    forecast.after_lot(survey.outstanding(officer, edit tx), lot.announcement_id, lot.bags)
+  expected = forecast.of(outstanding, cooperatives, today)
   Preview { allocations: district.allocate(offer, cooperatives, expected, today) }
 }
 

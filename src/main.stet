@@ -34,15 +34,16 @@ claim before shipments.put_on_road(_, _, source, product_id, allocations, today)
   last survey.today returned day
     and day == today
     and last survey.cooperatives returned all
-    and last survey.promises returned promises
+    and last survey.outstanding returned outstanding
     and last forecast.of returned expected
-    and rules.is_forecast(expected.lots, promises, all, today)
+    and rules.is_forecast(expected.by_announcement, outstanding, all, today)
     and last shipments.offer(_, product_id, _, _) returned offer
     and match source {
-      :lot(_) =>
-        offer.days_to_depot == 0 and rules.is_fair(allocations, offer, all, expected.lots, today)
-      :cooperative(id) =>
-        rules.is_fair_transfer(allocations, id, product_id, offer, all, expected.lots, today)
+      :lot(_) => offer.days_to_depot == 0
+        and rules.is_fair(allocations, offer, all, expected.by_announcement, today)
+      :cooperative(id) => rules.is_fair_transfer(
+        allocations, id, product_id, offer, all, expected.by_announcement, today,
+      )
     }
 }
 

@@ -41,7 +41,7 @@ fn show_coverage(officer: Officer, edit tx: Tx) -> CoverageReport {
   today = survey.today()
   valleys = tx.all<Valley>("select * from {access.valleys()} order by plants_on, id")
   cooperatives = survey.cooperatives(officer, edit tx, today)
-  expected = forecast.of(survey.promises(officer, edit tx), cooperatives, today)
+  expected = forecast.of(survey.outstanding(officer, edit tx), cooperatives, today)
   by_valley = cooperatives.group_by(cooperative => cooperative.valley_id)
   CoverageReport {
     today,
@@ -87,15 +87,15 @@ data SuggestedTransfer is Json {
 // This makes a division for each spare holding and lot, so it lets other requests run meanwhile.
 fn show_spare_bags(officer: Officer, request: http.Request, _query: exact.NoQuery) -> SpareReport {
   today = survey.today()
-  (cooperatives, promises, leftovers) = db.snapshot(tx => {
+  (cooperatives, outstanding, leftovers) = db.snapshot(tx => {
     (
       survey.cooperatives(officer, edit tx, today),
-      survey.promises(officer, edit tx),
+      survey.outstanding(officer, edit tx),
       lots.leftovers(officer, edit tx),
     )
   })
 
-  suggestions = request.compute(() => spare.suggest(cooperatives, promises, today))
+  suggestions = request.compute(() => spare.suggest(cooperatives, outstanding, today))
   SpareReport {
     today,
     transfers: suggestions.map(each => SuggestedTransfer {
@@ -106,7 +106,12 @@ fn show_spare_bags(officer: Officer, request: http.Request, _query: exact.NoQuer
       allocations: each.allocations,
     }),
     lots: request.compute(() => {
-      depot.useful_lots(leftovers, cooperatives, forecast.of(promises, cooperatives, today), today)
+      depot.useful_lots(
+        leftovers,
+        cooperatives,
+        forecast.of(outstanding, cooperatives, today),
+        today,
+      )
     }),
   }
 }

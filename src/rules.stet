@@ -4,7 +4,7 @@ import time { Date }
 import ./coverage { Tenths }
 import ./depot { Leftover, UsefulLot }
 import ./district { Allocation, Cooperative, Holding, Offer }
-import ./forecast { Pencilled, Promise }
+import ./forecast { Expected, Outstanding }
 import ./nutrients { CropArea, Label, Nutrient }
 import ./spare { Suggestion }
 
@@ -46,9 +46,9 @@ pub spec fn supply(cooperative: Cooperative, nutrient: Nutrient) -> Int {
   })
 }
 
-// What's pencilled in for it from these announced lots.
-pub spec fn expected(lots: [Pencilled], id: Int, nutrient: Nutrient) -> Int {
-  lots.sum(lot => share(lot.allocations, id) * in_bag(lot.promise.label, nutrient))
+// What's in the announced bags that it expects.
+pub spec fn grams_expected(expected: [Expected], id: Int, nutrient: Nutrient) -> Int {
+  expected.sum(each => share(each.allocations, id) * in_bag(each.outstanding.label, nutrient))
 }
 
 // ## Coverage
@@ -58,13 +58,9 @@ pub spec fn met(cooperative: Cooperative, nutrient: Nutrient) -> Int {
   min(supply(cooperative, nutrient), need(cooperative, nutrient))
 }
 
-pub spec fn met_counting(
-  cooperative: Cooperative,
-  counted: [Pencilled],
-  nutrient: Nutrient,
-) -> Int {
+pub spec fn met_counting(cooperative: Cooperative, counted: [Expected], nutrient: Nutrient) -> Int {
   min(
-    supply(cooperative, nutrient) + expected(counted, cooperative.id, nutrient),
+    supply(cooperative, nutrient) + grams_expected(counted, cooperative.id, nutrient),
     need(cooperative, nutrient),
   )
 }
@@ -107,10 +103,10 @@ pub spec fn supply_with(
   cooperative: Cooperative,
   bags: Int,
   offer: Offer,
-  counted: [Pencilled],
+  counted: [Expected],
 ) -> Int {
   supply(cooperative, offer.nutrient)
-    + expected(counted, cooperative.id, offer.nutrient)
+    + grams_expected(counted, cooperative.id, offer.nutrient)
     + bags * in_bag(offer.label, offer.nutrient)
 }
 
@@ -119,7 +115,7 @@ pub spec fn can_use_more(
   cooperative: Cooperative,
   bags: Int,
   offer: Offer,
-  counted: [Pencilled],
+  counted: [Expected],
   today: Date,
 ) -> Bool {
   arrival_day(cooperative, offer, today) <= cooperative.plants_on.day_number()
@@ -133,7 +129,7 @@ pub spec fn is_ahead(
   b: Cooperative,
   b_bags: Int,
   offer: Offer,
-  counted: [Pencilled],
+  counted: [Expected],
 ) -> Bool {
   a_coverage = supply_with(a, a_bags, offer, counted) * need(b, offer.nutrient)
   b_coverage = supply_with(b, b_bags, offer, counted) * need(a, offer.nutrient)
@@ -148,7 +144,7 @@ pub spec fn is_fair(
   allocations: [Allocation],
   offer: Offer,
   cooperatives: [Cooperative],
-  counted: [Pencilled],
+  counted: [Expected],
   today: Date,
 ) -> Bool {
   total = allocations.sum(each => each.bags)
@@ -165,7 +161,7 @@ pub spec fn is_fair_counting(
   allocations: [Allocation],
   offer: Offer,
   cooperatives: [Cooperative],
-  counted: [Pencilled],
+  counted: [Expected],
   today: Date,
 ) -> Bool {
   total = allocations.sum(each => each.bags)
@@ -199,7 +195,7 @@ pub spec fn wastes_none(
   allocations: [Allocation],
   offer: Offer,
   cooperatives: [Cooperative],
-  counted: [Pencilled],
+  counted: [Expected],
   today: Date,
 ) -> Bool {
   every cooperative in cooperatives {
@@ -213,7 +209,7 @@ pub spec fn passes_nobody_over(
   allocations: [Allocation],
   offer: Offer,
   cooperatives: [Cooperative],
-  counted: [Pencilled],
+  counted: [Expected],
   today: Date,
 ) -> Bool {
   every served in cooperatives {
@@ -233,7 +229,7 @@ pub spec fn real_bags_decide_the_rest(
   allocations: [Allocation],
   offer: Offer,
   cooperatives: [Cooperative],
-  counted: [Pencilled],
+  counted: [Expected],
   today: Date,
 ) -> Bool {
   every served in cooperatives {
@@ -253,7 +249,7 @@ pub spec fn leaves_nobody_short(
   allocations: [Allocation],
   offer: Offer,
   cooperatives: [Cooperative],
-  counted: [Pencilled],
+  counted: [Expected],
   today: Date,
 ) -> Bool {
   every cooperative in cooperatives {
@@ -271,42 +267,46 @@ pub spec fn room(cooperative: Cooperative, offer: Offer, today: Date) -> Int {
 // ## Expected bags
 
 // Latest date first, and on a tie oldest first.
-pub spec fn may_precede(a: Promise, b: Promise) -> Bool {
+pub spec fn may_precede(a: Outstanding, b: Outstanding) -> Bool {
   (a_day, b_day) = (a.expected_on.day_number(), b.expected_on.day_number())
-  a_day > b_day or (a_day == b_day and a.id <= b.id)
+  a_day > b_day or (a_day == b_day and a.announcement_id <= b.announcement_id)
 }
 
 // Its outstanding bags are divided by their main nutrient, as if they left the depot on its date.
-pub spec fn is_pencilled(
-  lot: Pencilled,
-  earlier: [Pencilled],
+pub spec fn is_fairly_expected(
+  expected: Expected,
+  earlier: [Expected],
   cooperatives: [Cooperative],
 ) -> Bool {
-  Promise { label, outstanding, expected_on, .. } = lot.promise
-  offer = Offer { label, nutrient: main_nutrient(label), bags: outstanding }
-  is_fair_counting(lot.allocations, offer, cooperatives, earlier, expected_on)
+  Outstanding { label, bags, expected_on, .. } = expected.outstanding
+  offer = Offer { label, nutrient: main_nutrient(label), bags }
+  is_fair_counting(expected.allocations, offer, cooperatives, earlier, expected_on)
 }
 
-// Rule 10. Each promise that isn't overdue is pencilled in once, in its turn.
+// Rule 10. Each announcement that isn't overdue is divided once, in its turn.
 pub spec fn is_forecast(
-  lots: [Pencilled],
-  promises: [Promise],
+  expected: [Expected],
+  outstanding: [Outstanding],
   cooperatives: [Cooperative],
   today: Date,
 ) -> Bool {
-  current = promises.filter(each => each.expected_on.day_number() >= today.day_number())
-  is_permutation(lots.map(lot => lot.promise), current)
-    and every j in 0..lots.size {
-      every i in 0..j { may_precede(lots[i].promise, lots[j].promise) }
+  current = outstanding.filter(each => each.expected_on.day_number() >= today.day_number())
+  is_permutation(expected.map(each => each.outstanding), current)
+    and every j in 0..expected.size {
+      every i in 0..j {
+        may_precede(expected[i].outstanding, expected[j].outstanding)
+      }
     }
-    and every at in 0..lots.size { is_pencilled(lots[at], lots[..at], cooperatives) }
+    and every at in 0..expected.size {
+      is_fairly_expected(expected[at], expected[..at], cooperatives)
+    }
 }
 
 // It has no more bags than are outstanding, each for someone who's short and has yet to plant.
-pub spec fn is_credible(lot: Pencilled, cooperatives: [Cooperative]) -> Bool {
-  nutrient = main_nutrient(lot.promise.label)
-  lot.allocations.sum(each => each.bags) <= lot.promise.outstanding
-    and every allocation in lot.allocations {
+pub spec fn is_credible(expected: Expected, cooperatives: [Cooperative]) -> Bool {
+  nutrient = main_nutrient(expected.outstanding.label)
+  expected.allocations.sum(each => each.bags) <= expected.outstanding.bags
+    and every allocation in expected.allocations {
       any cooperative in cooperatives {
         cooperative.id == allocation.cooperative_id
           and allocation.due_on.day_number() <= cooperative.plants_on.day_number()
@@ -315,15 +315,19 @@ pub spec fn is_credible(lot: Pencilled, cooperatives: [Cooperative]) -> Bool {
     }
 }
 
-// Whether `rest` is what's still promised once a lot has come, which may name an announcement.
-pub spec fn is_rest(rest: [Promise], promises: [Promise], named: Int?, bags: Int) -> Bool {
-  rest.size == promises.size and every at in 0..promises.size {
-    (now, was) = (rest[at], promises[at])
-    now.id == was.id
+// Whether `rest` is what's still outstanding once a lot has come, which may name an announcement.
+pub spec fn is_rest(
+  rest: [Outstanding],
+  outstanding: [Outstanding],
+  named: Int?,
+  bags: Int,
+) -> Bool {
+  rest.size == outstanding.size and every at in 0..outstanding.size {
+    (now, was) = (rest[at], outstanding[at])
+    now.announcement_id == was.announcement_id
       and now.label == was.label
       and now.expected_on == was.expected_on
-      and now.outstanding
-        == if named == was.id { max(was.outstanding - bags, 0) } else { was.outstanding }
+      and now.bags == if named == was.announcement_id { max(was.bags - bags, 0) } else { was.bags }
   }
 }
 
@@ -371,7 +375,7 @@ pub spec fn is_fair_transfer(
   product_id: Int,
   offer: Offer,
   cooperatives: [Cooperative],
-  counted: [Pencilled],
+  counted: [Expected],
   today: Date,
 ) -> Bool {
   giver = cooperatives.first_where(each => each.id == giver_id) else return false
@@ -442,16 +446,16 @@ pub spec fn are_after(now: [Cooperative], was: [Cooperative], made: [Suggestion]
 pub spec fn is_sound(
   suggestion: Suggestion,
   cooperatives: [Cooperative],
-  promises: [Promise],
+  outstanding: [Outstanding],
   today: Date,
 ) -> Bool {
   offer = suggestion.offer
   suggestion.bags == suggestion.allocations.sum(each => each.bags)
     and suggestion.bags > 0
     and offer.nutrient == main_nutrient(offer.label)
-    and any lots: [Pencilled] {
-      is_forecast(lots, promises, cooperatives, today)
-        and is_fair(suggestion.allocations, offer, cooperatives, lots, today)
+    and any expected: [Expected] {
+      is_forecast(expected, outstanding, cooperatives, today)
+        and is_fair(suggestion.allocations, offer, cooperatives, expected, today)
     }
     and any giver in cooperatives {
       giver.id == suggestion.cooperative_id
@@ -469,26 +473,26 @@ pub spec fn is_sound(
 pub spec fn are_sound(
   suggestions: [Suggestion],
   cooperatives: [Cooperative],
-  promises: [Promise],
+  outstanding: [Outstanding],
   today: Date,
 ) -> Bool {
   latest = suggestions.last() else return true
   earlier = suggestions[..suggestions.size - 1]
-  are_sound(earlier, cooperatives, promises, today)
-    and is_sound_after(latest, earlier, cooperatives, promises, today)
+  are_sound(earlier, cooperatives, outstanding, today)
+    and is_sound_after(latest, earlier, cooperatives, outstanding, today)
 }
 
 pub spec fn is_sound_after(
   suggestion: Suggestion,
   made: [Suggestion],
   cooperatives: [Cooperative],
-  promises: [Promise],
+  outstanding: [Outstanding],
   today: Date,
 ) -> Bool {
   opaque
 
   any now: [Cooperative] {
-    are_after(now, cooperatives, made) and is_sound(suggestion, now, promises, today)
+    are_after(now, cooperatives, made) and is_sound(suggestion, now, outstanding, today)
   }
 }
 
@@ -536,7 +540,7 @@ pub spec fn shows_divide(
   shown: UsefulLot,
   leftover: Leftover,
   cooperatives: [Cooperative],
-  counted: [Pencilled],
+  counted: [Expected],
   today: Date,
 ) -> Bool {
   Leftover { lot_id, product_id, label, at_depot } = leftover
@@ -553,7 +557,7 @@ pub spec fn shows_useful_lots(
   shown: [UsefulLot],
   leftovers: [Leftover],
   cooperatives: [Cooperative],
-  counted: [Pencilled],
+  counted: [Expected],
   today: Date,
 ) -> Bool {
   useful = leftovers.filter(each => is_useful(each, cooperatives, today))

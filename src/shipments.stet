@@ -133,7 +133,7 @@ pub fn send_lot(
 ) -> List<Shipment> {
   today = survey.today()
   cooperatives = survey.cooperatives(officer, edit tx, today)
-  expected = forecast.of(survey.promises(officer, edit tx), cooperatives, today)
+  expected = forecast.of(survey.outstanding(officer, edit tx), cooperatives, today)
   allocations = district.allocate(offer, cooperatives, expected, today)
   put_on_road(officer, edit tx, :lot(lot_id), product_id, allocations, today)
 }
@@ -148,7 +148,7 @@ pub fn send_spare(
 ) -> List<Shipment> {
   today = survey.today()
   cooperatives = survey.cooperatives(officer, edit tx, today)
-  expected = forecast.of(survey.promises(officer, edit tx), cooperatives, today)
+  expected = forecast.of(survey.outstanding(officer, edit tx), cooperatives, today)
   allocations = spare.transfer(giver_id, product_id, offer, cooperatives, expected, today)
   put_on_road(officer, edit tx, :cooperative(giver_id), product_id, allocations, today)
 }

@@ -1,7 +1,7 @@
 // Unsold bags that one cooperative can do without, and where they could still help.
 import time { Date }
 import ./district { Allocation, Cooperative, Holding, Offer }
-import ./forecast { Forecast, Promise }
+import ./forecast { Forecast, Outstanding }
 import ./nutrients { Grams, Label, Nutrient }
 import ./rules
 
@@ -55,7 +55,9 @@ pub fn transfer(
 ) -> List<Allocation> {
   claim succeeds == rules.has_spare(giver_id, product_id, offer.bags, cooperatives, today)
   claim if succeeds {
-    rules.is_fair_transfer(result, giver_id, product_id, offer, cooperatives, expected.lots, today)
+    rules.is_fair_transfer(
+      result, giver_id, product_id, offer, cooperatives, expected.by_announcement, today,
+    )
   }
 
   giver = cooperatives.first_where(each => each.id == giver_id) else fail Refusal.no_such_giver
@@ -82,9 +84,13 @@ pub data Suggestion {
 
 // Returns the transfers that would help, starting from the valleys that plant first. Each supposes
 // that those before it are made, so that no need is filled twice and no surplus is given twice.
-pub fn suggest(cooperatives: [Cooperative], promises: [Promise], today: Date) -> List<Suggestion> {
+pub fn suggest(
+  cooperatives: [Cooperative],
+  outstanding: [Outstanding],
+  today: Date,
+) -> List<Suggestion> {
   require every at in 1..cooperatives.size { cooperatives[at - 1].id < cooperatives[at].id }
-  claim rules.are_sound(result, cooperatives, promises, today)
+  claim rules.are_sound(result, cooperatives, outstanding, today)
   claim if result.is_empty() {
     every giver in cooperatives { rules.cannot_help(giver, cooperatives, today) }
   }
@@ -106,7 +112,7 @@ pub fn suggest(cooperatives: [Cooperative], promises: [Promise], today: Date) ->
   prove every at in 0..after.size { givers.has(at) }
   for done, giver in givers {
     // The copy is the district as the suggestions so far would leave it, and they're all sound.
-    invariant is_on_track(after, cooperatives, promises, suggestions, today)
+    invariant is_on_track(after, cooperatives, outstanding, suggestions, today)
     invariant if suggestions.is_empty() {
       after == cooperatives and every at in givers[..done] {
         0 <= at < after.size and rules.cannot_help(after[at], after, today)
@@ -115,17 +121,17 @@ pub fn suggest(cooperatives: [Cooperative], promises: [Promise], today: Date) ->
 
     for held in 0..after[giver].holdings.size {
       // Each holding's suggestion keeps that true.
-      invariant is_on_track(after, cooperatives, promises, suggestions, today)
+      invariant is_on_track(after, cooperatives, outstanding, suggestions, today)
       invariant if suggestions.is_empty() {
         after == cooperatives and every at in 0..held {
           not rules.could_help(after[giver], after[giver].holdings[at], after, today)
         }
       }
 
-      suggestion = suggest_one(after, promises, giver, held, today) else continue
+      suggestion = suggest_one(after, outstanding, giver, held, today) else continue
       spec before = after
       suppose_made(edit after, giver, held, suggestion)
-      proof stays_on_track(after, before, cooperatives, promises, suggestions, suggestion, today)
+      proof stays_on_track(after, before, cooperatives, outstanding, suggestions, suggestion, today)
       suggestions.push(suggestion)
     }
   }
@@ -136,12 +142,15 @@ pub fn suggest(cooperatives: [Cooperative], promises: [Promise], today: Date) ->
 // Divides a holding's spare bags, unless there are none that anybody could use.
 fn suggest_one(
   cooperatives: [Cooperative],
-  promises: [Promise],
+  outstanding: [Outstanding],
   giver: Size,
   held: Size,
   today: Date,
 ) -> Suggestion? {
-  claim if result is some(suggestion) { rules.is_sound(suggestion, cooperatives, promises, today) }
+  claim if result is some(suggestion) {
+    rules.is_sound(suggestion, cooperatives, outstanding, today)
+  }
+
   claim if result is some(suggestion) { is_about(suggestion, cooperatives, giver, held) }
   claim if result is none {
     not rules.could_help(
@@ -165,7 +174,7 @@ fn suggest_one(
   }
 
   // Each transfer changes who lacks what, and so where the announced bags would go.
-  expected = forecast.of(promises, cooperatives, today)
+  expected = forecast.of(outstanding, cooperatives, today)
   allocations = district.allocate(offer, cooperatives, expected, today)
   if allocations.is_empty() { return none }
   Suggestion {

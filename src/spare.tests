@@ -1,4 +1,4 @@
-import ./forecast { Promise }
+import ./forecast { Outstanding }
 import ./model { Advice, Area, District, Entry, Grower, Share }
 import ./nutrients { Hectares }
 import ./samples { cooperative, dap, march, nothing_expected, urea }
@@ -122,15 +122,15 @@ test "it suggests what the plain district does, in the same order" (
     cooperatives.push(drawn.as_cooperative(at + 1))
   }
 
-  var promises = List<Promise>()
+  var outstanding = List<Outstanding>()
   for at, letter in letters {
     Holding { product_id, label, .. } = if letter.is_dap { dap } else { urea }
-    (outstanding, expected_on) = (letter.bags * 5, march(2 + letter.comes_in))
-    plain.promises.push(model.Promise { product_id, bags: outstanding, expected_on })
-    promises.push(Promise { id: at + 1, label, outstanding, expected_on })
+    (count, expected_on) = (letter.bags * 5, march(2 + letter.comes_in))
+    plain.promises.push(model.Promise { product_id, bags: count, expected_on })
+    outstanding.push(Outstanding { announcement_id: at + 1, label, bags: count, expected_on })
   }
 
-  expect plain.advise() == suggest(cooperatives, promises, march(3)).map(each => Advice {
+  expect plain.advise() == suggest(cooperatives, outstanding, march(3)).map(each => Advice {
     cooperative_id: each.cooperative_id,
     product_id: each.product_id,
     spare_bags: each.offer.bags,

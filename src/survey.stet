@@ -8,7 +8,7 @@ import server/db { Tx }
 import server/row_ids { Id }
 import ./access { Announcements, Officer }
 import ./district { Cooperative, Holding }
-import ./forecast { Promise }
+import ./forecast { Outstanding }
 import ./nutrients { CropArea }
 
 // The date in the district's own time zone.
@@ -81,9 +81,10 @@ pub fn announcements(officer: Officer) -> sql.Rows<Announcement> {
 }
 
 // Returns the announcements that have bags outstanding, overdue or not.
-pub fn promises(officer: Officer, edit tx: Tx) -> List<Promise> {
-  tx.all<Promise>("""
-    select announcement.*, product.bag_kg, product.nitrogen_percent, product.phosphorus_percent
+pub fn outstanding(officer: Officer, edit tx: Tx) -> List<Outstanding> {
+  tx.all<Outstanding>("""
+    select announcement.id as announcement_id, announcement.outstanding as bags,
+      announcement.expected_on, product.*
     from {announcements(officer)}
       join {access.products()} on product.id = announcement.product_id
     where announcement.outstanding > 0

@@ -5,7 +5,7 @@ spec fn stand_for(
   candidates: [Candidate],
   cooperatives: [Cooperative],
   offer: Offer,
-  counted: [Pencilled],
+  counted: [Expected],
   leaves_on: Date,
 ) -> Bool {
   candidates.size == cooperatives.size and every at in 0..cooperatives.size {
@@ -13,7 +13,7 @@ spec fn stand_for(
     candidate.need == rules.need(cooperative, offer.nutrient)
       and candidate.supply
         == rules.supply(cooperative, offer.nutrient)
-          + rules.expected(counted, cooperative.id, offer.nutrient)
+          + rules.grams_expected(counted, cooperative.id, offer.nutrient)
       and candidate.travel_days == offer.days_to_depot + cooperative.travel_days
       and candidate.days_to_planting == cooperative.plants_on.day_number() - leaves_on.day_number()
   }
@@ -24,7 +24,7 @@ proof fn terms_agree(
   candidates: [Candidate],
   cooperatives: [Cooperative],
   offer: Offer,
-  counted: [Pencilled],
+  counted: [Expected],
   leaves_on: Date,
   i: Size,
   i_bags: Int,
@@ -56,7 +56,7 @@ proof fn nobody_is_passed_over(
   candidates: [Candidate],
   cooperatives: [Cooperative],
   offer: Offer,
-  counted: [Pencilled],
+  counted: [Expected],
   leaves_on: Date,
 ) {
   require rules.is_oldest_first(cooperatives), has_shares(allocations, shares, cooperatives)
@@ -72,7 +72,7 @@ proof fn real_bags_decide(
   hopeful: [Candidate],
   cooperatives: [Cooperative],
   offer: Offer,
-  counted: [Pencilled],
+  counted: [Expected],
   today: Date,
 ) {
   require rules.is_oldest_first(cooperatives), has_shares(allocations, shares, cooperatives)

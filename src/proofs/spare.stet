@@ -60,12 +60,12 @@ proof fn one_more_is_in_transit(
 spec fn is_on_track(
   now: [Cooperative],
   was: [Cooperative],
-  promises: [Promise],
+  outstanding: [Outstanding],
   made: [Suggestion],
   today: Date,
 ) -> Bool {
   rules.are_after(now, was, made)
-    and rules.are_sound(made, was, promises, today)
+    and rules.are_sound(made, was, outstanding, today)
     and every cooperative in was {
       rules.has_planted(cooperative, today) or rules.keeps_its_need(cooperative, made)
     }
@@ -86,7 +86,7 @@ proof fn transfers_add_up(
 proof fn need_is_kept(
   before: [Cooperative],
   was: [Cooperative],
-  promises: [Promise],
+  outstanding: [Outstanding],
   made: [Suggestion],
   next: Suggestion,
   today: Date,
@@ -94,7 +94,7 @@ proof fn need_is_kept(
 ) {
   require rules.is_oldest_first(was),
     rules.are_after(before, was, made),
-    rules.is_sound(next, before, promises, today)
+    rules.is_sound(next, before, outstanding, today)
   require at < was.size
   claim if not rules.has_planted(was[at], today) and rules.keeps_its_need(was[at], made) {
     rules.keeps_its_need(was[at], made + [next])
@@ -105,14 +105,14 @@ proof fn stays_on_track(
   now: [Cooperative],
   before: [Cooperative],
   was: [Cooperative],
-  promises: [Promise],
+  outstanding: [Outstanding],
   made: [Suggestion],
   next: Suggestion,
   today: Date,
 ) {
-  require rules.is_oldest_first(was), is_on_track(before, was, promises, made, today)
-  require rules.is_sound(next, before, promises, today), rules.are_after(now, before, [next])
-  claim is_on_track(now, was, promises, made + [next], today)
+  require rules.is_oldest_first(was), is_on_track(before, was, outstanding, made, today)
+  require rules.is_sound(next, before, outstanding, today), rules.are_after(now, before, [next])
+  claim is_on_track(now, was, outstanding, made + [next], today)
 
   prove every at in 0..was.size { rules.is_after(now[at], was[at], made + [next]) } by {
     transfers_add_up(now[at], before[at], was[at], made, next)
@@ -121,6 +121,6 @@ proof fn stays_on_track(
   prove every at in 0..was.size {
     rules.has_planted(was[at], today) or rules.keeps_its_need(was[at], made + [next])
   } by {
-    need_is_kept(before, was, promises, made, next, today, at)
+    need_is_kept(before, was, outstanding, made, next, today, at)
   }
 }
