@@ -40,7 +40,7 @@ pub fn of(cooperatives: [Cooperative], expected: Forecast, nutrient: Nutrient) -
     == cooperatives.sum(each => rules.grams_expected(expected.by_announcement, each.id, nutrient))
   claim rules.is_percent(
     result.expected_percent,
-    cooperatives.sum(each => rules.met_counting(each, expected.by_announcement, nutrient)),
+    cooperatives.sum(each => rules.met_with_expected(each, expected.by_announcement, nutrient)),
     result.need_kg.units,
   )
 
@@ -51,7 +51,7 @@ pub fn of(cooperatives: [Cooperative], expected: Forecast, nutrient: Nutrient) -
 
   need = cooperatives.sum(each => each.need(nutrient))
   short = cooperatives.sum(each => max(each.need(nutrient) - each.supply(nutrient), 0))
-  still_short = short_counting(cooperatives, expected, nutrient)
+  still_short = short_with_expected(cooperatives, expected, nutrient)
   Coverage {
     percent: percent_covered(need, short),
     expected_percent: percent_covered(need, still_short),
@@ -68,10 +68,14 @@ pub fn of(cooperatives: [Cooperative], expected: Forecast, nutrient: Nutrient) -
 }
 
 // What they'd still lack once the expected bags had come.
-fn short_counting(cooperatives: [Cooperative], expected: Forecast, nutrient: Nutrient) -> Grams {
+fn short_with_expected(
+  cooperatives: [Cooperative],
+  expected: Forecast,
+  nutrient: Nutrient,
+) -> Grams {
   claim result
     == cooperatives.sum(each => rules.need(each, nutrient))
-      - cooperatives.sum(each => rules.met_counting(each, expected.by_announcement, nutrient))
+      - cooperatives.sum(each => rules.met_with_expected(each, expected.by_announcement, nutrient))
 
   cooperatives.sum(each => {
     max(each.need(nutrient) - each.supply(nutrient) - expected.grams(each.id, nutrient), 0)

@@ -76,7 +76,7 @@ fn as_candidates(cooperatives: [Cooperative], offer: Offer, leaves_on: Date) -> 
 }
 
 // Adds what each cooperative expects to its candidate's supply.
-fn counting(
+fn add_expected(
   expected: Forecast,
   nutrient: Nutrient,
   candidates: [Candidate],
@@ -117,7 +117,7 @@ pub fn allocate(
   claim if every each in cooperatives {
     rules.grams_expected(expected.by_announcement, each.id, offer.nutrient) == 0
   } {
-    rules.is_fair_counting(result, offer, cooperatives, [], today)
+    rules.is_fair_in_one_step(result, offer, cooperatives, [], today)
   }
 
   // Nobody is sent an empty truck, or one that's due after planting.
@@ -130,17 +130,18 @@ pub fn allocate(
 
   prove rules.is_oldest_first(cooperatives)
   candidates = as_candidates(cooperatives, offer, today)
-  hopeful = counting(expected, offer.nutrient, candidates, cooperatives)
-  prove stand_for(hopeful, cooperatives, offer, expected.by_announcement, today)
+  with_expected = add_expected(expected, offer.nutrient, candidates, cooperatives)
+  prove stand_for(with_expected, cooperatives, offer, expected.by_announcement, today)
   per_bag = offer.label.grams_per_bag(offer.nutrient)
-  shares = division.divide_expecting(offer.bags, per_bag, candidates, hopeful)
+  shares = division.divide_expecting(offer.bags, per_bag, candidates, with_expected)
   allocations = address(shares, offer, cooperatives, today)
   proof nobody_is_passed_over(
-    allocations, shares, hopeful, cooperatives, offer, expected.by_announcement, today,
+    allocations, shares, with_expected, cooperatives, offer, expected.by_announcement, today,
   )
   proof all_that_fit_are_sent(shares, candidates, cooperatives, offer, today)
   proof real_bags_decide(
-    allocations, shares, candidates, hopeful, cooperatives, offer, expected.by_announcement, today,
+    allocations, shares, candidates, with_expected, cooperatives, offer, expected.by_announcement,
+    today,
   )
   allocations
 }
@@ -153,14 +154,14 @@ pub fn allocate_outstanding(
   leaves_on: Date,
 ) -> List<Allocation> {
   require every at in 1..cooperatives.size { cooperatives[at - 1].id < cooperatives[at].id }
-  claim rules.is_fair_counting(result, offer, cooperatives, expected.by_announcement, leaves_on)
+  claim rules.is_fair_in_one_step(result, offer, cooperatives, expected.by_announcement, leaves_on)
 
   candidates = as_candidates(cooperatives, offer, leaves_on)
-  hopeful = counting(expected, offer.nutrient, candidates, cooperatives)
-  shares = division.divide(offer.bags, offer.label.grams_per_bag(offer.nutrient), hopeful)
+  with_expected = add_expected(expected, offer.nutrient, candidates, cooperatives)
+  shares = division.divide(offer.bags, offer.label.grams_per_bag(offer.nutrient), with_expected)
   allocations = address(shares, offer, cooperatives, leaves_on)
   proof nobody_is_passed_over(
-    allocations, shares, hopeful, cooperatives, offer, expected.by_announcement, leaves_on,
+    allocations, shares, with_expected, cooperatives, offer, expected.by_announcement, leaves_on,
   )
   allocations
 }

@@ -75,17 +75,17 @@ pub spec fn passes_nobody_over(shares: [Size], per_bag: Int, candidates: [Candid
   }
 }
 
-// A last bag that wasn't needed by the hopeful count went to the neediest by the real one.
+// A last bag that expected ones could have stood in for went to the neediest by real bags alone.
 pub spec fn real_bags_decide_the_rest(
   shares: [Size],
   per_bag: Int,
   candidates: [Candidate],
-  hopeful: [Candidate],
+  with_expected: [Candidate],
 ) -> Bool {
   every i in 0..candidates.size {
     every j in 0..candidates.size {
       if shares[i] > 0
-          and not can_use_more(hopeful[i], shares[i] - 1, per_bag)
+          and not can_use_more(with_expected[i], shares[i] - 1, per_bag)
           and can_use_more(candidates[j], shares[j], per_bag) {
         not is_needier(candidates, j, shares[j], i, shares[i] - 1, per_bag)
       }
@@ -188,29 +188,29 @@ pub fn divide(bags: Size, per_bag: Grams, candidates: [Candidate]) -> List<Size>
   shares
 }
 
-// Divides real bags. They go by `hopeful`, where expected bags count as supply, until it has nobody
-// short. Any that are left then go by real supply, so that none waits for an announcement.
+// Divides real bags. `with_expected` is the same candidates with their expected bags as supply. The
+// bags go by that until it has nobody short, and then by real supply, so that none is held back.
 pub fn divide_expecting(
   bags: Size,
   per_bag: Grams,
   candidates: [Candidate],
-  hopeful: [Candidate],
+  with_expected: [Candidate],
 ) -> List<Size> {
   require per_bag > 0
-  proved require have_no_less(hopeful, candidates)
+  proved require have_no_less(with_expected, candidates)
   claim result.size == candidates.size and result.sum() <= bags
   claim wastes_none(result, per_bag, candidates)
-  claim passes_nobody_over(result, per_bag, hopeful)
-  claim real_bags_decide_the_rest(result, per_bag, candidates, hopeful)
+  claim passes_nobody_over(result, per_bag, with_expected)
+  claim real_bags_decide_the_rest(result, per_bag, candidates, with_expected)
   claim result.sum() == bags or leaves_nobody_short(result, per_bag, candidates)
 
-  first = divide(bags, per_bag, hopeful)
+  first = divide(bags, per_bag, with_expected)
   left = bags - first.sum()
   if left == 0 { return first }
 
   served = List.filled_by(candidates.size, at => candidates[at].with_more(first[at] * per_bag))
   second = divide(left, per_bag, served)
   shares = List.filled_by(candidates.size, at => Size(first[at] + second[at]))
-  proof steps_add_up(shares, first, second, per_bag, candidates, hopeful, served)
+  proof steps_add_up(shares, first, second, per_bag, candidates, with_expected, served)
   shares
 }

@@ -72,8 +72,8 @@ test "what's expected changes who gets bags, and never how many are sent" (
   drawn: List<(Few, Few, Few)>,
 ) {
   candidates = drawn.map(((need, supply, _)) => in_time(need * 5, supply))
-  hopeful = List.filled_by(drawn.size, at => candidates[at].with_more(drawn[at].2 * 5))
+  with_expected = List.filled_by(drawn.size, at => candidates[at].with_more(drawn[at].2 * 5))
   unannounced = divide(bags, size + 1, candidates)
-  expect divide_expecting(bags, size + 1, candidates, hopeful).sum() == unannounced.sum()
+  expect divide_expecting(bags, size + 1, candidates, with_expected).sum() == unannounced.sum()
   expect divide_expecting(bags, size + 1, candidates, candidates) == unannounced
 }

@@ -58,9 +58,13 @@ pub spec fn met(cooperative: Cooperative, nutrient: Nutrient) -> Int {
   min(supply(cooperative, nutrient), need(cooperative, nutrient))
 }
 
-pub spec fn met_counting(cooperative: Cooperative, counted: [Expected], nutrient: Nutrient) -> Int {
+pub spec fn met_with_expected(
+  cooperative: Cooperative,
+  expected: [Expected],
+  nutrient: Nutrient,
+) -> Int {
   min(
-    supply(cooperative, nutrient) + grams_expected(counted, cooperative.id, nutrient),
+    supply(cooperative, nutrient) + grams_expected(expected, cooperative.id, nutrient),
     need(cooperative, nutrient),
   )
 }
@@ -81,7 +85,7 @@ pub spec fn is_percent(shown: Tenths?, part: Int, whole: Int) -> Bool {
 }
 
 // ## Dividing an offer
-// `counted` is the expected bags that count as supply. Where it's [], only real bags do.
+// The `expected` bags count as supply. Where that's [], only real bags do.
 
 pub spec fn is_oldest_first(cooperatives: [Cooperative]) -> Bool {
   every j in 0..cooperatives.size {
@@ -103,10 +107,10 @@ pub spec fn supply_with(
   cooperative: Cooperative,
   bags: Int,
   offer: Offer,
-  counted: [Expected],
+  expected: [Expected],
 ) -> Int {
   supply(cooperative, offer.nutrient)
-    + grams_expected(counted, cooperative.id, offer.nutrient)
+    + grams_expected(expected, cooperative.id, offer.nutrient)
     + bags * in_bag(offer.label, offer.nutrient)
 }
 
@@ -115,11 +119,11 @@ pub spec fn can_use_more(
   cooperative: Cooperative,
   bags: Int,
   offer: Offer,
-  counted: [Expected],
+  expected: [Expected],
   today: Date,
 ) -> Bool {
   arrival_day(cooperative, offer, today) <= cooperative.plants_on.day_number()
-    and supply_with(cooperative, bags, offer, counted) < need(cooperative, offer.nutrient)
+    and supply_with(cooperative, bags, offer, expected) < need(cooperative, offer.nutrient)
 }
 
 // Whether `a` is less covered than `b`, or as covered and planting sooner, or else the older.
@@ -129,10 +133,10 @@ pub spec fn is_ahead(
   b: Cooperative,
   b_bags: Int,
   offer: Offer,
-  counted: [Expected],
+  expected: [Expected],
 ) -> Bool {
-  a_coverage = supply_with(a, a_bags, offer, counted) * need(b, offer.nutrient)
-  b_coverage = supply_with(b, b_bags, offer, counted) * need(a, offer.nutrient)
+  a_coverage = supply_with(a, a_bags, offer, expected) * need(b, offer.nutrient)
+  b_coverage = supply_with(b, b_bags, offer, expected) * need(a, offer.nutrient)
   (a_day, b_day) = (a.plants_on.day_number(), b.plants_on.day_number())
   a_coverage < b_coverage
     or (a_coverage == b_coverage and (a_day < b_day or (a_day == b_day and a.id < b.id)))
@@ -144,33 +148,33 @@ pub spec fn is_fair(
   allocations: [Allocation],
   offer: Offer,
   cooperatives: [Cooperative],
-  counted: [Expected],
+  expected: [Expected],
   today: Date,
 ) -> Bool {
   total = allocations.sum(each => each.bags)
   total <= offer.bags
     and is_addressed(allocations, offer, cooperatives, today)
     and wastes_none(allocations, offer, cooperatives, [], today)
-    and passes_nobody_over(allocations, offer, cooperatives, counted, today)
-    and real_bags_decide_the_rest(allocations, offer, cooperatives, counted, today)
+    and passes_nobody_over(allocations, offer, cooperatives, expected, today)
+    and real_bags_decide_the_rest(allocations, offer, cooperatives, expected, today)
     and (total == offer.bags or leaves_nobody_short(allocations, offer, cooperatives, [], today))
 }
 
-// Rules 1 and 2 in one step, which takes the counted bags to be as good as real.
-pub spec fn is_fair_counting(
+// Rules 1 and 2 in one step, which takes the expected bags to be as good as real.
+pub spec fn is_fair_in_one_step(
   allocations: [Allocation],
   offer: Offer,
   cooperatives: [Cooperative],
-  counted: [Expected],
+  expected: [Expected],
   today: Date,
 ) -> Bool {
   total = allocations.sum(each => each.bags)
   total <= offer.bags
     and is_addressed(allocations, offer, cooperatives, today)
-    and wastes_none(allocations, offer, cooperatives, counted, today)
-    and passes_nobody_over(allocations, offer, cooperatives, counted, today)
+    and wastes_none(allocations, offer, cooperatives, expected, today)
+    and passes_nobody_over(allocations, offer, cooperatives, expected, today)
     and (total == offer.bags
-      or leaves_nobody_short(allocations, offer, cooperatives, counted, today))
+      or leaves_nobody_short(allocations, offer, cooperatives, expected, today))
 }
 
 // Each allocation has some bags, is one cooperative's whole share, and is due when it would arrive.
@@ -195,12 +199,12 @@ pub spec fn wastes_none(
   allocations: [Allocation],
   offer: Offer,
   cooperatives: [Cooperative],
-  counted: [Expected],
+  expected: [Expected],
   today: Date,
 ) -> Bool {
   every cooperative in cooperatives {
     bags = share(allocations, cooperative.id)
-    if bags > 0 { can_use_more(cooperative, bags - 1, offer, counted, today) }
+    if bags > 0 { can_use_more(cooperative, bags - 1, offer, expected, today) }
   }
 }
 
@@ -209,15 +213,15 @@ pub spec fn passes_nobody_over(
   allocations: [Allocation],
   offer: Offer,
   cooperatives: [Cooperative],
-  counted: [Expected],
+  expected: [Expected],
   today: Date,
 ) -> Bool {
   every served in cooperatives {
     every other in cooperatives {
       served_bags = share(allocations, served.id)
       other_bags = share(allocations, other.id)
-      if served_bags > 0 and can_use_more(other, other_bags, offer, counted, today) {
-        not is_ahead(other, other_bags, served, served_bags - 1, offer, counted)
+      if served_bags > 0 and can_use_more(other, other_bags, offer, expected, today) {
+        not is_ahead(other, other_bags, served, served_bags - 1, offer, expected)
       }
     }
   }
@@ -229,7 +233,7 @@ pub spec fn real_bags_decide_the_rest(
   allocations: [Allocation],
   offer: Offer,
   cooperatives: [Cooperative],
-  counted: [Expected],
+  expected: [Expected],
   today: Date,
 ) -> Bool {
   every served in cooperatives {
@@ -237,7 +241,7 @@ pub spec fn real_bags_decide_the_rest(
       served_bags = share(allocations, served.id)
       other_bags = share(allocations, other.id)
       if served_bags > 0
-          and not can_use_more(served, served_bags - 1, offer, counted, today)
+          and not can_use_more(served, served_bags - 1, offer, expected, today)
           and can_use_more(other, other_bags, offer, [], today) {
         not is_ahead(other, other_bags, served, served_bags - 1, offer, [])
       }
@@ -249,11 +253,11 @@ pub spec fn leaves_nobody_short(
   allocations: [Allocation],
   offer: Offer,
   cooperatives: [Cooperative],
-  counted: [Expected],
+  expected: [Expected],
   today: Date,
 ) -> Bool {
   every cooperative in cooperatives {
-    not can_use_more(cooperative, share(allocations, cooperative.id), offer, counted, today)
+    not can_use_more(cooperative, share(allocations, cooperative.id), offer, expected, today)
   }
 }
 
@@ -280,7 +284,7 @@ pub spec fn is_fairly_expected(
 ) -> Bool {
   Outstanding { label, bags, expected_on, .. } = expected.outstanding
   offer = Offer { label, nutrient: main_nutrient(label), bags }
-  is_fair_counting(expected.allocations, offer, cooperatives, earlier, expected_on)
+  is_fair_in_one_step(expected.allocations, offer, cooperatives, earlier, expected_on)
 }
 
 // Rule 10. Each announcement that isn't overdue is divided once, in its turn.
@@ -375,13 +379,13 @@ pub spec fn is_fair_transfer(
   product_id: Int,
   offer: Offer,
   cooperatives: [Cooperative],
-  counted: [Expected],
+  expected: [Expected],
   today: Date,
 ) -> Bool {
   giver = cooperatives.first_where(each => each.id == giver_id) else return false
   from_giver = Offer { ..offer, days_to_depot: giver.travel_days }
   has_spare(giver_id, product_id, offer.bags, cooperatives, today)
-    and is_fair(allocations, from_giver, cooperatives, counted, today)
+    and is_fair(allocations, from_giver, cooperatives, expected, today)
 }
 
 // ## Suggested transfers
@@ -540,7 +544,7 @@ pub spec fn shows_divide(
   shown: UsefulLot,
   leftover: Leftover,
   cooperatives: [Cooperative],
-  counted: [Expected],
+  expected: [Expected],
   today: Date,
 ) -> Bool {
   Leftover { lot_id, product_id, label, at_depot } = leftover
@@ -549,7 +553,7 @@ pub spec fn shows_divide(
     and shown.product_id == product_id
     and shown.at_depot == at_depot
     and shown.bags == shown.allocations.sum(each => each.bags)
-    and is_fair(shown.allocations, offer, cooperatives, counted, today)
+    and is_fair(shown.allocations, offer, cooperatives, expected, today)
 }
 
 // Rule 12. Just the useful lots are shown, in their order, and each as if there were no others.
@@ -557,11 +561,11 @@ pub spec fn shows_useful_lots(
   shown: [UsefulLot],
   leftovers: [Leftover],
   cooperatives: [Cooperative],
-  counted: [Expected],
+  expected: [Expected],
   today: Date,
 ) -> Bool {
   useful = leftovers.filter(each => is_useful(each, cooperatives, today))
   shown.size == useful.size and every at in 0..useful.size {
-    shows_divide(shown[at], useful[at], cooperatives, counted, today)
+    shows_divide(shown[at], useful[at], cooperatives, expected, today)
   }
 }

@@ -1,11 +1,11 @@
 part of district
 
-// Whether each candidate has its cooperative's need and dates, and its supply with what's counted.
+// Whether each candidate has its cooperative's need and dates, and its supply with what's expected.
 spec fn stand_for(
   candidates: [Candidate],
   cooperatives: [Cooperative],
   offer: Offer,
-  counted: [Expected],
+  expected: [Expected],
   leaves_on: Date,
 ) -> Bool {
   candidates.size == cooperatives.size and every at in 0..cooperatives.size {
@@ -13,7 +13,7 @@ spec fn stand_for(
     candidate.need == rules.need(cooperative, offer.nutrient)
       and candidate.supply
         == rules.supply(cooperative, offer.nutrient)
-          + rules.grams_expected(counted, cooperative.id, offer.nutrient)
+          + rules.grams_expected(expected, cooperative.id, offer.nutrient)
       and candidate.travel_days == offer.days_to_depot + cooperative.travel_days
       and candidate.days_to_planting == cooperative.plants_on.day_number() - leaves_on.day_number()
   }
@@ -24,7 +24,7 @@ proof fn terms_agree(
   candidates: [Candidate],
   cooperatives: [Cooperative],
   offer: Offer,
-  counted: [Expected],
+  expected: [Expected],
   leaves_on: Date,
   i: Size,
   i_bags: Int,
@@ -32,16 +32,16 @@ proof fn terms_agree(
   j_bags: Int,
 ) {
   require rules.is_oldest_first(cooperatives),
-    stand_for(candidates, cooperatives, offer, counted, leaves_on)
+    stand_for(candidates, cooperatives, offer, expected, leaves_on)
   require i < cooperatives.size, j < cooperatives.size
 
   spec per_bag = rules.in_bag(offer.label, offer.nutrient)
   claim division.can_use_more(candidates[i], i_bags, per_bag)
-    == rules.can_use_more(cooperatives[i], i_bags, offer, counted, leaves_on)
+    == rules.can_use_more(cooperatives[i], i_bags, offer, expected, leaves_on)
   claim division.can_use_more(candidates[j], j_bags, per_bag)
-    == rules.can_use_more(cooperatives[j], j_bags, offer, counted, leaves_on)
+    == rules.can_use_more(cooperatives[j], j_bags, offer, expected, leaves_on)
   claim division.is_needier(candidates, i, i_bags, j, j_bags, per_bag)
-    == rules.is_ahead(cooperatives[i], i_bags, cooperatives[j], j_bags, offer, counted)
+    == rules.is_ahead(cooperatives[i], i_bags, cooperatives[j], j_bags, offer, expected)
 }
 
 spec fn has_shares(allocations: [Allocation], shares: [Size], cooperatives: [Cooperative]) -> Bool {
@@ -56,40 +56,40 @@ proof fn nobody_is_passed_over(
   candidates: [Candidate],
   cooperatives: [Cooperative],
   offer: Offer,
-  counted: [Expected],
+  expected: [Expected],
   leaves_on: Date,
 ) {
   require rules.is_oldest_first(cooperatives), has_shares(allocations, shares, cooperatives)
-  require stand_for(candidates, cooperatives, offer, counted, leaves_on)
+  require stand_for(candidates, cooperatives, offer, expected, leaves_on)
   require division.passes_nobody_over(shares, rules.in_bag(offer.label, offer.nutrient), candidates)
-  claim rules.passes_nobody_over(allocations, offer, cooperatives, counted, leaves_on)
+  claim rules.passes_nobody_over(allocations, offer, cooperatives, expected, leaves_on)
 }
 
 proof fn real_bags_decide(
   allocations: [Allocation],
   shares: [Size],
   candidates: [Candidate],
-  hopeful: [Candidate],
+  with_expected: [Candidate],
   cooperatives: [Cooperative],
   offer: Offer,
-  counted: [Expected],
+  expected: [Expected],
   today: Date,
 ) {
   require rules.is_oldest_first(cooperatives), has_shares(allocations, shares, cooperatives)
   require stand_for(candidates, cooperatives, offer, [], today),
-    stand_for(hopeful, cooperatives, offer, counted, today)
+    stand_for(with_expected, cooperatives, offer, expected, today)
   require division.real_bags_decide_the_rest(
     shares,
     rules.in_bag(offer.label, offer.nutrient),
     candidates,
-    hopeful,
+    with_expected,
   )
-  claim rules.real_bags_decide_the_rest(allocations, offer, cooperatives, counted, today)
+  claim rules.real_bags_decide_the_rest(allocations, offer, cooperatives, expected, today)
 
   prove every i in 0..shares.size {
     every j in 0..shares.size {
       if shares[i] > 0
-          and not rules.can_use_more(cooperatives[i], shares[i] - 1, offer, counted, today)
+          and not rules.can_use_more(cooperatives[i], shares[i] - 1, offer, expected, today)
           and rules.can_use_more(cooperatives[j], shares[j], offer, [], today) {
         not rules.is_ahead(cooperatives[j], shares[j], cooperatives[i], shares[i] - 1, offer, [])
       }

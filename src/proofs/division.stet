@@ -114,25 +114,26 @@ spec fn is_both(shares: [Size], first: [Size], second: [Size]) -> Bool {
     and every at in 0..shares.size { shares[at] == first[at] + second[at] }
 }
 
-// There's a second step only if the first left nobody short by the hopeful count. So a last bag
-// that wasn't needed by that count is one of the second's.
+// There's a second step only if the first left nobody short with the expected bags. So a last bag
+// that those could have stood in for is one of the second's.
 proof fn steps_add_up(
   shares: [Size],
   first: [Size],
   second: [Size],
   per_bag: Grams,
   candidates: [Candidate],
-  hopeful: [Candidate],
+  with_expected: [Candidate],
   served: [Candidate],
 ) {
-  require per_bag > 0, is_both(shares, first, second), have_no_less(hopeful, candidates)
+  require per_bag > 0, is_both(shares, first, second), have_no_less(with_expected, candidates)
   require shares.size == candidates.size, served.size == candidates.size
   require every at in 0..shares.size { has_more(served[at], candidates[at], first[at] * per_bag) }
-  require wastes_none(first, per_bag, hopeful), leaves_nobody_short(first, per_bag, hopeful)
+  require wastes_none(first, per_bag, with_expected),
+    leaves_nobody_short(first, per_bag, with_expected)
   require wastes_none(second, per_bag, served), passes_nobody_over(second, per_bag, served)
   claim wastes_none(shares, per_bag, candidates)
-  claim leaves_nobody_short(shares, per_bag, hopeful)
-  claim real_bags_decide_the_rest(shares, per_bag, candidates, hopeful)
+  claim leaves_nobody_short(shares, per_bag, with_expected)
+  claim real_bags_decide_the_rest(shares, per_bag, candidates, with_expected)
   claim if leaves_nobody_short(second, per_bag, served) {
     leaves_nobody_short(shares, per_bag, candidates)
   }
