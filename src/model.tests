@@ -31,7 +31,7 @@ fn Entry.is_of_same_stock(self, other: Entry) -> Bool {
   @grower_id == other.grower_id and @product_id == other.product_id
 }
 
-pub data Promise { product_id: Int, bags: Int, expected_on: Date }
+pub data Announcement { product_id: Int, bags: Int, expected_on: Date }
 
 // These have the fields of the server's replies.
 pub data Lot is Json { id: Int, product_id: Int, bags: Int, at_depot: Int, announcement_id: Int? }
@@ -57,7 +57,7 @@ pub data District {
   plants_on: List<Date>,  // for each valley
   growers: List<Grower> = [],
   lots: List<Lot> = [],
-  promises: List<Promise> = [],
+  announcements: List<Announcement> = [],
   trucks: List<Truck> = [],
   entries: List<Entry> = [],
   to_correct: List<Entry> = [],  // sales that were voided after their season, with none since
@@ -167,19 +167,19 @@ fn District.can_spare(self, id: Int, product_id: Int, bags: Int) -> Bool {
 
 fn District.outstanding(self, id: Int) -> Int {
   come = @lots.filter(lot => lot.announcement_id == id).sum(lot => lot.bags)
-  max(@promises[id - 1].bags - come, 0)
+  max(@announcements[id - 1].bags - come, 0)
 }
 
-// The bags that are pencilled in from each announcement.
-fn District.pencilled(self) -> List<List<Share>> {
-  var plan = @promises.map(_ => List<Share>())
-  ids = List.filled_by(@promises.size, at => at + 1)
-  for id in ids.sorted_by(each => (-@promises[each - 1].expected_on.day_number(), each)) {
-    Promise { product_id, expected_on, .. } = @promises[id - 1]
+// The bags that are expected from each announcement.
+fn District.expected_shares(self) -> List<List<Share>> {
+  var plan = @announcements.map(_ => List<Share>())
+  ids = List.filled_by(@announcements.size, at => at + 1)
+  for id in ids.sorted_by(each => (-@announcements[each - 1].expected_on.day_number(), each)) {
+    Announcement { product_id, expected_on, .. } = @announcements[id - 1]
     if expected_on < @today { continue }
     element = @main_element(product_id)
-    counted = @grower_ids().map(grower_id => @expects(plan, grower_id, element))
-    shares = @hand_out(product_id, @outstanding(id), element, expected_on, counted)
+    expected = @grower_ids().map(grower_id => @expects(plan, grower_id, element))
+    shares = @hand_out(product_id, @outstanding(id), element, expected_on, expected)
     plan[id - 1] = shares.filter(share => share.bags > 0)
   }
 
@@ -191,7 +191,7 @@ fn District.expects(self, plan: [List<Share>], id: Int, element: Element) -> Int
   for at, shares in plan {
     for share in shares {
       if share.cooperative_id == id {
-        grams += share.bags * @in_bag(@promises[at].product_id, element)
+        grams += share.bags * @in_bag(@announcements[at].product_id, element)
       }
     }
   }
@@ -210,9 +210,9 @@ pub data Notice is Json {
 }
 
 pub fn District.notices(self) -> List<Notice> {
-  plan = @pencilled()
-  List.filled_by(@promises.size, at => {
-    Promise { product_id, bags, expected_on } = @promises[at]
+  plan = @expected_shares()
+  List.filled_by(@announcements.size, at => {
+    Announcement { product_id, bags, expected_on } = @announcements[at]
     outstanding = @outstanding(at + 1)
     is_overdue = outstanding > 0 and expected_on < @today
     Notice {
@@ -234,7 +234,7 @@ fn District.main_element(self, product_id: Int) -> Element {
   if has_more_nitrogen { :nitrogen } else { :phosphorus }
 }
 
-// Hands out bags one by one, and returns every grower's share. `counted` is the grams that each is
+// Hands out bags one by one, and returns every grower's share. `extra` is the grams that each is
 // taken to have, besides its own.
 fn District.hand_out(
   self,
@@ -242,9 +242,9 @@ fn District.hand_out(
   bags: Int,
   element: Element,
   at_depot_on: Date,
-  counted: [Int],
+  extra: [Int],
 ) -> List<Share> {
-  var lacks = @grower_ids().map(id => @lacks(id, element) - counted[id - 1])
+  var lacks = @grower_ids().map(id => @lacks(id, element) - extra[id - 1])
   var shares = @grower_ids().map(id => {
     Share { cooperative_id: id, bags: 0, due_on: later(at_depot_on, @growers[id - 1].travel_days) }
   })
@@ -271,7 +271,7 @@ pub fn District.divide(
 ) -> List<Share> {
   element = chosen else @main_element(product_id)
   at_depot_on = later(@today, if giver_id is some(id) { @growers[id - 1].travel_days } else { 0 })
-  plan = @pencilled()
+  plan = @expected_shares()
   expected = @grower_ids().map(id => @expects(plan, id, element))
   var shares = @hand_out(product_id, bags, element, at_depot_on, expected)
 
@@ -307,19 +307,19 @@ pub fn District.send(edit self, lot_id: Int?, giver_id: Int?, product_id: Int, s
 // ## What people do
 // Each returns "done", or else the code of its refusal or the field that's at fault.
 
-pub fn District.announce(edit self, promise: Promise) -> Text {
-  if not (@today <= promise.expected_on <= later(@today, 365)) { return "expected_on" }
-  @promises.push(promise)
+pub fn District.announce(edit self, announcement: Announcement) -> Text {
+  if not (@today <= announcement.expected_on <= later(@today, 365)) { return "expected_on" }
+  @announcements.push(announcement)
   "done"
 }
 
 pub fn District.amend(edit self, id: Int, bags: Int?, expected_on: Date?) -> Text {
   if expected_on is some(date) {
     if not (@today <= date <= later(@today, 365)) { return "expected_on" }
-    @promises[id - 1].expected_on = date
+    @announcements[id - 1].expected_on = date
   }
 
-  if bags is some(count) { @promises[id - 1].bags = count }
+  if bags is some(count) { @announcements[id - 1].bags = count }
   "done"
 }
 
@@ -331,7 +331,7 @@ pub fn District.add_lot(
   announcement_id: Int?,
 ) -> Text {
   if chosen is some(element) and @in_bag(product_id, element) == 0 { return "nutrient" }
-  if announcement_id is some(id) and @promises.get(id - 1)?.product_id != product_id {
+  if announcement_id is some(id) and @announcements.get(id - 1)?.product_id != product_id {
     return "announcement_id"
   }
 
@@ -505,7 +505,7 @@ fn percent(need: Int, short: Int) -> Tenths? {
 fn District.figures(self, ids: [Int], element: Element) -> Figures {
   need = ids.sum(id => @need(id, element))
   short = ids.sum(id => max(@lacks(id, element), 0))
-  plan = @pencilled()
+  plan = @expected_shares()
   still_short = ids.sum(id => max(@lacks(id, element) - @expects(plan, id, element), 0))
   Figures {
     percent: percent(need, short),

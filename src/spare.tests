@@ -126,7 +126,7 @@ test "it suggests what the plain district does, in the same order" (
   for at, letter in letters {
     Holding { product_id, label, .. } = if letter.is_dap { dap } else { urea }
     (count, expected_on) = (letter.bags * 5, march(2 + letter.comes_in))
-    plain.promises.push(model.Promise { product_id, bags: count, expected_on })
+    plain.announcements.push(model.Announcement { product_id, bags: count, expected_on })
     outstanding.push(Outstanding { announcement_id: at + 1, label, bags: count, expected_on })
   }
 

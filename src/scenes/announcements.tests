@@ -5,8 +5,8 @@ import ../main
 import ./districts { dap, urea, with_three_valleys }
 import ./requests {
   add_lot, add_store, add_valley, amend, announce, announced, announcement, announcement_field,
-  is_refused, let_days_pass, nitrogen, office, on_day, outcome, pencilled, preview_lot, recall,
-  shares, transfer,
+  is_refused, let_days_pass, nitrogen, office, on_day, outcome, expected_shares, preview_lot,
+  recall, shares, transfer,
 }
 
 with main
@@ -137,19 +137,19 @@ test "of two changes to an announcement at once, neither is lost" {
 
 // ## Expected bags
 
-test "an announcement is pencilled in for those that it would reach in time, until it's overdue" {
+test "an announcement is expected by those that it would reach in time, until it's overdue" {
   with_three_valleys((_, mill, ridge) => {
     expect shares(announce("A", urea, 10, 19), "allocations") == [(mill.id, 5), (ridge.id, 5)]
     expect shares(amend(1, for_day: 20), "allocations") == [(ridge.id, 10)]
 
     let_days_pass(20)
-    expect announcement_field(1, "is_overdue") == "false" and pencilled(1) == [(ridge.id, 10)]
+    expect announcement_field(1, "is_overdue") == "false" and expected_shares(1) == [(ridge.id, 10)]
     expect ridge.outlook() == ["0.0", "230.000", "50.0"]
 
     let_days_pass(1)
     expect announcement_field(1, "is_overdue") == "true"
       and announcement_field(1, "outstanding") == "10"
-    expect pencilled(1).is_empty() and ridge.outlook() == ["0.0", "0.000", "0.0"]
+    expect expected_shares(1).is_empty() and ridge.outlook() == ["0.0", "0.000", "0.0"]
 
     fewer = amend(1, bags: 8)
     expect fewer.status() == 200 and fewer.json_at("is_overdue") == "true"
@@ -160,13 +160,13 @@ test "an announcement is pencilled in for those that it would reach in time, unt
   })
 }
 
-test "announcements are pencilled in latest first, then oldest first, counting both nutrients" {
+test "announcements are divided latest first, then oldest first, counting both nutrients" {
   with_three_valleys((_, _, ridge) => {
     expect announce("too late", urea, 5, 365).json_at("allocations") == "[]"
     _ = (announce("B", urea, 12, 25), announce("C", urea, 12, 25), announce("D", dap, 12, 30))
 
     // The DAP has the nitrogen of nearly 4 bags of urea.
-    expect [2, 3, 4].map(pencilled) == [[(ridge.id, 12)], [(ridge.id, 5)], [(ridge.id, 10)]]
+    expect [2, 3, 4].map(expected_shares) == [[(ridge.id, 12)], [(ridge.id, 5)], [(ridge.id, 10)]]
     expect ridge.outlook() == ["0.0", "481.000", "100.0"]
     expect ridge.outlook(:phosphorus) == ["0.0", "230.000", "100.0"]
     expect office().get("/announcements?limit=1").json_at("items.0")
@@ -208,7 +208,7 @@ test "three lots that are known of leave three valleys equally covered" {
   with_three_valleys((ford, mill, ridge) => {
     expect shares(announce("A", urea, 15, 10), "allocations") == [(mill.id, 8), (ridge.id, 7)]
     expect shares(announce("B", urea, 15, 30), "allocations") == [(ridge.id, 15)]
-    expect pencilled(1) == [(mill.id, 15)]
+    expect expected_shares(1) == [(mill.id, 15)]
     expect shares(add_lot("today's", urea, 15)) == [(ford.id, 15)]
 
     let_days_pass(10)
@@ -223,15 +223,15 @@ test "three lots that are known of leave three valleys equally covered" {
   })
 }
 
-test "a real bag never waits because of a promise" {
+test "a real bag never waits because of an announcement" {
   with_three_valleys((ford, mill, ridge) => {
     expect shares(announce("A", urea, 40, 10), "allocations") == [(mill.id, 20), (ridge.id, 20)]
     expect shares(add_lot("B", urea, 25)) == [(ford.id, 20), (mill.id, 3), (ridge.id, 2)]
-    expect pencilled(1) == [(mill.id, 17), (ridge.id, 18)]
+    expect expected_shares(1) == [(mill.id, 17), (ridge.id, 18)]
 
     lot = add_lot("C", urea, 40)
     expect shares(lot) == [(mill.id, 17), (ridge.id, 18)] and lot.int_at("lot.at_depot") == 5
-    expect announcement_field(1, "outstanding") == "40" and pencilled(1).is_empty()
+    expect announcement_field(1, "outstanding") == "40" and expected_shares(1).is_empty()
   })
 }
 
@@ -248,7 +248,7 @@ test "a lot's bags come off its announcement before it's divided, and the rest s
     expect recall(3).int_at("cooperative_id") == ridge.id
       and announcement_field(1, "outstanding") == "3"
     expect office().patch("/lots/1", `{"bags":14}`).status() == 200
-    expect announcement_field(1, "outstanding") == "6" and pencilled(1) == [(ridge.id, 6)]
+    expect announcement_field(1, "outstanding") == "6" and expected_shares(1) == [(ridge.id, 6)]
 
     records = ["/lots", "/shipments"].map(path => office().get(path).body)
     expect amend(1, bags: 0).int_at("outstanding") == 0
@@ -273,7 +273,7 @@ test "expected bags steer a transfer and its suggestion, but make no bag spare" 
     expect shares(earlier, "transfers.0.allocations") == [(mill.id, 8), (ridge.id, 2)]
 
     _ = (announce("A", urea, 20, 30), announce("B", dap, 10, 25))
-    expect [1, 2].map(pencilled) == [[(ridge.id, 15)], [(ridge.id, 10)]]
+    expect [1, 2].map(expected_shares) == [[(ridge.id, 15)], [(ridge.id, 10)]]
     expect ridge.outlook() == ["25.0", "435.000", "100.0"]
     refused = transfer(ridge, urea, 1)
     expect refused.status() == 409 and refused.text_at("code") == "not_spare"

@@ -5,7 +5,7 @@ import time
 import server/scenarios { Reply, TestClient }
 import ../main
 import ../model {
-  Area, Crop, District, Element, Entry, Grower, Kind, Product, Promise, Tenths, later,
+  Area, Crop, District, Element, Entry, Grower, Kind, Product, Announcement, Tenths, later,
 }
 import ../samples { march }
 import ./districts { dap, maize, urea, with_catalog }
@@ -183,13 +183,13 @@ pub fn Both.act(edit self, action: Action) {
     :lot(product_id, bags, by) => @add_lot(product_id, bags, by, none)
     :announce(product_id, bags, days) => {
       expected_on = later(@plain.today, days)
-      reference = "letter {@plain.promises.size + 1}"
+      reference = "letter {@plain.announcements.size + 1}"
       reply = announce(reference, product_id, bags, day_of(expected_on))
-      expect outcome(reply) == @plain.announce(Promise { product_id, bags, expected_on })
-      @expect_shown(reply, @plain.promises.size)
+      expect outcome(reply) == @plain.announce(Announcement { product_id, bags, expected_on })
+      @expect_shown(reply, @plain.announcements.size)
     }
     :amend(pick, bags, days) => {
-      id = pick_id(pick, @plain.promises.size) else return
+      id = pick_id(pick, @plain.announcements.size) else return
       date = days.map(count => later(@plain.today, count))
       reply = amend(id, bags, date.map(new => day_of(new)))
       if bags is none and days is none {
@@ -201,8 +201,8 @@ pub fn Both.act(edit self, action: Action) {
       @expect_shown(reply, id)
     }
     :announced_lot(pick, bags, by) => {
-      id = pick_id(pick, @plain.promises.size) else return
-      @add_lot(@plain.promises[id - 1].product_id, bags, by, id)
+      id = pick_id(pick, @plain.announcements.size) else return
+      @add_lot(@plain.announcements[id - 1].product_id, bags, by, id)
     }
     :divide_rest(pick, by) => {
       id = pick_id(pick, @plain.lots.size) else return

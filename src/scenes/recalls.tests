@@ -6,7 +6,8 @@ import ./comparison { Action, Both, Count, Few, PlantsIn, Quarters, Site }
 import ./districts { add_grower, dap, maize, urea, with_catalog, with_three_valleys }
 import ./requests {
   Store, add_lot, announce, announcement_field, at_depot, everything, let_days_pass, nitrogen,
-  office, on_day, outcome, pencilled, put, recall, refusal_to_restore, restore, shares, transfer,
+  office, on_day, outcome, expected_shares, put, recall, refusal_to_restore, restore, shares,
+  transfer,
 }
 
 with main
@@ -139,13 +140,13 @@ test "expected bags follow a recall and its restore" {
   with_three_valleys(travel_days: 3, (ford, mill, ridge) => {
     _ = announce("A", urea, 20, 10)
     expect shares(add_lot("B", urea, 30)) == [(ford.id, 17), (mill.id, 7), (ridge.id, 6)]
-    expect pencilled(1) == [(mill.id, 10), (ridge.id, 10)]
+    expect expected_shares(1) == [(mill.id, 10), (ridge.id, 10)]
       and announcement_field(1, "outstanding") == "20"
     expect recall(3).status() == 200
-    expect pencilled(1) == [(mill.id, 7), (ridge.id, 13)]
+    expect expected_shares(1) == [(mill.id, 7), (ridge.id, 13)]
       and announcement_field(1, "outstanding") == "20"
     expect restore(3).status() == 200
-    expect pencilled(1) == [(mill.id, 10), (ridge.id, 10)]
+    expect expected_shares(1) == [(mill.id, 10), (ridge.id, 10)]
       and announcement_field(1, "outstanding") == "20"
   })
 }

@@ -208,7 +208,7 @@ pub fn announcement_field(id: Int, field: Str) -> Text {
 }
 
 // Who is expected to get how many of an announcement's bags.
-pub fn pencilled(id: Int) -> List<(Int, Int)> {
+pub fn expected_shares(id: Int) -> List<(Int, Int)> {
   list = announced()
   shares(list, "items.{list.int_at("items.size") - id}.allocations")
 }
