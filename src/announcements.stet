@@ -11,7 +11,6 @@ import ./access { Login, Officer }
 import ./district { Allocation }
 import ./exact
 import ./fields { Bags, Count, Name, Paging }
-import ./forecast
 import ./survey { Announcement }
 
 pub fn add_routes(edit router: http.Router<Login>) {
@@ -28,8 +27,7 @@ data Standing is Json {
 }
 
 fn standings(officer: Officer, edit tx: Tx, shown: [Announcement], today: Date) -> List<Standing> {
-  cooperatives = survey.cooperatives(officer, edit tx, today)
-  expected = forecast.of(survey.outstanding(officer, edit tx), cooperatives, today)
+  expected = survey.read(officer, edit tx, today).forecast()
   shown.map(each => Standing {
     announcement: Flat(each),
     is_overdue: each.outstanding > 0 and each.expected_on < today,

@@ -4,8 +4,8 @@
 // - Of those, the *expected* bags are the ones that a division on its date would give to somebody.
 // - The *forecast* is the expected bags of every announcement that isn't overdue.
 //
-// An expected bag is in no stock or shipment. Any other bag is *real*, and one that's on the road
-// is *in transit*, never expected.
+// An expected bag is in no stock or shipment. A bag that has reached the district is *real*, and
+// while it's on the road it's *in transit*, never expected.
 import sql { Row }
 import time { Date }
 import ./district { Allocation, Cooperative, Offer }

@@ -91,20 +91,17 @@ fn preview(
       and last survey.outstanding returned outstanding
       and last forecast.after_lot returned rest
       and rules.is_rest(rest, outstanding, asked.announcement_id, asked.bags)
-      and last forecast.of returned planned
-      and rules.is_forecast(planned.by_announcement, rest, all, day)
-      and rules.is_fair(result.allocations, made, all, planned.by_announcement, day)
+      and last forecast.of returned expected
+      and rules.is_forecast(expected.by_announcement, rest, all, day)
+      and rules.is_fair(result.allocations, made, all, expected.by_announcement, day)
   }
 
   lot = query.value
   offer = shipments.offer(edit tx, lot.product_id, lot.bags, lot.nutrient)
   check_announcement(officer, edit tx, lot.announcement_id, lot.product_id)
-  today = survey.today()
-  cooperatives = survey.cooperatives(officer, edit tx, today)
-  outstanding =
-    forecast.after_lot(survey.outstanding(officer, edit tx), lot.announcement_id, lot.bags)
-  expected = forecast.of(outstanding, cooperatives, today)
-  Preview { allocations: district.allocate(offer, cooperatives, expected, today) }
+  var state = survey.read(officer, edit tx, survey.today())
+  state.suppose_lot(lot.announcement_id, lot.bags)
+  Preview { allocations: state.allocate(offer) }
 }
 
 // The reference is unique, so that two officers can't both enter one delivery.

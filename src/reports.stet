@@ -40,9 +40,9 @@ data Valley is Row { id: Int, name: Text, plants_on: Date }
 fn show_coverage(officer: Officer, edit tx: Tx) -> CoverageReport {
   today = survey.today()
   valleys = tx.all<Valley>("select * from {access.valleys()} order by plants_on, id")
-  cooperatives = survey.cooperatives(officer, edit tx, today)
-  expected = forecast.of(survey.outstanding(officer, edit tx), cooperatives, today)
-  by_valley = cooperatives.group_by(cooperative => cooperative.valley_id)
+  state = survey.read(officer, edit tx, today)
+  expected = state.forecast()
+  by_valley = state.cooperatives.group_by(cooperative => cooperative.valley_id)
   CoverageReport {
     today,
     valleys: valleys.map(
@@ -87,15 +87,11 @@ data SuggestedTransfer is Json {
 // This makes a division for each spare holding and lot, so it lets other requests run meanwhile.
 fn show_spare_bags(officer: Officer, request: http.Request, _query: exact.NoQuery) -> SpareReport {
   today = survey.today()
-  (cooperatives, outstanding, leftovers) = db.snapshot(tx => {
-    (
-      survey.cooperatives(officer, edit tx, today),
-      survey.outstanding(officer, edit tx),
-      lots.leftovers(officer, edit tx),
-    )
+  (state, leftovers) = db.snapshot(tx => {
+    (survey.read(officer, edit tx, today), lots.leftovers(officer, edit tx))
   })
 
-  suggestions = request.compute(() => spare.suggest(cooperatives, outstanding, today))
+  suggestions = request.compute(() => spare.suggest(state.cooperatives, state.outstanding, today))
   SpareReport {
     today,
     transfers: suggestions.map(each => SuggestedTransfer {
@@ -106,12 +102,7 @@ fn show_spare_bags(officer: Officer, request: http.Request, _query: exact.NoQuer
       allocations: each.allocations,
     }),
     lots: request.compute(() => {
-      depot.useful_lots(
-        leftovers,
-        cooperatives,
-        forecast.of(outstanding, cooperatives, today),
-        today,
-      )
+      depot.useful_lots(leftovers, state.cooperatives, state.forecast(), today)
     }),
   }
 }

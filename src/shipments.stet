@@ -10,7 +10,6 @@ import ./access { Keeper, Login, Officer, Shipments }
 import ./district { Allocation, Offer }
 import ./exact
 import ./fields { Paging }
-import ./forecast
 import ./nutrients { Label, Nutrient }
 import ./rules
 import ./spare
@@ -131,11 +130,9 @@ pub fn send_lot(
   product_id: Int,
   offer: Offer,
 ) -> List<Shipment> {
-  today = survey.today()
-  cooperatives = survey.cooperatives(officer, edit tx, today)
-  expected = forecast.of(survey.outstanding(officer, edit tx), cooperatives, today)
-  allocations = district.allocate(offer, cooperatives, expected, today)
-  put_on_road(officer, edit tx, :lot(lot_id), product_id, allocations, today)
+  state = survey.read(officer, edit tx, survey.today())
+  allocations = state.allocate(offer)
+  put_on_road(officer, edit tx, :lot(lot_id), product_id, allocations, state.today)
 }
 
 // Does the same with a cooperative's bags, if it can spare them.
@@ -146,11 +143,10 @@ pub fn send_spare(
   product_id: Int,
   offer: Offer,
 ) -> List<Shipment> {
-  today = survey.today()
-  cooperatives = survey.cooperatives(officer, edit tx, today)
-  expected = forecast.of(survey.outstanding(officer, edit tx), cooperatives, today)
-  allocations = spare.transfer(giver_id, product_id, offer, cooperatives, expected, today)
-  put_on_road(officer, edit tx, :cooperative(giver_id), product_id, allocations, today)
+  state = survey.read(officer, edit tx, survey.today())
+  allocations =
+    spare.transfer(giver_id, product_id, offer, state.cooperatives, state.forecast(), state.today)
+  put_on_road(officer, edit tx, :cooperative(giver_id), product_id, allocations, state.today)
 }
 
 pub type Source = lot(Int) | cooperative(Int)

@@ -7,12 +7,38 @@ import zone { Zone }
 import server/db { Tx }
 import server/row_ids { Id }
 import ./access { Announcements, Officer }
-import ./district { Cooperative, Holding }
-import ./forecast { Outstanding }
+import ./district { Allocation, Cooperative, Holding, Offer }
+import ./forecast { Forecast, Outstanding }
 import ./nutrients { CropArea }
 
 // The date in the district's own time zone.
 pub fn today() -> Date { settings.Given<Zone>.get().to_local(Clock.now()).date }
+
+// All that a division or a report goes by, as one transaction saw it.
+pub data Survey { today: Date, cooperatives: List<Cooperative>, outstanding: List<Outstanding> }
+
+pub fn read(officer: Officer, edit tx: Tx, today: Date) -> Survey {
+  Survey {
+    today,
+    cooperatives: cooperatives(officer, edit tx, today),
+    outstanding: outstanding(officer, edit tx),
+  }
+}
+
+// This divides every announcement, so keep its result if it's needed twice.
+pub fn Survey.forecast(self) -> Forecast { forecast.of(@outstanding, @cooperatives, @today) }
+
+// Divides an offer of bags from the depot.
+pub fn Survey.allocate(self, offer: Offer) -> List<Allocation> {
+  district.allocate(offer, @cooperatives, @forecast(), @today)
+}
+
+// Takes a lot that isn't saved off the announcement that it names, if any.
+pub fn Survey.suppose_lot(edit self, announcement_id: Int?, bags: Size) {
+  @outstanding = forecast.after_lot(@outstanding, announcement_id, bags)
+}
+
+// ## Cooperatives
 
 // stet tries a statement with every fragment of a type, so this one has a type of its own.
 pub type Lateness {}
@@ -62,6 +88,8 @@ pub fn cooperatives(officer: Officer, edit tx: Tx, today: Date) -> List<Cooperat
   all
 }
 
+// ## Announcements
+
 pub data Announcement is Json, Row {
   id: Id<Announcements>,
   reference: Text,
@@ -81,7 +109,7 @@ pub fn announcements(officer: Officer) -> sql.Rows<Announcement> {
 }
 
 // Returns the announcements that have bags outstanding, overdue or not.
-pub fn outstanding(officer: Officer, edit tx: Tx) -> List<Outstanding> {
+fn outstanding(officer: Officer, edit tx: Tx) -> List<Outstanding> {
   tx.all<Outstanding>("""
     select announcement.id as announcement_id, announcement.outstanding as bags,
       announcement.expected_on, product.*
