@@ -18,8 +18,8 @@ import ./cooperatives
 import ./database
 import ./forecast
 import ./lots
+import ./recalls
 import ./reports
-import ./restores
 import ./rules
 import ./shipments
 import ./stock
@@ -49,13 +49,13 @@ claim before shipments.put_on_road(_, _, source, product_id, allocations, today)
 
 // Whichever route undoes a recall, the bags are at the depot or are spare, as read in the same
 // transaction.
-claim before shipments.put_back_on_road(_, _, shipment) inside db.change {
+claim before recalls.put_back_on_road(_, _, shipment) inside db.change {
   if shipment.lot_id is some(id) {
     last lots.find_lot(_, _, id) returned lot and shipment.recalled <= lot.at_depot
   }
 }
 
-claim before shipments.put_back_on_road(_, _, shipment) inside db.change {
+claim before recalls.put_back_on_road(_, _, shipment) inside db.change {
   if shipment.giver_id is some(id) {
     last survey.today returned today
       and last survey.cooperatives returned all
@@ -66,8 +66,8 @@ claim before shipments.put_back_on_road(_, _, shipment) inside db.change {
 // No route can go around those, since nothing else has the shipments to write to.
 claim never uses access.writable_shipments except [
   shipments.put_on_road,
-  shipments.recall,
-  shipments.put_back_on_road,
+  recalls.recall,
+  recalls.put_back_on_road,
 ]
 
 claim never uses access.incoming_shipments except [stock.product_of, stock.move_bags]
@@ -80,14 +80,11 @@ fn add_routes(edit router: http.Router<Login>) {
   areas.add_routes(edit router)
   stock.add_routes(edit router)
   shipments.add_routes(edit router)
-
-  // These read the whole district. Dividing the largest lot takes about 100 ms, which is too near
-  // the usual limit for a slow machine.
-  router.with(http.Options { cpu: 5s }, group => {
+  recalls.add_routes(edit router)
+  router.with(survey.limits, group => {
     announcements.add_routes(edit group)
     lots.add_routes(edit group)
     transfers.add_routes(edit group)
-    restores.add_routes(edit group)
     reports.add_routes(edit group)
   })
 

@@ -8,17 +8,16 @@ import server/http
 import server/verbs { Verbs }
 import ./access { Keeper, Login, Officer, Shipments }
 import ./district { Allocation, Offer }
-import ./exact
 import ./fields { Paging }
 import ./nutrients { Label, Nutrient }
 import ./rules
 import ./spare
+import ./stock
 import ./survey
 
 pub fn add_routes(edit router: http.Router<Login>) {
   router.read("GET /shipments", list_all)
   router.query("GET /cooperatives/:cooperative/shipments", list_own)
-  router.change("POST /shipments/:id/recall", recall)
 }
 
 pub data Shipment is Json, Row {
@@ -63,46 +62,6 @@ fn filtered(take shipments: sql.Rows<Shipments>, filter: Filter) -> sql.Rows<Shi
   }
 
   rows
-}
-
-// Takes the bags that are still on the road back to where they came from.
-fn recall(
-  officer: Officer,
-  edit tx: Tx,
-  id: Int,
-  _query: exact.NoQuery,
-  _body: exact.NoBody,
-) -> Shipment {
-  shipment = error.found(tx.find<Shipment>(access.all_shipments(officer), id))
-  if shipment.in_transit == 0 {
-    fail error.conflict("none of its bags are on the road", code: "not_in_transit")
-  }
-
-  after = Shipment { ..shipment, in_transit: 0, recalled: shipment.recalled + shipment.in_transit }
-  tx.save(access.writable_shipments(officer), shipment, after)
-  if shipment.giver_id is some(giver) {
-    add_to_stock(officer, edit tx, giver, shipment.product_id, shipment.in_transit)
-  }
-
-  after
-}
-
-// The reverse of a recall, for all of a shipment's recalled bags.
-pub fn put_back_on_road(officer: Officer, edit tx: Tx, shipment: Shipment) -> Shipment {
-  after = Shipment { ..shipment, in_transit: shipment.in_transit + shipment.recalled, recalled: 0 }
-  tx.save(access.writable_shipments(officer), shipment, after)
-  if shipment.giver_id is some(giver) {
-    add_to_stock(officer, edit tx, giver, shipment.product_id, -shipment.recalled)
-  }
-
-  after
-}
-
-fn add_to_stock(officer: Officer, edit tx: Tx, cooperative_id: Int, product_id: Int, bags: Int) {
-  tx.must_change("""
-    update {access.all_stock(officer)} set on_hand = on_hand + {bags}
-    where cooperative_id = {cooperative_id} and product_id = {product_id}
-    """)
 }
 
 // Makes an offer of a product's bags from the depot. It's divided by the product's main nutrient,
@@ -166,7 +125,7 @@ fn put_on_road(
   lot_id: Int? = if source is :lot(id) { id } else { none }
   giver_id: Int? = if source is :cooperative(id) { id } else { none }
   if giver_id is some(giver) {
-    add_to_stock(officer, edit tx, giver, product_id, -bags.sum())
+    stock.add_on_hand(officer, edit tx, giver, product_id, -bags.sum())
   }
 
   tx.execute("""

@@ -7,7 +7,7 @@ import server/db { Page, Tx }
 import server/http { Created }
 import server/row
 import server/verbs { Verbs }
-import ./access { Keeper, Login }
+import ./access { Keeper, Login, Officer }
 import ./exact
 import ./fields { Bags, Paging }
 
@@ -189,4 +189,12 @@ fn move_bags(edit tx: Tx, keeper: Keeper, entry: Entry, bags: Int) {
   if changed == 0 {
     fail error.conflict("there aren't that many bags on hand", code: "not_on_hand")
   }
+}
+
+// For the giver of a transfer, whose bags go and come back without an entry.
+pub fn add_on_hand(officer: Officer, edit tx: Tx, cooperative_id: Int, product_id: Int, bags: Int) {
+  tx.must_change("""
+    update {access.all_stock(officer)} set on_hand = on_hand + {bags}
+    where cooperative_id = {cooperative_id} and product_id = {product_id}
+    """)
 }

@@ -5,11 +5,16 @@ import sql { Row }
 import time { Date }
 import zone { Zone }
 import server/db { Tx }
+import server/http
 import server/row_ids { Id }
 import ./access { Announcements, Officer }
 import ./district { Allocation, Cooperative, Holding, Offer }
 import ./forecast { Forecast, Outstanding }
 import ./nutrients { CropArea }
+
+// For a route that reads the whole district. Dividing the largest lot takes about 100 ms, which is
+// too near the usual limit for a slow machine.
+pub const limits = http.Options { cpu: 5s }
 
 // The date in the district's own time zone.
 pub fn today() -> Date { settings.Given<Zone>.get().to_local(Clock.now()).date }

@@ -1,6 +1,4 @@
-// Undoes a recall. The truck never turned round, so nothing is divided and the receiver isn't
-// looked at. But the bags have been free to use since, so their lot or their giver has to have them
-// still.
+// Takes a shipment's bags back off the road, and restores them if that was a mistake.
 import error
 import server/db { Tx }
 import server/http
@@ -10,12 +8,38 @@ import ./exact
 import ./lots
 import ./shipments { Shipment }
 import ./spare
+import ./stock
 import ./survey
 
 pub fn add_routes(edit router: http.Router<Login>) {
-  router.change("POST /shipments/:id/restore", restore)
+  router.change("POST /shipments/:id/recall", recall)
+  router.with(survey.limits, group => group.change("POST /shipments/:id/restore", restore))
 }
 
+// Takes the bags that are still on the road back to where they came from.
+fn recall(
+  officer: Officer,
+  edit tx: Tx,
+  id: Int,
+  _query: exact.NoQuery,
+  _body: exact.NoBody,
+) -> Shipment {
+  shipment = error.found(tx.find<Shipment>(access.all_shipments(officer), id))
+  if shipment.in_transit == 0 {
+    fail error.conflict("none of its bags are on the road", code: "not_in_transit")
+  }
+
+  after = Shipment { ..shipment, in_transit: 0, recalled: shipment.recalled + shipment.in_transit }
+  tx.save(access.writable_shipments(officer), shipment, after)
+  if shipment.giver_id is some(giver) {
+    stock.add_on_hand(officer, edit tx, giver, shipment.product_id, shipment.in_transit)
+  }
+
+  after
+}
+
+// The truck never turned round, so nothing is divided and the receiver isn't looked at. But the
+// bags have been free to use since, so their lot or their giver has to have them still.
 fn restore(
   officer: Officer,
   edit tx: Tx,
@@ -34,7 +58,7 @@ fn restore(
     check_giver(officer, edit tx, giver_id, shipment.product_id, bags)
   }
 
-  shipments.put_back_on_road(officer, edit tx, shipment)
+  put_back_on_road(officer, edit tx, shipment)
 }
 
 fn check_depot(officer: Officer, edit tx: Tx, lot_id: Int, bags: Size) {
@@ -69,4 +93,15 @@ fn check_giver(officer: Officer, edit tx: Tx, giver_id: Int, product_id: Int, ba
       code: "not_spare",
     )
   }
+}
+
+// The reverse of a recall, for all of a shipment's recalled bags.
+fn put_back_on_road(officer: Officer, edit tx: Tx, shipment: Shipment) -> Shipment {
+  after = Shipment { ..shipment, in_transit: shipment.in_transit + shipment.recalled, recalled: 0 }
+  tx.save(access.writable_shipments(officer), shipment, after)
+  if shipment.giver_id is some(giver) {
+    stock.add_on_hand(officer, edit tx, giver, shipment.product_id, -shipment.recalled)
+  }
+
+  after
 }
