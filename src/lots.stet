@@ -10,6 +10,7 @@ import server/row_ids { Id }
 import server/verbs { Verbs }
 import ./access { Login, Lots, Officer }
 import ./depot { Leftover }
+import ./dispatch
 import ./district { Allocation }
 import ./exact
 import ./fields { Bags, Count, Name, Paging }
@@ -86,7 +87,7 @@ fn preview(
     asked = query.value
     last survey.today returned day
       and last survey.cooperatives returned all
-      and last shipments.offer(_, asked.product_id, asked.bags, asked.nutrient) returned made
+      and last dispatch.offer(_, asked.product_id, asked.bags, asked.nutrient) returned made
       and made.days_to_depot == 0
       and last survey.outstanding returned outstanding
       and last forecast.after_lot returned rest
@@ -97,7 +98,7 @@ fn preview(
   }
 
   lot = query.value
-  offer = shipments.offer(edit tx, lot.product_id, lot.bags, lot.nutrient)
+  offer = dispatch.offer(edit tx, lot.product_id, lot.bags, lot.nutrient)
   check_announcement(officer, edit tx, lot.announcement_id, lot.product_id)
   var state = survey.read(officer, edit tx, survey.today())
   state.suppose_lot(lot.announcement_id, lot.bags)
@@ -114,11 +115,11 @@ data NewLot is Json {
 }
 
 fn add_lot(officer: Officer, edit tx: Tx, _query: exact.NoQuery, new: NewLot) -> Created<Division> {
-  claim before shipments.offer(_, product, count, chosen) {
+  claim before dispatch.offer(_, product, count, chosen) {
     product == new.product_id and count == new.bags and chosen == new.nutrient
   }
 
-  offer = shipments.offer(edit tx, new.product_id, new.bags, new.nutrient)
+  offer = dispatch.offer(edit tx, new.product_id, new.bags, new.nutrient)
   check_announcement(officer, edit tx, new.announcement_id, new.product_id)
   taken = tx.all<Text>("select reference from {access.lots(officer)}")
   if fields.has_reference(taken, new.reference) {
@@ -130,7 +131,7 @@ fn add_lot(officer: Officer, edit tx: Tx, _query: exact.NoQuery, new: NewLot) ->
     insert into {access.lots(officer)} (reference, product_id, bags, announcement_id)
     values ({new.reference}, {new.product_id}, {new.bags}, {new.announcement_id}) returning id
     """))
-  sent = shipments.send_lot(officer, edit tx, id, new.product_id, offer)
+  sent = dispatch.send(officer, edit tx, :lot(id), new.product_id, offer)
   Created(Division { lot: find_lot(officer, edit tx, id), shipments: sent })
 }
 
@@ -151,11 +152,11 @@ fn divide_rest(
   by: exact.Query<DivideBy>,
   _body: exact.NoBody,
 ) -> Division {
-  claim before shipments.offer(_, _, _, chosen) { chosen == by.value.nutrient }
+  claim before dispatch.offer(_, _, _, chosen) { chosen == by.value.nutrient }
 
   lot = find_lot(officer, edit tx, id)
-  offer = shipments.offer(edit tx, lot.product_id, lot.at_depot, by.value.nutrient)
-  sent = shipments.send_lot(officer, edit tx, id, lot.product_id, offer)
+  offer = dispatch.offer(edit tx, lot.product_id, lot.at_depot, by.value.nutrient)
+  sent = dispatch.send(officer, edit tx, :lot(id), lot.product_id, offer)
   Division { lot: find_lot(officer, edit tx, id), shipments: sent }
 }
 

@@ -16,6 +16,7 @@ import ./areas
 import ./catalog
 import ./cooperatives
 import ./database
+import ./dispatch
 import ./forecast
 import ./lots
 import ./recalls
@@ -30,14 +31,14 @@ import ./valleys
 // Whichever route sends bags, they're a fair division of an offer of that product, given the
 // cooperatives and the announcements as they were read in the same transaction. A cooperative's
 // have to be spare.
-claim before shipments.put_on_road(_, _, source, product_id, allocations, today) inside db.change {
+claim before dispatch.put_on_road(_, _, source, product_id, allocations, today) inside db.change {
   last survey.today returned day
     and day == today
     and last survey.cooperatives returned all
     and last survey.outstanding returned outstanding
     and last forecast.of returned expected
     and rules.is_forecast(expected.by_announcement, outstanding, all, today)
-    and last shipments.offer(_, product_id, _, _) returned offer
+    and last dispatch.offer(_, product_id, _, _) returned offer
     and match source {
       :lot(_) => offer.days_to_depot == 0
         and rules.is_fair(allocations, offer, all, expected.by_announcement, today)
@@ -65,7 +66,7 @@ claim before recalls.put_back_on_road(_, _, shipment) inside db.change {
 
 // No route can go around those, since nothing else has the shipments to write to.
 claim never uses access.writable_shipments except [
-  shipments.put_on_road,
+  dispatch.put_on_road,
   recalls.recall,
   recalls.put_back_on_road,
 ]

@@ -6,11 +6,11 @@ import server/db { Tx }
 import server/http { Created }
 import server/verbs { Verbs }
 import ./access { Login, Officer }
+import ./dispatch
 import ./exact
 import ./fields { Bags }
 import ./nutrients { Nutrient }
 import ./shipments { Shipment }
-import ./spare
 
 pub fn add_routes(edit router: http.Router<Login>) { router.change("POST /transfers", transfer) }
 
@@ -30,27 +30,16 @@ fn transfer(
   _query: exact.NoQuery,
   new: NewTransfer,
 ) -> Created<Transfer> {
-  claim before shipments.offer(_, product, count, chosen) {
+  claim before dispatch.offer(_, product, count, chosen) {
     product == new.product_id and count == new.bags and chosen == new.nutrient
   }
 
   NewTransfer { cooperative_id: giver, product_id, bags, nutrient } = new
-  offer = shipments.offer(edit tx, product_id, bags, nutrient)
-  sent = shipments.send_spare(officer, edit tx, giver, product_id, offer) catch spare.Refusal(why) {
-    fail explain(why)
-  }
-
+  offer = dispatch.offer(edit tx, product_id, bags, nutrient)
+  sent = dispatch.send(officer, edit tx, :cooperative(giver), product_id, offer)
   if sent.is_empty() {
     fail error.conflict("nobody can use them in time", code: "no_receiver")
   }
 
   Created(Transfer { shipments: sent })
-}
-
-fn explain(refusal: spare.Refusal) -> error.Error {
-  match refusal {
-    :no_such_giver =>
-      error.with_field(error.bad_request("there's no such cooperative"), "cooperative_id")
-    :not_spare => error.conflict("it can't spare that many bags", code: "not_spare")
-  }
 }
