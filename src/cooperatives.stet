@@ -10,6 +10,7 @@ import server/verbs { Verbs }
 import ./access { Cooperatives, Login, Officer }
 import ./district { TravelDays }
 import ./fields { Name, Paging }
+import ./seasons
 
 pub fn add_routes(edit router: http.Router<Login>) {
   router.read("GET /cooperatives", list_cooperatives)
@@ -47,44 +48,12 @@ fn change_cooperative(
 ) -> Cooperative {
   check_valley(edit tx, new.valley_id)
   current = error.found(tx.find<Cooperative>(access.cooperatives(), id))
-  if new.valley_id != current.valley_id {
-    settle_season(officer, edit tx, [id], new.new_season)
-  } else if new.new_season == true {
-    fail error.with_field(error.bad_request("it needs a change of valley"), "new_season")
-  }
-
+  seasons.follow_move(officer, edit tx, id, current.valley_id, new.valley_id, new.new_season)
   error.found(tx.execute_one<Cooperative>("""
     update {access.writable_cooperatives(officer)}
     set name = {new.name}, valley_id = {new.valley_id}, travel_days = {new.travel_days}
     where id = {id} returning *
     """))
-}
-
-// For cooperatives that are getting another planting date. Only the officer knows whether that's a
-// new season or a correction, so sales that count never go with them unless the officer says.
-pub fn settle_season(officer: Officer, edit tx: Tx, ids: [Int], new_season: Bool?) {
-  if new_season is none and have_sales(officer, edit tx, ids) {
-    fail error.conflict(
-      "it has sales this season, so set new_season: true to stop counting them, or false to keep them",
-      code: "season_unclear",
-    )
-  }
-
-  if new_season == true { start_season(officer, edit tx, ids) }
-}
-
-fn have_sales(officer: Officer, edit tx: Tx, ids: [Int]) -> Bool {
-  sold =
-    tx.all<Int>("select sold from {access.all_stock(officer)} where cooperative_id = any({ids})")
-  sold.any(bags => bags > 0)
-}
-
-// Bags that these cooperatives have sold stop counting. Unsold bags and crop areas carry over.
-pub fn start_season(officer: Officer, edit tx: Tx, ids: [Int]) {
-  tx.execute(
-    "update {access.writable_cooperatives(officer)} set season = season + 1 where id = any({ids})"
-  )
-  tx.execute("update {access.all_stock(officer)} set sold = 0 where cooperative_id = any({ids})")
 }
 
 fn check_valley(edit tx: Tx, id: Int) {

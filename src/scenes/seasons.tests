@@ -65,6 +65,7 @@ test "a valley that has planted and has sales gets no new date until the officer
 
     again = change_valley(1, "Lower", 106, new_season: true)
     expect again.status() == 400 and again.text_at("field") == "new_season"
+    expect again.text_at("error").contains("it needs a change from a date that has passed")
   })
 }
 
@@ -160,6 +161,7 @@ test "a move can start a season for that cooperative, once" {
 
     again = ford.move(high_valley, new_season: true)
     expect again.status() == 400 and again.text_at("field") == "new_season"
+    expect again.text_at("error").contains("it needs a change of valley")
     expect office().post(void_fords_sale, "").status() == 200 and ford.stock() == (20, 0)
   })
 }
