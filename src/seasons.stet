@@ -1,12 +1,17 @@
-// When a season starts. Each cooperative numbers its own seasons, from 1, and only the sales in its
-// current one count toward coverage. Its next starts when:
+// When a season starts, and which one a sale is in. Each cooperative numbers its own seasons, from
+// 1, and only the sales in its current one count toward coverage. Its next starts when:
 // - the officer starts its valley's next season;
 // - its valley has planted and gets a date that hasn't passed, with `new_season: true`; or
 // - it moves to another valley, with `new_season: true`.
+//
+// An entry is in the current season, unless it's a sale that gives another. Once a sale is voided
+// after its season has ended, only the clerk knows whether the next sale of that product is its
+// correction or a new one. So that sale has to give its season, which `stock.needs_season` records.
 import error
 import time { Date }
 import server/db { Tx }
-import ./access { Officer }
+import server/row
+import ./access { Keeper, Officer }
 import ./survey
 
 // ## When a season starts
@@ -91,4 +96,63 @@ fn have_sales(officer: Officer, edit tx: Tx, ids: [Int]) -> Bool {
 
 fn cooperatives_in(edit tx: Tx, valley_id: Int) -> List<Int> {
   tx.all<Int>("select id from {access.cooperatives()} where valley_id = {valley_id}")
+}
+
+// ## Which season a sale is in
+
+// The season that an entry is in, and whether that's still its cooperative's current one.
+pub data Season { number: Int, is_current: Bool }
+
+// Returns the season for a new entry, which may have `given` one. A sale that gives one ends the
+// asking, unless it's then refused, since that rolls this back.
+pub fn enter(keeper: Keeper, edit tx: Tx, product_id: Int, is_sale: Bool, given: Int?) -> Season {
+  current = current_season(keeper, edit tx)
+  if given is some(number) {
+    if not is_sale {
+      fail error.with_field(error.bad_request("only a sale can have one"), "season")
+    }
+
+    if not (1 <= number <= current) {
+      fail error.with_field(error.bad_request("it must be 1 to {current}"), "season")
+    }
+
+    set_needs_season(keeper, edit tx, product_id, false)
+    return Season { number, is_current: number == current }
+  }
+
+  if is_sale and needs_season(keeper, edit tx, product_id) {
+    fail error.conflict(
+      "an earlier season's sale was voided, so set season for this sale: the current one is {current}",
+      code: "season_unclear",
+    )
+  }
+
+  Season { number: current, is_current: true }
+}
+
+// Returns the season of an entry that's being voided. A sale whose season has ended starts the
+// asking.
+pub fn void(keeper: Keeper, edit tx: Tx, product_id: Int, is_sale: Bool, number: Int) -> Season {
+  is_current = number == current_season(keeper, edit tx)
+  if is_sale and not is_current { set_needs_season(keeper, edit tx, product_id, true) }
+  Season { number, is_current }
+}
+
+fn current_season(keeper: Keeper, edit tx: Tx) -> Int {
+  row.required(
+    tx.one<Int>("select season from {access.cooperatives()} where id = {keeper.cooperative_id}")
+  )
+}
+
+fn needs_season(keeper: Keeper, edit tx: Tx, product_id: Int) -> Bool {
+  tx.one<Bool>(
+    "select needs_season from {access.own_stock(keeper)} where product_id = {product_id}"
+  ) == true
+}
+
+// A product that the cooperative has never had has no row to set, and no sale to ask about.
+fn set_needs_season(keeper: Keeper, edit tx: Tx, product_id: Int, is_needed: Bool) {
+  tx.execute("""
+    update {access.own_stock(keeper)} set needs_season = {is_needed} where product_id = {product_id}
+    """)
 }

@@ -10,6 +10,7 @@ import server/verbs { Verbs }
 import ./access { Keeper, Login, Officer }
 import ./exact
 import ./fields { Bags, Paging }
+import ./seasons { Season }
 
 pub fn add_routes(edit router: http.Router<Login>) {
   router.query("GET /cooperatives/:cooperative/stock", list_stock)
@@ -67,7 +68,7 @@ fn list_entries(keeper: Keeper, edit tx: Tx, paging: Paging) -> Page<Entry> {
 
 fn add_entry(keeper: Keeper, edit tx: Tx, new: NewEntry) -> Created<Entry> {
   product_id = product_of(edit tx, keeper, new)
-  season = season_of(edit tx, keeper, new, product_id)
+  season = seasons.enter(keeper, edit tx, product_id, new.kind == :sold, new.season)
   tx.execute("""
     insert into {access.own_stock(keeper)} (cooperative_id, product_id)
     values ({keeper.cooperative_id}, {product_id}) on conflict do nothing
@@ -76,11 +77,10 @@ fn add_entry(keeper: Keeper, edit tx: Tx, new: NewEntry) -> Created<Entry> {
     insert into {access.own_entries(keeper)}
       (cooperative_id, kind, product_id, shipment_id, bags, season, recorded_by)
     values ({keeper.cooperative_id}, {new.kind}, {product_id}, {new.shipment_id}, {new.bags},
-      {season}, {keeper.account_id})
+      {season.number}, {keeper.account_id})
     returning *
     """))
-  move_bags(edit tx, keeper, entry, entry.bags)
-  if new.season is not none { set_needs_season(edit tx, keeper, product_id, false) }
+  move_bags(edit tx, keeper, entry, season, entry.bags)
   Created(entry)
 }
 
@@ -93,50 +93,6 @@ fn product_of(edit tx: Tx, keeper: Keeper, new: NewEntry) -> Int {
 
   found = tx.one<Int>("select id from {access.products()} where id = {new.product_id}")
   error.check_field("product_id", found, "isn't a product")
-}
-
-fn season_of(edit tx: Tx, keeper: Keeper, new: NewEntry, product_id: Int) -> Int {
-  current = current_season(edit tx, keeper)
-  if new.season is some(season) {
-    if new.kind != :sold {
-      fail error.with_field(error.bad_request("only a sale can have one"), "season")
-    }
-
-    if not (1 <= season <= current) {
-      fail error.with_field(error.bad_request("it must be 1 to {current}"), "season")
-    }
-
-    return season
-  }
-
-  if new.kind == :sold and needs_season(edit tx, keeper, product_id) {
-    fail error.conflict(
-      "an earlier season's sale was voided, so set season for this sale: the current one is {current}",
-      code: "season_unclear",
-    )
-  }
-
-  current
-}
-
-// Once a sale is voided after its season has ended, only the clerk knows whether the next sale of
-// that product is its correction or a new one. So that sale has to give its season.
-fn needs_season(edit tx: Tx, keeper: Keeper, product_id: Int) -> Bool {
-  tx.one<Bool>(
-    "select needs_season from {access.own_stock(keeper)} where product_id = {product_id}"
-  ) == true
-}
-
-fn set_needs_season(edit tx: Tx, keeper: Keeper, product_id: Int, is_needed: Bool) {
-  tx.must_change("""
-    update {access.own_stock(keeper)} set needs_season = {is_needed} where product_id = {product_id}
-    """)
-}
-
-fn current_season(edit tx: Tx, keeper: Keeper) -> Int {
-  row.required(
-    tx.one<Int>("select season from {access.cooperatives()} where id = {keeper.cooperative_id}")
-  )
 }
 
 fn void_entry(
@@ -153,16 +109,13 @@ fn void_entry(
 
   voided = Entry { ..entry, voided_by: keeper.account_id }
   tx.save(access.own_entries(keeper), entry, voided)
-  move_bags(edit tx, keeper, entry, -entry.bags)
-  if entry.kind == :sold and entry.season < current_season(edit tx, keeper) {
-    set_needs_season(edit tx, keeper, entry.product_id, true)
-  }
-
+  season = seasons.void(keeper, edit tx, entry.product_id, entry.kind == :sold, entry.season)
+  move_bags(edit tx, keeper, entry, season, -entry.bags)
   voided
 }
 
 // Applies an entry to the stock and to its shipment, or undoes it if `bags` is negative.
-fn move_bags(edit tx: Tx, keeper: Keeper, entry: Entry, bags: Int) {
+fn move_bags(edit tx: Tx, keeper: Keeper, entry: Entry, season: Season, bags: Int) {
   if entry.shipment_id is some(id) {
     settled = tx.execute_and_count("""
       update {access.incoming_shipments(keeper)} set in_transit = in_transit - {bags}
@@ -174,12 +127,7 @@ fn move_bags(edit tx: Tx, keeper: Keeper, entry: Entry, bags: Int) {
   }
 
   // The count of sold bags starts again each season, so an earlier sale isn't in it.
-  sold = if entry.season == current_season(edit tx, keeper) {
-    entry.kind.adds_sold * bags
-  } else {
-    0
-  }
-
+  sold = if season.is_current { entry.kind.adds_sold * bags } else { 0 }
   added = entry.kind.adds_on_hand * bags
   changed = tx.execute_and_count("""
     update {access.own_stock(keeper)}

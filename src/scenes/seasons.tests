@@ -278,6 +278,7 @@ test "a sale may name any season so far, and an earlier one's counts for nothing
     expect ford.stock() == (15, 0) and nitrogen("percent", valley: 1) == "75.0"
     too_many = ford.record("sold", urea, 16, season: 1)
     expect too_many.status() == 409 and too_many.text_at("code") == "not_on_hand"
+    expect outcome(ford.record("sold", dap, 1, season: 1)) == "not_on_hand"
 
     for (season, kind) in [(0, "sold"), (3, "sold"), (2, "damaged"), (1, "brought_in")] {
       refused = ford.record(kind, urea, 1, season: season)
