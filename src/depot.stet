@@ -9,8 +9,6 @@ import ./rules
 
 // What's still at the depot of a lot.
 pub data Leftover { lot_id: Int, product_id: Int, label: Label, at_depot: Size }
-  where label.nitrogen_percent > 0 or label.phosphorus_percent > 0
-
 pub Leftover is Row
 
 pub data UsefulLot is Json {

@@ -14,8 +14,6 @@ import ./rules
 
 // What has yet to come of an announcement.
 pub data Outstanding { announcement_id: Int, label: Label, bags: Size, expected_on: Date }
-  where label.nitrogen_percent > 0 or label.phosphorus_percent > 0
-
 pub Outstanding is Row
 
 // Returns what would still be outstanding once a lot had come, which may name an announcement.

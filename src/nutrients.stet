@@ -13,8 +13,11 @@ pub type Percent = Decimal(1) where 0 <= it <= 100
 pub type Hectares = Decimal(2) where 0 <= it <= 100_000
 pub type KgPerHectare = Decimal(1) where 0 <= it <= 1_000
 
-// What a product's bag says.
+// What a product's bag says. The catalog takes no product without a nutrient, so there's always a
+// main one to divide it by.
 pub data Label { bag_kg: BagKg, nitrogen_percent: Percent, phosphorus_percent: Percent }
+  where nitrogen_percent > 0 or phosphorus_percent > 0
+
 pub Label is Row
 
 pub fn Label.percent(self, nutrient: Nutrient) -> Percent {
