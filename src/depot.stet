@@ -2,20 +2,22 @@
 import json { Json }
 import sql { Row }
 import time { Date }
-import ./district { Allocation, Cooperative, Offer }
+import ./district { Allocation, Cooperative }
 import ./forecast { Forecast }
 import ./nutrients { Label }
 import ./rules
+import ./suggestions
 
 // What's still at the depot of a lot.
 pub data Leftover { lot_id: Int, product_id: Int, label: Label, at_depot: Size }
 pub Leftover is Row
 
+// A lot's suggestion, as the reply has it.
 pub data UsefulLot is Json {
   lot_id: Int,
   product_id: Int,
   at_depot: Size,
-  bags: Size,  // those that somebody could use in time
+  bags: Size,
   allocations: List<Allocation>,
 }
 
@@ -29,11 +31,11 @@ pub fn useful_lots(
 ) -> List<UsefulLot> {
   claim rules.shows_useful_lots(result, leftovers, cooperatives, expected.by_announcement, today)
 
-  leftovers.filter_map(leftover => try_divide(leftover, cooperatives, expected, today))
+  leftovers.filter_map(leftover => useful_lot(leftover, cooperatives, expected, today))
 }
 
 // Divides what's left of a lot, unless nobody could use any of it.
-fn try_divide(
+fn useful_lot(
   leftover: Leftover,
   cooperatives: [Cooperative],
   expected: Forecast,
@@ -45,8 +47,7 @@ fn try_divide(
   }
 
   Leftover { lot_id, product_id, label, at_depot } = leftover
-  offer = Offer { label, nutrient: label.main_nutrient(), bags: at_depot }
-  allocations = district.allocate(offer, cooperatives, expected, today)
-  if allocations.is_empty() { return none }
-  UsefulLot { lot_id, product_id, at_depot, bags: allocations.sum(each => each.bags), allocations }
+  offer = district.offer_by_main_nutrient(label, at_depot)
+  found = try suggestions.of(lot_id, product_id, offer, cooperatives, expected, today)
+  UsefulLot { lot_id, product_id, at_depot, bags: found.bags, allocations: take found.allocations }
 }

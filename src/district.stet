@@ -62,6 +62,10 @@ pub fn Cooperative.grams_in(self, nutrient: Nutrient, bags: fn(Holding) -> Size)
 pub data Offer { label: Label, nutrient: Nutrient, bags: Size, days_to_depot: TravelDays = 0 }
   where label.percent(nutrient) > 0
 
+pub fn offer_by_main_nutrient(label: Label, bags: Size, days_to_depot: TravelDays = 0) -> Offer {
+  Offer { label, nutrient: label.main_nutrient(), bags, days_to_depot }
+}
+
 pub data Allocation is Json { cooperative_id: Int, bags: Size, due_on: Date }
 
 fn as_candidates(cooperatives: [Cooperative], offer: Offer, leaves_on: Date) -> List<Candidate> {

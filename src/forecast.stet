@@ -8,7 +8,7 @@
 // while it's on the road it's *in transit*, never expected.
 import sql { Row }
 import time { Date }
-import ./district { Allocation, Cooperative, Offer }
+import ./district { Allocation, Cooperative }
 import ./nutrients { Grams, Label, Nutrient }
 import ./rules
 
@@ -110,8 +110,7 @@ pub fn of(outstanding: [Outstanding], cooperatives: [Cooperative], today: Date) 
 
     invariant every each in forecast.by_announcement { rules.is_credible(each, cooperatives) }
 
-    label = next.label
-    offer = Offer { label, nutrient: label.main_nutrient(), bags: next.bags }
+    offer = district.offer_by_main_nutrient(next.label, next.bags)
     allocations = district.allocate_outstanding(offer, cooperatives, forecast, next.expected_on)
     forecast.add(Expected { outstanding: next, allocations })
   }

@@ -8,11 +8,11 @@ import server/verbs { Verbs }
 import ./access { Login, Officer }
 import ./coverage { Coverage }
 import ./depot { UsefulLot }
-import ./district { Allocation, Cooperative }
+import ./district { Cooperative }
 import ./exact
 import ./forecast { Forecast }
 import ./lots
-import ./spare
+import ./spare { UsefulTransfer }
 import ./survey
 
 pub fn add_routes(edit router: http.Router<Login>) {
@@ -74,15 +74,7 @@ fn valley_coverage(
   }
 }
 
-data SpareReport is Json { today: Date, transfers: List<SuggestedTransfer>, lots: List<UsefulLot> }
-
-data SuggestedTransfer is Json {
-  cooperative_id: Int,
-  product_id: Int,
-  spare_bags: Size,
-  bags: Size,
-  allocations: List<Allocation>,
-}
+data SpareReport is Json { today: Date, transfers: List<UsefulTransfer>, lots: List<UsefulLot> }
 
 // This makes a division for each spare holding and lot, so it lets other requests run meanwhile.
 fn show_spare_bags(officer: Officer, request: http.Request, _query: exact.NoQuery) -> SpareReport {
@@ -91,15 +83,10 @@ fn show_spare_bags(officer: Officer, request: http.Request, _query: exact.NoQuer
     (survey.read(officer, edit tx, today), lots.leftovers(officer, edit tx))
   })
 
-  suggestions = request.compute(() => spare.suggest(state.cooperatives, state.outstanding, today))
   SpareReport {
     today,
-    transfers: suggestions.map(each => SuggestedTransfer {
-      cooperative_id: each.cooperative_id,
-      product_id: each.product_id,
-      spare_bags: each.offer.bags,
-      bags: each.bags,
-      allocations: each.allocations,
+    transfers: request.compute(() => {
+      spare.useful_transfers(state.cooperatives, state.outstanding, today)
     }),
     lots: request.compute(() => {
       depot.useful_lots(leftovers, state.cooperatives, state.forecast(), today)

@@ -6,7 +6,7 @@ import ./depot { Leftover, UsefulLot }
 import ./district { Allocation, Cooperative, Holding, Offer }
 import ./forecast { Expected, Outstanding }
 import ./nutrients { CropArea, Label, Nutrient }
-import ./spare { Suggestion }
+import ./suggestions { Suggestion }
 
 // ## Amounts, in grams
 
@@ -393,7 +393,7 @@ pub spec fn is_fair_transfer(
 // The nutrient that these suggestions take from a cooperative.
 pub spec fn given(suggestions: [Suggestion], id: Int, nutrient: Nutrient) -> Int {
   suggestions.sum(each => {
-    if each.cooperative_id == id { each.bags * in_bag(each.offer.label, nutrient) } else { 0 }
+    if each.source_id == id { each.bags * in_bag(each.offer.label, nutrient) } else { 0 }
   })
 }
 
@@ -404,7 +404,7 @@ pub spec fn coming(suggestions: [Suggestion], id: Int, nutrient: Nutrient) -> In
 
 pub spec fn bags_taken(suggestions: [Suggestion], id: Int, product_id: Int) -> Int {
   suggestions.sum(each => {
-    if each.cooperative_id == id and each.product_id == product_id { each.bags } else { 0 }
+    if each.source_id == id and each.product_id == product_id { each.bags } else { 0 }
   })
 }
 
@@ -462,7 +462,7 @@ pub spec fn is_sound(
         and is_fair(suggestion.allocations, offer, cooperatives, expected, today)
     }
     and any giver in cooperatives {
-      giver.id == suggestion.cooperative_id
+      giver.id == suggestion.source_id
         and giver.travel_days == offer.days_to_depot
         and any holding in giver.holdings {
           holding.product_id == suggestion.product_id

@@ -1,9 +1,11 @@
 // Unsold bags that one cooperative can do without, and where they could still help.
+import json { Json }
 import time { Date }
 import ./district { Allocation, Cooperative, Holding, Offer }
 import ./forecast { Forecast, Outstanding }
 import ./nutrients { Grams, Label, Nutrient }
 import ./rules
+import ./suggestions { Suggestion }
 
 part proofs/spare
 
@@ -74,17 +76,32 @@ pub fn transfer(
   )
 }
 
-pub data Suggestion {
+// A cooperative's suggestion, as the reply has it.
+pub data UsefulTransfer is Json {
   cooperative_id: Int,
   product_id: Int,
-  offer: Offer,  // all of its spare bags
-  bags: Size,    // those that somebody could use in time
+  spare_bags: Size,
+  bags: Size,
   allocations: List<Allocation>,
+}
+
+pub fn useful_transfers(
+  cooperatives: [Cooperative],
+  outstanding: [Outstanding],
+  today: Date,
+) -> List<UsefulTransfer> {
+  suggest(cooperatives, outstanding, today).map(each => UsefulTransfer {
+    cooperative_id: each.source_id,
+    product_id: each.product_id,
+    spare_bags: each.offer.bags,
+    bags: each.bags,
+    allocations: each.allocations,
+  })
 }
 
 // Returns the transfers that would help, starting from the valleys that plant first. Each supposes
 // that those before it are made, so that no need is filled twice and no surplus is given twice.
-pub fn suggest(
+fn suggest(
   cooperatives: [Cooperative],
   outstanding: [Outstanding],
   today: Date,
@@ -107,13 +124,13 @@ pub fn suggest(
     rules.has_planted(cooperative, today) or rules.keeps_its_need(cooperative, result)
   }
 
-  var after = copy cooperatives, suggestions = List<Suggestion>()
+  var after = copy cooperatives, made = List<Suggestion>()
   givers = List.filled_by(after.size, at => at).sorted_by(at => after[at].plants_on)
   prove every at in 0..after.size { givers.has(at) }
   for done, giver in givers {
     // The copy is the district as the suggestions so far would leave it, and they're all sound.
-    invariant is_on_track(after, cooperatives, outstanding, suggestions, today)
-    invariant if suggestions.is_empty() {
+    invariant is_on_track(after, cooperatives, outstanding, made, today)
+    invariant if made.is_empty() {
       after == cooperatives and every at in givers[..done] {
         0 <= at < after.size and rules.cannot_help(after[at], after, today)
       }
@@ -121,8 +138,8 @@ pub fn suggest(
 
     for held in 0..after[giver].holdings.size {
       // Each holding's suggestion keeps that true.
-      invariant is_on_track(after, cooperatives, outstanding, suggestions, today)
-      invariant if suggestions.is_empty() {
+      invariant is_on_track(after, cooperatives, outstanding, made, today)
+      invariant if made.is_empty() {
         after == cooperatives and every at in 0..held {
           not rules.could_help(after[giver], after[giver].holdings[at], after, today)
         }
@@ -131,12 +148,12 @@ pub fn suggest(
       suggestion = suggest_one(after, outstanding, giver, held, today) else continue
       spec before = after
       suppose_made(edit after, giver, held, suggestion)
-      proof stays_on_track(after, before, cooperatives, outstanding, suggestions, suggestion, today)
-      suggestions.push(suggestion)
+      proof stays_on_track(after, before, cooperatives, outstanding, made, suggestion, today)
+      made.push(suggestion)
     }
   }
 
-  suggestions
+  made
 }
 
 // Divides a holding's spare bags, unless there are none that anybody could use.
@@ -166,24 +183,12 @@ fn suggest_one(
   if spare_bags == 0 { return none }
 
   // Bags go by way of the depot, since that's the only road whose length is known.
-  offer = Offer {
-    label: holding.label,
-    nutrient: holding.label.main_nutrient(),
-    bags: spare_bags,
-    days_to_depot: cooperatives[giver].travel_days,
-  }
+  offer =
+    district.offer_by_main_nutrient(holding.label, spare_bags, cooperatives[giver].travel_days)
 
   // Each transfer changes who lacks what, and so where the announced bags would go.
   expected = forecast.of(outstanding, cooperatives, today)
-  allocations = district.allocate(offer, cooperatives, expected, today)
-  if allocations.is_empty() { return none }
-  Suggestion {
-    cooperative_id: cooperatives[giver].id,
-    product_id: holding.product_id,
-    offer,
-    bags: allocations.sum(each => each.bags),
-    allocations,
-  }
+  suggestions.of(cooperatives[giver].id, holding.product_id, offer, cooperatives, expected, today)
 }
 
 // Moves a suggestion's bags from the giver's holding to the road.

@@ -23,8 +23,7 @@ test "before planting, a bag is spare only if neither of its nutrients would be 
 
 // Each suggestion's giver, product and bags.
 fn moves(cooperatives: [Cooperative], day: Int) -> List<(Int, Int, Size)> {
-  suggest(cooperatives, [], march(day))
-    .map(each => (each.cooperative_id, each.product_id, each.bags))
+  suggest(cooperatives, [], march(day)).map(each => (each.source_id, each.product_id, each.bags))
 }
 
 test "two early valleys don't both fill a later one's need" {
@@ -130,13 +129,14 @@ test "it suggests what the plain district does, in the same order" (
     outstanding.push(Outstanding { announcement_id: at + 1, label, bags: count, expected_on })
   }
 
-  expect plain.advise() == suggest(cooperatives, outstanding, march(3)).map(each => Advice {
-    cooperative_id: each.cooperative_id,
-    product_id: each.product_id,
-    spare_bags: each.offer.bags,
-    bags: each.bags,
-    allocations: each.allocations.map(sent => {
-      Share { cooperative_id: sent.cooperative_id, bags: sent.bags, due_on: sent.due_on }
-    }),
-  })
+  expect plain.advise()
+    == useful_transfers(cooperatives, outstanding, march(3)).map(each => Advice {
+      cooperative_id: each.cooperative_id,
+      product_id: each.product_id,
+      spare_bags: each.spare_bags,
+      bags: each.bags,
+      allocations: each.allocations.map(sent => {
+        Share { cooperative_id: sent.cooperative_id, bags: sent.bags, due_on: sent.due_on }
+      }),
+    })
 }

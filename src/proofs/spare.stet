@@ -4,7 +4,7 @@ part of spare
 spec fn is_about(suggestion: Suggestion, all: [Cooperative], giver: Size, held: Size) -> Bool {
   giver < all.size
     and held < all[giver].holdings.size
-    and all[giver].id == suggestion.cooperative_id
+    and all[giver].id == suggestion.source_id
     and all[giver].holdings[held].product_id == suggestion.product_id
     and all[giver].holdings[held].label == suggestion.offer.label
     and every each in suggestion.allocations {
