@@ -75,21 +75,20 @@ fn check_depot(officer: Officer, edit tx: Tx, lot_id: Int, bags: Size) {
 fn check_giver(officer: Officer, edit tx: Tx, giver_id: Int, product_id: Int, bags: Size) {
   today = survey.today()
   cooperatives = survey.cooperatives(officer, edit tx, today)
-  giver = cooperatives.first_where(each => each.id == giver_id)
-    else panic("a shipment's giver is a cooperative")
-  holding = giver.holdings.first_where(each => each.product_id == product_id)
-    else panic("a shipment refers to its giver's stock")
-  if bags > holding.on_hand {
+  giver = spare.find_giver(giver_id, product_id, cooperatives, today) catch _ {
+    panic("a shipment refers to its giver's stock")
+  }
+
+  if bags > giver.on_hand {
     fail error.conflict(
-      "its giver now has only {holding.on_hand} on hand, of the {bags} recalled",
+      "its giver now has only {giver.on_hand} on hand, of the {bags} recalled",
       code: "not_on_hand",
     )
   }
 
-  spare_bags = spare.bags(giver, holding, today)
-  if bags > spare_bags {
+  if bags > giver.spare_bags {
     fail error.conflict(
-      "its giver has yet to plant, and can now spare only {spare_bags} of the {bags} recalled",
+      "its giver has yet to plant, and can now spare only {giver.spare_bags} of the {bags} recalled",
       code: "not_spare",
     )
   }

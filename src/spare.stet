@@ -1,7 +1,7 @@
 // Unsold bags that one cooperative can do without, and where they could still help.
 import json { Json }
 import time { Date }
-import ./district { Allocation, Cooperative, Holding, Offer }
+import ./district { Allocation, Cooperative, Holding, Offer, TravelDays }
 import ./forecast { Forecast, Outstanding }
 import ./nutrients { Grams, Label, Nutrient }
 import ./rules
@@ -19,7 +19,7 @@ fn delivered(cooperative: Cooperative, nutrient: Nutrient) -> Grams {
 
 // Returns how many of a holding's bags may be sent elsewhere. Once its valley has planted, that's
 // all that are on hand. Before then, it's none until an area has been entered for it.
-pub fn bags(cooperative: Cooperative, holding: Holding, today: Date) -> Size {
+fn bags(cooperative: Cooperative, holding: Holding, today: Date) -> Size {
   claim every count: Size {
     rules.may_give(cooperative, holding, count, today) == (count <= result)
   }
@@ -46,6 +46,20 @@ fn bags_beyond_need(cooperative: Cooperative, holding: Holding, nutrient: Nutrie
 
 pub type Refusal = no_such_giver | not_spare
 
+// What a cooperative has of one product, to send or to restore a shipment from.
+pub data Giver { on_hand: Size, spare_bags: Size, travel_days: TravelDays }
+
+pub fn find_giver(id: Int, product_id: Int, cooperatives: [Cooperative], today: Date) -> Giver {
+  found = cooperatives.first_where(each => each.id == id) else fail Refusal.no_such_giver
+  holding =
+    found.holdings.first_where(each => each.product_id == product_id) else fail Refusal.not_spare
+  Giver {
+    on_hand: holding.on_hand,
+    spare_bags: bags(found, holding, today),
+    travel_days: found.travel_days,
+  }
+}
+
 // Divides some of a cooperative's bags of a product among the others, if it can spare them all.
 pub fn transfer(
   giver_id: Int,
@@ -62,12 +76,8 @@ pub fn transfer(
     )
   }
 
-  giver = cooperatives.first_where(each => each.id == giver_id) else fail Refusal.no_such_giver
-  held = giver.holdings.first_where(each => each.product_id == product_id)
-  if held is not some(holding) or offer.bags > bags(giver, holding, today) {
-    fail Refusal.not_spare
-  }
-
+  giver = find_giver(giver_id, product_id, cooperatives, today)
+  if offer.bags > giver.spare_bags { fail Refusal.not_spare }
   district.allocate(
     Offer { ..offer, days_to_depot: giver.travel_days },
     cooperatives,
