@@ -18,37 +18,26 @@ None.
 12. `/spare-bags` lists every lot that a divide by its main nutrient would send bags from, and shows just what it would send.
 
 ## Other rules
-- Phosphorus is P2O5, on labels and in recommendations alike. A crop has one recommendation for the whole district.
-- Bags sold this season count toward coverage, since farmers have them. Damaged and lost bags don't.
-- Bags are given one at a time, each to whoever is least covered at that moment, so a short lot levels the cooperatives up.
-- Real bags are divided in two steps. The first counts as supply the bags that were expected just before the division. The second divides any that are left, counting those just given and no expected ones. A cooperative gets one shipment for both.
-- Expected bags are worked out afresh each time, from the announcements that aren't overdue: latest date first, and on a tie oldest first. Each is divided by its product's main nutrient as if it left the depot on its date, counting both nutrients of those before it. Bags that nobody could use then go to nobody.
+These are the ones that neither SPEC.md nor README.md gives.
+
+- A crop has one recommendation for the whole district.
+- One area of any crop is enough for rule 5. Any crop that has none then counts as not grown.
+- Valleys, products, crops and a valley's cooperatives each need a name of their own, but names are compared exactly, so "Ridge" and "ridge" are two.
+- A corrected label, recommendation, area or date changes coverage at once, but no shipment that has been sent.
+- The planting date only decides who's in time, and breaks ties. No bag is sent to arrive later, even as a top dressing.
+- A cooperative's last bag may take it past its need, by less than a bag.
+- The two steps of rule 2 make one shipment for each cooperative. The first goes by the bags that were expected just before the division, and the second counts those that the first gave.
+- A lot's reference can be used only once. Capitals, and spaces at either end, don't make it a new one. The same goes for an announcement's, but a lot may share one with an announcement.
+- A lot's announcement can't be changed. To undo a wrong one, correct the announcement's bags, or recall the lot, correct it to 0 and enter it under a new reference.
 - An announcement's `bags` is its whole count, with what has already come. Its lots come off in full, whether their bags were sent, recalled or left at the depot.
 - A cancelled or complete announcement keeps its reference, and is expected again if it's given more bags. An overdue one also needs a new date.
-- A lot's announcement can't be changed. To undo a wrong one, correct the announcement's bags, or recall the lot, correct it to 0 and enter it under a new reference.
-- The planting date only decides who's in time, and breaks ties. A tie in coverage goes to the earlier planting, and then to the cooperative that was added first.
-- A bag is in time if it arrives on or before the valley's planting date. None is sent to arrive later, even as a top dressing.
-- A product is divided by its main nutrient unless the officer chooses the other, and nothing prompts them to. The main one is the one that it has more of, and phosphorus if they're equal. Both count once it's sent.
-- A `nutrient` that's null, or empty in a query, chooses nothing, and such an `announcement_id` names nothing. A null in an announcement's `PATCH` counts as left out.
-- A cooperative's last bag may take it past its need, by less than a bag.
-- One area of any crop, even of 0 hectares, is enough for rule 5. Any crop that has none then counts as not grown.
-- A valley's coverage counts each cooperative only up to its own need. It's rounded down, and is null if nothing is needed.
-- From the day after planting, all of a cooperative's unsold bags are spare. Until then, only those beyond its need of each nutrient in them are, not counting what's on the road to it.
-- Spare bags go to anyone that they can reach in time, by the same rules as a lot. The officer chooses the giver and not the receivers, and bags that nobody can use stay with the giver.
-- A transfer travels by way of the depot, so it takes both cooperatives' travel days. Its bags leave the giver's stock as soon as it's ordered.
-- Suggested transfers start from the valley that plants first, and then go by the oldest cooperative and product. Each is divided by its product's main nutrient, and supposes that those above it are made, with the expected bags worked out again after them.
-- Bags left at the depot wait until the officer divides them. A new lot doesn't include them. A lot that would help only by its other nutrient isn't in `/spare-bags`.
-- A recalled bag is back at once, so it can be sold or sent again that day.
-- A restore needs as many bags as were recalled, though not the same ones: at the depot in the shipment's own lot, or spare at its giver as things now stand. So it never takes bags that their giver needs, even straight after a mistaken recall. It has no time limit, and covers all of that shipment's recalls.
-- `brought_in` is for opening stock and other bags that the service didn't send.
-- Each cooperative numbers its own seasons, from 1. An entry is in the season in which it's recorded, unless it's a sale that gives another. A `season` that's null counts as left out, on any kind.
+- An announcement's bags that nobody could use in time are expected by nobody.
+- A null `nutrient`, `announcement_id` or `season` counts as left out, and so does an empty one in a query, or a null in an announcement's `PATCH`.
+- Suggested transfers start from the valley that plants first, and then go by the oldest cooperative and product. `/spare-bags` goes by each product's main nutrient, so it leaves out bags that would help only by the other.
+- A restore needs as many bags as were recalled, though not the same ones. It has no time limit.
+- An entry can be voided once, and only if that leaves the stock at zero or more. It stays in the list.
+- An entry is in the season in which it's recorded, unless it's a sale that gives another.
 - After a sale is voided late, one sale that's made with `season` ends the asking, however many were voided. A refused sale or a new season doesn't. `season_unclear` comes before `not_on_hand`.
 - A void that was made by a build without `season` asks for nothing, since its time wasn't kept.
-- An entry can be voided once, and only if that leaves the stock at zero or more. It stays in the list.
-- A valley's next season can start only after its planting date. Stock and crop areas carry over, and earlier sales stop counting.
-- A corrected label, recommendation, area or date changes coverage at once, but no shipment that has been sent.
 - A giver's clerk sees its transfers, and so how many of their bags are still on the road.
 - Entries, shipments and lots are numbered across the district, so the gaps show a clerk how many others there have been.
-- A lot's reference can be used only once. Capitals, and spaces at either end, don't make it a new one. The same goes for an announcement's, but a lot may share one with an announcement.
-- Valleys, products, crops and a valley's cooperatives each need a name of their own, but names are compared exactly, so "Ridge" and "ridge" are two.
-- A lot, an announcement, an entry or a transfer has at most 1,000,000 bags, and a bag weighs 1 to 100 whole kilograms. A crop has at most 100,000 hectares in a cooperative and 1,000 kg of a nutrient to the hectare. Travel takes at most 365 days.

@@ -98,7 +98,9 @@ A product is divided by its main nutrient, which is the one that it has more of,
 Bags that nobody can use stay at the depot until you divide their lot again. A new lot doesn't include them.
 
 ## Announced lots
-Announce a lot that you know is coming, with the day that it should reach the depot, from today to 365 days ahead. Its `outstanding` bags are its own less those of the lots that name it. At every request, the service works out afresh which cooperatives they could help in time, and shows that as its `allocations`. Those are the cooperatives' *expected* bags. Real bags then go first to whoever is least covered counting expected ones. Any that are left go by real bags alone, so none is held back because of an announcement.
+Announce a lot that you know is coming, with the day that it should reach the depot, from today to 365 days ahead. Its `outstanding` bags are its own less those of the lots that name it. At every request, the service works out afresh which cooperatives they could help in time, and shows that as its `allocations`. It takes the latest date first, and on a tie the oldest announcement, and divides each by its main nutrient as if it left the depot on its date, counting both nutrients of those before it. The bags in those allocations are the cooperatives' *expected* bags.
+
+Real bags then go first to whoever is least covered counting expected ones. Any that are left go by real bags alone, so none is held back because of an announcement.
 
 When the lot comes, enter it with its `announcement_id`, which has to be of the same product. It's divided afresh, and the rest of a short delivery stays expected on the same date.
 
