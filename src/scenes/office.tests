@@ -1,10 +1,10 @@
 // What the office enters: valleys, products, crops, cooperatives and their areas.
-import json
-import server/scenarios { Reply, anonymous }
+import server/scenarios { anonymous }
 import ../main { with_server }
 import ./districts { add_grower, maize, with_catalog, with_three_valleys }
 import ./requests {
-  add_store, add_valley, change_valley, nitrogen, office, on_day, product, valley_details,
+  add_cooperative, add_store, add_valley, change_valley, nitrogen, office, on_day, product,
+  valley_details,
 }
 
 with main
@@ -60,11 +60,6 @@ test "a cooperative is in a valley that exists" {
     expect office().put("/cooperatives/{ann.id}", details.replace("9", "1")).status() == 200
     expect ann.clerk.get("/cooperatives").int_at("items.0.travel_days") == 4
   })
-}
-
-fn add_cooperative(name: Str, valley_id: Int) -> Reply {
-  details = json.object().put("name", name).put("valley_id", valley_id).put("travel_days", 3)
-  office().post("/cooperatives", details.finish())
 }
 
 test "a cooperative's name has up to 100 letters, and differs from the others in its valley" {

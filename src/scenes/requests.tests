@@ -86,11 +86,15 @@ pub fn next_season(valley_id: Int, for_day: Int) -> Reply {
   office().post("/valleys/{valley_id}/next-season", body)
 }
 
-pub fn add_store(name: Str, valley_id: Int, travel_days: Int = 2) -> Store {
+pub fn add_cooperative(name: Str, valley_id: Int, travel_days: Int = 2) -> Reply {
   details =
     json.object().put("name", name).put("valley_id", valley_id).put("travel_days", travel_days)
-  id = office().post("/cooperatives", details.finish()).int_at("id")
+  office().post("/cooperatives", details.finish())
+}
 
+// Adds a cooperative, and its clerk.
+pub fn add_store(name: Str, valley_id: Int, travel_days: Int = 2) -> Store {
+  id = add_cooperative(name, valley_id, travel_days).int_at("id")
   account = json.object().put("name", name).put("role", "clerk").put("cooperative_id", id)
   account_id = office().post("/accounts", account.finish()).int_at("id")
   token = office().post("/accounts/{account_id}/token", "").text_at("token")
